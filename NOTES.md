@@ -1,0 +1,20 @@
+# Notes
+
+## Open questions about the spec
+- **Can a search of unknown length stay inside the list?** Not wholly, since the only way to learn
+  where such a list ends is to ask for an item that isn't there. So its indexing function returns
+  none past the end, and may be asked there. It's never asked for a negative position, nor for one
+  beyond a position where it has returned none.
+- **What does "reports" mean for a contradiction?** Here the search fails and names the positions.
+  It doesn't go on to an answer, since that would be a guess.
+- **Where is the insertion point in a rotated or peaked list?** There can be several. Here it's the
+  place in sorted order, counted from the seam, and on a hill it's on the way up.
+
+## Rules that must always hold
+1. If my data has the shape that I declared, I get the answer that a scan from the front would give,
+   however many items are equal.
+2. A search never reads outside my list, and always ends, even if my data has some other shape.
+3. If the items that a search read can't belong to a list of my shape, I'm told, and shown which.
+4. Data that has the shape is never reported.
+5. A hint or a batch changes how much is read, and never the answer.
+6. A search reads only a logarithmic number of items, unless equal items hide where to look.
