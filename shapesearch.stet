@@ -1,3 +1,31 @@
 // Searches a list by the shape that it's known to have.
+//
+// `before(a, b)` says whether a is strictly less than b, as it does for `sort_with`. Two items are
+// equal if neither is before the other. A search fails with a Contradiction if the items that it
+// read can't belong to a list of the declared shape.
 
 pub module
+
+import ./engine/shapes
+import ./indexed
+
+pub type Shape = shapes.Shape
+pub type Contradiction = shapes.Contradiction
+
+// The usual order, to pass as `before`.
+pub fn ascending<T: Ordered>(a: T, b: T) -> Bool { a < b }
+
+// The opposite order, for a list that's sorted from largest to smallest.
+pub fn descending<T: Ordered>(a: T, b: T) -> Bool { b < a }
+
+// Returns where to insert the target so that it comes before any equal items.
+pub fn lower_bound<T>(items: [T], shape: Shape, target: T, before: pure fn(T, T) -> Bool) -> Int
+    fails Contradiction {
+  indexed.lower_bound<read T>(items.size, i => items[i], shape, target, before)
+}
+
+// Returns where to insert the target so that it comes after any equal items.
+pub fn upper_bound<T>(items: [T], shape: Shape, target: T, before: pure fn(T, T) -> Bool) -> Int
+    fails Contradiction {
+  indexed.upper_bound<read T>(items.size, i => items[i], shape, target, before)
+}

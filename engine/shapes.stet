@@ -1,0 +1,15 @@
+// The types that every kind of search shares.
+
+// What the caller knows about the order of a list. Every shape allows equal neighbors.
+// - `:sorted`: the items never fall.
+pub type Shape = sorted
+
+// The items at these positions, taken alone, don't have the declared shape. The positions are in
+// increasing order, and the search read them all.
+pub data Contradiction { positions: List<Int> }
+
+Contradiction is Shown {
+  fn text(self) -> Text {
+    "the items at positions {@positions} contradict the declared shape"
+  }
+}

@@ -1,0 +1,23 @@
+test "bounds lie on either side of the equal items" {
+  expect lower_bound([1, 3, 3, 8], :sorted, 3, ascending) == 1
+  expect upper_bound([1, 3, 3, 8], :sorted, 3, ascending) == 3
+  expect lower_bound([8, 3, 3, 1], :sorted, 2, descending) == 3
+  expect lower_bound(List<Int>(), :sorted, 3, ascending) == 0
+}
+
+unique type Ticket { holder: Text }
+
+test "items needn't be copyable, and the comparator says which are equal" {
+  tickets = ["ann", "Bo", "bo", "cy"].map(holder => Ticket { holder })
+  target = Ticket { holder: "BO" }
+  expect lower_bound(tickets, :sorted, target, by_holder) == 1
+  expect upper_bound(tickets, :sorted, target, by_holder) == 3
+}
+
+fn by_holder(a: Ticket, b: Ticket) -> Bool { a.holder.lower_ascii() < b.holder.lower_ascii() }
+
+test "a contradiction names the items that are out of order" {
+  expect lower_bound([1, 9, 5, 7], :sorted, 0, ascending) fails Contradiction { positions: [1, 2] }
+  expect "{Contradiction { positions: [1, 2] }}"
+    == "the items at positions [1, 2] contradict the declared shape"
+}

@@ -1,0 +1,88 @@
+// Holds every search to the rules in NOTES.md, on data of the right shape and of the wrong one.
+
+import shapesearch { Contradiction, Shape, ascending }
+import ../indexed
+import ./scan
+
+type Search = lower_bound | upper_bound
+data Question { search: Search, shape: Shape, target: Int }
+
+// Every answer is given as a list of numbers, so that one check serves for all the searches.
+fn searched(size: Int, at: fn(Int) -> Int, question: Question) -> List<Int> fails Contradiction {
+  Question { search, shape, target } = question
+  match search {
+    :lower_bound => [indexed.lower_bound(size, at, shape, target, ascending)]
+    :upper_bound => [indexed.upper_bound(size, at, shape, target, ascending)]
+  }
+}
+
+fn scanned(items: [Int], question: Question) -> List<Int> {
+  Question { search, shape, target } = question
+  match search {
+    :lower_bound => [scan.lower_bound(items, shape, target)]
+    :upper_bound => [scan.upper_bound(items, shape, target)]
+  }
+}
+
+fn check(items: [Int], question: Question) {
+  var probes = List<Int>()
+  answer = searched(items.size, i => probe(items, i, edit probes), question) catch problem {
+    expect problem.positions.is_sorted() and problem.positions.all(i => probes.has(i))
+    expect not scan.has_shape(problem.positions.map(i => items[i]), question.shape)
+    return
+  }
+
+  expect scan.has_shape(probes.sorted().map(i => items[i]), question.shape)
+  if scan.has_shape(items, question.shape) { expect answer == scanned(items, question) }
+}
+
+fn probe(items: [Int], position: Int, edit probes: List<Int>) -> Int {
+  expect 0 <= position < items.size and not probes.has(position)
+  probes.push(position)
+  items[position]
+}
+
+// Every list of this size whose items are 0, 2, 4 or 6. Odd targets then fall between them.
+fn all_lists(size: Int) -> List<List<Int>> {
+  List.filled_by(4.pow(size), code => List.filled_by(size, i => code / 4.pow(i) % 4 * 2))
+}
+
+test "the rules hold for every short list" {
+  search = each(Search.all)
+  shape = each(Shape.all)
+  for items in all_lists(each(0..=5)) {
+    for target in -1..=7 { check(items, Question { search, shape, target }) }
+  }
+}
+
+// A list is drawn as stretches of equal items, since those are what make a search hard.
+type Level = Int where 0 <= it <= 20
+type Width = Int where 1 <= it <= 12
+type Stretches = List<(Level, Width)> where it.size <= 24
+
+fn shaped(stretches: Stretches, shape: Shape) -> List<Int> {
+  items = stretches.flat_map(((level, width)) => List<Int>.filled(width, level))
+  match shape {
+    :sorted => items.sorted()
+  }
+}
+
+test "the rules hold for longer lists" (stretches: Stretches, shape: Shape, target: Level) {
+  items = shaped(stretches, shape)
+  expect scan.has_shape(items, shape)
+  for search in Search.all { check(items, Question { search, shape, target }) }
+}
+
+test "the rules hold when any one item is wrong" (
+  stretches: Stretches,
+  shape: Shape,
+  target: Level,
+  wrong: Level,
+) {
+  items = shaped(stretches, shape)
+  for position in 0..items.size {
+    var damaged = copy items
+    damaged[position] = wrong
+    for search in Search.all { check(damaged, Question { search, shape, target }) }
+  }
+}

@@ -1,0 +1,24 @@
+// The model: what each shape and each answer means, by a scan from the front. It calls none of the
+// package's code.
+
+import shapesearch { Shape }
+
+pub fn has_shape(items: [Int], shape: Shape) -> Bool {
+  match shape {
+    :sorted => items.is_sorted()
+  }
+}
+
+pub fn lower_bound(items: [Int], shape: Shape, target: Int) -> Int {
+  bound(items, shape, item => item >= target)
+}
+
+pub fn upper_bound(items: [Int], shape: Shape, target: Int) -> Int {
+  bound(items, shape, item => item > target)
+}
+
+fn bound(items: [Int], shape: Shape, is_late: fn(Int) -> Bool) -> Int {
+  match shape {
+    :sorted => items.find_where(is_late) else items.size
+  }
+}
