@@ -19,8 +19,9 @@ pub fn lower_bound<T: Copy, E>(
   shape: Shape,
   target: T,
   before: pure fn(T, T) -> Bool,
+  hint: Int? = none,
 ) -> Int fails Contradiction | E {
-  bound(size, at, shape, before, item => before(item, target))
+  bound(size, at, shape, before, item => before(item, target), hint)
 }
 
 // Returns where to insert the target so that it comes after any equal items.
@@ -30,8 +31,9 @@ pub fn upper_bound<T: Copy, E>(
   shape: Shape,
   target: T,
   before: pure fn(T, T) -> Bool,
+  hint: Int? = none,
 ) -> Int fails Contradiction | E {
-  bound(size, at, shape, before, item => not before(target, item))
+  bound(size, at, shape, before, item => not before(target, item), hint)
 }
 
 fn bound<T: Copy, E>(
@@ -40,11 +42,12 @@ fn bound<T: Copy, E>(
   shape: Shape,
   before: pure fn(T, T) -> Bool,
   is_early: pure fn(T) -> Bool,
+  hint: Int?,
 ) -> Int fails Contradiction | E {
   match shape {
     :sorted => {
       var gap = Gap<T> { low: 0, high: size }
-      gap.close(at, before, is_early)
+      gap.close(at, before, is_early, hint)
       gap.low
     }
   }

@@ -2,10 +2,11 @@ import ./shapesearch { ascending }
 
 const largest = Int.max_value()
 
-test "the largest size doesn't overflow" {
+test "the largest size and the wildest hints don't overflow" {
   target = each(0, 1, largest / 2, largest - 1)
-  expect lower_bound(largest, i => i, :sorted, target, ascending) == target
-  expect upper_bound(largest, i => i, :sorted, target, ascending) == target + 1
+  hint: Int? = each(none, Int.min_value(), -1, 0, largest / 2, largest - 1, largest)
+  expect lower_bound(largest, i => i, :sorted, target, ascending, hint) == target
+  expect upper_bound(largest, i => i, :sorted, target, ascending, hint) == target + 1
 }
 
 data Unreadable { position: Int }

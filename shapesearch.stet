@@ -3,6 +3,9 @@
 // `before(a, b)` says whether a is strictly less than b, as it does for `sort_with`. Two items are
 // equal if neither is before the other. A search fails with a Contradiction if the items that it
 // read can't belong to a list of the declared shape.
+//
+// A `hint` is a position where the answer is likely to be. The search gallops out from there, so
+// that its cost depends on how far off the hint is. Any number will do, and gives the same answer.
 
 pub module
 
@@ -19,13 +22,23 @@ pub fn ascending<T: Ordered>(a: T, b: T) -> Bool { a < b }
 pub fn descending<T: Ordered>(a: T, b: T) -> Bool { b < a }
 
 // Returns where to insert the target so that it comes before any equal items.
-pub fn lower_bound<T>(items: [T], shape: Shape, target: T, before: pure fn(T, T) -> Bool) -> Int
-    fails Contradiction {
-  indexed.lower_bound<read T>(items.size, i => items[i], shape, target, before)
+pub fn lower_bound<T>(
+  items: [T],
+  shape: Shape,
+  target: T,
+  before: pure fn(T, T) -> Bool,
+  hint: Int? = none,
+) -> Int fails Contradiction {
+  indexed.lower_bound<read T>(items.size, i => items[i], shape, target, before, hint)
 }
 
 // Returns where to insert the target so that it comes after any equal items.
-pub fn upper_bound<T>(items: [T], shape: Shape, target: T, before: pure fn(T, T) -> Bool) -> Int
-    fails Contradiction {
-  indexed.upper_bound<read T>(items.size, i => items[i], shape, target, before)
+pub fn upper_bound<T>(
+  items: [T],
+  shape: Shape,
+  target: T,
+  before: pure fn(T, T) -> Bool,
+  hint: Int? = none,
+) -> Int fails Contradiction {
+  indexed.upper_bound<read T>(items.size, i => items[i], shape, target, before, hint)
 }

@@ -1,4 +1,4 @@
-// Bisection, checked against the items on either side.
+// Bisection and galloping, checked against the items on either side.
 
 import ./shapes { Contradiction }
 
@@ -12,9 +12,10 @@ pub fn Gap.close<T: Copy, E>(
   at: fn(Int) -> T fails E,
   before: pure fn(T, T) -> Bool,
   is_early: pure fn(T) -> Bool,
+  hint: Int?,
 ) fails Contradiction | E {
   while @low < @high {
-    position = @low + (@high - @low) / 2
+    position = next_position(@low, @high, hint)
     item = at(position)
 
     // Early items come before the others, so an item can only be out of order with its own side.
@@ -33,5 +34,21 @@ pub fn Gap.close<T: Copy, E>(
       @high = position
       @above = item
     }
+  }
+}
+
+// Chooses which position of a gap to read. With no hint, that's the middle. Otherwise it's the
+// hint, and then twice as far from it each time, until the middle is nearer.
+pub fn next_position(low: Int, high: Int, hint: Int?) -> Int {
+  half = (high - low) / 2
+
+  // A hint may be stale, and one that's outside the list stands for the nearer end.
+  start = max(hint else return low + half, 0)
+  if start < low {
+    low + min(low - 1 - start, half)
+  } else if start >= high {
+    high - 1 - min(start - high, half)
+  } else {
+    start
   }
 }

@@ -5,19 +5,19 @@ import ../indexed
 import ./scan
 
 type Search = lower_bound | upper_bound
-data Question { search: Search, shape: Shape, target: Int }
+data Question { search: Search, shape: Shape, target: Int, hint: Int? }
 
 // Every answer is given as a list of numbers, so that one check serves for all the searches.
 fn searched(size: Int, at: fn(Int) -> Int, question: Question) -> List<Int> fails Contradiction {
-  Question { search, shape, target } = question
+  Question { search, shape, target, hint } = question
   match search {
-    :lower_bound => [indexed.lower_bound(size, at, shape, target, ascending)]
-    :upper_bound => [indexed.upper_bound(size, at, shape, target, ascending)]
+    :lower_bound => [indexed.lower_bound(size, at, shape, target, ascending, hint)]
+    :upper_bound => [indexed.upper_bound(size, at, shape, target, ascending, hint)]
   }
 }
 
 fn scanned(items: [Int], question: Question) -> List<Int> {
-  Question { search, shape, target } = question
+  Question { search, shape, target, .. } = question
   match search {
     :lower_bound => [scan.lower_bound(items, shape, target)]
     :upper_bound => [scan.upper_bound(items, shape, target)]
@@ -50,8 +50,10 @@ fn all_lists(size: Int) -> List<List<Int>> {
 test "the rules hold for every short list" {
   search = each(Search.all)
   shape = each(Shape.all)
-  for items in all_lists(each(0..=5)) {
-    for target in -1..=7 { check(items, Question { search, shape, target }) }
+  size = each(0..=5)
+  hint = [none, some(0), some(size / 2), some(size)][each(0..4)]
+  for items in all_lists(size) {
+    for target in -1..=7 { check(items, Question { search, shape, target, hint }) }
   }
 }
 
@@ -67,22 +69,28 @@ fn shaped(stretches: Stretches, shape: Shape) -> List<Int> {
   }
 }
 
-test "the rules hold for longer lists" (stretches: Stretches, shape: Shape, target: Level) {
+test "the rules hold for longer lists" (
+  stretches: Stretches,
+  shape: Shape,
+  target: Level,
+  hint: u8?,
+) {
   items = shaped(stretches, shape)
   expect scan.has_shape(items, shape)
-  for search in Search.all { check(items, Question { search, shape, target }) }
+  for search in Search.all { check(items, Question { search, shape, target, hint }) }
 }
 
 test "the rules hold when any one item is wrong" (
   stretches: Stretches,
   shape: Shape,
   target: Level,
+  hint: u8?,
   wrong: Level,
 ) {
   items = shaped(stretches, shape)
   for position in 0..items.size {
     var damaged = copy items
     damaged[position] = wrong
-    for search in Search.all { check(damaged, Question { search, shape, target }) }
+    for search in Search.all { check(damaged, Question { search, shape, target, hint }) }
   }
 }
