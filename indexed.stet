@@ -6,9 +6,11 @@
 pub module
 
 import ./engine/gap { Gap }
+import ./engine/run { Run }
 import ./engine/shapes
 
 pub type Shape = shapes.Shape
+pub type Span = shapes.Span
 pub type Contradiction = shapes.Contradiction
 pub type Count = Int where it >= 0
 
@@ -36,6 +38,38 @@ pub fn upper_bound<T: Copy, E>(
   bound(size, at, shape, before, item => not before(target, item), hint)
 }
 
+// Returns the first position whose item equals the target.
+pub fn find<T: Copy, E>(
+  size: Count,
+  at: fn(Int) -> T fails E,
+  shape: Shape,
+  target: T,
+  before: pure fn(T, T) -> Bool,
+  hint: Int? = none,
+) -> Int? fails Contradiction | E {
+  var run = whole<T>(size, shape, hint)
+  run.find(at, before, target)
+}
+
+// Returns each unbroken range of items that equal the target, in order.
+pub fn equal_ranges<T: Copy, E>(
+  size: Count,
+  at: fn(Int) -> T fails E,
+  shape: Shape,
+  target: T,
+  before: pure fn(T, T) -> Bool,
+  hint: Int? = none,
+) -> List<Span> fails Contradiction | E {
+  var run = whole<T>(size, shape, hint)
+  if run.equal_range(at, before, target) is some(span) { [span] } else { [] }
+}
+
+fn whole<T>(size: Count, shape: Shape, hint: Int?) -> Run<T> {
+  match shape {
+    :sorted => Run { start: 0, end: size, hint }
+  }
+}
+
 fn bound<T: Copy, E>(
   size: Count,
   at: fn(Int) -> T fails E,
@@ -47,7 +81,7 @@ fn bound<T: Copy, E>(
   match shape {
     :sorted => {
       var gap = Gap<T> { low: 0, high: size }
-      gap.close(at, before, is_early, hint)
+      while gap.low < gap.high { _ = gap.narrow(at, before, is_early, hint) }
       gap.low
     }
   }

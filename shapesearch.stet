@@ -13,6 +13,7 @@ import ./engine/shapes
 import ./indexed
 
 pub type Shape = shapes.Shape
+pub type Span = shapes.Span
 pub type Contradiction = shapes.Contradiction
 
 // The usual order, to pass as `before`.
@@ -41,4 +42,26 @@ pub fn upper_bound<T>(
   hint: Int? = none,
 ) -> Int fails Contradiction {
   indexed.upper_bound<read T>(items.size, i => items[i], shape, target, before, hint)
+}
+
+// Returns the first position whose item equals the target.
+pub fn find<T>(
+  items: [T],
+  shape: Shape,
+  target: T,
+  before: pure fn(T, T) -> Bool,
+  hint: Int? = none,
+) -> Int? fails Contradiction {
+  indexed.find<read T>(items.size, i => items[i], shape, target, before, hint)
+}
+
+// Returns each unbroken range of items that equal the target, in order.
+pub fn equal_ranges<T>(
+  items: [T],
+  shape: Shape,
+  target: T,
+  before: pure fn(T, T) -> Bool,
+  hint: Int? = none,
+) -> List<Span> fails Contradiction {
+  indexed.equal_ranges<read T>(items.size, i => items[i], shape, target, before, hint)
 }

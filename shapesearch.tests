@@ -5,6 +5,13 @@ test "bounds lie on either side of the equal items" {
   expect lower_bound(List<Int>(), :sorted, 3, ascending) == 0
 }
 
+test "equal items are found from the first to the last" {
+  expect find([1, 3, 3, 8], :sorted, 3, ascending) == 1
+  expect find([1, 3, 3, 8], :sorted, 4, ascending) is none
+  expect equal_ranges([1, 3, 3, 8], :sorted, 3, ascending) == [Span { start: 1, end: 3 }]
+  expect equal_ranges([1, 3, 3, 8], :sorted, 4, ascending).is_empty()
+}
+
 unique type Ticket { holder: Text }
 
 test "items needn't be copyable, and the comparator says which are equal" {

@@ -4,6 +4,9 @@
 // - `:sorted`: the items never fall.
 pub type Shape = sorted
 
+// The positions from `start` up to, but not including, `end`.
+pub data Span { start: Int, end: Int }
+
 // The items at these positions, taken alone, don't have the declared shape. The positions are in
 // increasing order, and the search read them all.
 pub data Contradiction { positions: List<Int> }

@@ -1,10 +1,10 @@
 // Holds every search to the rules in NOTES.md, on data of the right shape and of the wrong one.
 
-import shapesearch { Contradiction, Shape, ascending }
+import shapesearch { Contradiction, Shape, Span, ascending }
 import ../indexed
 import ./scan
 
-type Search = lower_bound | upper_bound
+type Search = lower_bound | upper_bound | find | equal_ranges
 data Question { search: Search, shape: Shape, target: Int, hint: Int? }
 
 // Every answer is given as a list of numbers, so that one check serves for all the searches.
@@ -13,6 +13,8 @@ fn searched(size: Int, at: fn(Int) -> Int, question: Question) -> List<Int> fail
   match search {
     :lower_bound => [indexed.lower_bound(size, at, shape, target, ascending, hint)]
     :upper_bound => [indexed.upper_bound(size, at, shape, target, ascending, hint)]
+    :find => listed(indexed.find(size, at, shape, target, ascending, hint))
+    :equal_ranges => ends(indexed.equal_ranges(size, at, shape, target, ascending, hint))
   }
 }
 
@@ -21,8 +23,14 @@ fn scanned(items: [Int], question: Question) -> List<Int> {
   match search {
     :lower_bound => [scan.lower_bound(items, shape, target)]
     :upper_bound => [scan.upper_bound(items, shape, target)]
+    :find => listed(items.find(target))
+    :equal_ranges => ends(scan.equal_ranges(items, target))
   }
 }
+
+fn listed(position: Int?) -> List<Int> { [position else return []] }
+
+fn ends(spans: [Span]) -> List<Int> { spans.flat_map(span => [span.start, span.end].list()) }
 
 fn check(items: [Int], question: Question) {
   var probes = List<Int>()

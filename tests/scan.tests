@@ -1,7 +1,7 @@
 // The model: what each shape and each answer means, by a scan from the front. It calls none of the
 // package's code.
 
-import shapesearch { Shape }
+import shapesearch { Shape, Span }
 
 pub fn has_shape(items: [Int], shape: Shape) -> Bool {
   match shape {
@@ -21,4 +21,18 @@ fn bound(items: [Int], shape: Shape, is_late: fn(Int) -> Bool) -> Int {
   match shape {
     :sorted => items.find_where(is_late) else items.size
   }
+}
+
+pub fn equal_ranges(items: [Int], target: Int) -> List<Span> {
+  var spans = List<Span>()
+  for i, item in items {
+    if item != target { continue }
+    if edit spans.last() is some(span) and span.end == i {
+      span.end += 1
+    } else {
+      spans.push(Span { start: i, end: i + 1 })
+    }
+  }
+
+  spans
 }
