@@ -64,6 +64,22 @@ pub fn equal_ranges<T: Copy, E>(
   if run.equal_range(at, before, target) is some(span) { [span] } else { [] }
 }
 
+// Returns the position of the item with the least `distance(item, target)`, and the first if
+// several tie. It's none only if there are no items. See `shapesearch.nearest` for what a distance
+// must do.
+pub fn nearest<T: Copy, D: Ordered, E>(
+  size: Count,
+  at: fn(Int) -> T fails E,
+  shape: Shape,
+  target: T,
+  before: pure fn(T, T) -> Bool,
+  distance: pure fn(T, T) -> D,
+  hint: Int? = none,
+) -> Int? fails Contradiction | E {
+  var run = whole<T>(size, shape, hint)
+  run.nearest(at, before, target, (a, b) => distance(a, target) < distance(b, target))?.position
+}
+
 fn whole<T>(size: Count, shape: Shape, hint: Int?) -> Run<T> {
   match shape {
     :sorted => Run { start: 0, end: size, hint }

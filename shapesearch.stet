@@ -65,3 +65,18 @@ pub fn equal_ranges<T>(
 ) -> List<Span> fails Contradiction {
   indexed.equal_ranges<read T>(items.size, i => items[i], shape, target, before, hint)
 }
+
+// Returns the position of the item with the least `distance(item, target)`, and the first if
+// several tie. It's none only if there are no items. The distance has to agree with `before`: it's
+// the same for equal items, and never shrinks as an item gets further from the target on either
+// side.
+pub fn nearest<T, D: Ordered>(
+  items: [T],
+  shape: Shape,
+  target: T,
+  before: pure fn(T, T) -> Bool,
+  distance: pure fn(T, T) -> D,
+  hint: Int? = none,
+) -> Int? fails Contradiction {
+  indexed.nearest<read T, D>(items.size, i => items[i], shape, target, before, distance, hint)
+}

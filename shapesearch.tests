@@ -12,6 +12,16 @@ test "equal items are found from the first to the last" {
   expect equal_ranges([1, 3, 3, 8], :sorted, 4, ascending).is_empty()
 }
 
+test "the nearest item is the first of those that tie" {
+  expect nearest([1, 3, 3, 7], :sorted, 5, ascending, (a, b) => (a - b).abs()) == 1
+  expect nearest([1, 3, 3, 7], :sorted, 6, ascending, (a, b) => (a - b).abs()) == 3
+  expect nearest(List<Int>(), :sorted, 6, ascending, (a, b) => (a - b).abs()) is none
+}
+
+test "unequal items tie if rounding makes them equally far" {
+  expect nearest([1.0, 2.0, 3.0], :sorted, 1e30, ascending, (a, b) => (a - b).abs()) == 0
+}
+
 unique type Ticket { holder: Text }
 
 test "items needn't be copyable, and the comparator says which are equal" {

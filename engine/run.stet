@@ -72,3 +72,20 @@ pub fn Run.equal_range<T: Copy, E>(
   start = try @find(at, before, target)
   Span { start, end: @seek(at, before, item => not before(target, item)) }
 }
+
+// Returns the first of the run's items that no other is nearer than, or none if the run is empty.
+pub fn Run.nearest<T: Copy, E>(
+  edit self,
+  at: fn(Int) -> T fails E,
+  before: pure fn(T, T) -> Bool,
+  target: T,
+  is_nearer: pure fn(T, T) -> Bool,
+) -> Probe<T>? fails Contradiction | E {
+  _ = @seek(at, before, item => before(item, target))
+  below = copy @behind.last() else return @ahead.last()
+  if @ahead.last() is some(above) and is_nearer(above.item, below.item) { return above }
+
+  // Earlier items may be just as near, even unequal ones, and a scan would meet those first.
+  _ = @seek(at, before, item => before(item, target) and is_nearer(below.item, item))
+  @ahead.last()
+}

@@ -4,7 +4,7 @@ import shapesearch { Contradiction, Shape, Span, ascending }
 import ../indexed
 import ./scan
 
-type Search = lower_bound | upper_bound | find | equal_ranges
+type Search = lower_bound | upper_bound | find | equal_ranges | nearest | roughly_nearest
 data Question { search: Search, shape: Shape, target: Int, hint: Int? }
 
 // Every answer is given as a list of numbers, so that one check serves for all the searches.
@@ -15,6 +15,9 @@ fn searched(size: Int, at: fn(Int) -> Int, question: Question) -> List<Int> fail
     :upper_bound => [indexed.upper_bound(size, at, shape, target, ascending, hint)]
     :find => listed(indexed.find(size, at, shape, target, ascending, hint))
     :equal_ranges => ends(indexed.equal_ranges(size, at, shape, target, ascending, hint))
+    :nearest => listed(indexed.nearest(size, at, shape, target, ascending, scan.apart, hint))
+    :roughly_nearest =>
+      listed(indexed.nearest(size, at, shape, target, ascending, scan.roughly_apart, hint))
   }
 }
 
@@ -25,6 +28,8 @@ fn scanned(items: [Int], question: Question) -> List<Int> {
     :upper_bound => [scan.upper_bound(items, shape, target)]
     :find => listed(items.find(target))
     :equal_ranges => ends(scan.equal_ranges(items, target))
+    :nearest => listed(scan.nearest(items, target, scan.apart))
+    :roughly_nearest => listed(scan.nearest(items, target, scan.roughly_apart))
   }
 }
 

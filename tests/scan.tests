@@ -36,3 +36,15 @@ pub fn equal_ranges(items: [Int], target: Int) -> List<Span> {
 
   spans
 }
+
+pub fn nearest(items: [Int], target: Int, distance: fn(Int, Int) -> Int) -> Int? {
+  least = try items.map(item => distance(item, target)).min()
+  items.find_where(item => distance(item, target) == least)
+}
+
+pub fn apart(item: Int, target: Int) -> Int { (item - target).abs() }
+
+// A lopsided distance, by which unequal items often tie.
+pub fn roughly_apart(item: Int, target: Int) -> Int {
+  if item < target { (target - item) / 4 } else { (item - target) / 3 }
+}
