@@ -6,7 +6,8 @@
 pub module
 
 import ./engine/gap { Gap }
-import ./engine/run { Run }
+import ./engine/layout { survey }
+import ./engine/seam { find_seam }
 import ./engine/shapes
 
 pub type Shape = shapes.Shape
@@ -47,8 +48,8 @@ pub fn find<T: Copy, E>(
   before: pure fn(T, T) -> Bool,
   hint: Int? = none,
 ) -> Int? fails Contradiction | E {
-  var run = whole<T>(size, shape, hint)
-  run.find(at, before, target)
+  var layout = survey(size, at, shape, before, hint)
+  layout.find(at, before, target)
 }
 
 // Returns each unbroken range of items that equal the target, in order.
@@ -60,8 +61,8 @@ pub fn equal_ranges<T: Copy, E>(
   before: pure fn(T, T) -> Bool,
   hint: Int? = none,
 ) -> List<Span> fails Contradiction | E {
-  var run = whole<T>(size, shape, hint)
-  if run.equal_range(at, before, target) is some(span) { [span] } else { [] }
+  var layout = survey(size, at, shape, before, hint)
+  layout.equal_ranges(at, before, target)
 }
 
 // Returns the position of the item with the least `distance(item, target)`, and the first if
@@ -76,14 +77,19 @@ pub fn nearest<T: Copy, D: Ordered, E>(
   distance: pure fn(T, T) -> D,
   hint: Int? = none,
 ) -> Int? fails Contradiction | E {
-  var run = whole<T>(size, shape, hint)
-  run.nearest(at, before, target, (a, b) => distance(a, target) < distance(b, target))?.position
+  var layout = survey(size, at, shape, before, hint)
+  layout.nearest(at, before, target, (a, b) => distance(a, target) < distance(b, target))?.position
 }
 
-fn whole<T>(size: Count, shape: Shape, hint: Int?) -> Run<T> {
-  match shape {
-    :sorted => Run { start: 0, end: size, hint }
-  }
+// Returns where a rotated list's smallest items start. See `shapesearch.seam`.
+pub fn seam<T: Copy, E>(
+  size: Count,
+  at: fn(Int) -> T fails E,
+  before: pure fn(T, T) -> Bool,
+  hint: Int? = none,
+) -> Int fails Contradiction | E {
+  position = find_seam(size, at, before, hint).position
+  if position == size { 0 } else { position }
 }
 
 fn bound<T: Copy, E>(
@@ -94,11 +100,13 @@ fn bound<T: Copy, E>(
   is_early: pure fn(T) -> Bool,
   hint: Int?,
 ) -> Int fails Contradiction | E {
-  match shape {
-    :sorted => {
-      var gap = Gap<T> { low: 0, high: size }
-      while gap.low < gap.high { _ = gap.narrow(at, before, is_early, hint) }
-      gap.low
-    }
+  if shape is not :sorted {
+    var layout = survey(size, at, shape, before, hint)
+    return layout.bound(at, before, is_early)
   }
+
+  // One pass over a sorted list has no use for its earlier probes, so this allocates nothing.
+  var gap = Gap<T> { low: 0, high: size }
+  while gap.low < gap.high { _ = gap.narrow(at, before, is_early, hint, landmarks: []) }
+  gap.low
 }

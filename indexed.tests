@@ -16,3 +16,10 @@ fn unreadable(position: Int) -> Int { fail Unreadable { position } }
 test "the indexing function's failure reaches the caller" {
   expect lower_bound(9, unreadable, :sorted, 1, ascending) fails Unreadable { position: 4 }
 }
+
+test "the largest rotated list doesn't overflow" {
+  start = each(1, largest / 2, largest - 1)
+  expect seam(largest, i => if i < start { 2 } else { 1 }, ascending) == start
+  expect seam(largest, i => Int(not largest - (1 << 55) <= i < largest - 1), ascending)
+    == largest - (1 << 55)
+}

@@ -22,7 +22,8 @@ pub fn ascending<T: Ordered>(a: T, b: T) -> Bool { a < b }
 // The opposite order, for a list that's sorted from largest to smallest.
 pub fn descending<T: Ordered>(a: T, b: T) -> Bool { b < a }
 
-// Returns where to insert the target so that it comes before any equal items.
+// Returns where to insert the target so that it comes before any equal items. In a rotated list,
+// order is counted from the seam.
 pub fn lower_bound<T>(
   items: [T],
   shape: Shape,
@@ -55,7 +56,8 @@ pub fn find<T>(
   indexed.find<read T>(items.size, i => items[i], shape, target, before, hint)
 }
 
-// Returns each unbroken range of items that equal the target, in order.
+// Returns each unbroken range of items that equal the target, in order. A sorted list has at most
+// one, and a list of another shape at most two.
 pub fn equal_ranges<T>(
   items: [T],
   shape: Shape,
@@ -79,4 +81,11 @@ pub fn nearest<T, D: Ordered>(
   hint: Int? = none,
 ) -> Int? fails Contradiction {
   indexed.nearest<read T, D>(items.size, i => items[i], shape, target, before, distance, hint)
+}
+
+// Returns where a rotated list's smallest items start: the position of the one item that's less
+// than the item before it, or 0 if the list is sorted.
+pub fn seam<T>(items: [T], before: pure fn(T, T) -> Bool, hint: Int? = none) -> Int
+    fails Contradiction {
+  indexed.seam<read T>(items.size, i => items[i], before, hint)
 }

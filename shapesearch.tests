@@ -22,6 +22,25 @@ test "unequal items tie if rounding makes them equally far" {
   expect nearest([1.0, 2.0, 3.0], :sorted, 1e30, ascending, (a, b) => (a - b).abs()) == 0
 }
 
+test "a rotated list is searched on both sides of its seam" {
+  ring = [5, 7, 9, 1, 3, 5]
+  expect seam(ring, ascending) == 3
+  expect lower_bound(ring, :rotated, 2, ascending) == 4
+  expect lower_bound(ring, :rotated, 10, ascending) == 3
+  expect find(ring, :rotated, 5, ascending) == 0
+  expect equal_ranges(ring, :rotated, 5, ascending)
+    == [Span { start: 0, end: 1 }, Span { start: 5, end: 6 }]
+}
+
+test "the seam is found wherever one odd item hides among equal ones" {
+  var items = List.filled(100, 1)
+  odd = each(1..99)
+  items[odd] = 0
+  expect seam(items, ascending) == odd
+  items[odd] = 2
+  expect seam(items, ascending) == odd + 1
+}
+
 unique type Ticket { holder: Text }
 
 test "items needn't be copyable, and the comparator says which are equal" {

@@ -10,28 +10,32 @@ pub data Probe<T> { position: Int, item: T }
 pub data Gap<T> { low: Int, high: Int, below: T? = none, above: T? = none }
 
 // Reads one item of the gap, and drops it along with the side that it rules out. A gap that's
-// narrowed to nothing stands at the first position whose item `is_early` refuses.
+// narrowed to nothing stands at the first position whose item `is_early` refuses. See Run for
+// `landmarks`.
 pub inline fn Gap.narrow<T: Copy, E>(
   edit self,
   at: fn(Int) -> T fails E,
   before: pure fn(T, T) -> Bool,
   is_early: pure fn(T) -> Bool,
   hint: Int?,
+  landmarks: [Int],
 ) -> Probe<T> fails Contradiction | E {
+  from at
+
   position = next_position(@low, @high, hint)
   item = at(position)
 
   // Early items come before the others, so an item can only be out of order with its own side.
   if is_early(item) {
     if @below is some(below) and before(item, below) {
-      fail Contradiction { positions: [@low - 1, position] }
+      fail out_of_order(@low - 1, position, landmarks)
     }
 
     @low = position + 1
     @below = item
   } else {
     if @above is some(above) and before(above, item) {
-      fail Contradiction { positions: [position, @high] }
+      fail out_of_order(position, @high, landmarks)
     }
 
     @high = position
@@ -39,6 +43,14 @@ pub inline fn Gap.narrow<T: Copy, E>(
   }
 
   Probe { position, item }
+}
+
+fn out_of_order(earlier: Int, later: Int, landmarks: [Int]) -> Contradiction {
+  var positions = copy landmarks
+  positions.extend([earlier, later])
+  positions.sort()
+  positions.dedup()
+  Contradiction { positions }
 }
 
 // Chooses which position of a gap to read. With no hint, that's the middle. Otherwise it's the

@@ -8,12 +8,25 @@ import ./shapes { Contradiction, Span }
 
 // The run covers the positions from `start` up to `end`. Its probes are in two stacks, whose tops
 // meet at the latest answer: `behind` has those before it, and `ahead` has the rest.
+//
+// Only in a sorted list are two items enough to contradict the shape. In others, `landmarks` has
+// the positions whose items show that this stretch has to be in order, and a report includes them.
 pub data Run<T> {
   start: Int,
   end: Int,
   hint: Int?,
   behind: List<Probe<T>> = [],
   ahead: List<Probe<T>> = [],
+  landmarks: List<Int> = [],
+}
+
+// Where a list first falls, or its size if it never does, and the probes on each side of that, in
+// the order of a Run's stacks.
+pub data Turn<T> {
+  position: Int,
+  behind: List<Probe<T>> = [],
+  ahead: List<Probe<T>> = [],
+  landmarks: List<Int> = [],
 }
 
 // Returns the first position whose item `is_early` refuses, or the run's end. The items on both
@@ -40,7 +53,7 @@ pub fn Run.seek<T: Copy, E>(
   }
 
   while gap.low < gap.high {
-    probe = gap.narrow(at, before, is_early, @hint)
+    probe = gap.narrow(at, before, is_early, @hint, @landmarks)
     if probe.position < gap.low { @behind.push(probe) } else { @ahead.push(probe) }
   }
 

@@ -2,7 +2,8 @@
 
 // What the caller knows about the order of a list. Every shape allows equal neighbors.
 // - `:sorted`: the items never fall.
-pub type Shape = sorted
+// - `:rotated`: a sorted list, with any number of its first items moved to its end.
+pub type Shape = sorted | rotated
 
 // The positions from `start` up to, but not including, `end`.
 pub data Span { start: Int, end: Int }

@@ -32,3 +32,31 @@ test "galloping reads two items for each bit of the hint's error" (pick: Size40,
   expect found == target
   expect reads <= 2 * bits(Int(error).abs()) + 2
 }
+
+test "the seam among distinct items costs one bisection and the two ends" (
+  size: Size40,
+  pick: Size40,
+) {
+  var reads = 0
+  seam = pick % size
+  expect indexed.seam(size, i => counted((i - seam).floor_mod(size), edit reads), ascending) == seam
+  expect reads <= bits(size) + 2
+}
+
+test "a right hint finds the seam in four reads" {
+  var reads = 0
+  size = 1 << 40
+  expect indexed.seam(size, i => counted((i - 999).floor_mod(size), edit reads), ascending, 999)
+    == 999
+  expect reads == 4
+}
+
+test "equal ends cost little if a thousandth of the items differ" (pick: Size40) {
+  var reads = 0
+  size = 1000 << 32
+  start = 1 + pick
+  found =
+    indexed.seam(size, i => counted(Int(not start <= i < start + (1 << 32)), edit reads), ascending)
+  expect found == start
+  expect reads <= 2000 + bits(size)
+}

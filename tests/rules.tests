@@ -1,10 +1,10 @@
 // Holds every search to the rules in NOTES.md, on data of the right shape and of the wrong one.
 
-import shapesearch { Contradiction, Shape, Span, ascending }
+import shapesearch { Contradiction, Shape, Span, ascending, lower_bound, upper_bound }
 import ../indexed
 import ./scan
 
-type Search = lower_bound | upper_bound | find | equal_ranges | nearest | roughly_nearest
+type Search = lower_bound | upper_bound | find | equal_ranges | nearest | roughly_nearest | turn
 data Question { search: Search, shape: Shape, target: Int, hint: Int? }
 
 // Every answer is given as a list of numbers, so that one check serves for all the searches.
@@ -18,6 +18,10 @@ fn searched(size: Int, at: fn(Int) -> Int, question: Question) -> List<Int> fail
     :nearest => listed(indexed.nearest(size, at, shape, target, ascending, scan.apart, hint))
     :roughly_nearest =>
       listed(indexed.nearest(size, at, shape, target, ascending, scan.roughly_apart, hint))
+    :turn => match shape {
+      :sorted => []
+      :rotated => [indexed.seam(size, at, ascending, hint)]
+    }
   }
 }
 
@@ -30,6 +34,10 @@ fn scanned(items: [Int], question: Question) -> List<Int> {
     :equal_ranges => ends(scan.equal_ranges(items, target))
     :nearest => listed(scan.nearest(items, target, scan.apart))
     :roughly_nearest => listed(scan.nearest(items, target, scan.roughly_apart))
+    :turn => match shape {
+      :sorted => []
+      :rotated => [scan.seam(items)]
+    }
   }
 }
 
@@ -75,20 +83,22 @@ type Level = Int where 0 <= it <= 20
 type Width = Int where 1 <= it <= 12
 type Stretches = List<(Level, Width)> where it.size <= 24
 
-fn shaped(stretches: Stretches, shape: Shape) -> List<Int> {
+fn shaped(stretches: Stretches, shape: Shape, turn: u8) -> List<Int> {
   items = stretches.flat_map(((level, width)) => List<Int>.filled(width, level))
   match shape {
     :sorted => items.sorted()
+    :rotated => scan.rotated(items.sorted(), turn % (items.size + 1))
   }
 }
 
 test "the rules hold for longer lists" (
   stretches: Stretches,
   shape: Shape,
+  turn: u8,
   target: Level,
   hint: u8?,
 ) {
-  items = shaped(stretches, shape)
+  items = shaped(stretches, shape, turn)
   expect scan.has_shape(items, shape)
   for search in Search.all { check(items, Question { search, shape, target, hint }) }
 }
@@ -96,14 +106,29 @@ test "the rules hold for longer lists" (
 test "the rules hold when any one item is wrong" (
   stretches: Stretches,
   shape: Shape,
+  turn: u8,
   target: Level,
   hint: u8?,
   wrong: Level,
 ) {
-  items = shaped(stretches, shape)
+  items = shaped(stretches, shape, turn)
   for position in 0..items.size {
     var damaged = copy items
     damaged[position] = wrong
     for search in Search.all { check(damaged, Question { search, shape, target, hint }) }
+  }
+}
+
+test "inserting at either bound keeps the shape" (
+  stretches: Stretches,
+  shape: Shape,
+  turn: u8,
+  target: Level,
+) {
+  items = shaped(stretches, shape, turn)
+  lower = lower_bound(items, shape, target, ascending)
+  upper = upper_bound(items, shape, target, ascending)
+  for position in [lower, upper] {
+    expect scan.has_shape(items[..position] + [target] + items[position..], shape)
   }
 }

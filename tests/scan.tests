@@ -6,8 +6,21 @@ import shapesearch { Shape, Span }
 pub fn has_shape(items: [Int], shape: Shape) -> Bool {
   match shape {
     :sorted => items.is_sorted()
+    :rotated => rotated(items, seam(items)).is_sorted()
   }
 }
+
+pub fn rotated(items: [Int], start: Int) -> List<Int> { items[start..] + items[..start] }
+
+fn first_fall(items: [Int]) -> Int? {
+  for i in 1..items.size {
+    if items[i] < items[i - 1] { return i }
+  }
+
+  none
+}
+
+pub fn seam(items: [Int]) -> Int { first_fall(items) else 0 }
 
 pub fn lower_bound(items: [Int], shape: Shape, target: Int) -> Int {
   bound(items, shape, item => item >= target)
@@ -20,6 +33,11 @@ pub fn upper_bound(items: [Int], shape: Shape, target: Int) -> Int {
 fn bound(items: [Int], shape: Shape, is_late: fn(Int) -> Bool) -> Int {
   match shape {
     :sorted => items.find_where(is_late) else items.size
+    :rotated => {
+      start = seam(items)
+      rank = rotated(items, start).find_where(is_late) else return first_fall(items) else items.size
+      (start + rank) % items.size
+    }
   }
 }
 

@@ -1,0 +1,82 @@
+// Splits a list of any shape into two runs, and puts their answers together.
+
+import ./gap { Probe }
+import ./run { Run, Turn }
+import ./seam { find_seam }
+import ./shapes { Contradiction, Shape, Span }
+
+// The front run ends where the list first falls, so the back one is empty if it never does.
+pub type Layout<T> { shape: Shape, front: Run<T>, back: Run<T> }
+
+pub fn survey<T: Copy, E>(
+  size: Int,
+  at: fn(Int) -> T fails E,
+  shape: Shape,
+  before: pure fn(T, T) -> Bool,
+  hint: Int?,
+) -> Layout<T> fails Contradiction | E {
+  // The hint is about the target, and says nothing about the turn.
+  turn: Turn<T> = match shape {
+    :sorted => Turn { position: size }
+    :rotated => find_seam(size, at, before, none)
+  }
+
+  Turn { position, behind, ahead, landmarks } = take turn
+  Layout {
+    shape,
+    front: Run { start: 0, end: position, hint, behind, landmarks },
+    back: Run { start: position, end: size, hint, ahead, landmarks },
+  }
+}
+
+// Returns the insertion point that comes after the items that `is_early` accepts.
+pub fn Layout.bound<T: Copy, E>(
+  edit self,
+  at: fn(Int) -> T fails E,
+  before: pure fn(T, T) -> Bool,
+  is_early: pure fn(T) -> Bool,
+) -> Int fails Contradiction | E {
+  // A rotated list's smallest items are at the back. Its last item has been read already, so it
+  // takes no reads to pass over them.
+  if @shape is :rotated {
+    position = @back.seek(at, before, is_early)
+    if position < @back.end { return position }
+  }
+
+  @front.seek(at, before, is_early)
+}
+
+pub fn Layout.find<T: Copy, E>(
+  edit self,
+  at: fn(Int) -> T fails E,
+  before: pure fn(T, T) -> Bool,
+  target: T,
+) -> Int? fails Contradiction | E {
+  @front.find(at, before, target) else @back.find(at, before, target)
+}
+
+// The items on the two sides of the turn differ, so the runs' ranges never touch.
+pub fn Layout.equal_ranges<T: Copy, E>(
+  edit self,
+  at: fn(Int) -> T fails E,
+  before: pure fn(T, T) -> Bool,
+  target: T,
+) -> List<Span> fails Contradiction | E {
+  var spans = List<Span>()
+  if @front.equal_range(at, before, target) is some(span) { spans.push(span) }
+  if @back.equal_range(at, before, target) is some(span) { spans.push(span) }
+  spans
+}
+
+pub fn Layout.nearest<T: Copy, E>(
+  edit self,
+  at: fn(Int) -> T fails E,
+  before: pure fn(T, T) -> Bool,
+  target: T,
+  is_nearer: pure fn(T, T) -> Bool,
+) -> Probe<T>? fails Contradiction | E {
+  // The front run is only empty if the list is.
+  front = try @front.nearest(at, before, target, is_nearer)
+  back = @back.nearest(at, before, target, is_nearer) else return front
+  if is_nearer(back.item, front.item) { back } else { front }
+}
