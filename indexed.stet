@@ -7,6 +7,7 @@ pub module
 
 import ./engine/gap { Gap }
 import ./engine/layout { survey }
+import ./engine/peak { find_summit }
 import ./engine/seam { find_seam }
 import ./engine/shapes
 
@@ -90,6 +91,16 @@ pub fn seam<T: Copy, E>(
 ) -> Int fails Contradiction | E {
   position = find_seam(size, at, before, hint).position
   if position == size { 0 } else { position }
+}
+
+// Returns the first position of a peaked list's largest item, or none if there are no items.
+pub fn peak<T: Copy, E>(
+  size: Count,
+  at: fn(Int) -> T fails E,
+  before: pure fn(T, T) -> Bool,
+  hint: Int? = none,
+) -> Int? fails Contradiction | E {
+  find_summit(size, at, before, hint)?.first
 }
 
 fn bound<T: Copy, E>(

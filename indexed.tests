@@ -23,3 +23,9 @@ test "the largest rotated list doesn't overflow" {
   expect seam(largest, i => Int(not largest - (1 << 55) <= i < largest - 1), ascending)
     == largest - (1 << 55)
 }
+
+test "the largest peaked list doesn't overflow" {
+  top = each(0, largest / 2, largest - 1)
+  hint: Int? = each(none, Int.min_value(), largest)
+  expect peak(largest, i => -(i - top).abs(), ascending, hint) == top
+}

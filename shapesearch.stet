@@ -23,7 +23,7 @@ pub fn ascending<T: Ordered>(a: T, b: T) -> Bool { a < b }
 pub fn descending<T: Ordered>(a: T, b: T) -> Bool { b < a }
 
 // Returns where to insert the target so that it comes before any equal items. In a rotated list,
-// order is counted from the seam.
+// order is counted from the seam. In a peaked one, the position is on the way up.
 pub fn lower_bound<T>(
   items: [T],
   shape: Shape,
@@ -88,4 +88,11 @@ pub fn nearest<T, D: Ordered>(
 pub fn seam<T>(items: [T], before: pure fn(T, T) -> Bool, hint: Int? = none) -> Int
     fails Contradiction {
   indexed.seam<read T>(items.size, i => items[i], before, hint)
+}
+
+// Returns the first position of a peaked list's largest item, or none if there are no items. With
+// `descending`, it finds the bottom of a valley.
+pub fn peak<T>(items: [T], before: pure fn(T, T) -> Bool, hint: Int? = none) -> Int?
+    fails Contradiction {
+  indexed.peak<read T>(items.size, i => items[i], before, hint)
 }

@@ -41,6 +41,29 @@ test "the seam is found wherever one odd item hides among equal ones" {
   expect seam(items, ascending) == odd + 1
 }
 
+test "a peaked list is searched on both sides of its top" {
+  hill = [1, 4, 9, 9, 6, 4, 4, 0]
+  expect peak(hill, ascending) == 2
+  expect upper_bound(hill, :peaked, 9, ascending) == 4
+  expect find(hill, :peaked, 6, ascending) == 4
+  expect equal_ranges(hill, :peaked, 4, ascending)
+    == [Span { start: 1, end: 2 }, Span { start: 5, end: 7 }]
+
+  expect peak([5, 2, 2, 8], descending) == 1
+}
+
+test "the top is found wherever it hides among equal items" {
+  var items = List.filled(100, 1)
+  top = each(0..100)
+  items[top] = 2
+  expect peak(items, ascending) == top
+  for hint in 0..100 { expect peak(items, ascending, hint) == top }
+}
+
+test "a dip contradicts a hill" {
+  expect peak([0, 2, 3, 1, 5, 4, 3, 2], ascending) fails Contradiction { positions: [2, 3, 4] }
+}
+
 unique type Ticket { holder: Text }
 
 test "items needn't be copyable, and the comparator says which are equal" {

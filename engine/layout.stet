@@ -1,6 +1,7 @@
 // Splits a list of any shape into two runs, and puts their answers together.
 
 import ./gap { Probe }
+import ./peak { find_summit }
 import ./run { Run, Turn }
 import ./seam { find_seam }
 import ./shapes { Contradiction, Shape, Span }
@@ -19,6 +20,7 @@ pub fn survey<T: Copy, E>(
   turn: Turn<T> = match shape {
     :sorted => Turn { position: size }
     :rotated => find_seam(size, at, before, none)
+    :peaked => find_summit(size, at, before, none)?.into_turn() else Turn { position: size }
   }
 
   Turn { position, behind, ahead, landmarks } = take turn
@@ -29,7 +31,13 @@ pub fn survey<T: Copy, E>(
   }
 }
 
-// Returns the insertion point that comes after the items that `is_early` accepts.
+// A hill's back run is sorted too, but in the opposite order.
+fn in_back_order<T>(shape: Shape, before: pure fn(T, T) -> Bool, a: T, b: T) -> Bool {
+  if shape is :peaked { before(b, a) } else { before(a, b) }
+}
+
+// Returns the insertion point that comes after the items that `is_early` accepts. On a hill, that's
+// on the way up.
 pub fn Layout.bound<T: Copy, E>(
   edit self,
   at: fn(Int) -> T fails E,
@@ -52,7 +60,8 @@ pub fn Layout.find<T: Copy, E>(
   before: pure fn(T, T) -> Bool,
   target: T,
 ) -> Int? fails Contradiction | E {
-  @front.find(at, before, target) else @back.find(at, before, target)
+  @front.find(at, before, target)
+    else @back.find(at, (a, b) => in_back_order(@shape, before, a, b), target)
 }
 
 // The items on the two sides of the turn differ, so the runs' ranges never touch.
@@ -64,7 +73,10 @@ pub fn Layout.equal_ranges<T: Copy, E>(
 ) -> List<Span> fails Contradiction | E {
   var spans = List<Span>()
   if @front.equal_range(at, before, target) is some(span) { spans.push(span) }
-  if @back.equal_range(at, before, target) is some(span) { spans.push(span) }
+  if @back.equal_range(at, (a, b) => in_back_order(@shape, before, a, b), target) is some(span) {
+    spans.push(span)
+  }
+
   spans
 }
 
@@ -77,6 +89,7 @@ pub fn Layout.nearest<T: Copy, E>(
 ) -> Probe<T>? fails Contradiction | E {
   // The front run is only empty if the list is.
   front = try @front.nearest(at, before, target, is_nearer)
-  back = @back.nearest(at, before, target, is_nearer) else return front
+  back = @back.nearest(at, (a, b) => in_back_order(@shape, before, a, b), target, is_nearer)
+    else return front
   if is_nearer(back.item, front.item) { back } else { front }
 }

@@ -3,7 +3,8 @@
 // What the caller knows about the order of a list. Every shape allows equal neighbors.
 // - `:sorted`: the items never fall.
 // - `:rotated`: a sorted list, with any number of its first items moved to its end.
-pub type Shape = sorted | rotated
+// - `:peaked`: the items rise to a top and then fall. Either side may be empty.
+pub type Shape = sorted | rotated | peaked
 
 // The positions from `start` up to, but not including, `end`.
 pub data Span { start: Int, end: Int }

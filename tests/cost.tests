@@ -60,3 +60,40 @@ test "equal ends cost little if a thousandth of the items differ" (pick: Size40)
   expect found == start
   expect reads <= 2000 + bits(size)
 }
+
+// Its two sides have the same slope, so items on opposite sides often tie.
+fn hill(top: Int, position: Int) -> Int { -(position - top).abs() }
+
+test "a top with no equal neighbors costs two reads for each bit" (size: Size40, pick: Size40) {
+  expect reads_to_top(size, pick % size, none) <= 2 * bits(size)
+}
+
+test "a hinted top costs four reads for each bit of the hint's error" (pick: Size40, error: i32) {
+  top = pick + (1 << 32)
+  expect reads_to_top(1 << 50, top, top + error) <= 4 * bits(Int(error).abs()) + 3
+}
+
+test "a long flat costs little if a thousandth of the items rise above it" (pick: Size40) {
+  var reads = 0
+  size = 1000 << 32
+  top = pick + (1 << 32)
+  expect indexed.peak(size, i => counted(max(hill(top, i), -(1 << 31)), edit reads), ascending)
+    == top
+  expect reads <= 2000 + 2 * bits(size)
+}
+
+test "those costs hold for every top and hint of a small hill" {
+  size = each(1..=70)
+  for top in 0..size {
+    expect reads_to_top(size, top, none) <= 2 * bits(size)
+    for hint in 0..size {
+      expect reads_to_top(size, top, hint) <= 4 * bits((hint - top).abs()) + 3
+    }
+  }
+}
+
+fn reads_to_top(size: Int, top: Int, hint: Int?) -> Int {
+  var reads = 0
+  expect indexed.peak(size, i => counted(hill(top, i), edit reads), ascending, hint) == top
+  reads
+}

@@ -21,6 +21,7 @@ fn searched(size: Int, at: fn(Int) -> Int, question: Question) -> List<Int> fail
     :turn => match shape {
       :sorted => []
       :rotated => [indexed.seam(size, at, ascending, hint)]
+      :peaked => listed(indexed.peak(size, at, ascending, hint))
     }
   }
 }
@@ -37,6 +38,7 @@ fn scanned(items: [Int], question: Question) -> List<Int> {
     :turn => match shape {
       :sorted => []
       :rotated => [scan.seam(items)]
+      :peaked => listed(scan.peak(items))
     }
   }
 }
@@ -88,6 +90,10 @@ fn shaped(stretches: Stretches, shape: Shape, turn: u8) -> List<Int> {
   match shape {
     :sorted => items.sorted()
     :rotated => scan.rotated(items.sorted(), turn % (items.size + 1))
+    :peaked => {
+      split = turn % (items.size + 1)
+      items[..split].sorted() + items[split..].sorted().reversed()
+    }
   }
 }
 

@@ -7,6 +7,7 @@ pub fn has_shape(items: [Int], shape: Shape) -> Bool {
   match shape {
     :sorted => items.is_sorted()
     :rotated => rotated(items, seam(items)).is_sorted()
+    :peaked => items[rising_part(items).size..].reversed().is_sorted()
   }
 }
 
@@ -21,6 +22,10 @@ fn first_fall(items: [Int]) -> Int? {
 }
 
 pub fn seam(items: [Int]) -> Int { first_fall(items) else 0 }
+
+fn rising_part(items: [Int]) -> [Int] { items[..first_fall(items) else items.size] }
+
+pub fn peak(items: [Int]) -> Int? { items.find(try items.max()) }
 
 pub fn lower_bound(items: [Int], shape: Shape, target: Int) -> Int {
   bound(items, shape, item => item >= target)
@@ -38,6 +43,7 @@ fn bound(items: [Int], shape: Shape, is_late: fn(Int) -> Bool) -> Int {
       rank = rotated(items, start).find_where(is_late) else return first_fall(items) else items.size
       (start + rank) % items.size
     }
+    :peaked => rising_part(items).find_where(is_late) else rising_part(items).size
   }
 }
 
