@@ -6,7 +6,7 @@
 pub module
 
 import ./engine/gap { Gap }
-import ./engine/layout { survey }
+import ./engine/layout { Layout, survey }
 import ./engine/peak { find_summit }
 import ./engine/seam { find_seam }
 import ./engine/shapes
@@ -14,6 +14,7 @@ import ./engine/shapes
 pub type Shape = shapes.Shape
 pub type Span = shapes.Span
 pub type Contradiction = shapes.Contradiction
+pub type UnsortedTargets = shapes.UnsortedTargets
 pub type Count = Int where it >= 0
 
 // Returns where to insert the target so that it comes before any equal items.
@@ -101,6 +102,95 @@ pub fn peak<T: Copy, E>(
   hint: Int? = none,
 ) -> Int? fails Contradiction | E {
   find_summit(size, at, before, hint)?.first
+}
+
+// Batches: each of these answers the search of the same name for every target, and reads no item
+// twice in the whole batch. The targets have to be sorted by `before`, whatever the shape.
+
+pub fn lower_bound_each<T: Copy, E>(
+  size: Count,
+  at: fn(Int) -> T fails E,
+  shape: Shape,
+  targets: [T],
+  before: pure fn(T, T) -> Bool,
+  hint: Int? = none,
+) -> List<Int> fails Contradiction | UnsortedTargets | E {
+  var layout = start_batch(size, at, shape, targets, before, hint)
+  targets.map(target => layout.bound(at, before, item => before(item, target)))
+}
+
+pub fn upper_bound_each<T: Copy, E>(
+  size: Count,
+  at: fn(Int) -> T fails E,
+  shape: Shape,
+  targets: [T],
+  before: pure fn(T, T) -> Bool,
+  hint: Int? = none,
+) -> List<Int> fails Contradiction | UnsortedTargets | E {
+  var layout = start_batch(size, at, shape, targets, before, hint)
+  targets.map(target => layout.bound(at, before, item => not before(target, item)))
+}
+
+pub fn find_each<T: Copy, E>(
+  size: Count,
+  at: fn(Int) -> T fails E,
+  shape: Shape,
+  targets: [T],
+  before: pure fn(T, T) -> Bool,
+  hint: Int? = none,
+) -> List<Int?> fails Contradiction | UnsortedTargets | E {
+  var layout = start_batch(size, at, shape, targets, before, hint)
+  targets.map(target => layout.find(at, before, target))
+}
+
+pub fn equal_ranges_each<T: Copy, E>(
+  size: Count,
+  at: fn(Int) -> T fails E,
+  shape: Shape,
+  targets: [T],
+  before: pure fn(T, T) -> Bool,
+  hint: Int? = none,
+) -> List<List<Span>> fails Contradiction | UnsortedTargets | E {
+  var layout = start_batch(size, at, shape, targets, before, hint)
+  targets.map(target => layout.equal_ranges(at, before, target))
+}
+
+pub fn nearest_each<T: Copy, D: Ordered, E>(
+  size: Count,
+  at: fn(Int) -> T fails E,
+  shape: Shape,
+  targets: [T],
+  before: pure fn(T, T) -> Bool,
+  distance: pure fn(T, T) -> D,
+  hint: Int? = none,
+) -> List<Int?> fails Contradiction | UnsortedTargets | E {
+  var layout = start_batch(size, at, shape, targets, before, hint)
+  targets.map(target => {
+    layout.nearest(
+      at,
+      before,
+      target,
+      (a, b) => distance(a, target) < distance(b, target),
+    )?.position
+  })
+}
+
+fn start_batch<T: Copy, E>(
+  size: Count,
+  at: fn(Int) -> T fails E,
+  shape: Shape,
+  targets: [T],
+  before: pure fn(T, T) -> Bool,
+  hint: Int?,
+) -> Layout<T> fails Contradiction | UnsortedTargets | E {
+  from at
+
+  // Out of order, each target could have to walk back over all the probes of those before it.
+  for position in 1..targets.size {
+    if before(targets[position], targets[position - 1]) { fail UnsortedTargets { position } }
+  }
+
+  survey(size, at, shape, before, hint)
 }
 
 fn bound<T: Copy, E>(

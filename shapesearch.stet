@@ -15,6 +15,7 @@ import ./indexed
 pub type Shape = shapes.Shape
 pub type Span = shapes.Span
 pub type Contradiction = shapes.Contradiction
+pub type UnsortedTargets = shapes.UnsortedTargets
 
 // The usual order, to pass as `before`.
 pub fn ascending<T: Ordered>(a: T, b: T) -> Bool { a < b }
@@ -96,3 +97,89 @@ pub fn peak<T>(items: [T], before: pure fn(T, T) -> Bool, hint: Int? = none) -> 
     fails Contradiction {
   indexed.peak<read T>(items.size, i => items[i], before, hint)
 }
+
+// Batches: each of these answers the search of the same name for every target. The targets have to
+// be sorted by `before`, whatever the shape. They share their reads, so m targets in n items cost
+// about m * log2(n / m) of them, and a seam or a top is only found once.
+
+pub fn lower_bound_each<T>(
+  items: [T],
+  shape: Shape,
+  targets: [T],
+  before: pure fn(T, T) -> Bool,
+  hint: Int? = none,
+) -> List<Int> fails Contradiction | UnsortedTargets {
+  indexed.lower_bound_each<read T>(
+    items.size,
+    i => items[i],
+    shape,
+    borrowed(targets),
+    before,
+    hint,
+  )
+}
+
+pub fn upper_bound_each<T>(
+  items: [T],
+  shape: Shape,
+  targets: [T],
+  before: pure fn(T, T) -> Bool,
+  hint: Int? = none,
+) -> List<Int> fails Contradiction | UnsortedTargets {
+  indexed.upper_bound_each<read T>(
+    items.size,
+    i => items[i],
+    shape,
+    borrowed(targets),
+    before,
+    hint,
+  )
+}
+
+pub fn find_each<T>(
+  items: [T],
+  shape: Shape,
+  targets: [T],
+  before: pure fn(T, T) -> Bool,
+  hint: Int? = none,
+) -> List<Int?> fails Contradiction | UnsortedTargets {
+  indexed.find_each<read T>(items.size, i => items[i], shape, borrowed(targets), before, hint)
+}
+
+pub fn equal_ranges_each<T>(
+  items: [T],
+  shape: Shape,
+  targets: [T],
+  before: pure fn(T, T) -> Bool,
+  hint: Int? = none,
+) -> List<List<Span>> fails Contradiction | UnsortedTargets {
+  indexed.equal_ranges_each<read T>(
+    items.size,
+    i => items[i],
+    shape,
+    borrowed(targets),
+    before,
+    hint,
+  )
+}
+
+pub fn nearest_each<T, D: Ordered>(
+  items: [T],
+  shape: Shape,
+  targets: [T],
+  before: pure fn(T, T) -> Bool,
+  distance: pure fn(T, T) -> D,
+  hint: Int? = none,
+) -> List<Int?> fails Contradiction | UnsortedTargets {
+  indexed.nearest_each<read T, D>(
+    items.size,
+    i => items[i],
+    shape,
+    borrowed(targets),
+    before,
+    distance,
+    hint,
+  )
+}
+
+fn borrowed<T>(items: [T]) -> List<read T> { List<read T>.filled_by(items.size, i => items[i]) }

@@ -64,6 +64,22 @@ test "a dip contradicts a hill" {
   expect peak([0, 2, 3, 1, 5, 4, 3, 2], ascending) fails Contradiction { positions: [2, 3, 4] }
 }
 
+test "a batch answers each of its targets" {
+  items = [1, 3, 3, 8]
+  expect lower_bound_each(items, :sorted, [0, 3, 3, 9], ascending) == [0, 1, 1, 4]
+  expect upper_bound_each(items, :sorted, [0, 3, 3, 9], ascending) == [0, 3, 3, 4]
+  expect find_each(items, :sorted, [2, 8], ascending) == [none, some(3)]
+  expect equal_ranges_each(items, :sorted, [3], ascending)[0] == [Span { start: 1, end: 3 }]
+  expect nearest_each(items, :sorted, [4, 7], ascending, (a, b) => (a - b).abs())
+    == [some(1), some(3)]
+  expect find_each(items, :sorted, [], ascending).is_empty()
+}
+
+test "a batch refuses targets that are out of order" {
+  expect find_each([1, 2], :sorted, [1, 2, 1], ascending) fails UnsortedTargets { position: 2 }
+  expect "{UnsortedTargets { position: 2 }}" == "target 2 is less than the one before it"
+}
+
 unique type Ticket { holder: Text }
 
 test "items needn't be copyable, and the comparator says which are equal" {

@@ -18,3 +18,10 @@ Contradiction is Shown {
     "the items at positions {@positions} contradict the declared shape"
   }
 }
+
+// In a batch, the target at this position is less than the one before it.
+pub data UnsortedTargets { position: Int }
+
+UnsortedTargets is Shown {
+  fn text(self) -> Text { "target {@position} is less than the one before it" }
+}

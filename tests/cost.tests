@@ -97,3 +97,13 @@ fn reads_to_top(size: Int, top: Int, hint: Int?) -> Int {
   expect indexed.peak(size, i => counted(hill(top, i), edit reads), ascending, hint) == top
   reads
 }
+
+test "a batch shares its reads" {
+  var reads = 0
+  spacing = each(1, 3, 1000, 1 << 30)
+  targets = List.filled_by(1000, i => i * spacing)
+  found =
+    indexed.find_each(1000 * spacing, i => counted(i, edit reads), :sorted, targets, ascending)
+  expect found == targets.map(target => some(target))
+  expect reads <= 1000 * (bits(spacing) + 1)
+}

@@ -6,6 +6,9 @@ import ./scan
 
 type Search = lower_bound | upper_bound | find | equal_ranges | nearest | roughly_nearest | turn
 data Question { search: Search, shape: Shape, target: Int, hint: Int? }
+data Batch { search: Search, shape: Shape, targets: List<Int>, hint: Int? }
+
+const batched = Search.all.filter(search => search != :turn)
 
 // Every answer is given as a list of numbers, so that one check serves for all the searches.
 fn searched(size: Int, at: fn(Int) -> Int, question: Question) -> List<Int> fails Contradiction {
@@ -47,16 +50,63 @@ fn listed(position: Int?) -> List<Int> { [position else return []] }
 
 fn ends(spans: [Span]) -> List<Int> { spans.flat_map(span => [span.start, span.end].list()) }
 
+fn searched_each(size: Int, at: fn(Int) -> Int, batch: Batch) -> List<List<Int>> {
+  Batch { search, shape, targets, hint } = batch
+  match search {
+    :lower_bound =>
+      indexed.lower_bound_each(size, at, shape, targets, ascending, hint).map(i => listed(i))
+    :upper_bound =>
+      indexed.upper_bound_each(size, at, shape, targets, ascending, hint).map(i => listed(i))
+    :find => indexed.find_each(size, at, shape, targets, ascending, hint).map(listed)
+    :equal_ranges => indexed.equal_ranges_each(size, at, shape, targets, ascending, hint).map(ends)
+    :nearest =>
+      indexed.nearest_each(size, at, shape, targets, ascending, scan.apart, hint).map(listed)
+    :roughly_nearest => indexed.nearest_each(
+      size, at, shape, targets, ascending, scan.roughly_apart, hint,
+    ).map(listed)
+    :turn => panic("a turn has no targets")
+  }
+}
+
 fn check(items: [Int], question: Question) {
   var probes = List<Int>()
   answer = searched(items.size, i => probe(items, i, edit probes), question) catch problem {
-    expect problem.positions.is_sorted() and problem.positions.all(i => probes.has(i))
-    expect not scan.has_shape(problem.positions.map(i => items[i]), question.shape)
+    check_report(items, question.shape, probes, problem)
     return
   }
 
-  expect scan.has_shape(probes.sorted().map(i => items[i]), question.shape)
+  check_silence(items, question.shape, probes)
   if scan.has_shape(items, question.shape) { expect answer == scanned(items, question) }
+}
+
+fn check_batch(items: [Int], batch: Batch) {
+  Batch { search, shape, targets, hint } = batch
+  var probes = List<Int>()
+  answers = searched_each(
+    items.size,
+    i => probe(items, i, edit probes),
+    batch,
+  ) catch Contradiction(problem) {
+    check_report(items, shape, probes, problem)
+    return
+  }
+
+  check_silence(items, shape, probes)
+  if scan.has_shape(items, shape) {
+    expect answers
+      == targets.map(target => scanned(items, Question { search, shape, target, hint }))
+  }
+}
+
+// A report names items that were read, and that contradict the shape with no help from others.
+fn check_report(items: [Int], shape: Shape, probes: [Int], problem: Contradiction) {
+  expect problem.positions.is_sorted() and problem.positions.all(i => probes.has(i))
+  expect not scan.has_shape(problem.positions.map(i => items[i]), shape)
+}
+
+// With no report, all that was read has to fit the shape.
+fn check_silence(items: [Int], shape: Shape, probes: [Int]) {
+  expect scan.has_shape(probes.sorted().map(i => items[i]), shape)
 }
 
 fn probe(items: [Int], position: Int, edit probes: List<Int>) -> Int {
@@ -136,5 +186,35 @@ test "inserting at either bound keeps the shape" (
   upper = upper_bound(items, shape, target, ascending)
   for position in [lower, upper] {
     expect scan.has_shape(items[..position] + [target] + items[position..], shape)
+  }
+}
+
+test "the rules hold for batches on every short list" {
+  search = each(batched)
+  shape = each(Shape.all)
+  size = each(0..=5)
+  hint: Int? = each(none, size / 2)
+  for items in all_lists(size) {
+    check_batch(items, Batch { search, shape, targets: [-1, 0, 1, 2, 2, 3, 4, 5, 6, 7], hint })
+    check_batch(items, Batch { search, shape, targets: [1, 6], hint })
+  }
+}
+
+test "the rules hold for batches on longer lists, even with some wrong items" (
+  stretches: Stretches,
+  shape: Shape,
+  turn: u8,
+  levels: List<Level>,
+  hint: u8?,
+  damage: List<(u8, Level)>,
+) {
+  var items = shaped(stretches, shape, turn)
+  targets = levels.map(Int).sorted()
+  for search in batched { check_batch(items, Batch { search, shape, targets, hint }) }
+  if items.is_empty() { return }
+
+  for (pick, wrong) in damage {
+    items[pick % items.size] = wrong
+    for search in batched { check_batch(items, Batch { search, shape, targets, hint }) }
   }
 }
