@@ -6,7 +6,7 @@
 pub module
 
 import ./engine/gap { Gap }
-import ./engine/layout { Layout, survey }
+import ./engine/layout { survey, survey_for_batch }
 import ./engine/peak { find_summit }
 import ./engine/seam { find_seam }
 import ./engine/shapes
@@ -115,7 +115,7 @@ pub fn lower_bound_each<T: Copy, E>(
   before: pure fn(T, T) -> Bool,
   hint: Int? = none,
 ) -> List<Int> fails Contradiction | UnsortedTargets | E {
-  var layout = start_batch(size, at, shape, targets, before, hint)
+  var layout = survey_for_batch(size, at, shape, targets, before, hint)
   targets.map(target => layout.bound(at, before, item => before(item, target)))
 }
 
@@ -127,7 +127,7 @@ pub fn upper_bound_each<T: Copy, E>(
   before: pure fn(T, T) -> Bool,
   hint: Int? = none,
 ) -> List<Int> fails Contradiction | UnsortedTargets | E {
-  var layout = start_batch(size, at, shape, targets, before, hint)
+  var layout = survey_for_batch(size, at, shape, targets, before, hint)
   targets.map(target => layout.bound(at, before, item => not before(target, item)))
 }
 
@@ -139,7 +139,7 @@ pub fn find_each<T: Copy, E>(
   before: pure fn(T, T) -> Bool,
   hint: Int? = none,
 ) -> List<Int?> fails Contradiction | UnsortedTargets | E {
-  var layout = start_batch(size, at, shape, targets, before, hint)
+  var layout = survey_for_batch(size, at, shape, targets, before, hint)
   targets.map(target => layout.find(at, before, target))
 }
 
@@ -151,7 +151,7 @@ pub fn equal_ranges_each<T: Copy, E>(
   before: pure fn(T, T) -> Bool,
   hint: Int? = none,
 ) -> List<List<Span>> fails Contradiction | UnsortedTargets | E {
-  var layout = start_batch(size, at, shape, targets, before, hint)
+  var layout = survey_for_batch(size, at, shape, targets, before, hint)
   targets.map(target => layout.equal_ranges(at, before, target))
 }
 
@@ -164,7 +164,7 @@ pub fn nearest_each<T: Copy, D: Ordered, E>(
   distance: pure fn(T, T) -> D,
   hint: Int? = none,
 ) -> List<Int?> fails Contradiction | UnsortedTargets | E {
-  var layout = start_batch(size, at, shape, targets, before, hint)
+  var layout = survey_for_batch(size, at, shape, targets, before, hint)
   targets.map(target => {
     layout.nearest(
       at,
@@ -173,24 +173,6 @@ pub fn nearest_each<T: Copy, D: Ordered, E>(
       (a, b) => distance(a, target) < distance(b, target),
     )?.position
   })
-}
-
-fn start_batch<T: Copy, E>(
-  size: Count,
-  at: fn(Int) -> T fails E,
-  shape: Shape,
-  targets: [T],
-  before: pure fn(T, T) -> Bool,
-  hint: Int?,
-) -> Layout<T> fails Contradiction | UnsortedTargets | E {
-  from at
-
-  // Out of order, each target could have to walk back over all the probes of those before it.
-  for position in 1..targets.size {
-    if before(targets[position], targets[position - 1]) { fail UnsortedTargets { position } }
-  }
-
-  survey(size, at, shape, before, hint)
 }
 
 fn bound<T: Copy, E>(

@@ -4,7 +4,7 @@ import ./gap { Probe }
 import ./peak { find_summit }
 import ./run { Run, Turn }
 import ./seam { find_seam }
-import ./shapes { Contradiction, Shape, Span }
+import ./shapes { Contradiction, Shape, Span, UnsortedTargets }
 
 // The front run ends where the list first falls, so the back one is empty if it never does.
 pub type Layout<T> { shape: Shape, front: Run<T>, back: Run<T> }
@@ -29,6 +29,24 @@ pub fn survey<T: Copy, E>(
     front: Run { start: 0, end: position, hint, behind, landmarks },
     back: Run { start: position, end: size, hint, ahead, landmarks },
   }
+}
+
+pub fn survey_for_batch<T: Copy, E>(
+  size: Int,
+  at: fn(Int) -> T fails E,
+  shape: Shape,
+  targets: [T],
+  before: pure fn(T, T) -> Bool,
+  hint: Int?,
+) -> Layout<T> fails Contradiction | UnsortedTargets | E {
+  from at
+
+  // Out of order, each target could have to walk back over all the probes of those before it.
+  for position in 1..targets.size {
+    if before(targets[position], targets[position - 1]) { fail UnsortedTargets { position } }
+  }
+
+  survey(size, at, shape, before, hint)
 }
 
 // A hill's back run is sorted too, but in the opposite order.

@@ -2,6 +2,7 @@
 
 import shapesearch { ascending }
 import ../indexed
+import ../open_ended
 
 type Size40 = Int where 1 <= it <= 1 << 40
 
@@ -106,4 +107,10 @@ test "a batch shares its reads" {
     indexed.find_each(1000 * spacing, i => counted(i, edit reads), :sorted, targets, ascending)
   expect found == targets.map(target => some(target))
   expect reads <= 1000 * (bits(spacing) + 1)
+}
+
+test "a list of unknown length costs two reads for each bit of the answer" (target: Size40) {
+  var reads = 0
+  expect open_ended.find(i => some(counted(i, edit reads)), target, ascending) == target
+  expect reads <= 2 * bits(target) + 2
 }

@@ -2,13 +2,14 @@
 
 import shapesearch { Contradiction, Shape, Span, ascending, lower_bound, upper_bound }
 import ../indexed
+import ../open_ended
 import ./scan
 
 type Search = lower_bound | upper_bound | find | equal_ranges | nearest | roughly_nearest | turn
 data Question { search: Search, shape: Shape, target: Int, hint: Int? }
 data Batch { search: Search, shape: Shape, targets: List<Int>, hint: Int? }
 
-const batched = Search.all.filter(search => search != :turn)
+const with_target = Search.all.filter(search => search != :turn)
 
 // Every answer is given as a list of numbers, so that one check serves for all the searches.
 fn searched(size: Int, at: fn(Int) -> Int, question: Question) -> List<Int> fails Contradiction {
@@ -190,7 +191,7 @@ test "inserting at either bound keeps the shape" (
 }
 
 test "the rules hold for batches on every short list" {
-  search = each(batched)
+  search = each(with_target)
   shape = each(Shape.all)
   size = each(0..=5)
   hint: Int? = each(none, size / 2)
@@ -210,11 +211,87 @@ test "the rules hold for batches on longer lists, even with some wrong items" (
 ) {
   var items = shaped(stretches, shape, turn)
   targets = levels.map(Int).sorted()
-  for search in batched { check_batch(items, Batch { search, shape, targets, hint }) }
+  for search in with_target { check_batch(items, Batch { search, shape, targets, hint }) }
   if items.is_empty() { return }
 
   for (pick, wrong) in damage {
     items[pick % items.size] = wrong
-    for search in batched { check_batch(items, Batch { search, shape, targets, hint }) }
+    for search in with_target { check_batch(items, Batch { search, shape, targets, hint }) }
+  }
+}
+
+fn searched_open(at: fn(Int) -> Int?, search: Search, target: Int, hint: Int) -> List<Int> {
+  match search {
+    :lower_bound => [open_ended.lower_bound(at, target, ascending, hint)]
+    :upper_bound => [open_ended.upper_bound(at, target, ascending, hint)]
+    :find => listed(open_ended.find(at, target, ascending, hint))
+    :equal_ranges => ends(open_ended.equal_ranges(at, target, ascending, hint))
+    :nearest => listed(open_ended.nearest(at, target, ascending, scan.apart, hint))
+    :roughly_nearest => listed(open_ended.nearest(at, target, ascending, scan.roughly_apart, hint))
+    :turn => panic("a sorted list has no turn")
+  }
+}
+
+fn searched_open_each(
+  at: fn(Int) -> Int?,
+  search: Search,
+  targets: [Int],
+  hint: Int,
+) -> List<List<Int>> {
+  match search {
+    :lower_bound => open_ended.lower_bound_each(at, targets, ascending, hint).map(i => listed(i))
+    :upper_bound => open_ended.upper_bound_each(at, targets, ascending, hint).map(i => listed(i))
+    :find => open_ended.find_each(at, targets, ascending, hint).map(listed)
+    :equal_ranges => open_ended.equal_ranges_each(at, targets, ascending, hint).map(ends)
+    :nearest => open_ended.nearest_each(at, targets, ascending, scan.apart, hint).map(listed)
+    :roughly_nearest =>
+      open_ended.nearest_each(at, targets, ascending, scan.roughly_apart, hint).map(listed)
+    :turn => panic("a sorted list has no turn")
+  }
+}
+
+// One target goes to the single search, and any other number of them to the batch.
+fn check_open(items: [Int], search: Search, targets: [Int], hint: Int) {
+  var asked = List<Int>()
+  answers = (if targets is [target] {
+    [searched_open(i => ask(items, i, edit asked), search, target, hint)].list()
+  } else {
+    searched_open_each(i => ask(items, i, edit asked), search, targets, hint)
+  }) catch Contradiction(problem) {
+    check_report(items, :sorted, asked, problem)
+    return
+  }
+
+  check_silence(items, :sorted, asked.filter(i => i < items.size))
+  if items.is_sorted() {
+    expect answers
+      == targets.map(target => scanned(items, Question { search, shape: :sorted, target, hint }))
+  }
+}
+
+fn ask(items: [Int], position: Int, edit asked: List<Int>) -> Int? {
+  expect position >= 0 and not asked.any(i => i == position or items.size <= i < position)
+  asked.push(position)
+  items.get(position)
+}
+
+test "the rules hold for every short list of unknown length" {
+  search = each(with_target)
+  hint = each(0, 3, 50)
+  for items in all_lists(each(0..=5)) {
+    for target in -1..=7 { check_open(items, search, [target], hint) }
+    check_open(items, search, [-1, 0, 1, 2, 2, 3, 4, 5, 6, 7], hint)
+  }
+}
+
+test "the rules hold for longer lists of unknown length" (
+  stretches: Stretches,
+  levels: List<Level>,
+  hint: u8,
+) {
+  items = shaped(stretches, :sorted, 0)
+  for search in with_target {
+    for level in levels { check_open(items, search, [level], hint) }
+    check_open(items, search, levels.map(Int).sorted(), hint)
   }
 }

@@ -1,0 +1,191 @@
+// The searches of shapesearch.stet, for sorted items whose number isn't known.
+//
+// `at` returns the item at a position, or none past the end. The search gallops out from `hint`, so
+// its cost depends on how far away the answer is, and not on the length. It never asks for a
+// negative position, nor for one beyond a position where it got none. For another shape, measure
+// the list with `size`, and use indexed.stet.
+
+pub module
+
+import ./engine/layout { Layout, survey, survey_for_batch }
+import ./engine/shapes
+import ./indexed
+
+pub type Span = shapes.Span
+pub type Contradiction = shapes.Contradiction
+pub type UnsortedTargets = shapes.UnsortedTargets
+
+// Positions are Ints, so even a list that never ends counts as ending here. The searches treat
+// every list as being this long, and padded with nones that come after any item.
+const longest = Int.max_value()
+
+fn in_padded_order<T>(before: pure fn(T, T) -> Bool, a: T?, b: T?) -> Bool {
+  before(a else return false, b else return true)
+}
+
+// Returns the number of items, which may be in any order. It fails if it meets an item past a none.
+pub fn size<T, E>(at: fn(Int) -> T? fails E, hint: Int = 0) -> Int fails Contradiction | E {
+  indexed.lower_bound(longest, i => at(i) is none, :sorted, true, (a, b) => a < b, hint)
+}
+
+pub fn lower_bound<T: Copy, E>(
+  at: fn(Int) -> T? fails E,
+  target: T,
+  before: pure fn(T, T) -> Bool,
+  hint: Int = 0,
+) -> Int fails Contradiction | E {
+  indexed.lower_bound(
+    longest,
+    at,
+    :sorted,
+    some(target),
+    (a, b) => in_padded_order(before, a, b),
+    hint,
+  )
+}
+
+pub fn upper_bound<T: Copy, E>(
+  at: fn(Int) -> T? fails E,
+  target: T,
+  before: pure fn(T, T) -> Bool,
+  hint: Int = 0,
+) -> Int fails Contradiction | E {
+  indexed.upper_bound(
+    longest,
+    at,
+    :sorted,
+    some(target),
+    (a, b) => in_padded_order(before, a, b),
+    hint,
+  )
+}
+
+pub fn find<T: Copy, E>(
+  at: fn(Int) -> T? fails E,
+  target: T,
+  before: pure fn(T, T) -> Bool,
+  hint: Int = 0,
+) -> Int? fails Contradiction | E {
+  indexed.find(longest, at, :sorted, some(target), (a, b) => in_padded_order(before, a, b), hint)
+}
+
+pub fn equal_ranges<T: Copy, E>(
+  at: fn(Int) -> T? fails E,
+  target: T,
+  before: pure fn(T, T) -> Bool,
+  hint: Int = 0,
+) -> List<Span> fails Contradiction | E {
+  indexed.equal_ranges(
+    longest,
+    at,
+    :sorted,
+    some(target),
+    (a, b) => in_padded_order(before, a, b),
+    hint,
+  )
+}
+
+pub fn nearest<T: Copy, D: Ordered, E>(
+  at: fn(Int) -> T? fails E,
+  target: T,
+  before: pure fn(T, T) -> Bool,
+  distance: pure fn(T, T) -> D,
+  hint: Int = 0,
+) -> Int? fails Contradiction | E {
+  var layout = survey(longest, at, :sorted, (a, b) => in_padded_order(before, a, b), hint)
+  nearest_in(edit layout, at, target, before, distance)
+}
+
+pub fn lower_bound_each<T: Copy, E>(
+  at: fn(Int) -> T? fails E,
+  targets: [T],
+  before: pure fn(T, T) -> Bool,
+  hint: Int = 0,
+) -> List<Int> fails Contradiction | UnsortedTargets | E {
+  indexed.lower_bound_each(
+    longest,
+    at,
+    :sorted,
+    targets.map(target => some(target)),
+    (a, b) => in_padded_order(before, a, b),
+    hint,
+  )
+}
+
+pub fn upper_bound_each<T: Copy, E>(
+  at: fn(Int) -> T? fails E,
+  targets: [T],
+  before: pure fn(T, T) -> Bool,
+  hint: Int = 0,
+) -> List<Int> fails Contradiction | UnsortedTargets | E {
+  indexed.upper_bound_each(
+    longest,
+    at,
+    :sorted,
+    targets.map(target => some(target)),
+    (a, b) => in_padded_order(before, a, b),
+    hint,
+  )
+}
+
+pub fn find_each<T: Copy, E>(
+  at: fn(Int) -> T? fails E,
+  targets: [T],
+  before: pure fn(T, T) -> Bool,
+  hint: Int = 0,
+) -> List<Int?> fails Contradiction | UnsortedTargets | E {
+  indexed.find_each(
+    longest,
+    at,
+    :sorted,
+    targets.map(target => some(target)),
+    (a, b) => in_padded_order(before, a, b),
+    hint,
+  )
+}
+
+pub fn equal_ranges_each<T: Copy, E>(
+  at: fn(Int) -> T? fails E,
+  targets: [T],
+  before: pure fn(T, T) -> Bool,
+  hint: Int = 0,
+) -> List<List<Span>> fails Contradiction | UnsortedTargets | E {
+  indexed.equal_ranges_each(
+    longest,
+    at,
+    :sorted,
+    targets.map(target => some(target)),
+    (a, b) => in_padded_order(before, a, b),
+    hint,
+  )
+}
+
+pub fn nearest_each<T: Copy, D: Ordered, E>(
+  at: fn(Int) -> T? fails E,
+  targets: [T],
+  before: pure fn(T, T) -> Bool,
+  distance: pure fn(T, T) -> D,
+  hint: Int = 0,
+) -> List<Int?> fails Contradiction | UnsortedTargets | E {
+  padded = targets.map(target => some(target))
+  var layout =
+    survey_for_batch(longest, at, :sorted, padded, (a, b) => in_padded_order(before, a, b), hint)
+  targets.map(target => nearest_in(edit layout, at, target, before, distance))
+}
+
+fn nearest_in<T: Copy, D: Ordered, E>(
+  edit layout: Layout<T?>,
+  at: fn(Int) -> T? fails E,
+  target: T,
+  before: pure fn(T, T) -> Bool,
+  distance: pure fn(T, T) -> D,
+) -> Int? fails Contradiction | E {
+  from at
+
+  // Any item is nearer than the padding, which is only chosen if there are no items.
+  probe = try layout.nearest(at, (a, b) => in_padded_order(before, a, b), some(target), (a, b) => {
+    distance(a else return false, target) < distance(b else return true, target)
+  })
+
+  if probe.item is none { none } else { probe.position }
+}

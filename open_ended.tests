@@ -1,0 +1,28 @@
+import ./shapesearch { ascending }
+
+test "a list that never ends can be searched" {
+  expect lower_bound(i => some(i * i), 1_000_001, ascending) == 1001
+  expect nearest(i => some(i * i), 1_000_001, ascending, (a, b) => (a - b).abs()) == 1000
+}
+
+test "a list that never ends counts as having the largest size" {
+  expect size(i => some(i)) == Int.max_value()
+  expect lower_bound(_ => some(0), 1, ascending) == Int.max_value()
+}
+
+test "the size is found from any hint" {
+  items = List.filled(each(0..20), 1)
+  hint = each(Int.min_value(), 0, 7, 100, Int.max_value())
+  expect size(i => items.get(i), hint) == items.size
+}
+
+test "an item past the end is a contradiction" {
+  expect find(i => if i == 4 { none } else { some(i) }, 0, ascending, hint: 5) fails Contradiction {
+    positions: [4, 5],
+  }
+}
+
+test "a none that's an item isn't taken for the end" {
+  items: List<Int?> = [none, none, 3]
+  expect size<Int?>(i => items.get(i)) == 3
+}
