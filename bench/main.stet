@@ -1,0 +1,66 @@
+// Times the searches, beside the prelude's unchecked bisection.
+
+import random
+import shapesearch { ascending }
+
+const query_count = 1_000_000
+
+// Prints the time for each query, and a sum of the answers, which keeps them from being dropped.
+fn time<E>(name: Str, queries: Int, work: fn() -> Int fails E) fails E {
+  start = Clock.monotonic()
+  sum = work()
+  nanoseconds = (Clock.monotonic() - start).micros() * 1000 / queries
+  Console.print("  {name.pad_end(28)}{nanoseconds.with_commas().pad_start(14)} ns  (sum {sum})")
+}
+
+fn time_size(size: Size) {
+  Console.print("{size.with_commas()} items")
+  var rng = random.new(1)
+  items = List.filled_by(size, i => 2 * i)
+  targets = List.filled_by(query_count, _ => rng.below(2 * size))
+  in_order = targets.sorted()
+
+  time("partition_point", query_count, () => targets.sum(t => items.partition_point(x => x < t)))
+  time("lower_bound", query_count, () => {
+    targets.sum(t => shapesearch.lower_bound(items, :sorted, t, ascending))
+  })
+
+  time("lower_bound, hint 10 off", query_count, () => {
+    targets.sum(t => shapesearch.lower_bound(items, :sorted, t, ascending, hint: t / 2 + 10))
+  })
+
+  time("find", query_count, () => {
+    targets.sum(t => shapesearch.find(items, :sorted, t, ascending) else 0)
+  })
+
+  time("nearest", query_count, () => {
+    targets.sum(t => shapesearch.nearest(items, :sorted, t, ascending, (a, b) => (a - b).abs()) else 0)
+  })
+
+  time("lower_bound, sorted targets", query_count, () => {
+    in_order.sum(t => shapesearch.lower_bound(items, :sorted, t, ascending))
+  })
+
+  time("lower_bound_each", query_count, () => {
+    shapesearch.lower_bound_each(items, :sorted, in_order, ascending).sum()
+  })
+
+  ring = items[size / 3..] + items[..size / 3]
+  time("find, rotated", query_count, () => {
+    targets.sum(t => shapesearch.find(ring, :rotated, t, ascending) else 0)
+  })
+
+  hill = items.map(x => min(x, 3 * size - x))
+  time("find, peaked", query_count, () => {
+    targets.sum(t => shapesearch.find(hill, :peaked, t, ascending) else 0)
+  })
+
+  // The worst case, in which every item has to be read.
+  flat = List.filled(size, 1)
+  time("seam, all equal", 1, () => shapesearch.seam(flat, ascending))
+  time("peak, all equal", 1, () => shapesearch.peak(flat, ascending) else 0)
+}
+
+fn main() {
+  for size in [1000, 1_000_000, 100_000_000] { time_size(size) }
+}
