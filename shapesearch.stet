@@ -9,6 +9,7 @@
 
 pub module
 
+import ./engine/in_memory { bisect }
 import ./engine/shapes
 import ./indexed
 
@@ -32,6 +33,10 @@ pub fn lower_bound<T>(
   before: pure fn(T, T) -> Bool,
   hint: Int? = none,
 ) -> Int fails Contradiction {
+  if shape is :sorted and hint is none {
+    return bisect(items, before, item => before(item, target))
+  }
+
   indexed.lower_bound<read T>(items.size, i => items[i], shape, target, before, hint)
 }
 
@@ -43,6 +48,10 @@ pub fn upper_bound<T>(
   before: pure fn(T, T) -> Bool,
   hint: Int? = none,
 ) -> Int fails Contradiction {
+  if shape is :sorted and hint is none {
+    return bisect(items, before, item => not before(target, item))
+  }
+
   indexed.upper_bound<read T>(items.size, i => items[i], shape, target, before, hint)
 }
 
@@ -54,6 +63,11 @@ pub fn find<T>(
   before: pure fn(T, T) -> Bool,
   hint: Int? = none,
 ) -> Int? fails Contradiction {
+  if shape is :sorted {
+    position = lower_bound(items, shape, target, before, hint)
+    return if before(target, try items.get(position)) { none } else { position }
+  }
+
   indexed.find<read T>(items.size, i => items[i], shape, target, before, hint)
 }
 

@@ -34,7 +34,9 @@ fn time_size(size: Size) {
   })
 
   time("nearest", query_count, () => {
-    targets.sum(t => shapesearch.nearest(items, :sorted, t, ascending, (a, b) => (a - b).abs()) else 0)
+    targets.sum(
+      t => shapesearch.nearest(items, :sorted, t, ascending, (a, b) => (a - b).abs()) else 0
+    )
   })
 
   time("lower_bound, sorted targets", query_count, () => {

@@ -1,6 +1,6 @@
 // Holds every search to the rules in NOTES.md, on data of the right shape and of the wrong one.
 
-import shapesearch { Contradiction, Shape, Span, ascending, lower_bound, upper_bound }
+import shapesearch { Contradiction, Shape, Span, ascending }
 import ../indexed
 import ../open_ended
 import ./scan
@@ -26,6 +26,24 @@ fn searched(size: Int, at: fn(Int) -> Int, question: Question) -> List<Int> fail
       :sorted => []
       :rotated => [indexed.seam(size, at, ascending, hint)]
       :peaked => listed(indexed.peak(size, at, ascending, hint))
+    }
+  }
+}
+
+fn searched_in_list(items: [Int], question: Question) -> List<Int> fails Contradiction {
+  Question { search, shape, target, hint } = question
+  match search {
+    :lower_bound => [shapesearch.lower_bound(items, shape, target, ascending, hint)]
+    :upper_bound => [shapesearch.upper_bound(items, shape, target, ascending, hint)]
+    :find => listed(shapesearch.find(items, shape, target, ascending, hint))
+    :equal_ranges => ends(shapesearch.equal_ranges(items, shape, target, ascending, hint))
+    :nearest => listed(shapesearch.nearest(items, shape, target, ascending, scan.apart, hint))
+    :roughly_nearest =>
+      listed(shapesearch.nearest(items, shape, target, ascending, scan.roughly_apart, hint))
+    :turn => match shape {
+      :sorted => []
+      :rotated => [shapesearch.seam(items, ascending, hint)]
+      :peaked => listed(shapesearch.peak(items, ascending, hint))
     }
   }
 }
@@ -69,14 +87,17 @@ fn searched_each(size: Int, at: fn(Int) -> Int, batch: Batch) -> List<List<Int>>
   }
 }
 
+// A list's probes can't be watched, so its search has to end just as the indexed one does.
 fn check(items: [Int], question: Question) {
   var probes = List<Int>()
   answer = searched(items.size, i => probe(items, i, edit probes), question) catch problem {
     check_report(items, question.shape, probes, problem)
+    expect searched_in_list(items, question) fails Contradiction(same) and same == problem
     return
   }
 
   check_silence(items, question.shape, probes)
+  expect searched_in_list(items, question) == answer
   if scan.has_shape(items, question.shape) { expect answer == scanned(items, question) }
 }
 
@@ -183,8 +204,8 @@ test "inserting at either bound keeps the shape" (
   target: Level,
 ) {
   items = shaped(stretches, shape, turn)
-  lower = lower_bound(items, shape, target, ascending)
-  upper = upper_bound(items, shape, target, ascending)
+  lower = shapesearch.lower_bound(items, shape, target, ascending)
+  upper = shapesearch.upper_bound(items, shape, target, ascending)
   for position in [lower, upper] {
     expect scan.has_shape(items[..position] + [target] + items[position..], shape)
   }
