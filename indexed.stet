@@ -5,7 +5,7 @@
 
 pub module
 
-import ./engine/gap { Gap }
+import ./engine/gap { Gap, read_item }
 import ./engine/layout { survey, survey_for_batch }
 import ./engine/peak { find_summit }
 import ./engine/seam { find_seam }
@@ -26,6 +26,8 @@ pub fn lower_bound<T: Copy, E>(
   before: pure fn(T, T) -> Bool,
   hint: Int? = none,
 ) -> Int fails Contradiction | E {
+  claim before read_item(_, position) { 0 <= position < size }
+
   bound(size, at, shape, before, item => before(item, target), hint)
 }
 
@@ -38,6 +40,8 @@ pub fn upper_bound<T: Copy, E>(
   before: pure fn(T, T) -> Bool,
   hint: Int? = none,
 ) -> Int fails Contradiction | E {
+  claim before read_item(_, position) { 0 <= position < size }
+
   bound(size, at, shape, before, item => not before(target, item), hint)
 }
 
@@ -50,6 +54,8 @@ pub fn find<T: Copy, E>(
   before: pure fn(T, T) -> Bool,
   hint: Int? = none,
 ) -> Int? fails Contradiction | E {
+  claim before read_item(_, position) { 0 <= position < size }
+
   var layout = survey(size, at, shape, before, hint)
   layout.find(at, before, target)
 }
@@ -63,6 +69,8 @@ pub fn equal_ranges<T: Copy, E>(
   before: pure fn(T, T) -> Bool,
   hint: Int? = none,
 ) -> List<Span> fails Contradiction | E {
+  claim before read_item(_, position) { 0 <= position < size }
+
   var layout = survey(size, at, shape, before, hint)
   layout.equal_ranges(at, before, target)
 }
@@ -79,6 +87,8 @@ pub fn nearest<T: Copy, D: Ordered, E>(
   distance: pure fn(T, T) -> D,
   hint: Int? = none,
 ) -> Int? fails Contradiction | E {
+  claim before read_item(_, position) { 0 <= position < size }
+
   var layout = survey(size, at, shape, before, hint)
   layout.nearest(at, before, target, (a, b) => distance(a, target) < distance(b, target))?.position
 }
@@ -90,6 +100,8 @@ pub fn seam<T: Copy, E>(
   before: pure fn(T, T) -> Bool,
   hint: Int? = none,
 ) -> Int fails Contradiction | E {
+  claim before read_item(_, position) { 0 <= position < size }
+
   position = find_seam(size, at, before, hint).position
   if position == size { 0 } else { position }
 }
@@ -101,6 +113,8 @@ pub fn peak<T: Copy, E>(
   before: pure fn(T, T) -> Bool,
   hint: Int? = none,
 ) -> Int? fails Contradiction | E {
+  claim before read_item(_, position) { 0 <= position < size }
+
   find_summit(size, at, before, hint)?.first
 }
 
@@ -115,6 +129,8 @@ pub fn lower_bound_each<T: Copy, E>(
   before: pure fn(T, T) -> Bool,
   hint: Int? = none,
 ) -> List<Int> fails Contradiction | UnsortedTargets | E {
+  claim before read_item(_, position) { 0 <= position < size }
+
   var layout = survey_for_batch(size, at, shape, targets, before, hint)
   targets.map(target => layout.bound(at, before, item => before(item, target)))
 }
@@ -127,6 +143,8 @@ pub fn upper_bound_each<T: Copy, E>(
   before: pure fn(T, T) -> Bool,
   hint: Int? = none,
 ) -> List<Int> fails Contradiction | UnsortedTargets | E {
+  claim before read_item(_, position) { 0 <= position < size }
+
   var layout = survey_for_batch(size, at, shape, targets, before, hint)
   targets.map(target => layout.bound(at, before, item => not before(target, item)))
 }
@@ -139,6 +157,8 @@ pub fn find_each<T: Copy, E>(
   before: pure fn(T, T) -> Bool,
   hint: Int? = none,
 ) -> List<Int?> fails Contradiction | UnsortedTargets | E {
+  claim before read_item(_, position) { 0 <= position < size }
+
   var layout = survey_for_batch(size, at, shape, targets, before, hint)
   targets.map(target => layout.find(at, before, target))
 }
@@ -151,6 +171,8 @@ pub fn equal_ranges_each<T: Copy, E>(
   before: pure fn(T, T) -> Bool,
   hint: Int? = none,
 ) -> List<List<Span>> fails Contradiction | UnsortedTargets | E {
+  claim before read_item(_, position) { 0 <= position < size }
+
   var layout = survey_for_batch(size, at, shape, targets, before, hint)
   targets.map(target => layout.equal_ranges(at, before, target))
 }
@@ -164,6 +186,8 @@ pub fn nearest_each<T: Copy, D: Ordered, E>(
   distance: pure fn(T, T) -> D,
   hint: Int? = none,
 ) -> List<Int?> fails Contradiction | UnsortedTargets | E {
+  claim before read_item(_, position) { 0 <= position < size }
+
   var layout = survey_for_batch(size, at, shape, targets, before, hint)
   targets.map(target => {
     layout.nearest(

@@ -4,16 +4,20 @@
 // They're read in sweeps, each twice as fine as the last, which finds a bump that's w wide in a
 // flat that's n wide within about 2n / w reads. Only the stride has to be remembered.
 
-import ./gap { Probe }
+import ./gap { Probe, read_item }
 
 // The items at `start` and `end` are equal, and so is every one that's a multiple of twice `stride`
 // past `start`. The stride is a power of two, or 0 once every item has been read.
-pub type Flat { start: Int, end: Int, stride: Int }
+pub type Flat { pub readonly start: Int, pub readonly end: Int, pub readonly stride: Int }
+  where 0 <= start < end and stride >= 0
 
 // An item that differs from its flat, and the nearest positions on each side that are known not to.
 pub data Bump<T> { left: Int, probe: Probe<T>, right: Int }
 
 pub fn Flat.new(start: Int, end: Int) -> Flat {
+  require 0 <= start < end
+  claim result.start == start and result.end == end
+
   inside = end - start - 1
   var stride = min(inside, 1)
   while 0 < stride <= inside / 2 { stride *= 2 }
@@ -30,14 +34,26 @@ pub fn Flat.sweep<T: Copy, E>(
   level: T,
 ) -> Bump<T>? fails E {
   from at
+  claim before read_item(_, position) { old @start < position < old @end }
+  claim @start == old @start and @end == old @end
+  claim if succeeds {
+    if result is some(bump) {
+      @start <= bump.left < bump.probe.position < bump.right <= @end
+    } else {
+      @stride == old @stride / 2
+    }
+  }
 
   if @is_read() { return none }
 
   var left = @start
   while @end - left > @stride {
+    invariant @start <= left <= @end
+    decreases @end - left
+
     position = left + @stride
     right = position + min(@stride, @end - position)
-    item = at(position)
+    item = read_item(at, position)
     if before(item, level) or before(level, item) {
       return Bump { left, probe: Probe { position, item }, right }
     }

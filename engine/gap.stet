@@ -5,6 +5,9 @@ import ./shapes { Contradiction }
 // An item that has been read.
 pub data Probe<T> { position: Int, item: T }
 
+// Every call of an indexing function goes through here, so that claims can say where it's read.
+pub fn read_item<T, E>(at: fn(Int) -> T fails E, position: Int) -> T fails E { at(position) }
+
 // The positions from `low` up to `high` haven't been read. `below` is the item just before them and
 // `above` is the item at `high`, where those have been read.
 pub data Gap<T> { low: Int, high: Int, below: T? = none, above: T? = none }
@@ -21,9 +24,10 @@ pub inline fn Gap.narrow<T: Copy, E>(
   landmarks: [Int],
 ) -> Probe<T> fails Contradiction | E {
   from at
+  require 0 <= @low < @high
 
   position = next_position(@low, @high, hint)
-  item = at(position)
+  item = read_item(at, position)
 
   // Early items come before the others, so an item can only be out of order with its own side.
   if is_early(item) {
@@ -56,6 +60,9 @@ fn out_of_order(earlier: Int, later: Int, landmarks: [Int]) -> Contradiction {
 // Chooses which position of a gap to read. With no hint, that's the middle. Otherwise it's the
 // hint, and then twice as far from it each time, until the middle is nearer.
 pub fn next_position(low: Int, high: Int, hint: Int?) -> Int {
+  require 0 <= low < high
+  claim low <= result < high
+
   half = (high - low) / 2
 
   // A hint may be stale, and one that's outside the list stands for the nearer end.

@@ -1,6 +1,6 @@
 // Splits a list of any shape into two runs, and puts their answers together.
 
-import ./gap { Probe }
+import ./gap { Probe, read_item }
 import ./peak { find_summit }
 import ./run { Run, Turn }
 import ./seam { find_seam }
@@ -8,6 +8,9 @@ import ./shapes { Contradiction, Shape, Span, UnsortedTargets }
 
 // The front run ends where the list first falls, so the back one is empty if it never does.
 pub type Layout<T> { shape: Shape, front: Run<T>, back: Run<T> }
+  claim @front.is_valid() and @back.is_valid() and @front.end <= @back.end
+
+pub spec fn Layout.size(self) -> Int { @back.end }
 
 pub fn survey<T: Copy, E>(
   size: Int,
@@ -16,6 +19,10 @@ pub fn survey<T: Copy, E>(
   before: pure fn(T, T) -> Bool,
   hint: Int?,
 ) -> Layout<T> fails Contradiction | E {
+  require size >= 0
+  claim before read_item(_, position) { 0 <= position < size }
+  claim if succeeds { result.size() == size }
+
   // The hint is about the target, and says nothing about the turn.
   turn: Turn<T> = match shape {
     :sorted => Turn { position: size }
@@ -40,6 +47,9 @@ pub fn survey_for_batch<T: Copy, E>(
   hint: Int?,
 ) -> Layout<T> fails Contradiction | UnsortedTargets | E {
   from at
+  require size >= 0
+  claim before read_item(_, position) { 0 <= position < size }
+  claim if succeeds { result.size() == size }
 
   // Out of order, each target could have to walk back over all the probes of those before it.
   for position in 1..targets.size {
@@ -62,6 +72,9 @@ pub fn Layout.bound<T: Copy, E>(
   before: pure fn(T, T) -> Bool,
   is_early: pure fn(T) -> Bool,
 ) -> Int fails Contradiction | E {
+  claim before read_item(_, position) { 0 <= position < (old self).size() }
+  claim @size() == (old self).size()
+
   // A rotated list's smallest items are at the back. Its last item has been read already, so it
   // takes no reads to pass over them.
   if @shape is :rotated {
@@ -78,6 +91,9 @@ pub fn Layout.find<T: Copy, E>(
   before: pure fn(T, T) -> Bool,
   target: T,
 ) -> Int? fails Contradiction | E {
+  claim before read_item(_, position) { 0 <= position < (old self).size() }
+  claim @size() == (old self).size()
+
   @front.find(at, before, target)
     else @back.find(at, (a, b) => in_back_order(@shape, before, a, b), target)
 }
@@ -89,6 +105,9 @@ pub fn Layout.equal_ranges<T: Copy, E>(
   before: pure fn(T, T) -> Bool,
   target: T,
 ) -> List<Span> fails Contradiction | E {
+  claim before read_item(_, position) { 0 <= position < (old self).size() }
+  claim @size() == (old self).size()
+
   var spans = List<Span>()
   if @front.equal_range(at, before, target) is some(span) { spans.push(span) }
   if @back.equal_range(at, (a, b) => in_back_order(@shape, before, a, b), target) is some(span) {
@@ -105,6 +124,9 @@ pub fn Layout.nearest<T: Copy, E>(
   target: T,
   is_nearer: pure fn(T, T) -> Bool,
 ) -> Probe<T>? fails Contradiction | E {
+  claim before read_item(_, position) { 0 <= position < (old self).size() }
+  claim @size() == (old self).size()
+
   // The front run is only empty if the list is.
   front = try @front.nearest(at, before, target, is_nearer)
   back = @back.nearest(at, (a, b) => in_back_order(@shape, before, a, b), target, is_nearer)

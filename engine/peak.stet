@@ -5,14 +5,14 @@
 // could be on either side of it, so the flat that it makes is searched too.
 
 import ./flat { Flat }
-import ./gap { Probe, next_position }
-import ./run { Turn }
+import ./gap { Probe, next_position, read_item }
+import ./run { Turn, are_stacked }
 import ./shapes { Contradiction }
 
 // The highest items so far equal `level`, and reach from `first` to `last`. `flats` covers the
 // positions between those. The lower probes are on two stacks, whose tops are nearest the summit.
 pub type Summit<T> {
-  size: Int,
+  pub readonly size: Int,
   level: T,
   pub readonly first: Int,
   last: Int,
@@ -20,6 +20,9 @@ pub type Summit<T> {
   rising: List<Probe<T>> = [],
   falling: List<Probe<T>> = [],
 }
+  claim 0 <= @first <= @last < @size
+  claim are_stacked(@rising, [], 0, @first) and are_stacked([], @falling, @last + 1, @size)
+  claim every flat in @flats { @first <= flat.start and flat.end <= @last }
 
 // Returns none if there are no items.
 pub fn find_summit<T: Copy, E>(
@@ -28,13 +31,19 @@ pub fn find_summit<T: Copy, E>(
   before: pure fn(T, T) -> Bool,
   hint: Int?,
 ) -> Summit<T>? fails Contradiction | E {
+  require size >= 0
+  claim before read_item(_, position) { 0 <= position < size }
+  claim if succeeds and result is some(summit) { summit.size == size }
+
   if size == 0 { return none }
 
   start = next_position(0, size, hint)
-  var summit = Summit { size, level: at(start), first: start, last: start }
+  var summit = Summit { size, level: read_item(at, start), first: start, last: start }
 
   // The three take turns, so that a long flat can't hold up a top that's just beside it.
   while not summit.is_settled() {
+    invariant summit.size == size
+
     summit.look_between(at, before)
     if summit.low() < summit.first { summit.look_left(at, before, hint) }
     if summit.last + 1 < summit.high() { summit.look_right(at, before, hint) }
@@ -45,6 +54,8 @@ pub fn find_summit<T: Copy, E>(
 
 // The list first falls just after its summit.
 pub fn Summit.into_turn<T: Copy>(take self) -> Turn<T> {
+  claim result.is_valid(old @size)
+
   Summit { level, first, last, rising, falling, .. } = take self
   var behind = rising
   behind.push(Probe { position: first, item: level })
@@ -69,8 +80,12 @@ fn Summit.look_left<T: Copy, E>(
   before: pure fn(T, T) -> Bool,
   hint: Int?,
 ) fails Contradiction | E {
+  require @low() < @first
+  claim before read_item(_, position) { 0 <= position < old @size }
+  claim @size == old @size
+
   position = next_position(@low(), @first, hint)
-  probe = Probe { position, item: at(position) }
+  probe = Probe { position, item: read_item(at, position) }
   if before(@level, probe.item) {
     @rise_to(probe, left: none, right: @first)
   } else if before(probe.item, @level) {
@@ -91,8 +106,12 @@ fn Summit.look_right<T: Copy, E>(
   before: pure fn(T, T) -> Bool,
   hint: Int?,
 ) fails Contradiction | E {
+  require @last + 1 < @high()
+  claim before read_item(_, position) { 0 <= position < old @size }
+  claim @size == old @size
+
   position = next_position(@last + 1, @high(), hint)
-  probe = Probe { position, item: at(position) }
+  probe = Probe { position, item: read_item(at, position) }
   if before(@level, probe.item) {
     @rise_to(probe, left: @last, right: none)
   } else if before(probe.item, @level) {
@@ -113,6 +132,9 @@ fn Summit.look_between<T: Copy, E>(
   at: fn(Int) -> T fails E,
   before: pure fn(T, T) -> Bool,
 ) fails Contradiction | E {
+  claim before read_item(_, position) { 0 <= position < old @size }
+  claim @size == old @size
+
   for i in 0..@flats.size {
     bump = @flats[i].sweep(at, before, @level) else continue
     if before(bump.probe.item, @level) { fail dip(bump.left, bump.probe.position, bump.right) }
@@ -125,6 +147,11 @@ fn Summit.look_between<T: Copy, E>(
 // on each side of it. The items at those and at the old summit's ends say all that its others
 // would.
 fn Summit.rise_to<T: Copy>(edit self, take probe: Probe<T>, left: Int?, right: Int?) {
+  proved require @low() <= probe.position < @high()
+  proved require if left is some(position) { @first <= position < probe.position }
+  proved require if right is some(position) { probe.position < position <= @last }
+  claim @size == old @size
+
   if left is some(position) {
     @rising.push(Probe { position: @first, item: @level })
     if @first < position { @rising.push(Probe { position, item: @level }) }

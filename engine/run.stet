@@ -3,7 +3,7 @@
 // Each search starts from what the earlier ones read. So no item is read twice, and every new item
 // is checked against its nearest known neighbors, whichever search found those.
 
-import ./gap { Gap, Probe }
+import ./gap { Gap, Probe, read_item }
 import ./shapes { Contradiction, Span }
 
 // The run covers the positions from `start` up to `end`. Its probes are in two stacks, whose tops
@@ -29,19 +29,56 @@ pub data Turn<T> {
   landmarks: List<Int> = [],
 }
 
+// The probes are inside the run, and their positions rise through `behind` and on down `ahead`.
+pub spec fn Run.is_valid(self) -> Bool {
+  0 <= @start <= @end and are_stacked(@behind, @ahead, @start, @end)
+}
+
+pub spec fn are_stacked<T>(behind: [Probe<T>], ahead: [Probe<T>], start: Int, end: Int) -> Bool {
+  (every i, probe in behind {
+    start <= probe.position < end and every j in 0..i { behind[j].position < probe.position }
+  })
+    and (every i, probe in ahead {
+      start <= probe.position < end and every j in 0..i { ahead[j].position > probe.position }
+    })
+    and every early in behind {
+      every late in ahead { early.position < late.position }
+    }
+}
+
+// Whether the turn is in a list of this size, and each stack is on its own side of it.
+pub spec fn Turn.is_valid(self, size: Int) -> Bool {
+  0 <= @position <= size
+    and are_stacked(@behind, [], 0, @position)
+    and are_stacked([], @ahead, @position, size)
+}
+
 // Returns the first position whose item `is_early` refuses, or the run's end. The items on both
 // sides of that position are then on top of the stacks, if they're in the run.
-pub fn Run.seek<T: Copy, E>(
+internal fn Run.seek<T: Copy, E>(
   edit self,
   at: fn(Int) -> T fails E,
   before: pure fn(T, T) -> Bool,
   is_early: pure fn(T) -> Bool,
 ) -> Int fails Contradiction | E {
+  proved require @is_valid()
+  claim before read_item(_, position) { old @start <= position < old @end }
+  claim @is_valid() and @start == old @start and @end == old @end
+  claim if succeeds {
+    @start <= result <= @end
+      and (every probe in @behind { probe.position < result })
+      and every probe in @ahead { result <= probe.position }
+  }
+
   while @ahead.last() is some(probe) and is_early(probe.item) {
+    invariant @is_valid()
+
     move_top(edit @ahead, edit @behind)
   }
 
   while @behind.last() is some(probe) and not is_early(probe.item) {
+    invariant @is_valid()
+
     move_top(edit @behind, edit @ahead)
   }
 
@@ -53,6 +90,10 @@ pub fn Run.seek<T: Copy, E>(
   }
 
   while gap.low < gap.high {
+    invariant @is_valid() and @start <= gap.low <= gap.high <= @end
+    invariant every probe in @behind { probe.position < gap.low }
+    invariant every probe in @ahead { gap.high <= probe.position }
+
     probe = gap.narrow(at, before, is_early, @hint, @landmarks)
     if probe.position < gap.low { @behind.push(probe) } else { @ahead.push(probe) }
   }
@@ -65,35 +106,47 @@ fn move_top<T>(edit from: List<T>, edit to: List<T>) {
 }
 
 // Returns the first position in the run whose item equals the target.
-pub fn Run.find<T: Copy, E>(
+internal fn Run.find<T: Copy, E>(
   edit self,
   at: fn(Int) -> T fails E,
   before: pure fn(T, T) -> Bool,
   target: T,
 ) -> Int? fails Contradiction | E {
+  proved require @is_valid()
+  claim before read_item(_, position) { old @start <= position < old @end }
+  claim @is_valid() and @start == old @start and @end == old @end
+
   position = @seek(at, before, item => before(item, target))
   if before(target, (try @ahead.last()).item) { none } else { position }
 }
 
 // Returns the positions in the run whose items equal the target, if there are any.
-pub fn Run.equal_range<T: Copy, E>(
+internal fn Run.equal_range<T: Copy, E>(
   edit self,
   at: fn(Int) -> T fails E,
   before: pure fn(T, T) -> Bool,
   target: T,
 ) -> Span? fails Contradiction | E {
+  proved require @is_valid()
+  claim before read_item(_, position) { old @start <= position < old @end }
+  claim @is_valid() and @start == old @start and @end == old @end
+
   start = try @find(at, before, target)
   Span { start, end: @seek(at, before, item => not before(target, item)) }
 }
 
 // Returns the first of the run's items that no other is nearer than, or none if the run is empty.
-pub fn Run.nearest<T: Copy, E>(
+internal fn Run.nearest<T: Copy, E>(
   edit self,
   at: fn(Int) -> T fails E,
   before: pure fn(T, T) -> Bool,
   target: T,
   is_nearer: pure fn(T, T) -> Bool,
 ) -> Probe<T>? fails Contradiction | E {
+  proved require @is_valid()
+  claim before read_item(_, position) { old @start <= position < old @end }
+  claim @is_valid() and @start == old @start and @end == old @end
+
   _ = @seek(at, before, item => before(item, target))
   below = copy @behind.last() else return @ahead.last()
   if @ahead.last() is some(above) and is_nearer(above.item, below.item) { return above }

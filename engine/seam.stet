@@ -1,7 +1,7 @@
 // Finds where a rotated list falls from its largest item to its smallest.
 
 import ./flat { Bump, Flat }
-import ./gap { Probe }
+import ./gap { Probe, read_item }
 import ./run { Run, Turn }
 import ./shapes { Contradiction }
 
@@ -11,10 +11,14 @@ pub fn find_seam<T: Copy, E>(
   before: pure fn(T, T) -> Bool,
   hint: Int?,
 ) -> Turn<T> fails Contradiction | E {
+  require size >= 0
+  claim before read_item(_, position) { 0 <= position < size }
+  claim if succeeds { result.is_valid(size) }
+
   if size < 2 { return Turn { position: size } }
 
-  first = Probe { position: 0, item: at(0) }
-  last = Probe { position: size - 1, item: at(size - 1) }
+  first = Probe { position: 0, item: read_item(at, 0) }
+  last = Probe { position: size - 1, item: read_item(at, size - 1) }
   ends = [first.position, last.position].list()
   no_seam = Turn { position: size, behind: [first, last], landmarks: ends }
   if before(first.item, last.item) { return no_seam }
@@ -48,9 +52,16 @@ fn find_bump<T: Copy, E>(
   level: T,
 ) -> Bump<T>? fails E {
   from at
+  require size >= 2
+  claim if succeeds and result is some(bump) {
+    0 <= bump.left < bump.probe.position < bump.right < size
+  }
 
   var flat = Flat(0, size - 1)
   while not flat.is_read() {
+    invariant flat.start == 0 and flat.end == size - 1
+    decreases flat.stride
+
     if flat.sweep(at, before, level) is some(bump) { return bump }
   }
 
