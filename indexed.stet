@@ -5,6 +5,8 @@
 
 pub module
 
+must only panic explicitly
+
 import ./engine/gap { Gap, read_item }
 import ./engine/layout { survey, survey_for_batch }
 import ./engine/peak { find_summit }
@@ -15,7 +17,7 @@ pub type Shape = shapes.Shape
 pub type Span = shapes.Span
 pub type Contradiction = shapes.Contradiction
 pub type UnsortedTargets = shapes.UnsortedTargets
-pub type Count = Int where it >= 0
+pub type Count = shapes.Count
 
 // Returns where to insert the target so that it comes before any equal items.
 pub fn lower_bound<T: Copy, E>(
@@ -27,6 +29,7 @@ pub fn lower_bound<T: Copy, E>(
   hint: Int? = none,
 ) -> Int fails Contradiction | E {
   claim before read_item(_, position) { 0 <= position < size }
+  claim terminates
 
   bound(size, at, shape, before, item => before(item, target), hint)
 }
@@ -41,6 +44,7 @@ pub fn upper_bound<T: Copy, E>(
   hint: Int? = none,
 ) -> Int fails Contradiction | E {
   claim before read_item(_, position) { 0 <= position < size }
+  claim terminates
 
   bound(size, at, shape, before, item => not before(target, item), hint)
 }
@@ -55,6 +59,7 @@ pub fn find<T: Copy, E>(
   hint: Int? = none,
 ) -> Int? fails Contradiction | E {
   claim before read_item(_, position) { 0 <= position < size }
+  claim terminates
 
   var layout = survey(size, at, shape, before, hint)
   layout.find(at, before, target)
@@ -70,6 +75,7 @@ pub fn equal_ranges<T: Copy, E>(
   hint: Int? = none,
 ) -> List<Span> fails Contradiction | E {
   claim before read_item(_, position) { 0 <= position < size }
+  claim terminates
 
   var layout = survey(size, at, shape, before, hint)
   layout.equal_ranges(at, before, target)
@@ -88,6 +94,7 @@ pub fn nearest<T: Copy, D: Ordered, E>(
   hint: Int? = none,
 ) -> Int? fails Contradiction | E {
   claim before read_item(_, position) { 0 <= position < size }
+  claim terminates
 
   var layout = survey(size, at, shape, before, hint)
   layout.nearest(at, before, target, (a, b) => distance(a, target) < distance(b, target))?.position
@@ -101,6 +108,7 @@ pub fn seam<T: Copy, E>(
   hint: Int? = none,
 ) -> Int fails Contradiction | E {
   claim before read_item(_, position) { 0 <= position < size }
+  claim terminates
 
   position = find_seam(size, at, before, hint).position
   if position == size { 0 } else { position }
@@ -114,6 +122,7 @@ pub fn peak<T: Copy, E>(
   hint: Int? = none,
 ) -> Int? fails Contradiction | E {
   claim before read_item(_, position) { 0 <= position < size }
+  claim terminates
 
   find_summit(size, at, before, hint)?.first
 }
@@ -130,6 +139,7 @@ pub fn lower_bound_each<T: Copy, E>(
   hint: Int? = none,
 ) -> List<Int> fails Contradiction | UnsortedTargets | E {
   claim before read_item(_, position) { 0 <= position < size }
+  claim terminates
 
   var layout = survey_for_batch(size, at, shape, targets, before, hint)
   targets.map(target => layout.bound(at, before, item => before(item, target)))
@@ -144,6 +154,7 @@ pub fn upper_bound_each<T: Copy, E>(
   hint: Int? = none,
 ) -> List<Int> fails Contradiction | UnsortedTargets | E {
   claim before read_item(_, position) { 0 <= position < size }
+  claim terminates
 
   var layout = survey_for_batch(size, at, shape, targets, before, hint)
   targets.map(target => layout.bound(at, before, item => not before(target, item)))
@@ -158,6 +169,7 @@ pub fn find_each<T: Copy, E>(
   hint: Int? = none,
 ) -> List<Int?> fails Contradiction | UnsortedTargets | E {
   claim before read_item(_, position) { 0 <= position < size }
+  claim terminates
 
   var layout = survey_for_batch(size, at, shape, targets, before, hint)
   targets.map(target => layout.find(at, before, target))
@@ -172,6 +184,7 @@ pub fn equal_ranges_each<T: Copy, E>(
   hint: Int? = none,
 ) -> List<List<Span>> fails Contradiction | UnsortedTargets | E {
   claim before read_item(_, position) { 0 <= position < size }
+  claim terminates
 
   var layout = survey_for_batch(size, at, shape, targets, before, hint)
   targets.map(target => layout.equal_ranges(at, before, target))
@@ -187,6 +200,7 @@ pub fn nearest_each<T: Copy, D: Ordered, E>(
   hint: Int? = none,
 ) -> List<Int?> fails Contradiction | UnsortedTargets | E {
   claim before read_item(_, position) { 0 <= position < size }
+  claim terminates
 
   var layout = survey_for_batch(size, at, shape, targets, before, hint)
   targets.map(target => {

@@ -4,18 +4,18 @@
 // They're read in sweeps, each twice as fine as the last, which finds a bump that's w wide in a
 // flat that's n wide within about 2n / w reads. Only the stride has to be remembered.
 
-import ./gap { Probe, read_item }
+import ./gap { Position, Probe, read_item }
 
 // The items at `start` and `end` are equal, and so is every one that's a multiple of twice `stride`
 // past `start`. The stride is a power of two, or 0 once every item has been read.
-pub type Flat { pub readonly start: Int, pub readonly end: Int, pub readonly stride: Int }
-  where 0 <= start < end and stride >= 0
+pub type Flat { pub readonly start: Position, pub readonly end: Position, pub readonly stride: Int }
+  where start < end and stride >= 0
 
 // An item that differs from its flat, and the nearest positions on each side that are known not to.
-pub data Bump<T> { left: Int, probe: Probe<T>, right: Int }
+pub data Bump<T> { left: Position, probe: Probe<T>, right: Position }
 
-pub fn Flat.new(start: Int, end: Int) -> Flat {
-  require 0 <= start < end
+pub fn Flat.new(start: Position, end: Position) -> Flat {
+  require start < end
   claim result.start == start and result.end == end
 
   inside = end - start - 1

@@ -1,16 +1,19 @@
 // Bisection and galloping, checked against the items on either side.
 
-import ./shapes { Contradiction }
+import ./shapes { Contradiction, Count }
+
+// An item's position is less than its list's size, so the next one is still an Int.
+pub type Position = Int where 0 <= it < Int.max_value()
 
 // An item that has been read.
-pub data Probe<T> { position: Int, item: T }
+pub data Probe<T> { position: Position, item: T }
 
 // Every call of an indexing function goes through here, so that claims can say where it's read.
 pub fn read_item<T, E>(at: fn(Int) -> T fails E, position: Int) -> T fails E { at(position) }
 
 // The positions from `low` up to `high` haven't been read. `below` is the item just before them and
 // `above` is the item at `high`, where those have been read.
-pub data Gap<T> { low: Int, high: Int, below: T? = none, above: T? = none }
+pub data Gap<T> { low: Count, high: Count, below: T? = none, above: T? = none }
 
 // Reads one item of the gap, and drops it along with the side that it rules out. A gap that's
 // narrowed to nothing stands at the first position whose item `is_early` refuses. See Run for
@@ -24,7 +27,7 @@ pub inline fn Gap.narrow<T: Copy, E>(
   landmarks: [Int],
 ) -> Probe<T> fails Contradiction | E {
   from at
-  require 0 <= @low < @high
+  require @low < @high
 
   position = next_position(@low, @high, hint)
   item = read_item(at, position)

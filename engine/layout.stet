@@ -4,7 +4,7 @@ import ./gap { Probe, read_item }
 import ./peak { find_summit }
 import ./run { Run, Turn }
 import ./seam { find_seam }
-import ./shapes { Contradiction, Shape, Span, UnsortedTargets }
+import ./shapes { Contradiction, Count, Shape, Span, UnsortedTargets }
 
 // The front run ends where the list first falls, so the back one is empty if it never does.
 pub type Layout<T> { shape: Shape, front: Run<T>, back: Run<T> }
@@ -13,13 +13,12 @@ pub type Layout<T> { shape: Shape, front: Run<T>, back: Run<T> }
 pub spec fn Layout.size(self) -> Int { @back.end }
 
 pub fn survey<T: Copy, E>(
-  size: Int,
+  size: Count,
   at: fn(Int) -> T fails E,
   shape: Shape,
   before: pure fn(T, T) -> Bool,
   hint: Int?,
 ) -> Layout<T> fails Contradiction | E {
-  require size >= 0
   claim before read_item(_, position) { 0 <= position < size }
   claim if succeeds { result.size() == size }
 
@@ -39,7 +38,7 @@ pub fn survey<T: Copy, E>(
 }
 
 pub fn survey_for_batch<T: Copy, E>(
-  size: Int,
+  size: Count,
   at: fn(Int) -> T fails E,
   shape: Shape,
   targets: [T],
@@ -47,7 +46,6 @@ pub fn survey_for_batch<T: Copy, E>(
   hint: Int?,
 ) -> Layout<T> fails Contradiction | UnsortedTargets | E {
   from at
-  require size >= 0
   claim before read_item(_, position) { 0 <= position < size }
   claim if succeeds { result.size() == size }
 

@@ -5,17 +5,17 @@
 // could be on either side of it, so the flat that it makes is searched too.
 
 import ./flat { Flat }
-import ./gap { Probe, next_position, read_item }
+import ./gap { Position, Probe, next_position, read_item }
 import ./run { Turn, are_stacked }
-import ./shapes { Contradiction }
+import ./shapes { Contradiction, Count }
 
 // The highest items so far equal `level`, and reach from `first` to `last`. `flats` covers the
 // positions between those. The lower probes are on two stacks, whose tops are nearest the summit.
 pub type Summit<T> {
   pub readonly size: Int,
   level: T,
-  pub readonly first: Int,
-  last: Int,
+  pub readonly first: Position,
+  last: Position,
   flats: List<Flat> = [],
   rising: List<Probe<T>> = [],
   falling: List<Probe<T>> = [],
@@ -26,12 +26,11 @@ pub type Summit<T> {
 
 // Returns none if there are no items.
 pub fn find_summit<T: Copy, E>(
-  size: Int,
+  size: Count,
   at: fn(Int) -> T fails E,
   before: pure fn(T, T) -> Bool,
   hint: Int?,
 ) -> Summit<T>? fails Contradiction | E {
-  require size >= 0
   claim before read_item(_, position) { 0 <= position < size }
   claim if succeeds and result is some(summit) { summit.size == size }
 
@@ -43,6 +42,7 @@ pub fn find_summit<T: Copy, E>(
   // The three take turns, so that a long flat can't hold up a top that's just beside it.
   while not summit.is_settled() {
     invariant summit.size == size
+    decreases (summit.width(), summit.unread_beside(), strides(summit.flats))
 
     summit.look_between(at, before)
     if summit.low() < summit.first { summit.look_left(at, before, hint) }
@@ -70,6 +70,24 @@ fn Summit.low(self) -> Int {
 
 fn Summit.high(self) -> Int { @falling.last()?.position else @size }
 
+// A lower or a higher item narrows the search, and an equal one leaves less beside the summit.
+spec fn Summit.width(self) -> Int { @high() - @low() }
+spec fn Summit.unread_beside(self) -> Int { @width() - (@last - @first) }
+
+spec fn strides(flats: [Flat]) -> Int { flats.sum(flat => flat.stride) }
+
+spec fn Summit.has_edges_of(self, other: Summit<T>) -> Bool {
+  @low() == other.low()
+    and @first == other.first
+    and @last == other.last
+    and @high() == other.high()
+}
+
+spec fn Summit.is_ahead_of(self, earlier: Summit<T>) -> Bool {
+  @width() < earlier.width()
+    or (@width() == earlier.width() and @unread_beside() < earlier.unread_beside())
+}
+
 fn Summit.is_settled(self) -> Bool {
   @low() == @first and @last + 1 == @high() and @flats.all(flat => flat.is_read())
 }
@@ -83,6 +101,7 @@ fn Summit.look_left<T: Copy, E>(
   require @low() < @first
   claim before read_item(_, position) { 0 <= position < old @size }
   claim @size == old @size
+  claim if succeeds { @is_ahead_of(old self) }
 
   position = next_position(@low(), @first, hint)
   probe = Probe { position, item: read_item(at, position) }
@@ -109,6 +128,7 @@ fn Summit.look_right<T: Copy, E>(
   require @last + 1 < @high()
   claim before read_item(_, position) { 0 <= position < old @size }
   claim @size == old @size
+  claim if succeeds { @is_ahead_of(old self) }
 
   position = next_position(@last + 1, @high(), hint)
   probe = Probe { position, item: read_item(at, position) }
@@ -134,8 +154,19 @@ fn Summit.look_between<T: Copy, E>(
 ) fails Contradiction | E {
   claim before read_item(_, position) { 0 <= position < old @size }
   claim @size == old @size
+  claim if succeeds and not @is_ahead_of(old self) {
+    @has_edges_of(old self)
+      and strides(@flats) <= strides(old @flats)
+      and (strides(@flats) < strides(old @flats) or (old @flats).all(flat => flat.is_read()))
+  }
 
   for i in 0..@flats.size {
+    invariant @has_edges_of(old self) and @size == old @size
+    invariant @flats.size == old @flats.size
+    invariant every j in i..@flats.size { @flats[j].stride == (old @flats)[j].stride }
+    invariant strides(@flats) <= strides(old @flats)
+    invariant strides(@flats) < strides(old @flats) or every j in 0..i { (old @flats)[j].is_read() }
+
     bump = @flats[i].sweep(at, before, @level) else continue
     if before(bump.probe.item, @level) { fail dip(bump.left, bump.probe.position, bump.right) }
     @rise_to(bump.probe, bump.left, bump.right)
@@ -146,11 +177,12 @@ fn Summit.look_between<T: Copy, E>(
 // Makes a higher item the summit. `left` and `right` are the old summit's nearest known positions
 // on each side of it. The items at those and at the old summit's ends say all that its others
 // would.
-fn Summit.rise_to<T: Copy>(edit self, take probe: Probe<T>, left: Int?, right: Int?) {
+fn Summit.rise_to<T: Copy>(edit self, take probe: Probe<T>, left: Position?, right: Position?) {
   proved require @low() <= probe.position < @high()
   proved require if left is some(position) { @first <= position < probe.position }
   proved require if right is some(position) { probe.position < position <= @last }
   claim @size == old @size
+  claim if left is not none or right is not none { @width() < (old self).width() }
 
   if left is some(position) {
     @rising.push(Probe { position: @first, item: @level })

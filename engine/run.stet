@@ -4,7 +4,7 @@
 // is checked against its nearest known neighbors, whichever search found those.
 
 import ./gap { Gap, Probe, read_item }
-import ./shapes { Contradiction, Span }
+import ./shapes { Contradiction, Count, Span }
 
 // The run covers the positions from `start` up to `end`. Its probes are in two stacks, whose tops
 // meet at the latest answer: `behind` has those before it, and `ahead` has the rest.
@@ -12,8 +12,8 @@ import ./shapes { Contradiction, Span }
 // Only in a sorted list are two items enough to contradict the shape. In others, `landmarks` has
 // the positions whose items show that this stretch has to be in order, and a report includes them.
 pub data Run<T> {
-  start: Int,
-  end: Int,
+  start: Count,
+  end: Count,
   hint: Int?,
   behind: List<Probe<T>> = [],
   ahead: List<Probe<T>> = [],
@@ -23,7 +23,7 @@ pub data Run<T> {
 // Where a list first falls, or its size if it never does, and the probes on each side of that, in
 // the order of a Run's stacks.
 pub data Turn<T> {
-  position: Int,
+  position: Count,
   behind: List<Probe<T>> = [],
   ahead: List<Probe<T>> = [],
   landmarks: List<Int> = [],
@@ -31,7 +31,7 @@ pub data Turn<T> {
 
 // The probes are inside the run, and their positions rise through `behind` and on down `ahead`.
 pub spec fn Run.is_valid(self) -> Bool {
-  0 <= @start <= @end and are_stacked(@behind, @ahead, @start, @end)
+  @start <= @end and are_stacked(@behind, @ahead, @start, @end)
 }
 
 pub spec fn are_stacked<T>(behind: [Probe<T>], ahead: [Probe<T>], start: Int, end: Int) -> Bool {
@@ -48,7 +48,7 @@ pub spec fn are_stacked<T>(behind: [Probe<T>], ahead: [Probe<T>], start: Int, en
 
 // Whether the turn is in a list of this size, and each stack is on its own side of it.
 pub spec fn Turn.is_valid(self, size: Int) -> Bool {
-  0 <= @position <= size
+  @position <= size
     and are_stacked(@behind, [], 0, @position)
     and are_stacked([], @ahead, @position, size)
 }
@@ -60,7 +60,7 @@ internal fn Run.seek<T: Copy, E>(
   at: fn(Int) -> T fails E,
   before: pure fn(T, T) -> Bool,
   is_early: pure fn(T) -> Bool,
-) -> Int fails Contradiction | E {
+) -> Count fails Contradiction | E {
   proved require @is_valid()
   claim before read_item(_, position) { old @start <= position < old @end }
   claim @is_valid() and @start == old @start and @end == old @end
@@ -72,12 +72,14 @@ internal fn Run.seek<T: Copy, E>(
 
   while @ahead.last() is some(probe) and is_early(probe.item) {
     invariant @is_valid()
+    decreases @ahead.size
 
     move_top(edit @ahead, edit @behind)
   }
 
   while @behind.last() is some(probe) and not is_early(probe.item) {
     invariant @is_valid()
+    decreases @behind.size
 
     move_top(edit @behind, edit @ahead)
   }
@@ -101,7 +103,7 @@ internal fn Run.seek<T: Copy, E>(
   gap.low
 }
 
-fn move_top<T>(edit from: List<T>, edit to: List<T>) {
+inline fn move_top<T>(edit from: List<T>, edit to: List<T>) {
   if from.pop() is some(top) { to.push(top) }
 }
 

@@ -3,15 +3,14 @@
 import ./flat { Bump, Flat }
 import ./gap { Probe, read_item }
 import ./run { Run, Turn }
-import ./shapes { Contradiction }
+import ./shapes { Contradiction, Count }
 
 pub fn find_seam<T: Copy, E>(
-  size: Int,
+  size: Count,
   at: fn(Int) -> T fails E,
   before: pure fn(T, T) -> Bool,
   hint: Int?,
 ) -> Turn<T> fails Contradiction | E {
-  require size >= 0
   claim before read_item(_, position) { 0 <= position < size }
   claim if succeeds { result.is_valid(size) }
 
@@ -46,7 +45,7 @@ pub fn find_seam<T: Copy, E>(
 }
 
 fn find_bump<T: Copy, E>(
-  size: Int,
+  size: Count,
   at: fn(Int) -> T fails E,
   before: pure fn(T, T) -> Bool,
   level: T,

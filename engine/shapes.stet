@@ -6,6 +6,9 @@
 // - `:peaked`: the items rise to a top and then fall. Either side may be empty.
 pub type Shape = sorted | rotated | peaked
 
+// A list's size, or a place between its items. An indexing function can have more than a List can.
+pub type Count = Int where it >= 0
+
 // The positions from `start` up to, but not including, `end`.
 pub data Span { start: Int, end: Int }
 
