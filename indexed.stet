@@ -228,6 +228,22 @@ fn bound<T: Copy, E>(
 
   // One pass over a sorted list has no use for its earlier probes, so this allocates nothing.
   var gap = Gap<T> { low: 0, high: size }
-  while gap.low < gap.high { _ = gap.narrow(at, before, is_early, hint, landmarks: []) }
+  while gap.low < gap.high {
+    invariant gap.low <= gap.high <= size
+    invariant if gap.below is some(item) {
+      gap.low > 0 and identical(item, at(gap.low - 1)) and is_early(item)
+    } else {
+      gap.low == 0
+    }
+
+    invariant if gap.above is some(item) {
+      gap.high < size and identical(item, at(gap.high)) and not is_early(item)
+    } else {
+      gap.high == size
+    }
+
+    _ = gap.narrow(at, before, is_early, hint, landmarks: [])
+  }
+
   gap.low
 }

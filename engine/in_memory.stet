@@ -8,6 +8,20 @@ import ./shapes { Contradiction }
 // Returns the first position whose item `is_early` refuses, or the list's size.
 pub fn bisect<T>(items: [T], before: pure fn(T, T) -> Bool, is_early: pure fn(T) -> Bool) -> Int
     fails Contradiction {
+  claim never panics
+  claim terminates
+  claim if succeeds {
+    0 <= result <= items.size
+      and (result == 0 or is_early(items[result - 1]))
+      and (result == items.size or not is_early(items[result]))
+  }
+
+  claim if fails {
+    any j in 0..items.size {
+      any i in 0..=j { before(items[j], items[i]) }
+    }
+  }
+
   var low = 0, high = items.size
   while low < high {
     half = (high - low) / 2
