@@ -137,9 +137,13 @@ fn probe(items: [Int], position: Int, edit probes: List<Int>) -> Int {
   items[position]
 }
 
-// Every list of this size whose items are 0, 2, 4 or 6. Odd targets then fall between them.
-fn all_lists(size: Int) -> List<List<Int>> {
-  List.filled_by(4.pow(size), code => List.filled_by(size, i => code / 4.pow(i) % 4 * 2))
+// Every list of this size whose items are among the first few even numbers. Odd targets then fall
+// between them.
+fn all_lists(size: Int, levels: Int = 4) -> List<List<Int>> {
+  List.filled_by(
+    levels.pow(size),
+    code => List.filled_by(size, i => code / levels.pow(i) % levels * 2),
+  )
 }
 
 test "the rules hold for every short list" {
@@ -149,6 +153,23 @@ test "the rules hold for every short list" {
   hint = [none, some(0), some(size / 2), some(size)][each(0..4)]
   for items in all_lists(size) {
     for target in -1..=7 { check(items, Question { search, shape, target, hint }) }
+  }
+}
+
+// It takes a longer list to make a flat that needs several sweeps, or several flats.
+test "the rules hold for every list of three levels, in which equal items hide the turn" {
+  set_time_limit(120s)
+  shape = each(Shape.rotated, :peaked)
+  size = each(6..=9)
+  for items in all_lists(size, levels: 3) {
+    check(items, Question { search: :turn, shape, target: 0, hint: none })
+    for hint in 0..size {
+      check(items, Question { search: :turn, shape, target: 0, hint })
+    }
+
+    for target in 1..=3 {
+      check(items, Question { search: :equal_ranges, shape, target, hint: none })
+    }
   }
 }
 
