@@ -154,6 +154,11 @@ internal fn Run.nearest<T: Copy, E>(
   if @ahead.last() is some(above) and is_nearer(above.item, below.item) { return above }
 
   // Earlier items may be just as near, even unequal ones, and a scan would meet those first.
+  // A tie can reach back over a whole batch's probes, so leave them alone if they show its start.
+  farther = @behind.partition_point(probe => is_nearer(below.item, probe.item))
+  unread = if farther == 0 { @start } else { @behind[farther - 1].position + 1 }
+  if @behind.get(farther) is some(first) and first.position == unread { return first }
+
   _ = @seek(at, before, item => before(item, target) and is_nearer(below.item, item))
   @ahead.last()
 }

@@ -114,3 +114,18 @@ test "a list of unknown length costs two reads for each bit of the answer" (targ
   expect open_ended.find(i => some(counted(i, edit reads)), target, ascending) == target
   expect reads <= 2 * bits(target) + 2
 }
+
+// With a capped distance, every item ties for every target, so each answer is the list's first
+// item.
+test "a batch doesn't walk back over its probes for each far-reaching tie" {
+  targets = List.filled_by(20_000, i => i * 1000 + 50)
+  found = indexed.nearest_each(
+    1 << 20,
+    i => i * 100,
+    :sorted,
+    targets,
+    ascending,
+    (a, b) => min((a - b).abs(), 10),
+  )
+  expect found.all(position => position == 0)
+}
