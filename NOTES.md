@@ -18,3 +18,16 @@
 4. Data that has the shape is never reported.
 5. A hint or a batch changes how much is read, and never the answer.
 6. A search reads only a logarithmic number of items, unless equal items hide where to look.
+
+## Other rules
+- A hint outside the list stands for the nearer end.
+- In a rotated or peaked list, a hint beside a target is about that target, and isn't used to find
+  the seam or the top.
+- A batch's hint serves for all of its targets, and one contradiction fails the whole batch.
+- A batch's targets rise in the comparator's order, whatever the shape, and may repeat.
+- A target that's above everything in a rotated list goes just after the largest item. On a hill, it
+  goes just after the top.
+- A sorted list is also rotated and peaked, and has the same answers under all three shapes.
+- `nearest` and `peak` return none only for an empty list, whose `seam` is 0.
+- A list that never ends counts as having as many items as the largest Int.
+- A failure of the indexing function ends the search, and reaches the caller unchanged.

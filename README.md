@@ -1,3 +1,100 @@
 # shapesearch
 
-A Stet package that searches lists by the shape that they're known to have.
+A Stet package that searches a list by the shape that it's known to have: sorted, rotated, peaked,
+or sorted and of unknown length. On data of that shape, every answer is the one that a scan from the
+front would give. If the items that a search reads contradict the shape, it fails and names them.
+
+Add it to a program with `stet add DIR scope/shapesearch`, where DIR is this folder.
+
+```stet
+import scope/shapesearch { Contradiction, Span, ascending }
+import scope/shapesearch/indexed
+import scope/shapesearch/open_ended
+
+test "a tour" {
+  sorted = [1, 3, 3, 8]
+  expect shapesearch.lower_bound(sorted, :sorted, 3, ascending) == 1
+  expect shapesearch.equal_ranges(sorted, :sorted, 3, ascending) == [Span { start: 1, end: 3 }]
+  expect shapesearch.nearest(sorted, :sorted, 7, ascending, (a, b) => (a - b).abs()) == 3
+
+  // Other shapes.
+  expect shapesearch.seam([7, 9, 1, 3], ascending) == 2
+  expect shapesearch.find([7, 9, 1, 3], :rotated, 3, ascending) == 3
+  expect shapesearch.peak([1, 1, 5, 1, 1, 1], ascending) == 2
+
+  // A hint, and a batch.
+  expect shapesearch.upper_bound(sorted, :sorted, 3, ascending, hint: 2) == 3
+  expect shapesearch.lower_bound_each(sorted, :sorted, [0, 4, 9], ascending) == [0, 3, 4]
+
+  // An indexing function, which is also how to search records by a key.
+  rows = [(4, "four"), (9, "nine")]
+  expect indexed.find(rows.size, i => rows[i].0, :sorted, 9, ascending) == 1
+
+  // A list of unknown length returns none past its end, if it has one.
+  expect open_ended.lower_bound(i => some(i * i), 1_000_000, ascending) == 1000
+
+  expect shapesearch.find([1, 9, 5, 7], :sorted, 1, ascending) fails Contradiction { positions: [1, 2] }
+}
+```
+
+demo/main.stet is a whole program.
+
+## The searches
+| Module | Its searches begin with | For |
+|-|-|-|
+| `shapesearch` | `items, shape` | A list |
+| `indexed` | `size, at, shape` | A function from a position to an item. It may fail or use ports, and a search calls it at most once for each position |
+| `open_ended` | `at` | The same for sorted items, with none past the end. `open_ended.size` measures a list of any shape |
+
+Next come the target, the comparator and an optional hint. The comparator `before(a, b)` says whether
+a is *strictly* less than b, as for `sort_with`. Pass `ascending` for the usual order, or `descending`
+for a reversed list or a valley.
+
+| Search | Returns |
+|-|-|
+| `lower_bound`, `upper_bound` | Where to insert the target, before or after any equal items, so that the list keeps its shape. In a rotated list, order counts from the seam. On a hill, it's on the way up |
+| `find` | The first position whose item equals the target |
+| `equal_ranges` | Each unbroken range of equal items. There are at most two |
+| `nearest` | The first position with the least `distance(item, target)`. That function comes after the comparator, and mustn't shrink as an item gets further from the target |
+| Any of those with `_each` | The answers for a sorted list of targets. Unsorted ones fail with `UnsortedTargets` |
+| `seam` | Where a rotated list's smallest items start, or 0 if it's sorted. It takes no shape or target |
+| `peak` | The first position of a hill's largest item. It takes no shape or target |
+
+Every shape allows equal neighbors. A `Contradiction` holds a few positions whose items, taken alone,
+don't have the shape. A search only sees the items that it reads, so an answer doesn't show that the
+whole list has its shape.
+
+## What a search costs
+| For n items | Reads, about |
+|-|-|
+| A bound in a sorted list, or a seam | log2(n), or 2 log2(d) from a hint that's off by d |
+| A peak | 2 log2(n), or 4 log2(d) from a hint |
+| A bound in a list of unknown length | 2 log2(d), where the hint is 0 unless you give one |
+| m targets in a batch | m log2(n / m), which are all kept in memory until it ends |
+
+A search in a rotated or peaked list first finds the seam or the top, so use a batch for many targets.
+Equal items can hide those: nothing short of reading them all shows that `[1, 1, 1, 1]` has no 2 in
+it. So a rotated list with equal ends, or a hill with a flat stretch, may cost a read for each of the
+equal items. They're read coarsely first, so a wide bump is found early. `nearest_each` takes longer
+if its distance ties many unequal items, since it looks back over the reads among them.
+
+On a million Ints, a `lower_bound` takes about 250 ns, which is three times the prelude's unchecked
+`partition_point`, and a million targets in a batch take about 40 ns each. bench/main.stet measures
+these.
+
+## What's proved, and what's tested
+Proved, for lists of Ints:
+- No search asks for a position outside the list, and every search ends, whatever the data, the shape
+  and the hint. For a list of unknown length, that only rules out a negative position.
+- In a list that's sorted in ascending order, `lower_bound`, `upper_bound` and `find` give a scan's
+  answer and report no contradiction, with any hint or none (proved.stet).
+
+The rest is only tested, against plain scans:
+- The answers of the other searches, of all batches, and for the other shapes.
+- That a search fails exactly when the items that it read contradict the shape, and names ones that do.
+- That no position is read twice, and the number of reads.
+
+The tests try every list of up to five items with four values, and for seams, peaks and their ranges,
+every list of up to nine with three. They also try longer generated lists, with and without wrong
+items, and sizes up to the largest Int. Nothing checks that your comparator is a strict order, or that
+your distance agrees with it.
