@@ -85,7 +85,8 @@ these.
 ## What's proved, and what's tested
 Proved, for lists of Ints:
 - No search asks for a position outside the list, and every search ends, whatever the data, the shape
-  and the hint. For a list of unknown length, that only rules out a negative position.
+  and the hint. For a list of unknown length, that only rules out a negative position. Indexing into a
+  List is also checked at run time.
 - In a list that's sorted in ascending order, `lower_bound`, `upper_bound` and `find` give a scan's
   answer and report no contradiction, with any hint or none (proved.stet).
 

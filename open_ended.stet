@@ -7,6 +7,7 @@
 
 pub module
 
+import ./engine/gap { read_item }
 import ./engine/layout { Layout, survey, survey_for_batch }
 import ./engine/shapes
 import ./indexed
@@ -92,6 +93,9 @@ pub fn nearest<T: Copy, D: Ordered, E>(
   distance: pure fn(T, T) -> D,
   hint: Int = 0,
 ) -> Int? fails Contradiction | E {
+  claim before read_item(_, position) { position >= 0 }
+  claim terminates
+
   var layout = survey(longest, at, :sorted, (a, b) => in_padded_order(before, a, b), hint)
   nearest_in(edit layout, at, target, before, distance)
 }
@@ -167,6 +171,9 @@ pub fn nearest_each<T: Copy, D: Ordered, E>(
   distance: pure fn(T, T) -> D,
   hint: Int = 0,
 ) -> List<Int?> fails Contradiction | UnsortedTargets | E {
+  claim before read_item(_, position) { position >= 0 }
+  claim terminates
+
   padded = targets.map(target => some(target))
   var layout =
     survey_for_batch(longest, at, :sorted, padded, (a, b) => in_padded_order(before, a, b), hint)
