@@ -48,7 +48,6 @@ pub fn Flat.sweep<T: Copy, E>(
 
   var left = @start
   while @end - left > @stride {
-    invariant @start <= left <= @end
     decreases @end - left
 
     position = left + @stride

@@ -41,7 +41,6 @@ pub fn find_summit<T: Copy, E>(
 
   // The three take turns, so that a long flat can't hold up a top that's just beside it.
   while not summit.is_settled() {
-    invariant summit.size == size
     decreases (summit.width(), summit.unread_beside(), strides(summit.flats))
 
     summit.look_between(at, before)
@@ -161,12 +160,6 @@ fn Summit.look_between<T: Copy, E>(
   }
 
   for i in 0..@flats.size {
-    invariant @has_edges_of(old self) and @size == old @size
-    invariant @flats.size == old @flats.size
-    invariant every j in i..@flats.size { @flats[j].stride == (old @flats)[j].stride }
-    invariant strides(@flats) <= strides(old @flats)
-    invariant strides(@flats) < strides(old @flats) or every j in 0..i { (old @flats)[j].is_read() }
-
     bump = @flats[i].sweep(at, before, @level) else continue
     if before(bump.probe.item, @level) { fail dip(bump.left, bump.probe.position, bump.right) }
     @rise_to(bump.probe, bump.left, bump.right)

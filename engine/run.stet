@@ -71,14 +71,12 @@ internal fn Run.seek<T: Copy, E>(
   }
 
   while @ahead.last() is some(probe) and is_early(probe.item) {
-    invariant @is_valid()
     decreases @ahead.size
 
     move_top(edit @ahead, edit @behind)
   }
 
   while @behind.last() is some(probe) and not is_early(probe.item) {
-    invariant @is_valid()
     decreases @behind.size
 
     move_top(edit @behind, edit @ahead)

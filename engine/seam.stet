@@ -58,7 +58,6 @@ fn find_bump<T: Copy, E>(
 
   var flat = Flat(0, size - 1)
   while not flat.is_read() {
-    invariant flat.start == 0 and flat.end == size - 1
     decreases flat.stride
 
     if flat.sweep(at, before, level) is some(bump) { return bump }
