@@ -87,6 +87,24 @@ fn searched_each(size: Int, at: fn(Int) -> Int, batch: Batch) -> List<List<Int>>
   }
 }
 
+fn searched_each_in_list(items: [Int], batch: Batch) -> List<List<Int>> {
+  Batch { search, shape, targets, hint } = batch
+  match search {
+    :lower_bound =>
+      shapesearch.lower_bound_each(items, shape, targets, ascending, hint).map(i => listed(i))
+    :upper_bound =>
+      shapesearch.upper_bound_each(items, shape, targets, ascending, hint).map(i => listed(i))
+    :find => shapesearch.find_each(items, shape, targets, ascending, hint).map(listed)
+    :equal_ranges => shapesearch.equal_ranges_each(items, shape, targets, ascending, hint).map(ends)
+    :nearest =>
+      shapesearch.nearest_each(items, shape, targets, ascending, scan.apart, hint).map(listed)
+    :roughly_nearest => shapesearch.nearest_each(
+      items, shape, targets, ascending, scan.roughly_apart, hint,
+    ).map(listed)
+    :turn => panic("a turn has no targets")
+  }
+}
+
 // A list's probes can't be watched, so its search has to end just as the indexed one does.
 fn check(items: [Int], question: Question) {
   var probes = List<Int>()
@@ -110,10 +128,12 @@ fn check_batch(items: [Int], batch: Batch) {
     batch,
   ) catch Contradiction(problem) {
     check_report(items, shape, probes, problem)
+    expect searched_each_in_list(items, batch) fails Contradiction(same) and same == problem
     return
   }
 
   check_silence(items, shape, probes)
+  expect searched_each_in_list(items, batch) == answers
   if scan.has_shape(items, shape) {
     expect answers
       == targets.map(target => scanned(items, Question { search, shape, target, hint }))
