@@ -7,7 +7,7 @@ import ../open_ended
 type Size40 = Int where 1 <= it <= 1 << 40
 
 // The number of bits in n, which is how many halvings bring it to nothing.
-fn bits(n: Int) -> Int {
+pub fn bits(n: Int) -> Int {
   if n == 0 { 0 } else { n.to_radix(2, 1).size }
 }
 

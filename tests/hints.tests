@@ -1,0 +1,107 @@
+// A search that loses its hint still gives the right answer, so these tests watch what it reads.
+// A List's reads can't be watched, but rules.tests has it meet the same contradictions as these
+// searches do, which depend on the hint.
+
+import shapesearch { Shape }
+import ../open_ended
+import ./cost { bits }
+import ./searches {
+  Batch, Question, Search, searched, searched_each, searched_open, searched_open_each, with_target,
+}
+
+const size = 1 << 50
+
+// Where the rotated and the peaked list first fall.
+const turn = size / 3
+
+type Side = front | back
+type Offset = Int where 0 <= it <= 1 << 40
+
+// Each list is huge, and has no equal neighbors.
+fn item_at(shape: Shape, position: Int) -> Int {
+  10 * match shape {
+    :sorted => position
+    :rotated => (position - turn).floor_mod(size)
+    :peaked => -(position - (turn - 1)).abs()
+  }
+}
+
+// A position that's far from both ends of its side, so that a search from either would be slow.
+fn position_on(side: Side, offset: Offset) -> Int {
+  offset + if side is :front { turn / 3 } else { 2 * turn }
+}
+
+fn noted(shape: Shape, position: Int, edit probes: List<Int>) -> Int {
+  probes.push(position)
+  item_at(shape, position)
+}
+
+// Returns the positions that a search reads, or that a batch with just that target does.
+fn probes_of(question: Question, is_batch: Bool) -> List<Int> {
+  Question { search, shape, target, hint } = question
+  var probes = List<Int>()
+  if is_batch {
+    batch = Batch { search, shape, targets: [target], hint }
+    _ = searched_each(size, i => noted(shape, i, edit probes), batch)
+  } else {
+    _ = searched(size, i => noted(shape, i, edit probes), question)
+  }
+
+  probes
+}
+
+// A range has two ends to find, and a nearest item may tie with the ones before it.
+fn passes(search: Search) -> Int {
+  if search is :lower_bound | :upper_bound | :find { 1 } else { 2 }
+}
+
+// An upper bound is one past the item that the error is measured from.
+fn gallop_reads(error: i32) -> Int { 2 * bits(Int(error).abs() + 1) + 2 }
+
+test "every search finds the turn without its hint, and then gallops from it on either side" (
+  offset: Offset,
+  error: i32,
+) {
+  shape = each(Shape.all)
+  position = position_on(each(Side.all), offset)
+  is_batch = each(false, true)
+  to_turn = probes_of(Question { search: :turn, shape, target: 0, hint: none }, is_batch: false)
+  for search in with_target {
+    question = Question { search, shape, target: item_at(shape, position), hint: position + error }
+    probes = probes_of(question, is_batch)
+    expect probes.first_items(to_turn.size) == to_turn
+
+    // A hint says nothing about the other side of a turn, which may cost a whole search.
+    elsewhere =
+      probes[to_turn.size..].count(i => shape is not :sorted and (i < turn) != (position < turn))
+    expect probes.size - to_turn.size - elsewhere <= passes(search) * gallop_reads(error)
+    expect elsewhere <= passes(search) * 2 * bits(size)
+  }
+}
+
+test "a seam costs the two ends and a gallop from its hint" (error: i32) {
+  question = Question { search: :turn, shape: :rotated, target: 0, hint: turn + error }
+  expect probes_of(question, is_batch: false).size <= 2 + gallop_reads(error)
+}
+
+test "every search of unknown length gallops from its hint" (offset: Offset, error: i32) {
+  position = position_on(:back, offset)
+  target = item_at(:sorted, position)
+  for search in with_target {
+    var single = List<Int>(), batch = List<Int>()
+    _ = searched_open(i => noted(:sorted, i, edit single), search, target, position + error)
+    _ = searched_open_each(i => noted(:sorted, i, edit batch), search, [target], position + error)
+    expect single.first() == position + error and batch == single
+    expect single.size <= passes(search) * gallop_reads(error)
+  }
+}
+
+test "measuring a list gallops from the hint" (error: i32) {
+  var reads = 0
+  found = open_ended.size(i => {
+    reads += 1
+    if i < size { some(i) } else { none }
+  }, size + error)
+
+  expect found == size and reads <= gallop_reads(error)
+}
