@@ -7,7 +7,7 @@ pub module
 
 must only panic explicitly
 
-import ./engine/gap { Gap, read_item }
+import ./engine/gap { Gap, clamp_hint, read_item }
 import ./engine/layout { survey, survey_for_batch }
 import ./engine/peak { find_summit }
 import ./engine/seam { find_seam }
@@ -228,6 +228,7 @@ fn bound<T: Copy, E>(
 
   // One pass over a sorted list has no use for its earlier probes, so this allocates nothing.
   var gap = Gap<T> { low: 0, high: size }
+  near = clamp_hint(hint, size)
   while gap.low < gap.high {
     invariant gap.low <= gap.high <= size
     invariant if gap.below is some(item) {
@@ -242,7 +243,7 @@ fn bound<T: Copy, E>(
       gap.high == size
     }
 
-    _ = gap.narrow(at, before, is_early, hint, landmarks: [])
+    _ = gap.narrow(at, before, is_early, near, landmarks: [])
   }
 
   gap.low

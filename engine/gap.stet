@@ -23,7 +23,7 @@ pub inline fn Gap.narrow<T: Copy, E>(
   at: fn(Int) -> T fails E,
   before: pure fn(T, T) -> Bool,
   is_early: pure fn(T) -> Bool,
-  hint: Int?,
+  hint: Count?,
   landmarks: [Int],
 ) -> Probe<T> fails Contradiction | E {
   from at
@@ -60,16 +60,17 @@ fn out_of_order(earlier: Int, later: Int, landmarks: [Int]) -> Contradiction {
   Contradiction { positions }
 }
 
+// A hint may be stale, and one that's outside the list stands for the nearer end.
+pub fn clamp_hint(hint: Int?, size: Count) -> Count? { (try hint).clamp(0, size) }
+
 // Chooses which position of a gap to read. With no hint, that's the middle. Otherwise it's the
 // hint, and then twice as far from it each time, until the middle is nearer.
-pub fn next_position(low: Int, high: Int, hint: Int?) -> Int {
+pub fn next_position(low: Int, high: Int, hint: Count?) -> Int {
   require 0 <= low < high
   claim low <= result < high
 
   half = (high - low) / 2
-
-  // A hint may be stale, and one that's outside the list stands for the nearer end.
-  start = max(hint else return low + half, 0)
+  start = hint else return low + half
   if start < low {
     low + min(low - 1 - start, half)
   } else if start >= high {

@@ -1,6 +1,6 @@
 // Splits a list of any shape into two runs, and puts their answers together.
 
-import ./gap { Probe, read_item }
+import ./gap { Probe, clamp_hint, read_item }
 import ./peak { find_summit }
 import ./run { Run, Turn }
 import ./seam { find_seam }
@@ -32,8 +32,8 @@ pub fn survey<T: Copy, E>(
   Turn { position, behind, ahead, landmarks } = take turn
   Layout {
     shape,
-    front: Run { start: 0, end: position, hint, behind, landmarks },
-    back: Run { start: position, end: size, hint, ahead, landmarks },
+    front: Run { start: 0, end: position, hint: clamp_hint(hint, size), behind, landmarks },
+    back: Run { start: position, end: size, hint: clamp_hint(hint, size), ahead, landmarks },
   }
 }
 

@@ -5,7 +5,7 @@
 // could be on either side of it, so the flat that it makes is searched too.
 
 import ./flat { Flat }
-import ./gap { Position, Probe, next_position, read_item }
+import ./gap { Position, Probe, clamp_hint, next_position, read_item }
 import ./run { Turn, are_stacked }
 import ./shapes { Contradiction, Count }
 
@@ -36,7 +36,8 @@ pub fn find_summit<T: Copy, E>(
 
   if size == 0 { return none }
 
-  start = next_position(0, size, hint)
+  near = clamp_hint(hint, size)
+  start = next_position(0, size, near)
   var summit = Summit { size, level: read_item(at, start), first: start, last: start }
 
   // The three take turns, so that a long flat can't hold up a top that's just beside it.
@@ -44,8 +45,8 @@ pub fn find_summit<T: Copy, E>(
     decreases (summit.width(), summit.unread_beside(), strides(summit.flats))
 
     summit.look_between(at, before)
-    if summit.low() < summit.first { summit.look_left(at, before, hint) }
-    if summit.last + 1 < summit.high() { summit.look_right(at, before, hint) }
+    if summit.low() < summit.first { summit.look_left(at, before, near) }
+    if summit.last + 1 < summit.high() { summit.look_right(at, before, near) }
   }
 
   summit
@@ -95,7 +96,7 @@ fn Summit.look_left<T: Copy, E>(
   edit self,
   at: fn(Int) -> T fails E,
   before: pure fn(T, T) -> Bool,
-  hint: Int?,
+  hint: Count?,
 ) fails Contradiction | E {
   require @low() < @first
   claim before read_item(_, position) { 0 <= position < old @size }
@@ -122,7 +123,7 @@ fn Summit.look_right<T: Copy, E>(
   edit self,
   at: fn(Int) -> T fails E,
   before: pure fn(T, T) -> Bool,
-  hint: Int?,
+  hint: Count?,
 ) fails Contradiction | E {
   require @last + 1 < @high()
   claim before read_item(_, position) { 0 <= position < old @size }

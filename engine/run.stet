@@ -14,7 +14,7 @@ import ./shapes { Contradiction, Count, Span }
 pub data Run<T> {
   start: Count,
   end: Count,
-  hint: Int?,
+  hint: Count?,
   behind: List<Probe<T>> = [],
   ahead: List<Probe<T>> = [],
   landmarks: List<Int> = [],

@@ -1,7 +1,7 @@
 // Finds where a rotated list falls from its largest item to its smallest.
 
 import ./flat { Bump, Flat }
-import ./gap { Probe, read_item }
+import ./gap { Probe, clamp_hint, read_item }
 import ./run { Run, Turn }
 import ./shapes { Contradiction, Count }
 
@@ -23,7 +23,15 @@ pub fn find_seam<T: Copy, E>(
   if before(first.item, last.item) { return no_seam }
 
   // The seam lies between the stacks. Items before it are at least `pivot`, and the rest are less.
-  var run = Run { start: 0, end: size, hint, behind: [first], ahead: [last], landmarks: ends }
+  var run = Run {
+    start: 0,
+    end: size,
+    hint: clamp_hint(hint, size),
+    behind: [first],
+    ahead: [last],
+    landmarks: ends,
+  }
+
   var pivot = first.item
 
   // Equal ends don't say which side of the seam an item like them is on. One that differs does.

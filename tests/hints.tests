@@ -105,3 +105,21 @@ test "measuring a list gallops from the hint" (error: i32) {
 
   expect found == size and reads <= gallop_reads(error)
 }
+
+test "a hint outside the list stands for the nearer end" {
+  (end, hint) = each((0, -1), (0, Int.min_value()), (size, size + 9), (size, Int.max_value()))
+  shape = each(Shape.all)
+  target = item_at(shape, each(0, size - 1))
+  for search in Search.all {
+    outside = Question { search, shape, target, hint }
+    for is_batch in [false, search != :turn] {
+      expect probes_of(outside, is_batch) == probes_of(Question { ..outside, hint: end }, is_batch)
+    }
+  }
+}
+
+test "the last item is found at once from a hint that's far past it" {
+  target = item_at(:sorted, size - 1)
+  question = Question { search: :lower_bound, shape: :sorted, target, hint: Int.max_value() }
+  expect probes_of(question, is_batch: false).size <= gallop_reads(0)
+}
