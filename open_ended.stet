@@ -26,6 +26,9 @@ fn in_padded_order<T>(before: pure fn(T, T) -> Bool, a: T?, b: T?) -> Bool {
 
 // Returns the number of items, which may be in any order. It fails if it meets an item past a none.
 pub fn size<T, E>(at: fn(Int) -> T? fails E, hint: Int = 0) -> Int fails Contradiction | E {
+  claim before read_item(_, position) { position >= 0 }
+  claim terminates
+
   indexed.lower_bound(longest, i => at(i) is none, :sorted, true, (a, b) => a < b, hint)
 }
 
@@ -35,6 +38,9 @@ pub fn lower_bound<T: Copy, E>(
   before: pure fn(T, T) -> Bool,
   hint: Int = 0,
 ) -> Int fails Contradiction | E {
+  claim before read_item(_, position) { position >= 0 }
+  claim terminates
+
   indexed.lower_bound(
     longest,
     at,
@@ -51,6 +57,9 @@ pub fn upper_bound<T: Copy, E>(
   before: pure fn(T, T) -> Bool,
   hint: Int = 0,
 ) -> Int fails Contradiction | E {
+  claim before read_item(_, position) { position >= 0 }
+  claim terminates
+
   indexed.upper_bound(
     longest,
     at,
@@ -67,6 +76,9 @@ pub fn find<T: Copy, E>(
   before: pure fn(T, T) -> Bool,
   hint: Int = 0,
 ) -> Int? fails Contradiction | E {
+  claim before read_item(_, position) { position >= 0 }
+  claim terminates
+
   indexed.find(longest, at, :sorted, some(target), (a, b) => in_padded_order(before, a, b), hint)
 }
 
@@ -76,6 +88,9 @@ pub fn equal_ranges<T: Copy, E>(
   before: pure fn(T, T) -> Bool,
   hint: Int = 0,
 ) -> List<Span> fails Contradiction | E {
+  claim before read_item(_, position) { position >= 0 }
+  claim terminates
+
   indexed.equal_ranges(
     longest,
     at,
@@ -106,6 +121,9 @@ pub fn lower_bound_each<T: Copy, E>(
   before: pure fn(T, T) -> Bool,
   hint: Int = 0,
 ) -> List<Int> fails Contradiction | UnsortedTargets | E {
+  claim before read_item(_, position) { position >= 0 }
+  claim terminates
+
   indexed.lower_bound_each(
     longest,
     at,
@@ -122,6 +140,9 @@ pub fn upper_bound_each<T: Copy, E>(
   before: pure fn(T, T) -> Bool,
   hint: Int = 0,
 ) -> List<Int> fails Contradiction | UnsortedTargets | E {
+  claim before read_item(_, position) { position >= 0 }
+  claim terminates
+
   indexed.upper_bound_each(
     longest,
     at,
@@ -138,6 +159,9 @@ pub fn find_each<T: Copy, E>(
   before: pure fn(T, T) -> Bool,
   hint: Int = 0,
 ) -> List<Int?> fails Contradiction | UnsortedTargets | E {
+  claim before read_item(_, position) { position >= 0 }
+  claim terminates
+
   indexed.find_each(
     longest,
     at,
@@ -154,6 +178,9 @@ pub fn equal_ranges_each<T: Copy, E>(
   before: pure fn(T, T) -> Bool,
   hint: Int = 0,
 ) -> List<List<Span>> fails Contradiction | UnsortedTargets | E {
+  claim before read_item(_, position) { position >= 0 }
+  claim terminates
+
   indexed.equal_ranges_each(
     longest,
     at,

@@ -9,6 +9,7 @@
 
 pub module
 
+import ./engine/gap { read_item }
 import ./engine/in_memory { bisect }
 import ./engine/shapes
 import ./indexed
@@ -33,6 +34,9 @@ pub fn lower_bound<T>(
   before: pure fn(T, T) -> Bool,
   hint: Int? = none,
 ) -> Int fails Contradiction {
+  claim never panics
+  claim terminates
+
   if shape is :sorted and hint is none {
     return bisect(items, before, item => before(item, target))
   }
@@ -48,6 +52,9 @@ pub fn upper_bound<T>(
   before: pure fn(T, T) -> Bool,
   hint: Int? = none,
 ) -> Int fails Contradiction {
+  claim never panics
+  claim terminates
+
   if shape is :sorted and hint is none {
     return bisect(items, before, item => not before(target, item))
   }
@@ -63,6 +70,9 @@ pub fn find<T>(
   before: pure fn(T, T) -> Bool,
   hint: Int? = none,
 ) -> Int? fails Contradiction {
+  claim never panics
+  claim terminates
+
   if shape is :sorted {
     position = lower_bound(items, shape, target, before, hint)
     return if before(target, try items.get(position)) { none } else { position }
@@ -80,6 +90,9 @@ pub fn equal_ranges<T>(
   before: pure fn(T, T) -> Bool,
   hint: Int? = none,
 ) -> List<Span> fails Contradiction {
+  claim never panics
+  claim terminates
+
   indexed.equal_ranges<read T>(items.size, i => items[i], shape, target, before, hint)
 }
 
@@ -95,6 +108,10 @@ pub fn nearest<T, D: Ordered>(
   distance: pure fn(T, T) -> D,
   hint: Int? = none,
 ) -> Int? fails Contradiction {
+  // The usual distance can overflow, so this can't claim that it never panics.
+  claim before read_item(_, position) { 0 <= position < items.size }
+  claim terminates
+
   indexed.nearest<read T, D>(items.size, i => items[i], shape, target, before, distance, hint)
 }
 
@@ -102,6 +119,9 @@ pub fn nearest<T, D: Ordered>(
 // than the item before it, or 0 if the list is sorted.
 pub fn seam<T>(items: [T], before: pure fn(T, T) -> Bool, hint: Int? = none) -> Int
     fails Contradiction {
+  claim never panics
+  claim terminates
+
   indexed.seam<read T>(items.size, i => items[i], before, hint)
 }
 
@@ -109,6 +129,9 @@ pub fn seam<T>(items: [T], before: pure fn(T, T) -> Bool, hint: Int? = none) -> 
 // `descending`, it finds the bottom of a valley.
 pub fn peak<T>(items: [T], before: pure fn(T, T) -> Bool, hint: Int? = none) -> Int?
     fails Contradiction {
+  claim never panics
+  claim terminates
+
   indexed.peak<read T>(items.size, i => items[i], before, hint)
 }
 
@@ -123,6 +146,9 @@ pub fn lower_bound_each<T>(
   before: pure fn(T, T) -> Bool,
   hint: Int? = none,
 ) -> List<Int> fails Contradiction | UnsortedTargets {
+  claim never panics
+  claim terminates
+
   indexed.lower_bound_each<read T>(
     items.size,
     i => items[i],
@@ -140,6 +166,9 @@ pub fn upper_bound_each<T>(
   before: pure fn(T, T) -> Bool,
   hint: Int? = none,
 ) -> List<Int> fails Contradiction | UnsortedTargets {
+  claim never panics
+  claim terminates
+
   indexed.upper_bound_each<read T>(
     items.size,
     i => items[i],
@@ -157,6 +186,9 @@ pub fn find_each<T>(
   before: pure fn(T, T) -> Bool,
   hint: Int? = none,
 ) -> List<Int?> fails Contradiction | UnsortedTargets {
+  claim never panics
+  claim terminates
+
   indexed.find_each<read T>(items.size, i => items[i], shape, borrowed(targets), before, hint)
 }
 
@@ -167,6 +199,9 @@ pub fn equal_ranges_each<T>(
   before: pure fn(T, T) -> Bool,
   hint: Int? = none,
 ) -> List<List<Span>> fails Contradiction | UnsortedTargets {
+  claim never panics
+  claim terminates
+
   indexed.equal_ranges_each<read T>(
     items.size,
     i => items[i],
@@ -185,6 +220,9 @@ pub fn nearest_each<T, D: Ordered>(
   distance: pure fn(T, T) -> D,
   hint: Int? = none,
 ) -> List<Int?> fails Contradiction | UnsortedTargets {
+  claim before read_item(_, position) { 0 <= position < items.size }
+  claim terminates
+
   indexed.nearest_each<read T, D>(
     items.size,
     i => items[i],
