@@ -10,8 +10,9 @@ must only panic explicitly
 import ./engine/gap { Gap, clamp_hint, read_item }
 import ./engine/layout { survey, survey_for_batch }
 import ./engine/peak { find_summit }
-import ./engine/seam { find_seam }
+import ./engine/seam { find_seam, sides_of_seam_are_sorted }
 import ./engine/shapes
+import ./engine/terms { falls, has_shape, is_just, is_order, is_sorted }
 
 pub type Shape = shapes.Shape
 pub type Span = shapes.Span
@@ -109,9 +110,19 @@ pub fn seam<T: Copy, E>(
 ) -> Int fails Contradiction | E {
   claim before read_item(_, position) { 0 <= position < size }
   claim terminates
+  claim if is_order(before) and fails Contradiction(problem) {
+    is_just(problem, size, at, :rotated, before)
+  }
 
-  position = find_seam(size, at, before, hint).position
-  if position == size { 0 } else { position }
+  claim if is_order(before) and has_shape(size, at, :rotated, before) and succeeds {
+    is_sorted(at, before, 0, result)
+      and is_sorted(at, before, result, size)
+      and (result == 0 or (0 < result < size and falls(at, before, result - 1, result)))
+  }
+
+  turn = find_seam(size, at, before, hint)
+  proof sides_of_seam_are_sorted(turn.position, turn.landmarks, size, at, before)
+  if turn.position == size { 0 } else { turn.position }
 }
 
 // Returns the first position of a peaked list's largest item, or none if there are no items.

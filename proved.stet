@@ -1,11 +1,55 @@
 // Laws that tie the searches of a list of Ints to a scan from the front. Users can't import this.
 
-import ./shapesearch { ascending }
+part proofs/scans
+
+import ./engine/terms
+import ./shapesearch { Contradiction, Shape, ascending }
 
 spec fn is_in_order(items: [Int]) -> Bool {
   every j in 0..items.size {
     every i in 0..j { items[i] <= items[j] }
   }
+}
+
+spec fn has_shape(items: [Int], shape: Shape) -> Bool {
+  match shape {
+    :sorted => is_in_order(items)
+    :rotated => any turn in 0..=items.size { is_in_order(items[turn..] + items[..turn]) }
+    :peaked => any turn in 0..=items.size {
+      is_in_order(items[..turn]) and is_in_order(items[turn..].reversed())
+    }
+  }
+}
+
+// The positions are in order and in the list, and their items alone don't have the shape.
+spec fn contradicts(positions: [Int], items: [Int], shape: Shape) -> Bool {
+  terms.is_increasing(positions)
+    and (every position in positions { 0 <= position < items.size })
+    and not has_shape(positions.map(position => items[position]), shape)
+}
+
+// The first position whose item is less than the one before it, or else the size.
+spec fn first_fall(items: [Int]) -> Int {
+  claim min(1, items.size) <= result <= items.size
+  claim result == items.size or items[result] < items[result - 1]
+  claim every i in 1..result { items[i - 1] <= items[i] }
+
+  for i in 1..items.size {
+    if items[i] < items[i - 1] { return i }
+  }
+
+  items.size
+}
+
+pub fn seam(items: [Int], hint: Int?) -> Int {
+  claim if has_shape(items, :rotated) {
+    succeeds and result == if is_in_order(items) { 0 } else { first_fall(items) }
+  }
+
+  claim if fails Contradiction(problem) { contradicts(problem.positions, items, :rotated) }
+
+  proof translate(items, :rotated)
+  shapesearch.seam(items, ascending, hint)
 }
 
 pub fn sorted_lower_bound(items: [Int], target: Int, hint: Int?) -> Int {

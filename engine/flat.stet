@@ -5,22 +5,58 @@
 // flat that's n wide within about 2n / w reads. Only the stride has to be remembered.
 
 import ./gap { Position, Probe, read_item }
+import ./terms { is_at, is_less, is_order }
 
 // The items at `start` and `end` are equal, and so is every one that's a multiple of twice `stride`
 // past `start`. The stride is a power of two, or 0 once every item has been read.
 pub type Flat { pub readonly start: Position, pub readonly end: Position, pub readonly stride: Int }
   where start < end and stride >= 0
+  claim @stride == 0 or is_power_of_two(@stride)
+
+spec fn is_power_of_two(n: Int) -> Bool {
+  n == 1 or (n > 1 and n % 2 == 0 and is_power_of_two(n / 2))
+}
+
+// Whether a flat with this stride has read the item that's this far past its start.
+spec fn is_swept(offset: Int, stride: Int) -> Bool {
+  opaque
+  stride == 0 or offset % (2 * stride) == 0
+}
+
+// Whether all the items that have been read equal `level`.
+pub spec fn Flat.is_level<T, E>(self, at: fn(Int) -> T fails E, level: T) -> Bool {
+  is_at(at, @start, level) and is_at(at, @end, level) and every position in @start..@end {
+    if @stride == 0 or is_swept(position - @start, @stride) { is_at(at, position, level) }
+  }
+}
+
+pub spec fn Flat.has_read_only_its_ends(self) -> Bool {
+  every position in @start + 1..@end { @stride > 0 and not is_swept(position - @start, @stride) }
+}
 
 // An item that differs from its flat, and the nearest positions on each side that are known not to.
 pub data Bump<T> { left: Position, probe: Probe<T>, right: Position }
 
+pub spec fn Bump.is_true<T, E>(self, at: fn(Int) -> T fails E, level: T) -> Bool {
+  is_at(at, @left, level)
+    and is_at(at, @right, level)
+    and is_at(at, @probe.position, @probe.item)
+    and not identical(@probe.item, level)
+}
+
 pub fn Flat.new(start: Position, end: Position) -> Flat {
   require start < end
   claim result.start == start and result.end == end
+  claim result.has_read_only_its_ends()
 
   inside = end - start - 1
   var stride = min(inside, 1)
-  while 0 < stride <= inside / 2 { stride *= 2 }
+  while 0 < stride <= inside / 2 {
+    invariant if inside == 0 { stride == 0 } else { is_power_of_two(stride) }
+
+    stride *= 2
+  }
+
   Flat { start, end, stride }
 }
 
@@ -44,12 +80,23 @@ pub fn Flat.sweep<T: Copy, E>(
     }
   }
 
+  claim if succeeds and is_order(before) and (old self).is_level(at, level) {
+    @is_level(at, level) and if result is some(bump) { bump.is_true(at, level) }
+  }
+
   if @is_read() { return none }
 
   var left = @start
   while @end - left > @stride {
     decreases @end - left
+    invariant @start <= left <= @end and (left == @end or is_swept(left - @start, @stride))
+    invariant if is_order(before) and @is_level(at, level) {
+      every position in @start..left {
+        if is_swept(position - @start, @stride / 2) { is_at(at, position, level) }
+      }
+    }
 
+    proof sweep_halves_a_step(left - @start, @stride)
     position = left + @stride
     right = position + min(@stride, @end - position)
     item = read_item(at, position)
@@ -57,9 +104,20 @@ pub fn Flat.sweep<T: Copy, E>(
       return Bump { left, probe: Probe { position, item }, right }
     }
 
+    prove not is_less(before, item, level) and not is_less(before, level, item)
     left = right
   }
 
+  proof if left < @end { sweep_halves_a_step(left - @start, @stride) }
   @stride /= 2
   none
+}
+
+// Between two items that have been read, the next sweep only has to read the middle one.
+proof fn sweep_halves_a_step(left: Int, stride: Int) {
+  require left >= 0, is_power_of_two(stride), is_swept(left, stride)
+  claim is_swept(left + 2 * stride, stride)
+  claim every offset in left + 1..left + 2 * stride {
+    if is_swept(offset, stride / 2) { offset == left + stride }
+  }
 }

@@ -1,6 +1,7 @@
 // Bisection and galloping, checked against the items on either side.
 
 import ./shapes { Contradiction, Count }
+import ./terms { is_at, is_increasing }
 
 // An item's position is less than its list's size, so the next one is still an Int.
 pub type Position = Int where 0 <= it < Int.max_value()
@@ -9,7 +10,11 @@ pub type Position = Int where 0 <= it < Int.max_value()
 pub data Probe<T> { position: Position, item: T }
 
 // Every call of an indexing function goes through here, so that claims can say where it's read.
-pub fn read_item<T, E>(at: fn(Int) -> T fails E, position: Int) -> T fails E { at(position) }
+pub fn read_item<T, E>(at: fn(Int) -> T fails E, position: Int) -> T fails E {
+  claim if succeeds and 0 <= position < Int.max_value() { is_at(at, position, result) }
+
+  at(position)
+}
 
 // The positions from `low` up to `high` haven't been read. `below` is the item just before them and
 // `above` is the item at `high`, where those have been read.
@@ -52,7 +57,21 @@ pub inline fn Gap.narrow<T: Copy, E>(
   Probe { position, item }
 }
 
+// Whether a report has just these positions, in order.
+pub spec fn names(problem: Contradiction, earlier: Int, later: Int, landmarks: [Int]) -> Bool {
+  opaque
+  is_increasing(problem.positions)
+    and problem.positions.has(earlier)
+    and problem.positions.has(later)
+    and (every position in landmarks { problem.positions.has(position) })
+    and every position in problem.positions {
+      position == earlier or position == later or landmarks.has(position)
+    }
+}
+
 fn out_of_order(earlier: Int, later: Int, landmarks: [Int]) -> Contradiction {
+  claim names(result, earlier, later, landmarks)
+
   var positions = copy landmarks
   positions.extend([earlier, later])
   positions.sort()

@@ -3,14 +3,16 @@
 // Each search starts from what the earlier ones read. So no item is read twice, and every new item
 // is checked against its nearest known neighbors, whichever search found those.
 
-import ./gap { Gap, Probe, read_item }
+import ./gap { Gap, Probe, names, read_item }
 import ./shapes { Contradiction, Count, Span }
+import ./terms { falls, is_at, item_at, passes }
 
 // The run covers the positions from `start` up to `end`. Its probes are in two stacks, whose tops
 // meet at the latest answer: `behind` has those before it, and `ahead` has the rest.
 //
 // Only in a sorted list are two items enough to contradict the shape. In others, `landmarks` has
 // the positions whose items show that this stretch has to be in order, and a report includes them.
+// `anchor` is the position of one probe, which proofs follow from search to search.
 pub data Run<T> {
   start: Count,
   end: Count,
@@ -18,6 +20,7 @@ pub data Run<T> {
   behind: List<Probe<T>> = [],
   ahead: List<Probe<T>> = [],
   landmarks: List<Int> = [],
+  anchor: ProofOnly<Int?> = proof_only(none),
 }
 
 // Where a list first falls, or its size if it never does, and the probes on each side of that, in
@@ -31,7 +34,30 @@ pub data Turn<T> {
 
 // The probes are inside the run, and their positions rise through `behind` and on down `ahead`.
 pub spec fn Run.is_valid(self) -> Bool {
-  @start <= @end and are_stacked(@behind, @ahead, @start, @end)
+  @start <= @end
+    and are_stacked(@behind, @ahead, @start, @end)
+    and if @anchor is some(anchor) { has_probe(@behind, anchor) or has_probe(@ahead, anchor) }
+}
+
+pub spec fn has_probe<T>(probes: [Probe<T>], position: Int) -> Bool {
+  probes.any(probe => probe.position == position)
+}
+
+// Whether the runs differ only in their probes.
+pub spec fn Run.is_like(self, other: Run<T>) -> Bool {
+  @start == other.start
+    and @end == other.end
+    and @landmarks == other.landmarks
+    and @anchor == other.anchor
+}
+
+// Whether each probe has the item that's at its position.
+pub spec fn are_true<T, E>(probes: [Probe<T>], at: fn(Int) -> T fails E) -> Bool {
+  every probe in probes { is_at(at, probe.position, probe.item) }
+}
+
+pub spec fn Run.is_true<T, E>(self, at: fn(Int) -> T fails E) -> Bool {
+  are_true(@behind, at) and are_true(@ahead, at)
 }
 
 pub spec fn are_stacked<T>(behind: [Probe<T>], ahead: [Probe<T>], start: Int, end: Int) -> Bool {
@@ -63,21 +89,51 @@ internal fn Run.seek<T: Copy, E>(
 ) -> Count fails Contradiction | E {
   proved require @is_valid()
   claim before read_item(_, position) { old @start <= position < old @end }
-  claim @is_valid() and @start == old @start and @end == old @end
+  claim @is_valid() and @is_like(old self)
   claim if succeeds {
     @start <= result <= @end
       and (every probe in @behind { probe.position < result })
       and every probe in @ahead { result <= probe.position }
   }
 
+  claim if succeeds {
+    (if @behind.last() is some(top) {
+      top.position == result - 1 and is_early(top.item)
+    } else {
+      result == @start
+    })
+      and (if @ahead.last() is some(top) {
+        top.position == result and not is_early(top.item)
+      } else {
+        result == @end
+      })
+  }
+
+  claim if (old self).is_true(at) { @is_true(at) }
+  claim if (old self).is_true(at) and fails Contradiction(problem) {
+    any earlier in @start..@end {
+      any later in @start..@end {
+        names(problem, earlier, later, @landmarks)
+          and falls(at, before, earlier, later)
+          and passes(is_early, item_at(at, earlier)) == passes(is_early, item_at(at, later))
+          and not (@anchor is some(anchor) and earlier < anchor < later)
+      }
+    }
+  }
+
   while @ahead.last() is some(probe) and is_early(probe.item) {
     decreases @ahead.size
+    invariant @is_valid()
+    invariant if (old self).is_true(at) { @is_true(at) }
 
     move_top(edit @ahead, edit @behind)
   }
 
   while @behind.last() is some(probe) and not is_early(probe.item) {
     decreases @behind.size
+    invariant @is_valid()
+    invariant if (old self).is_true(at) { @is_true(at) }
+    invariant if @ahead.last() is some(top) { not is_early(top.item) }
 
     move_top(edit @behind, edit @ahead)
   }
@@ -93,6 +149,18 @@ internal fn Run.seek<T: Copy, E>(
     invariant @is_valid() and @start <= gap.low <= gap.high <= @end
     invariant every probe in @behind { probe.position < gap.low }
     invariant every probe in @ahead { gap.high <= probe.position }
+    invariant if (old self).is_true(at) { @is_true(at) }
+    invariant if @ahead.last() is some(top) {
+      not is_early(top.item) and top.position == gap.high and identical(gap.above, some(top.item))
+    } else {
+      gap.high == @end and gap.above is none
+    }
+
+    invariant if @behind.last() is some(top) {
+      is_early(top.item) and top.position + 1 == gap.low and identical(gap.below, some(top.item))
+    } else {
+      gap.low == @start and gap.below is none
+    }
 
     probe = gap.narrow(at, before, is_early, @hint, @landmarks)
     if probe.position < gap.low { @behind.push(probe) } else { @ahead.push(probe) }
