@@ -9,10 +9,10 @@ must only panic explicitly
 
 import ./engine/gap { Gap, clamp_hint, read_item }
 import ./engine/layout { survey, survey_for_batch }
-import ./engine/peak { find_summit }
+import ./engine/peak { find_summit, sides_of_summit_are_sorted }
 import ./engine/seam { find_seam, sides_of_seam_are_sorted }
 import ./engine/shapes
-import ./engine/terms { falls, has_shape, is_just, is_order, is_sorted }
+import ./engine/terms { falls, has_shape, is_just, is_order, is_sorted, is_less, item_at }
 
 pub type Shape = shapes.Shape
 pub type Span = shapes.Span
@@ -134,8 +134,23 @@ pub fn peak<T: Copy, E>(
 ) -> Int? fails Contradiction | E {
   claim before read_item(_, position) { 0 <= position < size }
   claim terminates
+  claim if is_order(before) and fails Contradiction(problem) {
+    is_just(problem, size, at, :peaked, before)
+  }
 
-  find_summit(size, at, before, hint)?.first
+  claim if is_order(before) and has_shape(size, at, :peaked, before) and succeeds {
+    if result is some(top) {
+      0 <= top < size
+        and (every i in 0..top { is_less(before, item_at(at, i), item_at(at, top)) })
+        and every i in top..size { not is_less(before, item_at(at, top), item_at(at, i)) }
+    } else {
+      size == 0
+    }
+  }
+
+  summit = try find_summit(size, at, before, hint)
+  proof sides_of_summit_are_sorted(summit.first, summit.last, size, at, before)
+  summit.first
 }
 
 // Batches: each of these answers the search of the same name for every target, and reads no item

@@ -12,6 +12,7 @@ spec fn is_in_order(items: [Int]) -> Bool {
 }
 
 spec fn has_shape(items: [Int], shape: Shape) -> Bool {
+  opaque
   match shape {
     :sorted => is_in_order(items)
     :rotated => any turn in 0..=items.size { is_in_order(items[turn..] + items[..turn]) }
@@ -23,6 +24,7 @@ spec fn has_shape(items: [Int], shape: Shape) -> Bool {
 
 // The positions are in order and in the list, and their items alone don't have the shape.
 spec fn contradicts(positions: [Int], items: [Int], shape: Shape) -> Bool {
+  opaque
   terms.is_increasing(positions)
     and (every position in positions { 0 <= position < items.size })
     and not has_shape(positions.map(position => items[position]), shape)
@@ -50,6 +52,24 @@ pub fn seam(items: [Int], hint: Int?) -> Int {
 
   proof translate(items, :rotated)
   shapesearch.seam(items, ascending, hint)
+}
+
+pub fn peak(items: [Int], hint: Int?) -> Int? {
+  claim if has_shape(items, :peaked) {
+    succeeds and result == items.find_where(top => items.all(item => item <= top))
+  }
+
+  claim if fails Contradiction(problem) { contradicts(problem.positions, items, :peaked) }
+
+  proof translate(items, :peaked)
+  found = shapesearch.peak(items, ascending, hint)
+  prove if has_shape(items, :peaked) and found is some(top) {
+    every i, item in items {
+      if i < top { item < items[top] } else { item <= items[top] }
+    }
+  }
+
+  found
 }
 
 pub fn sorted_lower_bound(items: [Int], target: Int, hint: Int?) -> Int {

@@ -6,8 +6,12 @@
 
 import ./flat { Flat }
 import ./gap { Position, Probe, clamp_hint, next_position, read_item }
-import ./run { Turn, are_stacked }
+import ./run { Turn, are_stacked, are_true }
 import ./shapes { Contradiction, Count }
+import ./terms {
+  falls, has_shape, is_at, is_just, is_less, is_order, is_sorted, item_at, rises, rule_out_flaw,
+  show_flaw,
+}
 
 // The highest items so far equal `level`, and reach from `first` to `last`. `flats` covers the
 // positions between those. The lower probes are on two stacks, whose tops are nearest the summit.
@@ -15,7 +19,7 @@ pub type Summit<T> {
   pub readonly size: Int,
   level: T,
   pub readonly first: Position,
-  last: Position,
+  pub readonly last: Position,
   flats: List<Flat> = [],
   rising: List<Probe<T>> = [],
   falling: List<Probe<T>> = [],
@@ -23,6 +27,52 @@ pub type Summit<T> {
   claim 0 <= @first <= @last < @size
   claim are_stacked(@rising, [], 0, @first) and are_stacked([], @falling, @last + 1, @size)
   claim every flat in @flats { @first <= flat.start and flat.end <= @last }
+  claim every position in @first..@last { is_covered(@flats, position) }
+
+spec fn is_covered(flats: [Flat], position: Int) -> Bool {
+  flats.any(flat => flat.start <= position < flat.end)
+}
+
+// Whether all that the summit records is true of the items.
+pub spec fn Summit.is_true<T, E>(
+  self,
+  at: fn(Int) -> T fails E,
+  before: pure fn(T, T) -> Bool,
+) -> Bool {
+  is_at(at, @first, @level)
+    and is_at(at, @last, @level)
+    and climbs_to(@level, @rising, at, before)
+    and climbs_to(@level, @falling, at, before)
+    and every flat in @flats { flat.is_level(at, @level) }
+}
+
+// Whether a stack's top is its highest probe, and is lower than `level`.
+spec fn climbs_to<T, E>(
+  level: T,
+  probes: [Probe<T>],
+  at: fn(Int) -> T fails E,
+  before: pure fn(T, T) -> Bool,
+) -> Bool {
+  are_true(probes, at)
+    and if probes.last() is some(top) {
+      is_less(before, top.item, level)
+        and every probe in probes { not is_less(before, top.item, probe.item) }
+    }
+}
+
+// What the search finds out, on any data: these items are equal, and those beside them are lower.
+pub spec fn is_summit<T, E>(
+  first: Int,
+  last: Int,
+  size: Int,
+  at: fn(Int) -> T fails E,
+  before: pure fn(T, T) -> Bool,
+) -> Bool {
+  0 <= first <= last < size
+    and (every i in first..last { identical(item_at(at, i), item_at(at, last)) })
+    and (first == 0 or rises(at, before, first - 1, last))
+    and (last + 1 == size or falls(at, before, last, last + 1))
+}
 
 // Returns none if there are no items.
 pub fn find_summit<T: Copy, E>(
@@ -32,7 +82,15 @@ pub fn find_summit<T: Copy, E>(
   hint: Int?,
 ) -> Summit<T>? fails Contradiction | E {
   claim before read_item(_, position) { 0 <= position < size }
-  claim if succeeds and result is some(summit) { summit.size == size }
+  claim if succeeds and result is some(summit) { summit.size == size and summit.is_settled() }
+  claim if succeeds { (result is none) == (size == 0) }
+  claim if is_order(before) and succeeds and result is some(summit) {
+    summit.is_true(at, before) and is_summit(summit.first, summit.last, size, at, before)
+  }
+
+  claim if is_order(before) and fails Contradiction(problem) {
+    is_just(problem, size, at, :peaked, before)
+  }
 
   if size == 0 { return none }
 
@@ -43,10 +101,18 @@ pub fn find_summit<T: Copy, E>(
   // The three take turns, so that a long flat can't hold up a top that's just beside it.
   while not summit.is_settled() {
     decreases (summit.width(), summit.unread_beside(), strides(summit.flats))
+    invariant summit.size == size
+    invariant if is_order(before) { summit.is_true(at, before) }
 
     summit.look_between(at, before)
     if summit.low() < summit.first { summit.look_left(at, before, near) }
     if summit.last + 1 < summit.high() { summit.look_right(at, before, near) }
+  }
+
+  prove if is_order(before) {
+    every i in summit.first..summit.last {
+      is_covered(summit.flats, i) and is_at(at, i, summit.level)
+    }
   }
 
   summit
@@ -101,6 +167,11 @@ fn Summit.look_left<T: Copy, E>(
   require @low() < @first
   claim before read_item(_, position) { 0 <= position < old @size }
   claim @size == old @size
+  claim if is_order(before) and (old self).is_true(at, before) {
+    (if succeeds { @is_true(at, before) })
+      and if fails Contradiction(problem) { is_just(problem, @size, at, :peaked, before) }
+  }
+
   claim if succeeds { @is_ahead_of(old self) }
 
   position = next_position(@low(), @first, hint)
@@ -109,6 +180,7 @@ fn Summit.look_left<T: Copy, E>(
     @rise_to(probe, left: none, right: @first)
   } else if before(probe.item, @level) {
     if @rising.last() is some(outer) and before(probe.item, outer.item) {
+      proof dip_is_a_flaw(outer.position, position, @first, @size, at, before)
       fail dip(outer.position, position, @first)
     }
 
@@ -128,6 +200,11 @@ fn Summit.look_right<T: Copy, E>(
   require @last + 1 < @high()
   claim before read_item(_, position) { 0 <= position < old @size }
   claim @size == old @size
+  claim if is_order(before) and (old self).is_true(at, before) {
+    (if succeeds { @is_true(at, before) })
+      and if fails Contradiction(problem) { is_just(problem, @size, at, :peaked, before) }
+  }
+
   claim if succeeds { @is_ahead_of(old self) }
 
   position = next_position(@last + 1, @high(), hint)
@@ -136,6 +213,7 @@ fn Summit.look_right<T: Copy, E>(
     @rise_to(probe, left: @last, right: none)
   } else if before(probe.item, @level) {
     if @falling.last() is some(outer) and before(probe.item, outer.item) {
+      proof dip_is_a_flaw(@last, position, outer.position, @size, at, before)
       fail dip(@last, position, outer.position)
     }
 
@@ -154,6 +232,11 @@ fn Summit.look_between<T: Copy, E>(
 ) fails Contradiction | E {
   claim before read_item(_, position) { 0 <= position < old @size }
   claim @size == old @size
+  claim if is_order(before) and (old self).is_true(at, before) {
+    (if succeeds { @is_true(at, before) })
+      and if fails Contradiction(problem) { is_just(problem, @size, at, :peaked, before) }
+  }
+
   claim if succeeds and not @is_ahead_of(old self) {
     @has_edges_of(old self)
       and strides(@flats) <= strides(old @flats)
@@ -161,8 +244,14 @@ fn Summit.look_between<T: Copy, E>(
   }
 
   for i in 0..@flats.size {
+    invariant if is_order(before) and (old self).is_true(at, before) { @is_true(at, before) }
+
     bump = @flats[i].sweep(at, before, @level) else continue
-    if before(bump.probe.item, @level) { fail dip(bump.left, bump.probe.position, bump.right) }
+    if before(bump.probe.item, @level) {
+      proof dip_is_a_flaw(bump.left, bump.probe.position, bump.right, @size, at, before)
+      fail dip(bump.left, bump.probe.position, bump.right)
+    }
+
     @rise_to(bump.probe, bump.left, bump.right)
     return
   }
@@ -197,4 +286,54 @@ fn Summit.rise_to<T: Copy>(edit self, take probe: Probe<T>, left: Position?, rig
 // No hill has an item that's lower than one on each side of it.
 fn dip(left: Int, bottom: Int, right: Int) -> Contradiction {
   Contradiction { positions: [left, bottom, right] }
+}
+
+proof fn dip_is_a_flaw<T, E>(
+  left: Int,
+  bottom: Int,
+  right: Int,
+  size: Int,
+  at: fn(Int) -> T fails E,
+  before: pure fn(T, T) -> Bool,
+) {
+  claim if 0 <= left
+      and right < size
+      and falls(at, before, left, bottom)
+      and rises(at, before, bottom, right) {
+    is_just(dip(left, bottom, right), size, at, :peaked, before)
+  }
+
+  show_flaw(dip(left, bottom, right).positions, at, :peaked, before, left, bottom, bottom, right)
+}
+
+pub proof fn sides_of_summit_are_sorted<T, E>(
+  first: Int,
+  last: Int,
+  size: Int,
+  at: fn(Int) -> T fails E,
+  before: pure fn(T, T) -> Bool,
+) {
+  spec is_hill = is_order(before)
+    and has_shape(size, at, :peaked, before)
+    and is_summit(first, last, size, at, before)
+
+  claim if is_hill {
+    is_sorted(at, before, 0, last + 1) and every i in last..size {
+      every j in last..size { not rises(at, before, i, j) }
+    }
+  }
+
+  if not is_hill { return }
+  prove every i in 0..=last {
+    every j in 0..=last { not falls(at, before, i, j) }
+  } by {
+    rule_out_flaw(size, at, :peaked, before, i, j, j, last)
+    rule_out_flaw(size, at, :peaked, before, i, first - 1, first - 1, last)
+  }
+
+  prove every i in last..size {
+    every j in last..size { not rises(at, before, i, j) }
+  } by {
+    rule_out_flaw(size, at, :peaked, before, last, last + 1, max(i, last + 1), j)
+  }
 }

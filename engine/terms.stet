@@ -72,7 +72,9 @@ pub spec fn falls<T, E>(
   earlier: Int,
   later: Int,
 ) -> Bool {
-  earlier < later and is_less(before, item_at(at, later), item_at(at, earlier))
+  earlier < later
+    and item_at(at, earlier) is not none
+    and is_less(before, item_at(at, later), item_at(at, earlier))
 }
 
 pub spec fn rises<T, E>(
@@ -81,7 +83,9 @@ pub spec fn rises<T, E>(
   earlier: Int,
   later: Int,
 ) -> Bool {
-  earlier < later and is_less(before, item_at(at, earlier), item_at(at, later))
+  earlier < later
+    and item_at(at, later) is not none
+    and is_less(before, item_at(at, earlier), item_at(at, later))
 }
 
 pub spec fn is_sorted<T, E>(
@@ -91,7 +95,7 @@ pub spec fn is_sorted<T, E>(
   end: Int,
 ) -> Bool {
   every i in start..end {
-    every j in start..end { not falls(at, before, i, j) }
+    item_at(at, i) is not none and every j in start..end { not falls(at, before, i, j) }
   }
 }
 
@@ -136,7 +140,8 @@ pub spec fn has_shape<T, E>(
   shape: Shape,
   before: pure fn(T, T) -> Bool,
 ) -> Bool {
-  not has_flaw(range_list(0, size), at, shape, before)
+  (every i in 0..size { item_at(at, i) is not none })
+    and not has_flaw(range_list(0, size), at, shape, before)
 }
 
 pub spec fn is_increasing(positions: [Int]) -> Bool {
@@ -153,6 +158,7 @@ pub spec fn is_just<T, E>(
   shape: Shape,
   before: pure fn(T, T) -> Bool,
 ) -> Bool {
+  opaque
   is_increasing(problem.positions)
     and (every position in problem.positions { 0 <= position < size })
     and has_flaw(problem.positions, at, shape, before)

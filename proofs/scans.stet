@@ -2,7 +2,13 @@
 
 part of proved
 
+// A lemma's lists and numbers have no limits unless it says so.
+spec fn fits_in_memory(items: [Int]) -> Bool {
+  items.size <= 1 << 48 and every item in items { Int.min_value() <= item <= Int.max_value() }
+}
+
 proof fn translate_items(items: [Int]) {
+  require fits_in_memory(items)
   claim terms.is_order<read Int>(ascending)
   claim every position, item in items { terms.is_at<read Int>(i => items[i], position, item) }
 
@@ -13,6 +19,7 @@ proof fn translate_items(items: [Int]) {
 }
 
 proof fn translate(items: [Int], shape: Shape) {
+  require fits_in_memory(items)
   claim terms.is_order<read Int>(ascending)
   claim every position, item in items { terms.is_at<read Int>(i => items[i], position, item) }
   claim if has_shape(items, shape) {
@@ -37,6 +44,7 @@ proof fn translate(items: [Int], shape: Shape) {
 }
 
 proof fn translate_flaw(items: [Int], positions: [Int], shape: Shape) {
+  require fits_in_memory(items)
   require terms.is_increasing(positions), every position in positions { 0 <= position < items.size }
   claim if terms.has_flaw<read Int>(positions, i => items[i], shape, ascending) {
     not has_shape(items, shape) and not has_shape(positions.map(position => items[position]), shape)
