@@ -51,6 +51,18 @@ pub spec fn Run.is_like(self, other: Run<T>) -> Bool {
     and @anchor == other.anchor
 }
 
+// The positions from `low` up to `high` lie between the stacks.
+pub spec fn Run.low(self) -> Int {
+  if @behind.last() is some(top) { top.position + 1 } else { @start }
+}
+
+pub spec fn Run.high(self) -> Int { @ahead.last()?.position else @end }
+
+pub spec fn Run.meets_at(self, is_early: pure fn(T) -> Bool) -> Bool {
+  (if @behind.last() is some(top) { is_early(top.item) })
+    and if @ahead.last() is some(top) { not is_early(top.item) }
+}
+
 // Whether each probe has the item that's at its position.
 pub spec fn are_true<T, E>(probes: [Probe<T>], at: fn(Int) -> T fails E) -> Bool {
   every probe in probes { is_at(at, probe.position, probe.item) }
@@ -97,16 +109,11 @@ internal fn Run.seek<T: Copy, E>(
   }
 
   claim if succeeds {
-    (if @behind.last() is some(top) {
-      top.position == result - 1 and is_early(top.item)
-    } else {
-      result == @start
-    })
-      and (if @ahead.last() is some(top) {
-        top.position == result and not is_early(top.item)
-      } else {
-        result == @end
-      })
+    @meets_at(is_early) and @low() == result and @high() == result
+  }
+
+  claim if succeeds and (old self).meets_at(is_early) {
+    (old self).low() <= result <= (old self).high()
   }
 
   claim if (old self).is_true(at) { @is_true(at) }
@@ -125,6 +132,7 @@ internal fn Run.seek<T: Copy, E>(
     decreases @ahead.size
     invariant @is_valid()
     invariant if (old self).is_true(at) { @is_true(at) }
+    invariant if (old self).meets_at(is_early) { identical(self, old self) }
 
     move_top(edit @ahead, edit @behind)
   }
@@ -134,6 +142,7 @@ internal fn Run.seek<T: Copy, E>(
     invariant @is_valid()
     invariant if (old self).is_true(at) { @is_true(at) }
     invariant if @ahead.last() is some(top) { not is_early(top.item) }
+    invariant if (old self).meets_at(is_early) { identical(self, old self) }
 
     move_top(edit @behind, edit @ahead)
   }
@@ -145,22 +154,16 @@ internal fn Run.seek<T: Copy, E>(
     above: @ahead.last()?.item,
   }
 
+  spec widest = gap
   while gap.low < gap.high {
     invariant @is_valid() and @start <= gap.low <= gap.high <= @end
     invariant every probe in @behind { probe.position < gap.low }
     invariant every probe in @ahead { gap.high <= probe.position }
     invariant if (old self).is_true(at) { @is_true(at) }
-    invariant if @ahead.last() is some(top) {
-      not is_early(top.item) and top.position == gap.high and identical(gap.above, some(top.item))
-    } else {
-      gap.high == @end and gap.above is none
-    }
-
-    invariant if @behind.last() is some(top) {
-      is_early(top.item) and top.position + 1 == gap.low and identical(gap.below, some(top.item))
-    } else {
-      gap.low == @start and gap.below is none
-    }
+    invariant @meets_at(is_early) and @low() == gap.low and @high() == gap.high
+    invariant identical(gap.below, @behind.last()?.item)
+      and identical(gap.above, @ahead.last()?.item)
+    invariant widest.low <= gap.low and gap.high <= widest.high
 
     probe = gap.narrow(at, before, is_early, @hint, @landmarks)
     if probe.position < gap.low { @behind.push(probe) } else { @ahead.push(probe) }

@@ -82,12 +82,26 @@ pub fn find_seam<T: Copy, E>(
     }
   }
 
+  prove run.is_valid()
+  prove if is_order(before) { not is_less(before, pivot, pivot) }
+  prove if is_order(before) {
+    run.behind.last() is some(early)
+      and run.ahead.last() is some(late)
+      and not before(early.item, pivot)
+      and before(late.item, pivot)
+  }
+
   prove if is_order(before) {
     falls_across(pivot, run.landmarks, run.anchor, size, at, before) and run.is_true(at)
   }
 
   position = run.seek(at, before, item => not before(item, pivot))
-  prove if is_order(before) { 0 < position < size }
+  prove if is_order(before) {
+    0 < position < size
+      and not is_less(before, item_at(at, position - 1), pivot)
+      and is_less(before, item_at(at, position), pivot)
+  }
+
   Turn { position, behind: run.behind, ahead: run.ahead, landmarks: [position - 1, position] }
 }
 
@@ -169,6 +183,7 @@ spec fn falls_across<T, E>(
   at: fn(Int) -> T fails E,
   before: pure fn(T, T) -> Bool,
 ) -> Bool {
+  opaque
   (high, low) = known_fall(pivot, bump, size, at)
   (every position in landmarks { 0 <= position < size })
     and landmarks.has(high)
