@@ -7,12 +7,18 @@ pub module
 
 must only panic explicitly
 
-import ./engine/gap { Gap, clamp_hint, read_item }
+import ./engine/gap { Gap, a_fall_is_unsorted, clamp_hint, next_position, read_item }
 import ./engine/layout { survey, survey_for_batch }
 import ./engine/peak { find_summit, sides_of_summit_are_sorted }
 import ./engine/seam { find_seam, sides_of_seam_are_sorted }
 import ./engine/shapes
-import ./engine/terms { falls, has_shape, is_just, is_order, is_sorted, is_less, item_at }
+import ./engine/answers {
+  is_bound, is_first_fall, is_lower_bound, is_upper_bound, neighbors_split, splits,
+}
+import ./engine/terms {
+  a_target_cuts, early_is_less, falls, has_shape, is_at, is_cut, is_just, is_less, is_order,
+  is_sorted, item_at, passes, unflawed_is_sorted,
+}
 
 pub type Shape = shapes.Shape
 pub type Span = shapes.Span
@@ -31,7 +37,15 @@ pub fn lower_bound<T: Copy, E>(
 ) -> Int fails Contradiction | E {
   claim before read_item(_, position) { 0 <= position < size }
   claim terminates
+  claim if is_order(before) and fails Contradiction(problem) {
+    is_just(problem, size, at, shape, before)
+  }
 
+  claim if is_order(before) and has_shape(size, at, shape, before) and succeeds {
+    is_lower_bound(result, size, at, shape, target, before)
+  }
+
+  proof a_target_cuts(before, target)
   bound(size, at, shape, before, item => before(item, target), hint)
 }
 
@@ -46,7 +60,15 @@ pub fn upper_bound<T: Copy, E>(
 ) -> Int fails Contradiction | E {
   claim before read_item(_, position) { 0 <= position < size }
   claim terminates
+  claim if is_order(before) and fails Contradiction(problem) {
+    is_just(problem, size, at, shape, before)
+  }
 
+  claim if is_order(before) and has_shape(size, at, shape, before) and succeeds {
+    is_upper_bound(result, size, at, shape, target, before)
+  }
+
+  proof a_target_cuts(before, target)
   bound(size, at, shape, before, item => not before(target, item), hint)
 }
 
@@ -247,6 +269,13 @@ fn bound<T: Copy, E>(
   is_early: pure fn(T) -> Bool,
   hint: Int?,
 ) -> Int fails Contradiction | E {
+  spec is_fair = is_order(before) and is_cut(before, is_early)
+
+  claim if is_fair and fails Contradiction(problem) { is_just(problem, size, at, shape, before) }
+  claim if is_fair and has_shape(size, at, shape, before) and succeeds {
+    is_bound(result, size, at, shape, before, is_early)
+  }
+
   if shape is not :sorted {
     var layout = survey(size, at, shape, before, hint)
     return layout.bound(at, before, is_early)
@@ -258,18 +287,27 @@ fn bound<T: Copy, E>(
   while gap.low < gap.high {
     invariant gap.low <= gap.high <= size
     invariant if gap.below is some(item) {
-      gap.low > 0 and identical(item, at(gap.low - 1)) and is_early(item)
+      gap.low > 0 and is_at(at, gap.low - 1, item) and is_early(item)
     } else {
       gap.low == 0
     }
 
     invariant if gap.above is some(item) {
-      gap.high < size and identical(item, at(gap.high)) and not is_early(item)
+      gap.high < size and is_at(at, gap.high, item) and not is_early(item)
     } else {
       gap.high == size
     }
 
+    spec position = next_position(gap.low, gap.high, near)
+    proof a_fall_is_unsorted(gap.low - 1, position, size, at, before)
+    proof a_fall_is_unsorted(position, gap.high, size, at, before)
     _ = gap.narrow(at, before, is_early, near, landmarks: [])
+  }
+
+  proof if is_fair and has_shape(size, at, shape, before) {
+    unflawed_is_sorted(size, at, before)
+    neighbors_split(gap.low, 0, size, at, before, is_early)
+    prove is_first_fall(size, size, at, before)
   }
 
   gap.low

@@ -2,7 +2,7 @@
 
 part proofs/scans
 
-import ./engine/terms
+import ./engine/terms { Suspects }
 import ./shapesearch { Contradiction, Shape, ascending }
 
 spec fn is_in_order(items: [Int]) -> Bool {
@@ -22,11 +22,15 @@ spec fn has_shape(items: [Int], shape: Shape) -> Bool {
   }
 }
 
-// The positions are in order and in the list, and their items alone don't have the shape.
+// The positions are in the list, in order, and have no repeats.
+spec fn are_positions(positions: [Int], items: [Int]) -> Bool {
+  terms.is_increasing(positions) and every position in positions { 0 <= position < items.size }
+}
+
+// The items at these positions, taken alone, don't have the shape.
 spec fn contradicts(positions: [Int], items: [Int], shape: Shape) -> Bool {
   opaque
-  terms.is_increasing(positions)
-    and (every position in positions { 0 <= position < items.size })
+  are_positions(positions, items)
     and not has_shape(positions.map(position => items[position]), shape)
 }
 
@@ -45,12 +49,12 @@ spec fn first_fall(items: [Int]) -> Int {
 
 pub fn seam(items: [Int], hint: Int?) -> Int {
   claim if has_shape(items, :rotated) {
-    succeeds and result == if is_in_order(items) { 0 } else { first_fall(items) }
+    succeeds and result == if first_fall(items) == items.size { 0 } else { first_fall(items) }
   }
 
   claim if fails Contradiction(problem) { contradicts(problem.positions, items, :rotated) }
 
-  proof translate(items, :rotated)
+  proof flaws_break_the_shape(items, :rotated)
   shapesearch.seam(items, ascending, hint)
 }
 
@@ -61,7 +65,7 @@ pub fn peak(items: [Int], hint: Int?) -> Int? {
 
   claim if fails Contradiction(problem) { contradicts(problem.positions, items, :peaked) }
 
-  proof translate(items, :peaked)
+  proof flaws_break_the_shape(items, :peaked)
   found = shapesearch.peak(items, ascending, hint)
   prove if has_shape(items, :peaked) and found is some(top) {
     every i, item in items {
@@ -70,6 +74,45 @@ pub fn peak(items: [Int], hint: Int?) -> Int? {
   }
 
   found
+}
+
+// Where the first item that's at least `least` is. A rotated list's order starts after its fall,
+// and a hill's ends there.
+spec fn scanned_bound(items: [Int], shape: Shape, least: Int) -> Int {
+  opaque
+  turn = first_fall(items)
+  if shape is :rotated and items[turn..].find_where(item => item >= least) is some(i) {
+    return turn + i
+  }
+
+  items[..turn].find_where(item => item >= least) else turn
+}
+
+pub fn lower_bound(items: [Int], shape: Shape, target: Int, hint: Int?) -> Int {
+  claim if has_shape(items, shape) { succeeds and result == scanned_bound(items, shape, target) }
+  claim if fails Contradiction(problem) { contradicts(problem.positions, items, shape) }
+
+  proof flaws_break_the_shape(items, shape)
+  proof neighbors_make_a_bound(items, target)
+  shapesearch.lower_bound(items, shape, target, ascending, hint) catch problem {
+    proof a_fall_contradicts(items, problem.positions)
+    fail problem
+  }
+}
+
+pub fn upper_bound(items: [Int], shape: Shape, target: Int, hint: Int?) -> Int {
+  claim if has_shape(items, shape) {
+    succeeds and result == scanned_bound(items, shape, target + 1)
+  }
+
+  claim if fails Contradiction(problem) { contradicts(problem.positions, items, shape) }
+
+  proof flaws_break_the_shape(items, shape)
+  proof neighbors_make_a_bound(items, target + 1)
+  shapesearch.upper_bound(items, shape, target, ascending, hint) catch problem {
+    proof a_fall_contradicts(items, problem.positions)
+    fail problem
+  }
 }
 
 pub fn sorted_lower_bound(items: [Int], target: Int, hint: Int?) -> Int {

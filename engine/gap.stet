@@ -1,7 +1,7 @@
 // Bisection and galloping, checked against the items on either side.
 
 import ./shapes { Contradiction, Count }
-import ./terms { is_at, is_increasing }
+import ./terms { falls, is_at, is_increasing, is_just, show_flaw }
 
 // An item's position is less than its list's size, so the next one is still an Int.
 pub type Position = Int where 0 <= it < Int.max_value()
@@ -96,5 +96,24 @@ pub fn next_position(low: Int, high: Int, hint: Count?) -> Int {
     high - 1 - min(start - high, half)
   } else {
     start
+  }
+}
+
+pub proof fn a_fall_is_unsorted<T, E>(
+  earlier: Int,
+  later: Int,
+  size: Int,
+  at: fn(Int) -> T fails E,
+  before: pure fn(T, T) -> Bool,
+) {
+  claim every problem: Contradiction {
+    if names(problem, earlier, later, [])
+        and 0 <= earlier
+        and later < size
+        and falls(at, before, earlier, later) {
+      is_just(problem, size, at, :sorted, before)
+    }
+  } by {
+    show_flaw(problem.positions, at, :sorted, before, earlier, later, earlier, later)
   }
 }

@@ -16,10 +16,10 @@ pub fn bisect<T>(items: [T], before: pure fn(T, T) -> Bool, is_early: pure fn(T)
       and (result == items.size or not is_early(items[result]))
   }
 
-  claim if fails {
-    any j in 0..items.size {
-      any i in 0..=j { before(items[j], items[i]) }
-    }
+  claim if fails Contradiction(problem) {
+    problem.positions is [earlier, later]
+      and 0 <= earlier <= later < items.size
+      and before(items[later], items[earlier])
   }
 
   var low = 0, high = items.size

@@ -1,16 +1,55 @@
 // Splits a list of any shape into two runs, and puts their answers together.
 
-import ./gap { Probe, clamp_hint, read_item }
-import ./peak { find_summit }
-import ./run { Run, Turn }
-import ./seam { find_seam }
+part proofs/layout
+
+import ./gap { Probe, clamp_hint, names, read_item }
+import ./peak { find_summit, is_summit, sides_of_summit_are_sorted }
+import ./run { Run, Turn, clashes, names_a_clash }
+import ./seam { find_seam, is_seam, sides_of_seam_are_sorted }
 import ./shapes { Contradiction, Count, Shape, Span, UnsortedTargets }
+import ./answers { is_bound, is_first_fall }
+import ./terms {
+  falls, has_shape, is_cut, is_just, is_less, is_order, is_sorted, item_at, rises, show_flaw,
+}
 
 // The front run ends where the list first falls, so the back one is empty if it never does.
-pub type Layout<T> { shape: Shape, front: Run<T>, back: Run<T> }
-  claim @front.is_valid() and @back.is_valid() and @front.end <= @back.end
+pub type Layout<T> { pub readonly shape: Shape, front: Run<T>, back: Run<T> }
+  claim @front.is_valid() and @back.is_valid() and @front.start == 0 and @front.end == @back.start
 
 pub spec fn Layout.size(self) -> Int { @back.end }
+
+// Whether the layouts differ only in their probes.
+pub spec fn Layout.is_like(self, other: Layout<T>) -> Bool {
+  @shape == other.shape and @front.is_like(other.front) and @back.is_like(other.back)
+}
+
+// Whether all that the layout records is true of the items, which needn't have its shape.
+pub spec fn Layout.is_sound<T, E>(
+  self,
+  at: fn(Int) -> T fails E,
+  before: pure fn(T, T) -> Bool,
+) -> Bool {
+  @front.is_sound(at, before)
+    and @back.is_sound(at, (a, b) => in_back_order(@shape, before, a, b))
+    and @shows_its_turn(at, before)
+}
+
+spec fn Layout.shows_its_turn<T, E>(
+  self,
+  at: fn(Int) -> T fails E,
+  before: pure fn(T, T) -> Bool,
+) -> Bool {
+  turn = @front.end
+  landmarks = @front.landmarks
+  identical(landmarks, @back.landmarks) and match @shape {
+    :sorted => turn == @size() and landmarks.is_empty()
+    :rotated => is_seam(turn, landmarks, @size(), at, before) and @back.anchor is none
+    :peaked => @size() == 0
+      or (is_summit((@front.anchor else -1) + 1, turn - 1, @size(), at, before)
+        and landmarks == [turn - 1]
+        and (turn == @size() or @back.anchor == turn))
+  }
+}
 
 pub fn survey<T: Copy, E>(
   size: Count,
@@ -20,7 +59,11 @@ pub fn survey<T: Copy, E>(
   hint: Int?,
 ) -> Layout<T> fails Contradiction | E {
   claim before read_item(_, position) { 0 <= position < size }
-  claim if succeeds { result.size() == size }
+  claim if succeeds { result.size() == size and result.shape == shape }
+  claim if is_order(before) and succeeds { result.is_sound(at, before) }
+  claim if is_order(before) and fails Contradiction(problem) {
+    is_just(problem, size, at, shape, before)
+  }
 
   // The hint is about the target, and says nothing about the turn.
   turn: Turn<T> = match shape {
@@ -29,11 +72,26 @@ pub fn survey<T: Copy, E>(
     :peaked => find_summit(size, at, before, none)?.into_turn() else Turn { position: size }
   }
 
-  Turn { position, behind, ahead, landmarks } = take turn
+  proof back_order_is_an_order(shape, before)
+  Turn { position, behind, ahead, landmarks, anchor_behind, anchor_ahead } = take turn
   Layout {
     shape,
-    front: Run { start: 0, end: position, hint: clamp_hint(hint, size), behind, landmarks },
-    back: Run { start: position, end: size, hint: clamp_hint(hint, size), ahead, landmarks },
+    front: Run {
+      start: 0,
+      end: position,
+      hint: clamp_hint(hint, size),
+      behind,
+      landmarks,
+      anchor: anchor_behind,
+    },
+    back: Run {
+      start: position,
+      end: size,
+      hint: clamp_hint(hint, size),
+      ahead,
+      landmarks,
+      anchor: anchor_ahead,
+    },
   }
 }
 
@@ -70,8 +128,20 @@ pub fn Layout.bound<T: Copy, E>(
   before: pure fn(T, T) -> Bool,
   is_early: pure fn(T) -> Bool,
 ) -> Int fails Contradiction | E {
+  spec stays_sound = (old self).is_sound(at, before) and is_cut(before, is_early)
+
   claim before read_item(_, position) { 0 <= position < (old self).size() }
-  claim @size() == (old self).size()
+  claim @is_like(old self)
+  claim if stays_sound and succeeds { @is_sound(at, before) }
+  claim if stays_sound and fails Contradiction(problem) {
+    is_just(problem, @size(), at, @shape, before)
+  }
+
+  claim if stays_sound and succeeds and has_shape(@size(), at, @shape, before) {
+    is_bound(result, @size(), at, @shape, before, is_early)
+  }
+
+  proof runs_make_the_shape(self, at, before)
 
   // A rotated list's smallest items are at the back. Its last item has been read already, so it
   // takes no reads to pass over them.

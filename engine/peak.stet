@@ -123,10 +123,19 @@ pub fn Summit.into_turn<T: Copy>(take self) -> Turn<T> {
   claim result.is_valid(old @size)
 
   Summit { level, first, last, rising, falling, .. } = take self
+  spec foot = rising.last()?.position
+  spec drop = falling.last()?.position
   var behind = rising
   behind.push(Probe { position: first, item: level })
   if first < last { behind.push(Probe { position: last, item: level }) }
-  Turn { position: last + 1, behind, ahead: falling, landmarks: [last] }
+  Turn {
+    position: last + 1,
+    behind,
+    ahead: falling,
+    landmarks: [last],
+    anchor_behind: proof_only(foot),
+    anchor_ahead: proof_only(drop),
+  }
 }
 
 // The top is at a position from `low` up to `high`.

@@ -3,9 +3,14 @@
 // Each search starts from what the earlier ones read. So no item is read twice, and every new item
 // is checked against its nearest known neighbors, whichever search found those.
 
-import ./gap { Gap, Probe, names, read_item }
+part proofs/run
+
+import ./gap { Gap, Probe, names, next_position, read_item }
 import ./shapes { Contradiction, Count, Span }
-import ./terms { falls, is_at, item_at, passes }
+import ./answers { neighbors_split, splits }
+import ./terms {
+  early_is_less, falls, is_at, is_cut, is_less, is_order, is_sorted, item_at, passes,
+}
 
 // The run covers the positions from `start` up to `end`. Its probes are in two stacks, whose tops
 // meet at the latest answer: `behind` has those before it, and `ahead` has the rest.
@@ -30,6 +35,8 @@ pub data Turn<T> {
   behind: List<Probe<T>> = [],
   ahead: List<Probe<T>> = [],
   landmarks: List<Int> = [],
+  anchor_behind: ProofOnly<Int?> = proof_only(none),
+  anchor_ahead: ProofOnly<Int?> = proof_only(none),
 }
 
 // The probes are inside the run, and their positions rise through `behind` and on down `ahead`.
@@ -47,7 +54,7 @@ pub spec fn has_probe<T>(probes: [Probe<T>], position: Int) -> Bool {
 pub spec fn Run.is_like(self, other: Run<T>) -> Bool {
   @start == other.start
     and @end == other.end
-    and @landmarks == other.landmarks
+    and identical(@landmarks, other.landmarks)
     and @anchor == other.anchor
 }
 
@@ -72,6 +79,89 @@ pub spec fn Run.is_true<T, E>(self, at: fn(Int) -> T fails E) -> Bool {
   are_true(@behind, at) and are_true(@ahead, at)
 }
 
+// Whether each probe is in order with the anchor.
+pub spec fn fit_anchor<T, E>(
+  probes: [Probe<T>],
+  anchor: Int,
+  at: fn(Int) -> T fails E,
+  before: pure fn(T, T) -> Bool,
+) -> Bool {
+  every probe in probes {
+    not falls(at, before, probe.position, anchor) and not falls(at, before, anchor, probe.position)
+  }
+}
+
+pub spec fn Run.is_sound<T, E>(
+  self,
+  at: fn(Int) -> T fails E,
+  before: pure fn(T, T) -> Bool,
+) -> Bool {
+  is_order(before)
+    and @is_true(at)
+    and if @anchor is some(anchor) {
+      fit_anchor(@behind, anchor, at, before) and fit_anchor(@ahead, anchor, at, before)
+    }
+}
+
+// Whether the items fall from `earlier` to `later`, and the nearer one is in order with the anchor.
+pub spec fn clashes<T, E>(
+  earlier: Int,
+  later: Int,
+  anchor: Int?,
+  at: fn(Int) -> T fails E,
+  before: pure fn(T, T) -> Bool,
+) -> Bool {
+  falls(at, before, earlier, later)
+    and if anchor is some(position) {
+      (position <= earlier and not falls(at, before, position, earlier))
+        or (later <= position and not falls(at, before, later, position))
+    }
+}
+
+pub spec fn names_a_clash<T, E>(
+  problem: Contradiction,
+  start: Int,
+  end: Int,
+  landmarks: [Int],
+  anchor: Int?,
+  at: fn(Int) -> T fails E,
+  before: pure fn(T, T) -> Bool,
+) -> Bool {
+  opaque
+  any earlier in start..end {
+    any later in start..end {
+      names(problem, earlier, later, landmarks) and clashes(earlier, later, anchor, at, before)
+    }
+  }
+}
+
+pub spec fn Run.is_broken<T, E>(
+  self,
+  problem: Contradiction,
+  at: fn(Int) -> T fails E,
+  before: pure fn(T, T) -> Bool,
+) -> Bool {
+  names_a_clash(problem, @start, @end, @landmarks, @anchor, at, before)
+}
+
+// Whether a report names a fall that crosses neither the anchor nor the cut that's being sought.
+pub spec fn Run.has_one_sided_fall<T, E>(
+  self,
+  problem: Contradiction,
+  at: fn(Int) -> T fails E,
+  before: pure fn(T, T) -> Bool,
+  is_early: pure fn(T) -> Bool,
+) -> Bool {
+  any earlier in @start..@end {
+    any later in @start..@end {
+      names(problem, earlier, later, @landmarks)
+        and falls(at, before, earlier, later)
+        and passes(is_early, item_at(at, earlier)) == passes(is_early, item_at(at, later))
+        and not (@anchor is some(anchor) and earlier < anchor < later)
+    }
+  }
+}
+
 pub spec fn are_stacked<T>(behind: [Probe<T>], ahead: [Probe<T>], start: Int, end: Int) -> Bool {
   (every i, probe in behind {
     start <= probe.position < end and every j in 0..i { behind[j].position < probe.position }
@@ -89,6 +179,8 @@ pub spec fn Turn.is_valid(self, size: Int) -> Bool {
   @position <= size
     and are_stacked(@behind, [], 0, @position)
     and are_stacked([], @ahead, @position, size)
+    and (if @anchor_behind is some(anchor) { has_probe(@behind, anchor) })
+    and if @anchor_ahead is some(anchor) { has_probe(@ahead, anchor) }
 }
 
 // Returns the first position whose item `is_early` refuses, or the run's end. The items on both
@@ -99,15 +191,11 @@ internal fn Run.seek<T: Copy, E>(
   before: pure fn(T, T) -> Bool,
   is_early: pure fn(T) -> Bool,
 ) -> Count fails Contradiction | E {
+  spec stays_sound = (old self).is_sound(at, before) and is_cut(before, is_early)
+
   proved require @is_valid()
   claim before read_item(_, position) { old @start <= position < old @end }
   claim @is_valid() and @is_like(old self)
-  claim if succeeds {
-    @start <= result <= @end
-      and (every probe in @behind { probe.position < result })
-      and every probe in @ahead { result <= probe.position }
-  }
-
   claim if succeeds {
     @meets_at(is_early) and @low() == result and @high() == result
   }
@@ -116,22 +204,37 @@ internal fn Run.seek<T: Copy, E>(
     (old self).low() <= result <= (old self).high()
   }
 
-  claim if (old self).is_true(at) { @is_true(at) }
+  claim if (old self).is_true(at) and succeeds { @is_true(at) }
   claim if (old self).is_true(at) and fails Contradiction(problem) {
-    any earlier in @start..@end {
-      any later in @start..@end {
-        names(problem, earlier, later, @landmarks)
-          and falls(at, before, earlier, later)
-          and passes(is_early, item_at(at, earlier)) == passes(is_early, item_at(at, later))
-          and not (@anchor is some(anchor) and earlier < anchor < later)
-      }
-    }
+    @has_one_sided_fall(problem, at, before, is_early)
   }
+
+  claim if stays_sound and succeeds { @is_sound(at, before) }
+  claim if stays_sound and fails Contradiction(problem) { @is_broken(problem, at, before) }
+  claim if stays_sound and succeeds and is_sorted(at, before, @start, @end) {
+    splits(result, @start, @end, at, is_early)
+  }
+
+  @walk_to(is_early)
+  proof moved_probes_stay_sound(old self, self, at, before)
+  position = @close_gap(at, before, is_early)
+  proof if stays_sound and is_sorted(at, before, @start, @end) {
+    neighbors_split(position, @start, @end, at, before, is_early)
+  }
+
+  position
+}
+
+// Moves probes from one stack to the other, until the answer lies between their tops.
+fn Run.walk_to(edit self, is_early: pure fn(T) -> Bool) {
+  proved require @is_valid()
+  claim @is_valid() and @is_like(old self) and @has_only_probes_of(old self)
+  claim @meets_at(is_early)
+  claim if (old self).meets_at(is_early) { identical(self, old self) }
 
   while @ahead.last() is some(probe) and is_early(probe.item) {
     decreases @ahead.size
-    invariant @is_valid()
-    invariant if (old self).is_true(at) { @is_true(at) }
+    invariant @is_valid() and @has_only_probes_of(old self)
     invariant if (old self).meets_at(is_early) { identical(self, old self) }
 
     move_top(edit @ahead, edit @behind)
@@ -139,13 +242,38 @@ internal fn Run.seek<T: Copy, E>(
 
   while @behind.last() is some(probe) and not is_early(probe.item) {
     decreases @behind.size
-    invariant @is_valid()
-    invariant if (old self).is_true(at) { @is_true(at) }
+    invariant @is_valid() and @has_only_probes_of(old self)
     invariant if @ahead.last() is some(top) { not is_early(top.item) }
     invariant if (old self).meets_at(is_early) { identical(self, old self) }
 
     move_top(edit @behind, edit @ahead)
   }
+}
+
+// Reads between the stacks until no position is left there, and returns where they meet.
+fn Run.close_gap<T: Copy, E>(
+  edit self,
+  at: fn(Int) -> T fails E,
+  before: pure fn(T, T) -> Bool,
+  is_early: pure fn(T) -> Bool,
+) -> Count fails Contradiction | E {
+  spec stays_sound = (old self).is_sound(at, before) and is_cut(before, is_early)
+
+  proved require @is_valid() and @meets_at(is_early)
+  claim before read_item(_, position) { old @start <= position < old @end }
+  claim @is_valid() and @is_like(old self)
+  claim if succeeds {
+    @meets_at(is_early) and @low() == result and @high() == result
+  }
+
+  claim if succeeds { (old self).low() <= result <= (old self).high() }
+  claim if (old self).is_true(at) and succeeds { @is_true(at) }
+  claim if (old self).is_true(at) and fails Contradiction(problem) {
+    @has_one_sided_fall(problem, at, before, is_early)
+  }
+
+  claim if stays_sound and succeeds { @is_sound(at, before) }
+  claim if stays_sound and fails Contradiction(problem) { @is_broken(problem, at, before) }
 
   var gap = Gap<T> {
     low: if @behind.last() is some(probe) { probe.position + 1 } else { @start },
@@ -154,22 +282,33 @@ internal fn Run.seek<T: Copy, E>(
     above: @ahead.last()?.item,
   }
 
-  spec widest = gap
   while gap.low < gap.high {
-    invariant @is_valid() and @start <= gap.low <= gap.high <= @end
-    invariant every probe in @behind { probe.position < gap.low }
-    invariant every probe in @ahead { gap.high <= probe.position }
-    invariant if (old self).is_true(at) { @is_true(at) }
+    invariant @is_valid() and (old self).low() <= gap.low <= gap.high <= (old self).high()
     invariant @meets_at(is_early) and @low() == gap.low and @high() == gap.high
     invariant identical(gap.below, @behind.last()?.item)
-      and identical(gap.above, @ahead.last()?.item)
-    invariant widest.low <= gap.low and gap.high <= widest.high
+    invariant identical(gap.above, @ahead.last()?.item)
+    invariant if (old self).is_true(at) { @is_true(at) }
+    invariant if stays_sound { @is_sound(at, before) }
 
+    proof a_probe_fits_or_clashes(
+      self,
+      next_position(gap.low, gap.high, @hint),
+      at,
+      before,
+      is_early,
+    )
     probe = gap.narrow(at, before, is_early, @hint, @landmarks)
-    if probe.position < gap.low { @behind.push(probe) } else { @ahead.push(probe) }
+    @add(probe, is_behind: probe.position < gap.low)
   }
 
   gap.low
+}
+
+inline fn Run.add(edit self, take probe: Probe<T>, is_behind: Bool) {
+  proved require @is_valid() and @low() <= probe.position < @high()
+  claim @is_valid()
+
+  if is_behind { @behind.push(probe) } else { @ahead.push(probe) }
 }
 
 inline fn move_top<T>(edit from: List<T>, edit to: List<T>) {

@@ -59,10 +59,36 @@ pub spec fn passes<T>(test: pure fn(T) -> Bool, item: T?) -> Bool {
 
 // Whether `is_early` accepts the items up to some point in the order, and no others.
 pub spec fn is_cut<T>(before: pure fn(T, T) -> Bool, is_early: pure fn(T) -> Bool) -> Bool {
+  opaque
   every a: T? {
     every b: T? {
       if passes(is_early, a) and not passes(is_early, b) { is_less(before, a, b) }
     }
+  }
+}
+
+pub proof fn early_is_less<T>(
+  before: pure fn(T, T) -> Bool,
+  is_early: pure fn(T) -> Bool,
+  a: T?,
+  b: T?,
+) {
+  require is_cut(before, is_early)
+  claim if passes(is_early, a) and not passes(is_early, b) { is_less(before, a, b) }
+}
+
+pub proof fn a_target_cuts<T>(before: pure fn(T, T) -> Bool, target: T) {
+  claim if is_order(before) {
+    is_cut(before, item => before(item, target))
+      and is_cut(before, item => not before(target, item))
+  }
+
+  prove every a: T? {
+    passes(item => before(item, target), a) == is_less(before, a, some(target))
+  }
+
+  prove every a: T? {
+    passes(item => not before(target, item), a) != is_less(before, some(target), a)
   }
 }
 
@@ -118,6 +144,13 @@ pub spec fn is_flaw<T, E>(
   }
 }
 
+// Four positions that may make a flaw.
+pub spec data Suspects { i: Int, j: Int, k: Int, l: Int }
+
+pub spec fn Suspects.are_among(self, positions: [Int]) -> Bool {
+  positions.has(@i) and positions.has(@j) and positions.has(@k) and positions.has(@l)
+}
+
 pub spec fn has_flaw<T, E>(
   positions: [Int],
   at: fn(Int) -> T fails E,
@@ -125,12 +158,9 @@ pub spec fn has_flaw<T, E>(
   before: pure fn(T, T) -> Bool,
 ) -> Bool {
   opaque
-  any i in positions {
-    any j in positions {
-      any k in positions {
-        any l in positions { is_flaw(at, shape, before, i, j, k, l) }
-      }
-    }
+  any suspects: Suspects {
+    suspects.are_among(positions)
+      and is_flaw(at, shape, before, suspects.i, suspects.j, suspects.k, suspects.l)
   }
 }
 
@@ -183,6 +213,8 @@ pub proof fn show_flaw<T, E>(
   }
 
   unfold has_flaw(positions, at, shape, before)
+  prove Suspects { i, j, k, l }.are_among(positions)
+    == (positions.has(i) and positions.has(j) and positions.has(k) and positions.has(l))
 }
 
 pub proof fn rule_out_flaw<T, E>(
@@ -204,5 +236,20 @@ pub proof fn rule_out_flaw<T, E>(
     all = range_list(0, size)
     prove all[i] == i and all[j] == j and all[k] == k and all[l] == l
     show_flaw(all, at, shape, before, i, j, k, l)
+  }
+}
+
+pub proof fn unflawed_is_sorted<T, E>(
+  size: Int,
+  at: fn(Int) -> T fails E,
+  before: pure fn(T, T) -> Bool,
+) {
+  require has_shape(size, at, :sorted, before)
+  claim is_sorted(at, before, 0, size)
+
+  prove every i in 0..size {
+    every j in 0..size { not falls(at, before, i, j) }
+  } by {
+    rule_out_flaw(size, at, :sorted, before, i, j, i, j)
   }
 }

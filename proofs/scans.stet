@@ -2,75 +2,60 @@
 
 part of proved
 
-// A lemma's lists and numbers have no limits unless it says so.
-spec fn fits_in_memory(items: [Int]) -> Bool {
-  items.size <= 1 << 48 and every item in items { Int.min_value() <= item <= Int.max_value() }
+// What terms.is_flaw says of a list of Ints.
+spec fn is_flaw(items: [Int], shape: Shape, suspects: Suspects) -> Bool {
+  Suspects { i, j, k, l } = suspects
+  0 <= i < j < items.size
+    and 0 <= k < items.size
+    and 0 <= l < items.size
+    and items[j] < items[i]
+    and match shape {
+      :sorted => true
+      :rotated =>
+        (j <= k < l and items[l] < items[k]) or (k <= i and j <= l and items[k] < items[l])
+      :peaked => j <= k < l and items[k] < items[l]
+    }
 }
 
-proof fn translate_items(items: [Int]) {
-  require fits_in_memory(items)
-  claim terms.is_order<read Int>(ascending)
-  claim every position, item in items { terms.is_at<read Int>(i => items[i], position, item) }
-
-  unfold terms.is_order<read Int>(ascending)
-  prove every position, item in items { terms.is_at<read Int>(i => items[i], position, item) } by {
-    unfold terms.item_at<read Int>(i => items[i], position)
-  }
-}
-
-proof fn translate(items: [Int], shape: Shape) {
-  require fits_in_memory(items)
-  claim terms.is_order<read Int>(ascending)
-  claim every position, item in items { terms.is_at<read Int>(i => items[i], position, item) }
-  claim if has_shape(items, shape) {
-    terms.has_shape<read Int>(items.size, i => items[i], shape, ascending)
+proof fn flaws_break_the_shape(items: [Int], shape: Shape) {
+  claim every suspects: Suspects {
+    if suspects.are_among(range_list(0, items.size)) and has_shape(items, shape) {
+      not is_flaw(items, shape, suspects)
+    }
+  } by {
+    a_flaw_contradicts(items, shape, suspects, range_list(0, items.size))
   }
 
   claim every problem: Contradiction {
-    if terms.is_just<read Int>(problem, items.size, i => items[i], shape, ascending) {
-      contradicts(problem.positions, items, shape) and not has_shape(items, shape)
-    }
-  }
-
-  translate_items(items)
-  translate_flaw(items, range_list(0, items.size), shape)
-  prove every problem: Contradiction {
-    if terms.is_just<read Int>(problem, items.size, i => items[i], shape, ascending) {
-      contradicts(problem.positions, items, shape) and not has_shape(items, shape)
-    }
-  } by {
-    translate_flaw(items, problem.positions, shape)
-  }
-}
-
-proof fn translate_flaw(items: [Int], positions: [Int], shape: Shape) {
-  require fits_in_memory(items)
-  require terms.is_increasing(positions), every position in positions { 0 <= position < items.size }
-  claim if terms.has_flaw<read Int>(positions, i => items[i], shape, ascending) {
-    not has_shape(items, shape) and not has_shape(positions.map(position => items[position]), shape)
-  }
-
-  picked = positions.map(position => items[position])
-  if not has_shape(items, shape) and not has_shape(picked, shape) { return }
-  translate_items(items)
-  unfold terms.has_flaw<read Int>(positions, i => items[i], shape, ascending)
-  prove every a, i in positions {
-    every b, j in positions {
-      every c, k in positions {
-        every d, l in positions {
-          not terms.is_flaw<read Int>(n => items[n], shape, ascending, i, j, k, l)
-        }
+    every suspects: Suspects {
+      if suspects.are_among(problem.positions)
+          and are_positions(problem.positions, items)
+          and is_flaw(items, shape, suspects) {
+        contradicts(problem.positions, items, shape) and not has_shape(items, shape)
       }
     }
   } by {
-    has_no_flaw(items, shape, i, j, k, l)
-    has_no_flaw(picked, shape, a, b, c, d)
-    prove (i < j) == (a < b),
-      (k < l) == (c < d),
-      (j <= k) == (b <= c),
-      (k <= i) == (c <= a),
-      (j <= l) == (b <= d)
+    a_flaw_contradicts(items, shape, suspects, problem.positions)
   }
+}
+
+proof fn a_flaw_contradicts(items: [Int], shape: Shape, suspects: Suspects, positions: [Int]) {
+  require suspects.are_among(positions),
+    are_positions(positions, items),
+    is_flaw(items, shape, suspects)
+  claim contradicts(positions, items, shape) and not has_shape(items, shape)
+
+  Suspects { i, j, k, l } = suspects
+  has_no_flaw(items, shape, i, j, k, l)
+  picked = positions.map(position => items[position])
+  has_no_flaw(
+    picked,
+    shape,
+    positions.find(i) else never,
+    positions.find(j) else never,
+    positions.find(k) else never,
+    positions.find(l) else never,
+  )
 }
 
 proof fn has_no_flaw(items: [Int], shape: Shape, i: Int, j: Int, k: Int, l: Int) {
@@ -112,4 +97,31 @@ proof fn rotation_moves(items: [Int], turn: Int, i: Int) {
   require 0 <= turn <= items.size, 0 <= i < items.size
   claim (items[turn..] + items[..turn])[if i < turn { i + items.size - turn } else { i - turn }]
     == items[i]
+}
+
+// A bisection in memory only says which items are beside its answer.
+proof fn neighbors_make_a_bound(items: [Int], least: Int) {
+  claim if has_shape(items, :sorted) {
+    every position in 0..=items.size {
+      if (position == 0 or items[position - 1] < least)
+          and (position == items.size or items[position] >= least) {
+        position == scanned_bound(items, :sorted, least)
+      }
+    }
+  }
+
+  unfold has_shape(items, :sorted)
+  unfold scanned_bound(items, :sorted, least)
+}
+
+// And it only says that the two items which it reports are out of order.
+proof fn a_fall_contradicts(items: [Int], positions: [Int]) {
+  claim if positions is [i, j] and 0 <= i <= j < items.size and items[j] < items[i] {
+    contradicts(positions, items, :sorted) and not has_shape(items, :sorted)
+  }
+
+  if positions is [i, j] and 0 <= i < j < items.size {
+    has_no_flaw(items, :sorted, i, j, i, j)
+    has_no_flaw(positions.map(position => items[position]), :sorted, 0, 1, 0, 1)
+  }
 }

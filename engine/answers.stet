@@ -1,0 +1,90 @@
+// What the engine's claims mean by a right answer. proved.stet shows that these are a scan's.
+
+import ./shapes { Shape }
+import ./terms { early_is_less, falls, is_cut, is_order, is_sorted, item_at, passes }
+
+// Whether the items from `start` up to `end` are early just if they come before this position.
+pub spec fn splits<T, E>(
+  position: Int,
+  start: Int,
+  end: Int,
+  at: fn(Int) -> T fails E,
+  is_early: pure fn(T) -> Bool,
+) -> Bool {
+  start <= position <= end
+    and every i in start..end { passes(is_early, item_at(at, i)) == (i < position) }
+}
+
+// A bound lies before the list's first fall, unless a rotated list has a late item after that.
+pub spec fn is_bound<T, E>(
+  position: Int,
+  size: Int,
+  at: fn(Int) -> T fails E,
+  shape: Shape,
+  before: pure fn(T, T) -> Bool,
+  is_early: pure fn(T) -> Bool,
+) -> Bool {
+  any turn in 0..=size {
+    is_first_fall(turn, size, at, before)
+      and ((shape is :rotated and position < size and splits(position, turn, size, at, is_early))
+        or (splits(position, 0, turn, at, is_early)
+          and if shape is :rotated { splits(size, turn, size, at, is_early) }))
+  }
+}
+
+pub spec fn is_first_fall<T, E>(
+  turn: Int,
+  size: Int,
+  at: fn(Int) -> T fails E,
+  before: pure fn(T, T) -> Bool,
+) -> Bool {
+  opaque
+  is_sorted(at, before, 0, turn)
+    and (turn == size or (turn > 0 and falls(at, before, turn - 1, turn)))
+}
+
+pub spec fn is_lower_bound<T, E>(
+  position: Int,
+  size: Int,
+  at: fn(Int) -> T fails E,
+  shape: Shape,
+  target: T,
+  before: pure fn(T, T) -> Bool,
+) -> Bool {
+  opaque
+  is_bound(position, size, at, shape, before, item => before(item, target))
+}
+
+pub spec fn is_upper_bound<T, E>(
+  position: Int,
+  size: Int,
+  at: fn(Int) -> T fails E,
+  shape: Shape,
+  target: T,
+  before: pure fn(T, T) -> Bool,
+) -> Bool {
+  opaque
+  is_bound(position, size, at, shape, before, item => not before(target, item))
+}
+
+// Where the items are sorted, the two beside a position speak for all the rest.
+pub proof fn neighbors_split<T, E>(
+  position: Int,
+  start: Int,
+  end: Int,
+  at: fn(Int) -> T fails E,
+  before: pure fn(T, T) -> Bool,
+  is_early: pure fn(T) -> Bool,
+) {
+  require is_order(before), is_cut(before, is_early), is_sorted(at, before, start, end)
+  require start <= position <= end
+  require position == start or passes(is_early, item_at(at, position - 1))
+  require position == end or not passes(is_early, item_at(at, position))
+  claim splits(position, start, end, at, is_early)
+
+  prove every i in start..end { passes(is_early, item_at(at, i)) == (i < position) } by {
+    early_is_less(before, is_early, item_at(at, position - 1), item_at(at, i))
+    early_is_less(before, is_early, item_at(at, i), item_at(at, position))
+    prove not falls(at, before, i, position - 1) and not falls(at, before, position, i)
+  }
+}

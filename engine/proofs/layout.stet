@@ -1,0 +1,160 @@
+// Lemmas that tie what's true of a layout's two runs to the shape of the whole list.
+
+part of layout
+
+proof fn back_order_is_an_order<T>(shape: Shape, before: pure fn(T, T) -> Bool) {
+  claim if is_order(before) { is_order<T>((a, b) => in_back_order(shape, before, a, b)) }
+
+  if not is_order(before) { return }
+  unfold is_order<T>((a, b) => in_back_order(shape, before, a, b))
+  prove every x: T? {
+    every y: T? {
+      (is_less((a, b) => in_back_order(shape, before, a, b), x, y)
+        == not (is_less((a, b) => in_back_order(shape, before, a, b), y, x) or identical(x, y)))
+    }
+  } by {
+    terms.order_is_total(before, x, y)
+  }
+
+  prove every x: T? {
+    every y: T? {
+      every z: T? {
+        if is_less((a, b) => in_back_order(shape, before, a, b), x, y)
+            and is_less((a, b) => in_back_order(shape, before, a, b), y, z) {
+          is_less((a, b) => in_back_order(shape, before, a, b), x, z)
+        }
+      }
+    }
+  } by {
+    if is_less(before, x, y) and is_less(before, y, z) {
+      terms.order_is_transitive(before, x, y, z)
+    }
+
+    if is_less(before, z, y) and is_less(before, y, x) {
+      terms.order_is_transitive(before, z, y, x)
+    }
+  }
+}
+
+// If the list has its shape then both runs are sorted, and a run's report contradicts that shape.
+proof fn runs_make_the_shape<T, E>(
+  layout: Layout<T>,
+  at: fn(Int) -> T fails E,
+  before: pure fn(T, T) -> Bool,
+) {
+  spec (shape, front, back) = (layout.shape, layout.front, layout.back)
+
+  claim if layout.is_sound(at, before) and has_shape(back.end, at, shape, before) {
+    is_first_fall(front.end, back.end, at, before)
+      and is_sorted(at, before, 0, front.end)
+      and is_sorted(at, (a, b) => in_back_order(shape, before, a, b), back.start, back.end)
+      and (if shape is :rotated { is_sorted(at, before, back.start, back.end) })
+      and (front.end == back.end or (front.end > 0 and falls(at, before, front.end - 1, front.end)))
+  }
+
+  claim if layout.is_sound(at, before) {
+    every problem: Contradiction {
+      if layout.is_broken(problem, at, before) { is_just(problem, back.end, at, shape, before) }
+    }
+  }
+
+  if not layout.is_sound(at, before) { return }
+  if shape is :sorted and has_shape(back.end, at, shape, before) {
+    terms.unflawed_is_sorted(back.end, at, before)
+  }
+
+  sides_of_seam_are_sorted(front.end, front.landmarks, back.end, at, before)
+  sides_of_summit_are_sorted((front.anchor else -1) + 1, front.end - 1, back.end, at, before)
+  prove every i in 0..back.end {
+    every j in 0..back.end {
+      falls(at, (a, b) => in_back_order(shape, before, a, b), i, j)
+        == if shape is :peaked { rises(at, before, i, j) } else { falls(at, before, i, j) }
+    }
+  }
+
+  prove every problem: Contradiction {
+    if layout.is_broken(problem, at, before) { is_just(problem, back.end, at, shape, before) }
+  } by {
+    a_broken_run_is_a_flaw(layout, problem, at, before)
+  }
+}
+
+inline spec fn Layout.is_broken<T, E>(
+  self,
+  problem: Contradiction,
+  at: fn(Int) -> T fails E,
+  before: pure fn(T, T) -> Bool,
+) -> Bool {
+  @front.is_broken(problem, at, before)
+    or @back.is_broken(problem, at, (a, b) => in_back_order(@shape, before, a, b))
+    or (@shape is :rotated and @back.is_broken(problem, at, before))
+}
+
+proof fn a_broken_run_is_a_flaw<T, E>(
+  layout: Layout<T>,
+  problem: Contradiction,
+  at: fn(Int) -> T fails E,
+  before: pure fn(T, T) -> Bool,
+) {
+  spec (shape, front, back) = (layout.shape, layout.front, layout.back)
+
+  require is_order(before), layout.shows_its_turn(at, before), layout.is_broken(problem, at, before)
+
+  claim is_just(problem, back.end, at, shape, before)
+
+  if is_just(problem, back.end, at, shape, before) { return }
+  prove every i in 0..front.end {
+    every j in 0..front.end {
+      not (names(problem, i, j, front.landmarks) and clashes(i, j, front.anchor, at, before))
+    }
+  } by {
+    a_clash_is_a_flaw(layout, problem, i, j, at, before)
+  }
+
+  prove every i in back.start..back.end {
+    every j in back.start..back.end {
+      not (names(problem, i, j, back.landmarks)
+        and clashes(i, j, back.anchor, at, (a, b) => in_back_order(shape, before, a, b)))
+    }
+  } by {
+    a_clash_is_a_flaw(layout, problem, i, j, at, before)
+  }
+}
+
+proof fn a_clash_is_a_flaw<T, E>(
+  layout: Layout<T>,
+  problem: Contradiction,
+  i: Int,
+  j: Int,
+  at: fn(Int) -> T fails E,
+  before: pure fn(T, T) -> Bool,
+) {
+  spec (shape, front, back) = (layout.shape, layout.front, layout.back)
+  spec turn = front.end
+
+  require is_order(before), layout.shows_its_turn(at, before)
+  require 0 <= i < j < back.end, names(problem, i, j, front.landmarks)
+  require if j < turn {
+    clashes(i, j, front.anchor, at, before)
+  } else if shape is :peaked {
+    turn <= i and rises(at, before, i, j) and not rises(at, before, turn, i)
+  } else {
+    turn <= i and falls(at, before, i, j)
+  }
+
+  claim is_just(problem, back.end, at, shape, before)
+
+  unfold names(problem, i, j, front.landmarks)
+  unfold is_just(problem, back.end, at, shape, before)
+  if shape is :sorted { show_flaw(problem.positions, at, shape, before, i, j, i, j) }
+  if shape is :rotated {
+    show_flaw(problem.positions, at, shape, before, i, j, turn - 1, turn)
+    show_flaw(problem.positions, at, shape, before, turn - 1, turn, i, j)
+    show_flaw(problem.positions, at, shape, before, i, j, 0, turn - 1)
+  }
+
+  if shape is :peaked {
+    show_flaw(problem.positions, at, shape, before, i, j, j, turn - 1)
+    show_flaw(problem.positions, at, shape, before, turn - 1, i, i, j)
+  }
+}
