@@ -13,7 +13,8 @@ import ./engine/peak { find_summit, sides_of_summit_are_sorted }
 import ./engine/seam { find_seam, sides_of_seam_are_sorted }
 import ./engine/shapes
 import ./engine/answers {
-  is_bound, is_first_fall, is_lower_bound, is_upper_bound, neighbors_split, splits,
+  are_equal_ranges, is_bound, is_first_equal, is_first_fall, is_lower_bound, is_upper_bound,
+  neighbors_split, splits,
 }
 import ./engine/terms {
   a_target_cuts, early_is_less, falls, has_shape, is_at, is_cut, is_just, is_less, is_order,
@@ -83,6 +84,13 @@ pub fn find<T: Copy, E>(
 ) -> Int? fails Contradiction | E {
   claim before read_item(_, position) { 0 <= position < size }
   claim terminates
+  claim if is_order(before) and fails Contradiction(problem) {
+    is_just(problem, size, at, shape, before)
+  }
+
+  claim if is_order(before) and has_shape(size, at, shape, before) and succeeds {
+    is_first_equal(result, 0, size, at, target)
+  }
 
   var layout = survey(size, at, shape, before, hint)
   layout.find(at, before, target)
@@ -99,6 +107,13 @@ pub fn equal_ranges<T: Copy, E>(
 ) -> List<Span> fails Contradiction | E {
   claim before read_item(_, position) { 0 <= position < size }
   claim terminates
+  claim if is_order(before) and fails Contradiction(problem) {
+    is_just(problem, size, at, shape, before)
+  }
+
+  claim if is_order(before) and has_shape(size, at, shape, before) and succeeds {
+    are_equal_ranges(result, size, at, target)
+  }
 
   var layout = survey(size, at, shape, before, hint)
   layout.equal_ranges(at, before, target)

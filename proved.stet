@@ -3,7 +3,7 @@
 part proofs/scans
 
 import ./engine/terms { Suspects }
-import ./shapesearch { Contradiction, Shape, ascending }
+import ./shapesearch { Contradiction, Shape, Span, ascending }
 
 spec fn is_in_order(items: [Int]) -> Bool {
   every j in 0..items.size {
@@ -113,6 +113,36 @@ pub fn upper_bound(items: [Int], shape: Shape, target: Int, hint: Int?) -> Int {
     proof a_fall_contradicts(items, problem.positions)
     fail problem
   }
+}
+
+pub fn find(items: [Int], shape: Shape, target: Int, hint: Int?) -> Int? {
+  claim if has_shape(items, shape) { succeeds and result == items.find(target) }
+  claim if fails Contradiction(problem) { contradicts(problem.positions, items, shape) }
+
+  proof flaws_break_the_shape(items, shape)
+  proof neighbors_make_a_bound(items, target)
+  shapesearch.find(items, shape, target, ascending, hint) catch problem {
+    proof a_fall_contradicts(items, problem.positions)
+    fail problem
+  }
+}
+
+// The spans hold just the items that equal the target. They're in order, and none is empty or
+// touches the next, so only one list of spans will do.
+spec fn are_equal_ranges(spans: [Span], items: [Int], target: Int) -> Bool {
+  (every span in spans { 0 <= span.start < span.end <= items.size })
+    and (every i in 1..spans.size { spans[i - 1].end < spans[i].start })
+    and every i, item in items {
+      (item == target) == spans.any(span => span.start <= i < span.end)
+    }
+}
+
+pub fn equal_ranges(items: [Int], shape: Shape, target: Int, hint: Int?) -> List<Span> {
+  claim if has_shape(items, shape) { succeeds and are_equal_ranges(result, items, target) }
+  claim if fails Contradiction(problem) { contradicts(problem.positions, items, shape) }
+
+  proof flaws_break_the_shape(items, shape)
+  shapesearch.equal_ranges(items, shape, target, ascending, hint)
 }
 
 pub fn sorted_lower_bound(items: [Int], target: Int, hint: Int?) -> Int {

@@ -1,7 +1,7 @@
 // What the engine's claims mean by a right answer. proved.stet shows that these are a scan's.
 
-import ./shapes { Shape }
-import ./terms { early_is_less, falls, is_cut, is_order, is_sorted, item_at, passes }
+import ./shapes { Shape, Span }
+import ./terms { early_is_less, falls, is_at, is_cut, is_order, is_sorted, item_at, passes }
 
 // Whether the items from `start` up to `end` are early just if they come before this position.
 pub spec fn splits<T, E>(
@@ -65,6 +65,45 @@ pub spec fn is_upper_bound<T, E>(
 ) -> Bool {
   opaque
   is_bound(position, size, at, shape, before, item => not before(target, item))
+}
+
+pub spec fn is_first_equal<T, E>(
+  found: Int?,
+  start: Int,
+  end: Int,
+  at: fn(Int) -> T fails E,
+  target: T,
+) -> Bool {
+  (if found is some(position) { start <= position < end and is_at(at, position, target) })
+    and every i in start..(found else end) { not is_at(at, i, target) }
+}
+
+// Whether the span, if any, isn't empty and has just the items that equal the target.
+pub spec fn is_equal_range<T, E>(
+  found: Span?,
+  start: Int,
+  end: Int,
+  at: fn(Int) -> T fails E,
+  target: T,
+) -> Bool {
+  (if found is some(span) { start <= span.start < span.end <= end }) and every i in start..end {
+    is_at(at, i, target) == (found is some(span) and span.start <= i < span.end)
+  }
+}
+
+pub spec fn are_equal_ranges<T, E>(
+  spans: [Span],
+  size: Int,
+  at: fn(Int) -> T fails E,
+  target: T,
+) -> Bool {
+  opaque
+  spans.size <= 2
+    and (every span in spans { 0 <= span.start < span.end <= size })
+    and (if spans is [first, second] { first.end < second.start })
+    and every i in 0..size {
+      is_at(at, i, target) == spans.any(span => span.start <= i < span.end)
+    }
 }
 
 // Where the items are sorted, the two beside a position speak for all the rest.

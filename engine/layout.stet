@@ -7,7 +7,7 @@ import ./peak { find_summit, is_summit, sides_of_summit_are_sorted }
 import ./run { Run, Turn, clashes, names_a_clash }
 import ./seam { find_seam, is_seam, sides_of_seam_are_sorted }
 import ./shapes { Contradiction, Count, Shape, Span, UnsortedTargets }
-import ./answers { is_bound, is_first_fall }
+import ./answers { are_equal_ranges, is_bound, is_first_equal, is_first_fall }
 import ./terms {
   falls, has_shape, is_cut, is_just, is_less, is_order, is_sorted, item_at, rises, show_flaw,
 }
@@ -159,9 +159,20 @@ pub fn Layout.find<T: Copy, E>(
   before: pure fn(T, T) -> Bool,
   target: T,
 ) -> Int? fails Contradiction | E {
-  claim before read_item(_, position) { 0 <= position < (old self).size() }
-  claim @size() == (old self).size()
+  spec was_sound = (old self).is_sound(at, before)
 
+  claim before read_item(_, position) { 0 <= position < (old self).size() }
+  claim @is_like(old self)
+  claim if was_sound and succeeds { @is_sound(at, before) }
+  claim if was_sound and fails Contradiction(problem) {
+    is_just(problem, @size(), at, @shape, before)
+  }
+
+  claim if was_sound and succeeds and has_shape(@size(), at, @shape, before) {
+    is_first_equal(result, 0, @size(), at, target)
+  }
+
+  proof runs_make_the_shape(self, at, before)
   @front.find(at, before, target)
     else @back.find(at, (a, b) => in_back_order(@shape, before, a, b), target)
 }
@@ -173,9 +184,20 @@ pub fn Layout.equal_ranges<T: Copy, E>(
   before: pure fn(T, T) -> Bool,
   target: T,
 ) -> List<Span> fails Contradiction | E {
-  claim before read_item(_, position) { 0 <= position < (old self).size() }
-  claim @size() == (old self).size()
+  spec was_sound = (old self).is_sound(at, before)
 
+  claim before read_item(_, position) { 0 <= position < (old self).size() }
+  claim @is_like(old self)
+  claim if was_sound and succeeds { @is_sound(at, before) }
+  claim if was_sound and fails Contradiction(problem) {
+    is_just(problem, @size(), at, @shape, before)
+  }
+
+  claim if was_sound and succeeds and has_shape(@size(), at, @shape, before) {
+    are_equal_ranges(result, @size(), at, target)
+  }
+
+  proof runs_make_the_shape(self, at, before)
   var spans = List<Span>()
   if @front.equal_range(at, before, target) is some(span) { spans.push(span) }
   if @back.equal_range(at, (a, b) => in_back_order(@shape, before, a, b), target) is some(span) {

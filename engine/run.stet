@@ -7,9 +7,9 @@ part proofs/run
 
 import ./gap { Gap, Probe, names, next_position, read_item }
 import ./shapes { Contradiction, Count, Span }
-import ./answers { neighbors_split, splits }
+import ./answers { is_equal_range, is_first_equal, neighbors_split, splits }
 import ./terms {
-  early_is_less, falls, is_at, is_cut, is_less, is_order, is_sorted, item_at, passes,
+  a_target_cuts, early_is_less, falls, is_at, is_cut, is_less, is_order, is_sorted, item_at, passes,
 }
 
 // The run covers the positions from `start` up to `end`. Its probes are in two stacks, whose tops
@@ -322,11 +322,28 @@ internal fn Run.find<T: Copy, E>(
   before: pure fn(T, T) -> Bool,
   target: T,
 ) -> Int? fails Contradiction | E {
+  spec was_sound = (old self).is_sound(at, before)
+
   proved require @is_valid()
   claim before read_item(_, position) { old @start <= position < old @end }
-  claim @is_valid() and @start == old @start and @end == old @end
+  claim @is_valid() and @is_like(old self)
+  claim if was_sound and succeeds { @is_sound(at, before) }
+  claim if was_sound and fails Contradiction(problem) { @is_broken(problem, at, before) }
+  claim if was_sound and succeeds and is_sorted(at, before, @start, @end) {
+    is_first_equal(result, @start, @end, at, target)
+  }
 
+  proof a_target_cuts(before, target)
   position = @seek(at, before, item => before(item, target))
+  prove if was_sound and is_sorted(at, before, @start, @end) {
+    follows_the_less(position, @start, @end, at, before, target)
+  }
+
+  proof equal_items_come_next(position, @start, @end, at, before, target)
+  prove if was_sound and @ahead.last() is some(next) {
+    before(target, next.item) == is_less(before, some(target), item_at(at, position))
+  }
+
   if before(target, (try @ahead.last()).item) { none } else { position }
 }
 
@@ -337,12 +354,26 @@ internal fn Run.equal_range<T: Copy, E>(
   before: pure fn(T, T) -> Bool,
   target: T,
 ) -> Span? fails Contradiction | E {
+  spec was_sound = (old self).is_sound(at, before)
+
   proved require @is_valid()
   claim before read_item(_, position) { old @start <= position < old @end }
-  claim @is_valid() and @start == old @start and @end == old @end
+  claim @is_valid() and @is_like(old self)
+  claim if was_sound and succeeds { @is_sound(at, before) }
+  claim if was_sound and fails Contradiction(problem) { @is_broken(problem, at, before) }
+  claim if was_sound and succeeds and is_sorted(at, before, @start, @end) {
+    is_equal_range(result, @start, @end, at, target)
+  }
 
+  proof a_target_cuts(before, target)
   start = try @find(at, before, target)
-  Span { start, end: @seek(at, before, item => not before(target, item)) }
+  end = @seek(at, before, item => not before(target, item))
+  proof if was_sound and is_sorted(at, before, @start, @end) {
+    prove every i in @start..@end { is_less(before, some(target), item_at(at, i)) == (i >= end) }
+    equal_items_are_together(start, end, @start, @end, at, before, target)
+  }
+
+  Span { start, end }
 }
 
 // Returns the first of the run's items that no other is nearer than, or none if the run is empty.

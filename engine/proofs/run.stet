@@ -47,3 +47,68 @@ proof fn a_probe_fits_or_clashes<T, E>(
   early_is_less(before, is_early, item_at(at, run.low() - 1), item_at(at, position))
   early_is_less(before, is_early, item_at(at, position), item_at(at, run.high()))
 }
+
+// Whether the items before this position are just those that are less than the target.
+spec fn follows_the_less<T, E>(
+  position: Int,
+  start: Int,
+  end: Int,
+  at: fn(Int) -> T fails E,
+  before: pure fn(T, T) -> Bool,
+  target: T,
+) -> Bool {
+  start <= position <= end and every i in start..end {
+    is_less(before, item_at(at, i), some(target)) == (i < position)
+  }
+}
+
+proof fn equal_items_come_next<T, E>(
+  position: Int,
+  start: Int,
+  end: Int,
+  at: fn(Int) -> T fails E,
+  before: pure fn(T, T) -> Bool,
+  target: T,
+) {
+  spec is_bounded = is_order(before)
+    and is_sorted(at, before, start, end)
+    and follows_the_less(position, start, end, at, before, target)
+
+  claim if is_bounded {
+    if position == end or is_less(before, some(target), item_at(at, position)) {
+      is_first_equal(none, start, end, at, target)
+    } else {
+      is_first_equal(position, start, end, at, target)
+    }
+  }
+
+  if not is_bounded { return }
+  prove not is_less(before, some(target), some(target))
+  prove every i in position..end { not is_less(before, item_at(at, i), item_at(at, position)) } by {
+    prove not falls(at, before, position, i)
+  }
+}
+
+proof fn equal_items_are_together<T, E>(
+  first: Int,
+  greater: Int,
+  start: Int,
+  end: Int,
+  at: fn(Int) -> T fails E,
+  before: pure fn(T, T) -> Bool,
+  target: T,
+) {
+  require is_order(before),
+    is_sorted(at, before, start, end),
+    is_first_equal(first, start, end, at, target)
+  require every i in start..end {
+    is_less(before, some(target), item_at(at, i)) == (i >= greater)
+  }
+
+  claim first < greater and every i in start..end { is_at(at, i, target) == (first <= i < greater) }
+
+  prove not is_less(before, some(target), item_at(at, first))
+  prove every i in start..end { is_at(at, i, target) == (first <= i < greater) } by {
+    prove not falls(at, before, first, i)
+  }
+}
