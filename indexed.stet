@@ -13,8 +13,8 @@ import ./engine/peak { find_summit, sides_of_summit_are_sorted }
 import ./engine/seam { find_seam, sides_of_seam_are_sorted }
 import ./engine/shapes
 import ./engine/answers {
-  are_equal_ranges, is_bound, is_first_equal, is_first_fall, is_lower_bound, is_upper_bound,
-  neighbors_split, splits,
+  are_equal_ranges, is_bound, is_first_equal, is_first_fall, is_lower_bound, is_nearest,
+  is_nearness, is_upper_bound, neighbors_split, splits,
 }
 import ./engine/terms {
   a_target_cuts, early_is_less, falls, has_shape, is_at, is_cut, is_just, is_less, is_order,
@@ -131,8 +131,15 @@ pub fn nearest<T: Copy, D: Ordered, E>(
   distance: pure fn(T, T) -> D,
   hint: Int? = none,
 ) -> Int? fails Contradiction | E {
+  spec is_fair = is_order(before)
+    and is_nearness((a, b) => distance(a, target) < distance(b, target), before, target)
+
   claim before read_item(_, position) { 0 <= position < size }
   claim terminates
+  claim if is_fair and fails Contradiction(problem) { is_just(problem, size, at, shape, before) }
+  claim if is_fair and has_shape(size, at, shape, before) and succeeds {
+    is_nearest(result, 0, size, at, (a, b) => distance(a, target) < distance(b, target))
+  }
 
   var layout = survey(size, at, shape, before, hint)
   layout.nearest(at, before, target, (a, b) => distance(a, target) < distance(b, target))?.position

@@ -145,6 +145,53 @@ pub fn equal_ranges(items: [Int], shape: Shape, target: Int, hint: Int?) -> List
   shapesearch.equal_ranges(items, shape, target, ascending, hint)
 }
 
+// The distance never shrinks as an item gets further from the target.
+spec fn grows_from(target: Int, distance: pure fn(Int, Int) -> i128) -> Bool {
+  every inner: Int {
+    every outer: Int {
+      if outer <= inner <= target or target <= inner <= outer {
+        distance(inner, target) <= distance(outer, target)
+      }
+    }
+  }
+}
+
+// The position is the first with the least distance, or none if there are no items.
+spec fn is_nearest(
+  found: Int?,
+  items: [Int],
+  target: Int,
+  distance: pure fn(Int, Int) -> i128,
+) -> Bool {
+  position = found else return items.is_empty()
+  0 <= position < items.size and every i, item in items {
+    if i < position {
+      distance(items[position], target) < distance(item, target)
+    } else {
+      distance(items[position], target) <= distance(item, target)
+    }
+  }
+}
+
+pub fn nearest(
+  items: [Int],
+  shape: Shape,
+  target: Int,
+  distance: pure fn(Int, Int) -> i128,
+  hint: Int?,
+) -> Int? {
+  claim if grows_from(target, distance) and has_shape(items, shape) {
+    succeeds and is_nearest(result, items, target, distance)
+  }
+
+  claim if grows_from(target, distance) and fails Contradiction(problem) {
+    contradicts(problem.positions, items, shape)
+  }
+
+  proof flaws_break_the_shape(items, shape)
+  shapesearch.nearest(items, shape, target, ascending, distance, hint)
+}
+
 pub fn sorted_lower_bound(items: [Int], target: Int, hint: Int?) -> Int {
   claim if is_in_order(items) {
     succeeds and result == (items.find_where(item => item >= target) else items.size)

@@ -1,7 +1,9 @@
 // What the engine's claims mean by a right answer. proved.stet shows that these are a scan's.
 
 import ./shapes { Shape, Span }
-import ./terms { early_is_less, falls, is_at, is_cut, is_order, is_sorted, item_at, passes }
+import ./terms {
+  early_is_less, falls, is_at, is_cut, is_less, is_order, is_sorted, item_at, passes,
+}
 
 // Whether the items from `start` up to `end` are early just if they come before this position.
 pub spec fn splits<T, E>(
@@ -104,6 +106,69 @@ pub spec fn are_equal_ranges<T, E>(
     and every i in 0..size {
       is_at(at, i, target) == spans.any(span => span.start <= i < span.end)
     }
+}
+
+// Whether `is_nearer` ranks the items, and never prefers one to another that's between it and the
+// target.
+pub spec fn is_nearness<T>(
+  is_nearer: pure fn(T, T) -> Bool,
+  before: pure fn(T, T) -> Bool,
+  target: T,
+) -> Bool {
+  is_ranking(is_nearer) and agrees_with_order(is_nearer, before, target)
+}
+
+pub spec fn is_ranking<T>(is_nearer: pure fn(T, T) -> Bool) -> Bool {
+  opaque
+  every a: T? {
+    every b: T? {
+      if is_less(is_nearer, a, b) {
+        not is_less(is_nearer, b, a)
+          and every c: T? { is_less(is_nearer, a, c) or is_less(is_nearer, c, b) }
+      }
+    }
+  }
+}
+
+pub spec fn agrees_with_order<T>(
+  is_nearer: pure fn(T, T) -> Bool,
+  before: pure fn(T, T) -> Bool,
+  target: T,
+) -> Bool {
+  opaque
+  every outer: T? {
+    every inner: T? {
+      if is_between(inner, outer, some(target), before) { not is_less(is_nearer, outer, inner) }
+    }
+  }
+}
+
+pub spec fn is_between<T>(inner: T?, outer: T?, target: T?, before: pure fn(T, T) -> Bool) -> Bool {
+  (is_less(before, outer, inner) and not is_less(before, target, inner))
+    or (is_less(before, inner, outer) and not is_less(before, inner, target))
+}
+
+// Whether the item is nearer than those before it, and no later one is nearer still.
+pub spec fn is_nearest<T, E>(
+  found: Int?,
+  start: Int,
+  end: Int,
+  at: fn(Int) -> T fails E,
+  is_nearer: pure fn(T, T) -> Bool,
+) -> Bool {
+  position = found else return start == end
+  start <= position < end
+    and (every i in start..position { is_less(is_nearer, item_at(at, position), item_at(at, i)) })
+    and every i in position..end {
+      not is_less(is_nearer, item_at(at, i), item_at(at, position))
+    }
+}
+
+pub proof fn rank<T>(is_nearer: pure fn(T, T) -> Bool, a: T?, b: T?, c: T?) {
+  require is_ranking(is_nearer)
+  claim if is_less(is_nearer, a, b) {
+    not is_less(is_nearer, b, a) and (is_less(is_nearer, a, c) or is_less(is_nearer, c, b))
+  }
 }
 
 // Where the items are sorted, the two beside a position speak for all the rest.

@@ -7,9 +7,12 @@ import ./peak { find_summit, is_summit, sides_of_summit_are_sorted }
 import ./run { Run, Turn, clashes, names_a_clash }
 import ./seam { find_seam, is_seam, sides_of_seam_are_sorted }
 import ./shapes { Contradiction, Count, Shape, Span, UnsortedTargets }
-import ./answers { are_equal_ranges, is_bound, is_first_equal, is_first_fall }
+import ./answers {
+  are_equal_ranges, is_between, is_bound, is_first_equal, is_first_fall, is_nearest, is_nearness,
+  is_ranking, rank,
+}
 import ./terms {
-  falls, has_shape, is_cut, is_just, is_less, is_order, is_sorted, item_at, rises, show_flaw,
+  falls, has_shape, is_at, is_cut, is_just, is_less, is_order, is_sorted, item_at, rises, show_flaw,
 }
 
 // The front run ends where the list first falls, so the back one is empty if it never does.
@@ -214,12 +217,32 @@ pub fn Layout.nearest<T: Copy, E>(
   target: T,
   is_nearer: pure fn(T, T) -> Bool,
 ) -> Probe<T>? fails Contradiction | E {
+  spec stays_sound = (old self).is_sound(at, before) and is_nearness(is_nearer, before, target)
+
   claim before read_item(_, position) { 0 <= position < (old self).size() }
-  claim @size() == (old self).size()
+  claim @is_like(old self)
+  claim if stays_sound and succeeds {
+    @is_sound(at, before) and if result is some(probe) { is_at(at, probe.position, probe.item) }
+  }
+
+  claim if stays_sound and fails Contradiction(problem) {
+    is_just(problem, @size(), at, @shape, before)
+  }
+
+  claim if stays_sound and succeeds and has_shape(@size(), at, @shape, before) {
+    is_nearest(result?.position, 0, @size(), at, is_nearer)
+  }
+
+  proof runs_make_the_shape(self, at, before)
+  proof if stays_sound { nearness_suits_back_order(@shape, before, target, is_nearer) }
 
   // The front run is only empty if the list is.
   front = try @front.nearest(at, before, target, is_nearer)
   back = @back.nearest(at, (a, b) => in_back_order(@shape, before, a, b), target, is_nearer)
     else return front
+  proof if stays_sound {
+    the_nearer_side_wins(front.position, back.position, @front.end, @size(), at, is_nearer)
+  }
+
   if is_nearer(back.item, front.item) { back } else { front }
 }

@@ -7,7 +7,10 @@ part proofs/run
 
 import ./gap { Gap, Probe, names, next_position, read_item }
 import ./shapes { Contradiction, Count, Span }
-import ./answers { is_equal_range, is_first_equal, neighbors_split, splits }
+import ./answers {
+  agrees_with_order, is_between, is_equal_range, is_first_equal, is_nearest, is_nearness,
+  neighbors_split, rank, splits,
+}
 import ./terms {
   a_target_cuts, early_is_less, falls, is_at, is_cut, is_less, is_order, is_sorted, item_at, passes,
 }
@@ -384,20 +387,72 @@ internal fn Run.nearest<T: Copy, E>(
   target: T,
   is_nearer: pure fn(T, T) -> Bool,
 ) -> Probe<T>? fails Contradiction | E {
+  spec stays_sound = (old self).is_sound(at, before) and is_nearness(is_nearer, before, target)
+  spec is_in_order = stays_sound and is_sorted(at, before, old @start, old @end)
+
   proved require @is_valid()
   claim before read_item(_, position) { old @start <= position < old @end }
-  claim @is_valid() and @start == old @start and @end == old @end
+  claim @is_valid() and @is_like(old self)
+  claim if stays_sound and succeeds {
+    @is_sound(at, before) and if result is some(probe) { is_at(at, probe.position, probe.item) }
+  }
 
+  claim if stays_sound and fails Contradiction(problem) { @is_broken(problem, at, before) }
+  claim if is_in_order and succeeds { is_nearest(result?.position, @start, @end, at, is_nearer) }
+
+  proof a_target_cuts(before, target)
   _ = @seek(at, before, item => before(item, target))
+  proof if is_in_order {
+    prove follows_the_less(@low(), @start, @end, at, before, target)
+    the_nearest_is_beside_the_bound(@low(), @start, @end, at, before, target, is_nearer)
+  }
+
   below = copy @behind.last() else return @ahead.last()
   if @ahead.last() is some(above) and is_nearer(above.item, below.item) { return above }
 
   // Earlier items may be just as near, even unequal ones, and a scan would meet those first.
+  @first_as_near(at, before, target, is_nearer, below)
+}
+
+// Returns the first item that's as near as `below`, which is the last one less than the target.
+fn Run.first_as_near<T: Copy, E>(
+  edit self,
+  at: fn(Int) -> T fails E,
+  before: pure fn(T, T) -> Bool,
+  target: T,
+  is_nearer: pure fn(T, T) -> Bool,
+  below: Probe<T>,
+) -> Probe<T>? fails Contradiction | E {
+  from self, at
+  spec stays_sound = (old self).is_sound(at, before) and is_nearness(is_nearer, before, target)
+  spec is_in_order = stays_sound
+    and is_sorted(at, before, old @start, old @end)
+    and follows_the_less(below.position + 1, old @start, old @end, at, before, target)
+
+  proved require @is_valid() and @behind.last() is some(top) and identical(top, below)
+  claim before read_item(_, position) { old @start <= position < old @end }
+  claim @is_valid() and @is_like(old self)
+  claim if stays_sound and succeeds {
+    @is_sound(at, before) and if result is some(probe) { is_at(at, probe.position, probe.item) }
+  }
+
+  claim if stays_sound and fails Contradiction(problem) { @is_broken(problem, at, before) }
+  claim if is_in_order and succeeds {
+    result is some(probe) and starts_a_tie(probe.position, below.position, @start, at, is_nearer)
+  }
+
+  proof if stays_sound {
+    a_tie_cuts(before, target, is_nearer, below.item)
+    rank(is_nearer, some(below.item), some(below.item), none)
+    prove is_at(at, below.position, below.item)
+  }
+
   // A tie can reach back over a whole batch's probes, so leave them alone if they show its start.
   farther = @behind.partition_point(probe => is_nearer(below.item, probe.item))
   unread = if farther == 0 { @start } else { @behind[farther - 1].position + 1 }
   if @behind.get(farther) is some(first) and first.position == unread { return first }
 
   _ = @seek(at, before, item => before(item, target) and is_nearer(below.item, item))
+  prove if is_in_order { @low() <= below.position }
   @ahead.last()
 }

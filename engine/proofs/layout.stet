@@ -158,3 +158,54 @@ proof fn a_clash_is_a_flaw<T, E>(
     show_flaw(problem.positions, at, shape, before, turn - 1, i, i, j)
   }
 }
+
+proof fn nearness_suits_back_order<T>(
+  shape: Shape,
+  before: pure fn(T, T) -> Bool,
+  target: T,
+  is_nearer: pure fn(T, T) -> Bool,
+) {
+  require is_nearness(is_nearer, before, target)
+  claim is_nearness(is_nearer, (a, b) => in_back_order(shape, before, a, b), target)
+
+  prove every outer: T? {
+    every inner: T? {
+      if outer is not none
+          and is_between(inner, outer, some(target), (a, b) => in_back_order(shape, before, a, b)) {
+        is_between(inner, outer, some(target), before)
+      }
+    }
+  }
+}
+
+proof fn the_nearer_side_wins<T, E>(
+  front: Int,
+  back: Int,
+  turn: Int,
+  size: Int,
+  at: fn(Int) -> T fails E,
+  is_nearer: pure fn(T, T) -> Bool,
+) {
+  spec are_nearest =
+    is_nearest(front, 0, turn, at, is_nearer) and is_nearest(back, turn, size, at, is_nearer)
+  spec winner = if is_less(is_nearer, item_at(at, back), item_at(at, front)) { back } else { front }
+
+  require is_ranking(is_nearer)
+
+  claim if are_nearest { is_nearest(winner, 0, size, at, is_nearer) }
+
+  if not are_nearest { return }
+  (a, b) = (item_at(at, front), item_at(at, back))
+  prove every i in 0..size {
+    if i < winner {
+      is_less(is_nearer, item_at(at, winner), item_at(at, i))
+    } else {
+      not is_less(is_nearer, item_at(at, i), item_at(at, winner))
+    }
+  } by {
+    rank(is_nearer, a, item_at(at, i), b)
+    rank(is_nearer, b, item_at(at, i), a)
+    rank(is_nearer, b, a, item_at(at, i))
+    rank(is_nearer, item_at(at, i), a, b)
+  }
+}

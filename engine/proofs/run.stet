@@ -112,3 +112,128 @@ proof fn equal_items_are_together<T, E>(
     prove not falls(at, before, first, i)
   }
 }
+
+// Whether the item at `first` is as near as the one at `last`, and the one before it isn't.
+spec fn starts_a_tie<T, E>(
+  first: Int,
+  last: Int,
+  start: Int,
+  at: fn(Int) -> T fails E,
+  is_nearer: pure fn(T, T) -> Bool,
+) -> Bool {
+  start <= first <= last
+    and not is_less(is_nearer, item_at(at, last), item_at(at, first))
+    and (first == start or is_less(is_nearer, item_at(at, last), item_at(at, first - 1)))
+}
+
+proof fn inner_is_as_near<T>(
+  inner: T?,
+  outer: T?,
+  before: pure fn(T, T) -> Bool,
+  target: T,
+  is_nearer: pure fn(T, T) -> Bool,
+) {
+  require is_order(before), is_nearness(is_nearer, before, target)
+  claim if (not is_less(before, inner, outer) and is_less(before, inner, some(target)))
+      or (not is_less(before, outer, inner) and not is_less(before, inner, some(target))) {
+    not is_less(is_nearer, outer, inner)
+  }
+
+  rank(is_nearer, outer, inner, none)
+  prove if is_between(inner, outer, some(target), before) {
+    not is_less(is_nearer, outer, inner)
+  } by {
+    unfold agrees_with_order(is_nearer, before, target)
+  }
+}
+
+proof fn a_tie_cuts<T>(
+  before: pure fn(T, T) -> Bool,
+  target: T,
+  is_nearer: pure fn(T, T) -> Bool,
+  near: T,
+) {
+  require is_order(before), is_nearness(is_nearer, before, target)
+  claim is_cut(before, item => before(item, target) and is_nearer(near, item))
+
+  prove every a: T? {
+    passes(item => before(item, target) and is_nearer(near, item), a)
+      == (is_less(before, a, some(target)) and is_less(is_nearer, some(near), a))
+  }
+
+  prove every a: T? {
+    every b: T? {
+      if is_less(before, a, some(target))
+          and is_less(is_nearer, some(near), a)
+          and not is_less(before, a, b) {
+        is_less(before, b, some(target)) and is_less(is_nearer, some(near), b)
+      }
+    }
+  } by {
+    inner_is_as_near(a, b, before, target, is_nearer)
+    rank(is_nearer, some(near), a, b)
+  }
+}
+
+// The nearest item is the one at the target's lower bound, or else ties with the one before that.
+proof fn the_nearest_is_beside_the_bound<T, E>(
+  bound: Int,
+  start: Int,
+  end: Int,
+  at: fn(Int) -> T fails E,
+  before: pure fn(T, T) -> Bool,
+  target: T,
+  is_nearer: pure fn(T, T) -> Bool,
+) {
+  spec below = item_at(at, bound - 1)
+  spec above = item_at(at, bound)
+  spec is_above = bound < end and (bound == start or is_less(is_nearer, above, below))
+
+  require is_order(before),
+    is_nearness(is_nearer, before, target),
+    is_sorted(at, before, start, end)
+  require follows_the_less(bound, start, end, at, before, target)
+
+  claim if is_above { is_nearest(bound, start, end, at, is_nearer) }
+  claim if not is_above {
+    every first in start..bound {
+      if starts_a_tie(first, bound - 1, start, at, is_nearer) {
+        is_nearest(first, start, end, at, is_nearer)
+      }
+    }
+  }
+
+  prove every j in start..bound {
+    every i in start..=j { not is_less(is_nearer, item_at(at, i), item_at(at, j)) }
+  } by {
+    prove not falls(at, before, i, j)
+    inner_is_as_near(item_at(at, j), item_at(at, i), before, target, is_nearer)
+  }
+
+  prove every i in bound..end { not is_less(is_nearer, item_at(at, i), above) } by {
+    prove not falls(at, before, bound, i)
+    inner_is_as_near(above, item_at(at, i), before, target, is_nearer)
+  }
+
+  if is_above {
+    prove every i in start..bound { is_less(is_nearer, above, item_at(at, i)) } by {
+      rank(is_nearer, above, below, item_at(at, i))
+    }
+
+    return
+  }
+
+  prove every first in start..bound {
+    every i in start..end {
+      if starts_a_tie(first, bound - 1, start, at, is_nearer) {
+        not is_less(is_nearer, item_at(at, i), item_at(at, first))
+          and (i >= first or is_less(is_nearer, item_at(at, first), item_at(at, i)))
+      }
+    }
+  } by {
+    rank(is_nearer, item_at(at, i), item_at(at, first), below)
+    rank(is_nearer, item_at(at, i), below, above)
+    rank(is_nearer, below, item_at(at, first - 1), item_at(at, i))
+    rank(is_nearer, below, item_at(at, i), item_at(at, first))
+  }
+}
