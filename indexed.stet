@@ -8,7 +8,7 @@ pub module
 must only panic explicitly
 
 import ./engine/gap { Gap, a_fall_is_unsorted, clamp_hint, next_position, read_item }
-import ./engine/layout { survey, survey_for_batch }
+import ./engine/layout { are_unsorted, survey, survey_for_batch }
 import ./engine/peak { find_summit, sides_of_summit_are_sorted }
 import ./engine/seam { find_seam, sides_of_seam_are_sorted }
 import ./engine/shapes
@@ -210,9 +210,24 @@ pub fn lower_bound_each<T: Copy, E>(
 ) -> List<Int> fails Contradiction | UnsortedTargets | E {
   claim before read_item(_, position) { 0 <= position < size }
   claim terminates
+  claim (fails UnsortedTargets) == are_unsorted(targets, before)
+  claim if is_order(before) and fails Contradiction(problem) {
+    is_just(problem, size, at, shape, before)
+  }
+
+  claim if is_order(before) and has_shape(size, at, shape, before) and succeeds {
+    result.size == targets.size
+      and every i, target in targets { is_lower_bound(result[i], size, at, shape, target, before) }
+  }
 
   var layout = survey_for_batch(size, at, shape, targets, before, hint)
-  targets.map(target => layout.bound(at, before, item => before(item, target)))
+  targets.map(target => {
+    invariant layout.size() == size and layout.shape == shape
+    invariant if is_order(before) { layout.is_sound(at, before) }
+
+    proof a_target_cuts(before, target)
+    layout.bound(at, before, item => before(item, target))
+  })
 }
 
 pub fn upper_bound_each<T: Copy, E>(
@@ -225,9 +240,24 @@ pub fn upper_bound_each<T: Copy, E>(
 ) -> List<Int> fails Contradiction | UnsortedTargets | E {
   claim before read_item(_, position) { 0 <= position < size }
   claim terminates
+  claim (fails UnsortedTargets) == are_unsorted(targets, before)
+  claim if is_order(before) and fails Contradiction(problem) {
+    is_just(problem, size, at, shape, before)
+  }
+
+  claim if is_order(before) and has_shape(size, at, shape, before) and succeeds {
+    result.size == targets.size
+      and every i, target in targets { is_upper_bound(result[i], size, at, shape, target, before) }
+  }
 
   var layout = survey_for_batch(size, at, shape, targets, before, hint)
-  targets.map(target => layout.bound(at, before, item => not before(target, item)))
+  targets.map(target => {
+    invariant layout.size() == size and layout.shape == shape
+    invariant if is_order(before) { layout.is_sound(at, before) }
+
+    proof a_target_cuts(before, target)
+    layout.bound(at, before, item => not before(target, item))
+  })
 }
 
 pub fn find_each<T: Copy, E>(
@@ -240,9 +270,23 @@ pub fn find_each<T: Copy, E>(
 ) -> List<Int?> fails Contradiction | UnsortedTargets | E {
   claim before read_item(_, position) { 0 <= position < size }
   claim terminates
+  claim (fails UnsortedTargets) == are_unsorted(targets, before)
+  claim if is_order(before) and fails Contradiction(problem) {
+    is_just(problem, size, at, shape, before)
+  }
+
+  claim if is_order(before) and has_shape(size, at, shape, before) and succeeds {
+    result.size == targets.size
+      and every i, target in targets { is_first_equal(result[i], 0, size, at, target) }
+  }
 
   var layout = survey_for_batch(size, at, shape, targets, before, hint)
-  targets.map(target => layout.find(at, before, target))
+  targets.map(target => {
+    invariant layout.size() == size and layout.shape == shape
+    invariant if is_order(before) { layout.is_sound(at, before) }
+
+    layout.find(at, before, target)
+  })
 }
 
 pub fn equal_ranges_each<T: Copy, E>(
@@ -255,9 +299,23 @@ pub fn equal_ranges_each<T: Copy, E>(
 ) -> List<List<Span>> fails Contradiction | UnsortedTargets | E {
   claim before read_item(_, position) { 0 <= position < size }
   claim terminates
+  claim (fails UnsortedTargets) == are_unsorted(targets, before)
+  claim if is_order(before) and fails Contradiction(problem) {
+    is_just(problem, size, at, shape, before)
+  }
+
+  claim if is_order(before) and has_shape(size, at, shape, before) and succeeds {
+    result.size == targets.size
+      and every i, target in targets { are_equal_ranges(result[i], size, at, target) }
+  }
 
   var layout = survey_for_batch(size, at, shape, targets, before, hint)
-  targets.map(target => layout.equal_ranges(at, before, target))
+  targets.map(target => {
+    invariant layout.size() == size and layout.shape == shape
+    invariant if is_order(before) { layout.is_sound(at, before) }
+
+    layout.equal_ranges(at, before, target)
+  })
 }
 
 pub fn nearest_each<T: Copy, D: Ordered, E>(
@@ -269,11 +327,25 @@ pub fn nearest_each<T: Copy, D: Ordered, E>(
   distance: pure fn(T, T) -> D,
   hint: Int? = none,
 ) -> List<Int?> fails Contradiction | UnsortedTargets | E {
+  spec is_fair = is_order(before) and every target in targets {
+    is_nearness((a, b) => distance(a, target) < distance(b, target), before, target)
+  }
+
   claim before read_item(_, position) { 0 <= position < size }
   claim terminates
+  claim (fails UnsortedTargets) == are_unsorted(targets, before)
+  claim if is_fair and fails Contradiction(problem) { is_just(problem, size, at, shape, before) }
+  claim if is_fair and has_shape(size, at, shape, before) and succeeds {
+    result.size == targets.size and every i, target in targets {
+      is_nearest(result[i], 0, size, at, (a, b) => distance(a, target) < distance(b, target))
+    }
+  }
 
   var layout = survey_for_batch(size, at, shape, targets, before, hint)
   targets.map(target => {
+    invariant layout.size() == size and layout.shape == shape
+    invariant if is_fair { layout.is_sound(at, before) }
+
     layout.nearest(
       at,
       before,

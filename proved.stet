@@ -3,7 +3,7 @@
 part proofs/scans
 
 import ./engine/terms { Suspects }
-import ./shapesearch { Contradiction, Shape, Span, ascending }
+import ./shapesearch { Contradiction, Shape, Span, UnsortedTargets, ascending }
 
 spec fn is_in_order(items: [Int]) -> Bool {
   every j in 0..items.size {
@@ -190,6 +190,99 @@ pub fn nearest(
 
   proof flaws_break_the_shape(items, shape)
   shapesearch.nearest(items, shape, target, ascending, distance, hint)
+}
+
+pub fn lower_bound_each(items: [Int], shape: Shape, targets: [Int], hint: Int?) -> List<Int> {
+  claim (fails UnsortedTargets) == not targets.is_sorted()
+  claim if has_shape(items, shape) and targets.is_sorted() {
+    succeeds
+      and result.size == targets.size
+      and every i, target in targets { result[i] == scanned_bound(items, shape, target) }
+  }
+
+  claim if fails Contradiction(problem) { contradicts(problem.positions, items, shape) }
+
+  proof flaws_break_the_shape(items, shape)
+  bounds = shapesearch.lower_bound_each(items, shape, targets, ascending, hint)
+  prove if has_shape(items, shape) {
+    every i, target in targets { is_bound(bounds[i], items, shape, target) }
+  }
+
+  bounds
+}
+
+pub fn upper_bound_each(items: [Int], shape: Shape, targets: [Int], hint: Int?) -> List<Int> {
+  claim (fails UnsortedTargets) == not targets.is_sorted()
+  claim if has_shape(items, shape) and targets.is_sorted() {
+    succeeds
+      and result.size == targets.size
+      and every i, target in targets { result[i] == scanned_bound(items, shape, target + 1) }
+  }
+
+  claim if fails Contradiction(problem) { contradicts(problem.positions, items, shape) }
+
+  proof flaws_break_the_shape(items, shape)
+  bounds = shapesearch.upper_bound_each(items, shape, targets, ascending, hint)
+  prove if has_shape(items, shape) {
+    every i, target in targets { is_bound(bounds[i], items, shape, target + 1) }
+  }
+
+  bounds
+}
+
+pub fn find_each(items: [Int], shape: Shape, targets: [Int], hint: Int?) -> List<Int?> {
+  claim (fails UnsortedTargets) == not targets.is_sorted()
+  claim if has_shape(items, shape) and targets.is_sorted() {
+    succeeds
+      and result.size == targets.size
+      and every i, target in targets { result[i] == items.find(target) }
+  }
+
+  claim if fails Contradiction(problem) { contradicts(problem.positions, items, shape) }
+
+  proof flaws_break_the_shape(items, shape)
+  shapesearch.find_each(items, shape, targets, ascending, hint)
+}
+
+pub fn equal_ranges_each(
+  items: [Int],
+  shape: Shape,
+  targets: [Int],
+  hint: Int?,
+) -> List<List<Span>> {
+  claim (fails UnsortedTargets) == not targets.is_sorted()
+  claim if has_shape(items, shape) and targets.is_sorted() {
+    succeeds
+      and result.size == targets.size
+      and every i, target in targets { are_equal_ranges(result[i], items, target) }
+  }
+
+  claim if fails Contradiction(problem) { contradicts(problem.positions, items, shape) }
+
+  proof flaws_break_the_shape(items, shape)
+  shapesearch.equal_ranges_each(items, shape, targets, ascending, hint)
+}
+
+pub fn nearest_each(
+  items: [Int],
+  shape: Shape,
+  targets: [Int],
+  distance: pure fn(Int, Int) -> i128,
+  hint: Int?,
+) -> List<Int?> {
+  spec is_fair = every target in targets { grows_from(target, distance) }
+
+  claim (fails UnsortedTargets) == not targets.is_sorted()
+  claim if is_fair and has_shape(items, shape) and targets.is_sorted() {
+    succeeds
+      and result.size == targets.size
+      and every i, target in targets { is_nearest(result[i], items, target, distance) }
+  }
+
+  claim if is_fair and fails Contradiction(problem) { contradicts(problem.positions, items, shape) }
+
+  proof flaws_break_the_shape(items, shape)
+  shapesearch.nearest_each(items, shape, targets, ascending, distance, hint)
 }
 
 pub fn sorted_lower_bound(items: [Int], target: Int, hint: Int?) -> Int {

@@ -98,6 +98,10 @@ pub fn survey<T: Copy, E>(
   }
 }
 
+pub spec fn are_unsorted<T>(targets: [T], before: pure fn(T, T) -> Bool) -> Bool {
+  any i in 1..targets.size { before(targets[i], targets[i - 1]) }
+}
+
 pub fn survey_for_batch<T: Copy, E>(
   size: Count,
   at: fn(Int) -> T fails E,
@@ -108,7 +112,13 @@ pub fn survey_for_batch<T: Copy, E>(
 ) -> Layout<T> fails Contradiction | UnsortedTargets | E {
   from at
   claim before read_item(_, position) { 0 <= position < size }
-  claim if succeeds { result.size() == size }
+  claim if succeeds { result.size() == size and result.shape == shape }
+  claim if is_order(before) and succeeds { result.is_sound(at, before) }
+  claim if is_order(before) and fails Contradiction(problem) {
+    is_just(problem, size, at, shape, before)
+  }
+
+  claim (fails UnsortedTargets) == are_unsorted(targets, before)
 
   // Out of order, each target could have to walk back over all the probes of those before it.
   for position in 1..targets.size {

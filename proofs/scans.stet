@@ -99,6 +99,30 @@ proof fn rotation_moves(items: [Int], turn: Int, i: Int) {
     == items[i]
 }
 
+// What answers.is_bound says of a list of Ints.
+spec fn is_bound(position: Int, items: [Int], shape: Shape, least: Int) -> Bool {
+  turn = first_fall(items)
+  (shape is :rotated and position < items.size and splits(position, turn, items.size, items, least))
+    or (splits(position, 0, turn, items, least)
+      and if shape is :rotated { splits(items.size, turn, items.size, items, least) })
+}
+
+spec fn splits(position: Int, start: Int, end: Int, items: [Int], least: Int) -> Bool {
+  start <= position <= end and every i, item in items {
+    if start <= i < end { (item < least) == (i < position) }
+  }
+}
+
+proof fn a_bound_is_scanned(position: Int, items: [Int], shape: Shape, least: Int) {
+  about is_bound(position, items, shape, least)
+
+  require is_bound(position, items, shape, least)
+
+  claim position == scanned_bound(items, shape, least)
+
+  unfold scanned_bound(items, shape, least)
+}
+
 // A bisection in memory only says which items are beside its answer.
 proof fn neighbors_make_a_bound(items: [Int], least: Int) {
   claim if has_shape(items, :sorted) {
