@@ -14,11 +14,11 @@ import ./engine/seam { find_seam, sides_of_seam_are_sorted }
 import ./engine/shapes
 import ./engine/answers {
   are_equal_ranges, is_bound, is_first_equal, is_first_fall, is_lower_bound, is_nearest,
-  is_nearness, is_upper_bound, neighbors_split, splits,
+  is_nearness, is_upper_bound, neighbors_split,
 }
 import ./engine/terms {
-  a_target_cuts, early_is_less, falls, has_shape, is_at, is_cut, is_just, is_less, is_order,
-  is_sorted, item_at, passes, unflawed_is_sorted,
+  a_target_cuts, falls, has_shape, is_at, is_cut, is_just, is_less, is_order, is_sorted, item_at,
+  unflawed_is_sorted,
 }
 
 pub type Shape = shapes.Shape

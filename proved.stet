@@ -285,12 +285,14 @@ pub fn nearest_each(
   shapesearch.nearest_each(items, shape, targets, ascending, distance, hint)
 }
 
+// In a sorted list, those scans come down to the plainest ones.
+
 pub fn sorted_lower_bound(items: [Int], target: Int, hint: Int?) -> Int {
   claim if is_in_order(items) {
     succeeds and result == (items.find_where(item => item >= target) else items.size)
   }
 
-  shapesearch.lower_bound(items, :sorted, target, ascending, hint)
+  lower_bound(items, :sorted, target, hint)
 }
 
 pub fn sorted_upper_bound(items: [Int], target: Int, hint: Int?) -> Int {
@@ -298,11 +300,11 @@ pub fn sorted_upper_bound(items: [Int], target: Int, hint: Int?) -> Int {
     succeeds and result == (items.find_where(item => item > target) else items.size)
   }
 
-  shapesearch.upper_bound(items, :sorted, target, ascending, hint)
+  upper_bound(items, :sorted, target, hint)
 }
 
 pub fn sorted_find(items: [Int], target: Int, hint: Int?) -> Int? {
   claim if is_in_order(items) { succeeds and result == items.find(target) }
 
-  shapesearch.find(items, :sorted, target, ascending, hint)
+  find(items, :sorted, target, hint)
 }

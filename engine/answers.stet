@@ -143,7 +143,12 @@ pub spec fn agrees_with_order<T>(
   }
 }
 
-pub spec fn is_between<T>(inner: T?, outer: T?, target: T?, before: pure fn(T, T) -> Bool) -> Bool {
+pub spec fn is_between<T: Exact>(
+  inner: T?,
+  outer: T?,
+  target: T?,
+  before: pure fn(T, T) -> Bool,
+) -> Bool {
   (is_less(before, outer, inner) and not is_less(before, target, inner))
     or (is_less(before, inner, outer) and not is_less(before, inner, target))
 }

@@ -4,7 +4,7 @@ part proofs/layout
 
 import ./gap { Probe, clamp_hint, names, read_item }
 import ./peak { find_summit, is_summit, sides_of_summit_are_sorted }
-import ./run { Run, Turn, clashes, names_a_clash }
+import ./run { Run, Turn, clashes }
 import ./seam { find_seam, is_seam, sides_of_seam_are_sorted }
 import ./shapes { Contradiction, Count, Shape, Span, UnsortedTargets }
 import ./answers {

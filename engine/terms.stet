@@ -18,8 +18,8 @@ pub inline spec fn is_at<T, E>(at: fn(Int) -> T fails E, position: Int, item: T)
   identical(item_at(at, position), some(item))
 }
 
-// A missing item comes after all the others.
-pub spec fn is_less<T>(before: pure fn(T, T) -> Bool, a: T?, b: T?) -> Bool {
+// A missing item comes after all the others. Without `Exact`, no proof works for optional items.
+pub spec fn is_less<T: Exact>(before: pure fn(T, T) -> Bool, a: T?, b: T?) -> Bool {
   first = a else return false
   second = b else return true
   before(first, second)
@@ -53,7 +53,7 @@ pub proof fn order_is_transitive<T>(before: pure fn(T, T) -> Bool, a: T?, b: T?,
   claim is_less(before, a, c)
 }
 
-pub spec fn passes<T>(test: pure fn(T) -> Bool, item: T?) -> Bool {
+pub spec fn passes<T: Exact>(test: pure fn(T) -> Bool, item: T?) -> Bool {
   item is some(found) and test(found)
 }
 
