@@ -4,6 +4,7 @@ part proofs/scans
 
 import ./engine/terms { Suspects }
 import ./shapesearch { Contradiction, Shape, Span, UnsortedTargets, ascending }
+import ./open_ended
 
 spec fn is_in_order(items: [Int]) -> Bool {
   every j in 0..items.size {
@@ -307,4 +308,55 @@ pub fn sorted_find(items: [Int], target: Int, hint: Int?) -> Int? {
   claim if is_in_order(items) { succeeds and result == items.find(target) }
 
   find(items, :sorted, target, hint)
+}
+
+// The same list, read as one of unknown length.
+
+fn item_or_none(items: [Int], position: Int) -> Int? { items.get(position) }
+
+pub fn open_size(items: [Int], hint: Int) -> Int {
+  claim succeeds and result == items.size
+
+  open_ended.size(i => item_or_none(items, i), hint)
+}
+
+pub fn open_lower_bound(items: [Int], target: Int, hint: Int) -> Int {
+  claim if is_in_order(items) {
+    succeeds and result == (items.find_where(item => item >= target) else items.size)
+  }
+
+  open_ended.lower_bound(i => item_or_none(items, i), target, ascending, hint)
+}
+
+pub fn open_upper_bound(items: [Int], target: Int, hint: Int) -> Int {
+  claim if is_in_order(items) {
+    succeeds and result == (items.find_where(item => item > target) else items.size)
+  }
+
+  open_ended.upper_bound(i => item_or_none(items, i), target, ascending, hint)
+}
+
+pub fn open_find(items: [Int], target: Int, hint: Int) -> Int? {
+  claim if is_in_order(items) { succeeds and result == items.find(target) }
+
+  open_ended.find(i => item_or_none(items, i), target, ascending, hint)
+}
+
+pub fn open_equal_ranges(items: [Int], target: Int, hint: Int) -> List<Span> {
+  claim if is_in_order(items) { succeeds and are_equal_ranges(result, items, target) }
+
+  open_ended.equal_ranges(i => item_or_none(items, i), target, ascending, hint)
+}
+
+pub fn open_nearest(
+  items: [Int],
+  target: Int,
+  distance: pure fn(Int, Int) -> i128,
+  hint: Int,
+) -> Int? {
+  claim if is_in_order(items) and grows_from(target, distance) {
+    succeeds and is_nearest(result, items, target, distance)
+  }
+
+  open_ended.nearest(i => item_or_none(items, i), target, ascending, distance, hint)
 }

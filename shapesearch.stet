@@ -34,7 +34,7 @@ pub fn lower_bound<T>(
   before: pure fn(T, T) -> Bool,
   hint: Int? = none,
 ) -> Int fails Contradiction {
-  claim never panics
+  claim before read_item(_, position) { 0 <= position < items.size }
   claim terminates
 
   if shape is :sorted and hint is none {
@@ -52,7 +52,7 @@ pub fn upper_bound<T>(
   before: pure fn(T, T) -> Bool,
   hint: Int? = none,
 ) -> Int fails Contradiction {
-  claim never panics
+  claim before read_item(_, position) { 0 <= position < items.size }
   claim terminates
 
   if shape is :sorted and hint is none {
@@ -70,7 +70,7 @@ pub fn find<T>(
   before: pure fn(T, T) -> Bool,
   hint: Int? = none,
 ) -> Int? fails Contradiction {
-  claim never panics
+  claim before read_item(_, position) { 0 <= position < items.size }
   claim terminates
 
   if shape is :sorted {
@@ -90,7 +90,7 @@ pub fn equal_ranges<T>(
   before: pure fn(T, T) -> Bool,
   hint: Int? = none,
 ) -> List<Span> fails Contradiction {
-  claim never panics
+  claim before read_item(_, position) { 0 <= position < items.size }
   claim terminates
 
   indexed.equal_ranges<read T>(items.size, i => items[i], shape, target, before, hint)
@@ -108,7 +108,6 @@ pub fn nearest<T, D: Ordered>(
   distance: pure fn(T, T) -> D,
   hint: Int? = none,
 ) -> Int? fails Contradiction {
-  // The usual distance can overflow, so this can't claim that it never panics.
   claim before read_item(_, position) { 0 <= position < items.size }
   claim terminates
 
@@ -119,7 +118,7 @@ pub fn nearest<T, D: Ordered>(
 // than the item before it, or 0 if the list is sorted.
 pub fn seam<T>(items: [T], before: pure fn(T, T) -> Bool, hint: Int? = none) -> Int
     fails Contradiction {
-  claim never panics
+  claim before read_item(_, position) { 0 <= position < items.size }
   claim terminates
 
   indexed.seam<read T>(items.size, i => items[i], before, hint)
@@ -129,7 +128,7 @@ pub fn seam<T>(items: [T], before: pure fn(T, T) -> Bool, hint: Int? = none) -> 
 // `descending`, it finds the bottom of a valley.
 pub fn peak<T>(items: [T], before: pure fn(T, T) -> Bool, hint: Int? = none) -> Int?
     fails Contradiction {
-  claim never panics
+  claim before read_item(_, position) { 0 <= position < items.size }
   claim terminates
 
   indexed.peak<read T>(items.size, i => items[i], before, hint)
@@ -146,7 +145,7 @@ pub fn lower_bound_each<T>(
   before: pure fn(T, T) -> Bool,
   hint: Int? = none,
 ) -> List<Int> fails Contradiction | UnsortedTargets {
-  claim never panics
+  claim before read_item(_, position) { 0 <= position < items.size }
   claim terminates
 
   indexed.lower_bound_each<read T>(
@@ -166,7 +165,7 @@ pub fn upper_bound_each<T>(
   before: pure fn(T, T) -> Bool,
   hint: Int? = none,
 ) -> List<Int> fails Contradiction | UnsortedTargets {
-  claim never panics
+  claim before read_item(_, position) { 0 <= position < items.size }
   claim terminates
 
   indexed.upper_bound_each<read T>(
@@ -186,7 +185,7 @@ pub fn find_each<T>(
   before: pure fn(T, T) -> Bool,
   hint: Int? = none,
 ) -> List<Int?> fails Contradiction | UnsortedTargets {
-  claim never panics
+  claim before read_item(_, position) { 0 <= position < items.size }
   claim terminates
 
   indexed.find_each<read T>(items.size, i => items[i], shape, borrowed(targets), before, hint)
@@ -199,7 +198,7 @@ pub fn equal_ranges_each<T>(
   before: pure fn(T, T) -> Bool,
   hint: Int? = none,
 ) -> List<List<Span>> fails Contradiction | UnsortedTargets {
-  claim never panics
+  claim before read_item(_, position) { 0 <= position < items.size }
   claim terminates
 
   indexed.equal_ranges_each<read T>(

@@ -13,6 +13,9 @@ fn time<E>(name: Str, queries: Int, work: fn() -> Int fails E) fails E {
   Console.print("  {name.pad_end(28)}{nanoseconds.with_commas().pad_start(14)} ns  (sum {sum})")
 }
 
+// An i128 holds the distance between any two Ints. The proofs need one that can't overflow.
+fn apart(a: Int, b: Int) -> i128 { max(i128(a) - b, i128(b) - a) }
+
 fn time_size(size: Size) {
   Console.print("{size.with_commas()} items")
   var rng = random.new(1)
@@ -34,9 +37,7 @@ fn time_size(size: Size) {
   })
 
   time("nearest", query_count, () => {
-    targets.sum(
-      t => shapesearch.nearest(items, :sorted, t, ascending, (a, b) => (a - b).abs()) else 0
-    )
+    targets.sum(t => shapesearch.nearest(items, :sorted, t, ascending, apart) else 0)
   })
 
   time("lower_bound, sorted targets", query_count, () => {

@@ -14,9 +14,12 @@ fn total_rainfall(day: Int) -> Int? {
   if day < 5000 { day * 3 } else { none }
 }
 
+// An i128 holds the distance between any two Ints. The proofs need one that can't overflow.
+fn apart(a: Int, b: Int) -> i128 { max(i128(a) - b, i128(b) - a) }
+
 fn main() {
   Console.print("The oldest reading is in slot {shapesearch.seam(minutes, ascending)}.")
-  if shapesearch.nearest(minutes, :rotated, 130, ascending, (a, b) => (a - b).abs()) is some(slot) {
+  if shapesearch.nearest(minutes, :rotated, 130, ascending, apart) is some(slot) {
     Console.print("The nearest to minute 130 is in slot {slot}.")
   }
 
