@@ -229,3 +229,36 @@ test "the rules hold for longer lists of unknown length" (
     check_open(items, search, levels.map(Int).sorted(), hint)
   }
 }
+
+// The proofs only cover an order in which equal items are identical.
+data Row { key: Int, id: Int }
+
+fn by_key(a: Row, b: Row) -> Bool { shapesearch.descending(a.key, b.key) }
+
+test "rows whose keys tie are searched as equal items are" (
+  stretches: Stretches,
+  shape: Shape,
+  turn: u8,
+  level: Level,
+  hint: u8?,
+) {
+  items = shaped(stretches, shape, turn)
+  rows = List.filled_by(items.size, id => Row { key: -items[id], id })
+  target = Row { key: -level, id: -1 }
+  expect shapesearch.lower_bound(rows, shape, target, by_key, hint)
+    == scan.lower_bound(items, shape, level)
+  expect shapesearch.upper_bound(rows, shape, target, by_key, hint)
+    == scan.upper_bound(items, shape, level)
+  expect shapesearch.find(rows, shape, target, by_key, hint) == items.find(level)
+  expect shapesearch.equal_ranges(rows, shape, target, by_key, hint)
+    == scan.equal_ranges(items, level)
+  expect shapesearch.nearest(rows, shape, target, by_key, (a, b) => scan.apart(a.key, b.key), hint)
+    == scan.nearest(items, level, scan.apart)
+  if shape is not :peaked {
+    expect shapesearch.seam(rows, by_key, hint) == scan.seam(items)
+  }
+
+  if shape is not :rotated {
+    expect shapesearch.peak(rows, by_key, hint) == scan.peak(items)
+  }
+}
