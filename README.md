@@ -83,17 +83,36 @@ On a million Ints, a `lower_bound` takes about 250 ns, which is three times the 
 these.
 
 ## What's proved, and what's tested
-Proved, for lists of Ints:
-- No search asks for a position outside the list, and every search ends, whatever the data, the shape
-  and the hint. For a list of unknown length, that only rules out a negative position. Indexing into a
-  List is also checked at run time.
-- In a list that's sorted in ascending order, `lower_bound`, `upper_bound` and `find` give a scan's
-  answer and report no contradiction, with any hint or none (proved.stet).
+Proved for every search and batch of a list of Ints in `ascending` order, with any hint or none
+(proved.stet):
+- If the list has the declared shape, the search gives a scan's answer and reports no contradiction,
+  however many items are equal. That includes `seam` and `peak`.
+- On any data, a `Contradiction` names positions that are in the list and in increasing order, and
+  whose items, taken alone, don't have the shape.
+- A batch fails with `UnsortedTargets` exactly when its targets are out of order.
+
+For `nearest`, the first two suppose an integer distance that never shrinks further from the target.
+If a sorted list is read as one of unknown length, `size` and the five single searches are proved to
+give a scan's answer too.
+
+Proved for Ints in all three modules, whatever the data, the shape and the hint:
+- No search asks for a position outside the list. For a list of unknown length, that only rules out a
+  negative position.
+- Every search ends, if the functions that you pass it do.
+
+`stet add` still tells you of 12 unproved guards and a loop that may not terminate, since it doesn't
+try claims. The guards are the `items[i]` in each of the 12 searches of a List, which stay as checks at
+run time, and the loop is the search for a peak. Each search's own claims rule those out, and
+`stet prove deps` proves them. Your own comparator, distance or indexing function can still panic, as
+`(a - b).abs()` does if it overflows.
 
 The rest is only tested, against plain scans:
-- The answers of the other searches, of all batches, and for the other shapes.
-- That a search fails exactly when the items that it read contradict the shape, and names ones that do.
-- That no position is read twice, and the number of reads.
+- The batches of a list of unknown length, what its searches report, and that they never ask beyond a
+  none.
+- That a search always fails if the items that it read contradict the shape, and that it did read the
+  ones that it names.
+- That no position is read twice, the number of reads, and that each search gallops from its hint.
+- Other types and comparators, including those by which different items are equal.
 
 The tests try every list of up to five items with four values, and for seams, peaks and their ranges,
 every list of up to nine with three. They also try longer generated lists, with and without wrong
