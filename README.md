@@ -91,20 +91,20 @@ Proved for every search and batch of a list of Ints in `ascending` order, with a
   whose items, taken alone, don't have the shape.
 - A batch fails with `UnsortedTargets` exactly when its targets are out of order.
 
-For `nearest`, the first two suppose an integer distance that never shrinks further from the target.
-If a sorted list is read as one of unknown length, `size` and the five single searches are proved to
-give a scan's answer too.
+For `nearest`, the first two suppose an integer distance that can't panic, and never shrinks further
+from the target. If a sorted list is read as one of unknown length, `size` and the five single
+searches are proved to give a scan's answer too.
 
 Proved for Ints in all three modules, whatever the data, the shape and the hint:
 - No search asks for a position outside the list. For a list of unknown length, that only rules out a
-  negative position.
-- Every search ends, if the functions that you pass it do.
+  negative position. These claims watch the engine's `read_item`, and it's only tested that no read
+  goes round it.
+- Every search ends, if the functions that you pass it end and have no effects.
 
 `stet add` still tells you of 12 unproved guards and a loop that may not terminate, since it doesn't
 try claims. The guards are the `items[i]` in each of the 12 searches of a List, which stay as checks at
-run time, and the loop is the search for a peak. Each search's own claims rule those out, and
-`stet prove deps` proves them. Your own comparator, distance or indexing function can still panic, as
-`(a - b).abs()` does if it overflows.
+run time, and the loop is the search for a peak. Each search's own claims rule those out. Your own
+comparator, distance or indexing function can still panic, as `(a - b).abs()` does if it overflows.
 
 The rest is only tested, against plain scans:
 - The batches of a list of unknown length, what its searches report, and that they never ask beyond a
