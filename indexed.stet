@@ -398,6 +398,7 @@ fn bound<T: Copy, E>(
     _ = gap.narrow(at, before, is_early, near, landmarks: [])
   }
 
+  // The gap's two items are now the answer's neighbors.
   proof if is_fair and has_shape(size, at, shape, before) {
     unflawed_is_sorted(size, at, before)
     neighbors_split(gap.low, 0, size, at, before, is_early)

@@ -191,6 +191,7 @@ pub proof fn neighbors_split<T, E>(
   require position == end or not passes(is_early, item_at(at, position))
   claim splits(position, start, end, at, is_early)
 
+  // An item on the wrong side would be out of order with one of the two.
   prove every i in start..end { passes(is_early, item_at(at, i)) == (i < position) } by {
     early_is_less(before, is_early, item_at(at, position - 1), item_at(at, i))
     early_is_less(before, is_early, item_at(at, i), item_at(at, position))

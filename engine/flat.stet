@@ -51,11 +51,7 @@ pub fn Flat.new(start: Position, end: Position) -> Flat {
 
   inside = end - start - 1
   var stride = min(inside, 1)
-  while 0 < stride <= inside / 2 {
-    invariant if inside == 0 { stride == 0 } else { is_power_of_two(stride) }
-
-    stride *= 2
-  }
+  while 0 < stride <= inside / 2 { stride *= 2 }
 
   Flat { start, end, stride }
 }
@@ -104,11 +100,9 @@ pub fn Flat.sweep<T: Copy, E>(
       return Bump { left, probe: Probe { position, item }, right }
     }
 
-    prove not is_less(before, item, level) and not is_less(before, level, item)
     left = right
   }
 
-  proof if left < @end { sweep_halves_a_step(left - @start, @stride) }
   @stride /= 2
   none
 }

@@ -101,18 +101,11 @@ pub fn find_summit<T: Copy, E>(
   // The three take turns, so that a long flat can't hold up a top that's just beside it.
   while not summit.is_settled() {
     decreases (summit.width(), summit.unread_beside(), strides(summit.flats))
-    invariant summit.size == size
     invariant if is_order(before) { summit.is_true(at, before) }
 
     summit.look_between(at, before)
     if summit.low() < summit.first { summit.look_left(at, before, near) }
     if summit.last + 1 < summit.high() { summit.look_right(at, before, near) }
-  }
-
-  prove if is_order(before) {
-    every i in summit.first..summit.last {
-      is_covered(summit.flats, i) and is_at(at, i, summit.level)
-    }
   }
 
   summit

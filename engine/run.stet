@@ -221,6 +221,8 @@ internal fn Run.seek<T: Copy, E>(
   @walk_to(is_early)
   proof moved_probes_stay_sound(old self, self, at, before)
   position = @close_gap(at, before, is_early)
+
+  // The stacks' tops are now the answer's neighbors.
   proof if stays_sound and is_sorted(at, before, @start, @end) {
     neighbors_split(position, @start, @end, at, before, is_early)
   }

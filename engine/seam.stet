@@ -50,7 +50,6 @@ pub fn find_seam<T: Copy, E>(
 
   first = Probe { position: 0, item: read_item(at, 0) }
   last = Probe { position: size - 1, item: read_item(at, size - 1) }
-  prove is_less(before, first.item, last.item) == before(first.item, last.item)
   ends = [first.position, last.position].list()
   no_seam = Turn { position: size, behind: [first, last], landmarks: ends }
   if before(first.item, last.item) { return no_seam }
@@ -82,25 +81,11 @@ pub fn find_seam<T: Copy, E>(
     }
   }
 
-  prove run.is_valid()
-  prove if is_order(before) { not is_less(before, pivot, pivot) }
-  prove if is_order(before) {
-    run.behind.last() is some(early)
-      and run.ahead.last() is some(late)
-      and not before(early.item, pivot)
-      and before(late.item, pivot)
-  }
-
   prove if is_order(before) {
     falls_across(pivot, run.landmarks, run.anchor, size, at, before) and run.is_true(at)
   }
 
   position = run.seek(at, before, item => not before(item, pivot))
-  prove if is_order(before) {
-    0 < position < size
-      and not is_less(before, item_at(at, position - 1), pivot)
-      and is_less(before, item_at(at, position), pivot)
-  }
 
   Turn { position, behind: run.behind, ahead: run.ahead, landmarks: [position - 1, position] }
 }
@@ -128,7 +113,6 @@ fn find_bump<T: Copy, E>(
   var flat = Flat(0, size - 1)
   while not flat.is_read() {
     decreases flat.stride
-    invariant flat.start == 0 and flat.end == size - 1
     invariant if is_order(before) and is_at(at, 0, level) and is_at(at, size - 1, level) {
       flat.is_level(at, level)
     }
@@ -215,8 +199,6 @@ proof fn a_second_fall_is_a_flaw<T, E>(
 
   claim is_just(problem, size, at, :rotated, before)
 
-  unfold is_order(before)
-  unfold names(problem, earlier, later, landmarks)
   (high, low) = known_fall(pivot, bump, size, at)
   show_flaw(problem.positions, at, :rotated, before, earlier, later, later, low)
   show_flaw(problem.positions, at, :rotated, before, high, earlier, earlier, later)

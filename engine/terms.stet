@@ -211,10 +211,6 @@ pub proof fn show_flaw<T, E>(
       and is_flaw(at, shape, before, i, j, k, l) {
     has_flaw(positions, at, shape, before)
   }
-
-  unfold has_flaw(positions, at, shape, before)
-  prove Suspects { i, j, k, l }.are_among(positions)
-    == (positions.has(i) and positions.has(j) and positions.has(k) and positions.has(l))
 }
 
 pub proof fn rule_out_flaw<T, E>(
@@ -230,12 +226,6 @@ pub proof fn rule_out_flaw<T, E>(
   require has_shape(size, at, shape, before)
   claim if 0 <= i and j < size and 0 <= k < size and 0 <= l < size {
     not is_flaw(at, shape, before, i, j, k, l)
-  }
-
-  if 0 <= i < j < size and 0 <= k < size and 0 <= l < size {
-    all = range_list(0, size)
-    prove all[i] == i and all[j] == j and all[k] == k and all[l] == l
-    show_flaw(all, at, shape, before, i, j, k, l)
   }
 }
 

@@ -47,6 +47,8 @@ proof fn a_flaw_contradicts(items: [Int], shape: Shape, suspects: Suspects, posi
 
   Suspects { i, j, k, l } = suspects
   has_no_flaw(items, shape, i, j, k, l)
+
+  // Picking out the named items keeps their order, and so keeps the flaw.
   picked = positions.map(position => items[position])
   has_no_flaw(
     picked,
@@ -71,6 +73,7 @@ proof fn has_no_flaw(items: [Int], shape: Shape, i: Int, j: Int, k: Int, l: Int)
 
   if not (i < j and items[j] < items[i]) { return }
   if (j <= k < l and items[l] < items[k]) or (k <= i and j <= l and items[k] < items[l]) {
+    // Wherever the list is turned, two of the four are left out of order.
     prove every turn in 0..=items.size { not is_in_order(items[turn..] + items[..turn]) } by {
       rotation_moves(items, turn, i)
       rotation_moves(items, turn, j)
@@ -83,6 +86,7 @@ proof fn has_no_flaw(items: [Int], shape: Shape, i: Int, j: Int, k: Int, l: Int)
     prove every turn in 0..=items.size {
       not (is_in_order(items[..turn]) and is_in_order(items[turn..].reversed()))
     } by {
+      // Either the fall is on the way up, or the rise is on the way down.
       if j < turn {
         prove items[..turn][j] < items[..turn][i]
       } else {

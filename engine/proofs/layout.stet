@@ -7,6 +7,8 @@ proof fn back_order_is_an_order<T>(shape: Shape, before: pure fn(T, T) -> Bool) 
 
   if not is_order(before) { return }
   unfold is_order<T>((a, b) => in_back_order(shape, before, a, b))
+
+  // Reversing an order leaves it total and transitive.
   prove every x: T? {
     every y: T? {
       (is_less((a, b) => in_back_order(shape, before, a, b), x, y)
@@ -65,6 +67,8 @@ proof fn runs_make_the_shape<T, E>(
 
   sides_of_seam_are_sorted(front.end, front.landmarks, back.end, at, before)
   sides_of_summit_are_sorted((front.anchor else -1) + 1, front.end - 1, back.end, at, before)
+
+  // What falls in a hill's back order rises in the list's.
   prove every i in 0..back.end {
     every j in 0..back.end {
       falls(at, (a, b) => in_back_order(shape, before, a, b), i, j)
@@ -196,6 +200,8 @@ proof fn the_nearer_side_wins<T, E>(
 
   if not are_nearest { return }
   (a, b) = (item_at(at, front), item_at(at, back))
+
+  // Each item is compared with the winner by way of its own side's nearest.
   prove every i in 0..size {
     if i < winner {
       is_less(is_nearer, item_at(at, winner), item_at(at, i))

@@ -44,6 +44,8 @@ proof fn a_probe_fits_or_clashes<T, E>(
   }
 
   if not is_cut(before, is_early) { return }
+
+  // The cut puts it in order with the other stack.
   early_is_less(before, is_early, item_at(at, run.low() - 1), item_at(at, position))
   early_is_less(before, is_early, item_at(at, position), item_at(at, run.high()))
 }
@@ -84,6 +86,8 @@ proof fn equal_items_come_next<T, E>(
 
   if not is_bounded { return }
   prove not is_less(before, some(target), some(target))
+
+  // If the next item is greater than the target, so are all the rest.
   prove every i in position..end { not is_less(before, item_at(at, i), item_at(at, position)) } by {
     prove not falls(at, before, position, i)
   }
@@ -203,6 +207,7 @@ proof fn the_nearest_is_beside_the_bound<T, E>(
     }
   }
 
+  // Items get nearer on the way up to the bound, and further after it.
   prove every j in start..bound {
     every i in start..=j { not is_less(is_nearer, item_at(at, i), item_at(at, j)) }
   } by {
@@ -223,6 +228,7 @@ proof fn the_nearest_is_beside_the_bound<T, E>(
     return
   }
 
+  // An item that ties with the one below the bound ranks as that one does.
   prove every first in start..bound {
     every i in start..end {
       if starts_a_tie(first, bound - 1, start, at, is_nearer) {
