@@ -96,3 +96,16 @@ test "a contradiction names the items that are out of order" {
   expect "{Contradiction { positions: [1, 2] }}"
     == "the items at positions [1, 2] contradict the declared shape"
 }
+
+test "a NaN isn't taken for a number" {
+  expect find([1.0, 2.0, 3.0], :sorted, F64.nan(), ascending) is none
+
+  readings = [F64.nan(), 2.0, F64.nan(), 1.0].sorted()
+  hint: Int? = each(none, 0)
+  expect find(readings, :sorted, 9.0, ascending, hint) is none
+  expect upper_bound(readings, :sorted, 1.0, ascending, hint) == 1
+}
+
+test "a NaN isn't nearer than a number" {
+  expect nearest([F64.nan(), 1.0, 2.0], :rotated, 2.0, ascending, (a, b) => (a - b).abs()) == 2
+}
