@@ -101,15 +101,7 @@ type Width = Int where 1 <= it <= 12
 type Stretches = List<(Level, Width)> where it.size <= 24
 
 fn shaped(stretches: Stretches, shape: Shape, turn: u8) -> List<Int> {
-  items = stretches.flat_map(((level, width)) => List<Int>.filled(width, level))
-  match shape {
-    :sorted => items.sorted()
-    :rotated => scan.rotated(items.sorted(), turn % (items.size + 1))
-    :peaked => {
-      split = turn % (items.size + 1)
-      items[..split].sorted() + items[split..].sorted().reversed()
-    }
-  }
+  scan.shaped(stretches.flat_map(((level, width)) => List<Int>.filled(width, level)), shape, turn)
 }
 
 test "the rules hold for longer lists" (

@@ -13,6 +13,16 @@ pub fn has_shape(items: [Int], shape: Shape) -> Bool {
 
 pub fn rotated(items: [Int], start: Int) -> List<Int> { items[start..] + items[..start] }
 
+// Puts the items in an order that has the shape. `turn` chooses among such orders.
+pub fn shaped(items: [Int], shape: Shape, turn: u8) -> List<Int> {
+  split = turn % (items.size + 1)
+  match shape {
+    :sorted => items.sorted()
+    :rotated => rotated(items.sorted(), split)
+    :peaked => items[..split].sorted() + items[split..].sorted().reversed()
+  }
+}
+
 fn first_fall(items: [Int]) -> Int? {
   for i in 1..items.size {
     if items[i] < items[i - 1] { return i }
