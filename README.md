@@ -48,7 +48,8 @@ demo/main.stet is a whole program.
 
 Next come the target, the comparator and an optional hint. The comparator `before(a, b)` says whether
 a is *strictly* less than b, as for `sort_with`. Pass `ascending` for the usual order, or `descending`
-for a reversed list or a valley.
+for a reversed list or a valley. As `sort` does, `ascending` puts NaNs last, where they tie with each
+other. A plain `<` won't do for floats that may be NaNs.
 
 | Search | Returns |
 |-|-|

@@ -9,6 +9,7 @@ must only panic explicitly
 
 import ./engine/gap { Gap, a_fall_is_unsorted, clamp_hint, next_position, read_item }
 import ./engine/layout { are_unsorted, survey, survey_for_batch }
+import ./engine/order { is_nearer }
 import ./engine/peak { find_summit, sides_of_summit_are_sorted }
 import ./engine/seam { find_seam, sides_of_seam_are_sorted }
 import ./engine/shapes
@@ -131,18 +132,18 @@ pub fn nearest<T: Copy, D: Ordered, E>(
   distance: pure fn(T, T) -> D,
   hint: Int? = none,
 ) -> Int? fails Contradiction | E {
-  spec is_fair = is_order(before)
-    and is_nearness((a, b) => distance(a, target) < distance(b, target), before, target)
+  spec is_fair =
+    is_order(before) and is_nearness((a, b) => is_nearer(a, b, target, distance), before, target)
 
   claim before read_item(_, position) { 0 <= position < size }
   claim terminates
   claim if is_fair and fails Contradiction(problem) { is_just(problem, size, at, shape, before) }
   claim if is_fair and has_shape(size, at, shape, before) and succeeds {
-    is_nearest(result, 0, size, at, (a, b) => distance(a, target) < distance(b, target))
+    is_nearest(result, 0, size, at, (a, b) => is_nearer(a, b, target, distance))
   }
 
   var layout = survey(size, at, shape, before, hint)
-  layout.nearest(at, before, target, (a, b) => distance(a, target) < distance(b, target))?.position
+  layout.nearest(at, before, target, (a, b) => is_nearer(a, b, target, distance))?.position
 }
 
 // Returns where a rotated list's smallest items start. See `shapesearch.seam`.
@@ -328,7 +329,7 @@ pub fn nearest_each<T: Copy, D: Ordered, E>(
   hint: Int? = none,
 ) -> List<Int?> fails Contradiction | UnsortedTargets | E {
   spec is_fair = is_order(before) and every target in targets {
-    is_nearness((a, b) => distance(a, target) < distance(b, target), before, target)
+    is_nearness((a, b) => is_nearer(a, b, target, distance), before, target)
   }
 
   claim before read_item(_, position) { 0 <= position < size }
@@ -337,7 +338,7 @@ pub fn nearest_each<T: Copy, D: Ordered, E>(
   claim if is_fair and fails Contradiction(problem) { is_just(problem, size, at, shape, before) }
   claim if is_fair and has_shape(size, at, shape, before) and succeeds {
     result.size == targets.size and every i, target in targets {
-      is_nearest(result[i], 0, size, at, (a, b) => distance(a, target) < distance(b, target))
+      is_nearest(result[i], 0, size, at, (a, b) => is_nearer(a, b, target, distance))
     }
   }
 
@@ -346,12 +347,7 @@ pub fn nearest_each<T: Copy, D: Ordered, E>(
     invariant layout.size() == size and layout.shape == shape
     invariant if is_fair { layout.is_sound(at, before) }
 
-    layout.nearest(
-      at,
-      before,
-      target,
-      (a, b) => distance(a, target) < distance(b, target),
-    )?.position
+    layout.nearest(at, before, target, (a, b) => is_nearer(a, b, target, distance))?.position
   })
 }
 

@@ -9,6 +9,7 @@ pub module
 
 import ./engine/gap { read_item }
 import ./engine/layout { Layout, survey, survey_for_batch }
+import ./engine/order { is_nearer }
 import ./engine/shapes
 import ./indexed
 
@@ -218,7 +219,7 @@ fn nearest_in<T: Copy, D: Ordered, E>(
 
   // Any item is nearer than the padding, which is only chosen if there are no items.
   probe = try layout.nearest(at, (a, b) => in_padded_order(before, a, b), some(target), (a, b) => {
-    distance(a else return false, target) < distance(b else return true, target)
+    is_nearer(a else return false, b else return true, target, distance)
   })
 
   if probe.item is none { none } else { probe.position }

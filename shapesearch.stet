@@ -11,6 +11,7 @@ pub module
 
 import ./engine/gap { read_item }
 import ./engine/in_memory { bisect }
+import ./engine/order { sorts_before }
 import ./engine/shapes
 import ./indexed
 
@@ -19,11 +20,11 @@ pub type Span = shapes.Span
 pub type Contradiction = shapes.Contradiction
 pub type UnsortedTargets = shapes.UnsortedTargets
 
-// The usual order, to pass as `before`.
-pub fn ascending<T: Ordered>(a: T, b: T) -> Bool { a < b }
+// The usual order, to pass as `before`. As in `sort`, NaNs come last, and tie with each other.
+pub fn ascending<T: Ordered>(a: T, b: T) -> Bool { sorts_before(a, b) }
 
 // The opposite order, for a list that's sorted from largest to smallest.
-pub fn descending<T: Ordered>(a: T, b: T) -> Bool { b < a }
+pub fn descending<T: Ordered>(a: T, b: T) -> Bool { sorts_before(b, a) }
 
 // Returns where to insert the target so that it comes before any equal items. In a rotated list,
 // order is counted from the seam. In a peaked one, the position is on the way up.
@@ -99,7 +100,7 @@ pub fn equal_ranges<T>(
 // Returns the position of the item with the least `distance(item, target)`, and the first if
 // several tie. It's none only if there are no items. The distance has to agree with `before`: it's
 // the same for equal items, and never shrinks as an item gets further from the target on either
-// side.
+// side. A distance that's a NaN counts as greater than any other.
 pub fn nearest<T, D: Ordered>(
   items: [T],
   shape: Shape,
