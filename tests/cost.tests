@@ -129,3 +129,19 @@ test "a batch doesn't walk back over its probes for each far-reaching tie" {
   )
   expect found.all(position => position == 0)
 }
+
+// Every item within a wide tolerance ties, so each target's answer lies far behind it, among items
+// that haven't been read.
+test "a batch doesn't walk back over its probes for a tie whose start keeps moving" {
+  tolerance = 10_000_333
+  targets = List.filled_by(20_000, i => i * 1000)
+  found = indexed.nearest_each(
+    1 << 25,
+    i => i,
+    :sorted,
+    targets,
+    ascending,
+    (a, b) => (a - b).abs() / tolerance,
+  )
+  expect found == targets.map(target => some(max(0, target - tolerance + 1)))
+}
