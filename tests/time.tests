@@ -1,0 +1,95 @@
+// A batch can be slow without reading much, if it goes over its earlier probes for each target. A
+// comparator is pure, so its calls can't be counted. Instead these batches are so long that such
+// work would take minutes, and overrun a test's time limit.
+
+import shapesearch { Shape, ascending }
+import ../indexed
+import ../open_ended
+import ./searches { Batch, Question, searched, searched_each, with_target }
+
+const size = 1 << 25
+const target_count = 20_000
+
+// Where the targets lie among the items.
+type Spread = throughout | below_all | above_all | all_alike
+
+fn spread_out(spread: Spread) -> List<Int> {
+  List.filled_by(target_count, i => match spread {
+    :throughout => i * (size / target_count)
+    :below_all => i * (size / target_count) - size
+    :above_all => i * (size / target_count) + size
+    :all_alike => size / 3
+  })
+}
+
+fn item_at(shape: Shape, position: Int) -> Int {
+  match shape {
+    :sorted => position
+    :rotated => (position + size / 2) % size
+    :peaked => 2 * min(position, size - position)
+  }
+}
+
+// How far the items that tie for nearest reach.
+type Tolerance = wide | erratic
+
+fn coarsely_apart(tolerance: Tolerance, item: Int, target: Int) -> Int {
+  (item - target).abs() / match tolerance {
+    :wide => size / 3
+    :erratic => 1 + (target * 7919).floor_mod(size)
+  }
+}
+
+test "a long batch of any search is quick" {
+  search = each(with_target)
+  shape = each(Shape.all)
+  targets = spread_out(each(Spread.all))
+  found = searched_each(size, i => item_at(shape, i), Batch { search, shape, targets, hint: none })
+  for n in 0..target_count by 97 {
+    question = Question { search, shape, target: targets[n], hint: none }
+    expect found[n] == searched(size, i => item_at(shape, i), question)
+  }
+}
+
+test "a long batch is quick however far its ties reach" {
+  tolerance = each(Tolerance.all)
+  shape = each(Shape.all)
+  targets = spread_out(each(Spread.all))
+  found = indexed.nearest_each(
+    size,
+    i => item_at(shape, i),
+    shape,
+    targets,
+    ascending,
+    (a, b) => coarsely_apart(tolerance, a, b),
+  )
+  for n in 0..target_count by 97 {
+    expect found[n] == indexed.nearest(
+      size,
+      i => item_at(shape, i),
+      shape,
+      targets[n],
+      ascending,
+      (a, b) => coarsely_apart(tolerance, a, b),
+    )
+  }
+}
+
+test "a long batch of unknown length is quick however far its ties reach" {
+  tolerance = each(Tolerance.all)
+  targets = spread_out(each(Spread.all))
+  found = open_ended.nearest_each(
+    i => some(i),
+    targets,
+    ascending,
+    (a, b) => coarsely_apart(tolerance, a, b),
+  )
+  for n in 0..target_count by 97 {
+    expect found[n] == open_ended.nearest(
+      i => some(i),
+      targets[n],
+      ascending,
+      (a, b) => coarsely_apart(tolerance, a, b),
+    )
+  }
+}
