@@ -76,8 +76,8 @@ whole list has its shape.
 A search in a rotated or peaked list first finds the seam or the top, so use a batch for many targets.
 Equal items can hide those: nothing short of reading them all shows that `[1, 1, 1, 1]` has no 2 in
 it. So a rotated list with equal ends, or a hill with a flat stretch, may cost a read for each of the
-equal items. They're read coarsely first, so a wide bump is found early. `nearest_each` takes longer
-if its distance ties many unequal items, since it looks back over the reads among them.
+equal items. They're read coarsely first, so a wide bump is found early. If a distance ties many
+items, `nearest` takes another bisection to find the first of them, as may each target of its batch.
 
 On a million Ints, a `lower_bound` takes about 250 ns, which is three times the prelude's unchecked
 `partition_point`, and a million targets in a batch take about 40 ns each. bench/main.stet measures

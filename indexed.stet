@@ -388,10 +388,10 @@ fn bound<T: Copy, E>(
       gap.high == size
     }
 
-    spec position = next_position(gap.low, gap.high, near)
+    position = next_position(gap.low, gap.high, near)
     proof a_fall_is_unsorted(gap.low - 1, position, size, at, before)
     proof a_fall_is_unsorted(position, gap.high, size, at, before)
-    _ = gap.narrow(at, before, is_early, near, landmarks: [])
+    gap.narrow(position, read_item(at, position), before, is_early, landmarks: [])
   }
 
   // The gap's two items are now the answer's neighbors.

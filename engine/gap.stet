@@ -20,22 +20,18 @@ pub fn read_item<T, E>(at: fn(Int) -> T fails E, position: Int) -> T fails E {
 // `above` is the item at `high`, where those have been read.
 pub data Gap<T> { low: Count, high: Count, below: T? = none, above: T? = none }
 
-// Reads one item of the gap, and drops it along with the side that it rules out. A gap that's
-// narrowed to nothing stands at the first position whose item `is_early` refuses. See Run for
-// `landmarks`.
-pub inline fn Gap.narrow<T: Copy, E>(
+// Drops one item of the gap, along with the side that it rules out. A gap that's narrowed to
+// nothing stands at the first position whose item `is_early` refuses. See Run for `landmarks`.
+pub inline fn Gap.narrow<T: Copy>(
   edit self,
-  at: fn(Int) -> T fails E,
+  position: Position,
+  item: T,
   before: pure fn(T, T) -> Bool,
   is_early: pure fn(T) -> Bool,
-  hint: Count?,
   landmarks: [Int],
-) -> Probe<T> fails Contradiction | E {
-  from at
-  require @low < @high
-
-  position = next_position(@low, @high, hint)
-  item = read_item(at, position)
+) fails Contradiction {
+  from item
+  require @low <= position < @high
 
   // Early items come before the others, so an item can only be out of order with its own side.
   if is_early(item) {
@@ -53,8 +49,6 @@ pub inline fn Gap.narrow<T: Copy, E>(
     @high = position
     @above = item
   }
-
-  Probe { position, item }
 }
 
 // Whether a report has just these positions, in order.

@@ -16,7 +16,8 @@ import ./terms {
 }
 
 // The run covers the positions from `start` up to `end`. Its probes are in two stacks, whose tops
-// meet at the latest answer: `behind` has those before it, and `ahead` has the rest.
+// meet at the latest answer: `behind` has those before it, and `ahead` has the rest. Items that
+// were read far from there wait in `aside`, by position, until a search comes their way.
 //
 // Only in a sorted list are two items enough to contradict the shape. In others, `landmarks` has
 // the positions whose items show that this stretch has to be in order, and a report includes them.
@@ -27,6 +28,7 @@ pub data Run<T> {
   hint: Count?,
   behind: List<Probe<T>> = [],
   ahead: List<Probe<T>> = [],
+  aside: Map<Int, T> = Map(),
   landmarks: List<Int> = [],
   anchor: ProofOnly<Int?> = proof_only(none),
 }
@@ -79,7 +81,9 @@ pub spec fn are_true<T, E>(probes: [Probe<T>], at: fn(Int) -> T fails E) -> Bool
 }
 
 pub spec fn Run.is_true<T, E>(self, at: fn(Int) -> T fails E) -> Bool {
-  are_true(@behind, at) and are_true(@ahead, at)
+  are_true(@behind, at)
+    and are_true(@ahead, at)
+    and every position, item in @aside { is_at(at, position, item) }
 }
 
 // Whether each probe is in order with the anchor.
@@ -294,16 +298,13 @@ fn Run.close_gap<T: Copy, E>(
     invariant identical(gap.above, @ahead.last()?.item)
     invariant if (old self).is_true(at) { @is_true(at) }
     invariant if stays_sound { @is_sound(at, before) }
+    invariant if stays_sound { @frames(gap, at, before, is_early) }  // This speeds up the proof.
 
-    proof a_probe_fits_or_clashes(
-      self,
-      next_position(gap.low, gap.high, @hint),
-      at,
-      before,
-      is_early,
-    )
-    probe = gap.narrow(at, before, is_early, @hint, @landmarks)
-    @add(probe, is_behind: probe.position < gap.low)
+    position = next_position(gap.low, gap.high, @hint)
+    proof a_probe_fits_or_clashes(self, gap, position, at, before, is_early)
+    item = copy @aside.get(position) else read_item(at, position)
+    gap.narrow(position, item, before, is_early, @landmarks)
+    @add(Probe { position, item }, is_behind: position < gap.low)
   }
 
   gap.low
@@ -431,6 +432,7 @@ fn Run.first_as_near<T: Copy, E>(
     and is_sorted(at, before, old @start, old @end)
     and follows_the_less(below.position + 1, old @start, old @end, at, before, target)
 
+  require not @behind.is_empty()
   proved require @is_valid() and @behind.last() is some(top) and identical(top, below)
   claim before read_item(_, position) { old @start <= position < old @end }
   claim @is_valid() and @is_like(old self)
@@ -449,12 +451,61 @@ fn Run.first_as_near<T: Copy, E>(
     prove is_at(at, below.position, below.item)
   }
 
-  // A tie can reach back over a whole batch's probes, so leave them alone if they show its start.
-  farther = @behind.partition_point(probe => is_nearer(below.item, probe.item))
-  unread = if farther == 0 { @start } else { @behind[farther - 1].position + 1 }
-  if @behind.get(farther) is some(first) and first.position == unread { return first }
+  @look_back(at, before, item => before(item, target) and is_nearer(below.item, item))
+}
 
-  _ = @seek(at, before, item => before(item, target) and is_nearer(below.item, item))
-  prove if is_in_order { @low() <= below.position }
-  @ahead.last()
+// Returns the first item that `is_early` refuses, given that it refuses the top of `behind`.
+//
+// That item may lie behind a whole batch's probes, so this leaves the stacks alone, and sets aside
+// what it reads. A gap is always split at the same position, so any later search of it meets those
+// items again before it reads between them.
+fn Run.look_back<T: Copy, E>(
+  edit self,
+  at: fn(Int) -> T fails E,
+  before: pure fn(T, T) -> Bool,
+  is_early: pure fn(T) -> Bool,
+) -> Probe<T> fails Contradiction | E {
+  from self, at
+  spec stays_sound = (old self).is_sound(at, before)
+    and is_cut(before, is_early)
+    and (old @behind).last() is some(top)
+    and not is_early(top.item)
+
+  require not @behind.is_empty()
+  proved require @is_valid()
+  claim before read_item(_, position) { old @start <= position < old @end }
+  claim @is_valid() and @is_like(old self)
+  claim if stays_sound and succeeds {
+    @is_sound(at, before) and is_at(at, result.position, result.item)
+  }
+
+  claim if stays_sound and fails Contradiction(problem) { @is_broken(problem, at, before) }
+  claim if stays_sound and succeeds {
+    @start <= result.position < (old self).low()
+      and not is_early(result.item)
+      and (result.position == @start or passes(is_early, item_at(at, result.position - 1)))
+  }
+
+  early = @behind[..@behind.size - 1].partition_point(probe => is_early(probe.item))
+  var first = copy @behind[early]
+  var gap = Gap<T> { low: @start, high: first.position, above: copy first.item }
+  if early > 0 {
+    gap.low = @behind[early - 1].position + 1
+    gap.below = @behind[early - 1].item
+  }
+
+  while gap.low < gap.high {
+    invariant @start <= gap.low <= gap.high <= @behind[early].position
+    invariant gap.high == first.position and identical(gap.above, some(first.item))
+    invariant if stays_sound { @is_true(at) and @frames(gap, at, before, is_early) }
+
+    position = next_position(gap.low, gap.high, @hint)
+    proof a_probe_fits_or_clashes(self, gap, position, at, before, is_early)
+    item = copy @aside.get(position) else read_item(at, position)
+    gap.narrow(position, item, before, is_early, @landmarks)
+    if position == gap.high { first = Probe { position, item } }
+    @aside[position] = item
+  }
+
+  first
 }

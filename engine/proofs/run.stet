@@ -16,26 +16,52 @@ proof fn moved_probes_stay_sound<T, E>(
   at: fn(Int) -> T fails E,
   before: pure fn(T, T) -> Bool,
 ) {
-  require now.is_like(was), now.has_only_probes_of(was)
+  require now.is_like(was), now.has_only_probes_of(was), identical(now.aside, was.aside)
   claim if was.is_true(at) { now.is_true(at) }
   claim if was.is_sound(at, before) { now.is_sound(at, before) }
+}
+
+// Whether the cut lies between the items on either side of a gap. The anchor is outside the gap,
+// and in order with the nearer of those.
+spec fn Run.frames<T, E>(
+  self,
+  gap: Gap<T>,
+  at: fn(Int) -> T fails E,
+  before: pure fn(T, T) -> Bool,
+  is_early: pure fn(T) -> Bool,
+) -> Bool {
+  (if gap.below is some(item) {
+    gap.low > @start and is_at(at, gap.low - 1, item) and is_early(item)
+  } else {
+    gap.low == @start
+  })
+    and (if gap.above is some(item) {
+      gap.high < @end and is_at(at, gap.high, item) and not is_early(item)
+    } else {
+      gap.high == @end
+    })
+    and if @anchor is some(anchor) {
+      (@start <= anchor < gap.low and not falls(at, before, anchor, gap.low - 1))
+        or (gap.high <= anchor < @end and not falls(at, before, gap.high, anchor))
+    }
 }
 
 // A new probe is only compared with the one beside it, which is enough to place it by the anchor.
 proof fn a_probe_fits_or_clashes<T, E>(
   run: Run<T>,
+  gap: Gap<T>,
   position: Int,
   at: fn(Int) -> T fails E,
   before: pure fn(T, T) -> Bool,
   is_early: pure fn(T) -> Bool,
 ) {
   spec is_behind = passes(is_early, item_at(at, position))
-  spec earlier = if is_behind { run.low() - 1 } else { position }
-  spec later = if is_behind { position } else { run.high() }
+  spec earlier = if is_behind { gap.low - 1 } else { position }
+  spec later = if is_behind { position } else { gap.high }
 
-  require run.is_valid(), run.meets_at(is_early), run.low() <= position < run.high()
+  require gap.low <= position < gap.high
 
-  claim if run.is_sound(at, before) and is_cut(before, is_early) {
+  claim if is_order(before) and is_cut(before, is_early) and run.frames(gap, at, before, is_early) {
     if run.start <= earlier and later < run.end and falls(at, before, earlier, later) {
       clashes(earlier, later, run.anchor, at, before)
     } else if run.anchor is some(anchor) {
@@ -45,9 +71,9 @@ proof fn a_probe_fits_or_clashes<T, E>(
 
   if not is_cut(before, is_early) { return }
 
-  // The cut puts it in order with the other stack.
-  early_is_less(before, is_early, item_at(at, run.low() - 1), item_at(at, position))
-  early_is_less(before, is_early, item_at(at, position), item_at(at, run.high()))
+  // The cut puts it in order with the other side.
+  early_is_less(before, is_early, item_at(at, gap.low - 1), item_at(at, position))
+  early_is_less(before, is_early, item_at(at, position), item_at(at, gap.high))
 }
 
 // Whether the items before this position are just those that are less than the target.
