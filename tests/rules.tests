@@ -1,6 +1,7 @@
 // Holds every search to the rules in NOTES.md, on data of the right shape and of the wrong one.
 
 import shapesearch { Contradiction, Shape, ascending }
+import ../indexed
 import ./scan
 import ./searches {
   Batch, Question, Search, scanned, searched, searched_each, searched_each_in_list,
@@ -173,6 +174,40 @@ test "the rules hold for batches on longer lists, even with some wrong items" (
   for (pick, wrong) in damage {
     items[pick % items.size] = wrong
     for search in with_target { check_batch(items, Batch { search, shape, targets, hint }) }
+  }
+}
+
+// Each target's tie reaches back by its own amount, into gaps that other targets have partly read.
+fn erratically_apart(item: Int, target: Int) -> Int {
+  scan.apart(item, target) / (1 + target * 37 % 101)
+}
+
+test "the rules hold for a batch whose ties reach far back" {
+  shape = each(Shape.all)
+  hint: Int? = each(none, 0, 70, 200)
+  targets = List.filled_by(20, i => 13 * i)
+  for wrong in 0..=200 {
+    var items = scan.shaped(List.filled_by(200, i => i * 77 % 200), shape, 90)
+    if wrong < items.size { items[wrong] += 5 }
+
+    var probes = List<Int>()
+    found = indexed.nearest_each(
+      items.size,
+      i => probe(items, i, edit probes),
+      shape,
+      targets,
+      ascending,
+      erratically_apart,
+      hint,
+    ) catch Contradiction(problem) {
+      check_report(items, shape, probes, problem)
+      continue
+    }
+
+    check_silence(items, shape, probes)
+    if scan.has_shape(items, shape) {
+      expect found == targets.map(target => scan.nearest(items, target, erratically_apart))
+    }
   }
 }
 
