@@ -1,6 +1,6 @@
 // Calls any search of any module by its name, so that one test can cover them all.
 
-import shapesearch { Contradiction, Shape, Span, ascending }
+import shapesearch { Contradiction, Shape, Span, UnsortedTargets, ascending }
 import ../indexed
 import ../open_ended
 import ./scan
@@ -12,8 +12,8 @@ pub data Batch { search: Search, shape: Shape, targets: List<Int>, hint: Int? }
 pub const with_target = Search.all.filter(search => search != :turn)
 
 // Every answer is given as a list of numbers, so that one check serves for all the searches.
-pub fn searched(size: Int, at: fn(Int) -> Int, question: Question) -> List<Int>
-    fails Contradiction {
+pub fn searched<E>(size: Int, at: fn(Int) -> Int fails E, question: Question) -> List<Int>
+    fails Contradiction | E {
   Question { search, shape, target, hint } = question
   match search {
     :lower_bound => [indexed.lower_bound(size, at, shape, target, ascending, hint)]
@@ -70,7 +70,8 @@ fn listed(position: Int?) -> List<Int> { [position else return []] }
 
 fn ends(spans: [Span]) -> List<Int> { spans.flat_map(span => [span.start, span.end].list()) }
 
-pub fn searched_each(size: Int, at: fn(Int) -> Int, batch: Batch) -> List<List<Int>> {
+pub fn searched_each<E>(size: Int, at: fn(Int) -> Int fails E, batch: Batch) -> List<List<Int>>
+    fails Contradiction | UnsortedTargets | E {
   Batch { search, shape, targets, hint } = batch
   match search {
     :lower_bound =>
@@ -106,7 +107,12 @@ pub fn searched_each_in_list(items: [Int], batch: Batch) -> List<List<Int>> {
   }
 }
 
-pub fn searched_open(at: fn(Int) -> Int?, search: Search, target: Int, hint: Int) -> List<Int> {
+pub fn searched_open<E>(
+  at: fn(Int) -> Int? fails E,
+  search: Search,
+  target: Int,
+  hint: Int,
+) -> List<Int> fails Contradiction | E {
   match search {
     :lower_bound => [open_ended.lower_bound(at, target, ascending, hint)]
     :upper_bound => [open_ended.upper_bound(at, target, ascending, hint)]
@@ -118,12 +124,12 @@ pub fn searched_open(at: fn(Int) -> Int?, search: Search, target: Int, hint: Int
   }
 }
 
-pub fn searched_open_each(
-  at: fn(Int) -> Int?,
+pub fn searched_open_each<E>(
+  at: fn(Int) -> Int? fails E,
   search: Search,
   targets: [Int],
   hint: Int,
-) -> List<List<Int>> {
+) -> List<List<Int>> fails Contradiction | UnsortedTargets | E {
   match search {
     :lower_bound => open_ended.lower_bound_each(at, targets, ascending, hint).map(i => listed(i))
     :upper_bound => open_ended.upper_bound_each(at, targets, ascending, hint).map(i => listed(i))

@@ -1,0 +1,90 @@
+// The ways that a search can fail, other than by a contradiction.
+
+import shapesearch { Contradiction, Shape, UnsortedTargets }
+import ../open_ended
+import ./scan
+import ./searches {
+  Batch, Question, Search, searched, searched_each, searched_each_in_list, searched_open,
+  searched_open_each, with_target,
+}
+
+data Unreadable { position: Int }
+
+// A list that can only be read a few times.
+type Flaky { items: List<Int>, good_reads: Int, asked: List<Int> = [] }
+
+fn Flaky.get(edit self, position: Int) -> Int? {
+  @asked.push(position)
+  if @asked.size > @good_reads { fail Unreadable { position } }
+  @items.get(position)
+}
+
+fn Flaky.at(edit self, position: Int) -> Int {
+  @get(position) else panic("a read is outside the list")
+}
+
+// Makes each of the search's reads fail in turn.
+fn check_each_read(
+  items: [Int],
+  search: fn(edit Flaky) fails Contradiction | UnsortedTargets | Unreadable,
+) {
+  var good_reads = 0
+  loop {
+    var list = Flaky { items: copy items, good_reads }
+    search(edit list) catch Unreadable(problem) {
+      expect list.asked.size == good_reads + 1 and list.asked.last() == problem.position
+      good_reads += 1
+      continue
+    }
+
+    expect list.asked.size == good_reads and good_reads > 0
+    return
+  }
+}
+
+// The second has flats, which are read by code of their own.
+const samples: List<List<Int>> = [[0, 1, 2, 3, 4, 5, 6, 7, 8, 9], [6, 6, 6, 6, 6, 6, 6, 6, 6, 9]]
+
+test "a read that fails ends any search, and its failure reaches the caller" {
+  shape = each(Shape.all)
+  hint: Int? = each(none, 1)
+  items = scan.shaped(samples[each(0..2)], shape, 7)
+  for search in with_target {
+    check_each_read(items, (edit list) => {
+      _ = searched(items.size, i => list.at(i), Question { search, shape, target: 6, hint })
+    })
+
+    check_each_read(items, (edit list) => {
+      _ = searched_each(items.size, i => list.at(i), Batch { search, shape, targets: [3, 8], hint })
+    })
+  }
+
+  if shape is not :sorted {
+    check_each_read(items, (edit list) => {
+      _ = searched(items.size, i => list.at(i), Question { search: :turn, shape, target: 0, hint })
+    })
+  }
+}
+
+test "a read that fails isn't taken for the end of a list" {
+  hint = each(0, 50)
+  items = samples[each(0..2)]
+  check_each_read(items, (edit list) => { _ = open_ended.size(i => list.get(i), hint) })
+  for search in with_target {
+    check_each_read(items, (edit list) => { _ = searched_open(i => list.get(i), search, 6, hint) })
+    check_each_read(items, (edit list) => {
+      _ = searched_open_each(i => list.get(i), search, [3, 8], hint)
+    })
+  }
+}
+
+test "every batch names the first target that's out of order" {
+  search = each(with_target)
+  items = samples[0][..each(0, 10)]
+  batch = Batch { search, shape: each(Shape.all), targets: [1, 5, 5, 4, 7, 2], hint: none }
+  expect searched_each_in_list(items, batch) fails UnsortedTargets { position: 3 }
+  expect searched_each(items.size, i => items[i], batch) fails UnsortedTargets { position: 3 }
+  expect searched_open_each(i => items.get(i), search, batch.targets, 0) fails UnsortedTargets {
+    position: 3,
+  }
+}
