@@ -9,6 +9,9 @@
   It doesn't go on to an answer, since that would be a guess.
 - **Where is the insertion point in a rotated or peaked list?** There can be several. Here it's the
   place in sorted order, counted from the seam, and on a hill it's on the way up.
+- **Should `open_ended.size` look for holes?** Here it doesn't, since it never asks beyond a none. If
+  there are items past a none, it returns the start of any one hole, or the end, and a hint can change
+  which. So it never reports a contradiction, though its signature allows one.
 
 ## Rules that must always hold
 1. If my data has the shape that I declared, I get the answer that a scan from the front would give,

@@ -25,7 +25,8 @@ fn in_padded_order<T>(before: pure fn(T, T) -> Bool, a: T?, b: T?) -> Bool {
   before(a else return false, b else return true)
 }
 
-// Returns the number of items, which may be in any order. It fails if it meets an item past a none.
+// Returns the number of items, which may be in any order. It never reads beyond a none, so it can't
+// notice a list that has holes. There it returns the start of one of them, or the end.
 pub fn size<T, E>(at: fn(Int) -> T? fails E, hint: Int = 0) -> Int fails Contradiction | E {
   claim before read_item(_, position) { position >= 0 }
   claim terminates

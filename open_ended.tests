@@ -22,6 +22,17 @@ test "an item past the end is a contradiction" {
   }
 }
 
+test "a list with holes is measured up to one of them, or to its end" {
+  for present in 0..256 {
+    for hint in 0..10 {
+      found = size(i => if has_bit(present, i) { some(i) } else { none }, hint)
+      expect not has_bit(present, found) and (found == 0 or has_bit(present, found - 1))
+    }
+  }
+}
+
+fn has_bit(bits: Int, position: Int) -> Bool { position < 8 and ((bits >> position) & 1) == 1 }
+
 test "a none that's an item isn't taken for the end" {
   items: List<Int?> = [none, none, 3]
   expect size<Int?>(i => items.get(i)) == 3

@@ -245,6 +245,35 @@ test "the rules hold for every short list of unknown length" {
   }
 }
 
+// A none comes after every item, so here the highest level stands for one.
+const hole = 6
+
+fn ask_with_holes(items: [Int], position: Int, edit asked: List<Int>) -> Int? {
+  expect not asked.any(i => i < position and items[i] == hole)
+  item = probe(items, position, edit asked)
+  if item == hole { none } else { item }
+}
+
+test "an item that was read past a none is always reported" {
+  search = each(with_target)
+  hint = each(0..=5)
+  for start in all_lists(5) {
+    items = start + List<Int>.filled(5, hole)
+    var asked = List<Int>()
+    _ = searched_open_each(
+      i => ask_with_holes(items, i, edit asked),
+      search,
+      [1, 4],
+      hint,
+    ) catch Contradiction(problem) {
+      check_report(items, :sorted, asked, problem)
+      continue
+    }
+
+    check_silence(items, :sorted, asked)
+  }
+}
+
 test "the rules hold for longer lists of unknown length" (
   stretches: Stretches,
   levels: List<Level>,
