@@ -93,8 +93,9 @@ Proved for every search and batch of a list of Ints in `ascending` order, with a
 - A batch fails with `UnsortedTargets` exactly when its targets are out of order.
 
 For `nearest`, the first two suppose an integer distance that can't panic, and never shrinks further
-from the target. If a sorted list is read as one of unknown length, `size` and the five single
-searches are proved to give a scan's answer too.
+from the target. If a sorted list is read as one of unknown length, `size`, the five single searches
+and `find_each` are proved to give a scan's answer too. The rule about `UnsortedTargets` is proved for
+all five of those batches.
 
 Proved for Ints in all three modules, whatever the data, the shape and the hint:
 - No search asks for a position outside the list. For a list of unknown length, that only rules out a
@@ -108,8 +109,8 @@ run time, and the loop is the search for a peak. Each search's own claims rule t
 comparator, distance or indexing function can still panic, as `(a - b).abs()` does if it overflows.
 
 The rest is only tested, against plain scans:
-- The batches of a list of unknown length, what its searches report, and that they never ask beyond a
-  none.
+- For a list of unknown length, the answers of the other four batches, which contradictions are
+  reported, and that no search asks beyond a none.
 - That a search always fails if the items that it read contradict the shape, and that it did read the
   ones that it names.
 - That no position is read twice, the number of reads, and that each search gallops from its hint.

@@ -360,3 +360,43 @@ pub fn open_nearest(
 
   open_ended.nearest(i => item_or_none(items, i), target, ascending, distance, hint)
 }
+
+pub fn open_lower_bound_each(items: [Int], targets: [Int], hint: Int) -> List<Int> {
+  claim (fails UnsortedTargets) == not targets.is_sorted()
+
+  open_ended.lower_bound_each(i => item_or_none(items, i), targets, ascending, hint)
+}
+
+pub fn open_upper_bound_each(items: [Int], targets: [Int], hint: Int) -> List<Int> {
+  claim (fails UnsortedTargets) == not targets.is_sorted()
+
+  open_ended.upper_bound_each(i => item_or_none(items, i), targets, ascending, hint)
+}
+
+pub fn open_find_each(items: [Int], targets: [Int], hint: Int) -> List<Int?> {
+  claim (fails UnsortedTargets) == not targets.is_sorted()
+  claim if is_in_order(items) and targets.is_sorted() {
+    succeeds
+      and result.size == targets.size
+      and every i, target in targets { result[i] == items.find(target) }
+  }
+
+  open_ended.find_each(i => item_or_none(items, i), targets, ascending, hint)
+}
+
+pub fn open_equal_ranges_each(items: [Int], targets: [Int], hint: Int) -> List<List<Span>> {
+  claim (fails UnsortedTargets) == not targets.is_sorted()
+
+  open_ended.equal_ranges_each(i => item_or_none(items, i), targets, ascending, hint)
+}
+
+pub fn open_nearest_each(
+  items: [Int],
+  targets: [Int],
+  distance: pure fn(Int, Int) -> i128,
+  hint: Int,
+) -> List<Int?> {
+  claim (fails UnsortedTargets) == not targets.is_sorted()
+
+  open_ended.nearest_each(i => item_or_none(items, i), targets, ascending, distance, hint)
+}
