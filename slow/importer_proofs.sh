@@ -11,18 +11,42 @@ stet new "$scratch/program" tool empty
 cd "$scratch/program"
 stet add "$package" scope/shapesearch
 
-cat > src/main.stet <<'END'
-import scope/shapesearch { Contradiction, ascending }
+# Each search gets a function that claims that its reports lie inside the list.
+calls=''
+claim_of() {
+  calls="$calls
+  try_$1(items)"
+  cat <<END
 
-fn top(items: [Int]) -> Int? {
+fn try_$1(items: [Int]) {
   claim if fails Contradiction(problem) {
     every position in problem.positions { 0 <= position < items.size }
   }
 
-  shapesearch.peak(items, ascending)
+  _ = shapesearch.$1(items, $2)
+}
+END
 }
 
-fn main() { _ = top(Env.args().map(arg => Int(arg.size))) }
+{
+  echo 'import scope/shapesearch { Contradiction, Shape, ascending }'
+  echo 'fn apart(a: Int, b: Int) -> i128 { max(i128(a) - b, i128(b) - a) }'
+  echo 'fn shape_of(items: [Int]) -> Shape { Shape.all[items.size % 3] }'
+  claim_of seam ascending
+  claim_of peak ascending
+  for search in lower_bound upper_bound find equal_ranges; do
+    claim_of $search 'shape_of(items), 3, ascending'
+    claim_of ${search}_each 'shape_of(items), [3, 5], ascending'
+  done
+
+  claim_of nearest 'shape_of(items), 3, ascending, apart'
+  claim_of nearest_each 'shape_of(items), [3, 5], ascending, apart'
+  cat <<END
+
+fn main() {
+  items = Env.args().map(arg => Int(arg.size))$calls
+}
 END
+} > src/main.stet
 
 stet prove
