@@ -305,7 +305,7 @@ proof fn dip_is_a_flaw<T, E>(
     is_just(dip(left, bottom, right), size, at, :peaked, before)
   }
 
-  show_flaw(dip(left, bottom, right).positions, at, :peaked, before, left, bottom, bottom, right)
+  show_flaw([left, bottom, right], at, :peaked, before, left, bottom, bottom, right)
 }
 
 pub proof fn sides_of_summit_are_sorted<T, E>(
