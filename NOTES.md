@@ -9,6 +9,9 @@
   It doesn't go on to an answer, since that would be a guess.
 - **Where is the insertion point in a rotated or peaked list?** There can be several. Here it's the
   place in sorted order, counted from the seam, and on a hill it's on the way up.
+- **May a search for a target pay for a flat that can't affect its answer?** Here it may, since it
+  always finds the seam or the top first. So a bound near the foot of a hill with a flat top reads that
+  whole top. The other way is to look for the turn only as far as each target needs.
 - **Should `open_ended.size` look for holes?** Here it doesn't, since it never asks beyond a none. If
   there are items past a none, it returns the start of any one hole, or the end, and a hint can change
   which. So it never reports a contradiction, though its signature allows one.
@@ -20,7 +23,7 @@
 3. If the items that a search read can't belong to a list of my shape, I'm told, and shown which.
 4. Data that has the shape is never reported.
 5. A hint or a batch changes how much is read, and never the answer.
-6. A search reads only a logarithmic number of items, unless equal items hide where to look.
+6. A search reads only a logarithmic number of items, unless equal items hide the seam or the top.
 
 ## Other rules
 - A hint outside the list stands for the nearer end.

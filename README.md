@@ -99,14 +99,18 @@ all five of those batches.
 
 Proved for Ints in all three modules, whatever the data, the shape and the hint:
 - No search asks for a position outside the list. For a list of unknown length, that only rules out a
-  negative position. These claims watch the engine's `read_item`, and it's only tested that no read
-  goes round it.
-- Every search ends, if the functions that you pass it end and have no effects.
+  negative position. These claims watch the engine's `read_item`, and it's only tested that no call of
+  an indexing function goes round it. A sorted List's plain bisection has a proof of its own.
+- Every search ends. For most of them, that's only proved with the comparators, distances and indexing
+  functions that this project passes, and not with yours.
 
 `stet add` still tells you of 12 unproved guards and a loop that may not terminate, since it doesn't
 try claims. The guards are the `items[i]` in each of the 12 searches of a List, which stay as checks at
 run time, and the loop is the search for a peak. Each search's own claims rule those out. Your own
 comparator, distance or indexing function can still panic, as `(a - b).abs()` does if it overflows.
+
+Those guards stop the release of a program that says `must not panic`. Such a program can use
+`open_ended`, or `indexed` with a function like `i => items.get(i) else fail Missing {}`.
 
 The rest is only tested, against plain scans:
 - For a list of unknown length, the answers of the other four batches, which contradictions are
@@ -114,9 +118,13 @@ The rest is only tested, against plain scans:
 - That a search always fails if the items that it read contradict the shape, and that it did read the
   ones that it names.
 - That no position is read twice, the number of reads, and that each search gallops from its hint.
-- Other types and comparators, including those by which different items are equal.
+- That a long batch is quick, that a failed read reaches you, and which unsorted target is named.
+- Other types and comparators, including floats and those by which different items are equal.
 
 The tests try every list of up to five items with four values, and for seams, peaks and their ranges,
 every list of up to nine with three. They also try longer generated lists, with and without wrong
 items, and sizes up to the largest Int. Nothing checks that your comparator is a strict order, or that
 your distance agrees with it.
+
+test/import.sh runs the example above in a program that has added the package. slow/importer_proofs.sh
+proves claims in such a program. It takes minutes, so run it by hand after changing a claim or a lemma.

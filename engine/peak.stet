@@ -98,7 +98,8 @@ pub fn find_summit<T: Copy, E>(
   start = next_position(0, size, near)
   var summit = Summit { size, level: read_item(at, start), first: start, last: start }
 
-  // The three take turns, so that a long flat can't hold up a top that's just beside it.
+  // The three take turns, so that a long flat can't hold up a wide rise beside it. A narrow one may
+  // only be found once the whole flat has been read.
   while not summit.is_settled() {
     decreases (summit.width(), summit.unread_beside(), strides(summit.flats))
     invariant if is_order(before) { summit.is_true(at, before) }
