@@ -1,0 +1,84 @@
+// A kiln's log warms up, holds its heat and cools. Most searches of it needn't read the hold.
+
+import shapesearch { Span, ascending, descending }
+import ../indexed
+import ./scan
+import ./searches { Question, Search, searched }
+
+const size = 1_000_000
+const few = 200
+
+fn heat(position: Int) -> Int { min(min(position, 100_000), 999_999 - position) }
+
+// Only the hold's own items can show that this one is there.
+fn spiked_heat(position: Int) -> Int {
+  if position == 700_001 { 100_001 } else { heat(position) }
+}
+
+fn one_of_few(item: Int, edit reads: Int) -> Int {
+  reads += 1
+  expect reads < few
+  item
+}
+
+fn in_few_reads(search: Search, target: Int, hint: Int? = none) -> List<Int> {
+  var reads = 0
+  question = Question { search, shape: :peaked, target, hint }
+  searched(size, i => one_of_few(heat(i), edit reads), question)
+}
+
+test "a target below the hold takes few reads" {
+  hint: Int? = each(none, 500, 999_999)
+  expect in_few_reads(:lower_bound, 500, hint) == [500]
+  expect in_few_reads(:find, 500, hint) == [500]
+  expect in_few_reads(:nearest, 500, hint) == [500]
+  expect in_few_reads(:upper_bound, 500, hint) == [501]
+  expect in_few_reads(:equal_ranges, 500, hint) == [500, 501, 999_499, 999_500]
+}
+
+test "the start of the hold takes few reads" {
+  expect in_few_reads(each(:lower_bound, :find), 100_000) == [100_000]
+}
+
+test "a batch that doesn't need the hold takes few reads" {
+  targets = [10, 500, 100_000][..each(3, 0)].list()
+  var reads = 0
+  found = indexed.lower_bound_each(
+    size,
+    i => one_of_few(heat(i), edit reads),
+    :peaked,
+    targets,
+    ascending,
+  )
+  expect found == targets
+}
+
+test "a valley's flat bottom is passed over too" {
+  var reads = 0
+  expect indexed.equal_ranges(
+    size,
+    i => one_of_few(-heat(i), edit reads),
+    :peaked,
+    -500,
+    descending,
+  ) == [Span { start: 500, end: 501 }, Span { start: 999_499, end: 999_500 }]
+}
+
+test "a spike in the hold doesn't slow a search for a lower target" {
+  var reads = 0
+  expect indexed.find(size, i => one_of_few(spiked_heat(i), edit reads), :peaked, 500, ascending)
+    == 500
+}
+
+test "a spike in the hold is found by the searches that it matters to" {
+  expect indexed.find_each(size, spiked_heat, :peaked, [500, 100_001], ascending)
+    == [some(500), some(700_001)]
+  expect indexed.upper_bound(size, spiked_heat, :peaked, 100_000, ascending) == 700_001
+  expect indexed.equal_ranges(size, spiked_heat, :peaked, 100_000, ascending)
+    == [Span { start: 100_000, end: 700_001 }, Span { start: 700_002, end: 900_000 }]
+}
+
+test "the nearest item may lie beyond a higher one" {
+  expect shapesearch.nearest([0, 10, 90, 90, 90, 42, 0], :peaked, 40, ascending, scan.apart) == 5
+  expect shapesearch.nearest([0, 100, 50, 0], :peaked, 40, ascending, scan.apart) == 2
+}
