@@ -5,7 +5,9 @@
 import shapesearch { Shape, ascending }
 import ../indexed
 import ../open_ended
-import ./searches { Batch, Question, searched, searched_each, with_target }
+import ./searches {
+  Batch, Question, searched, searched_each, searched_each_in_list, searched_in_list, with_target,
+}
 
 const size = 1 << 25
 const target_count = 20_000
@@ -91,5 +93,16 @@ test "a long batch of unknown length is quick however far its ties reach" {
       ascending,
       (a, b) => coarsely_apart(tolerance, a, b),
     )
+  }
+}
+
+// A List's reads can't be counted either. Reading the flat for each of these would take minutes.
+test "searches below a List's long flat are quick" {
+  search = each(with_target)
+  items = List.filled_by(1_000_000, i => min(min(i, 100_000), 999_999 - i))
+  for target in 0..100_000 by 20 {
+    question = Question { search, shape: :peaked, target, hint: none }
+    batch = Batch { search, shape: :peaked, targets: [target], hint: none }
+    expect searched_each_in_list(items, batch)[0] == searched_in_list(items, question)
   }
 }

@@ -1,0 +1,145 @@
+// A search of a hill only pays for a flat until it has read an item that's high enough for its
+// targets. These hills are nothing but flats, of any width up to a trillion items.
+
+import shapesearch { ascending, descending }
+import ../indexed
+import ./cost { bits }
+import ./scan
+import ./searches { Batch, Question, Search, scanned, searched, searched_each, with_target }
+
+type Level = Int where 0 <= it <= 12
+type WidthBits = Int where 0 <= it <= 40
+type Terraces = List<(Level, WidthBits)> where 1 <= it.size <= 12
+type Targets = List<Level> where it.size <= 4
+
+// Each terrace has a level and a start. One more start gives the hill's size.
+data Hill { levels: List<Int>, starts: List<Int> }
+
+fn Hill.new(terraces: Terraces, turn: u8) -> Hill {
+  var starts: List<Int> = [0]
+  for i, (_, width_bits) in terraces { starts.push(starts[i] + (1 << width_bits)) }
+  Hill { levels: scan.shaped(terraces.map(terrace => Int(terrace.0)), :peaked, turn), starts }
+}
+
+fn Hill.size(self) -> Int { @starts[@levels.size] }
+
+fn Hill.at(self, position: Int) -> Int {
+  @levels[@starts.partition_point(start => start <= position) - 1]
+}
+
+// Every answer lies at the edge of a terrace, so it's enough to scan their levels.
+fn Hill.scanned(self, search: Search, target: Int) -> List<Int> {
+  scanned(@levels, Question { search, shape: :peaked, target, hint: none }).map(i => @starts[i])
+}
+
+// The lowest item that shows that no flat can matter to these targets.
+fn high_enough(search: Search, targets: [Int]) -> Int {
+  highest = targets.max() else return Int.min_value()
+  if search is :lower_bound | :find { highest } else { highest + 1 }
+}
+
+// What README.md allows after such an item: two bisections for the hill, and up to four for each
+// target. Galloping from a bad hint takes twice as long as bisection.
+fn few_reads(size: Int, search: Search, target_count: Int, hint: Int?) -> Int {
+  bisections = match search {
+    :lower_bound | :upper_bound => 1
+    :find => 2
+    else => 4
+  }
+
+  bits(size) * (2 + target_count * bisections * if hint is none { 1 } else { 2 })
+}
+
+data Stopped {}
+
+// Until it meets a high enough item, a search may read what `peak` does. This returns how many
+// reads that is, or none if it's too many for a test.
+fn reads_to_reach(hill: Hill, height: Int) -> Int? {
+  var reads = 0
+  _ = indexed.peak(hill.size(), i => {
+    reads += 1
+    if hill.at(i) >= height or reads == 1000 { fail Stopped {} }
+    hill.at(i)
+  }, ascending) catch Stopped(_) {}
+
+  if reads == 1000 { none } else { reads }
+}
+
+// Fails as soon as a search reads too much, or reads a position again.
+data Meter { height: Int, few: Int, limit: Int, probes: Set<Int> = Set() }
+
+fn meter_for(hill: Hill, search: Search, targets: [Int], hint: Int?) -> Meter? {
+  height = high_enough(search, targets)
+  few = few_reads(hill.size(), search, targets.size, hint)
+  Meter { height, few, limit: (try reads_to_reach(hill, height)) + few }
+}
+
+fn Meter.read(edit self, hill: Hill, position: Int) -> Int {
+  expect not @probes.has(position) and @probes.size < @limit
+  @probes.add(position)
+  item = hill.at(position)
+  if item >= @height { @limit = min(@limit, @probes.size + @few) }
+  item
+}
+
+// A hint is at the edge of a terrace, as a good one would be, or a little way off.
+fn hint_in(hill: Hill, near: (u8, i8)?) -> Int? {
+  (pick, error) = try near
+  hill.starts[pick % hill.starts.size] + error
+}
+
+test "once a search has read a high enough item, no flat costs it much" (
+  terraces: Terraces,
+  turn: u8,
+  near: (u8, i8)?,
+) {
+  hill = Hill(terraces, turn)
+  hint = hint_in(hill, near)
+  for target in -1..=13 {
+    for search in with_target {
+      var meter = meter_for(hill, search, [target], hint) else continue
+      question = Question { search, shape: :peaked, target, hint }
+      expect searched(hill.size(), i => meter.read(hill, i), question)
+        == hill.scanned(search, target)
+    }
+  }
+}
+
+test "a batch only pays for a flat if its highest target would" (
+  terraces: Terraces,
+  turn: u8,
+  near: (u8, i8)?,
+  levels: Targets,
+) {
+  hill = Hill(terraces, turn)
+  hint = hint_in(hill, near)
+  targets = levels.map(Int).sorted()
+  for search in with_target {
+    var meter = meter_for(hill, search, targets, hint) else continue
+    batch = Batch { search, shape: :peaked, targets, hint }
+    expect searched_each(hill.size(), i => meter.read(hill, i), batch)
+      == targets.map(target => hill.scanned(search, target))
+  }
+}
+
+// No two of a flat's rows are identical, and their keys run the other way.
+data Row { key: Int, id: Int }
+
+fn by_key(a: Row, b: Row) -> Bool { descending(a.key, b.key) }
+
+test "the comparator says which items are high enough, and which make a flat" (
+  terraces: Terraces,
+  turn: u8,
+  level: Level,
+) {
+  hill = Hill(terraces, turn)
+  var meter = meter_for(hill, :equal_ranges, [level], none) else return
+  spans = indexed.equal_ranges(
+    hill.size(),
+    id => Row { key: -meter.read(hill, id), id },
+    :peaked,
+    Row { key: -level, id: -1 },
+    by_key,
+  )
+  expect spans.flat_map(span => [span.start, span.end].list()) == hill.scanned(:equal_ranges, level)
+}
