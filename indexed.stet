@@ -93,7 +93,7 @@ pub fn find<T: Copy, E>(
     is_first_equal(result, 0, size, at, target)
   }
 
-  var layout = survey(size, at, shape, before, hint)
+  var layout = survey(size, at, shape, before, item => before(item, target), hint)
   layout.find(at, before, target)
 }
 
@@ -116,7 +116,7 @@ pub fn equal_ranges<T: Copy, E>(
     are_equal_ranges(result, size, at, target)
   }
 
-  var layout = survey(size, at, shape, before, hint)
+  var layout = survey(size, at, shape, before, item => not before(target, item), hint)
   layout.equal_ranges(at, before, target)
 }
 
@@ -142,7 +142,7 @@ pub fn nearest<T: Copy, D: Ordered, E>(
     is_nearest(result, 0, size, at, (a, b) => is_nearer(a, b, target, distance))
   }
 
-  var layout = survey(size, at, shape, before, hint)
+  var layout = survey(size, at, shape, before, item => not before(target, item), hint)
   layout.nearest(at, before, target, (a, b) => is_nearer(a, b, target, distance))?.position
 }
 
@@ -193,7 +193,7 @@ pub fn peak<T: Copy, E>(
     }
   }
 
-  summit = try find_summit(size, at, before, hint)
+  summit = try find_summit(size, at, before, _ => true, hint)
   proof sides_of_summit_are_sorted(summit.first, summit.last, size, at, before)
   summit.first
 }
@@ -221,7 +221,7 @@ pub fn lower_bound_each<T: Copy, E>(
       and every i, target in targets { is_lower_bound(result[i], size, at, shape, target, before) }
   }
 
-  var layout = survey_for_batch(size, at, shape, targets, before, hint)
+  var layout = survey_for_batch(size, at, shape, targets, before, :up_to_target, hint)
   targets.map(target => {
     invariant layout.size() == size and layout.shape == shape
     invariant if is_order(before) { layout.is_sound(at, before) }
@@ -251,7 +251,7 @@ pub fn upper_bound_each<T: Copy, E>(
       and every i, target in targets { is_upper_bound(result[i], size, at, shape, target, before) }
   }
 
-  var layout = survey_for_batch(size, at, shape, targets, before, hint)
+  var layout = survey_for_batch(size, at, shape, targets, before, :past_target, hint)
   targets.map(target => {
     invariant layout.size() == size and layout.shape == shape
     invariant if is_order(before) { layout.is_sound(at, before) }
@@ -281,7 +281,7 @@ pub fn find_each<T: Copy, E>(
       and every i, target in targets { is_first_equal(result[i], 0, size, at, target) }
   }
 
-  var layout = survey_for_batch(size, at, shape, targets, before, hint)
+  var layout = survey_for_batch(size, at, shape, targets, before, :up_to_target, hint)
   targets.map(target => {
     invariant layout.size() == size and layout.shape == shape
     invariant if is_order(before) { layout.is_sound(at, before) }
@@ -310,7 +310,7 @@ pub fn equal_ranges_each<T: Copy, E>(
       and every i, target in targets { are_equal_ranges(result[i], size, at, target) }
   }
 
-  var layout = survey_for_batch(size, at, shape, targets, before, hint)
+  var layout = survey_for_batch(size, at, shape, targets, before, :past_target, hint)
   targets.map(target => {
     invariant layout.size() == size and layout.shape == shape
     invariant if is_order(before) { layout.is_sound(at, before) }
@@ -342,7 +342,7 @@ pub fn nearest_each<T: Copy, D: Ordered, E>(
     }
   }
 
-  var layout = survey_for_batch(size, at, shape, targets, before, hint)
+  var layout = survey_for_batch(size, at, shape, targets, before, :past_target, hint)
   targets.map(target => {
     invariant layout.size() == size and layout.shape == shape
     invariant if is_fair { layout.is_sound(at, before) }
@@ -367,7 +367,7 @@ fn bound<T: Copy, E>(
   }
 
   if shape is not :sorted {
-    var layout = survey(size, at, shape, before, hint)
+    var layout = survey(size, at, shape, before, is_early, hint)
     return layout.bound(at, before, is_early)
   }
 

@@ -113,7 +113,8 @@ pub fn nearest<T: Copy, D: Ordered, E>(
   claim before read_item(_, position) { position >= 0 }
   claim terminates
 
-  var layout = survey(longest, at, :sorted, (a, b) => in_padded_order(before, a, b), hint)
+  var layout =
+    survey(longest, at, :sorted, (a, b) => in_padded_order(before, a, b), _ => true, hint)
   nearest_in(edit layout, at, target, before, distance)
 }
 
@@ -204,8 +205,15 @@ pub fn nearest_each<T: Copy, D: Ordered, E>(
   claim terminates
 
   padded = targets.map(target => some(target))
-  var layout =
-    survey_for_batch(longest, at, :sorted, padded, (a, b) => in_padded_order(before, a, b), hint)
+  var layout = survey_for_batch(
+    longest,
+    at,
+    :sorted,
+    padded,
+    (a, b) => in_padded_order(before, a, b),
+    :past_target,
+    hint,
+  )
   targets.map(target => nearest_in(edit layout, at, target, before, distance))
 }
 

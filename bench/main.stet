@@ -58,6 +58,12 @@ fn time_size(size: Size) {
     targets.sum(t => shapesearch.find(hill, :peaked, t, ascending) else 0)
   })
 
+  // This hill has a long flat top, which is above every target.
+  mesa = hill.map(x => min(x, size / 2))
+  time("find, below a flat top", query_count, () => {
+    targets.sum(t => shapesearch.find(mesa, :peaked, t / 4, ascending) else 0)
+  })
+
   // The worst case, in which every item has to be read.
   flat = List.filled(size, 1)
   time("seam, all equal", 1, () => shapesearch.seam(flat, ascending))

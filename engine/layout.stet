@@ -15,9 +15,10 @@ import ./terms {
   falls, has_shape, is_at, is_cut, is_just, is_less, is_order, is_sorted, item_at, rises, show_flaw,
 }
 
-// The front run ends where the list first falls, so the back one is empty if it never does.
+// The front run ends where the list first falls, so the back one is empty if it never does. But a
+// hill's runs may have a stretch between them that's too high to matter. See `survey`.
 pub type Layout<T> { pub readonly shape: Shape, front: Run<T>, back: Run<T> }
-  claim @front.is_valid() and @back.is_valid() and @front.start == 0 and @front.end == @back.start
+  claim @front.is_valid() and @back.is_valid() and @front.start == 0 and @front.end <= @back.start
 
 pub spec fn Layout.size(self) -> Int { @back.end }
 
@@ -54,11 +55,14 @@ spec fn Layout.shows_its_turn<T, E>(
   }
 }
 
+// Once it has read an item of a hill that isn't too low, this leaves the flats unread. The layout
+// then only suits a search whose answer wouldn't change if they held a higher item.
 pub fn survey<T: Copy, E>(
   size: Count,
   at: fn(Int) -> T fails E,
   shape: Shape,
   before: pure fn(T, T) -> Bool,
+  is_too_low: pure fn(T) -> Bool,
   hint: Int?,
 ) -> Layout<T> fails Contradiction | E {
   claim before read_item(_, position) { 0 <= position < size }
@@ -72,16 +76,17 @@ pub fn survey<T: Copy, E>(
   turn: Turn<T> = match shape {
     :sorted => Turn { position: size }
     :rotated => find_seam(size, at, before, none)
-    :peaked => find_summit(size, at, before, none)?.into_turn() else Turn { position: size }
+    :peaked => find_summit(size, at, before, is_too_low, none)?.into_turn()
+      else Turn { position: size }
   }
 
   proof back_order_is_an_order(shape, before)
-  Turn { position, behind, ahead, landmarks, anchor_behind, anchor_ahead } = take turn
+  Turn { position, skipped, behind, ahead, landmarks, anchor_behind, anchor_ahead } = take turn
   Layout {
     shape,
     front: Run {
       start: 0,
-      end: position,
+      end: position - skipped,
       hint: clamp_hint(hint, size),
       behind,
       landmarks,
@@ -102,12 +107,20 @@ pub spec fn are_unsorted<T>(targets: [T], before: pure fn(T, T) -> Bool) -> Bool
   any i in 1..targets.size { before(targets[i], targets[i - 1]) }
 }
 
+// How far up a hill a search has to see: to an item that's at least its target, or to a higher one.
+pub type Reach = up_to_target | past_target
+
+fn falls_short<T>(item: T, target: T, reach: Reach, before: pure fn(T, T) -> Bool) -> Bool {
+  if reach is :up_to_target { before(item, target) } else { not before(target, item) }
+}
+
 pub fn survey_for_batch<T: Copy, E>(
   size: Count,
   at: fn(Int) -> T fails E,
   shape: Shape,
   targets: [T],
   before: pure fn(T, T) -> Bool,
+  reach: Reach,
   hint: Int?,
 ) -> Layout<T> fails Contradiction | UnsortedTargets | E {
   from at
@@ -125,7 +138,10 @@ pub fn survey_for_batch<T: Copy, E>(
     if before(targets[position], targets[position - 1]) { fail UnsortedTargets { position } }
   }
 
-  survey(size, at, shape, before, hint)
+  // What's high enough for the last target is high enough for them all.
+  survey(size, at, shape, before, item => {
+    targets.last() is some(last) and falls_short(item, last, reach, before)
+  }, hint)
 }
 
 // A hill's back run is sorted too, but in the opposite order.

@@ -3,6 +3,9 @@
 // The search keeps the highest items that it has read. A lower item rules out everything beyond it,
 // and a higher one rules out everything beyond those. An equal one rules out nothing, since the top
 // could be on either side of it, so the flat that it makes is searched too.
+//
+// A search for a target can leave the flats unread once the summit is high enough for that target.
+// It still finds the summit's two edges. On a hill, nothing between those is any lower.
 
 import ./flat { Flat }
 import ./gap { Position, Probe, clamp_hint, next_position, read_item }
@@ -74,15 +77,19 @@ pub spec fn is_summit<T, E>(
     and (last + 1 == size or falls(at, before, last, last + 1))
 }
 
-// Returns none if there are no items.
+// Only searches the flats while the summit's level is too low. Returns none if there are no items.
 pub fn find_summit<T: Copy, E>(
   size: Count,
   at: fn(Int) -> T fails E,
   before: pure fn(T, T) -> Bool,
+  is_too_low: pure fn(T) -> Bool,
   hint: Int?,
 ) -> Summit<T>? fails Contradiction | E {
   claim before read_item(_, position) { 0 <= position < size }
-  claim if succeeds and result is some(summit) { summit.size == size and summit.is_settled() }
+  claim if succeeds and result is some(summit) {
+    summit.size == size and summit.is_settled(is_too_low)
+  }
+
   claim if succeeds { (result is none) == (size == 0) }
   claim if is_order(before) and succeeds and result is some(summit) {
     summit.is_true(at, before) and is_summit(summit.first, summit.last, size, at, before)
@@ -100,11 +107,11 @@ pub fn find_summit<T: Copy, E>(
 
   // The three take turns, so that a long flat can't hold up a wide rise beside it. A narrow one may
   // only be found once the whole flat has been read.
-  while not summit.is_settled() {
+  while not summit.is_settled(is_too_low) {
     decreases (summit.width(), summit.unread_beside(), strides(summit.flats))
     invariant if is_order(before) { summit.is_true(at, before) }
 
-    summit.look_between(at, before)
+    if is_too_low(summit.level) { summit.look_between(at, before) }
     if summit.low() < summit.first { summit.look_left(at, before, near) }
     if summit.last + 1 < summit.high() { summit.look_right(at, before, near) }
   }
@@ -112,18 +119,21 @@ pub fn find_summit<T: Copy, E>(
   summit
 }
 
-// The list first falls just after its summit.
+// The list falls just after its summit. Unless its flats have been read, they may hide a higher
+// item and an earlier fall, so the turn skips all of the summit but its first item.
 pub fn Summit.into_turn<T: Copy>(take self) -> Turn<T> {
   claim result.is_valid(old @size)
 
+  is_read = @is_read()
   Summit { level, first, last, rising, falling, .. } = take self
   spec foot = rising.last()?.position
   spec drop = falling.last()?.position
   var behind = rising
   behind.push(Probe { position: first, item: level })
-  if first < last { behind.push(Probe { position: last, item: level }) }
+  if is_read and first < last { behind.push(Probe { position: last, item: level }) }
   Turn {
     position: last + 1,
+    skipped: if is_read { 0 } else { last - first },
     behind,
     ahead: falling,
     landmarks: [last],
@@ -157,8 +167,10 @@ spec fn Summit.is_ahead_of(self, earlier: Summit<T>) -> Bool {
     or (@width() == earlier.width() and @unread_beside() < earlier.unread_beside())
 }
 
-fn Summit.is_settled(self) -> Bool {
-  @low() == @first and @last + 1 == @high() and @flats.all(flat => flat.is_read())
+fn Summit.is_read(self) -> Bool { @flats.all(flat => flat.is_read()) }
+
+fn Summit.is_settled(self, is_too_low: pure fn(T) -> Bool) -> Bool {
+  @low() == @first and @last + 1 == @high() and (@is_read() or not is_too_low(@level))
 }
 
 fn Summit.look_left<T: Copy, E>(

@@ -99,6 +99,25 @@ fn reads_to_top(size: Int, top: Int, hint: Int?) -> Int {
   reads
 }
 
+test "a bound on a hill with no equal neighbors costs a top and a bisection" (
+  size: Size40,
+  pick: Size40,
+  place: Size40,
+) {
+  var reads = 0
+  top = pick % size
+  position = place % (top + 1)
+  target = hill(top, position)
+  expect indexed.lower_bound(
+    size,
+    i => counted(hill(top, i), edit reads),
+    :peaked,
+    target,
+    ascending,
+  ) == position
+  expect reads <= 3 * bits(size)
+}
+
 test "a batch shares its reads" {
   var reads = 0
   spacing = each(1, 3, 1000, 1 << 30)

@@ -50,6 +50,22 @@ fn probes_of(question: Question, is_batch: Bool) -> List<Int> {
   probes
 }
 
+// Returns what a search reads before it looks for its target, which is what an empty batch reads.
+// This hill's two sides tie, and only `peak` has to look between them, as no target is that high.
+fn probes_to_turn(shape: Shape) -> List<Int> {
+  var probes = List<Int>()
+  batch = Batch { search: :find, shape, targets: [], hint: none }
+  _ = searched_each(size, i => noted(shape, i, edit probes), batch)
+  if shape is :peaked {
+    expect probes.size <= 2 * bits(size)
+  } else {
+    expect probes
+      == probes_of(Question { search: :turn, shape, target: 0, hint: none }, is_batch: false)
+  }
+
+  probes
+}
+
 // A range has two ends to find, and a nearest item may tie with the ones before it.
 fn passes(search: Search) -> Int {
   if search is :lower_bound | :upper_bound | :find { 1 } else { 2 }
@@ -65,7 +81,7 @@ test "every search finds the turn without its hint, and then gallops from it on 
   shape = each(Shape.all)
   position = position_on(each(Side.all), offset)
   is_batch = each(false, true)
-  to_turn = probes_of(Question { search: :turn, shape, target: 0, hint: none }, is_batch: false)
+  to_turn = probes_to_turn(shape)
   for search in with_target {
     question = Question { search, shape, target: item_at(shape, position), hint: position + error }
     probes = probes_of(question, is_batch)
