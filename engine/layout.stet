@@ -4,15 +4,16 @@ part proofs/layout
 
 import ./gap { Probe, clamp_hint, names, read_item }
 import ./peak { find_summit, is_summit, sides_of_summit_are_sorted }
-import ./run { Run, Turn, clashes }
+import ./run { Run, Turn, clashes, inner_is_as_near }
 import ./seam { find_seam, is_seam, sides_of_seam_are_sorted }
 import ./shapes { Contradiction, Count, Shape, Span, UnsortedTargets }
 import ./answers {
   are_equal_ranges, is_between, is_bound, is_first_equal, is_first_fall, is_nearest, is_nearness,
-  is_ranking, rank,
+  is_ranking, rank, splits,
 }
 import ./terms {
-  falls, has_shape, is_at, is_cut, is_just, is_less, is_order, is_sorted, item_at, rises, show_flaw,
+  falls, has_shape, is_at, is_cut, is_just, is_less, is_order, is_sorted, item_at, passes, rises,
+  show_flaw,
 }
 
 // The front run ends where the list first falls, so the back one is empty if it never does. But a
@@ -25,6 +26,25 @@ pub spec fn Layout.size(self) -> Int { @back.end }
 // Whether the layouts differ only in their probes.
 pub spec fn Layout.is_like(self, other: Layout<T>) -> Bool {
   @shape == other.shape and @front.is_like(other.front) and @back.is_like(other.back)
+}
+
+// On a hill, no item between the runs is lower than this. It's none if the runs meet.
+pub spec fn Layout.ceiling<T, E>(self, at: fn(Int) -> T fails E) -> T? {
+  if @front.end < @back.start { item_at(at, @front.end - 1) } else { none }
+}
+
+// Whether the runs have all that a search for the target has to see.
+pub spec fn Layout.reaches<T, E>(
+  self,
+  target: T,
+  reach: Reach,
+  at: fn(Int) -> T fails E,
+  before: pure fn(T, T) -> Bool,
+) -> Bool {
+  match reach {
+    :up_to_target => not is_less(before, @ceiling(at), some(target))
+    :past_target => is_less(before, some(target), @ceiling(at))
+  }
 }
 
 // Whether all that the layout records is true of the items, which needn't have its shape.
@@ -43,13 +63,14 @@ spec fn Layout.shows_its_turn<T, E>(
   at: fn(Int) -> T fails E,
   before: pure fn(T, T) -> Bool,
 ) -> Bool {
-  turn = @front.end
+  turn = @back.start
   landmarks = @front.landmarks
   identical(landmarks, @back.landmarks) and match @shape {
-    :sorted => turn == @size() and landmarks.is_empty()
-    :rotated => is_seam(turn, landmarks, @size(), at, before) and @back.anchor is none
+    :sorted => @front.end == @size() and landmarks.is_empty()
+    :rotated =>
+      @front.end == turn and is_seam(turn, landmarks, @size(), at, before) and @back.anchor is none
     :peaked => @size() == 0
-      or (is_summit((@front.anchor else -1) + 1, turn - 1, @size(), at, before)
+      or (is_summit((@front.anchor else -1) + 1, @front.end, turn - 1, @size(), at, before)
         and landmarks == [turn - 1]
         and (turn == @size() or @back.anchor == turn))
   }
@@ -68,6 +89,7 @@ pub fn survey<T: Copy, E>(
   claim before read_item(_, position) { 0 <= position < size }
   claim if succeeds { result.size() == size and result.shape == shape }
   claim if is_order(before) and succeeds { result.is_sound(at, before) }
+  claim if is_order(before) and succeeds { not passes(is_too_low, result.ceiling(at)) }
   claim if is_order(before) and fails Contradiction(problem) {
     is_just(problem, size, at, shape, before)
   }
@@ -81,12 +103,12 @@ pub fn survey<T: Copy, E>(
   }
 
   proof back_order_is_an_order(shape, before)
-  Turn { position, skipped, behind, ahead, landmarks, anchor_behind, anchor_ahead } = take turn
+  Turn { position, skips_from, behind, ahead, landmarks, anchor_behind, anchor_ahead } = take turn
   Layout {
     shape,
     front: Run {
       start: 0,
-      end: position - skipped,
+      end: skips_from else position,
       hint: clamp_hint(hint, size),
       behind,
       landmarks,
@@ -131,10 +153,20 @@ pub fn survey_for_batch<T: Copy, E>(
     is_just(problem, size, at, shape, before)
   }
 
+  claim if is_order(before) and succeeds {
+    every target in targets { result.reaches(target, reach, at, before) }
+  }
+
   claim (fails UnsortedTargets) == are_unsorted(targets, before)
 
   // Out of order, each target could have to walk back over all the probes of those before it.
   for position in 1..targets.size {
+    invariant if is_order(before) and position <= targets.size {
+      every i in 0..position {
+        not is_less(before, some(targets[position - 1]), some(targets[i]))
+      }
+    }
+
     if before(targets[position], targets[position - 1]) { fail UnsortedTargets { position } }
   }
 
@@ -158,6 +190,7 @@ pub fn Layout.bound<T: Copy, E>(
   is_early: pure fn(T) -> Bool,
 ) -> Int fails Contradiction | E {
   spec stays_sound = (old self).is_sound(at, before) and is_cut(before, is_early)
+  spec is_in_reach = not passes(is_early, (old self).ceiling(at))
 
   claim before read_item(_, position) { 0 <= position < (old self).size() }
   claim @is_like(old self)
@@ -166,7 +199,7 @@ pub fn Layout.bound<T: Copy, E>(
     is_just(problem, @size(), at, @shape, before)
   }
 
-  claim if stays_sound and succeeds and has_shape(@size(), at, @shape, before) {
+  claim if stays_sound and is_in_reach and succeeds and has_shape(@size(), at, @shape, before) {
     is_bound(result, @size(), at, @shape, before, is_early)
   }
 
@@ -179,7 +212,15 @@ pub fn Layout.bound<T: Copy, E>(
     if position < @back.end { return position }
   }
 
-  @front.seek(at, before, is_early)
+  found = @front.seek(at, before, is_early)
+  proof if stays_sound
+      and is_in_reach
+      and has_shape(@size(), at, @shape, before)
+      and @front.end < @back.start {
+    a_late_item_settles_a_bound(found, @front.end, @size(), at, before, is_early)
+  }
+
+  found
 }
 
 pub fn Layout.find<T: Copy, E>(
@@ -189,6 +230,7 @@ pub fn Layout.find<T: Copy, E>(
   target: T,
 ) -> Int? fails Contradiction | E {
   spec was_sound = (old self).is_sound(at, before)
+  spec is_in_reach = (old self).reaches(target, :up_to_target, at, before)
 
   claim before read_item(_, position) { 0 <= position < (old self).size() }
   claim @is_like(old self)
@@ -197,7 +239,7 @@ pub fn Layout.find<T: Copy, E>(
     is_just(problem, @size(), at, @shape, before)
   }
 
-  claim if was_sound and succeeds and has_shape(@size(), at, @shape, before) {
+  claim if was_sound and is_in_reach and succeeds and has_shape(@size(), at, @shape, before) {
     is_first_equal(result, 0, @size(), at, target)
   }
 
@@ -214,6 +256,7 @@ pub fn Layout.equal_ranges<T: Copy, E>(
   target: T,
 ) -> List<Span> fails Contradiction | E {
   spec was_sound = (old self).is_sound(at, before)
+  spec is_in_reach = (old self).reaches(target, :past_target, at, before)
 
   claim before read_item(_, position) { 0 <= position < (old self).size() }
   claim @is_like(old self)
@@ -222,7 +265,7 @@ pub fn Layout.equal_ranges<T: Copy, E>(
     is_just(problem, @size(), at, @shape, before)
   }
 
-  claim if was_sound and succeeds and has_shape(@size(), at, @shape, before) {
+  claim if was_sound and is_in_reach and succeeds and has_shape(@size(), at, @shape, before) {
     are_equal_ranges(result, @size(), at, target)
   }
 
@@ -244,6 +287,7 @@ pub fn Layout.nearest<T: Copy, E>(
   is_nearer: pure fn(T, T) -> Bool,
 ) -> Probe<T>? fails Contradiction | E {
   spec stays_sound = (old self).is_sound(at, before) and is_nearness(is_nearer, before, target)
+  spec is_in_reach = (old self).reaches(target, :past_target, at, before)
 
   claim before read_item(_, position) { 0 <= position < (old self).size() }
   claim @is_like(old self)
@@ -255,7 +299,7 @@ pub fn Layout.nearest<T: Copy, E>(
     is_just(problem, @size(), at, @shape, before)
   }
 
-  claim if stays_sound and succeeds and has_shape(@size(), at, @shape, before) {
+  claim if stays_sound and is_in_reach and succeeds and has_shape(@size(), at, @shape, before) {
     is_nearest(result?.position, 0, @size(), at, is_nearer)
   }
 
@@ -264,10 +308,16 @@ pub fn Layout.nearest<T: Copy, E>(
 
   // The front run is only empty if the list is.
   front = try @front.nearest(at, before, target, is_nearer)
+  proof if stays_sound and is_in_reach and has_shape(@size(), at, @shape, before) {
+    higher_items_are_no_nearer(
+      front.position, @front.end, @back.start, at, before, target, is_nearer,
+    )
+  }
+
   back = @back.nearest(at, (a, b) => in_back_order(@shape, before, a, b), target, is_nearer)
     else return front
   proof if stays_sound {
-    the_nearer_side_wins(front.position, back.position, @front.end, @size(), at, is_nearer)
+    the_nearer_side_wins(front.position, back.position, @back.start, @size(), at, is_nearer)
   }
 
   if is_nearer(back.item, front.item) { back } else { front }

@@ -63,16 +63,18 @@ spec fn climbs_to<T, E>(
     }
 }
 
-// What the search finds out, on any data: these items are equal, and those beside them are lower.
+// What the search finds out, on any data: the items from `first` up to `level_end` equal the one at
+// `last`, and those just outside `first` and `last` are lower.
 pub spec fn is_summit<T, E>(
   first: Int,
+  level_end: Int,
   last: Int,
   size: Int,
   at: fn(Int) -> T fails E,
   before: pure fn(T, T) -> Bool,
 ) -> Bool {
-  0 <= first <= last < size
-    and (every i in first..last { identical(item_at(at, i), item_at(at, last)) })
+  0 <= first < level_end <= last + 1 <= size
+    and (every i in first..level_end { identical(item_at(at, i), item_at(at, last)) })
     and (first == 0 or rises(at, before, first - 1, last))
     and (last + 1 == size or falls(at, before, last, last + 1))
 }
@@ -92,7 +94,8 @@ pub fn find_summit<T: Copy, E>(
 
   claim if succeeds { (result is none) == (size == 0) }
   claim if is_order(before) and succeeds and result is some(summit) {
-    summit.is_true(at, before) and is_summit(summit.first, summit.last, size, at, before)
+    summit.is_true(at, before)
+      and is_summit(summit.first, summit.level_end(), summit.last, size, at, before)
   }
 
   claim if is_order(before) and fails Contradiction(problem) {
@@ -119,21 +122,25 @@ pub fn find_summit<T: Copy, E>(
   summit
 }
 
-// The list falls just after its summit. Unless its flats have been read, they may hide a higher
-// item and an earlier fall, so the turn skips all of the summit but its first item.
+// The items from `first` up to here are known to be equal. An unread flat may hide a higher one.
+pub fn Summit.level_end(self) -> Count {
+  if @is_read() { @last + 1 } else { @first + 1 }
+}
+
+// The list falls just after its summit. The turn skips any of the summit that may not be level.
 pub fn Summit.into_turn<T: Copy>(take self) -> Turn<T> {
   claim result.is_valid(old @size)
 
-  is_read = @is_read()
+  level_end = @level_end()
   Summit { level, first, last, rising, falling, .. } = take self
   spec foot = rising.last()?.position
   spec drop = falling.last()?.position
   var behind = rising
   behind.push(Probe { position: first, item: level })
-  if is_read and first < last { behind.push(Probe { position: last, item: level }) }
+  if first < last < level_end { behind.push(Probe { position: last, item: level }) }
   Turn {
     position: last + 1,
-    skipped: if is_read { 0 } else { last - first },
+    skips_from: level_end,
     behind,
     ahead: falling,
     landmarks: [last],
@@ -323,6 +330,7 @@ proof fn dip_is_a_flaw<T, E>(
 
 pub proof fn sides_of_summit_are_sorted<T, E>(
   first: Int,
+  level_end: Int,
   last: Int,
   size: Int,
   at: fn(Int) -> T fails E,
@@ -330,17 +338,27 @@ pub proof fn sides_of_summit_are_sorted<T, E>(
 ) {
   spec is_hill = is_order(before)
     and has_shape(size, at, :peaked, before)
-    and is_summit(first, last, size, at, before)
+    and is_summit(first, level_end, last, size, at, before)
 
   claim if is_hill {
-    is_sorted(at, before, 0, last + 1) and every i in last..size {
+    is_sorted(at, before, 0, level_end) and every i in last..size {
       every j in last..size { not rises(at, before, i, j) }
     }
   }
 
+  claim if is_hill {
+    every i in level_end..=last {
+      not is_less(before, item_at(at, i), item_at(at, level_end - 1))
+    }
+  }
+
   if not is_hill { return }
-  prove every i in 0..=last {
-    every j in 0..=last { not falls(at, before, i, j) }
+  prove every i in level_end..=last { not falls(at, before, level_end - 1, i) } by {
+    rule_out_flaw(size, at, :peaked, before, level_end - 1, i, i, last)
+  }
+
+  prove every i in 0..level_end {
+    every j in 0..level_end { not falls(at, before, i, j) }
   } by {
     rule_out_flaw(size, at, :peaked, before, i, j, j, last)
     rule_out_flaw(size, at, :peaked, before, i, first - 1, first - 1, last)

@@ -34,11 +34,11 @@ pub data Run<T> {
 }
 
 // Where a list first falls, or its size if it never does, and the probes on each side of that, in
-// the order of a Run's stacks. On a hill, the `skipped` items just before that position may be
-// unread, and belong to neither side. They could hide an earlier fall.
+// the order of a Run's stacks. On a hill, the items from `skips_from` up to that position belong to
+// neither side. They may be unread, and could hide an earlier fall.
 pub data Turn<T> {
   position: Count,
-  skipped: Count = 0,
+  skips_from: Count? = none,
   behind: List<Probe<T>> = [],
   ahead: List<Probe<T>> = [],
   landmarks: List<Int> = [],
@@ -185,8 +185,8 @@ pub spec fn are_stacked<T>(behind: [Probe<T>], ahead: [Probe<T>], start: Int, en
 
 // Whether the turn is in a list of this size, and each stack is on its own side of it.
 pub spec fn Turn.is_valid(self, size: Int) -> Bool {
-  @skipped <= @position <= size
-    and are_stacked(@behind, [], 0, @position - @skipped)
+  (@skips_from else @position) <= @position <= size
+    and are_stacked(@behind, [], 0, @skips_from else @position)
     and are_stacked([], @ahead, @position, size)
     and (if @anchor_behind is some(anchor) { has_probe(@behind, anchor) })
     and if @anchor_ahead is some(anchor) { has_probe(@ahead, anchor) }

@@ -47,11 +47,19 @@ proof fn runs_make_the_shape<T, E>(
   spec (shape, front, back) = (layout.shape, layout.front, layout.back)
 
   claim if layout.is_sound(at, before) and has_shape(back.end, at, shape, before) {
-    is_first_fall(front.end, back.end, at, before)
+    (if front.end == back.start {
+      is_first_fall(front.end, back.end, at, before)
+    } else {
+      shape is :peaked and front.end > 0
+    })
       and is_sorted(at, before, 0, front.end)
       and is_sorted(at, (a, b) => in_back_order(shape, before, a, b), back.start, back.end)
       and (if shape is :rotated { is_sorted(at, before, back.start, back.end) })
-      and (front.end == back.end or (front.end > 0 and falls(at, before, front.end - 1, front.end)))
+      and (back.start == back.end
+        or (front.end > 0 and falls(at, before, back.start - 1, back.start)))
+      and every i in front.end..back.start {
+        not is_less(before, item_at(at, i), item_at(at, front.end - 1))
+      }
   }
 
   claim if layout.is_sound(at, before) {
@@ -66,7 +74,14 @@ proof fn runs_make_the_shape<T, E>(
   }
 
   sides_of_seam_are_sorted(front.end, front.landmarks, back.end, at, before)
-  sides_of_summit_are_sorted((front.anchor else -1) + 1, front.end - 1, back.end, at, before)
+  sides_of_summit_are_sorted(
+    (front.anchor else -1) + 1,
+    front.end,
+    back.start - 1,
+    back.end,
+    at,
+    before,
+  )
 
   // What falls in a hill's back order rises in the list's.
   prove every i in 0..back.end {
@@ -134,11 +149,11 @@ proof fn a_clash_is_a_flaw<T, E>(
   before: pure fn(T, T) -> Bool,
 ) {
   spec (shape, front, back) = (layout.shape, layout.front, layout.back)
-  spec turn = front.end
+  spec turn = back.start
 
   require is_order(before), layout.shows_its_turn(at, before)
   require 0 <= i < j < back.end, names(problem, i, j, front.landmarks)
-  require if j < turn {
+  require if j < front.end {
     clashes(i, j, front.anchor, at, before)
   } else if shape is :peaked {
     turn <= i and rises(at, before, i, j) and not rises(at, before, turn, i)
@@ -160,6 +175,63 @@ proof fn a_clash_is_a_flaw<T, E>(
   if shape is :peaked {
     show_flaw(problem.positions, at, shape, before, i, j, j, turn - 1)
     show_flaw(problem.positions, at, shape, before, turn - 1, i, i, j)
+  }
+}
+
+// Wherever a hill first falls, the items up to there are no lower than the last one before `end`.
+proof fn a_late_item_settles_a_bound<T, E>(
+  position: Int,
+  end: Int,
+  size: Int,
+  at: fn(Int) -> T fails E,
+  before: pure fn(T, T) -> Bool,
+  is_early: pure fn(T) -> Bool,
+) {
+  require is_order(before), is_cut(before, is_early), has_shape(size, at, :peaked, before)
+  require position < end <= size,
+    is_sorted(at, before, 0, end),
+    splits(position, 0, end, at, is_early)
+
+  claim is_bound(position, size, at, :peaked, before, is_early)
+
+  decreases size - end
+
+  if end == size or falls(at, before, end - 1, end) {
+    prove is_first_fall(end, size, at, before)
+    return
+  }
+
+  prove every i in 0..end { not falls(at, before, i, end) } by {
+    prove not falls(at, before, i, end - 1)
+  }
+
+  prove is_sorted(at, before, 0, end + 1)
+  answers.neighbors_split(position, 0, end + 1, at, before, is_early)
+  a_late_item_settles_a_bound(position, end + 1, size, at, before, is_early)
+}
+
+// The items between the runs are beyond the front's last one, which is already past the target.
+proof fn higher_items_are_no_nearer<T, E>(
+  found: Int,
+  end: Int,
+  turn: Int,
+  at: fn(Int) -> T fails E,
+  before: pure fn(T, T) -> Bool,
+  target: T,
+  is_nearer: pure fn(T, T) -> Bool,
+) {
+  spec ceiling = item_at(at, end - 1)
+
+  require is_order(before), is_nearness(is_nearer, before, target)
+  require is_nearest(found, 0, end, at, is_nearer)
+  require end == turn or (end < turn and is_less(before, some(target), ceiling))
+  require every i in end..turn { not is_less(before, item_at(at, i), ceiling) }
+
+  claim is_nearest(found, 0, turn, at, is_nearer)
+
+  prove every i in end..turn { not is_less(is_nearer, item_at(at, i), item_at(at, found)) } by {
+    inner_is_as_near(ceiling, item_at(at, i), before, target, is_nearer)
+    rank(is_nearer, item_at(at, i), item_at(at, found), ceiling)
   }
 }
 
