@@ -1,31 +1,27 @@
 # Notes
 
 ## Open questions about the spec
-- **Can a search of unknown length stay inside the list?** Not wholly, since the only way to learn
-  where such a list ends is to ask for an item that isn't there. So its indexing function returns
-  none past the end, and may be asked there. It's never asked for a negative position, nor for one
-  beyond a position where it has returned none.
-- **What does "reports" mean for a contradiction?** Here the search fails and names the positions.
-  It doesn't go on to an answer, since that would be a guess.
-- **Where is the insertion point in a rotated or peaked list?** There can be several. Here it's the
-  place in sorted order, counted from the seam, and on a hill it's on the way up.
-- **May a search for a target pay for a flat that can't affect its answer?** Here it may, since it
-  always finds the seam or the top first. So a bound near the foot of a hill with a flat top reads that
-  whole top. The other way is to look for the turn only as far as each target needs.
-- **Should `open_ended.size` look for holes?** Here it doesn't, since it never asks beyond a none. If
-  there are items past a none, it returns the start of any one hole, or the end, and a hint can change
-  which. So it never reports a contradiction, though its signature allows one.
+None.
 
 ## Rules that must always hold
 1. If my data has the shape that I declared, I get the answer that a scan from the front would give,
    however many items are equal.
-2. A search never reads outside my list, and always ends, even if my data has some other shape.
+2. A search never reads outside my list, and always ends, even if my data has some other shape. Only
+   a list of unknown length may be asked past its end, and never beyond a none that it has returned.
 3. If the items that a search read can't belong to a list of my shape, I'm told, and shown which.
 4. Data that has the shape is never reported.
 5. A hint or a batch changes how much is read, and never the answer.
-6. A search reads only a logarithmic number of items, unless equal items hide the seam or the top.
+6. A search reads only a logarithmic number of items, unless equal items hide where to look. A
+   rotated list's equal ends count as hiding that for every target.
+7. Once a search of a hill has read an item above its target, no flat makes it read more than a
+   logarithmic number more. For `lower_bound` and `find`, an item equal to the target is enough.
+8. A batch pays for a flat only if one of its targets would alone, and reads no position twice.
 
 ## Other rules
+- A contradiction fails the search, which doesn't go on to guess an answer.
+- `open_ended.size` doesn't look for holes. If there are items past a none, it returns the start of any
+  one hole, or the end, and a hint can change which. Its signature allows a contradiction, which it
+  never reports.
 - A hint outside the list stands for the nearer end.
 - In a rotated or peaked list, a hint beside a target is about that target, and isn't used to find
   the seam or the top.

@@ -70,14 +70,23 @@ whole list has its shape.
 |-|-|
 | A bound in a sorted list, or a seam | log2(n), or 2 log2(d) from a hint that's off by d |
 | A peak | 2 log2(n), or 4 log2(d) from a hint |
+| A bound on a hill | 2 log2(n), and then as in a sorted list |
 | A bound in a list of unknown length | 2 log2(d), where the hint is 0 unless you give one |
 | m targets in a batch | m log2(n / m), which are all kept in memory until it ends |
 
-A search in a rotated or peaked list first finds the seam or the top, so use a batch for many targets.
-Equal items can hide those: nothing short of reading them all shows that `[1, 1, 1, 1]` has no 2 in
-it. So a rotated list with equal ends, or a hill with a flat stretch, may cost a read for each of the
-equal items. They're read coarsely first, so a wide bump is found early. If a distance ties many
-items, `nearest` takes another bisection to find the first of them, as may each target of its batch.
+A search in a rotated or peaked list first finds the seam or climbs the hill, so use a batch for many
+targets. Equal items can hide the seam or the top: nothing short of reading them all shows that
+`[1, 1, 1, 1]` has no 2 in it. So a rotated list with equal ends may cost a read for each of the equal
+items, whatever the target, and so may `peak` on a hill with a flat stretch. They're read coarsely
+first, so a wide bump is found early. If a distance ties many items, `nearest` takes another bisection
+to find the first of them, as may each target of its batch.
+
+A search for a target on a hill only pays for flats, as `peak` does, until it has read an item above
+that target. For `lower_bound` and `find`, an equal item is enough. From then on, wherever the flats
+are, it reads at most 2 log2(n) items to end its climb. The target then takes one bisection for a
+bound, up to two for `find` and up to four for the others, each twice as long from a bad hint. A batch
+climbs once, as its last target would alone. A flat that isn't read may hide damage, which then goes
+unreported.
 
 On a million Ints, a `lower_bound` takes about 250 ns, which is three times the prelude's unchecked
 `partition_point`, and a million targets in a batch take about 40 ns each. bench/main.stet measures
@@ -117,14 +126,15 @@ The rest is only tested, against plain scans:
   reported, and that no search asks beyond a none.
 - That a search always fails if the items that it read contradict the shape, and that it did read the
   ones that it names.
-- That no position is read twice, the number of reads, and that each search gallops from its hint.
+- That no position is read twice, the number of reads (on a hill's flats too), and that each search
+  gallops from its hint.
 - That a long batch is quick, that a failed read reaches you, and which unsorted target is named.
 - Other types and comparators, including floats and those by which different items are equal.
 
 The tests try every list of up to five items with four values, and for seams, peaks and their ranges,
 every list of up to nine with three. They also try longer generated lists, with and without wrong
-items, and sizes up to the largest Int. Nothing checks that your comparator is a strict order, or that
-your distance agrees with it.
+items, hills with flats of up to a trillion items, and sizes up to the largest Int. Nothing checks that
+your comparator is a strict order, or that your distance agrees with it.
 
 test/import.sh runs the example above in a program that has added the package. slow/importer_proofs.sh
 proves claims in such a program. It takes minutes, so run it by hand after changing a claim or a lemma.

@@ -137,7 +137,7 @@ pub fn peak<T>(items: [T], before: pure fn(T, T) -> Bool, hint: Int? = none) -> 
 
 // Batches: each of these answers the search of the same name for every target. The targets have to
 // be sorted by `before`, whatever the shape. They share their reads, so m targets in n items cost
-// about m * log2(n / m) of them, and a seam or a top is only found once.
+// about m * log2(n / m) of them, and a seam is only found, or a hill climbed, once.
 
 pub fn lower_bound_each<T>(
   items: [T],
