@@ -29,3 +29,11 @@ test "the largest peaked list doesn't overflow" {
   hint: Int? = each(none, Int.min_value(), largest)
   expect peak(largest, i => -(i - top).abs(), ascending, hint) == top
 }
+
+test "the largest flat is passed over, and doesn't overflow" {
+  hint: Int? = each(none, Int.min_value(), largest / 2, largest)
+  expect lower_bound(largest, _ => 7, :peaked, 7, ascending, hint) == 0
+  expect find(largest, _ => 7, :peaked, 6, ascending, hint) is none
+  expect equal_ranges(largest, i => min(min(i, 7), largest - 1 - i), :peaked, 6, ascending, hint)
+    == [Span { start: 6, end: 7 }, Span { start: largest - 7, end: largest - 6 }]
+}
