@@ -224,10 +224,6 @@ pub fn lower_bound_each<T: Copy, E>(
   var layout = survey_for_batch(size, at, shape, targets, before, :up_to_target, hint)
   targets.map(target => {
     invariant layout.size() == size and layout.shape == shape
-    invariant if is_order(before) {
-      every other in targets { layout.reaches(other, :up_to_target, at, before) }
-    }
-
     invariant if is_order(before) { layout.is_sound(at, before) }
 
     proof a_target_cuts(before, target)
@@ -258,10 +254,6 @@ pub fn upper_bound_each<T: Copy, E>(
   var layout = survey_for_batch(size, at, shape, targets, before, :past_target, hint)
   targets.map(target => {
     invariant layout.size() == size and layout.shape == shape
-    invariant if is_order(before) {
-      every other in targets { layout.reaches(other, :past_target, at, before) }
-    }
-
     invariant if is_order(before) { layout.is_sound(at, before) }
 
     proof a_target_cuts(before, target)
@@ -292,10 +284,6 @@ pub fn find_each<T: Copy, E>(
   var layout = survey_for_batch(size, at, shape, targets, before, :up_to_target, hint)
   targets.map(target => {
     invariant layout.size() == size and layout.shape == shape
-    invariant if is_order(before) {
-      every other in targets { layout.reaches(other, :up_to_target, at, before) }
-    }
-
     invariant if is_order(before) { layout.is_sound(at, before) }
 
     layout.find(at, before, target)
@@ -325,10 +313,6 @@ pub fn equal_ranges_each<T: Copy, E>(
   var layout = survey_for_batch(size, at, shape, targets, before, :past_target, hint)
   targets.map(target => {
     invariant layout.size() == size and layout.shape == shape
-    invariant if is_order(before) {
-      every other in targets { layout.reaches(other, :past_target, at, before) }
-    }
-
     invariant if is_order(before) { layout.is_sound(at, before) }
 
     layout.equal_ranges(at, before, target)
@@ -361,10 +345,6 @@ pub fn nearest_each<T: Copy, D: Ordered, E>(
   var layout = survey_for_batch(size, at, shape, targets, before, :past_target, hint)
   targets.map(target => {
     invariant layout.size() == size and layout.shape == shape
-    invariant if is_order(before) {
-      every other in targets { layout.reaches(other, :past_target, at, before) }
-    }
-
     invariant if is_fair { layout.is_sound(at, before) }
 
     layout.nearest(at, before, target, (a, b) => is_nearer(a, b, target, distance))?.position

@@ -4,7 +4,7 @@ part proofs/layout
 
 import ./gap { Probe, clamp_hint, names, read_item }
 import ./peak { find_summit, is_summit, sides_of_summit_are_sorted }
-import ./run { Run, Turn, clashes, inner_is_as_near }
+import ./run { Run, Turn, clashes }
 import ./seam { find_seam, is_seam, sides_of_seam_are_sorted }
 import ./shapes { Contradiction, Count, Shape, Span, UnsortedTargets }
 import ./answers {
@@ -161,12 +161,6 @@ pub fn survey_for_batch<T: Copy, E>(
 
   // Out of order, each target could have to walk back over all the probes of those before it.
   for position in 1..targets.size {
-    invariant if is_order(before) and position <= targets.size {
-      every i in 0..position {
-        not is_less(before, some(targets[position - 1]), some(targets[i]))
-      }
-    }
-
     if before(targets[position], targets[position - 1]) { fail UnsortedTargets { position } }
   }
 

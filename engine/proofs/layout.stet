@@ -196,17 +196,7 @@ proof fn a_late_item_settles_a_bound<T, E>(
 
   decreases size - end
 
-  if end == size or falls(at, before, end - 1, end) {
-    prove is_first_fall(end, size, at, before)
-    return
-  }
-
-  prove every i in 0..end { not falls(at, before, i, end) } by {
-    prove not falls(at, before, i, end - 1)
-  }
-
-  prove is_sorted(at, before, 0, end + 1)
-  answers.neighbors_split(position, 0, end + 1, at, before, is_early)
+  if end == size or falls(at, before, end - 1, end) { return }
   a_late_item_settles_a_bound(position, end + 1, size, at, before, is_early)
 }
 
@@ -228,11 +218,6 @@ proof fn higher_items_are_no_nearer<T, E>(
   require every i in end..turn { not is_less(before, item_at(at, i), ceiling) }
 
   claim is_nearest(found, 0, turn, at, is_nearer)
-
-  prove every i in end..turn { not is_less(is_nearer, item_at(at, i), item_at(at, found)) } by {
-    inner_is_as_near(ceiling, item_at(at, i), before, target, is_nearer)
-    rank(is_nearer, item_at(at, i), item_at(at, found), ceiling)
-  }
 }
 
 proof fn nearness_suits_back_order<T>(

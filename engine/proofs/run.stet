@@ -156,7 +156,7 @@ spec fn starts_a_tie<T, E>(
     and (first == start or is_less(is_nearer, item_at(at, last), item_at(at, first - 1)))
 }
 
-pub proof fn inner_is_as_near<T>(
+proof fn inner_is_as_near<T>(
   inner: T?,
   outer: T?,
   before: pure fn(T, T) -> Bool,
