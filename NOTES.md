@@ -12,10 +12,16 @@ None.
 4. Data that has the shape is never reported.
 5. A hint or a batch changes how much is read, and never the answer.
 6. A search reads only a logarithmic number of items, unless equal items hide where to look. A
-   rotated list's equal ends count as hiding that for every target.
+   rotated list's equal ends count as hiding that for every target, and for every window that could
+   hold an item. How many items a window holds doesn't matter.
 7. Once a search of a hill has read an item above its target, no flat makes it read more than a
-   logarithmic number more. For `lower_bound` and `find`, an item equal to the target is enough.
-8. A batch pays for a flat only if one of its targets would alone, and reads no position twice.
+   logarithmic number more. For `lower_bound` and `find`, an item equal to the target is enough. For
+   a window, it takes an item that's too high, or one that's inside if there's no high end.
+8. A batch pays for a flat only if one of its targets or windows would alone, and reads no position
+   twice.
+9. If my data has the shape, reading a window's ranges in turn visits every item inside it once, and
+   no other. In a sorted or rotated list, the items come in order.
+10. A window's count always equals the total length of its ranges.
 
 ## Other rules
 - A contradiction fails the search, which doesn't go on to guess an answer.
@@ -27,6 +33,15 @@ None.
   the seam or the top.
 - A batch's hint serves for all of its targets, and one contradiction fails the whole batch.
 - A batch's targets rise in the comparator's order, whatever the shape, and may repeat.
+- In a batch of windows, neither end's value may fall, whether or not it's included. A missing low end
+  is lowest, and a missing high end highest. That goes for windows that hold nothing, too.
+- A window's low and high ends go by the comparator, and a missing end sets no limit.
+- A window whose ends leave no room for an item is answered without a read, so it never meets a
+  contradiction or a flat. A batch with no other windows reads nothing either.
+- A window has at most two ranges, and none is empty. In a rotated list they count from the seam, and
+  none crosses it. Otherwise they're in order of position, and never touch.
+- A window's hint is a guess at where its first range starts.
+- In a list of unknown length, a window with no high end runs to the list's end.
 - A target that's above everything in a rotated list goes just after the largest item. On a hill, it
   goes just after the top.
 - A sorted list is also rotated and peaked, and has the same answers under all three shapes.
