@@ -7,12 +7,14 @@ pub module
 
 must only panic explicitly
 
+import ./engine/found { Found }
 import ./engine/gap { Gap, a_fall_is_unsorted, clamp_hint, next_position, read_item }
 import ./engine/layout { are_unsorted, survey, survey_for_batch }
 import ./engine/order { is_nearer }
 import ./engine/peak { find_summit, sides_of_summit_are_sorted }
 import ./engine/seam { find_seam, sides_of_seam_are_sorted }
 import ./engine/shapes
+import ./engine/windows { holds_nothing, needs_higher }
 import ./engine/answers {
   are_equal_ranges, is_bound, is_first_equal, is_first_fall, is_lower_bound, is_nearest,
   is_nearness, is_upper_bound, neighbors_split,
@@ -27,6 +29,8 @@ pub type Span = shapes.Span
 pub type Contradiction = shapes.Contradiction
 pub type UnsortedTargets = shapes.UnsortedTargets
 pub type Count = shapes.Count
+pub type End<T> = windows.End<T>
+pub type Window<T> = windows.Window<T>
 
 // Returns where to insert the target so that it comes before any equal items.
 pub fn lower_bound<T: Copy, E>(
@@ -144,6 +148,21 @@ pub fn nearest<T: Copy, D: Ordered, E>(
 
   var layout = survey(size, at, shape, before, item => not before(target, item), hint)
   layout.nearest(at, before, target, (a, b) => is_nearer(a, b, target, distance))?.position
+}
+
+// Returns the ranges of the items inside the window. See `shapesearch.window_ranges`.
+pub fn window_ranges<T: Copy, E>(
+  size: Count,
+  at: fn(Int) -> T fails E,
+  shape: Shape,
+  window: Window<T>,
+  before: pure fn(T, T) -> Bool,
+  hint: Int? = none,
+) -> List<Span> fails Contradiction | E {
+  claim before read_item(_, position) { 0 <= position < size }
+  claim terminates
+
+  find_window(size, at, shape, window, before, hint).ranges(shape)
 }
 
 // Returns where a rotated list's smallest items start. See `shapesearch.seam`.
@@ -402,4 +421,18 @@ fn bound<T: Copy, E>(
   }
 
   gap.low
+}
+
+fn find_window<T: Copy, E>(
+  size: Count,
+  at: fn(Int) -> T fails E,
+  shape: Shape,
+  window: Window<T>,
+  before: pure fn(T, T) -> Bool,
+  hint: Int?,
+) -> Found fails Contradiction | E {
+  if holds_nothing(window, before) { return Found {} }
+
+  var layout = survey(size, at, shape, before, item => needs_higher(window, item, before), hint)
+  layout.find_window(at, before, window)
 }

@@ -13,12 +13,15 @@ import ./engine/gap { read_item }
 import ./engine/in_memory { bisect }
 import ./engine/order { sorts_before }
 import ./engine/shapes
+import ./engine/windows
 import ./indexed
 
 pub type Shape = shapes.Shape
 pub type Span = shapes.Span
 pub type Contradiction = shapes.Contradiction
 pub type UnsortedTargets = shapes.UnsortedTargets
+pub type End<T> = windows.End<T>
+pub type Window<T> = windows.Window<T>
 
 // The usual order, to pass as `before`. As in `sort`, NaNs come last, and tie with each other.
 pub fn ascending<T: Ordered>(a: T, b: T) -> Bool { sorts_before(a, b) }
@@ -113,6 +116,30 @@ pub fn nearest<T, D: Ordered>(
   claim terminates
 
   indexed.nearest<read T, D>(items.size, i => items[i], shape, target, before, distance, hint)
+}
+
+// Returns the ranges of the items inside the window. There are at most two, and none is empty. In a
+// rotated list they count from the seam, and none crosses it, so reading them in turn gives the
+// items in order. Otherwise they're in order of position, and never touch. A hint is a guess at
+// where the first one starts.
+pub fn window_ranges<T>(
+  items: [T],
+  shape: Shape,
+  window: Window<T>,
+  before: pure fn(T, T) -> Bool,
+  hint: Int? = none,
+) -> List<Span> fails Contradiction {
+  claim before read_item(_, position) { 0 <= position < items.size }
+  claim terminates
+
+  indexed.window_ranges<read T>(
+    items.size,
+    i => items[i],
+    shape,
+    borrowed_window(window),
+    before,
+    hint,
+  )
 }
 
 // Returns where a rotated list's smallest items start: the position of the one item that's less
@@ -235,3 +262,15 @@ pub fn nearest_each<T, D: Ordered>(
 }
 
 fn borrowed<T>(items: [T]) -> List<read T> { List<read T>.filled_by(items.size, i => items[i]) }
+
+fn borrowed_window<T>(window: Window<T>) -> Window<read T> {
+  Window { low: borrowed_end(window.low), high: borrowed_end(window.high) }
+}
+
+fn borrowed_end<T>(end: End<T>) -> End<read T> {
+  match end {
+    :included(value) => :included(value)
+    :excluded(value) => :excluded(value)
+    :missing => :missing
+  }
+}

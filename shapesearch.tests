@@ -89,6 +89,16 @@ test "items needn't be copyable, and the comparator says which are equal" {
   expect upper_bound(tickets, :sorted, target, by_holder) == 3
 }
 
+test "a window's ends needn't be copyable either" {
+  tickets = ["ann", "Bo", "bo", "cy"].map(holder => Ticket { holder })
+  window = Window {
+    low: :included(Ticket { holder: "BO" }),
+    high: :excluded(Ticket { holder: "CY" }),
+  }
+
+  expect window_ranges(tickets, :sorted, window, by_holder) == [Span { start: 1, end: 3 }]
+}
+
 fn by_holder(a: Ticket, b: Ticket) -> Bool { a.holder.lower_ascii() < b.holder.lower_ascii() }
 
 test "a contradiction names the items that are out of order" {

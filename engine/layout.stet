@@ -2,11 +2,13 @@
 
 part proofs/layout
 
+import ./found { Found, Stretch }
 import ./gap { Probe, clamp_hint, names, read_item }
 import ./peak { find_summit, is_summit, sides_of_summit_are_sorted }
 import ./run { Run, Turn, clashes }
 import ./seam { find_seam, is_seam, sides_of_seam_are_sorted }
 import ./shapes { Contradiction, Count, Shape, Span, UnsortedTargets }
+import ./windows { Window }
 import ./answers {
   are_equal_ranges, is_between, is_bound, is_first_equal, is_first_fall, is_nearest, is_nearness,
   is_ranking, rank, splits,
@@ -271,6 +273,29 @@ pub fn Layout.equal_ranges<T: Copy, E>(
   }
 
   spans
+}
+
+pub fn Layout.find_window<T: Copy, E>(
+  edit self,
+  at: fn(Int) -> T fails E,
+  before: pure fn(T, T) -> Bool,
+  window: Window<T>,
+) -> Found fails Contradiction | E {
+  claim before read_item(_, position) { 0 <= position < (old self).size() }
+  claim @is_like(old self)
+
+  var front = @front.between(at, before, window.low, window.high)
+
+  // If the item at a hill's ceiling is inside, so is all that lies between the runs.
+  if front is some(stretch) and stretch.end == @front.end and stretch.end < @back.start {
+    front = Stretch { ..stretch, end: @back.start }
+  }
+
+  // The way down a hill meets the high end first.
+  first = if @shape is :peaked { window.high } else { window.low }
+  last = if @shape is :peaked { window.low } else { window.high }
+  back = @back.between(at, (a, b) => in_back_order(@shape, before, a, b), first, last)
+  Found { front, back }
 }
 
 pub fn Layout.nearest<T: Copy, E>(

@@ -5,8 +5,10 @@
 
 part proofs/run
 
+import ./found { Stretch }
 import ./gap { Gap, Probe, names, next_position, read_item }
 import ./shapes { Contradiction, Count, Span }
+import ./windows { End, is_too_high, is_too_low }
 import ./answers {
   agrees_with_order, is_between, is_equal_range, is_first_equal, is_nearest, is_nearness,
   neighbors_split, rank, splits,
@@ -382,6 +384,35 @@ internal fn Run.equal_range<T: Copy, E>(
   }
 
   Span { start, end }
+}
+
+// Returns the positions in the run whose items lie between the two ends, if there are any. A
+// missing end takes no reads.
+internal fn Run.between<T: Copy, E>(
+  edit self,
+  at: fn(Int) -> T fails E,
+  before: pure fn(T, T) -> Bool,
+  low: End<T>,
+  high: End<T>,
+) -> Stretch? fails Contradiction | E {
+  proved require @is_valid()
+  claim before read_item(_, position) { old @start <= position < old @end }
+  claim @is_valid() and @is_like(old self)
+
+  var start = @start, end = @end
+  if high is not :missing {
+    end = @seek(at, before, item => not is_too_high(item, high, before))
+    if is_too_low((try @behind.last()).item, low, before) { return none }
+
+    // A seek would walk back over every probe inside the window, for each window of a batch.
+    if low is not :missing {
+      start = @look_back(at, before, item => is_too_low(item, low, before)).position
+    }
+  } else if low is not :missing {
+    start = @seek(at, before, item => is_too_low(item, low, before))
+  }
+
+  if start < end { Stretch { start, end } } else { none }
 }
 
 // Returns the first of the run's items that no other is nearer than, or none if the run is empty.

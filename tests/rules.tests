@@ -44,17 +44,17 @@ fn check_batch(items: [Int], batch: Batch) {
 }
 
 // A report names items that were read, and that contradict the shape with no help from others.
-fn check_report(items: [Int], shape: Shape, probes: [Int], problem: Contradiction) {
+pub fn check_report(items: [Int], shape: Shape, probes: [Int], problem: Contradiction) {
   expect problem.positions.is_sorted() and problem.positions.all(i => probes.has(i))
   expect not scan.has_shape(problem.positions.map(i => items[i]), shape)
 }
 
 // With no report, all that was read has to fit the shape.
-fn check_silence(items: [Int], shape: Shape, probes: [Int]) {
+pub fn check_silence(items: [Int], shape: Shape, probes: [Int]) {
   expect scan.has_shape(probes.sorted().map(i => items[i]), shape)
 }
 
-fn probe(items: [Int], position: Int, edit probes: List<Int>) -> Int {
+pub fn probe(items: [Int], position: Int, edit probes: List<Int>) -> Int {
   expect 0 <= position < items.size and not probes.has(position)
   probes.push(position)
   items[position]
@@ -62,7 +62,7 @@ fn probe(items: [Int], position: Int, edit probes: List<Int>) -> Int {
 
 // Every list of this size whose items are among the first few even numbers. Odd targets then fall
 // between them.
-fn all_lists(size: Int, levels: Int = 4) -> List<List<Int>> {
+pub fn all_lists(size: Int, levels: Int = 4) -> List<List<Int>> {
   List.filled_by(
     levels.pow(size),
     code => List.filled_by(size, i => code / levels.pow(i) % levels * 2),
@@ -97,11 +97,11 @@ test "the rules hold for every list of three levels, in which equal items hide t
 }
 
 // A list is drawn as stretches of equal items, since those are what make a search hard.
-type Level = Int where 0 <= it <= 20
-type Width = Int where 1 <= it <= 12
-type Stretches = List<(Level, Width)> where it.size <= 24
+pub type Level = Int where 0 <= it <= 20
+pub type Width = Int where 1 <= it <= 12
+pub type Stretches = List<(Level, Width)> where it.size <= 24
 
-fn shaped(stretches: Stretches, shape: Shape, turn: u8) -> List<Int> {
+pub fn shaped(stretches: Stretches, shape: Shape, turn: u8) -> List<Int> {
   scan.shaped(stretches.flat_map(((level, width)) => List<Int>.filled(width, level)), shape, turn)
 }
 

@@ -1,7 +1,7 @@
 // The model: what each shape and each answer means, by a scan from the front. It calls none of the
 // package's code.
 
-import shapesearch { Shape, Span }
+import shapesearch { Shape, Span, Window }
 
 pub fn has_shape(items: [Int], shape: Shape) -> Bool {
   match shape {
@@ -61,6 +61,37 @@ pub fn equal_ranges(items: [Int], target: Int) -> List<Span> {
   var spans = List<Span>()
   for i, item in items {
     if item != target { continue }
+    if edit spans.last() is some(span) and span.end == i {
+      span.end += 1
+    } else {
+      spans.push(Span { start: i, end: i + 1 })
+    }
+  }
+
+  spans
+}
+
+pub fn is_inside(item: Int, window: Window<Int>) -> Bool {
+  match window.low {
+    :included(low) if item < low => return false
+    :excluded(low) if item <= low => return false
+    else => {}
+  }
+
+  match window.high {
+    :included(high) => item <= high
+    :excluded(high) => item < high
+    :missing => true
+  }
+}
+
+// A ring is scanned from its seam, and starts a new range where it wraps around.
+pub fn window_ranges(items: [Int], shape: Shape, window: Window<Int>) -> List<Span> {
+  first = if shape is :rotated { seam(items) } else { 0 }
+  var spans = List<Span>()
+  for step in 0..items.size {
+    i = (first + step) % items.size
+    if not is_inside(items[i], window) { continue }
     if edit spans.last() is some(span) and span.end == i {
       span.end += 1
     } else {

@@ -1,0 +1,37 @@
+// A window of values, and which items are inside it.
+
+// One end of a window. A missing end sets no limit.
+pub type End<T> = included(T) | excluded(T) | missing
+
+// The values from `low` to `high`. Which of two values is the lower goes by the comparator.
+pub data Window<T> { low: End<T> = :missing, high: End<T> = :missing }
+
+pub fn is_too_low<T>(item: T, low: End<T>, before: pure fn(T, T) -> Bool) -> Bool {
+  match low {
+    :included(value) => before(item, value)
+    :excluded(value) => not before(value, item)
+    :missing => false
+  }
+}
+
+pub fn is_too_high<T>(item: T, high: End<T>, before: pure fn(T, T) -> Bool) -> Bool {
+  match high {
+    :included(value) => before(value, item)
+    :excluded(value) => not before(item, value)
+    :missing => false
+  }
+}
+
+// Whether the ends alone show that no item is inside.
+pub fn holds_nothing<T>(window: Window<T>, before: pure fn(T, T) -> Bool) -> Bool {
+  (:included(low) | :excluded(low)) = window.low else return false
+  (:included(high) | :excluded(high)) = window.high else return false
+  is_too_high(low, window.high, before) or is_too_low(high, window.low, before)
+}
+
+// Whether a hill's flats still matter to the window, if this is the highest item so far. They don't
+// once all that they could hide is too high, or else all of it is inside.
+pub fn needs_higher<T>(window: Window<T>, item: T, before: pure fn(T, T) -> Bool) -> Bool {
+  if window.high is :missing { return is_too_low(item, window.low, before) }
+  not is_too_high(item, window.high, before)
+}

@@ -1,0 +1,86 @@
+// Holds windows to the rules in NOTES.md, on data of the right shape and of the wrong one.
+
+import shapesearch { Contradiction, End, Shape, Span, Window, ascending }
+import ../indexed
+import ./rules { Level, Stretches, all_lists, check_report, check_silence, probe, shaped }
+import ./scan
+
+// A list's probes can't be watched, so its search has to end just as the indexed one does.
+fn check(items: [Int], shape: Shape, window: Window<Int>, hint: Int?) {
+  var probes = List<Int>()
+  spans = indexed.window_ranges(
+    items.size,
+    i => probe(items, i, edit probes),
+    shape,
+    window,
+    ascending,
+    hint,
+  ) catch problem {
+    check_report(items, shape, probes, problem)
+    expect shapesearch.window_ranges(items, shape, window, ascending, hint) fails Contradiction(
+      same
+    ) and same == problem
+    return
+  }
+
+  check_silence(items, shape, probes)
+  expect shapesearch.window_ranges(items, shape, window, ascending, hint) == spans
+  check_ranges(items, shape, window, spans)
+}
+
+fn check_ranges(items: [Int], shape: Shape, window: Window<Int>, spans: [Span]) {
+  expect spans.size <= 2 and spans.all(span => 0 <= span.start < span.end <= items.size)
+  if not scan.has_shape(items, shape) { return }
+  expect spans == scan.window_ranges(items, shape, window)
+
+  inside = items.filter(item => scan.is_inside(item, window))
+  visited = spans.flat_map(span => copy items[span.start..span.end])
+  expect visited == if shape is :peaked { inside } else { inside.sorted() }
+}
+
+// Every window whose ends are missing or among these values.
+pub fn all_windows(values: [Int]) -> List<Window<Int>> {
+  var ends: List<End<Int>> = [:missing]
+  for value in values { ends.extend([:included(value), :excluded(value)]) }
+  ends.flat_map(low => ends.map(high => Window { low, high }))
+}
+
+// The items are even, so including or excluding one also covers the values between them.
+const short_windows = all_windows([0, 2, 4, 6])
+
+test "the rules hold for every window of every short list" {
+  set_time_limit(120s)
+  shape = each(Shape.all)
+  size = each(0..=5)
+  hint = [none, some(0), some(size / 2), some(size)][each(0..4)]
+  for items in all_lists(size) {
+    for window in short_windows { check(items, shape, window, hint) }
+  }
+}
+
+test "the rules hold for every window of longer lists of three levels" {
+  set_time_limit(120s)
+  shape = each(Shape.rotated, :peaked)
+  windows = all_windows([2])
+  for items in all_lists(each(6..=9), levels: 3) {
+    for window in windows { check(items, shape, window, none) }
+  }
+}
+
+test "the rules hold for windows of longer lists, even when any one item is wrong" (
+  stretches: Stretches,
+  shape: Shape,
+  turn: u8,
+  ends: (Level, Level),
+  hint: u8?,
+  wrong: Level,
+) {
+  items = shaped(stretches, shape, turn)
+  windows = all_windows([ends.0, ends.1])
+  for window in windows { check(items, shape, window, hint) }
+  for position in 0..items.size {
+    var damaged = copy items
+    damaged[position] = wrong
+    for window in windows { check(damaged, shape, window, hint) }
+  }
+}

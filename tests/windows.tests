@@ -1,0 +1,69 @@
+// Windows on lists that are small enough to check by eye.
+
+import shapesearch { Contradiction, Shape, Span, Window, ascending, descending }
+import ../indexed
+
+pub fn closed(low: Int, high: Int) -> Window<Int> {
+  Window { low: :included(low), high: :included(high) }
+}
+
+pub fn half_open(low: Int, high: Int) -> Window<Int> {
+  Window { low: :included(low), high: :excluded(high) }
+}
+
+pub fn at_least(low: Int) -> Window<Int> { Window { low: :included(low) } }
+
+pub fn shown(spans: [Span]) -> Text { spans.map(span => "{span.start}..{span.end}").join(", ") }
+
+fn ranges(items: [Int], shape: Shape, window: Window<Int>) -> Text {
+  shown(shapesearch.window_ranges(items, shape, window, ascending))
+}
+
+const sorted: List<Int> = [1, 3, 3, 3, 8, 9]
+const ring: List<Int> = [40, 50, 50, 10, 20, 30, 40]
+const hill: List<Int> = [1, 4, 7, 7, 9, 7, 3, 1]
+
+test "each end of a window is included or excluded" {
+  expect ranges(sorted, :sorted, closed(3, 8)) == "1..5"
+  expect ranges(sorted, :sorted, half_open(3, 8)) == "1..4"
+  expect ranges(sorted, :sorted, Window { low: :excluded(3), high: :included(8) }) == "4..5"
+}
+
+test "a window with no items has no ranges" {
+  window = each(closed(4, 7), closed(8, 3), half_open(3, 3), Window {
+    low: :excluded(3),
+    high: :included(3),
+  })
+
+  expect ranges(sorted, :sorted, window) == ""
+}
+
+test "a window that leaves no room for an item isn't looked for" {
+  window = each(closed(8, 3), half_open(3, 3), Window { low: :excluded(3), high: :included(3) })
+  spans = indexed.window_ranges<Int>(9, _ => panic("a read"), each(Shape.all), window, ascending)
+  expect spans.is_empty()
+}
+
+test "items that contradict the shape are named, though each is beside a different end" {
+  expect ranges([6, 5], :sorted, closed(0, 10)) fails Contradiction { positions: [0, 1] }
+}
+
+test "a ring's ranges count from its seam" {
+  expect ranges(ring, :rotated, closed(20, 40)) == "4..7, 0..1"
+  expect ranges(ring, :rotated, closed(40, 40)) == "6..7, 0..1"
+  expect ranges(ring, :rotated, Window { low: :excluded(40) }) == "1..3"
+  expect ranges(ring, :rotated, Window {}) == "3..7, 0..3"
+  expect ranges(ring, :rotated, closed(41, 49)) == ""
+}
+
+test "a hill has a range on each side, unless the window holds its top" {
+  expect ranges(hill, :peaked, closed(3, 7)) == "1..4, 5..7"
+  expect ranges(hill, :peaked, closed(4, 9)) == "1..6"
+  expect ranges(hill, :peaked, closed(2, 3)) == "6..7"
+}
+
+test "in descending order, the low end is the larger number" {
+  valley = [9, 5, 2, 5, 8]
+  expect shown(shapesearch.window_ranges(valley, :peaked, closed(8, 5), descending)) == "1..2, 3..5"
+  expect shapesearch.window_ranges(valley, :peaked, closed(5, 8), descending).is_empty()
+}
