@@ -165,6 +165,21 @@ pub fn window_ranges<T: Copy, E>(
   find_window(size, at, shape, window, before, hint).ranges(shape)
 }
 
+// Returns the number of items inside the window, which is the total length of its ranges.
+pub fn window_count<T: Copy, E>(
+  size: Count,
+  at: fn(Int) -> T fails E,
+  shape: Shape,
+  window: Window<T>,
+  before: pure fn(T, T) -> Bool,
+  hint: Int? = none,
+) -> Int fails Contradiction | E {
+  claim before read_item(_, position) { 0 <= position < size }
+  claim terminates
+
+  find_window(size, at, shape, window, before, hint).count()
+}
+
 // Returns where a rotated list's smallest items start. See `shapesearch.seam`.
 pub fn seam<T: Copy, E>(
   size: Count,

@@ -37,3 +37,21 @@ test "the largest flat is passed over, and doesn't overflow" {
   expect equal_ranges(largest, i => min(min(i, 7), largest - 1 - i), :peaked, 6, ascending, hint)
     == [Span { start: 6, end: 7 }, Span { start: largest - 7, end: largest - 6 }]
 }
+
+test "a window of the largest list doesn't overflow" {
+  hint: Int? = each(none, Int.min_value(), largest / 2, largest)
+  window = each(Window<Int> {}, Window { low: :included(0), high: :excluded(largest) })
+  expect window_count(largest, i => i, :sorted, window, ascending, hint) == largest
+  expect window_count(largest, i => (i - 9).floor_mod(largest), :rotated, window, ascending, hint)
+    == largest
+  expect window_count(largest, i => min(i, largest - i), :peaked, window, ascending, hint)
+    == largest
+  expect window_count(
+    largest,
+    i => Int(i == largest / 2),
+    :peaked,
+    Window { high: :excluded(1) },
+    ascending,
+    hint,
+  ) == largest - 1
+}

@@ -142,6 +142,27 @@ pub fn window_ranges<T>(
   )
 }
 
+// Returns the number of items inside the window, which is the total length of its ranges.
+pub fn window_count<T>(
+  items: [T],
+  shape: Shape,
+  window: Window<T>,
+  before: pure fn(T, T) -> Bool,
+  hint: Int? = none,
+) -> Int fails Contradiction {
+  claim before read_item(_, position) { 0 <= position < items.size }
+  claim terminates
+
+  indexed.window_count<read T>(
+    items.size,
+    i => items[i],
+    shape,
+    borrowed_window(window),
+    before,
+    hint,
+  )
+}
+
 // Returns where a rotated list's smallest items start: the position of the one item that's less
 // than the item before it, or 0 if the list is sorted.
 pub fn seam<T>(items: [T], before: pure fn(T, T) -> Bool, hint: Int? = none) -> Int

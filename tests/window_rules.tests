@@ -5,9 +5,10 @@ import ../indexed
 import ./rules { Level, Stretches, all_lists, check_report, check_silence, probe, shaped }
 import ./scan
 
-// A list's probes can't be watched, so its search has to end just as the indexed one does.
+// A list's probes can't be watched, so its search has to end just as the indexed one does. A count
+// has to read just what the ranges do.
 fn check(items: [Int], shape: Shape, window: Window<Int>, hint: Int?) {
-  var probes = List<Int>()
+  var probes = List<Int>(), count_probes = List<Int>()
   spans = indexed.window_ranges(
     items.size,
     i => probe(items, i, edit probes),
@@ -20,13 +21,27 @@ fn check(items: [Int], shape: Shape, window: Window<Int>, hint: Int?) {
     expect shapesearch.window_ranges(items, shape, window, ascending, hint) fails Contradiction(
       same
     ) and same == problem
+    expect shapesearch.window_count(items, shape, window, ascending, hint) fails Contradiction(same)
+      and same == problem
     return
   }
 
   check_silence(items, shape, probes)
-  expect shapesearch.window_ranges(items, shape, window, ascending, hint) == spans
   check_ranges(items, shape, window, spans)
+  count = indexed.window_count(
+    items.size,
+    i => probe(items, i, edit count_probes),
+    shape,
+    window,
+    ascending,
+    hint,
+  )
+  expect count == total_length(spans) and count_probes == probes
+  expect shapesearch.window_ranges(items, shape, window, ascending, hint) == spans
+  expect shapesearch.window_count(items, shape, window, ascending, hint) == count
 }
+
+pub fn total_length(spans: [Span]) -> Int { spans.sum(span => span.end - span.start) }
 
 fn check_ranges(items: [Int], shape: Shape, window: Window<Int>, spans: [Span]) {
   expect spans.size <= 2 and spans.all(span => 0 <= span.start < span.end <= items.size)

@@ -19,6 +19,10 @@ fn ranges(items: [Int], shape: Shape, window: Window<Int>) -> Text {
   shown(shapesearch.window_ranges(items, shape, window, ascending))
 }
 
+fn count(items: [Int], shape: Shape, window: Window<Int>) -> Int {
+  shapesearch.window_count(items, shape, window, ascending)
+}
+
 const sorted: List<Int> = [1, 3, 3, 3, 8, 9]
 const ring: List<Int> = [40, 50, 50, 10, 20, 30, 40]
 const hill: List<Int> = [1, 4, 7, 7, 9, 7, 3, 1]
@@ -35,7 +39,7 @@ test "a window with no items has no ranges" {
     high: :included(3),
   })
 
-  expect ranges(sorted, :sorted, window) == ""
+  expect ranges(sorted, :sorted, window) == "" and count(sorted, :sorted, window) == 0
 }
 
 test "a window that leaves no room for an item isn't looked for" {
@@ -46,6 +50,7 @@ test "a window that leaves no room for an item isn't looked for" {
 
 test "items that contradict the shape are named, though each is beside a different end" {
   expect ranges([6, 5], :sorted, closed(0, 10)) fails Contradiction { positions: [0, 1] }
+  expect count([6, 5], :sorted, closed(0, 10)) fails Contradiction { positions: [0, 1] }
 }
 
 test "a ring's ranges count from its seam" {
@@ -66,4 +71,11 @@ test "in descending order, the low end is the larger number" {
   valley = [9, 5, 2, 5, 8]
   expect shown(shapesearch.window_ranges(valley, :peaked, closed(8, 5), descending)) == "1..2, 3..5"
   expect shapesearch.window_ranges(valley, :peaked, closed(5, 8), descending).is_empty()
+}
+
+test "a count covers both ranges" {
+  expect count(sorted, :sorted, closed(3, 8)) == 4
+  expect count(ring, :rotated, closed(20, 40)) == 4
+  expect count(ring, :rotated, Window {}) == 7
+  expect count(hill, :peaked, closed(3, 7)) == 5
 }
