@@ -11,11 +11,14 @@ import ./engine/gap { read_item }
 import ./engine/layout { Layout, survey, survey_for_batch }
 import ./engine/order { is_nearer }
 import ./engine/shapes
+import ./engine/windows
 import ./indexed
 
 pub type Span = shapes.Span
 pub type Contradiction = shapes.Contradiction
 pub type UnsortedTargets = shapes.UnsortedTargets
+pub type End<T> = windows.End<T>
+pub type Window<T> = windows.Window<T>
 
 // Positions are Ints, so even a list that never ends counts as ending here. The searches treat
 // every list as being this long, and padded with nones that come after any item.
@@ -23,6 +26,22 @@ const longest = Int.max_value()
 
 fn in_padded_order<T>(before: pure fn(T, T) -> Bool, a: T?, b: T?) -> Bool {
   before(a else return false, b else return true)
+}
+
+// A window with no high end still leaves out the padding.
+fn padded_window<T: Copy>(window: Window<T>) -> Window<T?> {
+  Window {
+    low: padded_end(window.low),
+    high: if window.high is :missing { :excluded(none) } else { padded_end(window.high) },
+  }
+}
+
+fn padded_end<T: Copy>(end: End<T>) -> End<T?> {
+  match end {
+    :included(value) => :included(some(value))
+    :excluded(value) => :excluded(some(value))
+    :missing => :missing
+  }
 }
 
 // Returns the number of items, which may be in any order. It never reads beyond a none, so it can't
@@ -116,6 +135,45 @@ pub fn nearest<T: Copy, D: Ordered, E>(
   var layout =
     survey(longest, at, :sorted, (a, b) => in_padded_order(before, a, b), _ => true, hint)
   nearest_in(edit layout, at, target, before, distance)
+}
+
+// A window with no high end runs to the end of the list, and so has to find that.
+pub fn window_ranges<T: Copy, E>(
+  at: fn(Int) -> T? fails E,
+  window: Window<T>,
+  before: pure fn(T, T) -> Bool,
+  hint: Int = 0,
+) -> List<Span> fails Contradiction | E {
+  claim before read_item(_, position) { position >= 0 }
+  claim terminates
+
+  indexed.window_ranges(
+    longest,
+    at,
+    :sorted,
+    padded_window(window),
+    (a, b) => in_padded_order(before, a, b),
+    hint,
+  )
+}
+
+pub fn window_count<T: Copy, E>(
+  at: fn(Int) -> T? fails E,
+  window: Window<T>,
+  before: pure fn(T, T) -> Bool,
+  hint: Int = 0,
+) -> Int fails Contradiction | E {
+  claim before read_item(_, position) { position >= 0 }
+  claim terminates
+
+  indexed.window_count(
+    longest,
+    at,
+    :sorted,
+    padded_window(window),
+    (a, b) => in_padded_order(before, a, b),
+    hint,
+  )
 }
 
 pub fn lower_bound_each<T: Copy, E>(

@@ -37,3 +37,21 @@ test "a none that's an item isn't taken for the end" {
   items: List<Int?> = [none, none, 3]
   expect size<Int?>(i => items.get(i)) == 3
 }
+
+test "a window is found without looking far beyond it" {
+  window = Window { low: :included(100), high: :excluded(10_000) }
+  expect window_ranges(nearby_square, window, ascending) == [Span { start: 10, end: 100 }]
+  expect window_count(nearby_square, window, ascending) == 90
+}
+
+fn nearby_square(position: Int) -> Int? {
+  expect position <= 1000
+  position * position
+}
+
+test "a window with no high end runs to the list's end" {
+  items = [2, 4, 4, 6]
+  window = Window { low: :excluded(2) }
+  expect window_ranges(i => items.get(i), window, ascending) == [Span { start: 1, end: 4 }]
+  expect window_count(i => some(i), window, ascending) == Int.max_value() - 3
+}

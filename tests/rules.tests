@@ -230,7 +230,7 @@ fn check_open(items: [Int], search: Search, targets: [Int], hint: Int) {
   }
 }
 
-fn ask(items: [Int], position: Int, edit asked: List<Int>) -> Int? {
+pub fn ask(items: [Int], position: Int, edit asked: List<Int>) -> Int? {
   expect position >= 0 and not asked.any(i => i == position or items.size <= i < position)
   asked.push(position)
   items.get(position)
@@ -246,9 +246,9 @@ test "the rules hold for every short list of unknown length" {
 }
 
 // A none comes after every item, so here the highest level stands for one.
-const hole = 6
+pub const hole = 6
 
-fn ask_with_holes(items: [Int], position: Int, edit asked: List<Int>) -> Int? {
+pub fn ask_with_holes(items: [Int], position: Int, edit asked: List<Int>) -> Int? {
   expect not asked.any(i => i < position and items[i] == hole)
   item = probe(items, position, edit asked)
   if item == hole { none } else { item }

@@ -2,7 +2,11 @@
 
 import shapesearch { Contradiction, End, Shape, Span, Window, ascending }
 import ../indexed
-import ./rules { Level, Stretches, all_lists, check_report, check_silence, probe, shaped }
+import ../open_ended
+import ./rules {
+  Level, Stretches, all_lists, ask, ask_with_holes, hole, check_report, check_silence, probe,
+  shaped,
+}
 import ./scan
 
 // A list's probes can't be watched, so its search has to end just as the indexed one does. A count
@@ -97,5 +101,62 @@ test "the rules hold for windows of longer lists, even when any one item is wron
     var damaged = copy items
     damaged[position] = wrong
     for window in windows { check(damaged, shape, window, hint) }
+  }
+}
+
+fn check_open(items: [Int], window: Window<Int>, hint: Int) {
+  var asked = List<Int>()
+  spans = open_ended.window_ranges(
+    i => ask(items, i, edit asked),
+    window,
+    ascending,
+    hint,
+  ) catch problem {
+    check_report(items, :sorted, asked, problem)
+    expect open_ended.window_count(i => items.get(i), window, ascending, hint) fails Contradiction(
+      same
+    ) and same == problem
+    return
+  }
+
+  check_silence(items, :sorted, asked.filter(i => i < items.size))
+  check_ranges(items, :sorted, window, spans)
+  expect open_ended.window_count(i => items.get(i), window, ascending, hint) == total_length(spans)
+}
+
+test "the rules hold for every window of every short list of unknown length" {
+  hint = each(0, 3, 50)
+  for items in all_lists(each(0..=5)) {
+    for window in short_windows { check_open(items, window, hint) }
+  }
+}
+
+test "the rules hold for windows of longer lists of unknown length" (
+  stretches: Stretches,
+  ends: (Level, Level),
+  hint: u8,
+) {
+  items = shaped(stretches, :sorted, 0)
+  for window in all_windows([ends.0, ends.1]) { check_open(items, window, hint) }
+}
+
+test "an item that a window's search read past a none is always reported" {
+  hint = each(0..=5)
+  for start in all_lists(5) {
+    items = start + List<Int>.filled(5, hole)
+    for window in all_windows([0, 4]) {
+      var asked = List<Int>()
+      _ = open_ended.window_ranges(
+        i => ask_with_holes(items, i, edit asked),
+        window,
+        ascending,
+        hint,
+      ) catch problem {
+        check_report(items, :sorted, asked, problem)
+        continue
+      }
+
+      check_silence(items, :sorted, asked)
+    }
   }
 }
