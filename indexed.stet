@@ -14,7 +14,7 @@ import ./engine/order { is_nearer }
 import ./engine/peak { find_summit, sides_of_summit_are_sorted }
 import ./engine/seam { find_seam, sides_of_seam_are_sorted }
 import ./engine/shapes
-import ./engine/windows { holds_nothing, needs_higher }
+import ./engine/windows { an_end_falls, holds_nothing, needs_higher }
 import ./engine/answers {
   are_equal_ranges, is_bound, is_first_equal, is_first_fall, is_lower_bound, is_nearest,
   is_nearness, is_upper_bound, neighbors_split,
@@ -385,6 +385,35 @@ pub fn nearest_each<T: Copy, D: Ordered, E>(
   })
 }
 
+// From one window to the next, neither end's value may fall. See `shapesearch.window_ranges_each`.
+pub fn window_ranges_each<T: Copy, E>(
+  size: Count,
+  at: fn(Int) -> T fails E,
+  shape: Shape,
+  windows: [Window<T>],
+  before: pure fn(T, T) -> Bool,
+  hint: Int? = none,
+) -> List<List<Span>> fails Contradiction | UnsortedTargets | E {
+  claim before read_item(_, position) { 0 <= position < size }
+  claim terminates
+
+  find_windows(size, at, shape, windows, before, hint).map(found => found.ranges(shape))
+}
+
+pub fn window_count_each<T: Copy, E>(
+  size: Count,
+  at: fn(Int) -> T fails E,
+  shape: Shape,
+  windows: [Window<T>],
+  before: pure fn(T, T) -> Bool,
+  hint: Int? = none,
+) -> List<Int> fails Contradiction | UnsortedTargets | E {
+  claim before read_item(_, position) { 0 <= position < size }
+  claim terminates
+
+  find_windows(size, at, shape, windows, before, hint).map(found => found.count())
+}
+
 fn bound<T: Copy, E>(
   size: Count,
   at: fn(Int) -> T fails E,
@@ -450,4 +479,31 @@ fn find_window<T: Copy, E>(
 
   var layout = survey(size, at, shape, before, item => needs_higher(window, item, before), hint)
   layout.find_window(at, before, window)
+}
+
+fn find_windows<T: Copy, E>(
+  size: Count,
+  at: fn(Int) -> T fails E,
+  shape: Shape,
+  windows: [Window<T>],
+  before: pure fn(T, T) -> Bool,
+  hint: Int?,
+) -> List<Found> fails Contradiction | UnsortedTargets | E {
+  for position in 1..windows.size {
+    if an_end_falls(windows[position - 1], windows[position], before) {
+      fail UnsortedTargets { position }
+    }
+  }
+
+  // Even finding the turn could cost a flat, which none of these would pay for alone.
+  if windows.all(window => holds_nothing(window, before)) { return windows.map(_ => Found {}) }
+
+  // The last window needn't be the one that climbs highest: it may have no high end, or exclude it.
+  var layout = survey(size, at, shape, before, item => {
+    windows.any(window => needs_higher(window, item, before) and not holds_nothing(window, before))
+  }, hint)
+
+  windows.map(window => {
+    if holds_nothing(window, before) { Found {} } else { layout.find_window(at, before, window) }
+  })
 }

@@ -275,6 +275,44 @@ pub fn nearest_each<T: Copy, D: Ordered, E>(
   targets.map(target => nearest_in(edit layout, at, target, before, distance))
 }
 
+pub fn window_ranges_each<T: Copy, E>(
+  at: fn(Int) -> T? fails E,
+  windows: [Window<T>],
+  before: pure fn(T, T) -> Bool,
+  hint: Int = 0,
+) -> List<List<Span>> fails Contradiction | UnsortedTargets | E {
+  claim before read_item(_, position) { position >= 0 }
+  claim terminates
+
+  indexed.window_ranges_each(
+    longest,
+    at,
+    :sorted,
+    windows.map(window => padded_window(window)),
+    (a, b) => in_padded_order(before, a, b),
+    hint,
+  )
+}
+
+pub fn window_count_each<T: Copy, E>(
+  at: fn(Int) -> T? fails E,
+  windows: [Window<T>],
+  before: pure fn(T, T) -> Bool,
+  hint: Int = 0,
+) -> List<Int> fails Contradiction | UnsortedTargets | E {
+  claim before read_item(_, position) { position >= 0 }
+  claim terminates
+
+  indexed.window_count_each(
+    longest,
+    at,
+    :sorted,
+    windows.map(window => padded_window(window)),
+    (a, b) => in_padded_order(before, a, b),
+    hint,
+  )
+}
+
 fn nearest_in<T: Copy, D: Ordered, E>(
   edit layout: Layout<T?>,
   at: fn(Int) -> T? fails E,

@@ -282,7 +282,54 @@ pub fn nearest_each<T, D: Ordered>(
   )
 }
 
+// The windows may overlap or repeat. But from one to the next, neither end's value may fall,
+// whether or not it's included. A missing low end counts as lowest, and a missing high end as
+// highest.
+pub fn window_ranges_each<T>(
+  items: [T],
+  shape: Shape,
+  windows: [Window<T>],
+  before: pure fn(T, T) -> Bool,
+  hint: Int? = none,
+) -> List<List<Span>> fails Contradiction | UnsortedTargets {
+  claim before read_item(_, position) { 0 <= position < items.size }
+  claim terminates
+
+  indexed.window_ranges_each<read T>(
+    items.size,
+    i => items[i],
+    shape,
+    borrowed_windows(windows),
+    before,
+    hint,
+  )
+}
+
+pub fn window_count_each<T>(
+  items: [T],
+  shape: Shape,
+  windows: [Window<T>],
+  before: pure fn(T, T) -> Bool,
+  hint: Int? = none,
+) -> List<Int> fails Contradiction | UnsortedTargets {
+  claim before read_item(_, position) { 0 <= position < items.size }
+  claim terminates
+
+  indexed.window_count_each<read T>(
+    items.size,
+    i => items[i],
+    shape,
+    borrowed_windows(windows),
+    before,
+    hint,
+  )
+}
+
 fn borrowed<T>(items: [T]) -> List<read T> { List<read T>.filled_by(items.size, i => items[i]) }
+
+fn borrowed_windows<T>(windows: [Window<T>]) -> List<Window<read T>> {
+  List<Window<read T>>.filled_by(windows.size, i => borrowed_window(windows[i]))
+}
 
 fn borrowed_window<T>(window: Window<T>) -> Window<read T> {
   Window { low: borrowed_end(window.low), high: borrowed_end(window.high) }

@@ -22,7 +22,8 @@ Contradiction is Shown {
   }
 }
 
-// In a batch, the target at this position is less than the one before it.
+// In a batch, the target at this position is less than the one before it. For a window, that goes
+// for one of its ends.
 pub data UnsortedTargets { position: Int }
 
 UnsortedTargets is Shown {

@@ -35,3 +35,20 @@ pub fn needs_higher<T>(window: Window<T>, item: T, before: pure fn(T, T) -> Bool
   if window.high is :missing { return is_too_low(item, window.low, before) }
   not is_too_high(item, window.high, before)
 }
+
+// Whether either end's value falls from one window to the next, be it included or not.
+pub fn an_end_falls<T>(
+  earlier: Window<T>,
+  later: Window<T>,
+  before: pure fn(T, T) -> Bool,
+) -> Bool {
+  is_looser(later.low, earlier.low, before)
+    or is_looser(earlier.high, later.high, (a, b) => before(b, a))
+}
+
+// Whether a's value is further out than b's. A missing end is the furthest out of all.
+fn is_looser<T>(a: End<T>, b: End<T>, is_further_out: pure fn(T, T) -> Bool) -> Bool {
+  (:included(inner) | :excluded(inner)) = b else return false
+  (:included(outer) | :excluded(outer)) = a else return true
+  is_further_out(outer, inner)
+}

@@ -1,7 +1,7 @@
 // The model: what each shape and each answer means, by a scan from the front. It calls none of the
 // package's code.
 
-import shapesearch { Shape, Span, Window }
+import shapesearch { End, Shape, Span, Window }
 
 pub fn has_shape(items: [Int], shape: Shape) -> Bool {
   match shape {
@@ -100,6 +100,24 @@ pub fn window_ranges(items: [Int], shape: Shape, window: Window<Int>) -> List<Sp
   }
 
   spans
+}
+
+// The values of a window's ends. The tests' own values are never these extremes.
+pub fn end_values(window: Window<Int>) -> (Int, Int) {
+  (end_value(window.low) else Int.min_value(), end_value(window.high) else Int.max_value())
+}
+
+fn end_value(end: End<Int>) -> Int? {
+  if end is :included(value) | :excluded(value) { value } else { none }
+}
+
+pub fn first_falling_window(windows: [Window<Int>]) -> Int? {
+  values = windows.map(end_values)
+  for i in 1..values.size {
+    if values[i].0 < values[i - 1].0 or values[i].1 < values[i - 1].1 { return i }
+  }
+
+  none
 }
 
 pub fn nearest(items: [Int], target: Int, distance: fn(Int, Int) -> Int) -> Int? {

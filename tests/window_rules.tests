@@ -47,7 +47,7 @@ fn check(items: [Int], shape: Shape, window: Window<Int>, hint: Int?) {
 
 pub fn total_length(spans: [Span]) -> Int { spans.sum(span => span.end - span.start) }
 
-fn check_ranges(items: [Int], shape: Shape, window: Window<Int>, spans: [Span]) {
+pub fn check_ranges(items: [Int], shape: Shape, window: Window<Int>, spans: [Span]) {
   expect spans.size <= 2 and spans.all(span => 0 <= span.start < span.end <= items.size)
   if not scan.has_shape(items, shape) { return }
   expect spans == scan.window_ranges(items, shape, window)

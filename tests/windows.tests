@@ -1,6 +1,6 @@
 // Windows on lists that are small enough to check by eye.
 
-import shapesearch { Contradiction, Shape, Span, Window, ascending, descending }
+import shapesearch { Contradiction, Shape, Span, UnsortedTargets, Window, ascending, descending }
 import ../indexed
 
 pub fn closed(low: Int, high: Int) -> Window<Int> {
@@ -78,4 +78,30 @@ test "a count covers both ranges" {
   expect count(ring, :rotated, closed(20, 40)) == 4
   expect count(ring, :rotated, Window {}) == 7
   expect count(hill, :peaked, closed(3, 7)) == 5
+}
+
+test "a batch counts a histogram" {
+  bins = [Window { high: :excluded(3) }, half_open(3, 8), at_least(8)]
+  expect shapesearch.window_count_each(sorted, :sorted, bins, ascending) == [1, 3, 2]
+  expect shapesearch.window_ranges_each(sorted, :sorted, bins, ascending).map(shown)
+    == ["0..1", "1..4", "4..6"]
+}
+
+test "a batch names the first window that falls" {
+  windows = [closed(1, 9), closed(3, 8), closed(2, 7)][..each(2, 3)].list()
+  expect shapesearch.window_count_each(sorted, :sorted, windows, ascending) fails UnsortedTargets {
+    position: 1,
+  }
+}
+
+test "a batch of no windows has no answers" {
+  expect shapesearch.window_ranges_each(sorted, :sorted, [], ascending).is_empty()
+  expect shapesearch.window_count_each(sorted, :sorted, [], ascending).is_empty()
+}
+
+test "a batch reads nothing if no window leaves room for an item" {
+  windows = [half_open(3, 3), closed(8, 3)][..each(0..=2)].list()
+  counts =
+    indexed.window_count_each<Int>(9, _ => panic("a read"), each(Shape.all), windows, ascending)
+  expect counts == List.filled(windows.size, 0)
 }
