@@ -1,8 +1,9 @@
 // Counts what the searches read. The items come from formulas, so the lists can be huge.
 
-import shapesearch { ascending }
+import shapesearch { Window, ascending }
 import ../indexed
 import ../open_ended
+import ./windows { at_least, half_open }
 
 type Size40 = Int where 1 <= it <= 1 << 40
 
@@ -163,4 +164,77 @@ test "a batch doesn't walk back over its probes for a tie whose start keeps movi
     (a, b) => (a - b).abs() / tolerance,
   )
   expect found == targets.map(target => some(max(0, target - tolerance + 1)))
+}
+
+test "a window costs a bisection for each end that it has, however many items it holds" (
+  size: Size40,
+  picks: (Size40, Size40),
+) {
+  (low, high) = (picks.0 % size, picks.1 % size)
+  (window, ends, count) = each(
+    (half_open(low, high), 2, max(high - low, 0)),
+    (at_least(low), 1, size - low),
+    (Window { high: :excluded(high) }, 1, high),
+    (Window<Int> {}, 0, size),
+  )
+
+  var reads = 0
+  expect indexed.window_count(size, i => counted(i, edit reads), :sorted, window, ascending)
+    == count
+  expect reads <= ends * bits(size)
+
+  // A ring also has its seam to find.
+  reads = 0
+  ring = indexed.window_count(
+    size,
+    i => counted((i + size / 3) % size, edit reads),
+    :rotated,
+    window,
+    ascending,
+  )
+  expect ring == count and reads <= (ends + 1) * bits(size) + 2
+}
+
+test "a window on a hill with no equal neighbors costs a top and four bisections" (
+  size: Size40,
+  pick: Size40,
+  depths: (Size40, Size40),
+) {
+  var reads = 0
+  window = half_open(-(depths.0 % size), -(depths.1 % size))
+  _ = indexed.window_count(
+    size,
+    i => counted(hill(pick % size, i), edit reads),
+    :peaked,
+    window,
+    ascending,
+  )
+  expect reads <= 6 * bits(size)
+}
+
+test "a window of a list of unknown length costs by how far off its ends are" (
+  low: Size40,
+  width: Size40,
+) {
+  var reads = 0
+  high = low + width
+  expect open_ended.window_count(i => some(counted(i, edit reads)), half_open(low, high), ascending)
+    == width
+  expect reads <= 2 * bits(high) + bits(low) + 2
+}
+
+test "a batch of windows shares its reads" {
+  var reads = 0
+  spacing = each(1, 3, 1000, 1 << 30)
+  width = each(1, 500) * spacing
+  windows = List.filled_by(1000, i => half_open(i * spacing, i * spacing + width))
+  counts = indexed.window_count_each(
+    1500 * spacing,
+    i => counted(i, edit reads),
+    :sorted,
+    windows,
+    ascending,
+  )
+  expect counts == List.filled(1000, width)
+  expect reads <= 1500 * (bits(spacing) + 1)
 }

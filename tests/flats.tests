@@ -1,11 +1,14 @@
 // A search of a hill only pays for a flat until it has read an item that's high enough for its
 // targets. These hills are nothing but flats, of any width up to a trillion items.
 
-import shapesearch { ascending, descending }
+import shapesearch { Span, Window, ascending, descending }
 import ../indexed
 import ./cost { bits }
+import ./rules
 import ./scan
 import ./searches { Batch, Question, Search, scanned, searched, searched_each, with_target }
+import ./window_batches { in_batch_order }
+import ./window_rules { all_windows }
 
 type Level = Int where 0 <= it <= 12
 type WidthBits = Int where 0 <= it <= 40
@@ -142,4 +145,71 @@ test "the comparator says which items are high enough, and which make a flat" (
     by_key,
   )
   expect spans.flat_map(span => [span.start, span.end].list()) == hill.scanned(:equal_ranges, level)
+}
+
+fn Hill.scanned_ranges(self, window: Window<Int>) -> List<Span> {
+  scan.window_ranges(@levels, :peaked, window)
+    .map(span => Span { start: @starts[span.start], end: @starts[span.end] })
+}
+
+// The lowest item that's too high for the window, or that's inside it if it has no high end. A
+// window that leaves no room for an item needs none.
+fn high_enough_for(window: Window<Int>) -> Int {
+  (low, high) = scan.end_values(window)
+  if low > high or (low == high and not scan.is_inside(low, window)) { return Int.min_value() }
+  match (window.low, window.high) {
+    (_, :included(_)) => high + 1
+    (_, :excluded(_)) => high
+    (:excluded(_), :missing) => low + 1
+    else => low
+  }
+}
+
+// A window may take as many bisections as a target's equal ranges do.
+fn meter_for_windows(hill: Hill, windows: [Window<Int>], hint: Int?) -> Meter? {
+  height = windows.map(high_enough_for).max() else Int.min_value()
+  few = few_reads(hill.size(), :equal_ranges, windows.size, hint)
+  Meter { height, few, limit: (try reads_to_reach(hill, height)) + few }
+}
+
+test "once a window's search has read a high enough item, no flat costs it much" (
+  terraces: Terraces,
+  turn: u8,
+  near: (u8, i8)?,
+) {
+  hill = Hill(terraces, turn)
+  hint = hint_in(hill, near)
+  for window in all_windows(hill.levels) {
+    var meter = meter_for_windows(hill, [window], hint) else continue
+    expect indexed.window_ranges(
+      hill.size(),
+      i => meter.read(hill, i),
+      :peaked,
+      window,
+      ascending,
+      hint,
+    ) == hill.scanned_ranges(window)
+  }
+}
+
+type Windows = List<Window<rules.Level>> where it.size <= 4
+
+test "a batch only pays for a flat if one of its windows would" (
+  terraces: Terraces,
+  turn: u8,
+  near: (u8, i8)?,
+  drawn: Windows,
+) {
+  hill = Hill(terraces, turn)
+  hint = hint_in(hill, near)
+  windows = in_batch_order(drawn)
+  var meter = meter_for_windows(hill, windows, hint) else return
+  expect indexed.window_ranges_each(
+    hill.size(),
+    i => meter.read(hill, i),
+    :peaked,
+    windows,
+    ascending,
+    hint,
+  ) == windows.map(window => hill.scanned_ranges(window))
 }

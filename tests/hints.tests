@@ -2,12 +2,14 @@
 // A List's reads can't be watched, but rules.tests has it meet the same contradictions as these
 // searches do, which depend on the hint.
 
-import shapesearch { Shape }
+import shapesearch { Shape, ascending }
+import ../indexed
 import ../open_ended
 import ./cost { bits }
 import ./searches {
   Batch, Question, Search, searched, searched_each, searched_open, searched_open_each, with_target,
 }
+import ./windows { closed }
 
 const size = 1 << 50
 
@@ -138,4 +140,56 @@ test "the last item is found at once from a hint that's far past it" {
   target = item_at(:sorted, size - 1)
   question = Question { search: :lower_bound, shape: :sorted, target, hint: Int.max_value() }
   expect probes_of(question, is_batch: false).size <= gallop_reads(0)
+}
+
+test "a window's search gallops from its hint to each end of the first range" (
+  offset: Offset,
+  error: i32,
+) {
+  shape = each(Shape.all)
+  start = position_on(:front, offset)
+  window = closed(item_at(shape, start), item_at(shape, start + 100))
+  hint = start + error
+  few = gallop_reads(error) + 2 * bits(Int(error).abs() + 101) + 2
+
+  var single = List<Int>(), batch = List<Int>()
+  spans =
+    indexed.window_ranges(size, i => noted(shape, i, edit single), shape, window, ascending, hint)
+  _ = indexed.window_ranges_each(
+    size,
+    i => noted(shape, i, edit batch),
+    shape,
+    [window],
+    ascending,
+    hint,
+  )
+  expect spans[0].start == start and batch == single
+  expect single[probes_to_turn(shape).size..].count(i => shape is not :peaked or i < turn) <= few
+}
+
+test "a window of a list of unknown length is galloped to from its hint" (
+  offset: Offset,
+  error: i32,
+) {
+  start = position_on(:back, offset)
+  window = closed(item_at(:sorted, start), item_at(:sorted, start + 100))
+  hint = start + error
+
+  var probes = [List<Int>(); 4]
+  _ = open_ended.window_ranges(i => noted(:sorted, i, edit probes[0]), window, ascending, hint)
+  _ = open_ended.window_count(i => noted(:sorted, i, edit probes[1]), window, ascending, hint)
+  _ = open_ended.window_ranges_each(
+    i => noted(:sorted, i, edit probes[2]),
+    [window],
+    ascending,
+    hint,
+  )
+  _ = open_ended.window_count_each(
+    i => noted(:sorted, i, edit probes[3]),
+    [window],
+    ascending,
+    hint,
+  )
+  expect probes.all(other => other == probes[0])
+  expect probes[0].size <= gallop_reads(error) + 2 * bits(Int(error).abs() + 101) + 2
 }

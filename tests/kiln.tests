@@ -1,9 +1,10 @@
 // A kiln's log warms up, holds its heat and cools. Most searches of it needn't read the hold.
 
-import shapesearch { Span, ascending, descending }
+import shapesearch { Span, Window, ascending, descending }
 import ../indexed
 import ./scan
 import ./searches { Question, Search, searched }
+import ./windows { at_least, closed, half_open, shown }
 
 const size = 1_000_000
 const few = 200
@@ -81,4 +82,72 @@ test "a spike in the hold is found by the searches that it matters to" {
 test "the nearest item may lie beyond a higher one" {
   expect shapesearch.nearest([0, 10, 90, 90, 90, 42, 0], :peaked, 40, ascending, scan.apart) == 5
   expect shapesearch.nearest([0, 100, 50, 0], :peaked, 40, ascending, scan.apart) == 2
+}
+
+fn ranges_in_few_reads(at: fn(Int) -> Int, window: Window<Int>, hint: Int? = none) -> Text {
+  var reads = 0
+  shown(
+    indexed.window_ranges(
+      size,
+      i => one_of_few(at(i), edit reads),
+      :peaked,
+      window,
+      ascending,
+      hint,
+    )
+  )
+}
+
+test "a window that holds the whole hold takes few reads" {
+  expect ranges_in_few_reads(heat, at_least(500)) == "500..999500"
+  expect ranges_in_few_reads(spiked_heat, at_least(500)) == "500..999500"
+
+  var reads = 0
+  expect indexed.window_count(
+    size,
+    i => one_of_few(heat(i), edit reads),
+    :peaked,
+    at_least(500),
+    ascending,
+  ) == 999_000
+}
+
+test "a window below the hold takes few reads" {
+  hint: Int? = each(none, 500, 999_999)
+  expect ranges_in_few_reads(heat, half_open(500, 600), hint) == "500..600, 999400..999500"
+  expect ranges_in_few_reads(heat, half_open(500, 100_000), hint) == "500..100000, 900000..999500"
+}
+
+test "a spike in the hold is left out of a window that it's too high for" {
+  expect shown(indexed.window_ranges(size, spiked_heat, :peaked, closed(500, 100_000), ascending))
+    == "500..700001, 700002..999500"
+}
+
+test "a batch finds the spike for an earlier window, though its last doesn't need it" {
+  expect indexed.window_count_each(
+    size,
+    spiked_heat,
+    :peaked,
+    [closed(0, 100_000), at_least(500)],
+    ascending,
+  ) == [999_999, 999_000]
+  expect indexed.window_count_each(
+    size,
+    spiked_heat,
+    :peaked,
+    [closed(0, 100_000), half_open(0, 100_000)],
+    ascending,
+  ) == [999_999, 200_000]
+}
+
+test "a batch doesn't read the hold for a window that leaves no room for an item" {
+  var reads = 0
+  windows = [half_open(500, 600), closed(300_000, 200_000)]
+  expect indexed.window_count_each(
+    size,
+    i => one_of_few(heat(i), edit reads),
+    :peaked,
+    windows,
+    ascending,
+  ) == [200, 0]
 }
