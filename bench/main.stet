@@ -1,7 +1,7 @@
 // Times the searches, beside the prelude's unchecked bisection.
 
 import random
-import shapesearch { ascending }
+import shapesearch { Window, ascending }
 
 const query_count = 1_000_000
 
@@ -15,6 +15,10 @@ fn time<E>(name: Str, queries: Int, work: fn() -> Int fails E) fails E {
 
 // An i128 holds the distance between any two Ints. The proofs need one that can't overflow.
 fn apart(a: Int, b: Int) -> i128 { max(i128(a) - b, i128(b) - a) }
+
+fn window_from(low: Int, width: Int) -> Window<Int> {
+  Window { low: :included(low), high: :excluded(low + width) }
+}
 
 fn time_size(size: Size) {
   Console.print("{size.with_commas()} items")
@@ -46,6 +50,15 @@ fn time_size(size: Size) {
 
   time("lower_bound_each", query_count, () => {
     shapesearch.lower_bound_each(items, :sorted, in_order, ascending).sum()
+  })
+
+  time("window_count", query_count, () => {
+    targets.sum(t => shapesearch.window_count(items, :sorted, window_from(t, size), ascending))
+  })
+
+  rolling = in_order.map(t => window_from(t, size))
+  time("window_count_each", query_count, () => {
+    shapesearch.window_count_each(items, :sorted, rolling, ascending).sum()
   })
 
   ring = items[size / 3..] + items[..size / 3]

@@ -2,12 +2,13 @@
 // comparator is pure, so its calls can't be counted. Instead these batches are so long that such
 // work would take minutes, and overrun a test's time limit.
 
-import shapesearch { Shape, ascending }
+import shapesearch { Shape, Span, Window, ascending }
 import ../indexed
 import ../open_ended
 import ./searches {
   Batch, Question, searched, searched_each, searched_each_in_list, searched_in_list, with_target,
 }
+import ./windows { half_open }
 
 const size = 1 << 25
 const target_count = 20_000
@@ -104,5 +105,76 @@ test "searches below a List's long flat are quick" {
     question = Question { search, shape: :peaked, target, hint: none }
     batch = Batch { search, shape: :peaked, targets: [target], hint: none }
     expect searched_each_in_list(items, batch)[0] == searched_in_list(items, question)
+  }
+}
+
+fn rolling_windows() -> List<Window<Int>> {
+  List.filled_by(200_000, j => half_open(j, j + 500_000))
+}
+
+fn read_once(position: Int, edit is_read: List<Bool>) -> Int {
+  expect not is_read[position]
+  is_read[position] = true
+  position
+}
+
+// test/rolling.sh times these two batches in a built program.
+test "200,000 rolling windows get their ranges, and nothing is read twice" {
+  var is_read = List.filled(1_000_000, false)
+  found = indexed.window_ranges_each(
+    1_000_000,
+    i => read_once(i, edit is_read),
+    :sorted,
+    rolling_windows(),
+    ascending,
+  )
+  expect found == List.filled_by(200_000, j => [Span { start: j, end: j + 500_000 }].list())
+}
+
+test "200,000 rolling windows get their counts, and nothing is read twice" {
+  var is_read = List.filled(1_000_000, false)
+  counts = indexed.window_count_each(
+    1_000_000,
+    i => read_once(i, edit is_read),
+    :sorted,
+    rolling_windows(),
+    ascending,
+  )
+  expect counts == List.filled(200_000, 500_000)
+}
+
+// How a batch's windows lie. A fickle end changes between included and excluded each time.
+type Overlap = rolling | growing | shrinking | fickle | every_other_empty
+
+fn overlapping(overlap: Overlap) -> List<Window<Int>> {
+  List.filled_by(target_count, i => {
+    value = i * (size / target_count)
+    match overlap {
+      :rolling => half_open(value - size / 4, value + size / 4)
+      :growing => Window { high: :included(value) }
+      :shrinking => Window { low: :included(value) }
+      :fickle if i % 2 == 0 => half_open(value / 1000, size / 2)
+      :fickle => Window { low: :excluded(value / 1000), high: :included(size / 2) }
+      :every_other_empty => half_open(value, value + i % 2 * (size / target_count))
+    }
+  })
+}
+
+test "a long batch of windows is quick however they overlap" {
+  shape = each(Shape.all)
+  hint: Int? = each(none, size / 5)
+  windows = overlapping(each(Overlap.all))
+  found = indexed.window_ranges_each(size, i => item_at(shape, i), shape, windows, ascending, hint)
+  for n in 0..target_count by 97 {
+    expect found[n]
+      == indexed.window_ranges(size, i => item_at(shape, i), shape, windows[n], ascending)
+  }
+}
+
+test "a long batch of windows of unknown length is quick however they overlap" {
+  windows = overlapping(each(Overlap.all))
+  found = open_ended.window_ranges_each(i => some(i), windows, ascending)
+  for n in 0..target_count by 97 {
+    expect found[n] == open_ended.window_ranges(i => some(i), windows[n], ascending)
   }
 }
