@@ -1,12 +1,14 @@
 // The ways that a search can fail, other than by a contradiction.
 
-import shapesearch { Contradiction, Shape, UnsortedTargets }
+import shapesearch { Contradiction, Shape, UnsortedTargets, ascending }
+import ../indexed
 import ../open_ended
 import ./scan
 import ./searches {
   Batch, Question, Search, searched, searched_each, searched_each_in_list, searched_open,
   searched_open_each, with_target,
 }
+import ./windows { at_least, closed }
 
 data Unreadable { position: Int }
 
@@ -76,6 +78,28 @@ test "a read that fails isn't taken for the end of a list" {
       _ = searched_open_each(i => list.get(i), search, [3, 8], hint)
     })
   }
+}
+
+test "a read that fails ends a window's search too" {
+  shape = each(Shape.all)
+  items = scan.shaped(samples[each(0..2)], shape, 7)
+  windows = [closed(3, 6), at_least(8)]
+  check_each_read(items, (edit list) => {
+    _ = indexed.window_ranges(items.size, i => list.at(i), shape, windows[0], ascending)
+  })
+
+  check_each_read(items, (edit list) => {
+    _ = indexed.window_count_each(items.size, i => list.at(i), shape, windows, ascending)
+  })
+
+  if shape is not :sorted { return }
+  check_each_read(items, (edit list) => {
+    _ = open_ended.window_count(i => list.get(i), windows[1], ascending)
+  })
+
+  check_each_read(items, (edit list) => {
+    _ = open_ended.window_ranges_each(i => list.get(i), windows, ascending)
+  })
 }
 
 test "every batch names the first target that's out of order" {

@@ -4,6 +4,7 @@
 import shapesearch { Shape, ascending, descending }
 import ../open_ended
 import ./scan
+import ./window_rules { all_windows, converted }
 
 // The kinds of float, in the order that `sort` gives.
 const floats: List<F64> = [-F64.infinity(), -1.5, 0.0, 2.0, F64.infinity(), F64.nan()]
@@ -46,6 +47,24 @@ test "floats are searched as their ranks are" (drawn: Ranks, shape: Shape, turn:
 
   if shape is not :rotated {
     expect shapesearch.peak(items, ascending, hint) == scan.peak(ranks)
+  }
+}
+
+// So a NaN is inside a window with no high end, and not inside one that ends at infinity.
+test "a window of floats holds what one of their ranks does" (
+  drawn: Ranks,
+  shape: Shape,
+  turn: u8,
+) {
+  ranks = scan.shaped(drawn.map(Int), shape, turn)
+  items = ranks.map(rank => floats[rank])
+  for window in all_windows([0, 1, 2, 3, 4, 5]) {
+    expect shapesearch.window_ranges(
+      items,
+      shape,
+      converted(window, rank => floats[rank]),
+      ascending,
+    ) == scan.window_ranges(ranks, shape, window)
   }
 }
 

@@ -1,6 +1,6 @@
 // Holds windows to the rules in NOTES.md, on data of the right shape and of the wrong one.
 
-import shapesearch { Contradiction, End, Shape, Span, Window, ascending }
+import shapesearch { Contradiction, End, Shape, Span, Window, ascending, descending }
 import ../indexed
 import ../open_ended
 import ./rules {
@@ -157,6 +157,44 @@ test "an item that a window's search read past a none is always reported" {
       }
 
       check_silence(items, :sorted, asked)
+    }
+  }
+}
+
+pub fn converted<T>(window: Window<Int>, convert: fn(Int) -> T) -> Window<T> {
+  Window { low: converted_end(window.low, convert), high: converted_end(window.high, convert) }
+}
+
+fn converted_end<T>(end: End<Int>, convert: fn(Int) -> T) -> End<T> {
+  match end {
+    :included(value) => :included(convert(value))
+    :excluded(value) => :excluded(convert(value))
+    :missing => :missing
+  }
+}
+
+// No two rows are identical, and their keys run the other way. Each owns some memory.
+data Row { key: Int, name: Text }
+
+fn by_key(a: Row, b: Row) -> Bool { descending(a.key, b.key) }
+
+test "the comparator says which rows are inside a window" (
+  stretches: Stretches,
+  shape: Shape,
+  turn: u8,
+  ends: (Level, Level),
+  hint: u8?,
+) {
+  items = shaped(stretches, shape, turn)
+  rows = List.filled_by(items.size, i => Row { key: -items[i], name: "row {i}" })
+  for window in all_windows([ends.0, ends.1]) {
+    of_rows = converted(window, level => Row { key: -level, name: "end" })
+    spans = scan.window_ranges(items, shape, window)
+    expect shapesearch.window_ranges(rows, shape, of_rows, by_key, hint) == spans
+    expect shapesearch.window_ranges_each(rows, shape, [of_rows, of_rows], by_key, hint)
+      == [spans, spans]
+    if shape is :sorted {
+      expect open_ended.window_ranges(i => rows.get(i), of_rows, by_key) == spans
     }
   }
 }
