@@ -14,10 +14,11 @@ import ./engine/order { is_nearer }
 import ./engine/peak { find_summit, sides_of_summit_are_sorted }
 import ./engine/seam { find_seam, sides_of_seam_are_sorted }
 import ./engine/shapes
-import ./engine/windows { an_end_falls, holds_nothing, needs_higher }
+import ./engine/windows { an_end_falls, are_unsorted_windows, holds_nothing, needs_higher }
 import ./engine/answers {
   are_equal_ranges, is_bound, is_first_equal, is_first_fall, is_lower_bound, is_nearest,
-  is_nearness, is_upper_bound, neighbors_split,
+  is_nearness, is_upper_bound, are_window_ranges, is_window_count, is_window_found,
+  nothing_is_found, neighbors_split,
 }
 import ./engine/terms {
   a_target_cuts, falls, has_shape, is_at, is_cut, is_just, is_less, is_order, is_sorted, item_at,
@@ -161,6 +162,13 @@ pub fn window_ranges<T: Copy, E>(
 ) -> List<Span> fails Contradiction | E {
   claim before read_item(_, position) { 0 <= position < size }
   claim terminates
+  claim if is_order(before) and fails Contradiction(problem) {
+    is_just(problem, size, at, shape, before)
+  }
+
+  claim if is_order(before) and has_shape(size, at, shape, before) and succeeds {
+    are_window_ranges(result, size, at, shape, window, before)
+  }
 
   find_window(size, at, shape, window, before, hint).ranges(shape)
 }
@@ -176,6 +184,13 @@ pub fn window_count<T: Copy, E>(
 ) -> Int fails Contradiction | E {
   claim before read_item(_, position) { 0 <= position < size }
   claim terminates
+  claim if is_order(before) and fails Contradiction(problem) {
+    is_just(problem, size, at, shape, before)
+  }
+
+  claim if is_order(before) and has_shape(size, at, shape, before) and succeeds {
+    is_window_count(result, size, at, shape, window, before)
+  }
 
   find_window(size, at, shape, window, before, hint).count()
 }
@@ -396,6 +411,16 @@ pub fn window_ranges_each<T: Copy, E>(
 ) -> List<List<Span>> fails Contradiction | UnsortedTargets | E {
   claim before read_item(_, position) { 0 <= position < size }
   claim terminates
+  claim (fails UnsortedTargets) == are_unsorted_windows(windows, before)
+  claim if is_order(before) and fails Contradiction(problem) {
+    is_just(problem, size, at, shape, before)
+  }
+
+  claim if is_order(before) and has_shape(size, at, shape, before) and succeeds {
+    result.size == windows.size and every i, window in windows {
+      are_window_ranges(result[i], size, at, shape, window, before)
+    }
+  }
 
   find_windows(size, at, shape, windows, before, hint).map(found => found.ranges(shape))
 }
@@ -410,6 +435,15 @@ pub fn window_count_each<T: Copy, E>(
 ) -> List<Int> fails Contradiction | UnsortedTargets | E {
   claim before read_item(_, position) { 0 <= position < size }
   claim terminates
+  claim (fails UnsortedTargets) == are_unsorted_windows(windows, before)
+  claim if is_order(before) and fails Contradiction(problem) {
+    is_just(problem, size, at, shape, before)
+  }
+
+  claim if is_order(before) and has_shape(size, at, shape, before) and succeeds {
+    result.size == windows.size
+      and every i, window in windows { is_window_count(result[i], size, at, shape, window, before) }
+  }
 
   find_windows(size, at, shape, windows, before, hint).map(found => found.count())
 }
@@ -475,6 +509,16 @@ fn find_window<T: Copy, E>(
   before: pure fn(T, T) -> Bool,
   hint: Int?,
 ) -> Found fails Contradiction | E {
+  claim if is_order(before) and succeeds { result.fits(size) }
+  claim if is_order(before) and fails Contradiction(problem) {
+    is_just(problem, size, at, shape, before)
+  }
+
+  claim if is_order(before) and has_shape(size, at, shape, before) and succeeds {
+    is_window_found(result, size, at, shape, window, before)
+  }
+
+  proof nothing_is_found(size, at, shape, window, before)
   if holds_nothing(window, before) { return Found {} }
 
   var layout = survey(size, at, shape, before, item => needs_higher(window, item, before), hint)
@@ -489,10 +533,32 @@ fn find_windows<T: Copy, E>(
   before: pure fn(T, T) -> Bool,
   hint: Int?,
 ) -> List<Found> fails Contradiction | UnsortedTargets | E {
+  claim (fails UnsortedTargets) == are_unsorted_windows(windows, before)
+  claim if is_order(before) and succeeds {
+    every found in result { found.fits(size) }
+  }
+
+  claim if is_order(before) and fails Contradiction(problem) {
+    is_just(problem, size, at, shape, before)
+  }
+
+  claim if is_order(before) and has_shape(size, at, shape, before) and succeeds {
+    result.size == windows.size
+      and every i, window in windows { is_window_found(result[i], size, at, shape, window, before) }
+  }
+
   for position in 1..windows.size {
     if an_end_falls(windows[position - 1], windows[position], before) {
       fail UnsortedTargets { position }
     }
+  }
+
+  prove every window in windows {
+    if is_order(before) and holds_nothing(window, before) {
+      is_window_found(Found {}, size, at, shape, window, before)
+    }
+  } by {
+    nothing_is_found(size, at, shape, window, before)
   }
 
   // Even finding the turn could cost a flat, which none of these would pay for alone.
@@ -503,7 +569,16 @@ fn find_windows<T: Copy, E>(
     windows.any(window => needs_higher(window, item, before) and not holds_nothing(window, before))
   }, hint)
 
+  prove if is_order(before) {
+    every window in windows {
+      holds_nothing(window, before) or layout.reaches_window(window, at, before)
+    }
+  }
+
   windows.map(window => {
+    invariant layout.size() == size and layout.shape == shape
+    invariant if is_order(before) { layout.is_sound(at, before) }
+
     if holds_nothing(window, before) { Found {} } else { layout.find_window(at, before, window) }
   })
 }

@@ -2,8 +2,9 @@
 
 part proofs/scans
 
+import ./engine/found { Found, Stretch, total_length }
 import ./engine/terms { Suspects }
-import ./shapesearch { Contradiction, Shape, Span, UnsortedTargets, ascending }
+import ./shapesearch { Contradiction, End, Shape, Span, UnsortedTargets, Window, ascending }
 import ./open_ended
 
 spec fn is_in_order(items: [Int]) -> Bool {
@@ -286,6 +287,141 @@ pub fn nearest_each(
   shapesearch.nearest_each(items, shape, targets, ascending, distance, hint)
 }
 
+// Windows.
+
+spec fn is_inside(item: Int, window: Window<Int>) -> Bool {
+  (if window.low is :included(low) { item >= low })
+    and (if window.low is :excluded(low) { item > low })
+    and (if window.high is :included(high) { item <= high })
+    and if window.high is :excluded(high) { item < high }
+}
+
+// The spans hold just the items inside the window, and none is empty. In a rotated list none
+// crosses the seam, and if there are two then the seam is between them, with the later one first.
+// Otherwise they're in order, and don't touch.
+spec fn are_window_ranges(spans: [Span], items: [Int], shape: Shape, window: Window<Int>) -> Bool {
+  spans.size <= 2
+    and (every span in spans {
+      0 <= span.start < span.end <= items.size
+        and if shape is :rotated {
+          every i in span.start + 1..span.end { items[i - 1] <= items[i] }
+        }
+    })
+    and (if spans is [first, second] {
+      if shape is :rotated {
+        any seam in second.end..=first.start { items[seam] < items[seam - 1] }
+      } else {
+        first.end < second.start
+      }
+    })
+    and every i, item in items {
+      is_inside(item, window) == spans.any(span => span.start <= i < span.end)
+    }
+}
+
+// Someone who reads such spans in turn never meets an item that's less than an earlier one.
+pub proof fn ranges_read_in_order(spans: [Span], items: [Int], shape: Shape, window: Window<Int>) {
+  require has_shape(items, shape),
+    shape is not :peaked,
+    are_window_ranges(spans, items, shape, window)
+  claim every span in spans { is_in_order(items[span.start..span.end]) }
+  claim if spans is [first, second] {
+    every i in first.start..first.end {
+      every j in second.start..second.end { items[i] <= items[j] }
+    }
+  }
+
+  if shape is :rotated and spans is [first, second] {
+    prove every seam in second.end..=first.start {
+      if items[seam] < items[seam - 1] { wraps_at(seam, items) }
+    } by {
+      a_ring_wraps_at_its_fall(items, seam)
+    }
+  }
+}
+
+pub fn window_ranges(items: [Int], shape: Shape, window: Window<Int>, hint: Int?) -> List<Span> {
+  claim if has_shape(items, shape) { succeeds and are_window_ranges(result, items, shape, window) }
+  claim if fails Contradiction(problem) { contradicts(problem.positions, items, shape) }
+
+  proof flaws_break_the_shape(items, shape)
+  shapesearch.window_ranges(items, shape, window, ascending, hint)
+}
+
+pub fn window_count(items: [Int], shape: Shape, window: Window<Int>, hint: Int?) -> Int {
+  claim if has_shape(items, shape) {
+    succeeds and result == items.count(item => is_inside(item, window))
+  }
+
+  claim if fails Contradiction(problem) { contradicts(problem.positions, items, shape) }
+
+  proof flaws_break_the_shape(items, shape)
+  proof a_length_is_a_count(items, window)
+  shapesearch.window_count(items, shape, window, ascending, hint)
+}
+
+spec fn value_of(end: End<Int>) -> Int? {
+  if end is :included(value) | :excluded(value) { value } else { none }
+}
+
+// Neither end's value falls. A missing low end is lowest, and a missing high end is highest.
+spec fn may_follow(earlier: Window<Int>, later: Window<Int>) -> Bool {
+  (if value_of(earlier.low) is some(was) { value_of(later.low) is some(now) and was <= now })
+    and if value_of(later.high) is some(now) { value_of(earlier.high) is some(was) and was <= now }
+}
+
+spec fn are_in_batch_order(windows: [Window<Int>]) -> Bool {
+  every i in 1..windows.size { may_follow(windows[i - 1], windows[i]) }
+}
+
+pub fn window_ranges_each(
+  items: [Int],
+  shape: Shape,
+  windows: [Window<Int>],
+  hint: Int?,
+) -> List<List<Span>> {
+  claim (fails UnsortedTargets) == not are_in_batch_order(windows)
+  claim if has_shape(items, shape) and are_in_batch_order(windows) {
+    succeeds
+      and result.size == windows.size
+      and every i, window in windows { are_window_ranges(result[i], items, shape, window) }
+  }
+
+  claim if fails Contradiction(problem) { contradicts(problem.positions, items, shape) }
+
+  proof flaws_break_the_shape(items, shape)
+  shapesearch.window_ranges_each(items, shape, windows, ascending, hint)
+}
+
+pub fn window_count_each(
+  items: [Int],
+  shape: Shape,
+  windows: [Window<Int>],
+  hint: Int?,
+) -> List<Int> {
+  claim (fails UnsortedTargets) == not are_in_batch_order(windows)
+  claim if has_shape(items, shape) and are_in_batch_order(windows) {
+    succeeds
+      and result.size == windows.size
+      and every i, window in windows { result[i] == items.count(item => is_inside(item, window)) }
+  }
+
+  claim if fails Contradiction(problem) { contradicts(problem.positions, items, shape) }
+
+  proof flaws_break_the_shape(items, shape)
+  prove every window in windows {
+    every found: Found {
+      if finds_the_window(found, items, window) {
+        found.length() == items.count(item => is_inside(item, window))
+      }
+    }
+  } by {
+    a_length_is_a_count(items, window)
+  }
+
+  shapesearch.window_count_each(items, shape, windows, ascending, hint)
+}
+
 // In a sorted list, those scans come down to the plainest ones.
 
 pub fn sorted_lower_bound(items: [Int], target: Int, hint: Int?) -> Int {
@@ -399,4 +535,37 @@ pub fn open_nearest_each(
   claim (fails UnsortedTargets) == not targets.is_sorted()
 
   open_ended.nearest_each(i => item_or_none(items, i), targets, ascending, distance, hint)
+}
+
+pub fn open_window_ranges(items: [Int], window: Window<Int>, hint: Int) -> List<Span> {
+  claim if is_in_order(items) {
+    succeeds and are_window_ranges(result, items, :sorted, window)
+  }
+
+  open_ended.window_ranges(i => item_or_none(items, i), window, ascending, hint)
+}
+
+pub fn open_window_count(items: [Int], window: Window<Int>, hint: Int) -> Int {
+  claim if is_in_order(items) {
+    succeeds and result == items.count(item => is_inside(item, window))
+  }
+
+  proof a_length_is_a_count(items, window)
+  open_ended.window_count(i => item_or_none(items, i), window, ascending, hint)
+}
+
+pub fn open_window_ranges_each(
+  items: [Int],
+  windows: [Window<Int>],
+  hint: Int,
+) -> List<List<Span>> {
+  claim (fails UnsortedTargets) == not are_in_batch_order(windows)
+
+  open_ended.window_ranges_each(i => item_or_none(items, i), windows, ascending, hint)
+}
+
+pub fn open_window_count_each(items: [Int], windows: [Window<Int>], hint: Int) -> List<Int> {
+  claim (fails UnsortedTargets) == not are_in_batch_order(windows)
+
+  open_ended.window_count_each(i => item_or_none(items, i), windows, ascending, hint)
 }

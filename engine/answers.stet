@@ -1,8 +1,10 @@
 // What the engine's claims mean by a right answer. proved.stet shows that these are a scan's.
 
+import ./found { Found, Stretch, covers }
 import ./shapes { Shape, Span }
+import ./windows { End, Window, holds_nothing, is_too_high, is_too_low }
 import ./terms {
-  early_is_less, falls, is_at, is_cut, is_less, is_order, is_sorted, item_at, passes,
+  a_target_cuts, early_is_less, falls, is_at, is_cut, is_less, is_order, is_sorted, item_at, passes,
 }
 
 // Whether the items from `start` up to `end` are early just if they come before this position.
@@ -108,6 +110,115 @@ pub spec fn are_equal_ranges<T, E>(
     }
 }
 
+pub spec fn lies_below<T>(item: T?, low: End<T>, before: pure fn(T, T) -> Bool) -> Bool {
+  match low {
+    :included(value) => is_less(before, item, some(value))
+    :excluded(value) => not is_less(before, some(value), item)
+    :missing => false
+  }
+}
+
+pub spec fn lies_above<T>(item: T?, high: End<T>, before: pure fn(T, T) -> Bool) -> Bool {
+  match high {
+    :included(value) => is_less(before, some(value), item)
+    :excluded(value) => not is_less(before, item, some(value))
+    :missing => false
+  }
+}
+
+pub spec fn is_inside<T>(
+  item: T?,
+  low: End<T>,
+  high: End<T>,
+  before: pure fn(T, T) -> Bool,
+) -> Bool {
+  not lies_below(item, low, before) and not lies_above(item, high, before)
+}
+
+// Whether the stretch, if any, has just those items from `start` up to `end` that are inside.
+pub spec fn is_stretch_inside<T, E>(
+  found: Stretch?,
+  start: Int,
+  end: Int,
+  at: fn(Int) -> T fails E,
+  low: End<T>,
+  high: End<T>,
+  before: pure fn(T, T) -> Bool,
+) -> Bool {
+  every i in start..end {
+    is_inside(item_at(at, i), low, high, before) == covers(found, i)
+  }
+}
+
+// Whether just the items inside the window were found. Only a hill's stretches may be out of order,
+// and only a hill's may lack a fall between them.
+pub spec fn is_window_found<T, E>(
+  found: Found,
+  size: Int,
+  at: fn(Int) -> T fails E,
+  shape: Shape,
+  window: Window<T>,
+  before: pure fn(T, T) -> Bool,
+) -> Bool {
+  opaque
+  found.fits(size)
+    and (every i in 0..size {
+      is_inside(item_at(at, i), window.low, window.high, before) == found.has(i)
+    })
+    and if shape is not :peaked {
+      (if found.front is some(front) { is_sorted(at, before, front.start, front.end) })
+        and (if found.back is some(back) {
+          shape is :rotated and is_sorted(at, before, back.start, back.end)
+        })
+        and if found.front is some(front) and found.back is some(back) {
+          any seam in front.end..=back.start { falls(at, before, seam - 1, seam) }
+        }
+    }
+}
+
+pub spec fn is_window_count<T, E>(
+  count: Int,
+  size: Int,
+  at: fn(Int) -> T fails E,
+  shape: Shape,
+  window: Window<T>,
+  before: pure fn(T, T) -> Bool,
+) -> Bool {
+  opaque
+  any found: Found {
+    is_window_found(found, size, at, shape, window, before) and count == found.length()
+  }
+}
+
+// Whether the spans have just the items that are inside the window. A rotated list's spans are each
+// in order, and lie on opposite sides of a fall, with the later one first.
+pub spec fn are_window_ranges<T, E>(
+  spans: [Span],
+  size: Int,
+  at: fn(Int) -> T fails E,
+  shape: Shape,
+  window: Window<T>,
+  before: pure fn(T, T) -> Bool,
+) -> Bool {
+  opaque
+  spans.size <= 2
+    and (every span in spans {
+      0 <= span.start < span.end <= size
+        and if shape is not :peaked { is_sorted(at, before, span.start, span.end) }
+    })
+    and (if spans is [first, second] {
+      if shape is :rotated {
+        any seam in second.end..=first.start { falls(at, before, seam - 1, seam) }
+      } else {
+        first.end < second.start
+      }
+    })
+    and every i in 0..size {
+      is_inside(item_at(at, i), window.low, window.high, before)
+        == spans.any(span => span.start <= i < span.end)
+    }
+}
+
 // Whether `is_nearer` ranks the items, and never prefers one to another that's between it and the
 // target.
 pub spec fn is_nearness<T>(
@@ -196,5 +307,35 @@ pub proof fn neighbors_split<T, E>(
     early_is_less(before, is_early, item_at(at, position - 1), item_at(at, i))
     early_is_less(before, is_early, item_at(at, i), item_at(at, position))
     prove not falls(at, before, i, position - 1) and not falls(at, before, position, i)
+  }
+}
+
+pub proof fn an_end_cuts<T>(before: pure fn(T, T) -> Bool, end: End<T>) {
+  claim every a: T? {
+    passes(item => is_too_low(item, end, before), a)
+      == (a is not none and lies_below(a, end, before))
+  }
+
+  claim every a: T? {
+    passes(item => not is_too_high(item, end, before), a)
+      == (a is not none and not lies_above(a, end, before))
+  }
+
+  claim if is_order(before) {
+    is_cut(before, item => is_too_low(item, end, before))
+      and is_cut(before, item => not is_too_high(item, end, before))
+  }
+}
+
+pub proof fn nothing_is_found<T, E>(
+  size: Int,
+  at: fn(Int) -> T fails E,
+  shape: Shape,
+  window: Window<T>,
+  before: pure fn(T, T) -> Bool,
+) {
+  require size >= 0
+  claim if is_order(before) and holds_nothing(window, before) {
+    is_window_found(Found {}, size, at, shape, window, before)
   }
 }

@@ -12,7 +12,26 @@ fn Stretch.size(self) -> Int { @end - @start }
 // The window's items before the list's turn, and those after it.
 pub data Found { front: Stretch? = none, back: Stretch? = none }
 
+pub spec fn covers(found: Stretch?, position: Int) -> Bool {
+  found is some(stretch) and stretch.start <= position < stretch.end
+}
+
+pub spec fn Found.has(self, position: Int) -> Bool {
+  covers(@front, position) or covers(@back, position)
+}
+
+pub spec fn Found.length(self) -> Int { (@front?.size() else 0) + (@back?.size() else 0) }
+
+// Whether the stretches are in a list of this size, and the front one comes first.
+pub spec fn Found.fits(self, size: Int) -> Bool {
+  (@front?.end else 0) <= (@back?.start else size) and (@back?.end else 0) <= size
+}
+
+pub spec fn total_length(spans: [Span]) -> Int { spans.sum(span => span.end - span.start) }
+
 pub fn Found.ranges(self, shape: Shape) -> List<Span> {
+  claim if @fits(Int.max_value()) { total_length(result) == @length() }
+
   front = @front else return [(@back else return []).span()]
   back = @back else return [front.span()]
   if shape is :rotated {
@@ -27,6 +46,8 @@ pub fn Found.ranges(self, shape: Shape) -> List<Span> {
 // The total length of the ranges. Taking stretches that meet as one shows that it can't overflow,
 // with no need for the engine's claims, which every importer would then have to prove.
 pub fn Found.count(self) -> Int {
+  claim if @fits(Int.max_value()) { result == @length() }
+
   front = @front else return @back?.size() else 0
   back = @back else return front.size()
   if front.end < back.start { front.size() + back.size() } else { back.end - front.start }

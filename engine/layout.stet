@@ -2,16 +2,16 @@
 
 part proofs/layout
 
-import ./found { Found, Stretch }
+import ./found { Found, Stretch, covers }
 import ./gap { Probe, clamp_hint, names, read_item }
 import ./peak { find_summit, is_summit, sides_of_summit_are_sorted }
 import ./run { Run, Turn, clashes }
 import ./seam { find_seam, is_seam, sides_of_seam_are_sorted }
 import ./shapes { Contradiction, Count, Shape, Span, UnsortedTargets }
-import ./windows { Window }
+import ./windows { End, Window }
 import ./answers {
   are_equal_ranges, is_between, is_bound, is_first_equal, is_first_fall, is_nearest, is_nearness,
-  is_ranking, rank, splits,
+  is_ranking, is_inside, is_stretch_inside, is_window_found, lies_above, lies_below, rank, splits,
 }
 import ./terms {
   falls, has_shape, is_at, is_cut, is_just, is_less, is_order, is_sorted, item_at, passes, rises,
@@ -46,6 +46,20 @@ pub spec fn Layout.reaches<T, E>(
   match reach {
     :up_to_target => not is_less(before, @ceiling(at), some(target))
     :past_target => is_less(before, some(target), @ceiling(at))
+  }
+}
+
+// Whether what lies between the runs is all too high for the window, or else all inside it.
+pub spec fn Layout.reaches_window<T, E>(
+  self,
+  window: Window<T>,
+  at: fn(Int) -> T fails E,
+  before: pure fn(T, T) -> Bool,
+) -> Bool {
+  if window.high is :missing {
+    not lies_below(@ceiling(at), window.low, before)
+  } else {
+    lies_above(@ceiling(at), window.high, before)
   }
 }
 
@@ -281,20 +295,54 @@ pub fn Layout.find_window<T: Copy, E>(
   before: pure fn(T, T) -> Bool,
   window: Window<T>,
 ) -> Found fails Contradiction | E {
+  spec was_sound = (old self).is_sound(at, before)
+  spec is_answerable = was_sound
+    and (old self).reaches_window(window, at, before)
+    and has_shape((old self).size(), at, old @shape, before)
+
   claim before read_item(_, position) { 0 <= position < (old self).size() }
   claim @is_like(old self)
+  claim if was_sound and succeeds { @is_sound(at, before) and result.fits(@size()) }
+  claim if was_sound and fails Contradiction(problem) {
+    is_just(problem, @size(), at, @shape, before)
+  }
 
+  claim if is_answerable and succeeds {
+    is_window_found(result, @size(), at, @shape, window, before)
+  }
+
+  proof runs_make_the_shape(self, at, before)
   var front = @front.between(at, before, window.low, window.high)
+  proof if is_answerable {
+    the_ceiling_speaks_for_the_skipped(self, front, window, at, before)
+  }
 
   // If the item at a hill's ceiling is inside, so is all that lies between the runs.
   if front is some(stretch) and stretch.end == @front.end and stretch.end < @back.start {
     front = Stretch { ..stretch, end: @back.start }
   }
 
+  prove if is_answerable {
+    is_stretch_inside(front, 0, @back.start, at, window.low, window.high, before)
+  }
+
   // The way down a hill meets the high end first.
   first = if @shape is :peaked { window.high } else { window.low }
   last = if @shape is :peaked { window.low } else { window.high }
   back = @back.between(at, (a, b) => in_back_order(@shape, before, a, b), first, last)
+  proof if is_answerable {
+    inside_in_back_order(back, @back.start, @size(), at, @shape, window, first, last, before)
+    the_sides_make_the_window(
+      Found { front, back },
+      @back.start,
+      @size(),
+      at,
+      @shape,
+      window,
+      before,
+    )
+  }
+
   Found { front, back }
 }
 

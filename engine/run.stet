@@ -10,8 +10,8 @@ import ./gap { Gap, Probe, names, next_position, read_item }
 import ./shapes { Contradiction, Count, Span }
 import ./windows { End, is_too_high, is_too_low }
 import ./answers {
-  agrees_with_order, is_between, is_equal_range, is_first_equal, is_nearest, is_nearness,
-  neighbors_split, rank, splits,
+  agrees_with_order, an_end_cuts, is_stretch_inside, lies_above, lies_below, is_between,
+  is_equal_range, is_first_equal, is_nearest, is_nearness, neighbors_split, rank, splits,
 }
 import ./terms {
   a_target_cuts, early_is_less, falls, is_at, is_cut, is_less, is_order, is_sorted, item_at, passes,
@@ -395,18 +395,36 @@ internal fn Run.between<T: Copy, E>(
   low: End<T>,
   high: End<T>,
 ) -> Stretch? fails Contradiction | E {
+  spec was_sound = (old self).is_sound(at, before)
+  spec is_in_order = was_sound and is_sorted(at, before, old @start, old @end)
+
   proved require @is_valid()
   claim before read_item(_, position) { old @start <= position < old @end }
   claim @is_valid() and @is_like(old self)
+  claim if was_sound and succeeds {
+    @is_sound(at, before)
+      and if result is some(found) { @start <= found.start and found.end <= @end }
+  }
 
+  claim if was_sound and fails Contradiction(problem) { @is_broken(problem, at, before) }
+  claim if is_in_order and succeeds {
+    is_stretch_inside(result, @start, @end, at, low, high, before)
+  }
+
+  proof an_end_cuts(before, low)
+  proof an_end_cuts(before, high)
   var start = @start, end = @end
   if high is not :missing {
     end = @seek(at, before, item => not is_too_high(item, high, before))
-    if is_too_low((try @behind.last()).item, low, before) { return none }
+    if is_too_low((try @behind.last()).item, low, before) {
+      proof if is_in_order { the_first_lie_below(end, @start, end, at, before, low) }
+      return none
+    }
 
     // A seek would walk back over every probe inside the window, for each window of a batch.
     if low is not :missing {
       start = @look_back(at, before, item => is_too_low(item, low, before)).position
+      proof if is_in_order { the_first_lie_below(start, @start, @end, at, before, low) }
     }
   } else if low is not :missing {
     start = @seek(at, before, item => is_too_low(item, low, before))

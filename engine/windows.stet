@@ -46,6 +46,10 @@ pub fn an_end_falls<T>(
     or is_looser(earlier.high, later.high, (a, b) => before(b, a))
 }
 
+pub spec fn are_unsorted_windows<T>(windows: [Window<T>], before: pure fn(T, T) -> Bool) -> Bool {
+  any i in 1..windows.size { an_end_falls(windows[i - 1], windows[i], before) }
+}
+
 // Whether a's value is further out than b's. A missing end is the furthest out of all.
 fn is_looser<T>(a: End<T>, b: End<T>, is_further_out: pure fn(T, T) -> Bool) -> Bool {
   (:included(inner) | :excluded(inner)) = b else return false

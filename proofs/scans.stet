@@ -153,3 +153,49 @@ proof fn a_fall_contradicts(items: [Int], positions: [Int]) {
     has_no_flaw(positions.map(position => items[position]), :sorted, 0, 1, 0, 1)
   }
 }
+
+// No item from this position on is greater than one before it.
+spec fn wraps_at(seam: Int, items: [Int]) -> Bool {
+  every i in seam..items.size {
+    every j in 0..seam { items[i] <= items[j] }
+  }
+}
+
+proof fn a_ring_wraps_at_its_fall(items: [Int], seam: Int) {
+  require has_shape(items, :rotated), 0 < seam < items.size, items[seam] < items[seam - 1]
+  claim wraps_at(seam, items)
+
+  prove every i in seam..items.size {
+    every j in 0..seam { items[i] <= items[j] }
+  } by {
+    has_no_flaw(items, :rotated, seam - 1, seam, j, i)
+  }
+}
+
+spec fn finds_the_window(found: Found, items: [Int], window: Window<Int>) -> Bool {
+  found.fits(items.size) and every i, item in items { is_inside(item, window) == found.has(i) }
+}
+
+proof fn a_length_is_a_count(items: [Int], window: Window<Int>) {
+  claim every found: Found {
+    if finds_the_window(found, items, window) {
+      found.length() == items.count(item => is_inside(item, window))
+    }
+  } by {
+    count_up_to(items.size, found, items, window)
+  }
+}
+
+// How much of the stretch lies before this position.
+spec fn part_before(position: Int, found: Stretch?) -> Int {
+  if found is some(stretch) { max(min(stretch.end, position) - stretch.start, 0) } else { 0 }
+}
+
+proof fn count_up_to(end: Int, found: Found, items: [Int], window: Window<Int>) {
+  require 0 <= end <= items.size, finds_the_window(found, items, window)
+  claim items[..end].count(item => is_inside(item, window))
+    == part_before(end, found.front) + part_before(end, found.back)
+  decreases end
+
+  if end > 0 { count_up_to(end - 1, found, items, window) }
+}

@@ -272,3 +272,72 @@ proof fn the_nearer_side_wins<T, E>(
     rank(is_nearer, item_at(at, i), a, b)
   }
 }
+
+// The items between the runs are inside the window just if the front's last one is.
+proof fn the_ceiling_speaks_for_the_skipped<T, E>(
+  layout: Layout<T>,
+  found: Stretch?,
+  window: Window<T>,
+  at: fn(Int) -> T fails E,
+  before: pure fn(T, T) -> Bool,
+) {
+  spec (end, turn) = (layout.front.end, layout.back.start)
+
+  require is_order(before), layout.reaches_window(window, at, before), end == turn or end > 0
+  require is_stretch_inside(found, 0, end, at, window.low, window.high, before)
+  require every i in end..turn { not is_less(before, item_at(at, i), item_at(at, end - 1)) }
+
+  claim every i in end..turn {
+    is_inside(item_at(at, i), window.low, window.high, before) == covers(found, end - 1)
+  }
+}
+
+proof fn inside_in_back_order<T, E>(
+  found: Stretch?,
+  start: Int,
+  end: Int,
+  at: fn(Int) -> T fails E,
+  shape: Shape,
+  window: Window<T>,
+  first: End<T>,
+  last: End<T>,
+  before: pure fn(T, T) -> Bool,
+) {
+  require every i in start..end { item_at(at, i) is not none }
+  require identical(first, if shape is :peaked { window.high } else { window.low })
+  require identical(last, if shape is :peaked { window.low } else { window.high })
+  require is_stretch_inside(
+    found,
+    start,
+    end,
+    at,
+    first,
+    last,
+    (a, b) => in_back_order(shape, before, a, b),
+  )
+  claim is_stretch_inside(found, start, end, at, window.low, window.high, before)
+}
+
+proof fn the_sides_make_the_window<T, E>(
+  found: Found,
+  turn: Int,
+  size: Int,
+  at: fn(Int) -> T fails E,
+  shape: Shape,
+  window: Window<T>,
+  before: pure fn(T, T) -> Bool,
+) {
+  require 0 <= turn <= size, (found.front?.end else 0) <= turn
+  require if found.back is some(back) { turn <= back.start and back.end <= size }
+  require is_stretch_inside(found.front, 0, turn, at, window.low, window.high, before)
+  require is_stretch_inside(found.back, turn, size, at, window.low, window.high, before)
+  require if shape is not :peaked {
+    is_sorted(at, before, 0, turn)
+      and (turn == size
+        or (shape is :rotated
+          and is_sorted(at, before, turn, size)
+          and falls(at, before, turn - 1, turn)))
+  }
+
+  claim is_window_found(found, size, at, shape, window, before)
+}

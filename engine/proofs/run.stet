@@ -269,3 +269,20 @@ proof fn the_nearest_is_beside_the_bound<T, E>(
     rank(is_nearer, below, item_at(at, i), item_at(at, first))
   }
 }
+
+// Where the items are sorted, the two beside a window's end speak for all the rest.
+proof fn the_first_lie_below<T, E>(
+  position: Int,
+  start: Int,
+  end: Int,
+  at: fn(Int) -> T fails E,
+  before: pure fn(T, T) -> Bool,
+  low: End<T>,
+) {
+  require is_order(before), is_sorted(at, before, start, end), start <= position <= end
+  require position == start or lies_below(item_at(at, position - 1), low, before)
+  require position == end or not lies_below(item_at(at, position), low, before)
+  claim every i in start..end { lies_below(item_at(at, i), low, before) == (i < position) } by {
+    prove not falls(at, before, i, position - 1) and not falls(at, before, position, i)
+  }
+}
