@@ -340,6 +340,26 @@ pub proof fn ranges_read_in_order(spans: [Span], items: [Int], shape: Shape, win
   }
 }
 
+// The total length of such spans is the count that a scan gives.
+pub proof fn ranges_add_up_to_the_count(
+  spans: [Span],
+  items: [Int],
+  shape: Shape,
+  window: Window<Int>,
+) {
+  require are_window_ranges(spans, items, shape, window)
+  claim total_length(spans) == items.count(item => is_inside(item, window))
+
+  (first, second) = (stretch_of(spans.get(0)), stretch_of(spans.get(1)))
+  found = if shape is :rotated {
+    Found { front: second, back: first }
+  } else {
+    Found { front: first, back: second }
+  }
+
+  count_up_to(items.size, found, items, window)
+}
+
 pub fn window_ranges(items: [Int], shape: Shape, window: Window<Int>, hint: Int?) -> List<Span> {
   claim if has_shape(items, shape) { succeeds and are_window_ranges(result, items, shape, window) }
   claim if fails Contradiction(problem) { contradicts(problem.positions, items, shape) }
@@ -409,16 +429,7 @@ pub fn window_count_each(
   claim if fails Contradiction(problem) { contradicts(problem.positions, items, shape) }
 
   proof flaws_break_the_shape(items, shape)
-  prove every window in windows {
-    every found: Found {
-      if finds_the_window(found, items, window) {
-        found.length() == items.count(item => is_inside(item, window))
-      }
-    }
-  } by {
-    a_length_is_a_count(items, window)
-  }
-
+  proof lengths_are_counts(items, windows)
   shapesearch.window_count_each(items, shape, windows, ascending, hint)
 }
 
@@ -560,12 +571,23 @@ pub fn open_window_ranges_each(
   hint: Int,
 ) -> List<List<Span>> {
   claim (fails UnsortedTargets) == not are_in_batch_order(windows)
+  claim if is_in_order(items) and are_in_batch_order(windows) {
+    succeeds
+      and result.size == windows.size
+      and every i, window in windows { are_window_ranges(result[i], items, :sorted, window) }
+  }
 
   open_ended.window_ranges_each(i => item_or_none(items, i), windows, ascending, hint)
 }
 
 pub fn open_window_count_each(items: [Int], windows: [Window<Int>], hint: Int) -> List<Int> {
   claim (fails UnsortedTargets) == not are_in_batch_order(windows)
+  claim if is_in_order(items) and are_in_batch_order(windows) {
+    succeeds
+      and result.size == windows.size
+      and every i, window in windows { result[i] == items.count(item => is_inside(item, window)) }
+  }
 
+  proof lengths_are_counts(items, windows)
   open_ended.window_count_each(i => item_or_none(items, i), windows, ascending, hint)
 }

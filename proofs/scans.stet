@@ -186,6 +186,23 @@ proof fn a_length_is_a_count(items: [Int], window: Window<Int>) {
   }
 }
 
+proof fn lengths_are_counts(items: [Int], windows: [Window<Int>]) {
+  claim every window in windows {
+    every found: Found {
+      if finds_the_window(found, items, window) {
+        found.length() == items.count(item => is_inside(item, window))
+      }
+    }
+  } by {
+    a_length_is_a_count(items, window)
+  }
+}
+
+spec fn stretch_of(span: Span?) -> Stretch? {
+  Span { start, end } = try span
+  if 0 <= start < end { Stretch { start, end } } else { none }
+}
+
 // How much of the stretch lies before this position.
 spec fn part_before(position: Int, found: Stretch?) -> Int {
   if found is some(stretch) { max(min(stretch.end, position) - stretch.start, 0) } else { 0 }
