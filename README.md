@@ -7,7 +7,7 @@ front would give. If the items that a search reads contradict the shape, it fail
 Add it to a program with `stet add DIR scope/shapesearch`, where DIR is this folder.
 
 ```stet
-import scope/shapesearch { Contradiction, Span, ascending }
+import scope/shapesearch { Contradiction, Span, Window, ascending }
 import scope/shapesearch/indexed
 import scope/shapesearch/open_ended
 
@@ -25,6 +25,14 @@ test "a tour" {
   // A hint, and a batch.
   expect shapesearch.upper_bound(sorted, :sorted, 3, ascending, hint: 2) == 3
   expect shapesearch.lower_bound_each(sorted, :sorted, [0, 4, 9], ascending) == [0, 3, 4]
+
+  // A window. This ring's entries from time 20 on come oldest first.
+  ring = [40, 50, 10, 20, 30]
+  expect shapesearch.window_ranges(ring, :rotated, Window { low: :included(20) }, ascending)
+    == [Span { start: 3, end: 5 }, Span { start: 0, end: 2 }]
+
+  twenties = Window { low: :included(20), high: :excluded(30) }
+  expect shapesearch.window_count(ring, :rotated, twenties, ascending) == 1
 
   // An indexing function, which is also how to search records by a key.
   rows = [(4, "four"), (9, "nine")]
@@ -46,10 +54,10 @@ demo/main.stet is a whole program.
 | `indexed` | `size, at, shape` | A function from a position to an item. It may fail or use ports, and a search calls it at most once for each position |
 | `open_ended` | `at` | The same for sorted items, with none past the end. `open_ended.size` measures a list of any shape |
 
-Next come the target, the comparator and an optional hint. The comparator `before(a, b)` says whether
-a is *strictly* less than b, as for `sort_with`. Pass `ascending` for the usual order, or `descending`
-for a reversed list or a valley. As `sort` does, `ascending` puts NaNs last, where they tie with each
-other. A plain `<` won't do for floats that may be NaNs.
+Next come the target or window, the comparator and an optional hint. The comparator `before(a, b)` says
+whether a is *strictly* less than b, as for `sort_with`. Pass `ascending` for the usual order, or
+`descending` for a reversed list or a valley. As `sort` does, `ascending` puts NaNs last, where they
+tie with each other. A plain `<` won't do for floats that may be NaNs.
 
 | Search | Returns |
 |-|-|
@@ -57,13 +65,29 @@ other. A plain `<` won't do for floats that may be NaNs.
 | `find` | The first position whose item equals the target |
 | `equal_ranges` | Each unbroken range of equal items. There are at most two |
 | `nearest` | The first position with the least `distance(item, target)`. That function comes after the comparator, and mustn't shrink as an item gets further from the target |
-| Any of those with `_each` | The answers for a sorted list of targets. Unsorted ones fail with `UnsortedTargets` |
+| `window_ranges` | The ranges of the items inside a window. There are at most two, and none is empty |
+| `window_count` | The number of items inside a window, which is the total length of its ranges |
+| Any of those with `_each` | The answers for a sorted list of targets or windows. Unsorted ones fail with `UnsortedTargets` |
 | `seam` | Where a rotated list's smallest items start, or 0 if it's sorted. It takes no shape or target |
 | `peak` | The first position of a hill's largest item. It takes no shape or target |
 
 Every shape allows equal neighbors. A `Contradiction` holds a few positions whose items, taken alone,
 don't have the shape. A search only sees the items that it reads, so an answer doesn't show that the
 whole list has its shape.
+
+## Windows
+A `Window` has a `low` and a `high` end. Each is `:included(value)`, `:excluded(value)` or `:missing`,
+which is the default and sets no limit. Low and high go by the comparator, so with `descending` the low
+end is the larger number. A window whose low end is above its high end holds nothing.
+
+In a rotated list the ranges count from the seam, and none crosses it, so reading them in turn gives
+the items in order. Otherwise they come in order of position and never touch, so a window that holds a
+hill's top is one range. In a list of unknown length, a window with no high end runs to the list's end.
+A hint is a guess at where the first range starts.
+
+A batch's windows may overlap or repeat. But from one to the next, neither end's value may fall,
+whether or not it's included. A missing low end counts as lowest, and a missing high end as highest.
+`UnsortedTargets` names the first window that falls.
 
 ## What a search costs
 | For n items | Reads, about |
@@ -73,6 +97,11 @@ whole list has its shape.
 | A bound on a hill | 2 log2(n), and then as in a sorted list |
 | A bound in a list of unknown length | 2 log2(d), where the hint is 0 unless you give one |
 | m targets in a batch | m log2(n / m), which are all kept in memory until it ends |
+| A window in a sorted list | log2(n) for each end that it has, however many items are inside |
+| A window in a rotated list | A seam, and then as in a sorted list |
+| A window on a hill | 2 log2(n), and then as in a sorted list on each side |
+| A window in a list of unknown length | Up to 2 log2(d) for each end that's d from the hint. With no high end, the list's end counts as one |
+| m windows in a batch | As for 2m targets, however much they overlap |
 
 A search in a rotated or peaked list first finds the seam or climbs the hill, so use a batch for many
 targets. Equal items can hide the seam or the top: nothing short of reading them all shows that
@@ -88,9 +117,14 @@ bound, up to two for `find` and up to four for the others, each twice as long fr
 climbs once, as its last target would alone. A flat that isn't read may hide damage, which then goes
 unreported.
 
+A window pays for a hill's flats until it has read an item that's too high for it. If it has no high
+end, an item inside it is enough. A batch of windows climbs once, as far as any of them would alone. A
+window whose ends leave no room for an item reads nothing, in any shape.
+
 On a million Ints, a `lower_bound` takes about 250 ns, which is three times the prelude's unchecked
-`partition_point`, and a million targets in a batch take about 40 ns each. bench/main.stet measures
-these.
+`partition_point`, and a million targets in a batch take about 40 ns each. A window over half of the
+items takes about 1.5 µs, and a million such windows in a batch take about 450 ns each.
+bench/main.stet measures these.
 
 ## What's proved, and what's tested
 Proved for every search and batch of a list of Ints in `ascending` order, with any hint or none
@@ -99,12 +133,16 @@ Proved for every search and batch of a list of Ints in `ascending` order, with a
   however many items are equal. That includes `seam` and `peak`.
 - On any data, a `Contradiction` names positions that are in the list and in increasing order, and
   whose items, taken alone, don't have the shape.
-- A batch fails with `UnsortedTargets` exactly when its targets are out of order.
+- A batch fails with `UnsortedTargets` exactly when its targets are out of order, or an end falls from
+  one of its windows to the next.
+- If the list has the declared shape, a window's ranges hold each item inside it once, and no other,
+  and are split and ordered as described above. Reading them in turn gives a sorted or rotated list's
+  items in order. The window's count is the number of those items, and the ranges' total length.
 
 For `nearest`, the first two suppose an integer distance that can't panic, and never shrinks further
-from the target. If a sorted list is read as one of unknown length, `size`, the five single searches
-and `find_each` are proved to give a scan's answer too. The rule about `UnsortedTargets` is proved for
-all five of those batches.
+from the target. If a sorted list is read as one of unknown length, `size`, the seven single searches,
+`find_each` and both batches of windows are proved to give a scan's answer too. The rule about
+`UnsortedTargets` is proved for all seven of those batches.
 
 Proved for Ints in all three modules, whatever the data, the shape and the hint:
 - No search asks for a position outside the list. For a list of unknown length, that only rules out a
@@ -113,8 +151,8 @@ Proved for Ints in all three modules, whatever the data, the shape and the hint:
 - Every search ends. For most of them, that's only proved with the comparators, distances and indexing
   functions that this project passes, and not with yours.
 
-`stet add` still tells you of 12 unproved guards and a loop that may not terminate, since it doesn't
-try claims. The guards are the `items[i]` in each of the 12 searches of a List, which stay as checks at
+`stet add` still tells you of 16 unproved guards and a loop that may not terminate, since it doesn't
+try claims. The guards are the `items[i]` in each of the 16 searches of a List, which stay as checks at
 run time, and the loop is the search for a peak. Each search's own claims rule those out. Your own
 comparator, distance or indexing function can still panic, as `(a - b).abs()` does if it overflows.
 
@@ -126,9 +164,11 @@ The rest is only tested, against plain scans:
   reported, and that no search asks beyond a none.
 - That a search always fails if the items that it read contradict the shape, and that it did read the
   ones that it names.
-- That no position is read twice, the number of reads (on a hill's flats too), and that each search
-  gallops from its hint.
-- That a long batch is quick, that a failed read reaches you, and which unsorted target is named.
+- That a window's count equals the total length of its ranges even on data of the wrong shape.
+- That no position is read twice, the number of reads (for windows and on a hill's flats too), and that
+  each search gallops from its hint.
+- That a long batch is quick, that a failed read reaches you, and which unsorted target or window is
+  named.
 - Other types and comparators, including floats and those by which different items are equal.
 
 The tests try every list of up to five items with four values, and for seams, peaks and their ranges,
@@ -136,5 +176,6 @@ every list of up to nine with three. They also try longer generated lists, with 
 items, hills with flats of up to a trillion items, and sizes up to the largest Int. Nothing checks that
 your comparator is a strict order, or that your distance agrees with it.
 
-test/import.sh runs the example above in a program that has added the package. slow/importer_proofs.sh
-proves claims in such a program. It takes minutes, so run it by hand after changing a claim or a lemma.
+test/import.sh runs the example above in a program that has added the package, and test/rolling.sh
+times 200,000 windows in one. slow/importer_proofs.sh proves claims in such a program. It takes
+minutes, so run it by hand after changing a claim or a lemma.

@@ -1,6 +1,6 @@
 // A weather station's data comes in each of the shapes that the package can search.
 
-import shapesearch { ascending }
+import shapesearch { Window, ascending }
 import ../open_ended
 
 // The minutes at which readings were taken, in a ring buffer that has wrapped around.
@@ -30,6 +30,9 @@ fn main() {
   for span in shapesearch.equal_ranges(temperatures, :peaked, 12, ascending) {
     Console.print("It was 12 degrees from {span.start * 3}:00 to {span.end * 3}:00.")
   }
+
+  warm = shapesearch.window_count(temperatures, :peaked, Window { low: :included(15) }, ascending)
+  Console.print("It was at least 15 degrees for {warm} readings.")
 
   days = open_ended.lower_bound_each(total_rainfall, [100, 1000, 10_000], ascending)
   Console.print("Rainfall reached 100, 1,000 and 10,000 mm on days {days}.")
