@@ -29,7 +29,7 @@ END
 }
 
 {
-  echo 'import scope/shapesearch { Contradiction, Shape, ascending }'
+  echo 'import scope/shapesearch { Contradiction, Shape, Window, ascending }'
   echo 'fn apart(a: Int, b: Int) -> i128 { max(i128(a) - b, i128(b) - a) }'
   echo 'fn shape_of(items: [Int]) -> Shape { Shape.all[items.size % 3] }'
   claim_of seam ascending
@@ -37,6 +37,11 @@ END
   for search in lower_bound upper_bound find equal_ranges; do
     claim_of $search 'shape_of(items), 3, ascending'
     claim_of ${search}_each 'shape_of(items), [3, 5], ascending'
+  done
+
+  for search in window_ranges window_count; do
+    claim_of $search 'shape_of(items), Window { low: :included(3) }, ascending'
+    claim_of ${search}_each 'shape_of(items), [Window { high: :excluded(5) }], ascending'
   done
 
   claim_of nearest 'shape_of(items), 3, ascending, apart'
