@@ -16,9 +16,8 @@ import ./engine/seam { find_seam, sides_of_seam_are_sorted }
 import ./engine/shapes
 import ./engine/windows { an_end_falls, are_unsorted_windows, holds_nothing, needs_higher }
 import ./engine/answers {
-  are_equal_ranges, is_bound, is_first_equal, is_first_fall, is_lower_bound, is_nearest,
-  is_nearness, is_upper_bound, are_window_ranges, is_window_count, is_window_found,
-  nothing_is_found, neighbors_split,
+  are_equal_ranges, are_window_ranges, is_bound, is_first_equal, is_first_fall, is_lower_bound,
+  is_nearest, is_nearness, is_upper_bound, is_window_count, is_window_found, neighbors_split,
 }
 import ./engine/terms {
   a_target_cuts, falls, has_shape, is_at, is_cut, is_just, is_less, is_order, is_sorted, item_at,
@@ -518,7 +517,6 @@ fn find_window<T: Copy, E>(
     is_window_found(result, size, at, shape, window, before)
   }
 
-  proof nothing_is_found(size, at, shape, window, before)
   if holds_nothing(window, before) { return Found {} }
 
   var layout = survey(size, at, shape, before, item => needs_higher(window, item, before), hint)
@@ -553,14 +551,6 @@ fn find_windows<T: Copy, E>(
     }
   }
 
-  prove every window in windows {
-    if is_order(before) and holds_nothing(window, before) {
-      is_window_found(Found {}, size, at, shape, window, before)
-    }
-  } by {
-    nothing_is_found(size, at, shape, window, before)
-  }
-
   // Even finding the turn could cost a flat, which none of these would pay for alone.
   if windows.all(window => holds_nothing(window, before)) { return windows.map(_ => Found {}) }
 
@@ -569,16 +559,7 @@ fn find_windows<T: Copy, E>(
     windows.any(window => needs_higher(window, item, before) and not holds_nothing(window, before))
   }, hint)
 
-  prove if is_order(before) {
-    every window in windows {
-      holds_nothing(window, before) or layout.reaches_window(window, at, before)
-    }
-  }
-
   windows.map(window => {
-    invariant layout.size() == size and layout.shape == shape
-    invariant if is_order(before) { layout.is_sound(at, before) }
-
     if holds_nothing(window, before) { Found {} } else { layout.find_window(at, before, window) }
   })
 }

@@ -330,14 +330,6 @@ pub proof fn ranges_read_in_order(spans: [Span], items: [Int], shape: Shape, win
       every j in second.start..second.end { items[i] <= items[j] }
     }
   }
-
-  if shape is :rotated and spans is [first, second] {
-    prove every seam in second.end..=first.start {
-      if items[seam] < items[seam - 1] { wraps_at(seam, items) }
-    } by {
-      a_ring_wraps_at_its_fall(items, seam)
-    }
-  }
 }
 
 // The total length of such spans is the count that a scan gives.

@@ -2,9 +2,9 @@
 
 import ./found { Found, Stretch, covers }
 import ./shapes { Shape, Span }
-import ./windows { End, Window, holds_nothing, is_too_high, is_too_low }
+import ./windows { End, Window, is_too_high, is_too_low }
 import ./terms {
-  a_target_cuts, early_is_less, falls, is_at, is_cut, is_less, is_order, is_sorted, item_at, passes,
+  early_is_less, falls, is_at, is_cut, is_less, is_order, is_sorted, item_at, passes,
 }
 
 // Whether the items from `start` up to `end` are early just if they come before this position.
@@ -324,18 +324,5 @@ pub proof fn an_end_cuts<T>(before: pure fn(T, T) -> Bool, end: End<T>) {
   claim if is_order(before) {
     is_cut(before, item => is_too_low(item, end, before))
       and is_cut(before, item => not is_too_high(item, end, before))
-  }
-}
-
-pub proof fn nothing_is_found<T, E>(
-  size: Int,
-  at: fn(Int) -> T fails E,
-  shape: Shape,
-  window: Window<T>,
-  before: pure fn(T, T) -> Bool,
-) {
-  require size >= 0
-  claim if is_order(before) and holds_nothing(window, before) {
-    is_window_found(Found {}, size, at, shape, window, before)
   }
 }

@@ -10,8 +10,8 @@ import ./seam { find_seam, is_seam, sides_of_seam_are_sorted }
 import ./shapes { Contradiction, Count, Shape, Span, UnsortedTargets }
 import ./windows { End, Window }
 import ./answers {
-  are_equal_ranges, is_between, is_bound, is_first_equal, is_first_fall, is_nearest, is_nearness,
-  is_ranking, is_inside, is_stretch_inside, is_window_found, lies_above, lies_below, rank, splits,
+  are_equal_ranges, is_between, is_bound, is_first_equal, is_first_fall, is_inside, is_nearest,
+  is_nearness, is_ranking, is_stretch_inside, is_window_found, lies_above, lies_below, rank, splits,
 }
 import ./terms {
   falls, has_shape, is_at, is_cut, is_just, is_less, is_order, is_sorted, item_at, passes, rises,

@@ -10,8 +10,8 @@ import ./gap { Gap, Probe, names, next_position, read_item }
 import ./shapes { Contradiction, Count, Span }
 import ./windows { End, is_too_high, is_too_low }
 import ./answers {
-  agrees_with_order, an_end_cuts, is_stretch_inside, lies_above, lies_below, is_between,
-  is_equal_range, is_first_equal, is_nearest, is_nearness, neighbors_split, rank, splits,
+  agrees_with_order, an_end_cuts, is_between, is_equal_range, is_first_equal, is_nearest,
+  is_nearness, is_stretch_inside, lies_below, neighbors_split, rank, splits,
 }
 import ./terms {
   a_target_cuts, early_is_less, falls, is_at, is_cut, is_less, is_order, is_sorted, item_at, passes,

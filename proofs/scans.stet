@@ -154,24 +154,6 @@ proof fn a_fall_contradicts(items: [Int], positions: [Int]) {
   }
 }
 
-// No item from this position on is greater than one before it.
-spec fn wraps_at(seam: Int, items: [Int]) -> Bool {
-  every i in seam..items.size {
-    every j in 0..seam { items[i] <= items[j] }
-  }
-}
-
-proof fn a_ring_wraps_at_its_fall(items: [Int], seam: Int) {
-  require has_shape(items, :rotated), 0 < seam < items.size, items[seam] < items[seam - 1]
-  claim wraps_at(seam, items)
-
-  prove every i in seam..items.size {
-    every j in 0..seam { items[i] <= items[j] }
-  } by {
-    has_no_flaw(items, :rotated, seam - 1, seam, j, i)
-  }
-}
-
 spec fn finds_the_window(found: Found, items: [Int], window: Window<Int>) -> Bool {
   found.fits(items.size) and every i, item in items { is_inside(item, window) == found.has(i) }
 }

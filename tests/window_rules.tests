@@ -4,7 +4,7 @@ import shapesearch { Contradiction, End, Shape, Span, Window, ascending, descend
 import ../indexed
 import ../open_ended
 import ./rules {
-  Level, Stretches, all_lists, ask, ask_with_holes, hole, check_report, check_silence, probe,
+  Level, Stretches, all_lists, ask, ask_with_holes, check_report, check_silence, hole, probe,
   shaped,
 }
 import ./scan

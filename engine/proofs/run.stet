@@ -282,7 +282,5 @@ proof fn the_first_lie_below<T, E>(
   require is_order(before), is_sorted(at, before, start, end), start <= position <= end
   require position == start or lies_below(item_at(at, position - 1), low, before)
   require position == end or not lies_below(item_at(at, position), low, before)
-  claim every i in start..end { lies_below(item_at(at, i), low, before) == (i < position) } by {
-    prove not falls(at, before, i, position - 1) and not falls(at, before, position, i)
-  }
+  claim every i in start..end { lies_below(item_at(at, i), low, before) == (i < position) }
 }
