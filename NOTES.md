@@ -1,7 +1,17 @@
 # Notes
 
 ## Open questions about the spec
-None.
+1. Should a `find` whose hint hits still give the *first* equal item? A hit is meant to take four reads
+   at most, but rules 1 and 5 ask for the first, and four reads can't always show which that is. The
+   rules win for now, so two kinds of hit take a logarithmic number of reads:
+   - The two items before the hint are equal to it too, and the list's first item isn't.
+   - The hint is on a hill's way down, and the hill starts below the target. The way up may then hold
+     an equal item, so it's bisected, even if it turns out to hold none.
+
+   Every hit would take one read if any equal item would do, but a hint could then change the answer.
+2. Does rule 11 have to hold for a hill of the wrong shape? If the hint's item is above the target, rule
+   7 has the search pass over flats. A search that read them could meet damage there and fail sooner.
+   Rule 7 wins for now.
 
 ## Rules that must always hold
 1. If my data has the shape that I declared, I get the answer that a scan from the front would give,
@@ -22,6 +32,9 @@ None.
 9. If my data has the shape, reading a window's ranges in turn visits every item inside it once, and
    no other. In a sorted or rotated list, the items come in order.
 10. A window's count always equals the total length of its ranges.
+11. A `find` whose hint misses reads at most four more items than a batch with just that target and
+    hint does. Question 2 has the one exception.
+12. A `find` reads no position twice, whether its hint hits or misses.
 
 ## Other rules
 - A contradiction fails the search, which doesn't go on to guess an answer.
@@ -29,8 +42,12 @@ None.
   one hole, or the end, and a hint can change which. Its signature allows a contradiction, which it
   never reports.
 - A hint outside the list stands for the nearer end.
+- In a rotated or peaked list, a single `find` reads its hint first. An item that equals the target
+  is a hit, and the search then never looks for the seam or the top. It takes four reads at most,
+  except as question 1 says.
+- The item at a hint that misses counts as read, for rules 3 and 7.
 - In a rotated or peaked list, a hint beside a target is about that target, and isn't used to find
-  the seam or the top.
+  the seam or the top, except that a `find` passes over the flats that its hint's item rules out.
 - A batch's hint serves for all of its targets, and one contradiction fails the whole batch.
 - A batch's targets rise in the comparator's order, whatever the shape, and may repeat.
 - In a batch of windows, neither end's value may fall, whether or not it's included. A missing low end
