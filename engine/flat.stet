@@ -5,6 +5,7 @@
 // flat that's n wide within about 2n / w reads. Only the stride has to be remembered.
 
 import ./gap { Position, Probe, read_item }
+import ./shapes { Count }
 import ./terms { is_at, is_less, is_order }
 
 // The items at `start` and `end` are equal, and so is every one that's a multiple of twice `stride`
@@ -49,11 +50,17 @@ pub fn Flat.new(start: Position, end: Position) -> Flat {
   claim result.start == start and result.end == end
   claim result.has_read_only_its_ends()
 
-  inside = end - start - 1
+  Flat { start, end, stride: first_stride(end - start - 1) }
+}
+
+// The stride of a flat that has this many items between its ends, and hasn't been swept.
+fn first_stride(inside: Count) -> Int {
+  claim min(inside, 1) <= result <= inside
+
   var stride = min(inside, 1)
   while 0 < stride <= inside / 2 { stride *= 2 }
 
-  Flat { start, end, stride }
+  stride
 }
 
 pub fn Flat.is_read(self) -> Bool { @stride == 0 }
@@ -105,6 +112,33 @@ pub fn Flat.sweep<T: Copy, E>(
 
   @stride /= 2
   none
+}
+
+// Makes just those reads of the sweeps that are on the way to an item that's known to differ, which
+// is one for each sweep at most. The flat mustn't have been swept, or an item may be read again.
+pub fn Flat.close_in<T: Copy, E>(
+  self,
+  at: fn(Int) -> T fails E,
+  before: pure fn(T, T) -> Bool,
+  level: T,
+  beacon: Position,
+) -> Bump<T> fails E {
+  from at
+  require @start < beacon < @end
+
+  var left = @start, right = @end
+  loop {
+    decreases right - left
+    invariant @start <= left < beacon < right <= @end
+
+    position = left + first_stride(right - left - 1)
+    item = read_item(at, position)
+    if position == beacon or before(item, level) or before(level, item) {
+      return Bump { left, probe: Probe { position, item }, right }
+    }
+
+    if position < beacon { left = position } else { right = position }
+  }
 }
 
 // Between two items that have been read, the next sweep only has to read the middle one.

@@ -93,7 +93,8 @@ spec fn Layout.shows_its_turn<T, E>(
 }
 
 // Once it has read an item of a hill that isn't too low, this leaves the flats unread. The layout
-// then only suits a search whose answer wouldn't change if they held a higher item.
+// then only suits a search whose answer wouldn't change if they held a higher item. See
+// peak.stet for `beacon`.
 pub fn survey<T: Copy, E>(
   size: Count,
   at: fn(Int) -> T fails E,
@@ -101,7 +102,9 @@ pub fn survey<T: Copy, E>(
   before: pure fn(T, T) -> Bool,
   is_too_low: pure fn(T) -> Bool,
   hint: Int?,
+  beacon: Probe<T>? = none,
 ) -> Layout<T> fails Contradiction | E {
+  from at
   claim before read_item(_, position) { 0 <= position < size }
   claim if succeeds { result.size() == size and result.shape == shape }
   claim if is_order(before) and succeeds { result.is_sound(at, before) }
@@ -114,7 +117,7 @@ pub fn survey<T: Copy, E>(
   turn: Turn<T> = match shape {
     :sorted => Turn { position: size }
     :rotated => find_seam(size, at, before, none)
-    :peaked => find_summit(size, at, before, is_too_low, none)?.into_turn()
+    :peaked => find_summit(size, at, before, is_too_low, none, beacon)?.into_turn()
       else Turn { position: size }
   }
 

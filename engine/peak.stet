@@ -6,8 +6,12 @@
 //
 // A search for a target can leave the flats unread once the summit is high enough for that target.
 // It still finds the summit's two edges. On a hill, nothing between those is any lower.
+//
+// A beacon is a high item that was read before the search began. The search doesn't start from it,
+// which could take more reads. It goes its usual way, but leaves out what the beacon rules out.
+// It may ask `at` for the beacon's item too.
 
-import ./flat { Flat }
+import ./flat { Bump, Flat }
 import ./gap { Position, Probe, clamp_hint, next_position, read_item }
 import ./run { Turn, are_stacked, are_true }
 import ./shapes { Contradiction, Count }
@@ -86,7 +90,9 @@ pub fn find_summit<T: Copy, E>(
   before: pure fn(T, T) -> Bool,
   is_too_low: pure fn(T) -> Bool,
   hint: Int?,
+  beacon: Probe<T>? = none,
 ) -> Summit<T>? fails Contradiction | E {
+  from at
   claim before read_item(_, position) { 0 <= position < size }
   claim if succeeds and result is some(summit) {
     summit.size == size and summit.is_settled(is_too_low)
@@ -114,7 +120,14 @@ pub fn find_summit<T: Copy, E>(
     decreases (summit.width(), summit.unread_beside(), strides(summit.flats))
     invariant if is_order(before) { summit.is_true(at, before) }
 
-    if is_too_low(summit.level) { summit.look_between(at, before) }
+    if is_too_low(summit.level) {
+      if beacon is some(higher) and before(summit.level, higher.item) {
+        summit.look_toward(at, before, higher.position)
+      } else {
+        summit.look_between(at, before)
+      }
+    }
+
     if summit.low() < summit.first { summit.look_left(at, before, near) }
     if summit.last + 1 < summit.high() { summit.look_right(at, before, near) }
   }
@@ -269,14 +282,34 @@ fn Summit.look_between<T: Copy, E>(
     invariant if is_order(before) and (old self).is_true(at, before) { @is_true(at, before) }
 
     bump = @flats[i].sweep(at, before, @level) else continue
-    if before(bump.probe.item, @level) {
-      proof dip_is_a_flaw(bump.left, bump.probe.position, bump.right, @size, at, before)
-      fail dip(bump.left, bump.probe.position, bump.right)
-    }
-
-    @rise_to(bump.probe, bump.left, bump.right)
+    proof dip_is_a_flaw(bump.left, bump.probe.position, bump.right, @size, at, before)
+    @climb(bump, before)
     return
   }
+}
+
+// A hill's items that are above the summit lie together, so only the beacon's flat can hide any.
+fn Summit.look_toward<T: Copy, E>(
+  edit self,
+  at: fn(Int) -> T fails E,
+  before: pure fn(T, T) -> Bool,
+  beacon: Position,
+) fails Contradiction | E {
+  if beacon < @low() { fail dip(beacon, @low() - 1, @first) }
+  if beacon >= @high() { fail dip(@last, @high(), beacon) }
+  if not @first <= beacon <= @last { return }
+
+  // Only a comparator that isn't an order can leave it at the end of a flat.
+  flat =
+    @flats.first_where(flat => flat.start < beacon < flat.end) else return @look_between(at, before)
+  @climb(flat.close_in(at, before, @level, beacon), before)
+}
+
+// Rises to a flat's bump, unless that's a dip.
+inline fn Summit.climb<T: Copy>(edit self, take bump: Bump<T>, before: pure fn(T, T) -> Bool)
+    fails Contradiction {
+  if before(bump.probe.item, @level) { fail dip(bump.left, bump.probe.position, bump.right) }
+  @rise_to(bump.probe, bump.left, bump.right)
 }
 
 // Makes a higher item the summit. `left` and `right` are the old summit's nearest known positions
