@@ -9,6 +9,7 @@ must only panic explicitly
 
 import ./engine/found { Found }
 import ./engine/gap { Gap, a_fall_is_unsorted, clamp_hint, next_position, read_item }
+import ./engine/hinted { find_from_hint }
 import ./engine/layout { are_unsorted, survey, survey_for_batch }
 import ./engine/order { is_nearer }
 import ./engine/peak { find_summit, sides_of_summit_are_sorted }
@@ -95,6 +96,10 @@ pub fn find<T: Copy, E>(
 
   claim if is_order(before) and has_shape(size, at, shape, before) and succeeds {
     is_first_equal(result, 0, size, at, target)
+  }
+
+  if shape is not :sorted and hint is some(near) {
+    return find_from_hint(size, at, shape, target, before, near)
   }
 
   var layout = survey(size, at, shape, before, item => before(item, target), hint)

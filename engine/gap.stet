@@ -63,7 +63,7 @@ pub spec fn names(problem: Contradiction, earlier: Int, later: Int, landmarks: [
     }
 }
 
-fn out_of_order(earlier: Int, later: Int, landmarks: [Int]) -> Contradiction {
+pub fn out_of_order(earlier: Int, later: Int, landmarks: [Int]) -> Contradiction {
   claim names(result, earlier, later, landmarks)
 
   var positions = copy landmarks

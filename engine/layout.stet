@@ -190,8 +190,22 @@ pub fn survey_for_batch<T: Copy, E>(
 }
 
 // A hill's back run is sorted too, but in the opposite order.
-fn in_back_order<T>(shape: Shape, before: pure fn(T, T) -> Bool, a: T, b: T) -> Bool {
+pub fn in_back_order<T>(shape: Shape, before: pure fn(T, T) -> Bool, a: T, b: T) -> Bool {
   if shape is :peaked { before(b, a) } else { before(a, b) }
+}
+
+// Returns the probes that speak for all that `survey`, `bound` and `find` have read, in no order.
+pub fn Layout.probes<T: Copy>(self) -> List<Probe<T>> {
+  var probes = @front.behind + @front.ahead + @back.behind + @back.ahead
+
+  // A hill's summit has the same item at both edges, but if it's skipped only the first is in a
+  // run.
+  if @front.end < @back.start
+      and probes.first_where(probe => probe.position == @front.end - 1) is some(edge) {
+    probes.push(Probe { position: @back.start - 1, item: copy edge.item })
+  }
+
+  probes
 }
 
 // Returns the insertion point that comes after the items that `is_early` accepts. On a hill, that's

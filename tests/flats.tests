@@ -125,6 +125,22 @@ test "a batch only pays for a flat if its highest target would" (
   }
 }
 
+// Its hint may be the only high item that a find would have come to in a trillion reads.
+test "no flat costs a find much if its hint's item is high enough" (
+  terraces: Terraces,
+  turn: u8,
+  near: (u8, i8),
+) {
+  hill = Hill(terraces, turn)
+  hint = try hint_in(hill, near)
+  for target in -1..=hill.at(hint.clamp(0, hill.size() - 1)) {
+    few = few_reads(hill.size(), :find, 1, hint)
+    var meter = Meter { height: target, few, limit: 1 + few }
+    question = Question { search: :find, shape: :peaked, target, hint }
+    expect searched(hill.size(), i => meter.read(hill, i), question) == hill.scanned(:find, target)
+  }
+}
+
 // No two of a flat's rows are identical, and their keys run the other way.
 data Row { key: Int, id: Int }
 

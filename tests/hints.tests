@@ -87,6 +87,14 @@ test "every search finds the turn without its hint, and then gallops from it on 
   for search in with_target {
     question = Question { search, shape, target: item_at(shape, position), hint: position + error }
     probes = probes_of(question, is_batch)
+
+    // A single find reads its hint first, and then goes on as its batch does.
+    if search is :find and shape is not :sorted and not is_batch {
+      hint = position + error
+      expect probes == [hint] + probes_of(question, is_batch: true).filter(i => i != hint)
+      continue
+    }
+
     expect probes.first_items(to_turn.size) == to_turn
 
     // A hint says nothing about the other side of a turn, which may cost a whole search.

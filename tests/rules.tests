@@ -9,7 +9,7 @@ import ./searches {
 }
 
 // A list's probes can't be watched, so its search has to end just as the indexed one does.
-fn check(items: [Int], question: Question) {
+pub fn check(items: [Int], question: Question) {
   var probes = List<Int>()
   answer = searched(items.size, i => probe(items, i, edit probes), question) catch problem {
     check_report(items, question.shape, probes, problem)

@@ -1,0 +1,148 @@
+// A find in a rotated or peaked list looks at its hint first.
+
+import shapesearch { Contradiction, Shape, ascending }
+import ../indexed
+import ./rules { Level, Stretches, all_lists, check, shaped }
+import ./scan
+import ./searches { Question }
+
+const million = 1_000_000
+
+fn ring(position: Int) -> Int { (position + 300_000) % million }
+fn hill(position: Int) -> Int { min(2 * position, 1_999_999 - 2 * position) }
+
+fn noted(size: Int, position: Int, item: Int, edit probes: List<Int>) -> Int {
+  expect 0 <= position < size and not probes.has(position)
+  probes.push(position)
+  item
+}
+
+// Returns a find's answer, and the positions that it read.
+fn find(
+  size: Int,
+  at: pure fn(Int) -> Int,
+  shape: Shape,
+  target: Int,
+  hint: Int?,
+) -> (Int?, List<Int>) {
+  var probes = List<Int>()
+  found =
+    indexed.find(size, i => noted(size, i, at(i), edit probes), shape, target, ascending, hint)
+  (found, probes)
+}
+
+fn finds(run: (Int?, List<Int>), answer: Int?, most_reads: Int) -> Bool {
+  run.0 == answer and run.1.size <= most_reads
+}
+
+test "misses in the ring" {
+  expect finds(find(million, ring, :rotated, 999_990, 699_980), 699_990, most_reads: 30)
+  expect finds(find(million, ring, :rotated, million, 5), none, most_reads: 26)
+}
+
+test "misses on the hill" {
+  expect finds(find(million, hill, :peaked, 1000, 510), 500, most_reads: 50)
+  expect finds(find(million, hill, :peaked, 1001, 500), 999_499, most_reads: 62)
+}
+
+test "short lists" {
+  items = [7, 9, 1, 3]
+  expect shapesearch.find(items, :rotated, 3, ascending, hint: each(3, 1)) == 3
+  expect shapesearch.find(items, :rotated, 8, ascending, hint: 1) is none
+  expect finds(find(1, _ => 4, :peaked, 4, 0), 0, most_reads: 1)
+  expect finds(find(0, _ => 4, each(Shape.all), 4, 0), none, most_reads: 0)
+}
+
+test "a find with no hint, a bound and a batch don't look at a hint first" {
+  (found, probes) = find(million, ring, :rotated, 999_990, none)
+  expect found == 699_990 and probes.size == 26
+
+  var bound = List<Int>(), batch = List<Int>()
+  expect indexed.lower_bound(
+    million,
+    i => noted(million, i, ring(i), edit bound),
+    :rotated,
+    999_990,
+    ascending,
+    hint: 699_990,
+  ) == 699_990
+  expect indexed.find_each(
+    million,
+    i => noted(million, i, ring(i), edit batch),
+    :rotated,
+    [5, 999_990],
+    ascending,
+    hint: 700_005,
+  ) == [some(700_005), some(699_990)]
+  expect bound.size == 24 and batch.size == 28
+}
+
+// A batch of one target is the search that doesn't look at its hint first.
+fn check_cost(items: [Int], shape: Shape, target: Int, hint: Int) {
+  size = items.size
+  (found, probes) = find(size, i => items[i], shape, target, hint)
+  expect found == items.find(target) and probes.first() == hint.clamp(0, size - 1)
+
+  var usual = List<Int>()
+  _ = indexed.find_each(
+    size,
+    i => noted(size, i, items[i], edit usual),
+    shape,
+    [target],
+    ascending,
+    hint,
+  )
+  expect probes[1..].all(i => usual.has(i))
+}
+
+test "a miss reads nothing extra but its hint, in every short list of the right shape" {
+  shape = each(Shape.rotated, :peaked)
+  size = each(1..=8)
+  for items in all_lists(size).filter(items => scan.has_shape(items, shape)) {
+    for hint in -1..=size {
+      for target in -1..=7 { check_cost(items, shape, target, hint) }
+    }
+  }
+}
+
+test "that goes for every hint in longer lists" (stretches: Stretches, turn: u8, target: Level) {
+  shape = each(Shape.rotated, :peaked)
+  items = shaped(stretches, shape, turn)
+  for hint in 0..items.size { check_cost(items, shape, target, hint) }
+}
+
+test "the rules hold for every hint, in every list of three levels" {
+  set_time_limit(120s)
+  shape = each(Shape.rotated, :peaked)
+  size = each(1..=8)
+  for items in all_lists(size, levels: 3) {
+    for hint in 0..size {
+      for target in 0..=4 {
+        check(items, Question { search: :find, shape, target, hint })
+      }
+    }
+  }
+}
+
+test "the rules hold when the item at the hint is wrong" (
+  stretches: Stretches,
+  turn: u8,
+  target: Level,
+  wrong: Level,
+) {
+  shape = each(Shape.rotated, :peaked)
+  items = shaped(stretches, shape, turn)
+  for hint in 0..items.size {
+    var damaged = copy items
+    damaged[hint] = wrong
+    check(damaged, Question { search: :find, shape, target, hint })
+    check(damaged, Question { search: :find, shape, target: wrong, hint })
+  }
+}
+
+test "a dip at the hint is reported, even in a flat top that the search skips" {
+  items = List.filled_by(100, i => if i == 40 { 3 } else { min(min(i, 99 - i), 10) })
+  expect shapesearch.find(items, :peaked, 5, ascending) == 5
+  expect shapesearch.find(items, :peaked, 5, ascending, hint: 40) fails Contradiction(problem)
+    and problem.positions.has(40)
+}
