@@ -88,10 +88,17 @@ test "every search finds the turn without its hint, and then gallops from it on 
     question = Question { search, shape, target: item_at(shape, position), hint: position + error }
     probes = probes_of(question, is_batch)
 
-    // A single find reads its hint first, and then goes on as its batch does.
+    // A single find reads its hint first. If that misses, it goes on as its batch does.
     if search is :find and shape is not :sorted and not is_batch {
       hint = position + error
-      expect probes == [hint] + probes_of(question, is_batch: true).filter(i => i != hint)
+      if error != 0 {
+        expect probes == [hint] + probes_of(question, is_batch: true).filter(i => i != hint)
+      } else if shape is :peaked and position >= turn {
+        expect probes.size <= 3 + bits(size)
+      } else {
+        expect probes == [hint, 0, hint - 1]
+      }
+
       continue
     }
 

@@ -1,7 +1,8 @@
 // A find in a rotated or peaked list looks at its hint first.
 
-import shapesearch { Contradiction, Shape, ascending }
+import shapesearch { Contradiction, Shape, ascending, descending }
 import ../indexed
+import ./cost { bits }
 import ./rules { Level, Stretches, all_lists, check, shaped }
 import ./scan
 import ./searches { Question }
@@ -33,6 +34,81 @@ fn find(
 
 fn finds(run: (Int?, List<Int>), answer: Int?, most_reads: Int) -> Bool {
   run.0 == answer and run.1.size <= most_reads
+}
+
+test "hits in the ring, and at its ends" {
+  (target, hint, answer) = each(
+    (999_990, 699_990, 699_990),
+    (5, 700_005, 700_005),
+    (0, 700_000, 700_000),
+    (300_000, 0, 0),
+    (300_000, -7, 0),
+    (299_999, 999_999, 999_999),
+    (299_999, 2_000_000, 999_999),
+  )
+
+  expect finds(find(million, ring, :rotated, target, hint), answer, most_reads: 4)
+}
+
+test "hits on the hill, and in a valley" {
+  expect finds(find(million, hill, :peaked, 1000, 500), 500, most_reads: 4)
+  expect finds(find(million, hill, :peaked, 999_999, 500_000), 500_000, most_reads: 4)
+
+  var probes = List<Int>()
+  expect indexed.find(
+    million,
+    i => noted(million, i, -hill(i), edit probes),
+    :peaked,
+    -1000,
+    descending,
+    hint: 500,
+  ) == 500
+  expect probes.size <= 4
+}
+
+test "a hit gives the first equal item, wherever that is" {
+  expect shapesearch.find([1, 3, 3, 3, 3, 0], :rotated, 3, ascending, hint: 4) == 1
+  expect shapesearch.find([5, 9, 1, 5], :rotated, 5, ascending, hint: 3) == 0
+  expect shapesearch.find([1, 4, 9, 4, 2], :peaked, 4, ascending, hint: 3) == 1
+}
+
+test "a hit on the hill's way down bisects the way up, which might hold an equal item" {
+  expect finds(find(million, hill, :peaked, 1001, 999_499), 999_499, most_reads: 3 + bits(million))
+}
+
+test "a hit never pays for the equal items that hide a seam or a top" {
+  shape = each(Shape.rotated, :peaked)
+  size = Int.max_value()
+  spike = each(1, size / 3, size - 1)
+  hint = if spike == size - 1 { size } else { spike }
+  expect finds(find(size, i => Int(i == spike), shape, 1, hint), spike, most_reads: 4)
+  expect finds(find(size, i => Int(i == spike), shape, 0, size - 2), 0, most_reads: 4)
+}
+
+// A List's reads can't be watched, but the search for a turn would meet this damage.
+test "a hit in a List doesn't look for the seam or the top" {
+  shape = each(Shape.rotated, :peaked)
+  items = [3, 4, 5, 6, 1, 0, 2, 9, 0, 8, 1, 2]
+  expect shapesearch.find(items, shape, 5, ascending) fails Contradiction(_)
+  expect shapesearch.find(items, shape, 5, ascending, hint: 2) == 2
+}
+
+test "the comparator says what's a hit" {
+  shape = each(Shape.rotated, :peaked)
+  var reads = 0
+  found = indexed.find(
+    million,
+    i => {
+      reads += 1
+      (i, "row")
+    },
+    shape,
+    (500, "key"),
+    (a, b) => a.0 < b.0,
+    hint: 500,
+  )
+
+  expect found == 500 and reads <= 4
 }
 
 test "misses in the ring" {
@@ -77,12 +153,28 @@ test "a find with no hint, a bound and a batch don't look at a hint first" {
   expect bound.size == 24 and batch.size == 28
 }
 
-// A batch of one target is the search that doesn't look at its hint first.
+// What README.md allows for a hit at this position.
+fn most_reads_for_hit(items: [Int], shape: Shape, position: Int) -> Int {
+  target = items[position]
+  if items[0] == target { return 2 }
+
+  repeats = position - 1 - (items[..position].find_last_where(item => item != target) else -1)
+  gallop = if repeats < 2 { 3 + repeats } else { 2 + 2 * bits(repeats) }
+  is_way_down = shape is :peaked and items[..position].any(item => item > target)
+  gallop + if is_way_down and items[0] < target { bits(items.size) } else { 0 }
+}
+
 fn check_cost(items: [Int], shape: Shape, target: Int, hint: Int) {
   size = items.size
+  position = hint.clamp(0, size - 1)
   (found, probes) = find(size, i => items[i], shape, target, hint)
-  expect found == items.find(target) and probes.first() == hint.clamp(0, size - 1)
+  expect found == items.find(target) and probes.first() == position
+  if items[position] == target {
+    expect probes.size <= most_reads_for_hit(items, shape, position)
+    return
+  }
 
+  // A batch of one target is the search that doesn't look at its hint first.
   var usual = List<Int>()
   _ = indexed.find_each(
     size,
@@ -95,7 +187,7 @@ fn check_cost(items: [Int], shape: Shape, target: Int, hint: Int) {
   expect probes[1..].all(i => usual.has(i))
 }
 
-test "a miss reads nothing extra but its hint, in every short list of the right shape" {
+test "in every short list, a hit reads little, and a miss nothing extra but its hint" {
   shape = each(Shape.rotated, :peaked)
   size = each(1..=8)
   for items in all_lists(size).filter(items => scan.has_shape(items, shape)) {
