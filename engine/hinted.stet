@@ -62,7 +62,7 @@ fn first_like<T: Copy, E>(
     if run.ahead.last() is some(probe) and is_equal(probe.item, hit.item, before) { first = rise }
   }
 
-  check_shape(run.behind + run.ahead, shape, before)
+  check_shape(run.probes(), shape, before)
   first
 }
 
@@ -87,15 +87,15 @@ fn find_elsewhere<T: Copy, E>(
 
   // The search needn't have come to the hint, whose item then hasn't been checked.
   var probes = layout.probes()
-  probes.push(seen)
+  probes.insert(probes.partition_point(probe => probe.position < seen.position), seen)
   check_shape(probes, shape, before)
   found
 }
 
-// Fails unless these items, taken alone, have the shape, which is rotated or peaked.
-fn check_shape<T>(take probes: List<Probe<T>>, shape: Shape, before: pure fn(T, T) -> Bool)
+// Fails unless these items, taken alone, have the shape, which is rotated or peaked. The probes are
+// in order of position.
+fn check_shape<T>(probes: [Probe<T>], shape: Shape, before: pure fn(T, T) -> Bool)
     fails Contradiction {
-  probes.sort_by(probe => probe.position)
   turn = find_fall(probes, 0, before) else return
   (high, low) = (probes[turn].position, probes[turn + 1].position)
 

@@ -194,17 +194,16 @@ pub fn in_back_order<T>(shape: Shape, before: pure fn(T, T) -> Bool, a: T, b: T)
   if shape is :peaked { before(b, a) } else { before(a, b) }
 }
 
-// Returns the probes that speak for all that `survey`, `bound` and `find` have read, in no order.
+// Returns the probes that speak for all that `survey` and `find` have read, in order of position.
 pub fn Layout.probes<T: Copy>(self) -> List<Probe<T>> {
-  var probes = @front.behind + @front.ahead + @back.behind + @back.ahead
+  var probes = @front.probes()
 
-  // A hill's summit has the same item at both edges, but if it's skipped only the first is in a
-  // run.
-  if @front.end < @back.start
-      and probes.first_where(probe => probe.position == @front.end - 1) is some(edge) {
+  // A skipped summit has the same item at both edges, but only the first of those is in a run.
+  if probes.last() is some(edge) and edge.position + 1 == @front.end < @back.start {
     probes.push(Probe { position: @back.start - 1, item: copy edge.item })
   }
 
+  probes.append(@back.probes())
   probes
 }
 

@@ -325,6 +325,9 @@ inline fn move_top<T>(edit from: List<T>, edit to: List<T>) {
   if from.pop() is some(top) { to.push(top) }
 }
 
+// Returns the probes of both stacks, in order of position.
+internal fn Run.probes<T: Copy>(self) -> List<Probe<T>> { @behind + @ahead.reversed() }
+
 // Returns the first position in the run whose item equals the target.
 internal fn Run.find<T: Copy, E>(
   edit self,
