@@ -66,10 +66,23 @@ fn time_size(size: Size) {
     targets.sum(t => shapesearch.find(ring, :rotated, t, ascending) else 0)
   })
 
+  // An odd target isn't in the ring, so its hint misses.
+  for (name, odd) in [("find, rotated, hint hits", 0), ("find, rotated, hint misses", 1)] {
+    time(name, query_count, () => {
+      targets.sum(t => shapesearch.find(ring, :rotated, ring[t / 2] + odd, ascending, t / 2) else 0)
+    })
+  }
+
   hill = items.map(x => min(x, 3 * size - x))
   time("find, peaked", query_count, () => {
     targets.sum(t => shapesearch.find(hill, :peaked, t, ascending) else 0)
   })
+
+  for (name, odd) in [("find, peaked, hint hits", 0), ("find, peaked, hint misses", 1)] {
+    time(name, query_count, () => {
+      targets.sum(t => shapesearch.find(hill, :peaked, hill[t / 2] + odd, ascending, t / 2) else 0)
+    })
+  }
 
   // This hill has a long flat top, which is above every target.
   mesa = hill.map(x => min(x, size / 2))
