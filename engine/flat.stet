@@ -124,12 +124,23 @@ pub fn Flat.close_in<T: Copy, E>(
   beacon: Position,
 ) -> Bump<T> fails E {
   from at
+  spec has_level_ends = is_order(before) and is_at(at, @start, level) and is_at(at, @end, level)
+
   require @start < beacon < @end
+  claim before read_item(_, position) { @start < position < @end }
+  claim if succeeds {
+    @start <= result.left < result.probe.position < result.right <= @end
+  }
+
+  claim if succeeds and has_level_ends and not is_at(at, beacon, level) {
+    result.is_true(at, level)
+  }
 
   var left = @start, right = @end
   loop {
     decreases right - left
     invariant @start <= left < beacon < right <= @end
+    invariant if has_level_ends { is_at(at, left, level) and is_at(at, right, level) }
 
     position = left + first_stride(right - left - 1)
     item = read_item(at, position)

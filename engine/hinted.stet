@@ -1,9 +1,15 @@
 // A find in a rotated or peaked list, which reads its hint before anything else.
 
+part proofs/hinted
+
 import ./gap { Probe, out_of_order, read_item }
 import ./layout { in_back_order, survey }
-import ./run { Run }
+import ./run { Run, are_in_order, are_true }
 import ./shapes { Contradiction, Count, Shape }
+import ./answers { is_first_equal }
+import ./terms {
+  falls, has_flaw, has_shape, is_at, is_just, is_less, is_order, item_at, rule_out_flaw, show_flaw,
+}
 
 // Returns the first position whose item equals the target.
 pub fn find_from_hint<T: Copy, E>(
@@ -14,13 +20,22 @@ pub fn find_from_hint<T: Copy, E>(
   before: pure fn(T, T) -> Bool,
   hint: Int,
 ) -> Int? fails Contradiction | E {
+  spec is_fair = is_order(before) and shape is not :sorted
+
+  claim before read_item(_, position) { 0 <= position < size }
+  claim if is_fair and fails Contradiction(problem) { is_just(problem, size, at, shape, before) }
+  claim if is_fair and has_shape(size, at, shape, before) and succeeds {
+    is_first_equal(result, 0, size, at, target)
+  }
+
   if size == 0 { return none }
 
   position = hint.clamp(0, size - 1)
   seen = Probe { position, item: read_item(at, position) }
   if is_equal(seen.item, target, before) {
-    first_like(seen, at, shape, before)
+    first_like(size, at, shape, before, seen)
   } else {
+    proof recalling_changes_nothing(size, at, seen, shape, before)
     find_elsewhere(size, i => recall(at, seen, i), shape, target, before, hint, seen)
   }
 }
@@ -31,11 +46,20 @@ fn is_equal<T>(a: T, b: T, before: pure fn(T, T) -> Bool) -> Bool {
 
 // Returns the first position whose item equals the hit's. It never needs the seam or the top.
 fn first_like<T: Copy, E>(
-  hit: Probe<T>,
+  size: Count,
   at: fn(Int) -> T fails E,
   shape: Shape,
   before: pure fn(T, T) -> Bool,
+  hit: Probe<T>,
 ) -> Int fails Contradiction | E {
+  spec is_fair = is_order(before) and shape is not :sorted and is_at(at, hit.position, hit.item)
+  spec is_answerable = is_fair and has_shape(size, at, shape, before)
+
+  require hit.position < size
+  claim before read_item(_, position) { 0 <= position < size }
+  claim if is_fair and fails Contradiction(problem) { is_just(problem, size, at, shape, before) }
+  claim if is_answerable and succeeds { is_first_equal(result, 0, size, at, hit.item) }
+
   if hit.position == 0 { return 0 }
 
   // A ring's equal items lie together, unless they wrap around to its start.
@@ -53,16 +77,21 @@ fn first_like<T: Copy, E>(
   }
 
   var first = run.seek(at, (_, _) => false, item => not is_equal(item, hit.item, before))
+  proof if is_answerable { equal_items_start(first, size, at, shape, before, hit.item) }
 
   // A hill's way up may have equal items too. This reads nothing if the hit is on the way up, or if
   // the hill starts above it. Otherwise the hint says nothing about where they are.
   if shape is :peaked {
     run.hint = none
     rise = run.seek(at, (_, _) => false, item => before(item, hit.item))
+    proof if is_answerable {
+      the_way_up_comes_first(rise, first, size, at, before, hit.item)
+    }
+
     if run.ahead.last() is some(probe) and is_equal(probe.item, hit.item, before) { first = rise }
   }
 
-  check_shape(run.probes(), shape, before)
+  check_shape(run.probes(), size, at, shape, before)
   first
 }
 
@@ -81,6 +110,17 @@ fn find_elsewhere<T: Copy, E>(
   hint: Int,
   seen: Probe<T>,
 ) -> Int? fails Contradiction | E {
+  spec is_fair = is_order(before)
+    and shape is not :sorted
+    and seen.position < size
+    and is_at(at, seen.position, seen.item)
+
+  claim before read_item(_, position) { 0 <= position < size }
+  claim if is_fair and fails Contradiction(problem) { is_just(problem, size, at, shape, before) }
+  claim if is_fair and has_shape(size, at, shape, before) and succeeds {
+    is_first_equal(result, 0, size, at, target)
+  }
+
   beacon = if before(target, seen.item) { some(seen) } else { none }
   var layout = survey(size, at, shape, before, item => before(item, target), hint, beacon)
   found = layout.find(at, before, target)
@@ -88,26 +128,43 @@ fn find_elsewhere<T: Copy, E>(
   // The search needn't have come to the hint, whose item then hasn't been checked.
   var probes = layout.probes()
   probes.insert(probes.partition_point(probe => probe.position < seen.position), seen)
-  check_shape(probes, shape, before)
+  check_shape(probes, size, at, shape, before)
   found
 }
 
 // Fails unless these items, taken alone, have the shape, which is rotated or peaked. The probes are
-// in order of position.
-fn check_shape<T>(probes: [Probe<T>], shape: Shape, before: pure fn(T, T) -> Bool)
-    fails Contradiction {
+// in order of position. Only the claim needs `size` and `at`.
+fn check_shape<T, E>(
+  probes: [Probe<T>],
+  size: Count,
+  at: fn(Int) -> T fails E,
+  shape: Shape,
+  before: pure fn(T, T) -> Bool,
+) fails Contradiction {
+  spec is_fair = is_order(before)
+    and shape is not :sorted
+    and are_in_order(probes, 0, size)
+    and are_true(probes, at)
+
+  claim if is_fair and fails Contradiction(problem) { is_just(problem, size, at, shape, before) }
+
   turn = find_fall(probes, 0, before) else return
   (high, low) = (probes[turn].position, probes[turn + 1].position)
 
   // Once it has fallen, a hill can't rise, and a ring can't fall again or end above its start.
   if find_fall(probes, turn + 1, (a, b) => in_back_order(shape, before, a, b)) is some(i) {
-    fail out_of_order(probes[i].position, probes[i + 1].position, [high, low])
+    (earlier, later) = (probes[i].position, probes[i + 1].position)
+    problem = out_of_order(earlier, later, [high, low])
+    proof show_flaw(problem.positions, at, shape, before, high, low, earlier, later)
+    fail problem
   }
 
   first = probes[0]
   last = probes[probes.size - 1]
   if shape is :rotated and before(first.item, last.item) {
-    fail out_of_order(high, low, [first.position, last.position])
+    problem = out_of_order(high, low, [first.position, last.position])
+    proof show_flaw(problem.positions, at, shape, before, high, low, first.position, last.position)
+    fail problem
   }
 }
 

@@ -4,8 +4,8 @@ part proofs/layout
 
 import ./found { Found, Stretch, covers }
 import ./gap { Probe, clamp_hint, names, read_item }
-import ./peak { find_summit, is_summit, sides_of_summit_are_sorted }
-import ./run { Run, Turn, clashes }
+import ./peak { find_summit, is_summit, is_true_beacon, sides_of_summit_are_sorted }
+import ./run { Run, Turn, are_in_order, are_true, clashes }
 import ./seam { find_seam, is_seam, sides_of_seam_are_sorted }
 import ./shapes { Contradiction, Count, Shape, Span, UnsortedTargets }
 import ./windows { End, Window }
@@ -105,13 +105,13 @@ pub fn survey<T: Copy, E>(
   beacon: Probe<T>? = none,
 ) -> Layout<T> fails Contradiction | E {
   from at
+  spec is_fair = is_order(before) and is_true_beacon(beacon, size, at)
+
   claim before read_item(_, position) { 0 <= position < size }
   claim if succeeds { result.size() == size and result.shape == shape }
-  claim if is_order(before) and succeeds { result.is_sound(at, before) }
-  claim if is_order(before) and succeeds { not passes(is_too_low, result.ceiling(at)) }
-  claim if is_order(before) and fails Contradiction(problem) {
-    is_just(problem, size, at, shape, before)
-  }
+  claim if is_fair and succeeds { result.is_sound(at, before) }
+  claim if is_fair and succeeds { not passes(is_too_low, result.ceiling(at)) }
+  claim if is_fair and fails Contradiction(problem) { is_just(problem, size, at, shape, before) }
 
   // The hint is about the target, and says nothing about the turn.
   turn: Turn<T> = match shape {
@@ -196,6 +196,8 @@ pub fn in_back_order<T>(shape: Shape, before: pure fn(T, T) -> Bool, a: T, b: T)
 
 // Returns the probes that speak for all that `survey` and `find` have read, in order of position.
 pub fn Layout.probes<T: Copy>(self) -> List<Probe<T>> {
+  claim are_in_order(result, 0, @size())
+
   var probes = @front.probes()
 
   // A skipped summit has the same item at both edges, but only the first of those is in a run.

@@ -83,6 +83,12 @@ pub spec fn is_summit<T, E>(
     and (last + 1 == size or falls(at, before, last, last + 1))
 }
 
+pub spec fn is_true_beacon<T, E>(beacon: Probe<T>?, size: Int, at: fn(Int) -> T fails E) -> Bool {
+  if beacon is some(probe) {
+    probe.position < size and is_at(at, probe.position, probe.item)
+  }
+}
+
 // Only searches the flats while the summit's level is too low. Returns none if there are no items.
 pub fn find_summit<T: Copy, E>(
   size: Count,
@@ -93,20 +99,20 @@ pub fn find_summit<T: Copy, E>(
   beacon: Probe<T>? = none,
 ) -> Summit<T>? fails Contradiction | E {
   from at
+  spec is_fair = is_order(before) and is_true_beacon(beacon, size, at)
+
   claim before read_item(_, position) { 0 <= position < size }
   claim if succeeds and result is some(summit) {
     summit.size == size and summit.is_settled(is_too_low)
   }
 
   claim if succeeds { (result is none) == (size == 0) }
-  claim if is_order(before) and succeeds and result is some(summit) {
+  claim if is_fair and succeeds and result is some(summit) {
     summit.is_true(at, before)
       and is_summit(summit.first, summit.level_end(), summit.last, size, at, before)
   }
 
-  claim if is_order(before) and fails Contradiction(problem) {
-    is_just(problem, size, at, :peaked, before)
-  }
+  claim if is_fair and fails Contradiction(problem) { is_just(problem, size, at, :peaked, before) }
 
   if size == 0 { return none }
 
@@ -118,7 +124,7 @@ pub fn find_summit<T: Copy, E>(
   // only be found once the whole flat has been read.
   while not summit.is_settled(is_too_low) {
     decreases (summit.width(), summit.unread_beside(), strides(summit.flats))
-    invariant if is_order(before) { summit.is_true(at, before) }
+    invariant if is_fair { summit.is_true(at, before) }
 
     if is_too_low(summit.level) {
       if beacon is some(higher) and before(summit.level, higher.item) {
@@ -295,6 +301,26 @@ fn Summit.look_toward<T: Copy, E>(
   before: pure fn(T, T) -> Bool,
   beacon: Position,
 ) fails Contradiction | E {
+  spec is_higher =
+    beacon < old @size and item_at(at, beacon) is some(item) and is_less(before, old @level, item)
+
+  claim before read_item(_, position) { 0 <= position < old @size }
+  claim @size == old @size
+  claim if is_order(before) and (old self).is_true(at, before) and is_higher {
+    (if succeeds { @is_true(at, before) })
+      and if fails Contradiction(problem) { is_just(problem, @size, at, :peaked, before) }
+  }
+
+  claim if succeeds and not @is_ahead_of(old self) {
+    @has_edges_of(old self)
+      and strides(@flats) <= strides(old @flats)
+      and (strides(@flats) < strides(old @flats)
+        or (old @flats).all(flat => flat.is_read())
+        or @unread_beside() > 1)
+  }
+
+  proof dip_is_a_flaw(beacon, @low() - 1, @first, @size, at, before)
+  proof dip_is_a_flaw(@last, @high(), beacon, @size, at, before)
   if beacon < @low() { fail dip(beacon, @low() - 1, @first) }
   if beacon >= @high() { fail dip(@last, @high(), beacon) }
   if not @first <= beacon <= @last { return }
@@ -302,7 +328,9 @@ fn Summit.look_toward<T: Copy, E>(
   // Only a comparator that isn't an order can leave it at the end of a flat.
   flat =
     @flats.first_where(flat => flat.start < beacon < flat.end) else return @look_between(at, before)
-  @climb(flat.close_in(at, before, @level, beacon), before)
+  bump = flat.close_in(at, before, @level, beacon)
+  proof dip_is_a_flaw(bump.left, bump.probe.position, bump.right, @size, at, before)
+  @climb(bump, before)
 }
 
 // Rises to a flat's bump, unless that's a dip.

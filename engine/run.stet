@@ -185,6 +185,13 @@ pub spec fn are_stacked<T>(behind: [Probe<T>], ahead: [Probe<T>], start: Int, en
     }
 }
 
+// Whether the probes lie from `start` up to `end`, and their positions never fall.
+pub spec fn are_in_order<T>(probes: [Probe<T>], start: Int, end: Int) -> Bool {
+  every i, probe in probes {
+    start <= probe.position < end and every j in 0..i { probes[j].position <= probe.position }
+  }
+}
+
 // Whether the turn is in a list of this size, and each stack is on its own side of it.
 pub spec fn Turn.is_valid(self, size: Int) -> Bool {
   (@skips_from else @position) <= @position <= size
@@ -326,7 +333,11 @@ inline fn move_top<T>(edit from: List<T>, edit to: List<T>) {
 }
 
 // Returns the probes of both stacks, in order of position.
-internal fn Run.probes<T: Copy>(self) -> List<Probe<T>> { @behind + @ahead.reversed() }
+internal fn Run.probes<T: Copy>(self) -> List<Probe<T>> {
+  claim if @is_valid() { are_in_order(result, @start, @end) }
+
+  @behind + @ahead.reversed()
+}
 
 // Returns the first position in the run whose item equals the target.
 internal fn Run.find<T: Copy, E>(
