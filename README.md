@@ -95,6 +95,8 @@ whether or not it's included. A missing low end counts as lowest, and a missing 
 | A bound in a sorted list, or a seam | log2(n), or 2 log2(d) from a hint that's off by d |
 | A peak | 2 log2(n), or 4 log2(d) from a hint |
 | A bound on a hill | 2 log2(n), and then as in a sorted list |
+| A `find` in a rotated or peaked list, whose hint hits | 4 at most, with the two exceptions below |
+| The same, if its hint misses | 1, and then a seam or a climb, and a gallop from the hint on each side that it searches |
 | A bound in a list of unknown length | 2 log2(d), where the hint is 0 unless you give one |
 | m targets in a batch | m log2(n / m), which are all kept in memory until it ends |
 | A window in a sorted list | log2(n) for each end that it has, however many items are inside |
@@ -103,12 +105,25 @@ whether or not it's included. A missing low end counts as lowest, and a missing 
 | A window in a list of unknown length | Up to 2 log2(d) for each end that's d from the hint. With no high end, the list's end counts as one |
 | m windows in a batch | As for 2m targets, however much they overlap |
 
-A search in a rotated or peaked list first finds the seam or climbs the hill, so use a batch for many
-targets. Equal items can hide the seam or the top: nothing short of reading them all shows that
-`[1, 1, 1, 1]` has no 2 in it. So a rotated list with equal ends may cost a read for each of the equal
-items, whatever the target, and so may `peak` on a hill with a flat stretch. They're read coarsely
-first, so a wide bump is found early. If a distance ties many items, `nearest` takes another bisection
-to find the first of them, as may each target of its batch.
+A single `find` in a rotated or peaked list reads its hint first. If that item equals the target, it's
+a hit, and the search never looks for the seam or the top. The answer is still the *first* equal item,
+so it also looks at the list's first item and the one before the hint. That's usually three reads, and
+at most four, except where those can't show which is first:
+- If the d items just before the hint are equal to it too, and d is 2 or more, it gallops back over
+  them, for about 2 log2(d) reads.
+- If the hint is on a hill's way down, and the hill starts below the target, the way up may hold an
+  equal item. Looking for that takes log2(n) more reads, whether or not it's there.
+
+A miss costs at most one more read than a batch with just that target and hint, which doesn't look
+first. If the hint's item is above the target, the miss also passes over a hill's flats. So on a hill
+of the wrong shape, it may go on where the batch would have met damage in a flat and failed.
+
+Any other search in a rotated or peaked list first finds the seam or climbs the hill, so use a batch
+for many targets. Equal items can hide the seam or the top: nothing short of reading them all shows
+that `[1, 1, 1, 1]` has no 2 in it. So a rotated list with equal ends may cost a read for each of the
+equal items, whatever the target, and so may `peak` on a hill with a flat stretch. They're read
+coarsely first, so a wide bump is found early. If a distance ties many items, `nearest` takes another
+bisection to find the first of them, as may each target of its batch.
 
 A search for a target on a hill only pays for flats, as `peak` does, until it has read an item above
 that target. For `lower_bound` and `find`, an equal item is enough. From then on, wherever the flats
@@ -165,16 +180,17 @@ The rest is only tested, against plain scans:
 - That a search always fails if the items that it read contradict the shape, and that it did read the
   ones that it names.
 - That a window's count equals the total length of its ranges even on data of the wrong shape.
-- That no position is read twice, the number of reads (for windows and on a hill's flats too), and that
-  each search gallops from its hint.
+- That no position is read twice, the number of reads (for windows, for a hint that hits or misses and
+  on a hill's flats too), and that each search gallops from its hint.
 - That a long batch is quick, that a failed read reaches you, and which unsorted target or window is
   named.
 - Other types and comparators, including floats and those by which different items are equal.
 
 The tests try every list of up to five items with four values, and for seams, peaks and their ranges,
-every list of up to nine with three. They also try longer generated lists, with and without wrong
-items, hills with flats of up to a trillion items, and sizes up to the largest Int. Nothing checks that
-your comparator is a strict order, or that your distance agrees with it.
+every list of up to nine with three. A `find` gets every hint in every list of up to eight with three.
+They also try longer generated lists, with and without wrong items, hills with flats of up to a
+trillion items, and sizes up to the largest Int. Nothing checks that your comparator is a strict
+order, or that your distance agrees with it.
 
 test/import.sh runs the example above in a program that has added the package, and test/rolling.sh
 times 200,000 windows in one. slow/importer_proofs.sh proves claims in such a program. It takes

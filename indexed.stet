@@ -79,7 +79,7 @@ pub fn upper_bound<T: Copy, E>(
   bound(size, at, shape, before, item => not before(target, item), hint)
 }
 
-// Returns the first position whose item equals the target.
+// Returns the first position whose item equals the target. See `shapesearch.find` for its hint.
 pub fn find<T: Copy, E>(
   size: Count,
   at: fn(Int) -> T fails E,

@@ -67,6 +67,11 @@ pub fn upper_bound<T>(
 }
 
 // Returns the first position whose item equals the target.
+//
+// In a rotated or peaked list, it reads the hint first. A miss costs at most that one read more. A
+// hit needs no seam or top, and takes four reads at most, unless those can't show which equal item
+// is first. That's so after two or more equal items, and on the way down a hill that starts below
+// the target, where it takes a logarithmic number.
 pub fn find<T>(
   items: [T],
   shape: Shape,
