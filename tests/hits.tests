@@ -3,9 +3,9 @@
 import shapesearch { Contradiction, Shape, ascending, descending }
 import ../indexed
 import ./cost { bits }
-import ./rules { Level, Stretches, all_lists, check, shaped }
+import ./rules { Level, Stretches, all_lists, check, probe, shaped }
 import ./scan
-import ./searches { Question }
+import ./searches { Batch, Question, searched, searched_each }
 
 const million = 1_000_000
 
@@ -201,6 +201,31 @@ test "that goes for every hint in longer lists" (stretches: Stretches, turn: u8,
   shape = each(Shape.rotated, :peaked)
   items = shaped(stretches, shape, turn)
   for hint in 0..items.size { check_cost(items, shape, target, hint) }
+}
+
+test "on data of any shape, a miss reads what a batch does, unless it may pass over flats" (
+  levels: List<Level>,
+  target: Level,
+) {
+  shape = each(Shape.rotated, :peaked)
+  items = levels.map(Int)
+  for hint, item in items {
+    if item == target or (shape is :peaked and item > target) { continue }
+
+    var probes = List<Int>(), usual = List<Int>()
+    question = Question { search: :find, shape, target, hint }
+    batch = Batch { search: :find, shape, targets: [target], hint }
+    _ = searched(items.size, i => probe(items, i, edit probes), question) catch Contradiction(_) {}
+    _ = searched_each(items.size, i => probe(items, i, edit usual), batch) catch Contradiction(_) {}
+    expect probes == [hint] + usual.filter(i => i != hint)
+  }
+}
+
+test "items that own their memory can be hit and missed" {
+  words: List<Text> = ["pear", "plum", "fig", "kiwi"]
+  hint = each(0..words.size)
+  expect indexed.find(words.size, i => copy words[i], :rotated, words[2], ascending, hint) == 2
+  expect shapesearch.find(words, :rotated, words[2], ascending, hint) == 2
 }
 
 test "the rules hold for every hint, in every list of three levels" {
