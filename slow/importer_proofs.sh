@@ -11,14 +11,15 @@ stet new "$scratch/program" tool empty
 cd "$scratch/program"
 stet add "$package" scope/shapesearch
 
-# Each search gets a function that claims that its reports lie inside the list.
+# Each search gets a function that claims that its reports lie inside the list. A third
+# argument names that function.
 calls=''
 claim_of() {
   calls="$calls
-  try_$1(items)"
+  try_${3:-$1}(items)"
   cat <<END
 
-fn try_$1(items: [Int]) {
+fn try_${3:-$1}(items: [Int]) {
   claim if fails Contradiction(problem) {
     every position in problem.positions { 0 <= position < items.size }
   }
@@ -44,6 +45,7 @@ END
     claim_of ${search}_each 'shape_of(items), [Window { high: :excluded(5) }], ascending'
   done
 
+  claim_of find 'shape_of(items), 3, ascending, hint: 1' hinted_find
   claim_of nearest 'shape_of(items), 3, ascending, apart'
   claim_of nearest_each 'shape_of(items), [3, 5], ascending, apart'
   cat <<END
