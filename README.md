@@ -142,29 +142,34 @@ items takes about 1.5 µs, and a million such windows in a batch take about 450 
 bench/main.stet measures these.
 
 ## What's proved, and what's tested
-Proved for every search and batch of a list of Ints in `ascending` order, with any hint or none
-(proved.stet):
-- If the list has the declared shape, the search gives a scan's answer and reports no contradiction,
-  however many items are equal. That includes `seam` and `peak`.
+The proofs are about Ints in `ascending` order, with any hint or none. They cover the comparators and
+indexing functions that this project passes. Yours run through the same code, but that isn't proved.
+
+Proved for every search and batch of a List (proved.stet):
+- If the list has the declared shape, you get a scan's answer and no contradiction, however many items
+  are equal. That includes `seam` and `peak`.
+- If the list has the declared shape, a window's ranges hold each item inside it once, and no other,
+  and are split and ordered as described above. Reading them in turn gives a sorted or rotated list's
+  items in order. The window's count is the number of those items, and the ranges' total length.
 - On any data, a `Contradiction` names positions that are in the list and in increasing order, and
   whose items, taken alone, don't have the shape.
 - A batch fails with `UnsortedTargets` exactly when its targets are out of order, or an end falls from
   one of its windows to the next.
-- If the list has the declared shape, a window's ranges hold each item inside it once, and no other,
-  and are split and ordered as described above. Reading them in turn gives a sorted or rotated list's
-  items in order. The window's count is the number of those items, and the ranges' total length.
 
-For `nearest`, the first two suppose an integer distance that can't panic, and never shrinks further
-from the target. If a sorted list is read as one of unknown length, `size`, the seven single searches,
-`find_each` and both batches of windows are proved to give a scan's answer too. The rule about
-`UnsortedTargets` is proved for all seven of those batches.
+Proved for `open_ended`, when it reads a List:
+- `size` gives the list's size.
+- If the list is sorted, each search for one target or window gives a scan's answer. So do `find_each`,
+  `window_ranges_each` and `window_count_each`.
+- Every batch follows the rule above about `UnsortedTargets`.
 
-Proved for Ints in all three modules, whatever the data, the shape and the hint:
+Proved in all three modules, even for data of the wrong shape:
 - No search asks for a position outside the list. For a list of unknown length, that only rules out a
-  negative position. These claims watch the engine's `read_item`, and it's only tested that no call of
-  an indexing function goes round it. A sorted List's plain bisection has a proof of its own.
-- Every search ends. For most of them, that's only proved with the comparators, distances and indexing
-  functions that this project passes, and not with yours.
+  negative position. The proof covers the engine's one function for reading an item, and a sorted
+  List's plain bisection. It's only tested that nothing else calls an indexing function.
+- Every search ends.
+
+The proofs of `nearest`'s answers and contradictions hold for any integer distance that can't panic,
+and never shrinks further from the target. Its other proofs cover the distances that this project passes.
 
 `stet add` still tells you of 16 unproved guards and a loop that may not terminate, since it doesn't
 try claims. The guards are the `items[i]` in each of the 16 searches of a List, which stay as checks at
@@ -175,13 +180,13 @@ Those guards stop the release of a program that says `must not panic`. Such a pr
 `open_ended`, or `indexed` with a function like `i => items.get(i) else fail Missing {}`.
 
 The rest is only tested, against plain scans:
-- For a list of unknown length, the answers of the other four batches, which contradictions are
-  reported, and that no search asks beyond a none.
+- In `open_ended`, the answers of the other four batches, the answers for a list that never ends, which
+  contradictions are reported, and that no search asks beyond a none.
 - That a search always fails if the items that it read contradict the shape, and that it did read the
   ones that it names.
 - That a window's count equals the total length of its ranges even on data of the wrong shape.
-- That no position is read twice, the number of reads (for windows, for a hint that hits or misses and
-  on a hill's flats too), and that each search gallops from its hint.
+- That no position is read twice, that each search gallops from its hint, and how many items a search
+  reads.
 - That a long batch is quick, that a failed read reaches you, and which unsorted target or window is
   named.
 - Other types and comparators, including floats and those by which different items are equal.
