@@ -54,3 +54,48 @@ These are known or look deliberate, but could hurt a user. Each list of a millio
 6. **`<=` as the comparator blames good data.** Finding 3 in the sorted List `[1, 3, 5]` fails with
    "the items at positions [1, 1] contradict the declared shape". README.md does ask for a strict order.
 7. **`open_ended.size` can count a hole as an item.** With items at 0 to 9 but none at 4, it returns 10.
+
+## 2027-01-08, second review, at 915d74d
+
+No new bug. The one above is still there: that batch with no targets still takes 1,000,000 reads.
+
+### What I tried
+All of it ran in programs that had added the package. I looked where the first review hadn't.
+- Half a million sound lists of up to about 2^60 items, built from slopes, steps and flats, with no
+  hint, a near one or a far one. `find`, `equal_ranges`, single windows, and `open_ended`'s `size`,
+  single searches apart from its bounds, and batches of counts. Answers were right, and no position was
+  read twice. I cut off any search that passed 3,000 reads, which happened in 4% of the lists.
+- The ticket's "as today", on those lists, against the package at 8ad2415. A miss took at most one read
+  more. A `find` with no hint or in a sorted list, `equal_ranges`, `window_ranges` and `find_each` read
+  the same positions in the same order.
+- Two million such lists with stretches of wrong items, or holes, of which 1% were cut off. A
+  contradiction was reported just when the items read had one, and named items that were read and
+  showed it. No search asked beyond a none.
+- Hills of 1,024 items, changed step by step to make a climb as long as possible. The worst took 19
+  reads, or 35 from a hint, which is within README.md's costs.
+- Items that are Texts, optionals, Bools, bytes and `()`, and sizes up to the largest Int, in a native
+  build, as JavaScript and as Wasm. Batches of 100,000 Texts of 4 KB, and of a million windows.
+- bench/main.stet, whose times are about what README.md says.
+
+### For the owner to decide
+README.md, NOTES.md or a comment allows each of these, but they could hurt a user.
+1. **With `ascending`, a NaN in any field makes a record equal to every other that holds one.** In the
+   sorted `[(1, 1.0), (3, 1.0), (2, NaN)]`, finding `(99, NaN)` gives position 2, which is another
+   record. And `[(1, 1.0), (2, NaN), (3, 1.0)]`, a log in time order with one bad reading, doesn't
+   count as sorted: finding `(3, 1.0)` gives none, with no contradiction. That's `sort`'s order, but
+   README.md only speaks of NaNs, and not of items that hold one.
+2. **`nearest` reads all of a flat top that equals its target, though the flat can't change the
+   answer.** Take a hill of a million, where item i is the least of i, 999,999 - i and 1,000. The nearest
+   to 1,000 takes 998,009 reads, and `find` gives the same position in 39. No item is nearer than an
+   equal one, so the flat hides nothing in rule 6's sense. But rule 7 and README.md only let an equal
+   item end the climb for `lower_bound` and `find`.
+3. **A hint inside a low flat makes `peak` read about the square root of the size, however wide the
+   rise is.** Take a list whose first quarter is zeros, and whose rest is one even hill. With a million
+   items, `peak` takes 39 reads with no hint, and 1,055 with hint 0. With a trillion, it's 79 against
+   1,048,631. README.md allows a read for each equal item, but also says that a wide bump is found early.
+4. **On a damaged hill, a miss can take more than the ticket's four extra reads, and lose a report**
+   (question 2 in NOTES.md). Take a million zeros, with -1 at 381,072 and 9 at the end. Finding 5 with
+   hint 999,999 used to report the dip after 4 reads, and now returns none after 38. Finding -1 with
+   that hint returns none too.
+5. **A long batch in a huge list takes a lot of memory,** since it keeps all that it reads. Counting a
+   million wide windows in 2^40 items took 1 GB and 6 s in a sorted list, and 2 GB and 11 s on a hill.
