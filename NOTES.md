@@ -1,17 +1,7 @@
 # Notes
 
 ## Open questions about the spec
-1. Should a `find` whose hint hits still give the *first* equal item? A hit is meant to take four reads
-   at most, but rules 1 and 5 ask for the first, and four reads can't always show which that is. The
-   rules win for now, so two kinds of hit take a logarithmic number of reads:
-   - The two items before the hint are equal to it too, and the list's first item isn't.
-   - The hint is on a hill's way down, and the hill starts below the target. The way up may then hold
-     an equal item, so it's bisected, even if it turns out to hold none.
-
-   Every hit would take one read if any equal item would do, but a hint could then change the answer.
-2. Does rule 11 have to hold for a hill of the wrong shape? If the hint's item is above the target, rule
-   7 has the search pass over flats. A search that read them could meet damage there and fail sooner.
-   Rule 7 wins for now.
+None.
 
 ## Rules that must always hold
 1. If my data has the shape that I declared, I get the answer that a scan from the front would give,
@@ -27,13 +17,14 @@
 7. Once a search of a hill has read an item above its target, no flat makes it read more than a
    logarithmic number more. For `lower_bound` and `find`, an item equal to the target is enough. For
    a window, it takes an item that's too high, or one that's inside if there's no high end.
-8. A batch pays for a flat only if one of its targets or windows would alone, and reads no position
-   twice.
+8. A batch pays for a flat only if one of its targets or windows would alone with no hint, and reads
+   no position twice. It needn't match a `find` that its hint spares a flat.
 9. If my data has the shape, reading a window's ranges in turn visits every item inside it once, and
    no other. In a sorted or rotated list, the items come in order.
 10. A window's count always equals the total length of its ranges.
 11. A `find` whose hint misses reads at most four more items than a batch with just that target and
-    hint does. Question 2 has the one exception.
+    hint does. The one exception is a damaged hill, where rule 7 outranks this. If the hint's item is
+    above the target, the miss passes over flats, in which the batch may meet damage and fail sooner.
 12. A `find` reads no position twice, whether its hint hits or misses.
 
 ## Other rules
@@ -44,7 +35,10 @@
 - A hint outside the list stands for the nearer end.
 - In a rotated or peaked list, a single `find` reads its hint first. An item that equals the target
   is a hit, and the search then never looks for the seam or the top. It takes four reads at most,
-  except as question 1 says.
+  except as the next line says.
+- A hit still gives the first equal item, even where that takes more than four reads. It takes a
+  logarithmic number if the two items before the hint are equal to it too and the list's first item
+  isn't, or if the hint is on the way down a hill that starts below the target.
 - The item at a hint that misses counts as read, for rules 3 and 7.
 - In a rotated or peaked list, a hint beside a target is about that target, and isn't used to find
   the seam or the top, except that a `find` passes over the flats that its hint's item rules out.

@@ -115,8 +115,9 @@ at most four, except where those can't show which is first:
   equal item. Looking for that takes log2(n) more reads, whether or not it's there.
 
 A miss costs at most one more read than a batch with just that target and hint, which doesn't look
-first. If the hint's item is above the target, the miss also passes over a hill's flats. So on a hill
-of the wrong shape, it may go on where the batch would have met damage in a flat and failed.
+first. The one exception is a damaged hill, where passing over flats outranks that limit. If the hint's
+item is above the target, the miss passes over the flats, and so may go on where the batch would have
+met damage in one and failed.
 
 Any other search in a rotated or peaked list first finds the seam or climbs the hill, so use a batch
 for many targets. Equal items can hide the seam or the top: nothing short of reading them all shows
@@ -129,12 +130,15 @@ A search for a target on a hill only pays for flats, as `peak` does, until it ha
 that target. For `lower_bound` and `find`, an equal item is enough. From then on, wherever the flats
 are, it reads at most 2 log2(n) items to end its climb. The target then takes one bisection for a
 bound, up to two for `find` and up to four for the others, each twice as long from a bad hint. A batch
-climbs once, as its last target would alone. A flat that isn't read may hide damage, which then goes
-unreported.
+climbs once, as its last target would alone with no hint. A flat that isn't read may hide damage, which
+then goes unreported.
 
 A window pays for a hill's flats until it has read an item that's too high for it. If it has no high
 end, an item inside it is enough. A batch of windows climbs once, as far as any of them would alone. A
 window whose ends leave no room for an item reads nothing, in any shape.
+
+So in any shape, a batch pays for a flat only if one of its targets or windows would alone with no
+hint. It may still pay for one that a single `find` is spared by its hint.
 
 On a million Ints, a `lower_bound` takes about 250 ns, which is three times the prelude's unchecked
 `partition_point`, and a million targets in a batch take about 40 ns each. A window over half of the

@@ -1,5 +1,11 @@
 # Reviews
 
+Each review describes the package as it was then. NOTES.md and README.md say what holds today. The
+owner has since settled these as built, so they're no longer open:
+- A hint that hits gives the first equal item, even where that takes more than four reads.
+- On a damaged hill, passing over flats outranks the limit on a miss's extra reads.
+- A batch pays for a flat only if one of its targets or windows would alone with no hint.
+
 ## 2027-01-08, at 4b12168
 
 One bug, of cost. No wrong answer on data of the declared shape.

@@ -68,10 +68,13 @@ pub fn upper_bound<T>(
 
 // Returns the first position whose item equals the target.
 //
-// In a rotated or peaked list, it reads the hint first. A miss costs at most that one read more. A
-// hit needs no seam or top, and takes four reads at most, unless those can't show which equal item
-// is first. That's so after two or more equal items, and on the way down a hill that starts below
-// the target, where it takes a logarithmic number.
+// In a rotated or peaked list, it reads the hint first. A hit needs no seam or top, and takes four
+// reads at most, unless those can't show which equal item is first. That's so after two or more
+// equal items, and on the way down a hill that starts below the target, where it takes a
+// logarithmic number.
+//
+// A miss costs at most that one read more, except on a damaged hill. If the hint's item is above
+// the target, it passes over flats, in which it might otherwise have met damage and failed sooner.
 pub fn find<T>(
   items: [T],
   shape: Shape,
@@ -190,7 +193,8 @@ pub fn peak<T>(items: [T], before: pure fn(T, T) -> Bool, hint: Int? = none) -> 
 
 // Batches: each of these answers the search of the same name for every target. The targets have to
 // be sorted by `before`, whatever the shape. They share their reads, so m targets in n items cost
-// about m * log2(n / m) of them, and a seam is only found, or a hill climbed, once.
+// about m * log2(n / m) of them, and a seam is only found, or a hill climbed, once. A batch pays
+// for a flat only if one of its targets or windows would alone with no hint.
 
 pub fn lower_bound_each<T>(
   items: [T],
