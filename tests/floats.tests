@@ -91,3 +91,33 @@ test "so is the nearest in a falling list of unknown length" (drawn: Ranks, hint
   ) == expected
   expect open_ended.nearest_each(i => items.get(i), targets, descending, apart, hint) == expected
 }
+
+fn difference(a: F64, b: F64) -> F64 { (a - b).abs() }
+
+fn nearest(items: [F64], shape: Shape, target: F64, hint: Int?) -> Int? {
+  shapesearch.nearest(items, shape, target, ascending, difference, hint)
+}
+
+const infinity = F64.infinity()
+const nan = F64.nan()
+
+test "an infinity is nearest to itself, though their difference is a NaN" {
+  hint: Int? = each(none, 0, 1, 2, 3)
+  items = [1.0, 2.0, infinity]
+  expect nearest(items, :sorted, infinity, hint) == 2
+  expect open_ended.nearest(i => items.get(i), infinity, ascending, difference, hint else 0) == 2
+  expect nearest([1.0, infinity, 2.0], :peaked, infinity, hint) == 1
+  expect nearest([1.0, infinity, infinity, nan], :sorted, infinity, hint) == 1
+  expect nearest([1.0, 2.0, -infinity], :rotated, -infinity, hint) == 2
+  expect shapesearch.nearest_each(items, :sorted, [2.0, infinity], ascending, difference, hint)
+    == [some(1), some(2)]
+}
+
+test "a NaN is nearest to a NaN, and furthest from a number" {
+  expect nearest([1.0, 2.0, nan, nan], :sorted, nan, none) == 2
+  expect nearest([1.0, 2.0, nan, nan], :sorted, 9.0, none) == 1
+}
+
+test "all numbers are equally far from a NaN, and from an infinity" {
+  expect nearest([1.0, 2.0, 3.0], :sorted, each(nan, infinity), none) == 0
+}
