@@ -1,20 +1,21 @@
 // `<` doesn't put every float in order, and the proofs are about Ints. So these tests take the
-// order from the prelude's `sort`, and the nearest item from its `find_min_by`.
+// order from the prelude's `sort`, and the nearest item from a scan.
 
 import shapesearch { Shape, ascending, descending }
 import ../open_ended
 import ./scan
 import ./window_rules { all_windows, converted }
 
+const infinity = F64.infinity()
+const nan = F64.nan()
+
 // The kinds of float, in the order that `sort` gives.
-const floats: List<F64> = [-F64.infinity(), -1.5, 0.0, 2.0, F64.infinity(), F64.nan()]
+const floats: List<F64> = [-infinity, -1.5, 0.0, 2.0, infinity, nan]
 
 type Rank = Int where 0 <= it < 6
 type Ranks = List<Rank> where it.size <= 12
 
-fn apart(a: F64, b: F64) -> F64 {
-  if a == b { 0.0 } else { (a - b).abs() }
-}
+fn difference(a: F64, b: F64) -> F64 { (a - b).abs() }
 
 // A NaN isn't equal to itself, so the lists are compared as text.
 test "the two comparators agree with sort, even where an item holds a NaN" (
@@ -68,38 +69,104 @@ test "a window of floats holds what one of their ranks does" (
   }
 }
 
-test "the nearest float is the one that find_min_by finds" (
+// Each of these is a NaN for some equal items. The last ties all the others at the least number.
+type Distance = patched | absolute | relative | only_equal_is_nan
+
+fn measure(distance: Distance, item: F64, target: F64) -> F64 {
+  match distance {
+    :patched => if item == target { 0.0 } else { difference(item, target) }
+    :absolute => difference(item, target)
+    :relative => difference(item, target) / target.abs()
+    :only_equal_is_nan => if is_same(item, target) { nan } else { -infinity }
+  }
+}
+
+fn is_same(a: F64, b: F64) -> Bool { a == b or (a.is_nan() and b.is_nan()) }
+
+// An equal item's NaN is the least distance. For `find_min_by`, any other is the greatest.
+fn scanned_nearest(items: [F64], target: F64, distance: Distance) -> Int? {
+  items.find_where(item => is_same(item, target) and measure(distance, item, target).is_nan())
+    else items.find_min_by(item => measure(distance, item, target))
+}
+
+test "the nearest float is the one that a scan finds" (
   drawn: Ranks,
   shape: Shape,
   turn: u8,
-  hint: u8,
+  hint: u8?,
 ) {
+  distance = each(Distance.all)
   items = scan.shaped(drawn.map(Int), shape, turn).map(rank => floats[rank])
-  expected = floats.map(target => items.find_min_by(item => apart(item, target)))
-  expect floats.map(target => shapesearch.nearest(items, shape, target, ascending, apart, hint))
-    == expected
-  expect shapesearch.nearest_each(items, shape, floats, ascending, apart) == expected
+  expected = floats.map(target => scanned_nearest(items, target, distance))
+  expect floats.map(target => {
+    shapesearch.nearest(items, shape, target, ascending, (a, b) => measure(distance, a, b), hint)
+  }) == expected
+
+  expect shapesearch.nearest_each(
+    items,
+    shape,
+    floats,
+    ascending,
+    (a, b) => measure(distance, a, b),
+    hint,
+  ) == expected
 }
 
 // The NaNs come first here, so a search that lets them tie with a number chooses one.
 test "so is the nearest in a falling list of unknown length" (drawn: Ranks, hint: u8) {
+  distance = each(Distance.all)
   items = drawn.map(rank => floats[rank]).sorted().reversed()
   targets = floats.reversed()
-  expected = targets.map(target => items.find_min_by(item => apart(item, target)))
-  expect targets.map(
-    target => open_ended.nearest(i => items.get(i), target, descending, apart, hint)
+  expected = targets.map(target => scanned_nearest(items, target, distance))
+  expect targets.map(target => {
+    open_ended.nearest(
+      i => items.get(i),
+      target,
+      descending,
+      (a, b) => measure(distance, a, b),
+      hint,
+    )
+  }) == expected
+
+  expect open_ended.nearest_each(
+    i => items.get(i),
+    targets,
+    descending,
+    (a, b) => measure(distance, a, b),
+    hint,
   ) == expected
-  expect open_ended.nearest_each(i => items.get(i), targets, descending, apart, hint) == expected
 }
 
-fn difference(a: F64, b: F64) -> F64 { (a - b).abs() }
+// Only the comparator says that these rows are equal, since their ids differ.
+data Row { key: F64, id: Int }
+
+fn by_key(a: Row, b: Row) -> Bool { ascending(a.key, b.key) }
+
+test "a target that's in the list is never passed over for another item" (
+  drawn: Ranks,
+  shape: Shape,
+  turn: u8,
+  hint: u8?,
+) {
+  distance = each(Distance.all)
+  ranks = scan.shaped(drawn.map(Int), shape, turn)
+  rows = List.filled_by(ranks.size, id => Row { key: floats[ranks[id]], id })
+  for rank in ranks {
+    target = Row { key: floats[rank], id: -1 }
+    expect shapesearch.nearest(
+      rows,
+      shape,
+      target,
+      by_key,
+      (a, b) => measure(distance, a.key, b.key),
+      hint,
+    ) == ranks.find(rank)
+  }
+}
 
 fn nearest(items: [F64], shape: Shape, target: F64, hint: Int?) -> Int? {
   shapesearch.nearest(items, shape, target, ascending, difference, hint)
 }
-
-const infinity = F64.infinity()
-const nan = F64.nan()
 
 test "an infinity is nearest to itself, though their difference is a NaN" {
   hint: Int? = each(none, 0, 1, 2, 3)
