@@ -57,6 +57,7 @@ None.
   goes just after the top.
 - A sorted list is also rotated and peaked, and has the same answers under all three shapes.
 - `nearest` and `peak` return none only for an empty list, whose `seam` is 0.
-- `nearest` only chooses an item whose distance is a NaN if every item's is.
+- For `nearest` and its batch, a NaN distance counts as the least if its item equals the target by the
+  comparator, even a NaN target. For any other item it counts as the greatest. Ties go to the first.
 - A list that never ends counts as having as many items as the largest Int.
 - A failure of the indexing function ends the search, and reaches the caller unchanged.

@@ -64,7 +64,7 @@ tie with each other. A plain `<` won't do for floats that may be NaNs.
 | `lower_bound`, `upper_bound` | Where to insert the target, before or after any equal items, so that the list keeps its shape. In a rotated list, order counts from the seam. On a hill, it's on the way up |
 | `find` | The first position whose item equals the target |
 | `equal_ranges` | Each unbroken range of equal items. There are at most two |
-| `nearest` | The first position with the least `distance(item, target)`. That function comes after the comparator, and mustn't shrink as an item gets further from the target |
+| `nearest` | The first position with the least `distance(item, target)`. That function comes after the comparator, and mustn't shrink as an item gets further from the target. A NaN distance counts as the least if its item equals the target, and otherwise as the greatest |
 | `window_ranges` | The ranges of the items inside a window. There are at most two, and none is empty |
 | `window_count` | The number of items inside a window, which is the total length of its ranges |
 | Any of those with `_each` | The answers for a sorted list of targets or windows. Unsorted ones fail with `UnsortedTargets` |

@@ -141,18 +141,18 @@ pub fn nearest<T: Copy, D: Ordered, E>(
   distance: pure fn(T, T) -> D,
   hint: Int? = none,
 ) -> Int? fails Contradiction | E {
-  spec is_fair =
-    is_order(before) and is_nearness((a, b) => is_nearer(a, b, target, distance), before, target)
+  spec is_fair = is_order(before)
+    and is_nearness((a, b) => is_nearer(a, b, target, before, distance), before, target)
 
   claim before read_item(_, position) { 0 <= position < size }
   claim terminates
   claim if is_fair and fails Contradiction(problem) { is_just(problem, size, at, shape, before) }
   claim if is_fair and has_shape(size, at, shape, before) and succeeds {
-    is_nearest(result, 0, size, at, (a, b) => is_nearer(a, b, target, distance))
+    is_nearest(result, 0, size, at, (a, b) => is_nearer(a, b, target, before, distance))
   }
 
   var layout = survey(size, at, shape, before, item => not before(target, item), hint)
-  layout.nearest(at, before, target, (a, b) => is_nearer(a, b, target, distance))?.position
+  layout.nearest(at, before, target, (a, b) => is_nearer(a, b, target, before, distance))?.position
 }
 
 // Returns the ranges of the items inside the window. See `shapesearch.window_ranges`.
@@ -382,7 +382,7 @@ pub fn nearest_each<T: Copy, D: Ordered, E>(
   hint: Int? = none,
 ) -> List<Int?> fails Contradiction | UnsortedTargets | E {
   spec is_fair = is_order(before) and every target in targets {
-    is_nearness((a, b) => is_nearer(a, b, target, distance), before, target)
+    is_nearness((a, b) => is_nearer(a, b, target, before, distance), before, target)
   }
 
   claim before read_item(_, position) { 0 <= position < size }
@@ -391,7 +391,7 @@ pub fn nearest_each<T: Copy, D: Ordered, E>(
   claim if is_fair and fails Contradiction(problem) { is_just(problem, size, at, shape, before) }
   claim if is_fair and has_shape(size, at, shape, before) and succeeds {
     result.size == targets.size and every i, target in targets {
-      is_nearest(result[i], 0, size, at, (a, b) => is_nearer(a, b, target, distance))
+      is_nearest(result[i], 0, size, at, (a, b) => is_nearer(a, b, target, before, distance))
     }
   }
 
@@ -400,7 +400,12 @@ pub fn nearest_each<T: Copy, D: Ordered, E>(
     invariant layout.size() == size and layout.shape == shape
     invariant if is_fair { layout.is_sound(at, before) }
 
-    layout.nearest(at, before, target, (a, b) => is_nearer(a, b, target, distance))?.position
+    layout.nearest(
+      at,
+      before,
+      target,
+      (a, b) => is_nearer(a, b, target, before, distance),
+    )?.position
   })
 }
 

@@ -324,7 +324,7 @@ fn nearest_in<T: Copy, D: Ordered, E>(
 
   // Any item is nearer than the padding, which is only chosen if there are no items.
   probe = try layout.nearest(at, (a, b) => in_padded_order(before, a, b), some(target), (a, b) => {
-    is_nearer(a else return false, b else return true, target, distance)
+    is_nearer(a else return false, b else return true, target, before, distance)
   })
 
   if probe.item is none { none } else { probe.position }

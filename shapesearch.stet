@@ -111,7 +111,8 @@ pub fn equal_ranges<T>(
 // Returns the position of the item with the least `distance(item, target)`, and the first if
 // several tie. It's none only if there are no items. The distance has to agree with `before`: it's
 // the same for equal items, and never shrinks as an item gets further from the target on either
-// side. A distance that's a NaN counts as greater than any other.
+// side. A distance that's a NaN counts as the least if its item equals the target, and otherwise as
+// the greatest.
 pub fn nearest<T, D: Ordered>(
   items: [T],
   shape: Shape,

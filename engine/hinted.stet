@@ -4,6 +4,7 @@ part proofs/hinted
 
 import ./gap { Probe, out_of_order, read_item }
 import ./layout { in_back_order, survey }
+import ./order { is_equal }
 import ./run { Run, are_in_order, are_true }
 import ./shapes { Contradiction, Count, Shape }
 import ./answers { is_first_equal }
@@ -38,10 +39,6 @@ pub fn find_from_hint<T: Copy, E>(
     proof recalling_changes_nothing(size, at, seen, shape, before)
     find_elsewhere(size, i => recall(at, seen, i), shape, target, before, hint, seen)
   }
-}
-
-fn is_equal<T>(a: T, b: T, before: pure fn(T, T) -> Bool) -> Bool {
-  not before(a, b) and not before(b, a)
 }
 
 // Returns the first position whose item equals the hit's. It never needs the seam or the top.
