@@ -12,7 +12,7 @@ pub fn bits(n: Int) -> Int {
   if n == 0 { 0 } else { n.to_radix(2, 1).size }
 }
 
-fn counted(item: Int, edit reads: Int) -> Int {
+pub fn counted(item: Int, edit reads: Int) -> Int {
   reads += 1
   item
 }
