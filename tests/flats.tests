@@ -1,9 +1,9 @@
 // A search of a hill only pays for a flat until it has read an item that's high enough for its
 // targets. These hills are nothing but flats, of any width up to a trillion items.
 
-import shapesearch { Span, Window, ascending, descending }
+import shapesearch { Shape, Span, Window, ascending, descending }
 import ../indexed
-import ./cost { bits }
+import ./cost { bits, counted }
 import ./rules
 import ./scan
 import ./searches { Batch, Question, Search, scanned, searched, searched_each, with_target }
@@ -228,4 +228,32 @@ test "a batch only pays for a flat if one of its windows would" (
     ascending,
     hint,
   ) == windows.map(window => hill.scanned_ranges(window))
+}
+
+// This holds in every shape, so its flats are only as wide as a test can afford to read.
+test "a batch reads what its costliest target would with no hint, and a little for each target" (
+  stretches: rules.Stretches,
+  shape: Shape,
+  turn: u8,
+  hint: u16?,
+  levels: Targets,
+) {
+  items = rules.shaped(stretches, shape, turn)
+  size = 64 * items.size
+  targets = levels.map(Int).sorted()
+  for search in with_target {
+    var costliest = 0
+    for target in targets {
+      var alone = 0
+      question = Question { search, shape, target, hint: none }
+      _ = searched(size, i => counted(items[i / 64], edit alone), question)
+      costliest = max(costliest, alone)
+    }
+
+    // A target takes four bisections at most, and a bad hint doubles them.
+    var reads = 0
+    batch = Batch { search, shape, targets, hint }
+    _ = searched_each(size, i => counted(items[i / 64], edit reads), batch)
+    expect reads <= costliest + targets.size * 8 * bits(size)
+  }
 }
