@@ -43,6 +43,7 @@ None.
 - In a rotated or peaked list, a hint beside a target is about that target, and isn't used to find
   the seam or the top, except that a `find` passes over the flats that its hint's item rules out.
 - A batch's hint serves for all of its targets, and one contradiction fails the whole batch.
+- A batch with no targets or no windows reads nothing, in any shape, so it never meets a contradiction.
 - A batch's targets rise in the comparator's order, whatever the shape, and may repeat.
 - In a batch of windows, neither end's value may fall, whether or not it's included. A missing low end
   is lowest, and a missing high end highest. That goes for windows that hold nothing, too.

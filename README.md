@@ -138,7 +138,8 @@ end, an item inside it is enough. A batch of windows climbs once, as far as any 
 window whose ends leave no room for an item reads nothing, in any shape.
 
 So in any shape, a batch pays for a flat only if one of its targets or windows would alone with no
-hint. It may still pay for one that a single `find` is spared by its hint.
+hint. It may still pay for one that a single `find` is spared by its hint. A batch with no targets or
+no windows reads nothing.
 
 On a million Ints, a `lower_bound` takes about 250 ns, which is three times the prelude's unchecked
 `partition_point`, and a million targets in a batch take about 40 ns each. A window over half of the

@@ -274,7 +274,8 @@ pub fn lower_bound_each<T: Copy, E>(
       and every i, target in targets { is_lower_bound(result[i], size, at, shape, target, before) }
   }
 
-  var layout = survey_for_batch(size, at, shape, targets, before, :up_to_target, hint)
+  var layout =
+    survey_for_batch(size, at, shape, targets, before, :up_to_target, hint) else return []
   targets.map(target => {
     invariant layout.size() == size and layout.shape == shape
     invariant if is_order(before) { layout.is_sound(at, before) }
@@ -304,7 +305,7 @@ pub fn upper_bound_each<T: Copy, E>(
       and every i, target in targets { is_upper_bound(result[i], size, at, shape, target, before) }
   }
 
-  var layout = survey_for_batch(size, at, shape, targets, before, :past_target, hint)
+  var layout = survey_for_batch(size, at, shape, targets, before, :past_target, hint) else return []
   targets.map(target => {
     invariant layout.size() == size and layout.shape == shape
     invariant if is_order(before) { layout.is_sound(at, before) }
@@ -334,7 +335,8 @@ pub fn find_each<T: Copy, E>(
       and every i, target in targets { is_first_equal(result[i], 0, size, at, target) }
   }
 
-  var layout = survey_for_batch(size, at, shape, targets, before, :up_to_target, hint)
+  var layout =
+    survey_for_batch(size, at, shape, targets, before, :up_to_target, hint) else return []
   targets.map(target => {
     invariant layout.size() == size and layout.shape == shape
     invariant if is_order(before) { layout.is_sound(at, before) }
@@ -363,7 +365,7 @@ pub fn equal_ranges_each<T: Copy, E>(
       and every i, target in targets { are_equal_ranges(result[i], size, at, target) }
   }
 
-  var layout = survey_for_batch(size, at, shape, targets, before, :past_target, hint)
+  var layout = survey_for_batch(size, at, shape, targets, before, :past_target, hint) else return []
   targets.map(target => {
     invariant layout.size() == size and layout.shape == shape
     invariant if is_order(before) { layout.is_sound(at, before) }
@@ -395,7 +397,7 @@ pub fn nearest_each<T: Copy, D: Ordered, E>(
     }
   }
 
-  var layout = survey_for_batch(size, at, shape, targets, before, :past_target, hint)
+  var layout = survey_for_batch(size, at, shape, targets, before, :past_target, hint) else return []
   targets.map(target => {
     invariant layout.size() == size and layout.shape == shape
     invariant if is_fair { layout.is_sound(at, before) }

@@ -271,7 +271,7 @@ pub fn nearest_each<T: Copy, D: Ordered, E>(
     (a, b) => in_padded_order(before, a, b),
     :past_target,
     hint,
-  )
+  ) else return []
   targets.map(target => nearest_in(edit layout, at, target, before, distance))
 }
 

@@ -155,6 +155,7 @@ fn falls_short<T>(item: T, target: T, reach: Reach, before: pure fn(T, T) -> Boo
   if reach is :up_to_target { before(item, target) } else { not before(target, item) }
 }
 
+// Returns none if there are no targets, since even finding the turn could cost a flat.
 pub fn survey_for_batch<T: Copy, E>(
   size: Count,
   at: fn(Int) -> T fails E,
@@ -163,17 +164,18 @@ pub fn survey_for_batch<T: Copy, E>(
   before: pure fn(T, T) -> Bool,
   reach: Reach,
   hint: Int?,
-) -> Layout<T> fails Contradiction | UnsortedTargets | E {
+) -> Layout<T>? fails Contradiction | UnsortedTargets | E {
   from at
   claim before read_item(_, position) { 0 <= position < size }
-  claim if succeeds { result.size() == size and result.shape == shape }
-  claim if is_order(before) and succeeds { result.is_sound(at, before) }
+  claim if succeeds { (result is none) == targets.is_empty() }
+  claim if succeeds and result is some(layout) { layout.size() == size and layout.shape == shape }
+  claim if is_order(before) and succeeds and result is some(layout) { layout.is_sound(at, before) }
   claim if is_order(before) and fails Contradiction(problem) {
     is_just(problem, size, at, shape, before)
   }
 
-  claim if is_order(before) and succeeds {
-    every target in targets { result.reaches(target, reach, at, before) }
+  claim if is_order(before) and succeeds and result is some(layout) {
+    every target in targets { layout.reaches(target, reach, at, before) }
   }
 
   claim (fails UnsortedTargets) == are_unsorted(targets, before)
@@ -184,9 +186,8 @@ pub fn survey_for_batch<T: Copy, E>(
   }
 
   // What's high enough for the last target is high enough for them all.
-  survey(size, at, shape, before, item => {
-    targets.last() is some(last) and falls_short(item, last, reach, before)
-  }, hint)
+  last = try targets.last()
+  survey(size, at, shape, before, item => falls_short(item, last, reach, before), hint)
 }
 
 // A hill's back run is sorted too, but in the opposite order.

@@ -2,7 +2,7 @@
 // A List's reads can't be watched, but rules.tests has it meet the same contradictions as these
 // searches do, which depend on the hint.
 
-import shapesearch { Shape, ascending }
+import shapesearch { Shape, Window, ascending }
 import ../indexed
 import ../open_ended
 import ./cost { bits }
@@ -52,12 +52,12 @@ fn probes_of(question: Question, is_batch: Bool) -> List<Int> {
   probes
 }
 
-// Returns what a search reads before it looks for its target, which is what an empty batch reads.
-// This hill's two sides tie, and only `peak` has to look between them, as no target is that high.
+// Returns what a search reads before it looks for its target, which is all that a window with no
+// ends reads. This hill's two sides tie, and only `peak` has to look between them, as no target is
+// that high.
 fn probes_to_turn(shape: Shape) -> List<Int> {
   var probes = List<Int>()
-  batch = Batch { search: :find, shape, targets: [], hint: none }
-  _ = searched_each(size, i => noted(shape, i, edit probes), batch)
+  _ = indexed.window_count(size, i => noted(shape, i, edit probes), shape, Window {}, ascending)
   if shape is :peaked {
     expect probes.size <= 2 * bits(size)
   } else {
