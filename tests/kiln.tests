@@ -16,7 +16,7 @@ fn spiked_heat(position: Int) -> Int {
   if position == 700_001 { 100_001 } else { heat(position) }
 }
 
-fn one_of_few(item: Int, edit reads: Int) -> Int {
+pub fn one_of_few(item: Int, edit reads: Int) -> Int {
   reads += 1
   expect reads < few
   item

@@ -1,13 +1,20 @@
 // A sensor's readings have long flats, where it's stuck, saturated or idle.
 
-import shapesearch { Shape }
+import shapesearch { Shape, ascending, descending }
+import ../indexed
 import ./cost { counted }
+import ./kiln { one_of_few }
+import ./scan { apart }
 import ./searches { Batch, searched_each, with_target }
 
 const size = 1_000_000
 
 // The sensor saturates at 1,000.
 fn mesa(position: Int) -> Int { min(min(position, 999_999 - position), 1000) }
+
+fn spiked_mesa(position: Int) -> Int {
+  if position == 700_001 { 1001 } else { mesa(position) }
+}
 
 test "a batch with no targets reads nothing" {
   shape = each(Shape.rotated, :peaked)
@@ -20,4 +27,41 @@ test "a batch with no targets reads nothing" {
   )
   expect found.is_empty()
   expect reads == 0
+}
+
+fn nearest_in_few_reads(
+  at: fn(Int) -> Int,
+  target: Int,
+  before: pure fn(Int, Int) -> Bool,
+  distance: pure fn(Int, Int) -> Int,
+  hint: Int?,
+) -> Int? {
+  var reads = 0
+  indexed.nearest(size, i => one_of_few(at(i), edit reads), :peaked, target, before, distance, hint)
+}
+
+test "the nearest item to a flat top's level takes few reads" {
+  hint: Int? = each(none, 500_000)
+  expect nearest_in_few_reads(mesa, 1000, ascending, apart, hint) == 1000
+  expect nearest_in_few_reads(mesa, 1000, ascending, (a, b) => apart(a, b) / 10, hint) == 991
+  expect nearest_in_few_reads(i => -mesa(i), -1000, descending, apart, hint) == 1000
+}
+
+test "so does a batch that ends at that level" {
+  var reads = 0
+  batch = Batch {
+    search: :nearest,
+    shape: :peaked,
+    targets: [10, 500, 1000],
+    hint: each(none, some(500_000)),
+  }
+
+  expect searched_each(size, i => one_of_few(mesa(i), edit reads), batch).map(found => found[0])
+    == [10, 500, 1000]
+}
+
+test "a spike in the flat top is only looked for if a target is above the flat" {
+  expect nearest_in_few_reads(spiked_mesa, 1000, ascending, apart, none) == 1000
+  expect indexed.nearest_each(size, spiked_mesa, :peaked, [1000, 1002], ascending, apart)
+    == [some(1000), some(700_001)]
 }
