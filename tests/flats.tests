@@ -35,10 +35,11 @@ fn Hill.scanned(self, search: Search, target: Int) -> List<Int> {
   scanned(@levels, Question { search, shape: :peaked, target, hint: none }).map(i => @starts[i])
 }
 
-// The lowest item that shows that no flat can matter to these targets.
+// The lowest item that shows that no flat can matter to these targets. An equal one is enough,
+// unless the answer says where the equal items end.
 fn high_enough(search: Search, targets: [Int]) -> Int {
   highest = targets.max() else return Int.min_value()
-  if search is :lower_bound | :find { highest } else { highest + 1 }
+  if search is :upper_bound | :equal_ranges { highest + 1 } else { highest }
 }
 
 // What README.md allows after such an item: two bisections for the hill, and up to four for each
