@@ -15,8 +15,8 @@ None.
    rotated list's equal ends count as hiding that for every target, and for every window that could
    hold an item. How many items a window holds doesn't matter.
 7. Once a search of a hill has read an item above its target, no flat makes it read more than a
-   logarithmic number more. For `lower_bound` and `find`, an item equal to the target is enough. For
-   a window, it takes an item that's too high, or one that's inside if there's no high end.
+   logarithmic number more. For `lower_bound`, `find` and `nearest`, an item equal to the target is
+   enough. For a window, it takes an item that's too high, or one that's inside if there's no high end.
 8. A batch pays for a flat only if one of its targets or windows would alone with no hint, and reads
    no position twice. It needn't match a `find` that its hint spares a flat.
 9. If my data has the shape, reading a window's ranges in turn visits every item inside it once, and

@@ -127,11 +127,11 @@ coarsely first, so a wide bump is found early. If a distance ties many items, `n
 bisection to find the first of them, as may each target of its batch.
 
 A search for a target on a hill only pays for flats, as `peak` does, until it has read an item above
-that target. For `lower_bound` and `find`, an equal item is enough. From then on, wherever the flats
-are, it reads at most 2 log2(n) items to end its climb. The target then takes one bisection for a
-bound, up to two for `find` and up to four for the others, each twice as long from a bad hint. A batch
-climbs once, as its last target would alone with no hint. A flat that isn't read may hide damage, which
-then goes unreported.
+that target. For `lower_bound`, `find` and `nearest`, an equal item is enough. From then on, wherever
+the flats are, it reads at most 2 log2(n) items to end its climb. The target then takes one bisection
+for a bound, up to two for `find` and up to four for the others, each twice as long from a bad hint. A
+batch climbs once, as its last target would alone with no hint. A flat that isn't read may hide damage,
+which then goes unreported.
 
 A window pays for a hill's flats until it has read an item that's too high for it. If it has no high
 end, an item inside it is enough. A batch of windows climbs once, as far as any of them would alone. A

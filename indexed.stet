@@ -151,7 +151,7 @@ pub fn nearest<T: Copy, D: Ordered, E>(
     is_nearest(result, 0, size, at, (a, b) => is_nearer(a, b, target, before, distance))
   }
 
-  var layout = survey(size, at, shape, before, item => not before(target, item), hint)
+  var layout = survey(size, at, shape, before, item => before(item, target), hint)
   layout.nearest(at, before, target, (a, b) => is_nearer(a, b, target, before, distance))?.position
 }
 
@@ -397,7 +397,8 @@ pub fn nearest_each<T: Copy, D: Ordered, E>(
     }
   }
 
-  var layout = survey_for_batch(size, at, shape, targets, before, :past_target, hint) else return []
+  var layout =
+    survey_for_batch(size, at, shape, targets, before, :up_to_target, hint) else return []
   targets.map(target => {
     invariant layout.size() == size and layout.shape == shape
     invariant if is_fair { layout.is_sound(at, before) }

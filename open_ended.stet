@@ -269,7 +269,7 @@ pub fn nearest_each<T: Copy, D: Ordered, E>(
     :sorted,
     padded,
     (a, b) => in_padded_order(before, a, b),
-    :past_target,
+    :up_to_target,
     hint,
   ) else return []
   targets.map(target => nearest_in(edit layout, at, target, before, distance))

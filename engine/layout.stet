@@ -373,7 +373,7 @@ pub fn Layout.nearest<T: Copy, E>(
   is_nearer: pure fn(T, T) -> Bool,
 ) -> Probe<T>? fails Contradiction | E {
   spec stays_sound = (old self).is_sound(at, before) and is_nearness(is_nearer, before, target)
-  spec is_in_reach = (old self).reaches(target, :past_target, at, before)
+  spec is_in_reach = (old self).reaches(target, :up_to_target, at, before)
 
   claim before read_item(_, position) { 0 <= position < (old self).size() }
   claim @is_like(old self)

@@ -200,7 +200,7 @@ proof fn a_late_item_settles_a_bound<T, E>(
   a_late_item_settles_a_bound(position, end + 1, size, at, before, is_early)
 }
 
-// The items between the runs are beyond the front's last one, which is already past the target.
+// The items between the runs are no lower than the front's last one, which is at least the target.
 proof fn higher_items_are_no_nearer<T, E>(
   found: Int,
   end: Int,
@@ -214,7 +214,7 @@ proof fn higher_items_are_no_nearer<T, E>(
 
   require is_order(before), is_nearness(is_nearer, before, target)
   require is_nearest(found, 0, end, at, is_nearer)
-  require end == turn or (end < turn and is_less(before, some(target), ceiling))
+  require end == turn or (end < turn and not is_less(before, ceiling, some(target)))
   require every i in end..turn { not is_less(before, item_at(at, i), ceiling) }
 
   claim is_nearest(found, 0, turn, at, is_nearer)
