@@ -65,3 +65,38 @@ test "a spike in the flat top is only looked for if a target is above the flat" 
   expect indexed.nearest_each(size, spiked_mesa, :peaked, [1000, 1002], ascending, apart)
     == [some(1000), some(700_001)]
 }
+
+// The readings idle at zero for the first quarter of the list.
+fn idler(length: Int, position: Int) -> Int {
+  if position < length / 4 { 0 } else { min(position + 1 - length / 4, length - position) }
+}
+
+test "a hint in a flat foot doesn't make the top costly" {
+  var reads = 0
+  hint = each(0, 125_000, 249_999, 999_999)
+  expect indexed.peak(size, i => one_of_few(idler(size, i), edit reads), ascending, hint) == 624_999
+}
+
+test "nor does one in a foot that comes after the top" {
+  var reads = 0
+  expect indexed.peak(
+    size,
+    i => one_of_few(idler(size, 999_999 - i), edit reads),
+    ascending,
+    999_999,
+  ) == 374_999
+}
+
+test "nor does one in the foot of a trillion items" {
+  var reads = 0
+  trillion = size * size
+  hint = each(0, 125_000_000_000)
+  expect indexed.peak(trillion, i => counted(idler(trillion, i), edit reads), ascending, hint)
+    == 624_999_999_999
+  expect reads < 400
+}
+
+test "a narrow rise is still found from a hint in its foot" {
+  items = List<Int>.filled(700_000, 0) + [5, 7, 6] + List<Int>.filled(299_997, 0)
+  expect shapesearch.peak(items, ascending, hint: 0) == 700_001
+}
