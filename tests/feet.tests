@@ -1,0 +1,70 @@
+// A hill's only long flats are at its foot, and at least a quarter of its items rise above them.
+// Wherever the hint is, the top then takes a logarithmic number of reads.
+
+import shapesearch { ascending }
+import ../indexed
+import ./cost { bits }
+
+// A drawn Int tends to be small, so places and widths are drawn as shares of what they could be.
+type Share = Int where 0 <= it <= 64
+type SizeBits = Int where 2 <= it <= 50
+type Step = Int where 1 <= it <= 3
+
+fn share_of(whole: Int, share: Share) -> Int { whole * share / 64 }
+
+// The rise lies from `start` up to `end`, and climbs to `top` in steps of that many equal items.
+// Beyond it, each side slopes down by its depth, and the rest of that side is a flat foot.
+data Hill { size: Int, start: Int, end: Int, top: Int, step: Int, depths: (Int, Int) }
+
+fn Hill.at(self, position: Int) -> Int {
+  if position < @start { return -min(@start - position, @depths.0) }
+  if position >= @end { return -min(position + 1 - @end, @depths.1) }
+  @size - (position - @top).abs() / @step
+}
+
+// README.md allows six reads for each bit. The steps are short flats, which may be read in full.
+fn check(hill: Hill, hint: Int?) {
+  limit = 6 * bits(hill.size) + 4 * (hill.step - 1)
+  var probes = Set<Int>()
+  found = indexed.peak(hill.size, i => {
+    expect not probes.has(i) and probes.size < limit
+    probes.add(i)
+    hill.at(i)
+  }, ascending, hint)
+
+  expect found == max(hill.start, hill.top + 1 - hill.step)
+}
+
+test "the top of a wide rise takes few reads from any hint" (
+  size_bits: SizeBits,
+  shares: [Share; 4],
+  step: Step,
+  depths: (Share, Share),
+) {
+  size = (1 << size_bits) + share_of(1 << size_bits, shares[0])
+  width = size.ceil_div(4) + share_of(size / 2, shares[1])
+  start = share_of(size - width, shares[2])
+  hill = Hill {
+    size,
+    start,
+    end: start + width,
+    top: start + share_of(width - 1, shares[3]),
+    step,
+    depths: (share_of(size, depths.0), share_of(size, depths.1)),
+  }
+
+  check(hill, none)
+  for share in 0..=64 { check(hill, share_of(size, share)) }
+}
+
+// A gallop can jump right over a rise this narrow, onto a foot that's as high, higher or lower.
+test "that goes for a rise of just a quarter, wherever it is" {
+  size = each(1000, 1_000_000, (1 << 20) + 1, 1_000_000_000_000)
+  depths = each((0, 0), (0, 9), (9, 0))
+  width = size.ceil_div(4)
+  for place in 0..=64 {
+    start = share_of(size - width, place)
+    hill = Hill { size, start, end: start + width, top: start + width / 3, step: 1, depths }
+    for share in 0..=64 { check(hill, share_of(size, share)) }
+  }
+}
