@@ -26,6 +26,9 @@ None.
     hint does. The one exception is a damaged hill, where rule 7 outranks this. If the hint's item is
     above the target, the miss passes over flats, in which the batch may meet damage and fail sooner.
 12. A `find` reads no position twice, whether its hint hits or misses.
+13. If a hill's only long flats are at its foot, on one side or both, and at least a quarter of its
+    items are higher than those, `peak` reads a logarithmic number, with any hint. A narrower rise is
+    still found, however many reads it takes.
 
 ## Other rules
 - A contradiction fails the search, which doesn't go on to guess an answer.

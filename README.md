@@ -94,6 +94,7 @@ whether or not it's included. A missing low end counts as lowest, and a missing 
 |-|-|
 | A bound in a sorted list, or a seam | log2(n), or 2 log2(d) from a hint that's off by d |
 | A peak | 2 log2(n), or 4 log2(d) from a hint |
+| A peak, if the only long flats are at the hill's foot, and a quarter or more of the items are higher | Up to 6 log2(n), with any hint |
 | A bound on a hill | 2 log2(n), and then as in a sorted list |
 | A `find` in a rotated or peaked list, whose hint hits | 4 at most, with the two exceptions below |
 | The same, if its hint misses | 1, and then a seam or a climb, and a gallop from the hint on each side that it searches |
@@ -123,8 +124,10 @@ Any other search in a rotated or peaked list first finds the seam or climbs the 
 for many targets. Equal items can hide the seam or the top: nothing short of reading them all shows
 that `[1, 1, 1, 1]` has no 2 in it. So a rotated list with equal ends may cost a read for each of the
 equal items, whatever the target, and so may `peak` on a hill with a flat stretch. They're read
-coarsely first, so a wide bump is found early. If a distance ties many items, `nearest` takes another
-bisection to find the first of them, as may each target of its batch.
+coarsely first, so a wide bump is found early. From a hint in a flat, `peak` gallops to that flat's ends
+before it reads it finely, so a narrow bump that's d from the hint may take some d log2(n) reads. If a
+distance ties many items, `nearest` takes another bisection to find the first of them, as may each
+target of its batch.
 
 A search for a target on a hill only pays for flats, as `peak` does, until it has read an item above
 that target. For `lower_bound`, `find` and `nearest`, an equal item is enough. From then on, wherever

@@ -130,7 +130,7 @@ pub fn find_summit<T: Copy, E>(
       if beacon is some(higher) and before(summit.level, higher.item) {
         summit.look_toward(at, before, higher.position)
       } else {
-        summit.look_between(at, before)
+        summit.look_between(at, before, near)
       }
     }
 
@@ -195,8 +195,10 @@ spec fn Summit.is_ahead_of(self, earlier: Summit<T>) -> Bool {
 
 fn Summit.is_read(self) -> Bool { @flats.all(flat => flat.is_read()) }
 
+fn Summit.knows_its_edges(self) -> Bool { @low() == @first and @last + 1 == @high() }
+
 fn Summit.is_settled(self, is_too_low: pure fn(T) -> Bool) -> Bool {
-  @low() == @first and @last + 1 == @high() and (@is_read() or not is_too_low(@level))
+  @knows_its_edges() and (@is_read() or not is_too_low(@level))
 }
 
 fn Summit.look_left<T: Copy, E>(
@@ -265,11 +267,16 @@ fn Summit.look_right<T: Copy, E>(
   }
 }
 
-// Gives each flat one more sweep.
+// Gives each flat one more sweep, except that fine sweeps wait for a gallop from a hint to end.
+//
+// A gallop across a flat takes a turn for each doubling, and a flat's sweeps double with each turn
+// too, so those behind it would cost the square root of its length. The sweeps that don't wait are
+// enough to find a rise that's a quarter as wide as the summit.
 fn Summit.look_between<T: Copy, E>(
   edit self,
   at: fn(Int) -> T fails E,
   before: pure fn(T, T) -> Bool,
+  hint: Count?,
 ) fails Contradiction | E {
   claim before read_item(_, position) { 0 <= position < old @size }
   claim @size == old @size
@@ -281,12 +288,16 @@ fn Summit.look_between<T: Copy, E>(
   claim if succeeds and not @is_ahead_of(old self) {
     @has_edges_of(old self)
       and strides(@flats) <= strides(old @flats)
-      and (strides(@flats) < strides(old @flats) or (old @flats).all(flat => flat.is_read()))
+      and (strides(@flats) < strides(old @flats)
+        or (old @flats).all(flat => flat.is_read())
+        or @unread_beside() > 1)
   }
 
+  finest_stride = if hint is none or @knows_its_edges() { 0 } else { (@last - @first) / 8 }
   for i in 0..@flats.size {
     invariant if is_order(before) and (old self).is_true(at, before) { @is_true(at, before) }
 
+    if @flats[i].stride < finest_stride { continue }
     bump = @flats[i].sweep(at, before, @level) else continue
     proof dip_is_a_flaw(bump.left, bump.probe.position, bump.right, @size, at, before)
     @climb(bump, before)
@@ -326,8 +337,8 @@ fn Summit.look_toward<T: Copy, E>(
   if not @first <= beacon <= @last { return }
 
   // Only a comparator that isn't an order can leave it at the end of a flat.
-  flat =
-    @flats.first_where(flat => flat.start < beacon < flat.end) else return @look_between(at, before)
+  flat = @flats.first_where(flat => flat.start < beacon < flat.end)
+    else return @look_between(at, before, none)
   bump = flat.close_in(at, before, @level, beacon)
   proof dip_is_a_flaw(bump.left, bump.probe.position, bump.right, @size, at, before)
   @climb(bump, before)

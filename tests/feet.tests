@@ -68,3 +68,16 @@ test "that goes for a rise of just a quarter, wherever it is" {
     for share in 0..=64 { check(hill, share_of(size, share)) }
   }
 }
+
+test "a hint still leads to a narrow rise near it, in a flat of a trillion items" (error: i8) {
+  size = 1_000_000_000_000
+  top = size / 3
+  var reads = 0
+  found = indexed.peak(size, i => {
+    reads += 1
+    expect reads <= 4 * (Int(error).abs() + 1) * bits(size)
+    Int(i == top)
+  }, ascending, top + error)
+
+  expect found == top
+}
