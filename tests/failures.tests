@@ -1,6 +1,6 @@
 // The ways that a search can fail, other than by a contradiction.
 
-import shapesearch { Contradiction, Shape, UnsortedTargets, ascending }
+import shapesearch { Contradiction, Shape, UnsortedTargets, Window, ascending }
 import ../indexed
 import ../open_ended
 import ./scan
@@ -111,4 +111,31 @@ test "every batch names the first target that's out of order" {
   expect searched_open_each(i => items.get(i), search, batch.targets, 0) fails UnsortedTargets {
     position: 3,
   }
+}
+
+// Returns what a refused batch tells its user.
+fn complaint(batch: fn() -> Int fails Contradiction | UnsortedTargets) -> Text? {
+  _ = batch() catch UnsortedTargets(problem) { return "{problem}" }
+  none
+}
+
+// For the model, a target is a window that holds just that value.
+test "either kind of batch says which position is out of order, and nothing untrue of it" (
+  ends: List<(u8, u8)>,
+) {
+  items = samples[0]
+  windows = ends.map(((low, high)) => closed(low, high))
+  expect complaint(() => shapesearch.window_count_each(items, :sorted, windows, ascending).size)
+    == fair_complaint(windows)
+
+  targets = ends.map(((low, _)) => Int(low))
+  for search in with_target {
+    batch = Batch { search, shape: :sorted, targets, hint: none }
+    expect complaint(() => searched_each_in_list(items, batch).size)
+      == fair_complaint(targets.map(target => closed(target, target)))
+  }
+}
+
+fn fair_complaint(windows: [Window<Int>]) -> Text? {
+  "the target or window at position {try scan.first_falling_window(windows)} is out of order"
 }
