@@ -50,6 +50,8 @@ None.
 - A batch's targets rise in the comparator's order, whatever the shape, and may repeat.
 - In a batch of windows, neither end's value may fall, whether or not it's included. A missing low end
   is lowest, and a missing high end highest. That goes for windows that hold nothing, too.
+- Either kind of batch, if it's out of order, fails with "the target or window at position N is out of
+  order". N counts from 0.
 - A window's low and high ends go by the comparator, and a missing end sets no limit.
 - A window whose ends leave no room for an item is answered without a read, so it never meets a
   contradiction or a flat. A batch with no other windows reads nothing either.

@@ -27,5 +27,7 @@ Contradiction is Shown {
 pub data UnsortedTargets { position: Int }
 
 UnsortedTargets is Shown {
-  fn text(self) -> Text { "target {@position} is less than the one before it" }
+  fn text(self) -> Text {
+    "the target or window at position {@position} is out of order"
+  }
 }
