@@ -296,6 +296,12 @@ fn Summit.look_between<T: Copy, E>(
   finest_stride = if hint is none or @knows_its_edges() { 0 } else { (@last - @first) / 8 }
   for i in 0..@flats.size {
     invariant if is_order(before) and (old self).is_true(at, before) { @is_true(at, before) }
+    invariant @has_edges_of(old self) and @flats.size == (old @flats).size
+    invariant identical(@flats[i..], (old @flats)[i..])
+    invariant strides(@flats) <= strides(old @flats)
+    invariant if finest_stride == 0 and strides(@flats) == strides(old @flats) {
+      every j in 0..i { (old @flats)[j].is_read() }
+    }
 
     if @flats[i].stride < finest_stride { continue }
     bump = @flats[i].sweep(at, before, @level) else continue
