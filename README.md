@@ -196,8 +196,9 @@ The rest is only tested, against plain scans:
 - That no position is read twice, that each search gallops from its hint, and how many items a search
   reads.
 - That a long batch is quick, that a failed read reaches you, and which unsorted target or window is
-  named.
-- Other types and comparators, including floats and those by which different items are equal.
+  named, in what words.
+- Other types and comparators, including floats and those by which different items are equal. That
+  includes how a NaN distance ranks.
 
 The tests try every list of up to five items with four values, and for seams, peaks and their ranges,
 every list of up to nine with three. A `find` gets every hint in every list of up to eight with three.
