@@ -55,3 +55,14 @@ test "a window with no high end runs to the list's end" {
   expect window_ranges(i => items.get(i), window, ascending) == [Span { start: 1, end: 4 }]
   expect window_count(i => some(i), window, ascending) == Int.max_value() - 3
 }
+
+test "a ring of unknown length can be measured, and then searched by its size" {
+  ring = [40, 50, 10, 20, 30]
+  length = size(i => ring.get(i))
+  expect length == 5
+  expect indexed.seam(length, i => ring[i], ascending) == 2
+
+  window = Window { low: :included(30), high: :included(40) }
+  expect indexed.window_ranges(length, i => ring[i], :rotated, window, ascending)
+    == [Span { start: 4, end: 5 }, Span { start: 0, end: 1 }]
+}

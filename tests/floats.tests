@@ -1,7 +1,7 @@
 // `<` doesn't put every float in order, and the proofs are about Ints. So these tests take the
 // order from the prelude's `sort`, and the nearest item from a scan.
 
-import shapesearch { Shape, ascending, descending }
+import shapesearch { Shape, Span, Window, ascending, descending }
 import ../open_ended
 import ./scan
 import ./window_rules { all_windows, converted }
@@ -187,4 +187,21 @@ test "a NaN is nearest to a NaN, and furthest from a number" {
 
 test "all numbers are equally far from a NaN, and from an infinity" {
   expect nearest([1.0, 2.0, 3.0], :sorted, each(nan, infinity), none) == 0
+}
+
+test "with ascending, every record that holds a NaN comes last, and equals every other that does" {
+  expect shapesearch.find([(1, 1.0), (3, 1.0), (2, nan)], :sorted, (99, nan), ascending) == 2
+}
+
+test "records that hold a NaN keep their places if they're compared by key" {
+  pairs = [(1, 1.0), (2, nan), (3, 1.0)]
+  expect shapesearch.find(pairs, :sorted, (3, 1.0), (a, b) => a.0 < b.0) == 2
+  expect shapesearch.find(pairs, :sorted, (99, nan), (a, b) => a.0 < b.0) is none
+}
+
+test "zero and minus zero are equal, as targets and as a window's ends" {
+  items = [-1.0, 0.0, -0.0, 0.0, 1.0]
+  expect shapesearch.equal_ranges(items, :sorted, each(0.0, -0.0), ascending)
+    == [Span { start: 1, end: 4 }]
+  expect shapesearch.window_count(items, :sorted, Window { low: :excluded(-0.0) }, ascending) == 1
 }

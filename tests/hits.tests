@@ -263,3 +263,24 @@ test "a dip at the hint is reported, even in a flat top that the search skips" {
   expect shapesearch.find(items, :peaked, 5, ascending, hint: 40) fails Contradiction(problem)
     and problem.positions.has(40)
 }
+
+fn damaged_hill(position: Int) -> Int {
+  match position {
+    381_072 => -1
+    999_999 => 9
+    else => 0
+  }
+}
+
+test "on a damaged hill, a miss passes over the flat in which its batch meets the damage" {
+  (found, probes) = find(million, damaged_hill, :peaked, 5, 999_999)
+  expect found is none and probes.size < 200
+  expect indexed.find_each(
+    million,
+    damaged_hill,
+    :peaked,
+    [5],
+    ascending,
+    hint: 999_999,
+  ) fails Contradiction { positions: [250_000, 381_072, 500_000] }
+}
