@@ -10,7 +10,7 @@ must only panic explicitly
 import ./engine/found { Found }
 import ./engine/gap { Gap, a_fall_is_unsorted, clamp_hint, next_position, read_item }
 import ./engine/hinted { find_from_hint }
-import ./engine/layout { are_unsorted, survey, survey_for_batch }
+import ./engine/layout { are_unsorted, survey, survey_for_batch, survey_for_target }
 import ./engine/order { is_nearer }
 import ./engine/peak { find_summit, sides_of_summit_are_sorted }
 import ./engine/seam { find_seam, sides_of_seam_are_sorted }
@@ -53,7 +53,12 @@ pub fn lower_bound<T: Copy, E>(
   }
 
   proof a_target_cuts(before, target)
-  bound(size, at, shape, before, item => before(item, target), hint)
+  if shape is :sorted {
+    return sorted_bound(size, at, before, item => before(item, target), hint)
+  }
+
+  var layout = survey_for_target(size, at, shape, :lower_bound, target, before, hint)
+  layout.bound(at, before, item => before(item, target))
 }
 
 // Returns where to insert the target so that it comes after any equal items.
@@ -76,7 +81,12 @@ pub fn upper_bound<T: Copy, E>(
   }
 
   proof a_target_cuts(before, target)
-  bound(size, at, shape, before, item => not before(target, item), hint)
+  if shape is :sorted {
+    return sorted_bound(size, at, before, item => not before(target, item), hint)
+  }
+
+  var layout = survey_for_target(size, at, shape, :upper_bound, target, before, hint)
+  layout.bound(at, before, item => not before(target, item))
 }
 
 // Returns the first position whose item equals the target. See `shapesearch.find` for its hint.
@@ -102,7 +112,7 @@ pub fn find<T: Copy, E>(
     return find_from_hint(size, at, shape, target, before, near)
   }
 
-  var layout = survey(size, at, shape, before, item => before(item, target), hint)
+  var layout = survey_for_target(size, at, shape, :find, target, before, hint)
   layout.find(at, before, target)
 }
 
@@ -125,7 +135,7 @@ pub fn equal_ranges<T: Copy, E>(
     are_equal_ranges(result, size, at, target)
   }
 
-  var layout = survey(size, at, shape, before, item => not before(target, item), hint)
+  var layout = survey_for_target(size, at, shape, :equal_ranges, target, before, hint)
   layout.equal_ranges(at, before, target)
 }
 
@@ -151,7 +161,7 @@ pub fn nearest<T: Copy, D: Ordered, E>(
     is_nearest(result, 0, size, at, (a, b) => is_nearer(a, b, target, before, distance))
   }
 
-  var layout = survey(size, at, shape, before, item => before(item, target), hint)
+  var layout = survey_for_target(size, at, shape, :nearest, target, before, hint)
   layout.nearest(at, before, target, (a, b) => is_nearer(a, b, target, before, distance))?.position
 }
 
@@ -274,8 +284,7 @@ pub fn lower_bound_each<T: Copy, E>(
       and every i, target in targets { is_lower_bound(result[i], size, at, shape, target, before) }
   }
 
-  var layout =
-    survey_for_batch(size, at, shape, targets, before, :up_to_target, hint) else return []
+  var layout = survey_for_batch(size, at, shape, :lower_bound, targets, before, hint) else return []
   targets.map(target => {
     invariant layout.size() == size and layout.shape == shape
     invariant if is_order(before) { layout.is_sound(at, before) }
@@ -305,7 +314,7 @@ pub fn upper_bound_each<T: Copy, E>(
       and every i, target in targets { is_upper_bound(result[i], size, at, shape, target, before) }
   }
 
-  var layout = survey_for_batch(size, at, shape, targets, before, :past_target, hint) else return []
+  var layout = survey_for_batch(size, at, shape, :upper_bound, targets, before, hint) else return []
   targets.map(target => {
     invariant layout.size() == size and layout.shape == shape
     invariant if is_order(before) { layout.is_sound(at, before) }
@@ -335,8 +344,7 @@ pub fn find_each<T: Copy, E>(
       and every i, target in targets { is_first_equal(result[i], 0, size, at, target) }
   }
 
-  var layout =
-    survey_for_batch(size, at, shape, targets, before, :up_to_target, hint) else return []
+  var layout = survey_for_batch(size, at, shape, :find, targets, before, hint) else return []
   targets.map(target => {
     invariant layout.size() == size and layout.shape == shape
     invariant if is_order(before) { layout.is_sound(at, before) }
@@ -365,7 +373,8 @@ pub fn equal_ranges_each<T: Copy, E>(
       and every i, target in targets { are_equal_ranges(result[i], size, at, target) }
   }
 
-  var layout = survey_for_batch(size, at, shape, targets, before, :past_target, hint) else return []
+  var layout =
+    survey_for_batch(size, at, shape, :equal_ranges, targets, before, hint) else return []
   targets.map(target => {
     invariant layout.size() == size and layout.shape == shape
     invariant if is_order(before) { layout.is_sound(at, before) }
@@ -397,8 +406,7 @@ pub fn nearest_each<T: Copy, D: Ordered, E>(
     }
   }
 
-  var layout =
-    survey_for_batch(size, at, shape, targets, before, :up_to_target, hint) else return []
+  var layout = survey_for_batch(size, at, shape, :nearest, targets, before, hint) else return []
   targets.map(target => {
     invariant layout.size() == size and layout.shape == shape
     invariant if is_fair { layout.is_sound(at, before) }
@@ -460,24 +468,18 @@ pub fn window_count_each<T: Copy, E>(
   find_windows(size, at, shape, windows, before, hint).map(found => found.count())
 }
 
-fn bound<T: Copy, E>(
+fn sorted_bound<T: Copy, E>(
   size: Count,
   at: fn(Int) -> T fails E,
-  shape: Shape,
   before: pure fn(T, T) -> Bool,
   is_early: pure fn(T) -> Bool,
   hint: Int?,
 ) -> Int fails Contradiction | E {
   spec is_fair = is_order(before) and is_cut(before, is_early)
 
-  claim if is_fair and fails Contradiction(problem) { is_just(problem, size, at, shape, before) }
-  claim if is_fair and has_shape(size, at, shape, before) and succeeds {
-    is_bound(result, size, at, shape, before, is_early)
-  }
-
-  if shape is not :sorted {
-    var layout = survey(size, at, shape, before, is_early, hint)
-    return layout.bound(at, before, is_early)
+  claim if is_fair and fails Contradiction(problem) { is_just(problem, size, at, :sorted, before) }
+  claim if is_fair and has_shape(size, at, :sorted, before) and succeeds {
+    is_bound(result, size, at, :sorted, before, is_early)
   }
 
   // One pass over a sorted list has no use for its earlier probes, so this allocates nothing.
@@ -504,7 +506,7 @@ fn bound<T: Copy, E>(
   }
 
   // The gap's two items are now the answer's neighbors.
-  proof if is_fair and has_shape(size, at, shape, before) {
+  proof if is_fair and has_shape(size, at, :sorted, before) {
     unflawed_is_sorted(size, at, before)
     neighbors_split(gap.low, 0, size, at, before, is_early)
     prove is_first_fall(size, size, at, before)

@@ -267,9 +267,9 @@ pub fn nearest_each<T: Copy, D: Ordered, E>(
     longest,
     at,
     :sorted,
+    :nearest,
     padded,
     (a, b) => in_padded_order(before, a, b),
-    :up_to_target,
     hint,
   ) else return []
   targets.map(target => nearest_in(edit layout, at, target, before, distance))

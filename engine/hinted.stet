@@ -3,7 +3,7 @@
 part proofs/hinted
 
 import ./gap { Probe, out_of_order, read_item }
-import ./layout { in_back_order, survey }
+import ./layout { in_back_order, survey_for_target }
 import ./order { is_equal }
 import ./run { Run, are_in_order, are_true }
 import ./shapes { Contradiction, Count, Shape }
@@ -119,7 +119,7 @@ fn find_elsewhere<T: Copy, E>(
   }
 
   beacon = if before(target, seen.item) { some(seen) } else { none }
-  var layout = survey(size, at, shape, before, item => before(item, target), hint, beacon)
+  var layout = survey_for_target(size, at, shape, :find, target, before, hint, beacon)
   found = layout.find(at, before, target)
 
   // The search needn't have come to the hint, whose item then hasn't been checked.

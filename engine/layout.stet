@@ -5,6 +5,7 @@ part proofs/layout
 import ./found { Found, Stretch, covers }
 import ./gap { Probe, clamp_hint, names, read_item }
 import ./peak { find_summit, is_summit, is_true_beacon, sides_of_summit_are_sorted }
+import ./reach { Reach, Search }
 import ./run { Run, Turn, are_in_order, are_true, clashes }
 import ./seam { find_seam, is_seam, sides_of_seam_are_sorted }
 import ./shapes { Contradiction, Count, Shape, Span, UnsortedTargets }
@@ -92,15 +93,15 @@ spec fn Layout.shows_its_turn<T, E>(
   }
 }
 
-// Once it has read an item of a hill that isn't too low, this leaves the flats unread. The layout
-// then only suits a search whose answer wouldn't change if they held a higher item. See
-// peak.stet for `beacon`.
+// Finds the turn, and splits the list there. On a hill, it leaves the flats unread once it has read
+// an item that `needs_higher` refuses. The layout then only suits a search whose answer wouldn't
+// change if they held a higher item. See peak.stet for `beacon`.
 pub fn survey<T: Copy, E>(
   size: Count,
   at: fn(Int) -> T fails E,
   shape: Shape,
   before: pure fn(T, T) -> Bool,
-  is_too_low: pure fn(T) -> Bool,
+  needs_higher: pure fn(T) -> Bool,
   hint: Int?,
   beacon: Probe<T>? = none,
 ) -> Layout<T> fails Contradiction | E {
@@ -110,14 +111,14 @@ pub fn survey<T: Copy, E>(
   claim before read_item(_, position) { 0 <= position < size }
   claim if succeeds { result.size() == size and result.shape == shape }
   claim if is_fair and succeeds { result.is_sound(at, before) }
-  claim if is_fair and succeeds { not passes(is_too_low, result.ceiling(at)) }
+  claim if is_fair and succeeds { not passes(needs_higher, result.ceiling(at)) }
   claim if is_fair and fails Contradiction(problem) { is_just(problem, size, at, shape, before) }
 
   // The hint is about the target, and says nothing about the turn.
   turn: Turn<T> = match shape {
     :sorted => Turn { position: size }
     :rotated => find_seam(size, at, before, none)
-    :peaked => find_summit(size, at, before, is_too_low, none, beacon)?.into_turn()
+    :peaked => find_summit(size, at, before, needs_higher, none, beacon)?.into_turn()
       else Turn { position: size }
   }
 
@@ -144,15 +145,24 @@ pub fn survey<T: Copy, E>(
   }
 }
 
-pub spec fn are_unsorted<T>(targets: [T], before: pure fn(T, T) -> Bool) -> Bool {
-  any i in 1..targets.size { before(targets[i], targets[i - 1]) }
+// The same for one of the searches for a target.
+pub inline fn survey_for_target<T: Copy, E>(
+  size: Count,
+  at: fn(Int) -> T fails E,
+  shape: Shape,
+  search: Search,
+  target: T,
+  before: pure fn(T, T) -> Bool,
+  hint: Int?,
+  beacon: Probe<T>? = none,
+) -> Layout<T> fails Contradiction | E {
+  from at
+
+  survey(size, at, shape, before, item => search.needs_higher(target, item, before), hint, beacon)
 }
 
-// How far up a hill a search has to see: to an item that's at least its target, or to a higher one.
-pub type Reach = up_to_target | past_target
-
-fn falls_short<T>(item: T, target: T, reach: Reach, before: pure fn(T, T) -> Bool) -> Bool {
-  if reach is :up_to_target { before(item, target) } else { not before(target, item) }
+pub spec fn are_unsorted<T>(targets: [T], before: pure fn(T, T) -> Bool) -> Bool {
+  any i in 1..targets.size { before(targets[i], targets[i - 1]) }
 }
 
 // Returns none if there are no targets, since even finding the turn could cost a flat.
@@ -160,9 +170,9 @@ pub fn survey_for_batch<T: Copy, E>(
   size: Count,
   at: fn(Int) -> T fails E,
   shape: Shape,
+  search: Search,
   targets: [T],
   before: pure fn(T, T) -> Bool,
-  reach: Reach,
   hint: Int?,
 ) -> Layout<T>? fails Contradiction | UnsortedTargets | E {
   from at
@@ -175,7 +185,7 @@ pub fn survey_for_batch<T: Copy, E>(
   }
 
   claim if is_order(before) and succeeds and result is some(layout) {
-    every target in targets { layout.reaches(target, reach, at, before) }
+    every target in targets { layout.reaches(target, search.reach, at, before) }
   }
 
   claim (fails UnsortedTargets) == are_unsorted(targets, before)
@@ -187,7 +197,7 @@ pub fn survey_for_batch<T: Copy, E>(
 
   // What's high enough for the last target is high enough for them all.
   last = try targets.last()
-  survey(size, at, shape, before, item => falls_short(item, last, reach, before), hint)
+  survey_for_target(size, at, shape, search, last, before, hint)
 }
 
 // A hill's back run is sorted too, but in the opposite order.

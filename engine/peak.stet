@@ -89,12 +89,13 @@ pub spec fn is_true_beacon<T, E>(beacon: Probe<T>?, size: Int, at: fn(Int) -> T 
   }
 }
 
-// Only searches the flats while the summit's level is too low. Returns none if there are no items.
+// Only searches the flats while `needs_higher` accepts the summit's level. Returns none if there
+// are no items.
 pub fn find_summit<T: Copy, E>(
   size: Count,
   at: fn(Int) -> T fails E,
   before: pure fn(T, T) -> Bool,
-  is_too_low: pure fn(T) -> Bool,
+  needs_higher: pure fn(T) -> Bool,
   hint: Int?,
   beacon: Probe<T>? = none,
 ) -> Summit<T>? fails Contradiction | E {
@@ -103,7 +104,7 @@ pub fn find_summit<T: Copy, E>(
 
   claim before read_item(_, position) { 0 <= position < size }
   claim if succeeds and result is some(summit) {
-    summit.size == size and summit.is_settled(is_too_low)
+    summit.size == size and summit.is_settled(needs_higher)
   }
 
   claim if succeeds { (result is none) == (size == 0) }
@@ -122,11 +123,11 @@ pub fn find_summit<T: Copy, E>(
 
   // The three take turns, so that a long flat can't hold up a wide rise beside it. A narrow one may
   // only be found once the whole flat has been read.
-  while not summit.is_settled(is_too_low) {
+  while not summit.is_settled(needs_higher) {
     decreases (summit.width(), summit.unread_beside(), strides(summit.flats))
     invariant if is_fair { summit.is_true(at, before) }
 
-    if is_too_low(summit.level) {
+    if needs_higher(summit.level) {
       if beacon is some(higher) and before(summit.level, higher.item) {
         summit.look_toward(at, before, higher.position)
       } else {
@@ -197,8 +198,8 @@ fn Summit.is_read(self) -> Bool { @flats.all(flat => flat.is_read()) }
 
 fn Summit.knows_its_edges(self) -> Bool { @low() == @first and @last + 1 == @high() }
 
-fn Summit.is_settled(self, is_too_low: pure fn(T) -> Bool) -> Bool {
-  @knows_its_edges() and (@is_read() or not is_too_low(@level))
+fn Summit.is_settled(self, needs_higher: pure fn(T) -> Bool) -> Bool {
+  @knows_its_edges() and (@is_read() or not needs_higher(@level))
 }
 
 fn Summit.look_left<T: Copy, E>(
