@@ -8,7 +8,7 @@
 pub module
 
 import ./engine/gap { read_item }
-import ./engine/layout { Layout, survey, survey_for_batch }
+import ./engine/layout { Layout, check_order }
 import ./engine/order { is_nearer }
 import ./engine/shapes
 import ./engine/windows
@@ -132,8 +132,7 @@ pub fn nearest<T: Copy, D: Ordered, E>(
   claim before read_item(_, position) { position >= 0 }
   claim terminates
 
-  var layout =
-    survey(longest, at, :sorted, (a, b) => in_padded_order(before, a, b), _ => true, hint)
+  var layout = Layout<T?>.sorted(longest, hint)
   nearest_in(edit layout, at, target, before, distance)
 }
 
@@ -262,16 +261,8 @@ pub fn nearest_each<T: Copy, D: Ordered, E>(
   claim before read_item(_, position) { position >= 0 }
   claim terminates
 
-  padded = targets.map(target => some(target))
-  var layout = survey_for_batch(
-    longest,
-    at,
-    :sorted,
-    :nearest,
-    padded,
-    (a, b) => in_padded_order(before, a, b),
-    hint,
-  ) else return []
+  check_order(targets, (earlier, later) => before(later, earlier))
+  var layout = Layout<T?>.sorted(longest, hint)
   targets.map(target => nearest_in(edit layout, at, target, before, distance))
 }
 

@@ -123,6 +123,22 @@ pub fn survey<T: Copy, E>(
   }
 
   proof back_order_is_an_order(shape, before)
+  Layout.split_at(turn, size, shape, hint)
+}
+
+// A sorted list has no turn to find and no hill to climb, so its layout takes no reads.
+pub fn Layout.sorted<T: Copy>(size: Count, hint: Int?) -> Layout<T> {
+  Layout.split_at(Turn<T> { position: size }, size, :sorted, hint)
+}
+
+inline fn Layout.split_at<T: Copy>(
+  take turn: Turn<T>,
+  size: Count,
+  shape: Shape,
+  hint: Int?,
+) -> Layout<T> {
+  proved require turn.is_valid(size)
+
   Turn { position, skips_from, behind, ahead, landmarks, anchor_behind, anchor_ahead } = take turn
   Layout {
     shape,
@@ -165,6 +181,14 @@ pub spec fn are_unsorted<T>(targets: [T], before: pure fn(T, T) -> Bool) -> Bool
   any i in 1..targets.size { before(targets[i], targets[i - 1]) }
 }
 
+// Fails at the first of a batch's targets or windows that falls from the one before it. Out of
+// order, each could have to walk back over all the probes of those before it.
+pub inline fn check_order<Q>(queries: [Q], is_fall: pure fn(Q, Q) -> Bool) fails UnsortedTargets {
+  for position in 1..queries.size {
+    if is_fall(queries[position - 1], queries[position]) { fail UnsortedTargets { position } }
+  }
+}
+
 // Returns none if there are no targets, since even finding the turn could cost a flat.
 pub fn survey_for_batch<T: Copy, E>(
   size: Count,
@@ -190,10 +214,7 @@ pub fn survey_for_batch<T: Copy, E>(
 
   claim (fails UnsortedTargets) == are_unsorted(targets, before)
 
-  // Out of order, each target could have to walk back over all the probes of those before it.
-  for position in 1..targets.size {
-    if before(targets[position], targets[position - 1]) { fail UnsortedTargets { position } }
-  }
+  check_order(targets, (earlier, later) => before(later, earlier))
 
   // What's high enough for the last target is high enough for them all.
   last = try targets.last()
