@@ -8,21 +8,21 @@ pub module
 must only panic explicitly
 
 import ./engine/found { Found }
-import ./engine/gap { Gap, a_fall_is_unsorted, clamp_hint, next_position, read_item }
+import ./engine/gap { read_item }
 import ./engine/hinted { find_from_hint }
 import ./engine/layout { are_unsorted, survey, survey_for_batch, survey_for_target }
+import ./engine/one_pass { sorted_bound }
 import ./engine/order { is_nearer }
 import ./engine/peak { find_summit, sides_of_summit_are_sorted }
 import ./engine/seam { find_seam, sides_of_seam_are_sorted }
 import ./engine/shapes
 import ./engine/windows { an_end_falls, are_unsorted_windows, holds_nothing, needs_higher }
 import ./engine/answers {
-  are_equal_ranges, are_window_ranges, is_bound, is_first_equal, is_first_fall, is_lower_bound,
-  is_nearest, is_nearness, is_upper_bound, is_window_count, is_window_found, neighbors_split,
+  are_equal_ranges, are_window_ranges, is_first_equal, is_lower_bound, is_nearest, is_nearness,
+  is_upper_bound, is_window_count, is_window_found,
 }
 import ./engine/terms {
-  a_target_cuts, falls, has_shape, is_at, is_cut, is_just, is_less, is_order, is_sorted, item_at,
-  unflawed_is_sorted,
+  a_target_cuts, falls, has_shape, is_just, is_less, is_order, is_sorted, item_at,
 }
 
 pub type Shape = shapes.Shape
@@ -466,53 +466,6 @@ pub fn window_count_each<T: Copy, E>(
   }
 
   find_windows(size, at, shape, windows, before, hint).map(found => found.count())
-}
-
-fn sorted_bound<T: Copy, E>(
-  size: Count,
-  at: fn(Int) -> T fails E,
-  before: pure fn(T, T) -> Bool,
-  is_early: pure fn(T) -> Bool,
-  hint: Int?,
-) -> Int fails Contradiction | E {
-  spec is_fair = is_order(before) and is_cut(before, is_early)
-
-  claim if is_fair and fails Contradiction(problem) { is_just(problem, size, at, :sorted, before) }
-  claim if is_fair and has_shape(size, at, :sorted, before) and succeeds {
-    is_bound(result, size, at, :sorted, before, is_early)
-  }
-
-  // One pass over a sorted list has no use for its earlier probes, so this allocates nothing.
-  var gap = Gap<T> { low: 0, high: size }
-  near = clamp_hint(hint, size)
-  while gap.low < gap.high {
-    invariant gap.low <= gap.high <= size
-    invariant if gap.below is some(item) {
-      gap.low > 0 and is_at(at, gap.low - 1, item) and is_early(item)
-    } else {
-      gap.low == 0
-    }
-
-    invariant if gap.above is some(item) {
-      gap.high < size and is_at(at, gap.high, item) and not is_early(item)
-    } else {
-      gap.high == size
-    }
-
-    position = next_position(gap.low, gap.high, near)
-    proof a_fall_is_unsorted(gap.low - 1, position, size, at, before)
-    proof a_fall_is_unsorted(position, gap.high, size, at, before)
-    gap.narrow(position, read_item(at, position), before, is_early, landmarks: [])
-  }
-
-  // The gap's two items are now the answer's neighbors.
-  proof if is_fair and has_shape(size, at, :sorted, before) {
-    unflawed_is_sorted(size, at, before)
-    neighbors_split(gap.low, 0, size, at, before, is_early)
-    prove is_first_fall(size, size, at, before)
-  }
-
-  gap.low
 }
 
 fn find_window<T: Copy, E>(
