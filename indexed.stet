@@ -7,19 +7,20 @@ pub module
 
 must only panic explicitly
 
-import ./engine/found { Found }
 import ./engine/gap { read_item }
 import ./engine/hinted { find_from_hint }
-import ./engine/layout { are_unsorted, survey, survey_for_batch, survey_for_target }
 import ./engine/one_pass { sorted_bound }
 import ./engine/order { is_nearer }
 import ./engine/peak { find_summit, sides_of_summit_are_sorted }
 import ./engine/seam { find_seam, sides_of_seam_are_sorted }
 import ./engine/shapes
-import ./engine/windows { an_end_falls, are_unsorted_windows, holds_nothing, needs_higher }
+import ./engine/surveys {
+  are_unsorted, locate_window, locate_windows, survey_for_target, survey_for_targets,
+}
+import ./engine/windows { are_unsorted_windows }
 import ./engine/answers {
   are_equal_ranges, are_window_ranges, is_first_equal, is_lower_bound, is_nearest, is_nearness,
-  is_upper_bound, is_window_count, is_window_found,
+  is_upper_bound, is_window_count,
 }
 import ./engine/terms {
   a_target_cuts, falls, has_shape, is_just, is_less, is_order, is_sorted, item_at,
@@ -184,7 +185,7 @@ pub fn window_ranges<T: Copy, E>(
     are_window_ranges(result, size, at, shape, window, before)
   }
 
-  find_window(size, at, shape, window, before, hint).ranges(shape)
+  locate_window(size, at, shape, window, before, hint).ranges(shape)
 }
 
 // Returns the number of items inside the window, which is the total length of its ranges.
@@ -206,7 +207,7 @@ pub fn window_count<T: Copy, E>(
     is_window_count(result, size, at, shape, window, before)
   }
 
-  find_window(size, at, shape, window, before, hint).count()
+  locate_window(size, at, shape, window, before, hint).count()
 }
 
 // Returns where a rotated list's smallest items start. See `shapesearch.seam`.
@@ -284,7 +285,8 @@ pub fn lower_bound_each<T: Copy, E>(
       and every i, target in targets { is_lower_bound(result[i], size, at, shape, target, before) }
   }
 
-  var layout = survey_for_batch(size, at, shape, :lower_bound, targets, before, hint) else return []
+  var layout =
+    survey_for_targets(size, at, shape, :lower_bound, targets, before, hint) else return []
   targets.map(target => {
     invariant layout.size() == size and layout.shape == shape
     invariant if is_order(before) { layout.is_sound(at, before) }
@@ -314,7 +316,8 @@ pub fn upper_bound_each<T: Copy, E>(
       and every i, target in targets { is_upper_bound(result[i], size, at, shape, target, before) }
   }
 
-  var layout = survey_for_batch(size, at, shape, :upper_bound, targets, before, hint) else return []
+  var layout =
+    survey_for_targets(size, at, shape, :upper_bound, targets, before, hint) else return []
   targets.map(target => {
     invariant layout.size() == size and layout.shape == shape
     invariant if is_order(before) { layout.is_sound(at, before) }
@@ -344,7 +347,7 @@ pub fn find_each<T: Copy, E>(
       and every i, target in targets { is_first_equal(result[i], 0, size, at, target) }
   }
 
-  var layout = survey_for_batch(size, at, shape, :find, targets, before, hint) else return []
+  var layout = survey_for_targets(size, at, shape, :find, targets, before, hint) else return []
   targets.map(target => {
     invariant layout.size() == size and layout.shape == shape
     invariant if is_order(before) { layout.is_sound(at, before) }
@@ -374,7 +377,7 @@ pub fn equal_ranges_each<T: Copy, E>(
   }
 
   var layout =
-    survey_for_batch(size, at, shape, :equal_ranges, targets, before, hint) else return []
+    survey_for_targets(size, at, shape, :equal_ranges, targets, before, hint) else return []
   targets.map(target => {
     invariant layout.size() == size and layout.shape == shape
     invariant if is_order(before) { layout.is_sound(at, before) }
@@ -406,7 +409,7 @@ pub fn nearest_each<T: Copy, D: Ordered, E>(
     }
   }
 
-  var layout = survey_for_batch(size, at, shape, :nearest, targets, before, hint) else return []
+  var layout = survey_for_targets(size, at, shape, :nearest, targets, before, hint) else return []
   targets.map(target => {
     invariant layout.size() == size and layout.shape == shape
     invariant if is_fair { layout.is_sound(at, before) }
@@ -442,7 +445,7 @@ pub fn window_ranges_each<T: Copy, E>(
     }
   }
 
-  find_windows(size, at, shape, windows, before, hint).map(found => found.ranges(shape))
+  locate_windows(size, at, shape, windows, before, hint).map(found => found.ranges(shape))
 }
 
 pub fn window_count_each<T: Copy, E>(
@@ -465,69 +468,5 @@ pub fn window_count_each<T: Copy, E>(
       and every i, window in windows { is_window_count(result[i], size, at, shape, window, before) }
   }
 
-  find_windows(size, at, shape, windows, before, hint).map(found => found.count())
-}
-
-fn find_window<T: Copy, E>(
-  size: Count,
-  at: fn(Int) -> T fails E,
-  shape: Shape,
-  window: Window<T>,
-  before: pure fn(T, T) -> Bool,
-  hint: Int?,
-) -> Found fails Contradiction | E {
-  claim if is_order(before) and succeeds { result.fits(size) }
-  claim if is_order(before) and fails Contradiction(problem) {
-    is_just(problem, size, at, shape, before)
-  }
-
-  claim if is_order(before) and has_shape(size, at, shape, before) and succeeds {
-    is_window_found(result, size, at, shape, window, before)
-  }
-
-  if holds_nothing(window, before) { return Found {} }
-
-  var layout = survey(size, at, shape, before, item => needs_higher(window, item, before), hint)
-  layout.find_window(at, before, window)
-}
-
-fn find_windows<T: Copy, E>(
-  size: Count,
-  at: fn(Int) -> T fails E,
-  shape: Shape,
-  windows: [Window<T>],
-  before: pure fn(T, T) -> Bool,
-  hint: Int?,
-) -> List<Found> fails Contradiction | UnsortedTargets | E {
-  claim (fails UnsortedTargets) == are_unsorted_windows(windows, before)
-  claim if is_order(before) and succeeds {
-    every found in result { found.fits(size) }
-  }
-
-  claim if is_order(before) and fails Contradiction(problem) {
-    is_just(problem, size, at, shape, before)
-  }
-
-  claim if is_order(before) and has_shape(size, at, shape, before) and succeeds {
-    result.size == windows.size
-      and every i, window in windows { is_window_found(result[i], size, at, shape, window, before) }
-  }
-
-  for position in 1..windows.size {
-    if an_end_falls(windows[position - 1], windows[position], before) {
-      fail UnsortedTargets { position }
-    }
-  }
-
-  // Even finding the turn could cost a flat, which none of these would pay for alone.
-  if windows.all(window => holds_nothing(window, before)) { return windows.map(_ => Found {}) }
-
-  // The last window needn't be the one that climbs highest: it may have no high end, or exclude it.
-  var layout = survey(size, at, shape, before, item => {
-    windows.any(window => needs_higher(window, item, before) and not holds_nothing(window, before))
-  }, hint)
-
-  windows.map(window => {
-    if holds_nothing(window, before) { Found {} } else { layout.find_window(at, before, window) }
-  })
+  locate_windows(size, at, shape, windows, before, hint).map(found => found.count())
 }

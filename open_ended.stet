@@ -8,9 +8,10 @@
 pub module
 
 import ./engine/gap { read_item }
-import ./engine/layout { Layout, check_order }
+import ./engine/layout { Layout }
 import ./engine/order { is_nearer }
 import ./engine/shapes
+import ./engine/surveys { check_order }
 import ./engine/windows
 import ./indexed
 

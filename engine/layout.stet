@@ -5,10 +5,10 @@ part proofs/layout
 import ./found { Found, Stretch, covers }
 import ./gap { Probe, clamp_hint, names, read_item }
 import ./peak { find_summit, is_summit, is_true_beacon, sides_of_summit_are_sorted }
-import ./reach { Reach, Search }
+import ./reach { Reach }
 import ./run { Run, Turn, are_in_order, are_true, clashes }
 import ./seam { find_seam, is_seam, sides_of_seam_are_sorted }
-import ./shapes { Contradiction, Count, Shape, Span, UnsortedTargets }
+import ./shapes { Contradiction, Count, Shape, Span }
 import ./windows { End, Window }
 import ./answers {
   are_equal_ranges, is_between, is_bound, is_first_equal, is_first_fall, is_inside, is_nearest,
@@ -159,66 +159,6 @@ inline fn Layout.split_at<T: Copy>(
       anchor: anchor_ahead,
     },
   }
-}
-
-// The same for one of the searches for a target.
-pub inline fn survey_for_target<T: Copy, E>(
-  size: Count,
-  at: fn(Int) -> T fails E,
-  shape: Shape,
-  search: Search,
-  target: T,
-  before: pure fn(T, T) -> Bool,
-  hint: Int?,
-  beacon: Probe<T>? = none,
-) -> Layout<T> fails Contradiction | E {
-  from at
-
-  survey(size, at, shape, before, item => search.needs_higher(target, item, before), hint, beacon)
-}
-
-pub spec fn are_unsorted<T>(targets: [T], before: pure fn(T, T) -> Bool) -> Bool {
-  any i in 1..targets.size { before(targets[i], targets[i - 1]) }
-}
-
-// Fails at the first of a batch's targets or windows that falls from the one before it. Out of
-// order, each could have to walk back over all the probes of those before it.
-pub inline fn check_order<Q>(queries: [Q], is_fall: pure fn(Q, Q) -> Bool) fails UnsortedTargets {
-  for position in 1..queries.size {
-    if is_fall(queries[position - 1], queries[position]) { fail UnsortedTargets { position } }
-  }
-}
-
-// Returns none if there are no targets, since even finding the turn could cost a flat.
-pub fn survey_for_batch<T: Copy, E>(
-  size: Count,
-  at: fn(Int) -> T fails E,
-  shape: Shape,
-  search: Search,
-  targets: [T],
-  before: pure fn(T, T) -> Bool,
-  hint: Int?,
-) -> Layout<T>? fails Contradiction | UnsortedTargets | E {
-  from at
-  claim before read_item(_, position) { 0 <= position < size }
-  claim if succeeds { (result is none) == targets.is_empty() }
-  claim if succeeds and result is some(layout) { layout.size() == size and layout.shape == shape }
-  claim if is_order(before) and succeeds and result is some(layout) { layout.is_sound(at, before) }
-  claim if is_order(before) and fails Contradiction(problem) {
-    is_just(problem, size, at, shape, before)
-  }
-
-  claim if is_order(before) and succeeds and result is some(layout) {
-    every target in targets { layout.reaches(target, search.reach, at, before) }
-  }
-
-  claim (fails UnsortedTargets) == are_unsorted(targets, before)
-
-  check_order(targets, (earlier, later) => before(later, earlier))
-
-  // What's high enough for the last target is high enough for them all.
-  last = try targets.last()
-  survey_for_target(size, at, shape, search, last, before, hint)
 }
 
 // A hill's back run is sorted too, but in the opposite order.
