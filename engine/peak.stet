@@ -4,6 +4,9 @@
 // and a higher one rules out everything beyond those. An equal one rules out nothing, since the top
 // could be on either side of it, so the flat that it makes is searched too.
 //
+// A hint is a guess at where the top is. The search starts there, and gallops outward on each side
+// until it meets a lower item. Without one, it starts in the middle, and bisects each side.
+//
 // A search for a target can leave the flats unread once the summit is high enough for that target.
 // It still finds the summit's two edges. On a hill, nothing between those is any lower.
 //
@@ -19,6 +22,10 @@ import ./terms {
   falls, has_shape, is_at, is_just, is_less, is_order, is_sorted, item_at, rises, rule_out_flaw,
   show_flaw,
 }
+
+// In a hill that's flat only at its foot, a rise is found in few reads if it has at least one item
+// in this many. That's the quarter that README.md promises.
+const wide_rise_ratio = 4
 
 // The highest items so far equal `level`, and reach from `first` to `last`. `flats` covers the
 // positions between those. The lower probes are on two stacks, whose tops are nearest the summit.
@@ -121,17 +128,18 @@ pub fn find_summit<T: Copy, E>(
   start = next_position(0, size, near)
   var summit = Summit { size, level: read_item(at, start), first: start, last: start }
 
-  // The three take turns, so that a long flat can't hold up a wide rise beside it. A narrow one may
-  // only be found once the whole flat has been read.
+  // Each pass looks inside the summit, then to its left, and then to its right, so that a long flat
+  // can't hold up a wide rise beside it. A narrow one may only be found once the flat is all read.
   while not summit.is_settled(needs_higher) {
     decreases (summit.width(), summit.unread_beside(), strides(summit.flats))
     invariant if is_fair { summit.is_true(at, before) }
 
     if needs_higher(summit.level) {
-      if beacon is some(higher) and before(summit.level, higher.item) {
+      if beacon is some(higher) and summit.can_follow(higher, before) {
         summit.look_toward(at, before, higher.position)
       } else {
-        summit.look_between(at, before, near)
+        is_galloping = near is not none and not summit.knows_its_edges()
+        summit.look_between(at, before, if is_galloping { summit.coarse_stride() } else { 0 })
       }
     }
 
@@ -202,6 +210,25 @@ fn Summit.is_settled(self, needs_higher: pure fn(T) -> Bool) -> Bool {
   @knows_its_edges() and (@is_read() or not needs_higher(@level))
 }
 
+// The finest stride that's worth a sweep while a gallop from a hint goes on.
+//
+// A gallop across a flat takes a pass for each doubling, and a flat's sweeps double with each pass
+// too, so sweeping all that's behind it would cost the square root of its length. It's enough not
+// to step over a wide rise. Strides halve, so the last one that's at least half of such a rise's
+// width is still less than its whole width.
+fn Summit.coarse_stride(self) -> Int { (@last - @first) / (2 * wide_rise_ratio) }
+
+// Whether the summit reaches this position, and it's at the end of a flat rather than inside one.
+fn Summit.has_an_end_at(self, position: Int) -> Bool {
+  @first <= position <= @last and not @flats.any(flat => flat.start < position < flat.end)
+}
+
+// Whether the beacon shows the way to a higher item. If the comparator isn't an order, it may call
+// the beacon higher even though that's one of the summit's own items.
+fn Summit.can_follow(self, beacon: Probe<T>, before: pure fn(T, T) -> Bool) -> Bool {
+  before(@level, beacon.item) and not @has_an_end_at(beacon.position)
+}
+
 fn Summit.look_left<T: Copy, E>(
   edit self,
   at: fn(Int) -> T fails E,
@@ -268,16 +295,12 @@ fn Summit.look_right<T: Copy, E>(
   }
 }
 
-// Gives each flat one more sweep, except that fine sweeps wait for a gallop from a hint to end.
-//
-// A gallop across a flat takes a turn for each doubling, and a flat's sweeps double with each turn
-// too, so those behind it would cost the square root of its length. The sweeps that don't wait are
-// enough to find a rise that's a quarter as wide as the summit.
+// Gives each flat one more sweep, unless its stride is less than `finest_stride`.
 fn Summit.look_between<T: Copy, E>(
   edit self,
   at: fn(Int) -> T fails E,
   before: pure fn(T, T) -> Bool,
-  hint: Count?,
+  finest_stride: Int,
 ) fails Contradiction | E {
   claim before read_item(_, position) { 0 <= position < old @size }
   claim @size == old @size
@@ -291,10 +314,9 @@ fn Summit.look_between<T: Copy, E>(
       and strides(@flats) <= strides(old @flats)
       and (strides(@flats) < strides(old @flats)
         or (old @flats).all(flat => flat.is_read())
-        or @unread_beside() > 1)
+        or finest_stride != 0)
   }
 
-  finest_stride = if hint is none or @knows_its_edges() { 0 } else { (@last - @first) / 8 }
   for i in 0..@flats.size {
     invariant if is_order(before) and (old self).is_true(at, before) { @is_true(at, before) }
     invariant @has_edges_of(old self) and @flats.size == (old @flats).size
@@ -329,23 +351,17 @@ fn Summit.look_toward<T: Copy, E>(
       and if fails Contradiction(problem) { is_just(problem, @size, at, :peaked, before) }
   }
 
-  claim if succeeds and not @is_ahead_of(old self) {
-    @has_edges_of(old self)
-      and strides(@flats) <= strides(old @flats)
-      and (strides(@flats) < strides(old @flats)
-        or (old @flats).all(flat => flat.is_read())
-        or @unread_beside() > 1)
+  claim if succeeds and not (old self).has_an_end_at(beacon) {
+    @is_ahead_of(old self) or (identical(self, old self) and not @knows_its_edges())
   }
 
   proof dip_is_a_flaw(beacon, @low() - 1, @first, @size, at, before)
   proof dip_is_a_flaw(@last, @high(), beacon, @size, at, before)
   if beacon < @low() { fail dip(beacon, @low() - 1, @first) }
   if beacon >= @high() { fail dip(@last, @high(), beacon) }
-  if not @first <= beacon <= @last { return }
 
-  // Only a comparator that isn't an order can leave it at the end of a flat.
-  flat = @flats.first_where(flat => flat.start < beacon < flat.end)
-    else return @look_between(at, before, none)
+  // A beacon that's beside the summit is left to `look_left` or `look_right`.
+  flat = @flats.first_where(flat => flat.start < beacon < flat.end) else return
   bump = flat.close_in(at, before, @level, beacon)
   proof dip_is_a_flaw(bump.left, bump.probe.position, bump.right, @size, at, before)
   @climb(bump, before)
