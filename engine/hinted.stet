@@ -5,10 +5,11 @@ part proofs/hinted
 import ./gap { Probe, out_of_order, read_item }
 import ./layout { in_back_order }
 import ./order { is_equal }
-import ./run { Run, are_in_order, are_true }
+import ./run { Run }
 import ./shapes { Contradiction, Count, Shape }
 import ./surveys { survey_for_target }
 import ./answers { is_first_equal }
+import ./probes { are_in_order, are_true }
 import ./terms {
   falls, has_flaw, has_shape, is_at, is_just, is_less, is_order, item_at, rule_out_flaw, show_flaw,
 }

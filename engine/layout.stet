@@ -6,14 +6,16 @@ import ./found { Found, Stretch, covers }
 import ./gap { Probe, clamp_hint, names, read_item }
 import ./peak { find_summit, is_summit, is_true_beacon, sides_of_summit_are_sorted }
 import ./reach { Reach }
-import ./run { Run, Turn, are_in_order, are_true, clashes }
+import ./run { Run, clashes }
 import ./seam { find_seam, is_seam, sides_of_seam_are_sorted }
 import ./shapes { Contradiction, Count, Shape, Span }
+import ./turn { Turn }
 import ./windows { End, Window }
 import ./answers {
   are_equal_ranges, is_between, is_bound, is_first_equal, is_first_fall, is_inside, is_nearest,
   is_nearness, is_ranking, is_stretch_inside, is_window_found, lies_above, lies_below, rank, splits,
 }
+import ./probes { are_in_order, are_true }
 import ./terms {
   falls, has_shape, is_at, is_cut, is_just, is_less, is_order, is_sorted, item_at, passes, rises,
   show_flaw,

@@ -16,8 +16,9 @@
 
 import ./flat { Bump, Flat }
 import ./gap { Position, Probe, clamp_hint, next_position, read_item }
-import ./run { Turn, are_stacked, are_true }
 import ./shapes { Contradiction, Count }
+import ./turn { Turn }
+import ./probes { are_stacked, are_true }
 import ./terms {
   falls, has_shape, is_at, is_just, is_less, is_order, is_sorted, item_at, rises, rule_out_flaw,
   show_flaw,

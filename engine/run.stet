@@ -3,7 +3,7 @@
 // Each search starts from what the earlier ones read. So no item is read twice, and every new item
 // is checked against its nearest known neighbors, whichever search found those.
 
-part proofs/run
+part run_terms, proofs/run
 
 import ./found { Stretch }
 import ./gap { Gap, Probe, names, next_position, read_item }
@@ -13,6 +13,7 @@ import ./answers {
   agrees_with_order, an_end_cuts, is_between, is_equal_range, is_first_equal, is_nearest,
   is_nearness, is_stretch_inside, lies_below, neighbors_split, rank, splits,
 }
+import ./probes { are_in_order, are_stacked, are_true, has_probe }
 import ./terms {
   a_target_cuts, early_is_less, falls, is_at, is_cut, is_less, is_order, is_sorted, item_at, passes,
 }
@@ -33,172 +34,6 @@ pub data Run<T> {
   aside: Map<Int, T> = Map(),
   landmarks: List<Int> = [],
   anchor: ProofOnly<Int?> = proof_only(none),
-}
-
-// Where a list first falls, or its size if it never does, and the probes on each side of that, in
-// the order of a Run's stacks. On a hill, the items from `skips_from` up to that position belong to
-// neither side. They may be unread, and could hide an earlier fall.
-pub data Turn<T> {
-  position: Count,
-  skips_from: Count? = none,
-  behind: List<Probe<T>> = [],
-  ahead: List<Probe<T>> = [],
-  landmarks: List<Int> = [],
-  anchor_behind: ProofOnly<Int?> = proof_only(none),
-  anchor_ahead: ProofOnly<Int?> = proof_only(none),
-}
-
-// The probes are inside the run, and their positions rise through `behind` and on down `ahead`.
-pub spec fn Run.is_valid(self) -> Bool {
-  @start <= @end
-    and are_stacked(@behind, @ahead, @start, @end)
-    and if @anchor is some(anchor) { has_probe(@behind, anchor) or has_probe(@ahead, anchor) }
-}
-
-pub spec fn has_probe<T>(probes: [Probe<T>], position: Int) -> Bool {
-  probes.any(probe => probe.position == position)
-}
-
-// Whether the runs differ only in their probes.
-pub spec fn Run.is_like(self, other: Run<T>) -> Bool {
-  @start == other.start
-    and @end == other.end
-    and identical(@landmarks, other.landmarks)
-    and @anchor == other.anchor
-}
-
-// The positions from `low` up to `high` lie between the stacks.
-pub spec fn Run.low(self) -> Int {
-  if @behind.last() is some(top) { top.position + 1 } else { @start }
-}
-
-pub spec fn Run.high(self) -> Int { @ahead.last()?.position else @end }
-
-pub spec fn Run.meets_at(self, is_early: pure fn(T) -> Bool) -> Bool {
-  (if @behind.last() is some(top) { is_early(top.item) })
-    and if @ahead.last() is some(top) { not is_early(top.item) }
-}
-
-// Whether each probe has the item that's at its position.
-pub spec fn are_true<T, E>(probes: [Probe<T>], at: fn(Int) -> T fails E) -> Bool {
-  every probe in probes { is_at(at, probe.position, probe.item) }
-}
-
-pub spec fn Run.is_true<T, E>(self, at: fn(Int) -> T fails E) -> Bool {
-  are_true(@behind, at)
-    and are_true(@ahead, at)
-    and every position, item in @aside { is_at(at, position, item) }
-}
-
-// Whether each probe is in order with the anchor.
-pub spec fn fit_anchor<T, E>(
-  probes: [Probe<T>],
-  anchor: Int,
-  at: fn(Int) -> T fails E,
-  before: pure fn(T, T) -> Bool,
-) -> Bool {
-  every probe in probes {
-    not falls(at, before, probe.position, anchor) and not falls(at, before, anchor, probe.position)
-  }
-}
-
-pub spec fn Run.is_sound<T, E>(
-  self,
-  at: fn(Int) -> T fails E,
-  before: pure fn(T, T) -> Bool,
-) -> Bool {
-  is_order(before)
-    and @is_true(at)
-    and if @anchor is some(anchor) {
-      fit_anchor(@behind, anchor, at, before) and fit_anchor(@ahead, anchor, at, before)
-    }
-}
-
-// Whether the items fall from `earlier` to `later`, and the nearer one is in order with the anchor.
-pub spec fn clashes<T, E>(
-  earlier: Int,
-  later: Int,
-  anchor: Int?,
-  at: fn(Int) -> T fails E,
-  before: pure fn(T, T) -> Bool,
-) -> Bool {
-  falls(at, before, earlier, later)
-    and if anchor is some(position) {
-      (position <= earlier and not falls(at, before, position, earlier))
-        or (later <= position and not falls(at, before, later, position))
-    }
-}
-
-pub spec fn names_a_clash<T, E>(
-  problem: Contradiction,
-  start: Int,
-  end: Int,
-  landmarks: [Int],
-  anchor: Int?,
-  at: fn(Int) -> T fails E,
-  before: pure fn(T, T) -> Bool,
-) -> Bool {
-  opaque
-  any earlier in start..end {
-    any later in start..end {
-      names(problem, earlier, later, landmarks) and clashes(earlier, later, anchor, at, before)
-    }
-  }
-}
-
-pub spec fn Run.is_broken<T, E>(
-  self,
-  problem: Contradiction,
-  at: fn(Int) -> T fails E,
-  before: pure fn(T, T) -> Bool,
-) -> Bool {
-  names_a_clash(problem, @start, @end, @landmarks, @anchor, at, before)
-}
-
-// Whether a report names a fall that crosses neither the anchor nor the cut that's being sought.
-pub spec fn Run.has_one_sided_fall<T, E>(
-  self,
-  problem: Contradiction,
-  at: fn(Int) -> T fails E,
-  before: pure fn(T, T) -> Bool,
-  is_early: pure fn(T) -> Bool,
-) -> Bool {
-  any earlier in @start..@end {
-    any later in @start..@end {
-      names(problem, earlier, later, @landmarks)
-        and falls(at, before, earlier, later)
-        and passes(is_early, item_at(at, earlier)) == passes(is_early, item_at(at, later))
-        and not (@anchor is some(anchor) and earlier < anchor < later)
-    }
-  }
-}
-
-pub spec fn are_stacked<T>(behind: [Probe<T>], ahead: [Probe<T>], start: Int, end: Int) -> Bool {
-  (every i, probe in behind {
-    start <= probe.position < end and every j in 0..i { behind[j].position < probe.position }
-  })
-    and (every i, probe in ahead {
-      start <= probe.position < end and every j in 0..i { ahead[j].position > probe.position }
-    })
-    and every early in behind {
-      every late in ahead { early.position < late.position }
-    }
-}
-
-// Whether the probes lie from `start` up to `end`, and their positions never fall.
-pub spec fn are_in_order<T>(probes: [Probe<T>], start: Int, end: Int) -> Bool {
-  every i, probe in probes {
-    start <= probe.position < end and every j in 0..i { probes[j].position <= probe.position }
-  }
-}
-
-// Whether the turn is in a list of this size, and each stack is on its own side of it.
-pub spec fn Turn.is_valid(self, size: Int) -> Bool {
-  (@skips_from else @position) <= @position <= size
-    and are_stacked(@behind, [], 0, @skips_from else @position)
-    and are_stacked([], @ahead, @position, size)
-    and (if @anchor_behind is some(anchor) { has_probe(@behind, anchor) })
-    and if @anchor_ahead is some(anchor) { has_probe(@ahead, anchor) }
 }
 
 // Returns the first position whose item `is_early` refuses, or the run's end. The items on both

@@ -2,8 +2,10 @@
 
 import ./flat { Bump, Flat }
 import ./gap { Probe, clamp_hint, names, read_item }
-import ./run { Run, Turn, are_true }
+import ./run { Run }
 import ./shapes { Contradiction, Count }
+import ./turn { Turn }
+import ./probes { are_true }
 import ./terms {
   falls, has_shape, is_at, is_just, is_less, is_order, is_sorted, item_at, rises, rule_out_flaw,
   show_flaw,
