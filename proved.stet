@@ -425,7 +425,7 @@ pub fn window_count_each(
   shapesearch.window_count_each(items, shape, windows, ascending, hint)
 }
 
-// In a sorted list, those scans come down to the plainest ones.
+// In a sorted list, the scans for a bound come down to the plainest ones.
 
 pub fn sorted_lower_bound(items: [Int], target: Int, hint: Int?) -> Int {
   claim if is_in_order(items) {
@@ -441,12 +441,6 @@ pub fn sorted_upper_bound(items: [Int], target: Int, hint: Int?) -> Int {
   }
 
   upper_bound(items, :sorted, target, hint)
-}
-
-pub fn sorted_find(items: [Int], target: Int, hint: Int?) -> Int? {
-  claim if is_in_order(items) { succeeds and result == items.find(target) }
-
-  find(items, :sorted, target, hint)
 }
 
 // The same list, read as one of unknown length.

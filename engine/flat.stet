@@ -5,6 +5,7 @@
 // flat that's n wide within about 2n / w reads. Only the stride has to be remembered.
 
 import ./gap { Position, Probe, read_item }
+import ./order { is_equal }
 import ./shapes { Count }
 import ./terms { is_at, is_less, is_order }
 
@@ -103,7 +104,7 @@ pub fn Flat.sweep<T: Copy, E>(
     position = left + @stride
     right = position + min(@stride, @end - position)
     item = read_item(at, position)
-    if before(item, level) or before(level, item) {
+    if not is_equal(item, level, before) {
       return Bump { left, probe: Probe { position, item }, right }
     }
 
@@ -144,7 +145,7 @@ pub fn Flat.close_in<T: Copy, E>(
 
     position = left + first_stride(right - left - 1)
     item = read_item(at, position)
-    if position == beacon or before(item, level) or before(level, item) {
+    if position == beacon or not is_equal(item, level, before) {
       return Bump { left, probe: Probe { position, item }, right }
     }
 

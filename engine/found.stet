@@ -43,8 +43,12 @@ pub fn Found.ranges(self, shape: Shape) -> List<Span> {
   }
 }
 
-// The total length of the ranges. Taking stretches that meet as one shows that it can't overflow,
-// with no need for the engine's claims, which every importer would then have to prove.
+// Returns the number of items, which is the total length of the ranges.
+//
+// If the two stretches meet, this measures from the start of one to the end of the other, instead
+// of adding their sizes. The answer is the same, but the compiler can see from these lines alone
+// that it doesn't overflow. A plain sum would rest on the engine's claim that the stretches never
+// overlap, and every program that adds the package would have to prove that claim again.
 pub fn Found.count(self) -> Int {
   claim if @fits(Int.max_value()) { result == @length() }
 
