@@ -1,4 +1,5 @@
 import ./shapesearch { ascending }
+import ./tests/helpers/reads { Reads }
 
 test "a list that never ends can be searched" {
   expect lower_bound(i => some(i * i), 1_000_001, ascending) == 1001
@@ -40,13 +41,10 @@ test "a none that's an item isn't taken for the end" {
 
 test "a window is found without looking far beyond it" {
   window = Window { low: :included(100), high: :excluded(10_000) }
-  expect window_ranges(nearby_square, window, ascending) == [Span { start: 10, end: 100 }]
-  expect window_count(nearby_square, window, ascending) == 90
-}
-
-fn nearby_square(position: Int) -> Int? {
-  expect position <= 1000
-  position * position
+  var reads = Reads { size: 1001 }, count_reads = Reads { size: 1001 }
+  expect window_ranges(i => some(reads.note(i, i * i)), window, ascending)
+    == [Span { start: 10, end: 100 }]
+  expect window_count(i => some(count_reads.note(i, i * i)), window, ascending) == 90
 }
 
 test "a window with no high end runs to the list's end" {

@@ -1,14 +1,12 @@
+import /tests/helpers/reads { Reads }
 import ./order { sorts_before }
 
 // Returns the positions that a climb to an item of at least 1 reads. Just one item is that high.
 fn climb_to_spike(size: Int, spike: Position, beacon: Probe<Int>?) -> List<Int> {
-  var probes = List<Int>()
+  var reads = Reads { size }
   summit = find_summit(
     size,
-    i => {
-      probes.push(i)
-      Int(i == spike)
-    },
+    i => reads.note(i, Int(i == spike)),
     sorts_before,
     item => item < 1,
     none,
@@ -16,7 +14,7 @@ fn climb_to_spike(size: Int, spike: Position, beacon: Probe<Int>?) -> List<Int> 
   )
 
   expect summit?.first == spike and summit?.last == spike
-  probes
+  reads.positions()
 }
 
 test "a beacon only leaves reads out of a climb" {

@@ -3,7 +3,8 @@
 
 import shapesearch { Contradiction, Shape, ascending }
 import ../indexed
-import ./rules { all_lists, probe }
+import ./helpers/reads { Reads }
+import ./rules { all_lists }
 import ./scan { apart }
 
 // Of two items that are equally far from the target, this prefers the one above it.
@@ -52,10 +53,10 @@ test "a comparator that isn't a strict order can't make a find hang or read outs
           none
         }
 
-        var probes = List<Int>()
+        var reads = Reads { size: items.size }
         _ = indexed.find(
           size,
-          i => probe(items, i, edit probes),
+          i => reads.note(i, items[i]),
           shape,
           target,
           (a, b) => order.before(a, b),

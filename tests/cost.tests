@@ -3,64 +3,51 @@
 import shapesearch { Window, ascending }
 import ../indexed
 import ../open_ended
+import ./helpers/reads { Reads, bits }
 import ./windows { at_least, half_open }
 
 type Size40 = Int where 1 <= it <= 1 << 40
 
-// The number of bits in n, which is how many halvings bring it to nothing.
-pub fn bits(n: Int) -> Int {
-  if n == 0 { 0 } else { n.to_radix(2, 1).size }
-}
-
-pub fn counted(item: Int, edit reads: Int) -> Int {
-  reads += 1
-  item
-}
-
 test "bisection reads one item for each bit of the size" (size: Size40, pick: Size40) {
-  var reads = 0
+  var reads = Reads { size }
   target = pick % (size + 1)
-  expect indexed.lower_bound(size, i => counted(i, edit reads), :sorted, target, ascending)
-    == target
-  expect reads <= bits(size)
+  expect indexed.lower_bound(size, i => reads.note(i, i), :sorted, target, ascending) == target
+  expect reads.count() <= bits(size)
 }
 
 test "galloping reads two items for each bit of the hint's error" (pick: Size40, error: i32) {
-  var reads = 0
+  var reads = Reads { size: 1 << 50 }
   target = pick + (1 << 32)
   hint = target + error
-  found =
-    indexed.lower_bound(1 << 50, i => counted(i, edit reads), :sorted, target, ascending, hint)
+  found = indexed.lower_bound(1 << 50, i => reads.note(i, i), :sorted, target, ascending, hint)
   expect found == target
-  expect reads <= 2 * bits(Int(error).abs()) + 2
+  expect reads.count() <= 2 * bits(Int(error).abs()) + 2
 }
 
 test "the seam among distinct items costs one bisection and the two ends" (
   size: Size40,
   pick: Size40,
 ) {
-  var reads = 0
+  var reads = Reads { size }
   seam = pick % size
-  expect indexed.seam(size, i => counted((i - seam).floor_mod(size), edit reads), ascending) == seam
-  expect reads <= bits(size) + 2
+  expect indexed.seam(size, i => reads.note(i, (i - seam).floor_mod(size)), ascending) == seam
+  expect reads.count() <= bits(size) + 2
 }
 
 test "a right hint finds the seam in four reads" {
-  var reads = 0
   size = 1 << 40
-  expect indexed.seam(size, i => counted((i - 999).floor_mod(size), edit reads), ascending, 999)
-    == 999
-  expect reads == 4
+  var reads = Reads { size }
+  expect indexed.seam(size, i => reads.note(i, (i - 999).floor_mod(size)), ascending, 999) == 999
+  expect reads.count() == 4
 }
 
 test "equal ends cost little if a thousandth of the items differ" (pick: Size40) {
-  var reads = 0
   size = 1000 << 32
+  var reads = Reads { size }
   start = 1 + pick
-  found =
-    indexed.seam(size, i => counted(Int(not start <= i < start + (1 << 32)), edit reads), ascending)
+  found = indexed.seam(size, i => reads.note(i, Int(not start <= i < start + (1 << 32))), ascending)
   expect found == start
-  expect reads <= 2000 + bits(size)
+  expect reads.count() <= 2000 + bits(size)
 }
 
 // Its two sides have the same slope, so items on opposite sides often tie.
@@ -76,12 +63,11 @@ test "a hinted top costs four reads for each bit of the hint's error" (pick: Siz
 }
 
 test "a long flat costs little if a thousandth of the items rise above it" (pick: Size40) {
-  var reads = 0
   size = 1000 << 32
+  var reads = Reads { size }
   top = pick + (1 << 32)
-  expect indexed.peak(size, i => counted(max(hill(top, i), -(1 << 31)), edit reads), ascending)
-    == top
-  expect reads <= 2000 + 2 * bits(size)
+  expect indexed.peak(size, i => reads.note(i, max(hill(top, i), -(1 << 31))), ascending) == top
+  expect reads.count() <= 2000 + 2 * bits(size)
 }
 
 test "those costs hold for every top and hint of a small hill" {
@@ -95,9 +81,9 @@ test "those costs hold for every top and hint of a small hill" {
 }
 
 fn reads_to_top(size: Int, top: Int, hint: Int?) -> Int {
-  var reads = 0
-  expect indexed.peak(size, i => counted(hill(top, i), edit reads), ascending, hint) == top
-  reads
+  var reads = Reads { size }
+  expect indexed.peak(size, i => reads.note(i, hill(top, i)), ascending, hint) == top
+  reads.count()
 }
 
 test "a bound on a hill with no equal neighbors costs a top and a bisection" (
@@ -105,34 +91,28 @@ test "a bound on a hill with no equal neighbors costs a top and a bisection" (
   pick: Size40,
   place: Size40,
 ) {
-  var reads = 0
+  var reads = Reads { size }
   top = pick % size
   position = place % (top + 1)
   target = hill(top, position)
-  expect indexed.lower_bound(
-    size,
-    i => counted(hill(top, i), edit reads),
-    :peaked,
-    target,
-    ascending,
-  ) == position
-  expect reads <= 3 * bits(size)
+  expect indexed.lower_bound(size, i => reads.note(i, hill(top, i)), :peaked, target, ascending)
+    == position
+  expect reads.count() <= 3 * bits(size)
 }
 
 test "a batch shares its reads" {
-  var reads = 0
   spacing = each(1, 3, 1000, 1 << 30)
+  var reads = Reads { size: 1000 * spacing }
   targets = List.filled_by(1000, i => i * spacing)
-  found =
-    indexed.find_each(1000 * spacing, i => counted(i, edit reads), :sorted, targets, ascending)
+  found = indexed.find_each(1000 * spacing, i => reads.note(i, i), :sorted, targets, ascending)
   expect found == targets.map(target => some(target))
-  expect reads <= 1000 * (bits(spacing) + 1)
+  expect reads.count() <= 1000 * (bits(spacing) + 1)
 }
 
 test "a list of unknown length costs two reads for each bit of the answer" (target: Size40) {
-  var reads = 0
-  expect open_ended.find(i => some(counted(i, edit reads)), target, ascending) == target
-  expect reads <= 2 * bits(target) + 2
+  var reads = Reads {}
+  expect open_ended.find(i => some(reads.note(i, i)), target, ascending) == target
+  expect reads.count() <= 2 * bits(target) + 2
 }
 
 // With a capped distance, every item ties for every target, so each answer is the list's first
@@ -178,21 +158,20 @@ test "a window costs a bisection for each end that it has, however many items it
     (Window<Int> {}, 0, size),
   )
 
-  var reads = 0
-  expect indexed.window_count(size, i => counted(i, edit reads), :sorted, window, ascending)
-    == count
-  expect reads <= ends * bits(size)
+  var reads = Reads { size }
+  expect indexed.window_count(size, i => reads.note(i, i), :sorted, window, ascending) == count
+  expect reads.count() <= ends * bits(size)
 
   // A ring also has its seam to find.
-  reads = 0
+  reads = Reads { size }
   ring = indexed.window_count(
     size,
-    i => counted((i + size / 3) % size, edit reads),
+    i => reads.note(i, (i + size / 3) % size),
     :rotated,
     window,
     ascending,
   )
-  expect ring == count and reads <= (ends + 1) * bits(size) + 2
+  expect ring == count and reads.count() <= (ends + 1) * bits(size) + 2
 }
 
 test "a window on a hill with no equal neighbors costs a top and four bisections" (
@@ -200,41 +179,36 @@ test "a window on a hill with no equal neighbors costs a top and four bisections
   pick: Size40,
   depths: (Size40, Size40),
 ) {
-  var reads = 0
+  var reads = Reads { size }
   window = half_open(-(depths.0 % size), -(depths.1 % size))
   _ = indexed.window_count(
     size,
-    i => counted(hill(pick % size, i), edit reads),
+    i => reads.note(i, hill(pick % size, i)),
     :peaked,
     window,
     ascending,
   )
-  expect reads <= 6 * bits(size)
+  expect reads.count() <= 6 * bits(size)
 }
 
 test "a window of a list of unknown length costs by how far off its ends are" (
   low: Size40,
   width: Size40,
 ) {
-  var reads = 0
+  var reads = Reads {}
   high = low + width
-  expect open_ended.window_count(i => some(counted(i, edit reads)), half_open(low, high), ascending)
+  expect open_ended.window_count(i => some(reads.note(i, i)), half_open(low, high), ascending)
     == width
-  expect reads <= 2 * bits(high) + bits(low) + 2
+  expect reads.count() <= 2 * bits(high) + bits(low) + 2
 }
 
 test "a batch of windows shares its reads" {
-  var reads = 0
   spacing = each(1, 3, 1000, 1 << 30)
+  var reads = Reads { size: 1500 * spacing }
   width = each(1, 500) * spacing
   windows = List.filled_by(1000, i => half_open(i * spacing, i * spacing + width))
-  counts = indexed.window_count_each(
-    1500 * spacing,
-    i => counted(i, edit reads),
-    :sorted,
-    windows,
-    ascending,
-  )
+  counts =
+    indexed.window_count_each(1500 * spacing, i => reads.note(i, i), :sorted, windows, ascending)
   expect counts == List.filled(1000, width)
-  expect reads <= 1500 * (bits(spacing) + 1)
+  expect reads.count() <= 1500 * (bits(spacing) + 1)
 }

@@ -3,6 +3,7 @@
 import shapesearch { Contradiction, Shape, UnsortedTargets, Window, ascending }
 import ../indexed
 import ../open_ended
+import ./helpers/reads { Reads }
 import ./scan
 import ./searches {
   Batch, Question, Search, searched, searched_each, searched_each_in_list, searched_open,
@@ -13,12 +14,12 @@ import ./windows { at_least, closed }
 data Unreadable { position: Int }
 
 // A list that can only be read a few times.
-type Flaky { items: List<Int>, good_reads: Int, asked: List<Int> = [] }
+type Flaky { items: List<Int>, good_reads: Int, reads: Reads = Reads {} }
 
 fn Flaky.get(edit self, position: Int) -> Int? {
-  @asked.push(position)
-  if @asked.size > @good_reads { fail Unreadable { position } }
-  @items.get(position)
+  item: Int? = @reads.note_open(position, @items.get(position))
+  if @reads.count() > @good_reads { fail Unreadable { position } }
+  item
 }
 
 fn Flaky.at(edit self, position: Int) -> Int {
@@ -34,12 +35,13 @@ fn check_each_read(
   loop {
     var list = Flaky { items: copy items, good_reads }
     search(edit list) catch Unreadable(problem) {
-      expect list.asked.size == good_reads + 1 and list.asked.last() == problem.position
+      expect list.reads.count() == good_reads + 1
+        and list.reads.positions().last() == problem.position
       good_reads += 1
       continue
     }
 
-    expect list.asked.size == good_reads and good_reads > 0
+    expect list.reads.count() == good_reads and good_reads > 0
     return
   }
 }

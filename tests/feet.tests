@@ -3,7 +3,7 @@
 
 import shapesearch { ascending }
 import ../indexed
-import ./cost { bits }
+import ./helpers/reads { Reads, bits }
 
 // A drawn Int tends to be small, so places and widths are drawn as shares of what they could be.
 type Share = Int where 0 <= it <= 64
@@ -24,14 +24,8 @@ fn Hill.at(self, position: Int) -> Int {
 
 // README.md allows six reads for each bit. The steps are short flats, which may be read in full.
 fn check(hill: Hill, hint: Int?) {
-  limit = 6 * bits(hill.size) + 4 * (hill.step - 1)
-  var probes = Set<Int>()
-  found = indexed.peak(hill.size, i => {
-    expect not probes.has(i) and probes.size < limit
-    probes.add(i)
-    hill.at(i)
-  }, ascending, hint)
-
+  var reads = Reads { size: hill.size, limit: 6 * bits(hill.size) + 4 * (hill.step - 1) }
+  found = indexed.peak(hill.size, i => reads.note(i, hill.at(i)), ascending, hint)
   expect found == max(hill.start, hill.top + 1 - hill.step)
 }
 
@@ -72,12 +66,6 @@ test "that goes for a rise of just a quarter, wherever it is" {
 test "a hint still leads to a narrow rise near it, in a flat of a trillion items" (error: i8) {
   size = 1_000_000_000_000
   top = size / 3
-  var reads = 0
-  found = indexed.peak(size, i => {
-    reads += 1
-    expect reads <= 4 * (Int(error).abs() + 1) * bits(size)
-    Int(i == top)
-  }, ascending, top + error)
-
-  expect found == top
+  var reads = Reads { size, limit: 4 * (Int(error).abs() + 1) * bits(size) }
+  expect indexed.peak(size, i => reads.note(i, Int(i == top)), ascending, top + error) == top
 }

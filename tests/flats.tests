@@ -3,7 +3,7 @@
 
 import shapesearch { Shape, Span, Window, ascending, descending }
 import ../indexed
-import ./cost { bits, counted }
+import ./helpers/reads { Reads, bits }
 import ./rules
 import ./scan
 import ./searches { Batch, Question, Search, scanned, searched, searched_each, with_target }
@@ -59,30 +59,36 @@ data Stopped {}
 // Until it meets a high enough item, a search may read what `peak` does. This returns how many
 // reads that is, or none if it's too many for a test.
 fn reads_to_reach(hill: Hill, height: Int) -> Int? {
-  var reads = 0
+  var reads = Reads { size: hill.size() }
   _ = indexed.peak(hill.size(), i => {
-    reads += 1
-    if hill.at(i) >= height or reads == 1000 { fail Stopped {} }
-    hill.at(i)
+    item = reads.note(i, hill.at(i))
+    if item >= height or reads.count() == 1000 { fail Stopped {} }
+    item
   }, ascending) catch Stopped(_) {}
 
-  if reads == 1000 { none } else { reads }
+  if reads.count() == 1000 { none } else { reads.count() }
 }
 
-// Fails as soon as a search reads too much, or reads a position again.
-data Meter { height: Int, few: Int, limit: Int, probes: Set<Int> = Set() }
+// Once a search has read an item of this height, it may only make a few more reads.
+data Budget { height: Int, few: Int, reads: Reads }
 
-fn meter_for(hill: Hill, search: Search, targets: [Int], hint: Int?) -> Meter? {
-  height = high_enough(search, targets)
-  few = few_reads(hill.size(), search, targets.size, hint)
-  Meter { height, few, limit: (try reads_to_reach(hill, height)) + few }
+// Returns none if the search may read too much for a test before it meets such an item.
+fn budget_up_to(hill: Hill, height: Int, few: Int) -> Budget? {
+  limit = (try reads_to_reach(hill, height)) + few
+  Budget { height, few, reads: Reads { size: hill.size(), limit } }
 }
 
-fn Meter.read(edit self, hill: Hill, position: Int) -> Int {
-  expect not @probes.has(position) and @probes.size < @limit
-  @probes.add(position)
-  item = hill.at(position)
-  if item >= @height { @limit = min(@limit, @probes.size + @few) }
+fn budget_for(hill: Hill, search: Search, targets: [Int], hint: Int?) -> Budget? {
+  budget_up_to(
+    hill,
+    high_enough(search, targets),
+    few_reads(hill.size(), search, targets.size, hint),
+  )
+}
+
+fn Budget.spend(edit self, hill: Hill, position: Int) -> Int {
+  item = @reads.note(position, hill.at(position))
+  if item >= @height { @reads.limit = min(@reads.limit, @reads.count() + @few) }
   item
 }
 
@@ -101,9 +107,9 @@ test "once a search has read a high enough item, no flat costs it much" (
   hint = hint_in(hill, near)
   for target in -1..=13 {
     for search in with_target {
-      var meter = meter_for(hill, search, [target], hint) else continue
+      var budget = budget_for(hill, search, [target], hint) else continue
       question = Question { search, shape: :peaked, target, hint }
-      expect searched(hill.size(), i => meter.read(hill, i), question)
+      expect searched(hill.size(), i => budget.spend(hill, i), question)
         == hill.scanned(search, target)
     }
   }
@@ -119,9 +125,9 @@ test "a batch only pays for a flat if its highest target would" (
   hint = hint_in(hill, near)
   targets = levels.map(Int).sorted()
   for search in with_target {
-    var meter = meter_for(hill, search, targets, hint) else continue
+    var budget = budget_for(hill, search, targets, hint) else continue
     batch = Batch { search, shape: :peaked, targets, hint }
-    expect searched_each(hill.size(), i => meter.read(hill, i), batch)
+    expect searched_each(hill.size(), i => budget.spend(hill, i), batch)
       == targets.map(target => hill.scanned(search, target))
   }
 }
@@ -136,9 +142,10 @@ test "no flat costs a find much if its hint's item is high enough" (
   hint = try hint_in(hill, near)
   for target in -1..=hill.at(hint.clamp(0, hill.size() - 1)) {
     few = few_reads(hill.size(), :find, 1, hint)
-    var meter = Meter { height: target, few, limit: 1 + few }
+    var budget = Budget { height: target, few, reads: Reads { size: hill.size(), limit: 1 + few } }
     question = Question { search: :find, shape: :peaked, target, hint }
-    expect searched(hill.size(), i => meter.read(hill, i), question) == hill.scanned(:find, target)
+    expect searched(hill.size(), i => budget.spend(hill, i), question)
+      == hill.scanned(:find, target)
   }
 }
 
@@ -153,10 +160,10 @@ test "the comparator says which items are high enough, and which make a flat" (
   level: Level,
 ) {
   hill = Hill(terraces, turn)
-  var meter = meter_for(hill, :equal_ranges, [level], none) else return
+  var budget = budget_for(hill, :equal_ranges, [level], none) else return
   spans = indexed.equal_ranges(
     hill.size(),
-    id => Row { key: -meter.read(hill, id), id },
+    id => Row { key: -budget.spend(hill, id), id },
     :peaked,
     Row { key: -level, id: -1 },
     by_key,
@@ -183,10 +190,9 @@ fn high_enough_for(window: Window<Int>) -> Int {
 }
 
 // A window may take as many bisections as a target's equal ranges do.
-fn meter_for_windows(hill: Hill, windows: [Window<Int>], hint: Int?) -> Meter? {
+fn budget_for_windows(hill: Hill, windows: [Window<Int>], hint: Int?) -> Budget? {
   height = windows.map(high_enough_for).max() else Int.min_value()
-  few = few_reads(hill.size(), :equal_ranges, windows.size, hint)
-  Meter { height, few, limit: (try reads_to_reach(hill, height)) + few }
+  budget_up_to(hill, height, few_reads(hill.size(), :equal_ranges, windows.size, hint))
 }
 
 test "once a window's search has read a high enough item, no flat costs it much" (
@@ -197,10 +203,10 @@ test "once a window's search has read a high enough item, no flat costs it much"
   hill = Hill(terraces, turn)
   hint = hint_in(hill, near)
   for window in all_windows(hill.levels) {
-    var meter = meter_for_windows(hill, [window], hint) else continue
+    var budget = budget_for_windows(hill, [window], hint) else continue
     expect indexed.window_ranges(
       hill.size(),
-      i => meter.read(hill, i),
+      i => budget.spend(hill, i),
       :peaked,
       window,
       ascending,
@@ -220,10 +226,10 @@ test "a batch only pays for a flat if one of its windows would" (
   hill = Hill(terraces, turn)
   hint = hint_in(hill, near)
   windows = in_batch_order(drawn)
-  var meter = meter_for_windows(hill, windows, hint) else return
+  var budget = budget_for_windows(hill, windows, hint) else return
   expect indexed.window_ranges_each(
     hill.size(),
-    i => meter.read(hill, i),
+    i => budget.spend(hill, i),
     :peaked,
     windows,
     ascending,
@@ -245,16 +251,16 @@ test "a batch reads what its costliest target would with no hint, and a little f
   for search in with_target {
     var costliest = 0
     for target in targets {
-      var alone = 0
+      var alone = Reads { size }
       question = Question { search, shape, target, hint: none }
-      _ = searched(size, i => counted(items[i / 64], edit alone), question)
-      costliest = max(costliest, alone)
+      _ = searched(size, i => alone.note(i, items[i / 64]), question)
+      costliest = max(costliest, alone.count())
     }
 
     // A target takes four bisections at most, and a bad hint doubles them.
-    var reads = 0
+    var reads = Reads { size }
     batch = Batch { search, shape, targets, hint }
-    _ = searched_each(size, i => counted(items[i / 64], edit reads), batch)
-    expect reads <= costliest + targets.size * 8 * bits(size)
+    _ = searched_each(size, i => reads.note(i, items[i / 64]), batch)
+    expect reads.count() <= costliest + targets.size * 8 * bits(size)
   }
 }

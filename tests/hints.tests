@@ -5,7 +5,7 @@
 import shapesearch { Shape, Window, ascending }
 import ../indexed
 import ../open_ended
-import ./cost { bits }
+import ./helpers/reads { Reads, bits }
 import ./searches {
   Batch, Question, Search, searched, searched_each, searched_open, searched_open_each, with_target,
 }
@@ -33,31 +33,27 @@ fn position_on(side: Side, offset: Offset) -> Int {
   offset + if side is :front { turn / 3 } else { 2 * turn }
 }
 
-fn noted(shape: Shape, position: Int, edit probes: List<Int>) -> Int {
-  probes.push(position)
-  item_at(shape, position)
-}
-
 // Returns the positions that a search reads, or that a batch with just that target does.
 fn probes_of(question: Question, is_batch: Bool) -> List<Int> {
   Question { search, shape, target, hint } = question
-  var probes = List<Int>()
+  var reads = Reads { size }
   if is_batch {
     batch = Batch { search, shape, targets: [target], hint }
-    _ = searched_each(size, i => noted(shape, i, edit probes), batch)
+    _ = searched_each(size, i => reads.note(i, item_at(shape, i)), batch)
   } else {
-    _ = searched(size, i => noted(shape, i, edit probes), question)
+    _ = searched(size, i => reads.note(i, item_at(shape, i)), question)
   }
 
-  probes
+  reads.positions()
 }
 
 // Returns what a search reads before it looks for its target, which is all that a window with no
 // ends reads. This hill's two sides tie, and only `peak` has to look between them, as no target is
 // that high.
 fn probes_to_turn(shape: Shape) -> List<Int> {
-  var probes = List<Int>()
-  _ = indexed.window_count(size, i => noted(shape, i, edit probes), shape, Window {}, ascending)
+  var reads = Reads { size }
+  _ = indexed.window_count(size, i => reads.note(i, item_at(shape, i)), shape, Window {}, ascending)
+  probes = reads.positions()
   if shape is :peaked {
     expect probes.size <= 2 * bits(size)
   } else {
@@ -121,22 +117,25 @@ test "every search of unknown length gallops from its hint" (offset: Offset, err
   position = position_on(:back, offset)
   target = item_at(:sorted, position)
   for search in with_target {
-    var single = List<Int>(), batch = List<Int>()
-    _ = searched_open(i => noted(:sorted, i, edit single), search, target, position + error)
-    _ = searched_open_each(i => noted(:sorted, i, edit batch), search, [target], position + error)
-    expect single.first() == position + error and batch == single
-    expect single.size <= passes(search) * gallop_reads(error)
+    var single = Reads {}, batch = Reads {}
+    _ = searched_open(i => single.note(i, item_at(:sorted, i)), search, target, position + error)
+    _ = searched_open_each(
+      i => batch.note(i, item_at(:sorted, i)),
+      search,
+      [target],
+      position + error,
+    )
+    expect single.positions().first() == position + error
+      and batch.positions() == single.positions()
+    expect single.count() <= passes(search) * gallop_reads(error)
   }
 }
 
 test "measuring a list gallops from the hint" (error: i32) {
-  var reads = 0
-  found = open_ended.size(i => {
-    reads += 1
-    if i < size { some(i) } else { none }
-  }, size + error)
-
-  expect found == size and reads <= gallop_reads(error)
+  var reads = Reads {}
+  found =
+    open_ended.size(i => reads.note_open(i, if i < size { some(i) } else { none }), size + error)
+  expect found == size and reads.count() <= gallop_reads(error)
 }
 
 test "a hint outside the list stands for the nearer end" {
@@ -167,19 +166,27 @@ test "a window's search gallops from its hint to each end of the first range" (
   hint = start + error
   few = gallop_reads(error) + 2 * bits(Int(error).abs() + 101) + 2
 
-  var single = List<Int>(), batch = List<Int>()
-  spans =
-    indexed.window_ranges(size, i => noted(shape, i, edit single), shape, window, ascending, hint)
+  var single = Reads { size }, batch = Reads { size }
+  spans = indexed.window_ranges(
+    size,
+    i => single.note(i, item_at(shape, i)),
+    shape,
+    window,
+    ascending,
+    hint,
+  )
   _ = indexed.window_ranges_each(
     size,
-    i => noted(shape, i, edit batch),
+    i => batch.note(i, item_at(shape, i)),
     shape,
     [window],
     ascending,
     hint,
   )
-  expect spans[0].start == start and batch == single
-  expect single[probes_to_turn(shape).size..].count(i => shape is not :peaked or i < turn) <= few
+  expect spans[0].start == start and batch.positions() == single.positions()
+  expect single.positions()[probes_to_turn(shape).size..]
+      .count(i => shape is not :peaked or i < turn)
+    <= few
 }
 
 test "a window of a list of unknown length is galloped to from its hint" (
@@ -190,21 +197,21 @@ test "a window of a list of unknown length is galloped to from its hint" (
   window = closed(item_at(:sorted, start), item_at(:sorted, start + 100))
   hint = start + error
 
-  var probes = [List<Int>(); 4]
-  _ = open_ended.window_ranges(i => noted(:sorted, i, edit probes[0]), window, ascending, hint)
-  _ = open_ended.window_count(i => noted(:sorted, i, edit probes[1]), window, ascending, hint)
+  var reads = [Reads {}; 4]
+  _ = open_ended.window_ranges(i => reads[0].note(i, item_at(:sorted, i)), window, ascending, hint)
+  _ = open_ended.window_count(i => reads[1].note(i, item_at(:sorted, i)), window, ascending, hint)
   _ = open_ended.window_ranges_each(
-    i => noted(:sorted, i, edit probes[2]),
+    i => reads[2].note(i, item_at(:sorted, i)),
     [window],
     ascending,
     hint,
   )
   _ = open_ended.window_count_each(
-    i => noted(:sorted, i, edit probes[3]),
+    i => reads[3].note(i, item_at(:sorted, i)),
     [window],
     ascending,
     hint,
   )
-  expect probes.all(other => other == probes[0])
-  expect probes[0].size <= gallop_reads(error) + 2 * bits(Int(error).abs() + 101) + 2
+  expect reads.all(other => other.positions() == reads[0].positions())
+  expect reads[0].count() <= gallop_reads(error) + 2 * bits(Int(error).abs() + 101) + 2
 }

@@ -2,8 +2,8 @@
 
 import shapesearch { Contradiction, Shape, ascending, descending }
 import ../indexed
-import ./cost { bits }
-import ./rules { Level, Stretches, all_lists, check, probe, shaped }
+import ./helpers/reads { Reads, bits }
+import ./rules { Level, Stretches, all_lists, check, shaped }
 import ./scan
 import ./searches { Batch, Question, searched, searched_each }
 
@@ -11,12 +11,6 @@ const million = 1_000_000
 
 fn ring(position: Int) -> Int { (position + 300_000) % million }
 fn hill(position: Int) -> Int { min(2 * position, 1_999_999 - 2 * position) }
-
-fn noted(size: Int, position: Int, item: Int, edit probes: List<Int>) -> Int {
-  expect 0 <= position < size and not probes.has(position)
-  probes.push(position)
-  item
-}
 
 // Returns a find's answer, and the positions that it read.
 fn find(
@@ -26,10 +20,9 @@ fn find(
   target: Int,
   hint: Int?,
 ) -> (Int?, List<Int>) {
-  var probes = List<Int>()
-  found =
-    indexed.find(size, i => noted(size, i, at(i), edit probes), shape, target, ascending, hint)
-  (found, probes)
+  var reads = Reads { size }
+  found = indexed.find(size, i => reads.note(i, at(i)), shape, target, ascending, hint)
+  (found, reads.positions())
 }
 
 fn finds(run: (Int?, List<Int>), answer: Int?, most_reads: Int) -> Bool {
@@ -54,16 +47,10 @@ test "hits on the hill, and in a valley" {
   expect finds(find(million, hill, :peaked, 1000, 500), 500, most_reads: 4)
   expect finds(find(million, hill, :peaked, 999_999, 500_000), 500_000, most_reads: 4)
 
-  var probes = List<Int>()
-  expect indexed.find(
-    million,
-    i => noted(million, i, -hill(i), edit probes),
-    :peaked,
-    -1000,
-    descending,
-    hint: 500,
-  ) == 500
-  expect probes.size <= 4
+  var reads = Reads { size: million }
+  expect indexed.find(million, i => reads.note(i, -hill(i)), :peaked, -1000, descending, hint: 500)
+    == 500
+  expect reads.count() <= 4
 }
 
 test "a hit gives the first equal item, wherever that is" {
@@ -95,20 +82,17 @@ test "a hit in a List doesn't look for the seam or the top" {
 
 test "the comparator says what's a hit" {
   shape = each(Shape.rotated, :peaked)
-  var reads = 0
+  var reads = Reads { size: million }
   found = indexed.find(
     million,
-    i => {
-      reads += 1
-      (i, "row")
-    },
+    i => reads.note(i, (i, "row")),
     shape,
     (500, "key"),
     (a, b) => a.0 < b.0,
     hint: 500,
   )
 
-  expect found == 500 and reads <= 4
+  expect found == 500 and reads.count() <= 4
 }
 
 test "misses in the ring" {
@@ -133,10 +117,10 @@ test "a find with no hint, a bound and a batch don't look at a hint first" {
   (found, probes) = find(million, ring, :rotated, 999_990, none)
   expect found == 699_990 and probes.size == 26
 
-  var bound = List<Int>(), batch = List<Int>()
+  var bound = Reads { size: million }, batch = Reads { size: million }
   expect indexed.lower_bound(
     million,
-    i => noted(million, i, ring(i), edit bound),
+    i => bound.note(i, ring(i)),
     :rotated,
     999_990,
     ascending,
@@ -144,13 +128,13 @@ test "a find with no hint, a bound and a batch don't look at a hint first" {
   ) == 699_990
   expect indexed.find_each(
     million,
-    i => noted(million, i, ring(i), edit batch),
+    i => batch.note(i, ring(i)),
     :rotated,
     [5, 999_990],
     ascending,
     hint: 700_005,
   ) == [some(700_005), some(699_990)]
-  expect bound.size == 24 and batch.size == 28
+  expect bound.count() == 24 and batch.count() == 28
 }
 
 // What README.md allows for a hit at this position.
@@ -175,16 +159,9 @@ fn check_cost(items: [Int], shape: Shape, target: Int, hint: Int) {
   }
 
   // A batch of one target is the search that doesn't look at its hint first.
-  var usual = List<Int>()
-  _ = indexed.find_each(
-    size,
-    i => noted(size, i, items[i], edit usual),
-    shape,
-    [target],
-    ascending,
-    hint,
-  )
-  expect probes[1..].all(i => usual.has(i))
+  var usual = Reads { size }
+  _ = indexed.find_each(size, i => usual.note(i, items[i]), shape, [target], ascending, hint)
+  expect probes[1..].all(i => usual.seen.has(i))
 }
 
 test "in every short list, a hit reads little, and a miss nothing extra but its hint" {
@@ -212,12 +189,12 @@ test "on data of any shape, a miss reads what a batch does, unless it may pass o
   for hint, item in items {
     if item == target or (shape is :peaked and item > target) { continue }
 
-    var probes = List<Int>(), usual = List<Int>()
+    var reads = Reads { size: items.size }, usual = Reads { size: items.size }
     question = Question { search: :find, shape, target, hint }
     batch = Batch { search: :find, shape, targets: [target], hint }
-    _ = searched(items.size, i => probe(items, i, edit probes), question) catch Contradiction(_) {}
-    _ = searched_each(items.size, i => probe(items, i, edit usual), batch) catch Contradiction(_) {}
-    expect probes == [hint] + usual.filter(i => i != hint)
+    _ = searched(items.size, i => reads.note(i, items[i]), question) catch Contradiction(_) {}
+    _ = searched_each(items.size, i => usual.note(i, items[i]), batch) catch Contradiction(_) {}
+    expect reads.positions() == [hint] + usual.positions().filter(i => i != hint)
   }
 }
 

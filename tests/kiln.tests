@@ -2,12 +2,12 @@
 
 import shapesearch { Span, Window, ascending, descending }
 import ../indexed
+import ./helpers/reads { Reads, few }
 import ./scan
 import ./searches { Question, Search, searched }
 import ./windows { at_least, closed, half_open, shown }
 
 const size = 1_000_000
-const few = 200
 
 fn heat(position: Int) -> Int { min(min(position, 100_000), 999_999 - position) }
 
@@ -16,16 +16,10 @@ fn spiked_heat(position: Int) -> Int {
   if position == 700_001 { 100_001 } else { heat(position) }
 }
 
-pub fn one_of_few(item: Int, edit reads: Int) -> Int {
-  reads += 1
-  expect reads < few
-  item
-}
-
 fn in_few_reads(search: Search, target: Int, hint: Int? = none) -> List<Int> {
-  var reads = 0
+  var reads = Reads { size, limit: few }
   question = Question { search, shape: :peaked, target, hint }
-  searched(size, i => one_of_few(heat(i), edit reads), question)
+  searched(size, i => reads.note(i, heat(i)), question)
 }
 
 test "a target below the hold takes few reads" {
@@ -43,32 +37,20 @@ test "the start of the hold takes few reads" {
 
 test "a batch that doesn't need the hold takes few reads" {
   targets = [10, 500, 100_000][..each(3, 0)].list()
-  var reads = 0
-  found = indexed.lower_bound_each(
-    size,
-    i => one_of_few(heat(i), edit reads),
-    :peaked,
-    targets,
-    ascending,
-  )
+  var reads = Reads { size, limit: few }
+  found = indexed.lower_bound_each(size, i => reads.note(i, heat(i)), :peaked, targets, ascending)
   expect found == targets
 }
 
 test "a valley's flat bottom is passed over too" {
-  var reads = 0
-  expect indexed.equal_ranges(
-    size,
-    i => one_of_few(-heat(i), edit reads),
-    :peaked,
-    -500,
-    descending,
-  ) == [Span { start: 500, end: 501 }, Span { start: 999_499, end: 999_500 }]
+  var reads = Reads { size, limit: few }
+  expect indexed.equal_ranges(size, i => reads.note(i, -heat(i)), :peaked, -500, descending)
+    == [Span { start: 500, end: 501 }, Span { start: 999_499, end: 999_500 }]
 }
 
 test "a spike in the hold doesn't slow a search for a lower target" {
-  var reads = 0
-  expect indexed.find(size, i => one_of_few(spiked_heat(i), edit reads), :peaked, 500, ascending)
-    == 500
+  var reads = Reads { size, limit: few }
+  expect indexed.find(size, i => reads.note(i, spiked_heat(i)), :peaked, 500, ascending) == 500
 }
 
 test "a spike in the hold is found by the searches that it matters to" {
@@ -85,31 +67,17 @@ test "the nearest item may lie beyond a higher one" {
 }
 
 fn ranges_in_few_reads(at: fn(Int) -> Int, window: Window<Int>, hint: Int? = none) -> Text {
-  var reads = 0
-  shown(
-    indexed.window_ranges(
-      size,
-      i => one_of_few(at(i), edit reads),
-      :peaked,
-      window,
-      ascending,
-      hint,
-    )
-  )
+  var reads = Reads { size, limit: few }
+  shown(indexed.window_ranges(size, i => reads.note(i, at(i)), :peaked, window, ascending, hint))
 }
 
 test "a window that holds the whole hold takes few reads" {
   expect ranges_in_few_reads(heat, at_least(500)) == "500..999500"
   expect ranges_in_few_reads(spiked_heat, at_least(500)) == "500..999500"
 
-  var reads = 0
-  expect indexed.window_count(
-    size,
-    i => one_of_few(heat(i), edit reads),
-    :peaked,
-    at_least(500),
-    ascending,
-  ) == 999_000
+  var reads = Reads { size, limit: few }
+  expect indexed.window_count(size, i => reads.note(i, heat(i)), :peaked, at_least(500), ascending)
+    == 999_000
 }
 
 test "a window below the hold takes few reads" {
@@ -141,13 +109,8 @@ test "a batch finds the spike for an earlier window, though its last doesn't nee
 }
 
 test "a batch doesn't read the hold for a window that leaves no room for an item" {
-  var reads = 0
+  var reads = Reads { size, limit: few }
   windows = [half_open(500, 600), closed(300_000, 200_000)]
-  expect indexed.window_count_each(
-    size,
-    i => one_of_few(heat(i), edit reads),
-    :peaked,
-    windows,
-    ascending,
-  ) == [200, 0]
+  expect indexed.window_count_each(size, i => reads.note(i, heat(i)), :peaked, windows, ascending)
+    == [200, 0]
 }

@@ -2,6 +2,7 @@
 
 import shapesearch { Contradiction, Shape, ascending }
 import ../indexed
+import ./helpers/reads { Reads }
 import ./scan
 import ./searches {
   Batch, Question, Search, scanned, searched, searched_each, searched_each_in_list,
@@ -10,32 +11,32 @@ import ./searches {
 
 // A list's probes can't be watched, so its search has to end just as the indexed one does.
 pub fn check(items: [Int], question: Question) {
-  var probes = List<Int>()
-  answer = searched(items.size, i => probe(items, i, edit probes), question) catch problem {
-    check_report(items, question.shape, probes, problem)
+  var reads = Reads { size: items.size }
+  answer = searched(items.size, i => reads.note(i, items[i]), question) catch problem {
+    check_report(items, question.shape, reads, problem)
     expect searched_in_list(items, question) fails Contradiction(same) and same == problem
     return
   }
 
-  check_silence(items, question.shape, probes)
+  check_silence(items, question.shape, reads)
   expect searched_in_list(items, question) == answer
   if scan.has_shape(items, question.shape) { expect answer == scanned(items, question) }
 }
 
 fn check_batch(items: [Int], batch: Batch) {
   Batch { search, shape, targets, hint } = batch
-  var probes = List<Int>()
+  var reads = Reads { size: items.size }
   answers = searched_each(
     items.size,
-    i => probe(items, i, edit probes),
+    i => reads.note(i, items[i]),
     batch,
   ) catch Contradiction(problem) {
-    check_report(items, shape, probes, problem)
+    check_report(items, shape, reads, problem)
     expect searched_each_in_list(items, batch) fails Contradiction(same) and same == problem
     return
   }
 
-  check_silence(items, shape, probes)
+  check_silence(items, shape, reads)
   expect searched_each_in_list(items, batch) == answers
   if scan.has_shape(items, shape) {
     expect answers
@@ -44,20 +45,14 @@ fn check_batch(items: [Int], batch: Batch) {
 }
 
 // A report names items that were read, and that contradict the shape with no help from others.
-pub fn check_report(items: [Int], shape: Shape, probes: [Int], problem: Contradiction) {
-  expect problem.positions.is_sorted() and problem.positions.all(i => probes.has(i))
+pub fn check_report(items: [Int], shape: Shape, reads: Reads, problem: Contradiction) {
+  expect problem.positions.is_sorted() and problem.positions.all(i => reads.seen.has(i))
   expect not scan.has_shape(problem.positions.map(i => items[i]), shape)
 }
 
-// With no report, all that was read has to fit the shape.
-pub fn check_silence(items: [Int], shape: Shape, probes: [Int]) {
-  expect scan.has_shape(probes.sorted().map(i => items[i]), shape)
-}
-
-pub fn probe(items: [Int], position: Int, edit probes: List<Int>) -> Int {
-  expect 0 <= position < items.size and not probes.has(position)
-  probes.push(position)
-  items[position]
+// With no report, all that was read has to fit the shape. Past the end, there was nothing to read.
+pub fn check_silence(items: [Int], shape: Shape, reads: Reads) {
+  expect scan.has_shape(reads.positions().sorted().filter_map(i => items.get(i)), shape)
 }
 
 // Every list of this size whose items are among the first few even numbers. Odd targets then fall
@@ -190,21 +185,21 @@ test "the rules hold for a batch whose ties reach far back" {
     var items = scan.shaped(List.filled_by(200, i => i * 77 % 200), shape, 90)
     if wrong < items.size { items[wrong] += 5 }
 
-    var probes = List<Int>()
+    var reads = Reads { size: items.size }
     found = indexed.nearest_each(
       items.size,
-      i => probe(items, i, edit probes),
+      i => reads.note(i, items[i]),
       shape,
       targets,
       ascending,
       erratically_apart,
       hint,
     ) catch Contradiction(problem) {
-      check_report(items, shape, probes, problem)
+      check_report(items, shape, reads, problem)
       continue
     }
 
-    check_silence(items, shape, probes)
+    check_silence(items, shape, reads)
     if scan.has_shape(items, shape) {
       expect found == targets.map(target => scan.nearest(items, target, erratically_apart))
     }
@@ -213,27 +208,21 @@ test "the rules hold for a batch whose ties reach far back" {
 
 // One target goes to the single search, and any other number of them to the batch.
 fn check_open(items: [Int], search: Search, targets: [Int], hint: Int) {
-  var asked = List<Int>()
+  var reads = Reads {}
   answers = (if targets is [target] {
-    [searched_open(i => ask(items, i, edit asked), search, target, hint)].list()
+    [searched_open(i => reads.note_open(i, items.get(i)), search, target, hint)].list()
   } else {
-    searched_open_each(i => ask(items, i, edit asked), search, targets, hint)
+    searched_open_each(i => reads.note_open(i, items.get(i)), search, targets, hint)
   }) catch Contradiction(problem) {
-    check_report(items, :sorted, asked, problem)
+    check_report(items, :sorted, reads, problem)
     return
   }
 
-  check_silence(items, :sorted, asked.filter(i => i < items.size))
+  check_silence(items, :sorted, reads)
   if items.is_sorted() {
     expect answers
       == targets.map(target => scanned(items, Question { search, shape: :sorted, target, hint }))
   }
-}
-
-pub fn ask(items: [Int], position: Int, edit asked: List<Int>) -> Int? {
-  expect position >= 0 and not asked.any(i => i == position or items.size <= i < position)
-  asked.push(position)
-  items.get(position)
 }
 
 test "the rules hold for every short list of unknown length" {
@@ -248,10 +237,8 @@ test "the rules hold for every short list of unknown length" {
 // A none comes after every item, so here the highest level stands for one.
 pub const hole = 6
 
-pub fn ask_with_holes(items: [Int], position: Int, edit asked: List<Int>) -> Int? {
-  expect not asked.any(i => i < position and items[i] == hole)
-  item = probe(items, position, edit asked)
-  if item == hole { none } else { item }
+pub fn item_or_hole(items: [Int], position: Int) -> Int? {
+  if items[position] == hole { none } else { items[position] }
 }
 
 test "an item that was read past a none is always reported" {
@@ -259,18 +246,18 @@ test "an item that was read past a none is always reported" {
   hint = each(0..=5)
   for start in all_lists(5) {
     items = start + List<Int>.filled(5, hole)
-    var asked = List<Int>()
+    var reads = Reads {}
     _ = searched_open_each(
-      i => ask_with_holes(items, i, edit asked),
+      i => reads.note_open(i, item_or_hole(items, i)),
       search,
       [1, 4],
       hint,
     ) catch Contradiction(problem) {
-      check_report(items, :sorted, asked, problem)
+      check_report(items, :sorted, reads, problem)
       continue
     }
 
-    check_silence(items, :sorted, asked)
+    check_silence(items, :sorted, reads)
   }
 }
 

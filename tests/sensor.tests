@@ -2,8 +2,7 @@
 
 import shapesearch { Shape, ascending, descending }
 import ../indexed
-import ./cost { counted }
-import ./kiln { one_of_few }
+import ./helpers/reads { Reads, few }
 import ./scan { apart }
 import ./searches { Batch, searched_each, with_target }
 
@@ -19,14 +18,11 @@ fn spiked_mesa(position: Int) -> Int {
 test "a batch with no targets reads nothing" {
   shape = each(Shape.rotated, :peaked)
   batch = Batch { search: each(with_target), shape, targets: [], hint: each(none, some(5)) }
-  var reads = 0
-  found = searched_each(
-    size,
-    i => counted(if shape is :rotated { 7 } else { mesa(i) }, edit reads),
-    batch,
-  )
+  var reads = Reads { size }
+  found =
+    searched_each(size, i => reads.note(i, if shape is :rotated { 7 } else { mesa(i) }), batch)
   expect found.is_empty()
-  expect reads == 0
+  expect reads.count() == 0
 }
 
 fn nearest_in_few_reads(
@@ -36,8 +32,8 @@ fn nearest_in_few_reads(
   distance: pure fn(Int, Int) -> Int,
   hint: Int?,
 ) -> Int? {
-  var reads = 0
-  indexed.nearest(size, i => one_of_few(at(i), edit reads), :peaked, target, before, distance, hint)
+  var reads = Reads { size, limit: few }
+  indexed.nearest(size, i => reads.note(i, at(i)), :peaked, target, before, distance, hint)
 }
 
 test "the nearest item to a flat top's level takes few reads" {
@@ -48,7 +44,7 @@ test "the nearest item to a flat top's level takes few reads" {
 }
 
 test "so does a batch that ends at that level" {
-  var reads = 0
+  var reads = Reads { size, limit: few }
   batch = Batch {
     search: :nearest,
     shape: :peaked,
@@ -56,7 +52,7 @@ test "so does a batch that ends at that level" {
     hint: each(none, some(500_000)),
   }
 
-  expect searched_each(size, i => one_of_few(mesa(i), edit reads), batch).map(found => found[0])
+  expect searched_each(size, i => reads.note(i, mesa(i)), batch).map(found => found[0])
     == [10, 500, 1000]
 }
 
@@ -72,28 +68,24 @@ fn idler(length: Int, position: Int) -> Int {
 }
 
 test "a hint in a flat foot doesn't make the top costly" {
-  var reads = 0
+  var reads = Reads { size, limit: few }
   hint = each(0, 125_000, 249_999, 999_999)
-  expect indexed.peak(size, i => one_of_few(idler(size, i), edit reads), ascending, hint) == 624_999
+  expect indexed.peak(size, i => reads.note(i, idler(size, i)), ascending, hint) == 624_999
 }
 
 test "nor does one in a foot that comes after the top" {
-  var reads = 0
-  expect indexed.peak(
-    size,
-    i => one_of_few(idler(size, 999_999 - i), edit reads),
-    ascending,
-    999_999,
-  ) == 374_999
+  var reads = Reads { size, limit: few }
+  expect indexed.peak(size, i => reads.note(i, idler(size, 999_999 - i)), ascending, 999_999)
+    == 374_999
 }
 
 test "nor does one in the foot of a trillion items" {
-  var reads = 0
   trillion = size * size
+  var reads = Reads { size: trillion }
   hint = each(0, 125_000_000_000)
-  expect indexed.peak(trillion, i => counted(idler(trillion, i), edit reads), ascending, hint)
+  expect indexed.peak(trillion, i => reads.note(i, idler(trillion, i)), ascending, hint)
     == 624_999_999_999
-  expect reads < 400
+  expect reads.count() < 400
 }
 
 test "a narrow rise is still found from a hint in its foot" {

@@ -5,6 +5,7 @@
 import shapesearch { Shape, Span, Window, ascending }
 import ../indexed
 import ../open_ended
+import ./helpers/reads { Reads }
 import ./searches {
   Batch, Question, searched, searched_each, searched_each_in_list, searched_in_list, with_target,
 }
@@ -112,18 +113,12 @@ fn rolling_windows() -> List<Window<Int>> {
   List.filled_by(200_000, j => half_open(j, j + 500_000))
 }
 
-fn read_once(position: Int, edit is_read: List<Bool>) -> Int {
-  expect not is_read[position]
-  is_read[position] = true
-  position
-}
-
 // test/rolling.sh times these two batches in a built program.
 test "200,000 rolling windows get their ranges, and nothing is read twice" {
-  var is_read = List.filled(1_000_000, false)
+  var reads = Reads { size: 1_000_000 }
   found = indexed.window_ranges_each(
     1_000_000,
-    i => read_once(i, edit is_read),
+    i => reads.note(i, i),
     :sorted,
     rolling_windows(),
     ascending,
@@ -132,10 +127,10 @@ test "200,000 rolling windows get their ranges, and nothing is read twice" {
 }
 
 test "200,000 rolling windows get their counts, and nothing is read twice" {
-  var is_read = List.filled(1_000_000, false)
+  var reads = Reads { size: 1_000_000 }
   counts = indexed.window_count_each(
     1_000_000,
-    i => read_once(i, edit is_read),
+    i => reads.note(i, i),
     :sorted,
     rolling_windows(),
     ascending,

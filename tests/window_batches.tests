@@ -3,22 +3,23 @@
 import shapesearch { Contradiction, End, Shape, UnsortedTargets, Window, ascending }
 import ../indexed
 import ../open_ended
-import ./rules { Level, Stretches, all_lists, ask, check_report, check_silence, probe, shaped }
+import ./helpers/reads { Reads }
+import ./rules { Level, Stretches, all_lists, check_report, check_silence, shaped }
 import ./scan
 import ./window_rules { all_windows, check_ranges, total_length }
 import ./windows { half_open }
 
 fn check(items: [Int], shape: Shape, windows: [Window<Int>], hint: Int?) {
-  var probes = List<Int>(), count_probes = List<Int>()
+  var reads = Reads { size: items.size }, count_reads = Reads { size: items.size }
   answers = indexed.window_ranges_each(
     items.size,
-    i => probe(items, i, edit probes),
+    i => reads.note(i, items[i]),
     shape,
     windows,
     ascending,
     hint,
   ) catch Contradiction(problem) {
-    check_report(items, shape, probes, problem)
+    check_report(items, shape, reads, problem)
     expect shapesearch.window_ranges_each(
       items, shape, windows, ascending, hint,
     ) fails Contradiction(same) and same == problem
@@ -28,35 +29,35 @@ fn check(items: [Int], shape: Shape, windows: [Window<Int>], hint: Int?) {
     return
   }
 
-  check_silence(items, shape, probes)
+  check_silence(items, shape, reads)
   expect answers.size == windows.size
   for i, window in windows { check_ranges(items, shape, window, answers[i]) }
   counts = indexed.window_count_each(
     items.size,
-    i => probe(items, i, edit count_probes),
+    i => count_reads.note(i, items[i]),
     shape,
     windows,
     ascending,
     hint,
   )
-  expect counts == answers.map(total_length) and count_probes == probes
+  expect counts == answers.map(total_length) and count_reads.positions() == reads.positions()
   expect shapesearch.window_ranges_each(items, shape, windows, ascending, hint) == answers
   expect shapesearch.window_count_each(items, shape, windows, ascending, hint) == counts
 }
 
 fn check_open(items: [Int], windows: [Window<Int>], hint: Int) {
-  var asked = List<Int>()
+  var reads = Reads {}
   answers = open_ended.window_ranges_each(
-    i => ask(items, i, edit asked),
+    i => reads.note_open(i, items.get(i)),
     windows,
     ascending,
     hint,
   ) catch Contradiction(problem) {
-    check_report(items, :sorted, asked, problem)
+    check_report(items, :sorted, reads, problem)
     return
   }
 
-  check_silence(items, :sorted, asked.filter(i => i < items.size))
+  check_silence(items, :sorted, reads)
   expect answers.size == windows.size
   for i, window in windows { check_ranges(items, :sorted, window, answers[i]) }
   expect open_ended.window_count_each(i => items.get(i), windows, ascending, hint)

@@ -3,25 +3,25 @@
 import shapesearch { Contradiction, End, Shape, Span, Window, ascending, descending }
 import ../indexed
 import ../open_ended
+import ./helpers/reads { Reads }
 import ./rules {
-  Level, Stretches, all_lists, ask, ask_with_holes, check_report, check_silence, hole, probe,
-  shaped,
+  Level, Stretches, all_lists, item_or_hole, check_report, check_silence, hole, shaped,
 }
 import ./scan
 
 // A list's probes can't be watched, so its search has to end just as the indexed one does. A count
 // has to read just what the ranges do.
 fn check(items: [Int], shape: Shape, window: Window<Int>, hint: Int?) {
-  var probes = List<Int>(), count_probes = List<Int>()
+  var reads = Reads { size: items.size }, count_reads = Reads { size: items.size }
   spans = indexed.window_ranges(
     items.size,
-    i => probe(items, i, edit probes),
+    i => reads.note(i, items[i]),
     shape,
     window,
     ascending,
     hint,
   ) catch problem {
-    check_report(items, shape, probes, problem)
+    check_report(items, shape, reads, problem)
     expect shapesearch.window_ranges(items, shape, window, ascending, hint) fails Contradiction(
       same
     ) and same == problem
@@ -30,17 +30,17 @@ fn check(items: [Int], shape: Shape, window: Window<Int>, hint: Int?) {
     return
   }
 
-  check_silence(items, shape, probes)
+  check_silence(items, shape, reads)
   check_ranges(items, shape, window, spans)
   count = indexed.window_count(
     items.size,
-    i => probe(items, i, edit count_probes),
+    i => count_reads.note(i, items[i]),
     shape,
     window,
     ascending,
     hint,
   )
-  expect count == total_length(spans) and count_probes == probes
+  expect count == total_length(spans) and count_reads.positions() == reads.positions()
   expect shapesearch.window_ranges(items, shape, window, ascending, hint) == spans
   expect shapesearch.window_count(items, shape, window, ascending, hint) == count
 }
@@ -105,21 +105,21 @@ test "the rules hold for windows of longer lists, even when any one item is wron
 }
 
 fn check_open(items: [Int], window: Window<Int>, hint: Int) {
-  var asked = List<Int>()
+  var reads = Reads {}
   spans = open_ended.window_ranges(
-    i => ask(items, i, edit asked),
+    i => reads.note_open(i, items.get(i)),
     window,
     ascending,
     hint,
   ) catch problem {
-    check_report(items, :sorted, asked, problem)
+    check_report(items, :sorted, reads, problem)
     expect open_ended.window_count(i => items.get(i), window, ascending, hint) fails Contradiction(
       same
     ) and same == problem
     return
   }
 
-  check_silence(items, :sorted, asked.filter(i => i < items.size))
+  check_silence(items, :sorted, reads)
   check_ranges(items, :sorted, window, spans)
   expect open_ended.window_count(i => items.get(i), window, ascending, hint) == total_length(spans)
 }
@@ -145,18 +145,18 @@ test "an item that a window's search read past a none is always reported" {
   for start in all_lists(5) {
     items = start + List<Int>.filled(5, hole)
     for window in all_windows([0, 4]) {
-      var asked = List<Int>()
+      var reads = Reads {}
       _ = open_ended.window_ranges(
-        i => ask_with_holes(items, i, edit asked),
+        i => reads.note_open(i, item_or_hole(items, i)),
         window,
         ascending,
         hint,
       ) catch problem {
-        check_report(items, :sorted, asked, problem)
+        check_report(items, :sorted, reads, problem)
         continue
       }
 
-      check_silence(items, :sorted, asked)
+      check_silence(items, :sorted, reads)
     }
   }
 }

@@ -2,6 +2,7 @@
 
 import shapesearch { Contradiction, Shape, Span, UnsortedTargets, Window, ascending, descending }
 import ../indexed
+import ./helpers/reads { Reads }
 
 pub fn closed(low: Int, high: Int) -> Window<Int> {
   Window { low: :included(low), high: :included(high) }
@@ -44,7 +45,8 @@ test "a window with no items has no ranges" {
 
 test "a window that leaves no room for an item isn't looked for" {
   window = each(closed(8, 3), half_open(3, 3), Window { low: :excluded(3), high: :included(3) })
-  spans = indexed.window_ranges<Int>(9, _ => panic("a read"), each(Shape.all), window, ascending)
+  var reads = Reads { limit: 0 }
+  spans = indexed.window_ranges(9, i => reads.note(i, 0), each(Shape.all), window, ascending)
   expect spans.is_empty()
 }
 
@@ -101,7 +103,7 @@ test "a batch of no windows has no answers" {
 
 test "a batch reads nothing if no window leaves room for an item" {
   windows = [half_open(3, 3), closed(8, 3)][..each(0..=2)].list()
-  counts =
-    indexed.window_count_each<Int>(9, _ => panic("a read"), each(Shape.all), windows, ascending)
+  var reads = Reads { limit: 0 }
+  counts = indexed.window_count_each(9, i => reads.note(i, 0), each(Shape.all), windows, ascending)
   expect counts == List.filled(windows.size, 0)
 }
