@@ -1,7 +1,7 @@
 // A batch's targets or windows have to be in order, or it fails and names the first that isn't.
 
 import shapesearch { UnsortedTargets, descending }
-import ./windows { closed }
+import ./helpers/windows { closed }
 
 const falling: List<Int> = [9, 7, 7, 4, 2]
 

@@ -3,8 +3,8 @@
 
 import shapesearch { Contradiction, Shape, ascending }
 import ../indexed
+import ./helpers/lists { all_lists }
 import ./helpers/reads { Reads }
-import ./rules { all_lists }
 import ./scan { apart }
 
 // Of two items that are equally far from the target, this prefers the one above it.

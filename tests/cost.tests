@@ -4,7 +4,7 @@ import shapesearch { Window, ascending }
 import ../indexed
 import ../open_ended
 import ./helpers/reads { Reads, bits }
-import ./windows { at_least, half_open }
+import ./helpers/windows { at_least, half_open }
 
 type Size40 = Int where 1 <= it <= 1 << 40
 

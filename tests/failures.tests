@@ -4,12 +4,12 @@ import shapesearch { Contradiction, Shape, UnsortedTargets, Window, ascending }
 import ../indexed
 import ../open_ended
 import ./helpers/reads { Reads }
-import ./scan
-import ./searches {
-  Batch, Question, Search, searched, searched_each, searched_each_in_list, searched_open,
+import ./helpers/searches {
+  Batch, Question, searched, searched_each, searched_each_in_list, searched_open,
   searched_open_each, with_target,
 }
-import ./windows { at_least, closed }
+import ./helpers/windows { at_least, closed }
+import ./scan
 
 data Unreadable { position: Int }
 

@@ -1,19 +1,18 @@
 // A search of a hill only pays for a flat until it has read an item that's high enough for its
 // targets. These hills are nothing but flats, of any width up to a trillion items.
 
-import shapesearch { Shape, Span, Window, ascending, descending }
+import shapesearch { Shape, Span, Window, ascending }
 import ../indexed
+import ./helpers/lists { Level, Stretches, by_falling_key, row_at, shaped, target_row }
 import ./helpers/reads { Reads, bits }
-import ./rules
+import ./helpers/searches { Batch, Question, Search, scanned, searched, searched_each, with_target }
+import ./helpers/windows { all_windows, in_batch_order }
 import ./scan
-import ./searches { Batch, Question, Search, scanned, searched, searched_each, with_target }
-import ./window_batches { in_batch_order }
-import ./window_rules { all_windows }
 
-type Level = Int where 0 <= it <= 12
+type Height = Int where 0 <= it <= 12
 type WidthBits = Int where 0 <= it <= 40
-type Terraces = List<(Level, WidthBits)> where 1 <= it.size <= 12
-type Targets = List<Level> where it.size <= 4
+type Terraces = List<(Height, WidthBits)> where 1 <= it.size <= 12
+type Targets = List<Height> where it.size <= 4
 
 // Each terrace has a level and a start. One more start gives the hill's size.
 data Hill { levels: List<Int>, starts: List<Int> }
@@ -149,24 +148,19 @@ test "no flat costs a find much if its hint's item is high enough" (
   }
 }
 
-// No two of a flat's rows are identical, and their keys run the other way.
-data Row { key: Int, id: Int }
-
-fn by_key(a: Row, b: Row) -> Bool { descending(a.key, b.key) }
-
 test "the comparator says which items are high enough, and which make a flat" (
   terraces: Terraces,
   turn: u8,
-  level: Level,
+  level: Height,
 ) {
   hill = Hill(terraces, turn)
   var budget = budget_for(hill, :equal_ranges, [level], none) else return
   spans = indexed.equal_ranges(
     hill.size(),
-    id => Row { key: -budget.spend(hill, id), id },
+    i => row_at(i, -budget.spend(hill, i)),
     :peaked,
-    Row { key: -level, id: -1 },
-    by_key,
+    target_row(-Int(level)),
+    by_falling_key,
   )
   expect spans.flat_map(span => [span.start, span.end].list()) == hill.scanned(:equal_ranges, level)
 }
@@ -215,7 +209,7 @@ test "once a window's search has read a high enough item, no flat costs it much"
   }
 }
 
-type Windows = List<Window<rules.Level>> where it.size <= 4
+type Windows = List<Window<Level>> where it.size <= 4
 
 test "a batch only pays for a flat if one of its windows would" (
   terraces: Terraces,
@@ -239,13 +233,13 @@ test "a batch only pays for a flat if one of its windows would" (
 
 // This holds in every shape, so its flats are only as wide as a test can afford to read.
 test "a batch reads what its costliest target would with no hint, and a little for each target" (
-  stretches: rules.Stretches,
+  stretches: Stretches,
   shape: Shape,
   turn: u8,
   hint: u16?,
   levels: Targets,
 ) {
-  items = rules.shaped(stretches, shape, turn)
+  items = shaped(stretches, shape, turn)
   size = 64 * items.size
   targets = levels.map(Int).sorted()
   for search in with_target {

@@ -3,8 +3,9 @@
 
 import shapesearch { Shape, Span, Window, ascending, descending }
 import ../open_ended
+import ./helpers/lists { by_key, row_at, target_row }
+import ./helpers/windows { all_windows, converted }
 import ./scan
-import ./window_rules { all_windows, converted }
 
 const infinity = F64.infinity()
 const nan = F64.nan()
@@ -137,11 +138,6 @@ test "so is the nearest in a falling list of unknown length" (drawn: Ranks, hint
   ) == expected
 }
 
-// Only the comparator says that these rows are equal, since their ids differ.
-data Row { key: F64, id: Int }
-
-fn by_key(a: Row, b: Row) -> Bool { ascending(a.key, b.key) }
-
 test "a target that's in the list is never passed over for another item" (
   drawn: Ranks,
   shape: Shape,
@@ -150,9 +146,9 @@ test "a target that's in the list is never passed over for another item" (
 ) {
   distance = each(Distance.all)
   ranks = scan.shaped(drawn.map(Int), shape, turn)
-  rows = List.filled_by(ranks.size, id => Row { key: floats[ranks[id]], id })
+  rows = List.filled_by(ranks.size, i => row_at(i, floats[ranks[i]]))
   for rank in ranks {
-    target = Row { key: floats[rank], id: -1 }
+    target = target_row(floats[rank])
     expect shapesearch.nearest(
       rows,
       shape,

@@ -6,10 +6,10 @@ import shapesearch { Shape, Window, ascending }
 import ../indexed
 import ../open_ended
 import ./helpers/reads { Reads, bits }
-import ./searches {
+import ./helpers/searches {
   Batch, Question, Search, searched, searched_each, searched_open, searched_open_each, with_target,
 }
-import ./windows { closed }
+import ./helpers/windows { closed }
 
 const size = 1 << 50
 

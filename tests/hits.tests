@@ -2,10 +2,11 @@
 
 import shapesearch { Contradiction, Shape, ascending, descending }
 import ../indexed
+import ./helpers/checks { check }
+import ./helpers/lists { Level, Stretches, all_lists, shaped }
 import ./helpers/reads { Reads, bits }
-import ./rules { Level, Stretches, all_lists, check, shaped }
+import ./helpers/searches { Batch, Question, searched, searched_each }
 import ./scan
-import ./searches { Batch, Question, searched, searched_each }
 
 const million = 1_000_000
 

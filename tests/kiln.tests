@@ -2,10 +2,10 @@
 
 import shapesearch { Span, Window, ascending, descending }
 import ../indexed
-import ./helpers/reads { Reads, few }
+import ./helpers/reads { Reads, under_200 }
+import ./helpers/searches { Question, Search, searched }
+import ./helpers/windows { at_least, closed, half_open, shown }
 import ./scan
-import ./searches { Question, Search, searched }
-import ./windows { at_least, closed, half_open, shown }
 
 const size = 1_000_000
 
@@ -17,7 +17,7 @@ fn spiked_heat(position: Int) -> Int {
 }
 
 fn in_few_reads(search: Search, target: Int, hint: Int? = none) -> List<Int> {
-  var reads = Reads { size, limit: few }
+  var reads = Reads { size, limit: under_200 }
   question = Question { search, shape: :peaked, target, hint }
   searched(size, i => reads.note(i, heat(i)), question)
 }
@@ -37,19 +37,19 @@ test "the start of the hold takes few reads" {
 
 test "a batch that doesn't need the hold takes few reads" {
   targets = [10, 500, 100_000][..each(3, 0)].list()
-  var reads = Reads { size, limit: few }
+  var reads = Reads { size, limit: under_200 }
   found = indexed.lower_bound_each(size, i => reads.note(i, heat(i)), :peaked, targets, ascending)
   expect found == targets
 }
 
 test "a valley's flat bottom is passed over too" {
-  var reads = Reads { size, limit: few }
+  var reads = Reads { size, limit: under_200 }
   expect indexed.equal_ranges(size, i => reads.note(i, -heat(i)), :peaked, -500, descending)
     == [Span { start: 500, end: 501 }, Span { start: 999_499, end: 999_500 }]
 }
 
 test "a spike in the hold doesn't slow a search for a lower target" {
-  var reads = Reads { size, limit: few }
+  var reads = Reads { size, limit: under_200 }
   expect indexed.find(size, i => reads.note(i, spiked_heat(i)), :peaked, 500, ascending) == 500
 }
 
@@ -67,7 +67,7 @@ test "the nearest item may lie beyond a higher one" {
 }
 
 fn ranges_in_few_reads(at: fn(Int) -> Int, window: Window<Int>, hint: Int? = none) -> Text {
-  var reads = Reads { size, limit: few }
+  var reads = Reads { size, limit: under_200 }
   shown(indexed.window_ranges(size, i => reads.note(i, at(i)), :peaked, window, ascending, hint))
 }
 
@@ -75,7 +75,7 @@ test "a window that holds the whole hold takes few reads" {
   expect ranges_in_few_reads(heat, at_least(500)) == "500..999500"
   expect ranges_in_few_reads(spiked_heat, at_least(500)) == "500..999500"
 
-  var reads = Reads { size, limit: few }
+  var reads = Reads { size, limit: under_200 }
   expect indexed.window_count(size, i => reads.note(i, heat(i)), :peaked, at_least(500), ascending)
     == 999_000
 }
@@ -109,7 +109,7 @@ test "a batch finds the spike for an earlier window, though its last doesn't nee
 }
 
 test "a batch doesn't read the hold for a window that leaves no room for an item" {
-  var reads = Reads { size, limit: few }
+  var reads = Reads { size, limit: under_200 }
   windows = [half_open(500, 600), closed(300_000, 200_000)]
   expect indexed.window_count_each(size, i => reads.note(i, heat(i)), :peaked, windows, ascending)
     == [200, 0]

@@ -2,67 +2,13 @@
 
 import shapesearch { Contradiction, Shape, ascending }
 import ../indexed
+import ./helpers/checks { check, check_batch, check_open, check_report, check_silence }
+import ./helpers/lists {
+  Level, Stretches, all_lists, by_falling_key, hole, item_or_hole, row_at, shaped, target_row,
+}
 import ./helpers/reads { Reads }
+import ./helpers/searches { Batch, Question, Search, searched_open_each, with_target }
 import ./scan
-import ./searches {
-  Batch, Question, Search, scanned, searched, searched_each, searched_each_in_list,
-  searched_in_list, searched_open, searched_open_each, with_target,
-}
-
-// A list's probes can't be watched, so its search has to end just as the indexed one does.
-pub fn check(items: [Int], question: Question) {
-  var reads = Reads { size: items.size }
-  answer = searched(items.size, i => reads.note(i, items[i]), question) catch problem {
-    check_report(items, question.shape, reads, problem)
-    expect searched_in_list(items, question) fails Contradiction(same) and same == problem
-    return
-  }
-
-  check_silence(items, question.shape, reads)
-  expect searched_in_list(items, question) == answer
-  if scan.has_shape(items, question.shape) { expect answer == scanned(items, question) }
-}
-
-fn check_batch(items: [Int], batch: Batch) {
-  Batch { search, shape, targets, hint } = batch
-  var reads = Reads { size: items.size }
-  answers = searched_each(
-    items.size,
-    i => reads.note(i, items[i]),
-    batch,
-  ) catch Contradiction(problem) {
-    check_report(items, shape, reads, problem)
-    expect searched_each_in_list(items, batch) fails Contradiction(same) and same == problem
-    return
-  }
-
-  check_silence(items, shape, reads)
-  expect searched_each_in_list(items, batch) == answers
-  if scan.has_shape(items, shape) {
-    expect answers
-      == targets.map(target => scanned(items, Question { search, shape, target, hint }))
-  }
-}
-
-// A report names items that were read, and that contradict the shape with no help from others.
-pub fn check_report(items: [Int], shape: Shape, reads: Reads, problem: Contradiction) {
-  expect problem.positions.is_sorted() and problem.positions.all(i => reads.seen.has(i))
-  expect not scan.has_shape(problem.positions.map(i => items[i]), shape)
-}
-
-// With no report, all that was read has to fit the shape. Past the end, there was nothing to read.
-pub fn check_silence(items: [Int], shape: Shape, reads: Reads) {
-  expect scan.has_shape(reads.positions().sorted().filter_map(i => items.get(i)), shape)
-}
-
-// Every list of this size whose items are among the first few even numbers. Odd targets then fall
-// between them.
-pub fn all_lists(size: Int, levels: Int = 4) -> List<List<Int>> {
-  List.filled_by(
-    levels.pow(size),
-    code => List.filled_by(size, i => code / levels.pow(i) % levels * 2),
-  )
-}
 
 test "the rules hold for every short list" {
   search = each(Search.all)
@@ -89,15 +35,6 @@ test "the rules hold for every list of three levels, in which equal items hide t
       check(items, Question { search: :equal_ranges, shape, target, hint: none })
     }
   }
-}
-
-// A list is drawn as stretches of equal items, since those are what make a search hard.
-pub type Level = Int where 0 <= it <= 20
-pub type Width = Int where 1 <= it <= 12
-pub type Stretches = List<(Level, Width)> where it.size <= 24
-
-pub fn shaped(stretches: Stretches, shape: Shape, turn: u8) -> List<Int> {
-  scan.shaped(stretches.flat_map(((level, width)) => List<Int>.filled(width, level)), shape, turn)
 }
 
 test "the rules hold for longer lists" (
@@ -206,25 +143,6 @@ test "the rules hold for a batch whose ties reach far back" {
   }
 }
 
-// One target goes to the single search, and any other number of them to the batch.
-fn check_open(items: [Int], search: Search, targets: [Int], hint: Int) {
-  var reads = Reads {}
-  answers = (if targets is [target] {
-    [searched_open(i => reads.note_open(i, items.get(i)), search, target, hint)].list()
-  } else {
-    searched_open_each(i => reads.note_open(i, items.get(i)), search, targets, hint)
-  }) catch Contradiction(problem) {
-    check_report(items, :sorted, reads, problem)
-    return
-  }
-
-  check_silence(items, :sorted, reads)
-  if items.is_sorted() {
-    expect answers
-      == targets.map(target => scanned(items, Question { search, shape: :sorted, target, hint }))
-  }
-}
-
 test "the rules hold for every short list of unknown length" {
   search = each(with_target)
   hint = each(0, 3, 50)
@@ -232,13 +150,6 @@ test "the rules hold for every short list of unknown length" {
     for target in -1..=7 { check_open(items, search, [target], hint) }
     check_open(items, search, [-1, 0, 1, 2, 2, 3, 4, 5, 6, 7], hint)
   }
-}
-
-// A none comes after every item, so here the highest level stands for one.
-pub const hole = 6
-
-pub fn item_or_hole(items: [Int], position: Int) -> Int? {
-  if items[position] == hole { none } else { items[position] }
 }
 
 test "an item that was read past a none is always reported" {
@@ -274,10 +185,6 @@ test "the rules hold for longer lists of unknown length" (
 }
 
 // The proofs only cover an order in which equal items are identical.
-data Row { key: Int, id: Int }
-
-fn by_key(a: Row, b: Row) -> Bool { shapesearch.descending(a.key, b.key) }
-
 test "rows whose keys tie are searched as equal items are" (
   stretches: Stretches,
   shape: Shape,
@@ -286,22 +193,28 @@ test "rows whose keys tie are searched as equal items are" (
   hint: u8?,
 ) {
   items = shaped(stretches, shape, turn)
-  rows = List.filled_by(items.size, id => Row { key: -items[id], id })
-  target = Row { key: -level, id: -1 }
-  expect shapesearch.lower_bound(rows, shape, target, by_key, hint)
+  rows = List.filled_by(items.size, i => row_at(i, -items[i]))
+  target = target_row(-Int(level))
+  expect shapesearch.lower_bound(rows, shape, target, by_falling_key, hint)
     == scan.lower_bound(items, shape, level)
-  expect shapesearch.upper_bound(rows, shape, target, by_key, hint)
+  expect shapesearch.upper_bound(rows, shape, target, by_falling_key, hint)
     == scan.upper_bound(items, shape, level)
-  expect shapesearch.find(rows, shape, target, by_key, hint) == items.find(level)
-  expect shapesearch.equal_ranges(rows, shape, target, by_key, hint)
+  expect shapesearch.find(rows, shape, target, by_falling_key, hint) == items.find(level)
+  expect shapesearch.equal_ranges(rows, shape, target, by_falling_key, hint)
     == scan.equal_ranges(items, level)
-  expect shapesearch.nearest(rows, shape, target, by_key, (a, b) => scan.apart(a.key, b.key), hint)
-    == scan.nearest(items, level, scan.apart)
+  expect shapesearch.nearest(
+    rows,
+    shape,
+    target,
+    by_falling_key,
+    (a, b) => scan.apart(a.key, b.key),
+    hint,
+  ) == scan.nearest(items, level, scan.apart)
   if shape is not :peaked {
-    expect shapesearch.seam(rows, by_key, hint) == scan.seam(items)
+    expect shapesearch.seam(rows, by_falling_key, hint) == scan.seam(items)
   }
 
   if shape is not :rotated {
-    expect shapesearch.peak(rows, by_key, hint) == scan.peak(items)
+    expect shapesearch.peak(rows, by_falling_key, hint) == scan.peak(items)
   }
 }

@@ -2,9 +2,9 @@
 
 import shapesearch { Shape, ascending, descending }
 import ../indexed
-import ./helpers/reads { Reads, few }
+import ./helpers/reads { Reads, under_200 }
+import ./helpers/searches { Batch, searched_each, with_target }
 import ./scan { apart }
-import ./searches { Batch, searched_each, with_target }
 
 const size = 1_000_000
 
@@ -32,7 +32,7 @@ fn nearest_in_few_reads(
   distance: pure fn(Int, Int) -> Int,
   hint: Int?,
 ) -> Int? {
-  var reads = Reads { size, limit: few }
+  var reads = Reads { size, limit: under_200 }
   indexed.nearest(size, i => reads.note(i, at(i)), :peaked, target, before, distance, hint)
 }
 
@@ -44,7 +44,7 @@ test "the nearest item to a flat top's level takes few reads" {
 }
 
 test "so does a batch that ends at that level" {
-  var reads = Reads { size, limit: few }
+  var reads = Reads { size, limit: under_200 }
   batch = Batch {
     search: :nearest,
     shape: :peaked,
@@ -68,13 +68,13 @@ fn idler(length: Int, position: Int) -> Int {
 }
 
 test "a hint in a flat foot doesn't make the top costly" {
-  var reads = Reads { size, limit: few }
+  var reads = Reads { size, limit: under_200 }
   hint = each(0, 125_000, 249_999, 999_999)
   expect indexed.peak(size, i => reads.note(i, idler(size, i)), ascending, hint) == 624_999
 }
 
 test "nor does one in a foot that comes after the top" {
-  var reads = Reads { size, limit: few }
+  var reads = Reads { size, limit: under_200 }
   expect indexed.peak(size, i => reads.note(i, idler(size, 999_999 - i)), ascending, 999_999)
     == 374_999
 }

@@ -6,10 +6,10 @@ import shapesearch { Shape, Span, Window, ascending }
 import ../indexed
 import ../open_ended
 import ./helpers/reads { Reads }
-import ./searches {
+import ./helpers/searches {
   Batch, Question, searched, searched_each, searched_each_in_list, searched_in_list, with_target,
 }
-import ./windows { half_open }
+import ./helpers/windows { half_open }
 
 const size = 1 << 25
 const target_count = 20_000

@@ -1,13 +1,13 @@
 // Holds batches of windows to the rules in NOTES.md.
 
-import shapesearch { Contradiction, End, Shape, UnsortedTargets, Window, ascending }
+import shapesearch { Contradiction, Shape, UnsortedTargets, Window, ascending }
 import ../indexed
 import ../open_ended
+import ./helpers/checks { check_ranges, check_report, check_silence }
+import ./helpers/lists { Level, Stretches, all_lists, shaped }
 import ./helpers/reads { Reads }
-import ./rules { Level, Stretches, all_lists, check_report, check_silence, shaped }
+import ./helpers/windows { all_windows, half_open, in_batch_order, pairs_of, total_length }
 import ./scan
-import ./window_rules { all_windows, check_ranges, total_length }
-import ./windows { half_open }
 
 fn check(items: [Int], shape: Shape, windows: [Window<Int>], hint: Int?) {
   var reads = Reads { size: items.size }, count_reads = Reads { size: items.size }
@@ -64,10 +64,6 @@ fn check_open(items: [Int], windows: [Window<Int>], hint: Int) {
     == answers.map(total_length)
 }
 
-fn pairs_of(windows: [Window<Int>]) -> List<List<Window<Int>>> {
-  windows.flat_map(first => windows.map(second => [first, second].list()))
-}
-
 test "the rules hold for every pair of windows on every short list" {
   set_time_limit(120s)
   pairs = pairs_of(all_windows([2, 4])).filter(pair => scan.first_falling_window(pair) is none)
@@ -99,22 +95,6 @@ test "every batch refuses a pair of windows just if an end falls" {
 fn refused(batch: fn() -> Int fails Contradiction | UnsortedTargets) -> Int? {
   _ = batch() catch UnsortedTargets(problem) { return problem.position }
   none
-}
-
-// Sorts the low ends and the high ends separately, so that neither falls.
-pub fn in_batch_order(drawn: [Window<Level>]) -> List<Window<Int>> {
-  windows = drawn.map(window => Window { low: widened(window.low), high: widened(window.high) })
-  by_low = windows.sorted_by(window => scan.end_values(window).0)
-  by_high = windows.sorted_by(window => scan.end_values(window).1)
-  List.filled_by(windows.size, i => Window { low: by_low[i].low, high: by_high[i].high })
-}
-
-fn widened(end: End<Level>) -> End<Int> {
-  match end {
-    :included(level) => :included(level)
-    :excluded(level) => :excluded(level)
-    :missing => :missing
-  }
 }
 
 test "the rules hold for batches of windows on longer lists, even with some wrong items" (

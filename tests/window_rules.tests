@@ -1,12 +1,14 @@
 // Holds windows to the rules in NOTES.md, on data of the right shape and of the wrong one.
 
-import shapesearch { Contradiction, End, Shape, Span, Window, ascending, descending }
+import shapesearch { Contradiction, Shape, Window, ascending }
 import ../indexed
 import ../open_ended
-import ./helpers/reads { Reads }
-import ./rules {
-  Level, Stretches, all_lists, item_or_hole, check_report, check_silence, hole, shaped,
+import ./helpers/checks { check_ranges, check_report, check_silence }
+import ./helpers/lists {
+  Level, Stretches, all_lists, by_falling_key, hole, item_or_hole, row_at, shaped, target_row,
 }
+import ./helpers/reads { Reads }
+import ./helpers/windows { all_windows, converted, total_length }
 import ./scan
 
 // A list's probes can't be watched, so its search has to end just as the indexed one does. A count
@@ -43,25 +45,6 @@ fn check(items: [Int], shape: Shape, window: Window<Int>, hint: Int?) {
   expect count == total_length(spans) and count_reads.positions() == reads.positions()
   expect shapesearch.window_ranges(items, shape, window, ascending, hint) == spans
   expect shapesearch.window_count(items, shape, window, ascending, hint) == count
-}
-
-pub fn total_length(spans: [Span]) -> Int { spans.sum(span => span.end - span.start) }
-
-pub fn check_ranges(items: [Int], shape: Shape, window: Window<Int>, spans: [Span]) {
-  expect spans.size <= 2 and spans.all(span => 0 <= span.start < span.end <= items.size)
-  if not scan.has_shape(items, shape) { return }
-  expect spans == scan.window_ranges(items, shape, window)
-
-  inside = items.filter(item => scan.is_inside(item, window))
-  visited = spans.flat_map(span => copy items[span.start..span.end])
-  expect visited == if shape is :peaked { inside } else { inside.sorted() }
-}
-
-// Every window whose ends are missing or among these values.
-pub fn all_windows(values: [Int]) -> List<Window<Int>> {
-  var ends: List<End<Int>> = [:missing]
-  for value in values { ends.extend([:included(value), :excluded(value)]) }
-  ends.flat_map(low => ends.map(high => Window { low, high }))
 }
 
 // The items are even, so including or excluding one also covers the values between them.
@@ -161,23 +144,6 @@ test "an item that a window's search read past a none is always reported" {
   }
 }
 
-pub fn converted<T>(window: Window<Int>, convert: fn(Int) -> T) -> Window<T> {
-  Window { low: converted_end(window.low, convert), high: converted_end(window.high, convert) }
-}
-
-fn converted_end<T>(end: End<Int>, convert: fn(Int) -> T) -> End<T> {
-  match end {
-    :included(value) => :included(convert(value))
-    :excluded(value) => :excluded(convert(value))
-    :missing => :missing
-  }
-}
-
-// No two rows are identical, and their keys run the other way. Each owns some memory.
-data Row { key: Int, name: Text }
-
-fn by_key(a: Row, b: Row) -> Bool { descending(a.key, b.key) }
-
 test "the comparator says which rows are inside a window" (
   stretches: Stretches,
   shape: Shape,
@@ -186,15 +152,15 @@ test "the comparator says which rows are inside a window" (
   hint: u8?,
 ) {
   items = shaped(stretches, shape, turn)
-  rows = List.filled_by(items.size, i => Row { key: -items[i], name: "row {i}" })
+  rows = List.filled_by(items.size, i => row_at(i, -items[i]))
   for window in all_windows([ends.0, ends.1]) {
-    of_rows = converted(window, level => Row { key: -level, name: "end" })
+    of_rows = converted(window, level => target_row(-level))
     spans = scan.window_ranges(items, shape, window)
-    expect shapesearch.window_ranges(rows, shape, of_rows, by_key, hint) == spans
-    expect shapesearch.window_ranges_each(rows, shape, [of_rows, of_rows], by_key, hint)
+    expect shapesearch.window_ranges(rows, shape, of_rows, by_falling_key, hint) == spans
+    expect shapesearch.window_ranges_each(rows, shape, [of_rows, of_rows], by_falling_key, hint)
       == [spans, spans]
     if shape is :sorted {
-      expect open_ended.window_ranges(i => rows.get(i), of_rows, by_key) == spans
+      expect open_ended.window_ranges(i => rows.get(i), of_rows, by_falling_key) == spans
     }
   }
 }

@@ -1,20 +1,9 @@
 // Windows on lists that are small enough to check by eye.
 
-import shapesearch { Contradiction, Shape, Span, UnsortedTargets, Window, ascending, descending }
+import shapesearch { Contradiction, Shape, UnsortedTargets, Window, ascending, descending }
 import ../indexed
 import ./helpers/reads { Reads }
-
-pub fn closed(low: Int, high: Int) -> Window<Int> {
-  Window { low: :included(low), high: :included(high) }
-}
-
-pub fn half_open(low: Int, high: Int) -> Window<Int> {
-  Window { low: :included(low), high: :excluded(high) }
-}
-
-pub fn at_least(low: Int) -> Window<Int> { Window { low: :included(low) } }
-
-pub fn shown(spans: [Span]) -> Text { spans.map(span => "{span.start}..{span.end}").join(", ") }
+import ./helpers/windows { at_least, closed, half_open, shown }
 
 fn ranges(items: [Int], shape: Shape, window: Window<Int>) -> Text {
   shown(shapesearch.window_ranges(items, shape, window, ascending))

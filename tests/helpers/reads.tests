@@ -26,8 +26,8 @@ pub fn Reads.count(self) -> Int { @seen.size }
 // In the order that they were read.
 pub fn Reads.positions(self) -> List<Int> { @seen.keys() }
 
-// A limit of under 200 reads, for a list of a million. Reading a flat would take thousands.
-pub const few = 199
+// The limit for a search that needn't read a flat in a million items, which would take thousands.
+pub const under_200 = 199
 
 // The number of bits in n, which is how many halvings bring it to nothing.
 pub fn bits(n: Int) -> Int {

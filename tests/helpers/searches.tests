@@ -1,9 +1,9 @@
 // Calls any search of any module by its name, so that one test can cover them all.
 
 import shapesearch { Contradiction, Shape, Span, UnsortedTargets, ascending }
-import ../indexed
-import ../open_ended
-import ./scan
+import ../../indexed
+import ../../open_ended
+import ../scan
 
 pub type Search = lower_bound | upper_bound | find | equal_ranges | nearest | roughly_nearest | turn
 pub data Question { search: Search, shape: Shape, target: Int, hint: Int? }
