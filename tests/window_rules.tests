@@ -1,51 +1,15 @@
 // Holds windows to the rules in NOTES.md, on data of the right shape and of the wrong one.
 
-import shapesearch { Contradiction, Shape, Window, ascending }
-import ../indexed
+import shapesearch { Shape, ascending }
 import ../open_ended
-import ./helpers/checks { check_ranges, check_report, check_silence }
+import ./helpers/checks { check_report, check_silence }
 import ./helpers/lists {
   Level, Stretches, all_lists, by_falling_key, hole, item_or_hole, row_at, shaped, target_row,
 }
 import ./helpers/reads { Reads }
-import ./helpers/windows { all_windows, converted, total_length }
+import ./helpers/window_checks { check_open_windows, check_windows }
+import ./helpers/windows { all_windows, converted }
 import ./scan
-
-// A list's probes can't be watched, so its search has to end just as the indexed one does. A count
-// has to read just what the ranges do.
-fn check(items: [Int], shape: Shape, window: Window<Int>, hint: Int?) {
-  var reads = Reads { size: items.size }, count_reads = Reads { size: items.size }
-  spans = indexed.window_ranges(
-    items.size,
-    i => reads.note(i, items[i]),
-    shape,
-    window,
-    ascending,
-    hint,
-  ) catch problem {
-    check_report(items, shape, reads, problem)
-    expect shapesearch.window_ranges(items, shape, window, ascending, hint) fails Contradiction(
-      same
-    ) and same == problem
-    expect shapesearch.window_count(items, shape, window, ascending, hint) fails Contradiction(same)
-      and same == problem
-    return
-  }
-
-  check_silence(items, shape, reads)
-  check_ranges(items, shape, window, spans)
-  count = indexed.window_count(
-    items.size,
-    i => count_reads.note(i, items[i]),
-    shape,
-    window,
-    ascending,
-    hint,
-  )
-  expect count == total_length(spans) and count_reads.positions() == reads.positions()
-  expect shapesearch.window_ranges(items, shape, window, ascending, hint) == spans
-  expect shapesearch.window_count(items, shape, window, ascending, hint) == count
-}
 
 // The items are even, so including or excluding one also covers the values between them.
 const short_windows = all_windows([0, 2, 4, 6])
@@ -56,7 +20,7 @@ test "the rules hold for every window of every short list" {
   size = each(0..=5)
   hint = [none, some(0), some(size / 2), some(size)][each(0..4)]
   for items in all_lists(size) {
-    for window in short_windows { check(items, shape, window, hint) }
+    for window in short_windows { check_windows(items, shape, :single(window), hint) }
   }
 }
 
@@ -65,7 +29,7 @@ test "the rules hold for every window of longer lists of three levels" {
   shape = each(Shape.rotated, :peaked)
   windows = all_windows([2])
   for items in all_lists(each(6..=9), levels: 3) {
-    for window in windows { check(items, shape, window, none) }
+    for window in windows { check_windows(items, shape, :single(window), none) }
   }
 }
 
@@ -79,38 +43,18 @@ test "the rules hold for windows of longer lists, even when any one item is wron
 ) {
   items = shaped(stretches, shape, turn)
   windows = all_windows([ends.0, ends.1])
-  for window in windows { check(items, shape, window, hint) }
+  for window in windows { check_windows(items, shape, :single(window), hint) }
   for position in 0..items.size {
     var damaged = copy items
     damaged[position] = wrong
-    for window in windows { check(damaged, shape, window, hint) }
+    for window in windows { check_windows(damaged, shape, :single(window), hint) }
   }
-}
-
-fn check_open(items: [Int], window: Window<Int>, hint: Int) {
-  var reads = Reads {}
-  spans = open_ended.window_ranges(
-    i => reads.note_open(i, items.get(i)),
-    window,
-    ascending,
-    hint,
-  ) catch problem {
-    check_report(items, :sorted, reads, problem)
-    expect open_ended.window_count(i => items.get(i), window, ascending, hint) fails Contradiction(
-      same
-    ) and same == problem
-    return
-  }
-
-  check_silence(items, :sorted, reads)
-  check_ranges(items, :sorted, window, spans)
-  expect open_ended.window_count(i => items.get(i), window, ascending, hint) == total_length(spans)
 }
 
 test "the rules hold for every window of every short list of unknown length" {
   hint = each(0, 3, 50)
   for items in all_lists(each(0..=5)) {
-    for window in short_windows { check_open(items, window, hint) }
+    for window in short_windows { check_open_windows(items, :single(window), hint) }
   }
 }
 
@@ -120,7 +64,7 @@ test "the rules hold for windows of longer lists of unknown length" (
   hint: u8,
 ) {
   items = shaped(stretches, :sorted, 0)
-  for window in all_windows([ends.0, ends.1]) { check_open(items, window, hint) }
+  for window in all_windows([ends.0, ends.1]) { check_open_windows(items, :single(window), hint) }
 }
 
 test "an item that a window's search read past a none is always reported" {

@@ -1,6 +1,6 @@
 // Runs a search, and holds it to rules 1 to 5 in NOTES.md. The items needn't have the shape.
 
-import shapesearch { Contradiction, Shape, Span, Window }
+import shapesearch { Contradiction, Shape }
 import ./reads { Reads }
 import ./searches {
   Batch, Question, Search, scanned, searched, searched_each, searched_each_in_list,
@@ -71,14 +71,4 @@ pub fn check_report(items: [Int], shape: Shape, reads: Reads, problem: Contradic
 // With no report, all that was read has to fit the shape. Past the end, there was nothing to read.
 pub fn check_silence(items: [Int], shape: Shape, reads: Reads) {
   expect scan.has_shape(reads.positions().sorted().filter_map(i => items.get(i)), shape)
-}
-
-pub fn check_ranges(items: [Int], shape: Shape, window: Window<Int>, spans: [Span]) {
-  expect spans.size <= 2 and spans.all(span => 0 <= span.start < span.end <= items.size)
-  if not scan.has_shape(items, shape) { return }
-  expect spans == scan.window_ranges(items, shape, window)
-
-  inside = items.filter(item => scan.is_inside(item, window))
-  visited = spans.flat_map(span => copy items[span.start..span.end])
-  expect visited == if shape is :peaked { inside } else { inside.sorted() }
 }
