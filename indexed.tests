@@ -9,14 +9,6 @@ test "the largest size and the wildest hints don't overflow" {
   expect upper_bound(largest, i => i, :sorted, target, ascending, hint) == target + 1
 }
 
-data Unreadable { position: Int }
-
-fn unreadable(position: Int) -> Int { fail Unreadable { position } }
-
-test "the indexing function's failure reaches the caller" {
-  expect lower_bound(9, unreadable, :sorted, 1, ascending) fails Unreadable { position: 4 }
-}
-
 test "the largest rotated list doesn't overflow" {
   start = each(1, largest / 2, largest - 1)
   expect seam(largest, i => if i < start { 2 } else { 1 }, ascending) == start

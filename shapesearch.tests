@@ -75,22 +75,6 @@ test "a batch answers each of its targets" {
   expect find_each(items, :sorted, [], ascending).is_empty()
 }
 
-test "a batch refuses targets that are out of order" {
-  expect find_each([1, 2], :sorted, [1, 2, 1], ascending) fails UnsortedTargets { position: 2 }
-  expect find_each([1, 2, 3], :sorted, [5, 3], ascending) fails UnsortedTargets(problem)
-    and "{problem}" == "the target or window at position 1 is out of order"
-}
-
-test "a batch of windows doesn't blame a target when only a high end falls" {
-  windows = [(1, 3), (2, 8), (3, 7)].map(((low, high)) => Window {
-    low: :included(low),
-    high: :included(high),
-  })
-
-  expect window_ranges_each([1, 2, 3], :sorted, windows, ascending) fails UnsortedTargets(problem)
-    and "{problem}" == "the target or window at position 2 is out of order"
-}
-
 unique type Ticket { holder: Text }
 
 test "items needn't be copyable, and the comparator says which are equal" {

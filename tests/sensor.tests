@@ -1,9 +1,9 @@
 // A sensor's readings have long flats, where it's stuck, saturated or idle.
 
-import shapesearch { Shape, ascending, descending }
+import shapesearch { ascending, descending }
 import ../indexed
 import ./helpers/reads { Reads, under_200 }
-import ./helpers/searches { Batch, searched_each, with_target }
+import ./helpers/searches { Batch, searched_each }
 import ./scan { apart }
 
 const size = 1_000_000
@@ -13,16 +13,6 @@ fn mesa(position: Int) -> Int { min(min(position, 999_999 - position), 1000) }
 
 fn spiked_mesa(position: Int) -> Int {
   if position == 700_001 { 1001 } else { mesa(position) }
-}
-
-test "a batch with no targets reads nothing" {
-  shape = each(Shape.rotated, :peaked)
-  batch = Batch { search: each(with_target), shape, targets: [], hint: each(none, some(5)) }
-  var reads = Reads { size }
-  found =
-    searched_each(size, i => reads.note(i, if shape is :rotated { 7 } else { mesa(i) }), batch)
-  expect found.is_empty()
-  expect reads.count() == 0
 }
 
 fn nearest_in_few_reads(

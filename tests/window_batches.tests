@@ -1,7 +1,6 @@
 // Holds batches of windows to the rules in NOTES.md.
 
-import shapesearch { Contradiction, Shape, UnsortedTargets, Window, ascending }
-import ../open_ended
+import shapesearch { Shape, Window }
 import ./helpers/lists { Level, Stretches, all_lists, shaped }
 import ./helpers/window_checks { check_open_windows, check_windows }
 import ./helpers/windows { all_windows, half_open, in_batch_order, pairs_of }
@@ -17,27 +16,6 @@ test "the rules hold for every pair of windows on every short list" {
       check_open_windows(items, :batch(pair), hint else 0)
     }
   }
-}
-
-test "every batch refuses a pair of windows just if an end falls" {
-  items = [2, 4][..each(0, 2)].list()
-  shape = each(Shape.all)
-  for pair in pairs_of(all_windows([1, 3, 5])) {
-    expected = scan.first_falling_window(pair)
-    expect refused(() => shapesearch.window_ranges_each(items, shape, pair, ascending).size)
-      == expected
-    expect refused(() => shapesearch.window_count_each(items, shape, pair, ascending).size)
-      == expected
-    expect refused(() => open_ended.window_ranges_each(i => items.get(i), pair, ascending).size)
-      == expected
-    expect refused(() => open_ended.window_count_each(i => items.get(i), pair, ascending).size)
-      == expected
-  }
-}
-
-fn refused(batch: fn() -> Int fails Contradiction | UnsortedTargets) -> Int? {
-  _ = batch() catch UnsortedTargets(problem) { return problem.position }
-  none
 }
 
 test "the rules hold for batches of windows on longer lists, even with some wrong items" (

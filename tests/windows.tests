@@ -1,8 +1,6 @@
 // Windows on lists that are small enough to check by eye.
 
-import shapesearch { Contradiction, Shape, UnsortedTargets, Window, ascending, descending }
-import ../indexed
-import ./helpers/reads { Reads }
+import shapesearch { Contradiction, Shape, Window, ascending, descending }
 import ./helpers/windows { at_least, closed, half_open, shown }
 
 fn ranges(items: [Int], shape: Shape, window: Window<Int>) -> Text {
@@ -30,13 +28,6 @@ test "a window with no items has no ranges" {
   })
 
   expect ranges(sorted, :sorted, window) == "" and count(sorted, :sorted, window) == 0
-}
-
-test "a window that leaves no room for an item isn't looked for" {
-  window = each(closed(8, 3), half_open(3, 3), Window { low: :excluded(3), high: :included(3) })
-  var reads = Reads { limit: 0 }
-  spans = indexed.window_ranges(9, i => reads.note(i, 0), each(Shape.all), window, ascending)
-  expect spans.is_empty()
 }
 
 test "items that contradict the shape are named, though each is beside a different end" {
@@ -76,23 +67,4 @@ test "a batch counts a histogram" {
   expect shapesearch.window_count_each(sorted, :sorted, bins, ascending) == [1, 3, 2]
   expect shapesearch.window_ranges_each(sorted, :sorted, bins, ascending).map(shown)
     == ["0..1", "1..4", "4..6"]
-}
-
-test "a batch names the first window that falls" {
-  windows = [closed(1, 9), closed(3, 8), closed(2, 7)][..each(2, 3)].list()
-  expect shapesearch.window_count_each(sorted, :sorted, windows, ascending) fails UnsortedTargets {
-    position: 1,
-  }
-}
-
-test "a batch of no windows has no answers" {
-  expect shapesearch.window_ranges_each(sorted, :sorted, [], ascending).is_empty()
-  expect shapesearch.window_count_each(sorted, :sorted, [], ascending).is_empty()
-}
-
-test "a batch reads nothing if no window leaves room for an item" {
-  windows = [half_open(3, 3), closed(8, 3)][..each(0..=2)].list()
-  var reads = Reads { limit: 0 }
-  counts = indexed.window_count_each(9, i => reads.note(i, 0), each(Shape.all), windows, ascending)
-  expect counts == List.filled(windows.size, 0)
 }

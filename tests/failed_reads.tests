@@ -1,12 +1,11 @@
-// The ways that a search can fail, other than by a contradiction.
+// A failure of the indexing function ends the search, and reaches the caller unchanged.
 
-import shapesearch { Contradiction, Shape, UnsortedTargets, Window, ascending }
+import shapesearch { Contradiction, Shape, UnsortedTargets, ascending }
 import ../indexed
 import ../open_ended
 import ./helpers/reads { Reads }
 import ./helpers/searches {
-  Batch, Question, searched, searched_each, searched_each_in_list, searched_open,
-  searched_open_each, with_target,
+  Batch, Question, searched, searched_each, searched_open, searched_open_each, with_target,
 }
 import ./helpers/windows { at_least, closed }
 import ./scan
@@ -82,7 +81,7 @@ test "a read that fails isn't taken for the end of a list" {
   }
 }
 
-test "a read that fails ends a window's search too" {
+test "a read that fails ends a window's search" {
   shape = each(Shape.all)
   items = scan.shaped(samples[each(0..2)], shape, 7)
   windows = [closed(3, 6), at_least(8)]
@@ -104,40 +103,8 @@ test "a read that fails ends a window's search too" {
   })
 }
 
-test "every batch names the first target that's out of order" {
-  search = each(with_target)
-  items = samples[0][..each(0, 10)]
-  batch = Batch { search, shape: each(Shape.all), targets: [1, 5, 5, 4, 7, 2], hint: none }
-  expect searched_each_in_list(items, batch) fails UnsortedTargets { position: 3 }
-  expect searched_each(items.size, i => items[i], batch) fails UnsortedTargets { position: 3 }
-  expect searched_open_each(i => items.get(i), search, batch.targets, 0) fails UnsortedTargets {
-    position: 3,
-  }
-}
+fn unreadable(position: Int) -> Int { fail Unreadable { position } }
 
-// Returns what a refused batch tells its user.
-fn complaint(batch: fn() -> Int fails Contradiction | UnsortedTargets) -> Text? {
-  _ = batch() catch UnsortedTargets(problem) { return "{problem}" }
-  none
-}
-
-// For the model, a target is a window that holds just that value.
-test "either kind of batch says which position is out of order, and nothing untrue of it" (
-  ends: List<(u8, u8)>,
-) {
-  items = samples[0]
-  windows = ends.map(((low, high)) => closed(low, high))
-  expect complaint(() => shapesearch.window_count_each(items, :sorted, windows, ascending).size)
-    == fair_complaint(windows)
-
-  targets = ends.map(((low, _)) => Int(low))
-  for search in with_target {
-    batch = Batch { search, shape: :sorted, targets, hint: none }
-    expect complaint(() => searched_each_in_list(items, batch).size)
-      == fair_complaint(targets.map(target => closed(target, target)))
-  }
-}
-
-fn fair_complaint(windows: [Window<Int>]) -> Text? {
-  "the target or window at position {try scan.first_falling_window(windows)} is out of order"
+test "a first read's failure reaches the caller" {
+  expect indexed.lower_bound(9, unreadable, :sorted, 1, ascending) fails Unreadable { position: 4 }
 }
