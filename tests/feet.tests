@@ -3,7 +3,44 @@
 
 import shapesearch { ascending }
 import ../indexed
-import ./helpers/reads { Reads, bits }
+import ./helpers/lists { million }
+import ./helpers/reads { Reads, bits, under_200 }
+
+// The first quarter of the list is a flat foot, and the rest is one even hill.
+fn foot_then_hill(size: Int, position: Int) -> Int {
+  if position < size / 4 { 0 } else { min(position + 1 - size / 4, size - position) }
+}
+
+test "a hint in a flat foot before the top doesn't make the top costly" {
+  var reads = Reads { size: million, limit: under_200 }
+  hint = each(0, 125_000, 249_999, 999_999)
+  expect indexed.peak(million, i => reads.note(i, foot_then_hill(million, i)), ascending, hint)
+    == 624_999
+}
+
+test "a hint in a flat foot after the top doesn't make the top costly" {
+  var reads = Reads { size: million, limit: under_200 }
+  expect indexed.peak(
+    million,
+    i => reads.note(i, foot_then_hill(million, 999_999 - i)),
+    ascending,
+    999_999,
+  ) == 374_999
+}
+
+test "a hint in the flat foot of a trillion items doesn't make the top costly" {
+  trillion = million * million
+  var reads = Reads { size: trillion }
+  hint = each(0, 125_000_000_000)
+  expect indexed.peak(trillion, i => reads.note(i, foot_then_hill(trillion, i)), ascending, hint)
+    == 624_999_999_999
+  expect reads.count() < 400
+}
+
+test "a narrow rise is still found from a hint in its foot" {
+  items = List<Int>.filled(700_000, 0) + [5, 7, 6] + List<Int>.filled(299_997, 0)
+  expect shapesearch.peak(items, ascending, hint: 0) == 700_001
+}
 
 // A drawn Int tends to be small, so places and widths are drawn as shares of what they could be.
 type Share = Int where 0 <= it <= 64
@@ -52,7 +89,7 @@ test "the top of a wide rise takes few reads from any hint" (
 }
 
 // A gallop can jump right over a rise this narrow, onto a foot that's as high, higher or lower.
-test "that goes for a rise of just a quarter, wherever it is" {
+test "the top of a rise of just a quarter takes few reads, wherever it is" {
   size = each(1000, 1_000_000, (1 << 20) + 1, 1_000_000_000_000)
   depths = each((0, 0), (0, 9), (9, 0))
   width = size.ceil_div(4)

@@ -3,12 +3,10 @@
 import shapesearch { Contradiction, Shape, ascending, descending }
 import ../indexed
 import ./helpers/checks { check }
-import ./helpers/lists { Level, Stretches, all_lists, shaped }
+import ./helpers/lists { Level, Stretches, all_lists, million, shaped }
 import ./helpers/reads { Reads, bits }
 import ./helpers/searches { Batch, Question, searched, searched_each }
 import ./scan
-
-const million = 1_000_000
 
 fn ring(position: Int) -> Int { (position + 300_000) % million }
 fn hill(position: Int) -> Int { min(2 * position, 1_999_999 - 2 * position) }

@@ -218,3 +218,8 @@ test "rows whose keys tie are searched as equal items are" (
     expect shapesearch.peak(rows, by_falling_key, hint) == scan.peak(items)
   }
 }
+
+test "the nearest item on a hill may lie beyond a higher one" {
+  expect shapesearch.nearest([0, 10, 90, 90, 90, 42, 0], :peaked, 40, ascending, scan.apart) == 5
+  expect shapesearch.nearest([0, 100, 50, 0], :peaked, 40, ascending, scan.apart) == 2
+}

@@ -5,6 +5,7 @@
 import shapesearch { Shape, Span, Window, ascending }
 import ../indexed
 import ../open_ended
+import ./helpers/lists { mesa, million }
 import ./helpers/reads { Reads }
 import ./helpers/searches {
   Batch, Question, searched, searched_each, searched_each_in_list, searched_in_list, with_target,
@@ -101,7 +102,7 @@ test "a long batch of unknown length is quick however far its ties reach" {
 // A List's reads can't be counted either. Reading the flat for each of these would take minutes.
 test "searches below a List's long flat are quick" {
   search = each(with_target)
-  items = List.filled_by(1_000_000, i => min(min(i, 100_000), 999_999 - i))
+  items = List.filled_by(million, i => mesa(100_000, i))
   for target in 0..100_000 by 20 {
     question = Question { search, shape: :peaked, target, hint: none }
     batch = Batch { search, shape: :peaked, targets: [target], hint: none }

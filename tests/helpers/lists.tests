@@ -21,6 +21,12 @@ pub fn shaped(stretches: Stretches, shape: Shape, turn: u8) -> List<Int> {
   scan.shaped(stretches.flat_map(((level, width)) => List<Int>.filled(width, level)), shape, turn)
 }
 
+pub const million = 1_000_000
+
+// A hill of a million items, which rises by one at a time to a flat top at this level, and falls
+// the same way.
+pub fn mesa(level: Int, position: Int) -> Int { min(min(position, 999_999 - position), level) }
+
 // A none comes after every item, so here the highest level stands for one.
 pub const hole = 6
 
