@@ -18,10 +18,6 @@ test "the nearest item is the first of those that tie" {
   expect nearest(List<Int>(), :sorted, 6, ascending, (a, b) => (a - b).abs()) is none
 }
 
-test "unequal items tie if rounding makes them equally far" {
-  expect nearest([1.0, 2.0, 3.0], :sorted, 1e30, ascending, (a, b) => (a - b).abs()) == 0
-}
-
 test "a rotated list is searched on both sides of its seam" {
   ring = [5, 7, 9, 1, 3, 5]
   expect seam(ring, ascending) == 3
@@ -100,17 +96,4 @@ test "a contradiction names the items that are out of order" {
   expect lower_bound([1, 9, 5, 7], :sorted, 0, ascending) fails Contradiction { positions: [1, 2] }
   expect "{Contradiction { positions: [1, 2] }}"
     == "the items at positions [1, 2] contradict the declared shape"
-}
-
-test "a NaN isn't taken for a number" {
-  expect find([1.0, 2.0, 3.0], :sorted, F64.nan(), ascending) is none
-
-  readings = [F64.nan(), 2.0, F64.nan(), 1.0].sorted()
-  hint: Int? = each(none, 0)
-  expect find(readings, :sorted, 9.0, ascending, hint) is none
-  expect upper_bound(readings, :sorted, 1.0, ascending, hint) == 1
-}
-
-test "a NaN isn't nearer than a number" {
-  expect nearest([F64.nan(), 1.0, 2.0], :rotated, 2.0, ascending, (a, b) => (a - b).abs()) == 2
 }

@@ -70,7 +70,7 @@ test "a long flat costs little if a thousandth of the items rise above it" (pick
   expect reads.count() <= 2000 + 2 * bits(size)
 }
 
-test "those costs hold for every top and hint of a small hill" {
+test "every top of a small hill costs two reads a bit, or four for each bit of a hint's error" {
   size = each(1..=70)
   for top in 0..size {
     expect reads_to_top(size, top, none) <= 2 * bits(size)
@@ -113,37 +113,6 @@ test "a list of unknown length costs two reads for each bit of the answer" (targ
   var reads = Reads {}
   expect open_ended.find(i => some(reads.note(i, i)), target, ascending) == target
   expect reads.count() <= 2 * bits(target) + 2
-}
-
-// With a capped distance, every item ties for every target, so each answer is the list's first
-// item.
-test "a batch doesn't walk back over its probes for each far-reaching tie" {
-  targets = List.filled_by(20_000, i => i * 1000 + 50)
-  found = indexed.nearest_each(
-    1 << 20,
-    i => i * 100,
-    :sorted,
-    targets,
-    ascending,
-    (a, b) => min((a - b).abs(), 10),
-  )
-  expect found.all(position => position == 0)
-}
-
-// Every item within a wide tolerance ties, so each target's answer lies far behind it, among items
-// that haven't been read.
-test "a batch doesn't walk back over its probes for a tie whose start keeps moving" {
-  tolerance = 10_000_333
-  targets = List.filled_by(20_000, i => i * 1000)
-  found = indexed.nearest_each(
-    1 << 25,
-    i => i,
-    :sorted,
-    targets,
-    ascending,
-    (a, b) => (a - b).abs() / tolerance,
-  )
-  expect found == targets.map(target => some(max(0, target - tolerance + 1)))
 }
 
 test "a window costs a bisection for each end that it has, however many items it holds" (

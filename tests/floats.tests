@@ -114,7 +114,10 @@ test "the nearest float is the one that a scan finds" (
 }
 
 // The NaNs come first here, so a search that lets them tie with a number chooses one.
-test "so is the nearest in a falling list of unknown length" (drawn: Ranks, hint: u8) {
+test "the nearest float in a falling list of unknown length is the one that a scan finds" (
+  drawn: Ranks,
+  hint: u8,
+) {
   distance = each(Distance.all)
   items = drawn.map(rank => floats[rank]).sorted().reversed()
   targets = floats.reversed()
@@ -200,4 +203,21 @@ test "zero and minus zero are equal, as targets and as a window's ends" {
   expect shapesearch.equal_ranges(items, :sorted, each(0.0, -0.0), ascending)
     == [Span { start: 1, end: 4 }]
   expect shapesearch.window_count(items, :sorted, Window { low: :excluded(-0.0) }, ascending) == 1
+}
+
+test "unequal items tie if rounding makes them equally far" {
+  expect shapesearch.nearest([1.0, 2.0, 3.0], :sorted, 1e30, ascending, difference) == 0
+}
+
+test "a NaN isn't taken for a number" {
+  expect shapesearch.find([1.0, 2.0, 3.0], :sorted, nan, ascending) is none
+
+  readings = [nan, 2.0, nan, 1.0].sorted()
+  hint: Int? = each(none, 0)
+  expect shapesearch.find(readings, :sorted, 9.0, ascending, hint) is none
+  expect shapesearch.upper_bound(readings, :sorted, 1.0, ascending, hint) == 1
+}
+
+test "a NaN isn't nearer than a number" {
+  expect shapesearch.nearest([nan, 1.0, 2.0], :rotated, 2.0, ascending, difference) == 2
 }

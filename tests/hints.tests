@@ -1,6 +1,6 @@
 // A search that loses its hint still gives the right answer, so these tests watch what it reads.
-// A List's reads can't be watched, but rules.tests has it meet the same contradictions as these
-// searches do, which depend on the hint.
+// A List's reads can't be watched, but target_answers.tests has it meet the same contradictions
+// as these searches do, which depend on the hint.
 
 import shapesearch { Shape, Window, ascending }
 import ../indexed

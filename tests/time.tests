@@ -99,6 +99,37 @@ test "a long batch of unknown length is quick however far its ties reach" {
   }
 }
 
+// With a capped distance, every item ties for every target, so each answer is the list's first
+// item.
+test "a batch doesn't walk back over its probes for each far-reaching tie" {
+  targets = List.filled_by(20_000, i => i * 1000 + 50)
+  found = indexed.nearest_each(
+    1 << 20,
+    i => i * 100,
+    :sorted,
+    targets,
+    ascending,
+    (a, b) => min((a - b).abs(), 10),
+  )
+  expect found.all(position => position == 0)
+}
+
+// Every item within a wide tolerance ties, so each target's answer lies far behind it, among items
+// that haven't been read.
+test "a batch doesn't walk back over its probes for a tie whose start keeps moving" {
+  tolerance = 10_000_333
+  targets = List.filled_by(20_000, i => i * 1000)
+  found = indexed.nearest_each(
+    1 << 25,
+    i => i,
+    :sorted,
+    targets,
+    ascending,
+    (a, b) => (a - b).abs() / tolerance,
+  )
+  expect found == targets.map(target => some(max(0, target - tolerance + 1)))
+}
+
 // A List's reads can't be counted either. Reading the flat for each of these would take minutes.
 test "searches below a List's long flat are quick" {
   search = each(with_target)

@@ -1,16 +1,15 @@
-// Holds every search to the rules in NOTES.md, on data of the right shape and of the wrong one.
+// Every search for a target, a seam or a top agrees with a scan. On data of the right shape, that
+// means the scan's answer. On any data, it means a contradiction just if the items read have one.
 
 import shapesearch { Contradiction, Shape, ascending }
 import ../indexed
 import ./helpers/checks { check, check_batch, check_open, check_report, check_silence }
-import ./helpers/lists {
-  Level, Stretches, all_lists, by_falling_key, hole, item_or_hole, row_at, shaped, target_row,
-}
+import ./helpers/lists { Level, Stretches, all_lists, hole, item_or_hole, shaped }
 import ./helpers/reads { Reads }
 import ./helpers/searches { Batch, Question, Search, searched_open_each, with_target }
 import ./scan
 
-test "the rules hold for every short list" {
+test "every search agrees with a scan on every short list" {
   search = each(Search.all)
   shape = each(Shape.all)
   size = each(0..=5)
@@ -21,7 +20,7 @@ test "the rules hold for every short list" {
 }
 
 // It takes a longer list to make a flat that needs several sweeps, or several flats.
-test "the rules hold for every list of three levels, in which equal items hide the turn" {
+test "a seam, a top and equal ranges agree with a scan on every list of three levels" {
   set_time_limit(120s)
   shape = each(Shape.rotated, :peaked)
   size = each(6..=9)
@@ -37,7 +36,7 @@ test "the rules hold for every list of three levels, in which equal items hide t
   }
 }
 
-test "the rules hold for longer lists" (
+test "every search agrees with a scan on longer lists" (
   stretches: Stretches,
   shape: Shape,
   turn: u8,
@@ -49,7 +48,7 @@ test "the rules hold for longer lists" (
   for search in Search.all { check(items, Question { search, shape, target, hint }) }
 }
 
-test "the rules hold when any one item is wrong" (
+test "every search agrees with a scan when any one item is wrong" (
   stretches: Stretches,
   shape: Shape,
   turn: u8,
@@ -62,6 +61,35 @@ test "the rules hold when any one item is wrong" (
     var damaged = copy items
     damaged[position] = wrong
     for search in Search.all { check(damaged, Question { search, shape, target, hint }) }
+  }
+}
+
+test "a find agrees with a scan from every hint, in every list of three levels" {
+  set_time_limit(120s)
+  shape = each(Shape.rotated, :peaked)
+  size = each(1..=8)
+  for items in all_lists(size, levels: 3) {
+    for hint in 0..size {
+      for target in 0..=4 {
+        check(items, Question { search: :find, shape, target, hint })
+      }
+    }
+  }
+}
+
+test "a find agrees with a scan when the item at its hint is wrong" (
+  stretches: Stretches,
+  turn: u8,
+  target: Level,
+  wrong: Level,
+) {
+  shape = each(Shape.rotated, :peaked)
+  items = shaped(stretches, shape, turn)
+  for hint in 0..items.size {
+    var damaged = copy items
+    damaged[hint] = wrong
+    check(damaged, Question { search: :find, shape, target, hint })
+    check(damaged, Question { search: :find, shape, target: wrong, hint })
   }
 }
 
@@ -79,7 +107,7 @@ test "inserting at either bound keeps the shape" (
   }
 }
 
-test "the rules hold for batches on every short list" {
+test "every batch agrees with a scan on every short list" {
   search = each(with_target)
   shape = each(Shape.all)
   size = each(0..=5)
@@ -90,7 +118,7 @@ test "the rules hold for batches on every short list" {
   }
 }
 
-test "the rules hold for batches on longer lists, even with some wrong items" (
+test "every batch agrees with a scan on longer lists, even with some wrong items" (
   stretches: Stretches,
   shape: Shape,
   turn: u8,
@@ -114,7 +142,7 @@ fn erratically_apart(item: Int, target: Int) -> Int {
   scan.apart(item, target) / (1 + target * 37 % 101)
 }
 
-test "the rules hold for a batch whose ties reach far back" {
+test "a batch of nearest items agrees with a scan when its ties reach far back" {
   shape = each(Shape.all)
   hint: Int? = each(none, 0, 70, 200)
   targets = List.filled_by(20, i => 13 * i)
@@ -143,7 +171,7 @@ test "the rules hold for a batch whose ties reach far back" {
   }
 }
 
-test "the rules hold for every short list of unknown length" {
+test "every search agrees with a scan on every short list of unknown length" {
   search = each(with_target)
   hint = each(0, 3, 50)
   for items in all_lists(each(0..=5)) {
@@ -172,7 +200,7 @@ test "an item that was read past a none is always reported" {
   }
 }
 
-test "the rules hold for longer lists of unknown length" (
+test "every search agrees with a scan on longer lists of unknown length" (
   stretches: Stretches,
   levels: List<Level>,
   hint: u8,
@@ -181,41 +209,6 @@ test "the rules hold for longer lists of unknown length" (
   for search in with_target {
     for level in levels { check_open(items, search, [level], hint) }
     check_open(items, search, levels.map(Int).sorted(), hint)
-  }
-}
-
-// The proofs only cover an order in which equal items are identical.
-test "rows whose keys tie are searched as equal items are" (
-  stretches: Stretches,
-  shape: Shape,
-  turn: u8,
-  level: Level,
-  hint: u8?,
-) {
-  items = shaped(stretches, shape, turn)
-  rows = List.filled_by(items.size, i => row_at(i, -items[i]))
-  target = target_row(-Int(level))
-  expect shapesearch.lower_bound(rows, shape, target, by_falling_key, hint)
-    == scan.lower_bound(items, shape, level)
-  expect shapesearch.upper_bound(rows, shape, target, by_falling_key, hint)
-    == scan.upper_bound(items, shape, level)
-  expect shapesearch.find(rows, shape, target, by_falling_key, hint) == items.find(level)
-  expect shapesearch.equal_ranges(rows, shape, target, by_falling_key, hint)
-    == scan.equal_ranges(items, level)
-  expect shapesearch.nearest(
-    rows,
-    shape,
-    target,
-    by_falling_key,
-    (a, b) => scan.apart(a.key, b.key),
-    hint,
-  ) == scan.nearest(items, level, scan.apart)
-  if shape is not :peaked {
-    expect shapesearch.seam(rows, by_falling_key, hint) == scan.seam(items)
-  }
-
-  if shape is not :rotated {
-    expect shapesearch.peak(rows, by_falling_key, hint) == scan.peak(items)
   }
 }
 

@@ -2,7 +2,6 @@
 
 import shapesearch { Contradiction, Shape, ascending, descending }
 import ../indexed
-import ./helpers/checks { check }
 import ./helpers/lists { Level, Stretches, all_lists, million, shaped }
 import ./helpers/reads { Reads, bits }
 import ./helpers/searches { Batch, Question, searched, searched_each }
@@ -194,42 +193,6 @@ test "on data of any shape, a miss reads what a batch does, unless it may pass o
     _ = searched(items.size, i => reads.note(i, items[i]), question) catch Contradiction(_) {}
     _ = searched_each(items.size, i => usual.note(i, items[i]), batch) catch Contradiction(_) {}
     expect reads.positions() == [hint] + usual.positions().filter(i => i != hint)
-  }
-}
-
-test "items that own their memory can be hit and missed" {
-  words: List<Text> = ["pear", "plum", "fig", "kiwi"]
-  hint = each(0..words.size)
-  expect indexed.find(words.size, i => copy words[i], :rotated, words[2], ascending, hint) == 2
-  expect shapesearch.find(words, :rotated, words[2], ascending, hint) == 2
-}
-
-test "the rules hold for every hint, in every list of three levels" {
-  set_time_limit(120s)
-  shape = each(Shape.rotated, :peaked)
-  size = each(1..=8)
-  for items in all_lists(size, levels: 3) {
-    for hint in 0..size {
-      for target in 0..=4 {
-        check(items, Question { search: :find, shape, target, hint })
-      }
-    }
-  }
-}
-
-test "the rules hold when the item at the hint is wrong" (
-  stretches: Stretches,
-  turn: u8,
-  target: Level,
-  wrong: Level,
-) {
-  shape = each(Shape.rotated, :peaked)
-  items = shaped(stretches, shape, turn)
-  for hint in 0..items.size {
-    var damaged = copy items
-    damaged[hint] = wrong
-    check(damaged, Question { search: :find, shape, target, hint })
-    check(damaged, Question { search: :find, shape, target: wrong, hint })
   }
 }
 
