@@ -1,5 +1,5 @@
-// The caller's comparator says which items are equal, and its distance says which is nearest. The
-// proofs only cover Ints in ascending order, and distances that are integers.
+// Items, comparators and distances of the caller's own. The proofs only cover Ints in ascending
+// order, and distances that are integers.
 
 import shapesearch { Contradiction, Shape, ascending }
 import ../indexed

@@ -27,7 +27,7 @@ fn finds(run: (Int?, List<Int>), answer: Int?, most_reads: Int) -> Bool {
   run.0 == answer and run.1.size <= most_reads
 }
 
-test "hits in the ring, and at its ends" {
+test "a hit in a ring takes four reads at most, even at its ends" {
   (target, hint, answer) = each(
     (999_990, 699_990, 699_990),
     (5, 700_005, 700_005),
@@ -41,7 +41,7 @@ test "hits in the ring, and at its ends" {
   expect finds(find(million, ring, :rotated, target, hint), answer, most_reads: 4)
 }
 
-test "hits on the hill, and in a valley" {
+test "a hit on a hill's way up or top, or on a valley's way down, takes four reads at most" {
   expect finds(find(million, hill, :peaked, 1000, 500), 500, most_reads: 4)
   expect finds(find(million, hill, :peaked, 999_999, 500_000), 500_000, most_reads: 4)
 
@@ -93,17 +93,41 @@ test "the comparator says what's a hit" {
   expect found == 500 and reads.count() <= 4
 }
 
-test "misses in the ring" {
-  expect finds(find(million, ring, :rotated, 999_990, 699_980), 699_990, most_reads: 30)
-  expect finds(find(million, ring, :rotated, million, 5), none, most_reads: 26)
+// The ring's seam takes its two ends and a bisection.
+const seam_reads = 2 + bits(million)
+
+// That bisection reads 699,983 and 699,998. So 999,990, which is at 699,990, is then one of 14
+// unread items, and a bisection of those finds it.
+const reads_after_seam = bits(14)
+
+test "a miss in a ring costs its hint, the seam, and the search of what's left" {
+  expect finds(
+    find(million, ring, :rotated, 999_990, 699_980),
+    699_990,
+    most_reads: 1 + seam_reads + reads_after_seam,
+  )
+
+  // The seam shows that this target is above every item.
+  expect finds(find(million, ring, :rotated, million, 5), none, most_reads: 1 + seam_reads)
 }
 
-test "misses on the hill" {
-  expect finds(find(million, hill, :peaked, 1000, 510), 500, most_reads: 50)
-  expect finds(find(million, hill, :peaked, 1001, 500), 999_499, most_reads: 62)
+test "a miss on a hill costs its hint, a climb, and the search of each side that it needs" {
+  hint_and_climb = 1 + 2 * bits(million)
+
+  // The first target is a gallop of 10 from its hint. The second is on the other side.
+  expect finds(
+    find(million, hill, :peaked, 1000, 510),
+    500,
+    most_reads: hint_and_climb + 2 * bits(10),
+  )
+  expect finds(
+    find(million, hill, :peaked, 1001, 500),
+    999_499,
+    most_reads: hint_and_climb + bits(million),
+  )
 }
 
-test "short lists" {
+test "a hint hits or misses in a list of four items, of one or of none" {
   items = [7, 9, 1, 3]
   expect shapesearch.find(items, :rotated, 3, ascending, hint: each(3, 1)) == 3
   expect shapesearch.find(items, :rotated, 8, ascending, hint: 1) is none
@@ -111,9 +135,9 @@ test "short lists" {
   expect finds(find(0, _ => 4, each(Shape.all), 4, 0), none, most_reads: 0)
 }
 
-test "a find with no hint, a bound and a batch don't look at a hint first" {
+test "a find with no hint, a bound and a batch all pay for a ring's seam" {
   (found, probes) = find(million, ring, :rotated, 999_990, none)
-  expect found == 699_990 and probes.size == 26
+  expect found == 699_990 and probes.size == seam_reads + reads_after_seam
 
   var bound = Reads { size: million }, batch = Reads { size: million }
   expect indexed.lower_bound(
@@ -132,7 +156,11 @@ test "a find with no hint, a bound and a batch don't look at a hint first" {
     ascending,
     hint: 700_005,
   ) == [some(700_005), some(699_990)]
-  expect bound.count() == 24 and batch.count() == 28
+
+  // A right hint takes two reads, of its own item and the one before. The batch's hint is right for
+  // its first target, and its second is the one that the find looked for.
+  expect bound.count() == seam_reads + 2
+  expect batch.count() == seam_reads + 2 + reads_after_seam
 }
 
 // What README.md allows for a hit at this position.
@@ -172,7 +200,11 @@ test "in every short list, a hit reads little, and a miss nothing extra but its 
   }
 }
 
-test "that goes for every hint in longer lists" (stretches: Stretches, turn: u8, target: Level) {
+test "in longer lists, a hit reads little, and a miss nothing extra but its hint" (
+  stretches: Stretches,
+  turn: u8,
+  target: Level,
+) {
   shape = each(Shape.rotated, :peaked)
   items = shaped(stretches, shape, turn)
   for hint in 0..items.size { check_cost(items, shape, target, hint) }
