@@ -1,10 +1,99 @@
 # shapesearch
 
-A Stet package that searches a list by the shape that it's known to have: sorted, rotated, peaked,
-or sorted and of unknown length. On data of that shape, every answer is the one that a scan from the
-front would give. If the items that a search reads contradict the shape, it fails and names them.
+This Stet package does the binary searches that programmers keep writing by hand and getting wrong at
+the ends. You give it a list and say what shape the list has, such as sorted. It reads only a few of
+the items, and gives the answer that a scan from the front would give. If the items that it reads
+can't belong to a list of that shape, it fails and names them.
 
-Add it to a program with `stet add DIR scope/shapesearch`, where DIR is this folder.
+## A first program
+These commands make a program and add the package to it. Run them in the folder that holds this one,
+which they take to be called shapesearch.
+
+```sh
+stet new prices tool empty
+cd prices
+stet add ../shapesearch scope/shapesearch
+```
+
+Put this in src/main.stet.
+
+```stet
+import scope/shapesearch { Window, ascending }
+
+fn main() {
+  prices = [5, 12, 12, 30, 45]
+  if shapesearch.find(prices, :sorted, 12, ascending) is some(position) {
+    Console.print("The first 12 is at position {position}.")
+  }
+
+  place = shapesearch.lower_bound(prices, :sorted, 20, ascending)
+  Console.print("A 20 would go at position {place}.")
+
+  window = Window { low: :included(10), high: :excluded(40) }
+  count = shapesearch.window_count(prices, :sorted, window, ascending)
+  Console.print("There are {count} prices from 10 up to 40.")
+}
+```
+
+Then run it.
+
+```sh
+stet run src/main.stet
+```
+
+It prints these lines.
+
+```text
+The first 12 is at position 1.
+A 20 would go at position 3.
+There are 3 prices from 10 up to 40.
+```
+
+## Shapes, and the words for them
+A list can have one of three shapes, and each allows equal neighbors.
+- A `:sorted` list never falls, as in `[1, 3, 3, 8]`.
+- A `:rotated` list is a sorted one whose first items have been moved to its end, as in `[7, 9, 1, 3]`.
+  This page calls it a **ring**. Its **seam** is where its smallest items start, which is position 2 here.
+- A `:peaked` list rises to a top and then falls, as in `[1, 4, 9, 6, 2]`. This page calls it a **hill**.
+
+A **flat** is a stretch of equal items. A flat can hide a seam or a top, since nothing short of reading
+every item shows that `[1, 1, 1, 1]` has no 2 in it.
+
+A **hint** is your guess at the position of the answer. The search **gallops** out from there, which
+means that it doubles its step until it passes the answer. A good hint saves reads. On a list of
+the right shape, a bad one still gives the same answer.
+
+The value that you look for is the **target**. A **window** is all the values between a low end and a
+high end. A **batch** looks for many targets, or many windows, in one call.
+
+## The searches
+There are three modules, which differ in how you give them the items.
+
+| Module | First arguments | When to use it |
+|-|-|-|
+| `shapesearch` | `items, shape` | The items are in a List. |
+| `indexed` | `size, at, shape` | The function `at` returns the item at a position. It may fail or use ports, and a search calls it at most once for each position. |
+| `open_ended` | `at` | The items are sorted, and you don't know how many there are, so `at` returns none past the end. For another shape, measure the list with `open_ended.size`, and then use `indexed`. |
+
+After those arguments come the target or window, the comparator and an optional hint.
+
+| Search | What it returns |
+|-|-|
+| `lower_bound`, `upper_bound` | These say where to insert the target, before or after any equal items, so that the list keeps its shape. In a ring, order counts from the seam. On a hill, the position is on the way up. |
+| `find` | This returns the first position whose item equals the target, or none. |
+| `equal_ranges` | This returns each unbroken range of items that equal the target. There are at most two. A range is a `Span`, which leaves out its end. |
+| `nearest` | This returns the first position with the least `distance(item, target)`. You pass that function after the comparator, and it mustn't shrink as an item gets further from the target. |
+| `window_ranges` | This returns the ranges of the items inside a window. There are at most two, and none is empty. |
+| `window_count` | This returns the number of items inside a window, which is the total length of its ranges. |
+| Any of those with `_each` | This is the batch, which returns an answer for each target or window. They have to be in order, or it fails with `UnsortedTargets`. |
+| `seam` | This returns a ring's seam, or 0 if the ring is sorted. It takes no shape or target. |
+| `peak` | This returns the first position of a hill's largest item. It takes no shape or target. |
+
+If the items that a search reads don't fit the shape, it fails with a `Contradiction`. That holds a few
+positions whose items, taken alone, don't have the shape. A search only sees the items that it reads, so
+an answer doesn't show that the whole list has its shape.
+
+This test shows more of the searches, and demo/main.stet is a longer program.
 
 ```stet
 import scope/shapesearch { Contradiction, Span, Window, ascending }
@@ -45,132 +134,121 @@ test "a tour" {
 }
 ```
 
-demo/main.stet is a whole program.
+### Comparators and NaNs
+The comparator `before(a, b)` says whether a is *strictly* less than b, as it does for `sort_with`. Two
+items are equal if neither is before the other. Pass `ascending` for the usual order, or `descending`
+for a reversed list or a valley.
 
-## The searches
-| Module | Its searches begin with | For |
-|-|-|-|
-| `shapesearch` | `items, shape` | A list |
-| `indexed` | `size, at, shape` | A function from a position to an item. It may fail or use ports, and a search calls it at most once for each position |
-| `open_ended` | `at` | The same for sorted items, with none past the end. `open_ended.size` measures a list of any shape |
+As `sort` does, `ascending` puts NaNs last, where they equal each other. A plain `<` won't do for floats
+that may be NaNs. For `nearest`, a distance that's a NaN counts as the least if its item equals the
+target, and otherwise as the greatest.
 
-Next come the target or window, the comparator and an optional hint. The comparator `before(a, b)` says
-whether a is *strictly* less than b, as for `sort_with`. Pass `ascending` for the usual order, or
-`descending` for a reversed list or a valley. As `sort` does, `ascending` puts NaNs last, where they
-tie with each other. A plain `<` won't do for floats that may be NaNs.
+**With `ascending`, every record that holds a NaN comes last, and equals every other such record,**
+whatever its other fields are. So in `[(1, 1.0), (3, 1.0), (2, NaN)]`, finding `(99, NaN)` gives
+position 2. The way round this is to compare by the key, as in `(a, b) => a.0 < b.0`. By that
+comparator `[(1, 1.0), (2, NaN), (3, 1.0)]` is sorted, finding `(3, 1.0)` gives 2, and finding
+`(99, NaN)` gives none.
 
-| Search | Returns |
-|-|-|
-| `lower_bound`, `upper_bound` | Where to insert the target, before or after any equal items, so that the list keeps its shape. In a rotated list, order counts from the seam. On a hill, it's on the way up |
-| `find` | The first position whose item equals the target |
-| `equal_ranges` | Each unbroken range of equal items. There are at most two |
-| `nearest` | The first position with the least `distance(item, target)`. That function comes after the comparator, and mustn't shrink as an item gets further from the target. A NaN distance counts as the least if its item equals the target, and otherwise as the greatest |
-| `window_ranges` | The ranges of the items inside a window. There are at most two, and none is empty |
-| `window_count` | The number of items inside a window, which is the total length of its ranges |
-| Any of those with `_each` | The answers for a sorted list of targets or windows. Unsorted ones fail with `UnsortedTargets` |
-| `seam` | Where a rotated list's smallest items start, or 0 if it's sorted. It takes no shape or target |
-| `peak` | The first position of a hill's largest item. It takes no shape or target |
-
-Every shape allows equal neighbors. A `Contradiction` holds a few positions whose items, taken alone,
-don't have the shape. A search only sees the items that it reads, so an answer doesn't show that the
-whole list has its shape.
-
-## Windows
+### Windows
 A `Window` has a `low` and a `high` end. Each is `:included(value)`, `:excluded(value)` or `:missing`,
 which is the default and sets no limit. Low and high go by the comparator, so with `descending` the low
 end is the larger number. A window whose low end is above its high end holds nothing.
 
-In a rotated list the ranges count from the seam, and none crosses it, so reading them in turn gives
-the items in order. Otherwise they come in order of position and never touch, so a window that holds a
-hill's top is one range. In a list of unknown length, a window with no high end runs to the list's end.
-A hint is a guess at where the first range starts.
+In a ring the ranges count from the seam, and none crosses it, so reading them in turn gives the items
+in order. Otherwise they come in order of position and never touch, so a window that holds a hill's top
+is one range. In a list of unknown length, a window with no high end runs to the list's end. A window's
+hint is a guess at where its first range starts.
 
 A batch's windows may overlap or repeat. But from one to the next, neither end's value may fall,
 whether or not it's included. A missing low end counts as lowest, and a missing high end as highest.
 `UnsortedTargets` names the first window that falls.
 
-## What a search costs
-| For n items | Reads, about |
+## What a search usually costs
+A search usually reads a logarithmic number of items. In this table, the list has n items, and a hint
+is d positions from the answer.
+
+| Search | About how many items it reads |
 |-|-|
-| A bound in a sorted list, or a seam | log2(n), or 2 log2(d) from a hint that's off by d |
-| A peak | 2 log2(n), or 4 log2(d) from a hint |
-| A peak, if the only long flats are at the hill's foot, and a quarter or more of the items are higher | Up to 6 log2(n), with any hint |
-| A bound on a hill | 2 log2(n), and then as in a sorted list |
-| A `find` in a rotated or peaked list, whose hint hits | 4 at most, with the two exceptions below |
-| The same, if its hint misses | 1, and then a seam or a climb, and a gallop from the hint on each side that it searches |
-| A bound in a list of unknown length | 2 log2(d), where the hint is 0 unless you give one |
-| m targets in a batch | m log2(n / m), which are all kept in memory until it ends |
-| A window in a sorted list | log2(n) for each end that it has, however many items are inside |
-| A window in a rotated list | A seam, and then as in a sorted list |
-| A window on a hill | 2 log2(n), and then as in a sorted list on each side |
-| A window in a list of unknown length | Up to 2 log2(d) for each end that's d from the hint. With no high end, the list's end counts as one |
-| m windows in a batch | As for 2m targets, however much they overlap |
+| A bound in a sorted list, or a seam | It reads log2(n), or 2 log2(d) from a hint. |
+| A peak | It reads 2 log2(n), or 4 log2(d) from a hint. |
+| A bound in a ring or on a hill | It finds the seam or climbs the hill, and then reads as in a sorted list. |
+| A `find` in a ring or on a hill, if the item at its hint equals the target | It reads 4 at most, and never looks for the seam or the top. This is called a hit. |
+| The same, if the hint misses | It reads the hint, finds the seam or climbs the hill, and gallops from the hint on each side that it searches. That's at most one more read than a batch with just that target and hint. |
+| A bound in a list of unknown length | It reads 2 log2(d), where the hint is 0 unless you give one. |
+| A window in a sorted list | It reads log2(n) for each end that it has, however many items are inside. |
+| A window in a ring or on a hill | It finds the seam or climbs the hill, and then reads as in a sorted list. On a hill, it does that on each side. |
+| A window in a list of unknown length | It reads up to 2 log2(d) for each end. If it has no high end, the list's end counts as one. |
+| A batch of m targets | It reads m log2(n / m), and keeps them all in memory until it ends. |
+| A batch of m windows | It reads as many as 2m targets do, however much the windows overlap. |
 
-A single `find` in a rotated or peaked list reads its hint first. If that item equals the target, it's
-a hit, and the search never looks for the seam or the top. The answer is still the *first* equal item,
-so it also looks at the list's first item and the one before the hint. That's usually three reads, and
-at most four, except where those can't show which is first:
-- If the d items just before the hint are equal to it too, and d is 2 or more, it gallops back over
-  them, for about 2 log2(d) reads.
-- If the hint is on a hill's way down, and the hill starts below the target, the way up may hold an
-  equal item. Looking for that takes log2(n) more reads, whether or not it's there.
-
-A miss costs at most one more read than a batch with just that target and hint, which doesn't look
-first. The one exception is a damaged hill, where passing over flats outranks that limit. If the hint's
-item is above the target, the miss passes over the flats, and so may go on where the batch would have
-met damage in one and failed.
-
-Any other search in a rotated or peaked list first finds the seam or climbs the hill, so use a batch
-for many targets. Equal items can hide the seam or the top: nothing short of reading them all shows
-that `[1, 1, 1, 1]` has no 2 in it. So a rotated list with equal ends may cost a read for each of the
-equal items, whatever the target, and so may `peak` on a hill with a flat stretch. They're read
-coarsely first, so a wide bump is found early. From a hint in a flat, `peak` gallops to that flat's ends
-before it reads it finely, so a narrow bump that's d from the hint may take some d log2(n) reads. If a
-distance ties many items, `nearest` takes another bisection to find the first of them, as may each
-target of its batch.
-
-A search for a target on a hill only pays for flats, as `peak` does, until it has read an item above
-that target. For `lower_bound`, `find` and `nearest`, an equal item is enough. From then on, wherever
-the flats are, it reads at most 2 log2(n) items to end its climb. The target then takes one bisection
-for a bound, up to two for `find` and up to four for the others, each twice as long from a bad hint. A
-batch climbs once, as its last target would alone with no hint. A flat that isn't read may hide damage,
-which then goes unreported.
-
-A window pays for a hill's flats until it has read an item that's too high for it. If it has no high
-end, an item inside it is enough. A batch of windows climbs once, as far as any of them would alone. A
-window whose ends leave no room for an item reads nothing, in any shape.
-
-So in any shape, a batch pays for a flat only if one of its targets or windows would alone with no
-hint. It may still pay for one that a single `find` is spared by its hint. A batch with no targets or
-no windows reads nothing.
+A batch only finds the seam or climbs the hill once, so use one if you have many targets. A batch with
+no targets or no windows reads nothing, and nor does a window whose ends leave no room for an item.
 
 On a million Ints, a `lower_bound` takes about 250 ns, which is three times the prelude's unchecked
 `partition_point`, and a million targets in a batch take about 40 ns each. A window over half of the
 items takes about 1.5 µs, and a million such windows in a batch take about 450 ns each.
 bench/main.stet measures these.
 
-## What's proved, and what's tested
+## When a search costs more
+### A flat hides the seam or the top
+A ring whose two ends are equal may cost a read for each of the equal items, whatever the target. So
+may `peak`, on a hill with a flat. A flat is read coarsely first, so a wide bump in it is found early.
+
+If a hill's only long flats are at its foot, and a quarter or more of its items are higher, `peak` reads
+up to 6 log2(n), with any hint. From a hint in a flat, it gallops to that flat's ends before it reads
+the flat finely, so a narrow bump that's d from the hint may take some d log2(n) reads.
+
+A search for a target on a hill pays for flats as `peak` does, but only until it has read an item above
+that target. For `lower_bound`, `find` and `nearest`, an equal item is enough. From then on, wherever
+the flats are, it reads at most 2 log2(n) items to end its climb. The target then takes one bisection
+for a bound, up to two for `find` and up to four for the others, each twice as long from a bad hint. A
+flat that isn't read may hide items that contradict the shape, which then go unreported.
+
+A window pays for a hill's flats until it has read an item that's too high for it. If it has no high
+end, an item inside it is enough.
+
+In any shape, a batch pays for a flat only if one of its targets or windows would alone with no hint. It
+may still pay for one that a single `find` is spared by its hint.
+
+### A hit may not be the first equal item
+After a hit, `find` still returns the *first* equal item, so it also looks at the list's first item and
+the one before the hint. In two cases, four reads can't show which is first.
+- If the d items just before the hint are equal to it too, and d is 2 or more, it gallops back over
+  them, for about 2 log2(d) reads.
+- If the hint is on a hill's way down, and the hill starts below the target, the way up may hold an
+  equal item. Looking for that takes log2(n) more reads, whether or not it's there.
+
+### A hint misses on a damaged hill
+If the item at its hint is above the target, a `find` passes over a hill's flats. On a list that isn't
+really a hill, a batch might meet the damage in such a flat and fail early, while the `find` goes on.
+Only then can a miss take more than one read beyond what the batch does.
+
+### A distance ties many items
+`nearest` then takes another bisection to find the first of them, and so may each target of its batch.
+
+## What's proved, and what's only tested
 The proofs are about Ints in `ascending` order, with any hint or none. They cover the comparators and
 indexing functions that this project passes. Yours run through the same code, but that isn't proved.
 
-Proved for every search and batch of a List (proved.stet):
+### Proved
+These hold for every search and batch of a List, as proved.stet states.
 - If the list has the declared shape, you get a scan's answer and no contradiction, however many items
   are equal. That includes `seam` and `peak`.
 - If the list has the declared shape, a window's ranges hold each item inside it once, and no other,
-  and are split and ordered as described above. Reading them in turn gives a sorted or rotated list's
-  items in order. The window's count is the number of those items, and the ranges' total length.
+  and are split and ordered as described above. Reading them in turn gives the items of a sorted list
+  or a ring in order. The window's count is the number of those items, and the ranges' total length.
 - On any data, a `Contradiction` names positions that are in the list and in increasing order, and
   whose items, taken alone, don't have the shape.
 - A batch fails with `UnsortedTargets` exactly when its targets are out of order, or an end falls from
   one of its windows to the next.
 
-Proved for `open_ended`, when it reads a List:
+These hold for `open_ended`, when it reads a List.
 - `size` gives the list's size.
 - If the list is sorted, each search for one target or window gives a scan's answer. So do `find_each`,
   `window_ranges_each` and `window_count_each`.
 - Every batch follows the rule above about `UnsortedTargets`.
 
-Proved in all three modules, even for data of the wrong shape:
+These hold in all three modules, even for data of the wrong shape.
 - No search asks for a position outside the list. For a list of unknown length, that only rules out a
   negative position. The proof covers the engine's one function for reading an item, and a sorted
   List's plain bisection. It's only tested that nothing else calls an indexing function.
@@ -179,26 +257,20 @@ Proved in all three modules, even for data of the wrong shape:
 The proofs of `nearest`'s answers and contradictions hold for any integer distance that can't panic,
 and never shrinks further from the target. Its other proofs cover the distances that this project passes.
 
-`stet add` still tells you of 16 unproved guards and a loop that may not terminate, since it doesn't
-try claims. The guards are the `items[i]` in each of the 16 searches of a List, which stay as checks at
-run time, and the loop is the search for a peak. Each search's own claims rule those out. Your own
-comparator, distance or indexing function can still panic, as `(a - b).abs()` does if it overflows.
-
-Those guards stop the release of a program that says `must not panic`. Such a program can use
-`open_ended`, or `indexed` with a function like `i => items.get(i) else fail Missing {}`.
-
-The rest is only tested, against plain scans:
-- In `open_ended`, the answers of the other four batches, the answers for a list that never ends, which
-  contradictions are reported, and that no search asks beyond a none.
-- That a search always fails if the items that it read contradict the shape, and that it did read the
-  ones that it names.
-- That a window's count equals the total length of its ranges even on data of the wrong shape.
-- That no position is read twice, that each search gallops from its hint, and how many items a search
-  reads.
-- That a long batch is quick, that a failed read reaches you, and which unsorted target or window is
-  named, in what words.
-- Other types and comparators, including floats and those by which different items are equal. That
-  includes how a NaN distance ranks.
+### Only tested
+The tests check the rest, and compare answers with plain scans.
+- For `open_ended`, they check the answers of the other four batches, the answers for a list that never
+  ends, which contradictions are reported, and that no search asks beyond a none.
+- They check that a search always fails if the items that it read contradict the shape, and that it did
+  read the ones that it names.
+- They check that a window's count equals the total length of its ranges even on data of the wrong shape.
+- They check that no position is read twice, that each search gallops from its hint, and how many items
+  a search reads.
+- They check that a long batch is quick, that a failed read reaches you, and which unsorted target or
+  window is named, in what words.
+- They try other types and comparators, including floats, NaN distances, and comparators by which
+  different items are equal. On short lists, they check that a comparator which isn't a strict order
+  can't make a `find` hang or read outside the list.
 
 The tests try every list of up to five items with four values, and for seams, peaks and their ranges,
 every list of up to nine with three. A `find` gets every hint in every list of up to eight with three.
@@ -206,6 +278,22 @@ They also try longer generated lists, with and without wrong items, hills with f
 trillion items, and sizes up to the largest Int. Nothing checks that your comparator is a strict
 order, or that your distance agrees with it.
 
-test/import.sh runs the example above in a program that has added the package, and test/rolling.sh
-times 200,000 windows in one. slow/importer_proofs.sh proves claims in such a program. It takes
+### What `stet add` warns of
+`stet add` tells you of 16 unproved guards and a loop that may not terminate, since it doesn't try
+claims. The guards are the `items[i]` in each of the 16 searches of a List, which stay as checks at run
+time, and the loop is the search for a peak. Each search's own claims rule those out. Your own
+comparator, distance or indexing function can still panic, as `(a - b).abs()` does if it overflows.
+
+Those guards stop the release of a program that says `must not panic`. Such a program can use
+`open_ended`, or `indexed` with a function like `i => items.get(i) else fail Missing {}`.
+
+## Working on the package
+NOTES.md lists the rules that must always hold. The three modules are at the top of this folder, and
+the searching is done in engine/. Each file in tests/ covers one rule or subject, which its first lines
+give. What they share is in tests/helpers/, and tests/scan.tests has the scans, which must never call
+the package's code.
+
+A change has to pass `stet prove --thorough`, and then `stet test --thorough --scripts`. Of the scripts,
+test/import.sh runs this page's program and test as they're shown, and test/rolling.sh times 200,000
+windows. slow/importer_proofs.sh proves claims in a program that has added the package. It takes
 minutes, so run it by hand after changing a claim or a lemma.
